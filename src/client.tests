@@ -1,0 +1,17 @@
+// Steps that the tests of the whole server share.
+import json
+import server/scenarios { TestClient, anonymous, as_user }
+
+pub const manager_settings: List<Text> = ["MANAGER_NAME=meg", "MANAGER_PASSWORD=meg password"]
+
+pub fn credentials(name: Str) -> Text {
+  json.object().put("name", name).put("password", "{name} password").finish()
+}
+
+pub fn log_in(name: Str) -> TestClient {
+  as_user(name).with_login(anonymous().post("/login", credentials(name)))
+}
+
+pub fn add_tree(manager: TestClient, name: Str) {
+  expect manager.post("/trees", json.object().put("name", name).finish()).status() == 201
+}
