@@ -1,14 +1,23 @@
-// Logging in and out. Nobody joins by themselves, since every member can read every tree.
-import server/http { Anyone, NoLimit, Request, Response, SignedIn }
+// Members and their sessions. Nobody joins by themselves, since every member can read every tree.
+import json { Json }
+import server/account
+import server/http { Anyone, NoLimit, Request, Response, SignedIn, Staff }
 import server/members
 import server/verbs { Verbs }
+import ./paging { Paging }
 import ./state { database }
 
 pub fn add_routes(edit router: http.Router<Text>) {
   router.write("POST /logout", log_out)
+  router.read("GET /members", list)
+  router.write("DELETE /members/:id", remove)
 
   // These hash a password, so they get a longer time limit.
-  router.with(members.slow, group => { group.write("POST /login", log_in) })
+  router.with(members.slow, group => {
+    group.write("POST /login", log_in)
+    group.write("POST /members", add)
+    group.write("PUT /password", change_password)
+  })
 }
 
 // server/members limits the rate of logins itself.
@@ -18,4 +27,36 @@ fn log_in(_: Anyone<NoLimit>, request: Request) -> Response {
 
 fn log_out(caller: SignedIn<Text>, request: Request) -> Response {
   members.log_out(request, caller, database)
+}
+
+data NewPassword is Json { password: account.Password, new_password: account.Password }
+
+fn change_password(caller: SignedIn<Text>, request: Request, form: NewPassword) -> Response {
+  members.new_password(request, caller, form.password, form.new_password, database, (_, member) => {
+    member.to_response()
+  })
+}
+
+data NewMember is Json { name: Text, password: Text }
+
+fn add(caller: Staff<Text>, request: Request, new: NewMember) -> Response {
+  password = members.hash_password(new.password, database)
+  database.write(request, caller, (_, tx) => {
+    members.add_account(edit tx, new.name, password, database).to_member().to_response(201)
+  })
+}
+
+data MemberList is Json { members: List<members.Member>, next: Text? }
+
+fn list(_: Staff<Text>, paging: Paging) -> MemberList {
+  page = database.members().list(paging.from, paging.limit)
+  MemberList { members: page.items, next: page.next }
+}
+
+// What the member uploaded belongs to its tree, and stays.
+fn remove(caller: Staff<Text>, request: Request, id: Str) -> Response {
+  database.write(request, caller, (_, tx) => {
+    members.remove_account(edit tx, id, members.as_staff(caller), database)
+    http.empty(204)
+  })
 }

@@ -15,3 +15,9 @@ pub fn log_in(name: Str) -> TestClient {
 pub fn add_tree(manager: TestClient, name: Str) {
   expect manager.post("/trees", json.object().put("name", name).finish()).status() == 201
 }
+
+// Has the manager add a member, who then logs in.
+pub fn add_member(manager: TestClient, name: Str) -> TestClient {
+  expect manager.post("/members", credentials(name)).status() == 201
+  log_in(name)
+}

@@ -1,6 +1,6 @@
 // These tests run the real server on a simulated network, disk and clock.
 import server/scenarios { anonymous, kill, start }
-import ./client { add_tree, log_in, manager_settings }
+import ./client { add_member, add_tree, credentials, log_in, manager_settings }
 
 with scenarios
 
@@ -23,5 +23,40 @@ test "a manager adds trees, which survive a crash" {
     expect first.text_at("trees.0.name") == "ops"
     expect meg.get("/trees?from={first.text_at("next")}").text_at("trees.0.name") == "sales"
     expect anonymous().get("/trees").status() == 401
+  })
+}
+
+// ## Members
+
+test "only a manager adds members and trees" {
+  with_server(() => {
+    ann = add_member(log_in("meg"), "ann")
+    expect ann.get("/trees").status() == 200
+    expect ann.post("/trees", `{"name":"ops"}`).status() == 403
+    expect ann.post("/members", credentials("bo")).status() == 403
+    expect ann.get("/members").status() == 403
+    expect anonymous().post("/members", credentials("bo")).status() == 401
+  })
+}
+
+test "a member who is removed is shut out at once" {
+  with_server(() => {
+    meg = log_in("meg")
+    id = meg.post("/members", credentials("ann")).text_at("id")
+    ann = log_in("ann")
+    expect meg.get("/members").int_at("members.size") == 2
+    expect meg.delete("/members/{id}").status() == 204
+    expect ann.get("/trees").status() == 401
+    expect meg.delete("/members/{id}").status() == 404
+  })
+}
+
+test "a member replaces the password that the manager gave them" {
+  with_server(() => {
+    ann = add_member(log_in("meg"), "ann")
+    change = `{"password":"ann password","new_password":"only ann knows"}`
+    expect ann.put("/password", change).status() == 200
+    expect anonymous().post("/login", credentials("ann")).status() == 401
+    expect anonymous().post("/login", `{"name":"ann","password":"only ann knows"}`).status() == 200
   })
 }
