@@ -21,3 +21,9 @@ pub fn add_member(manager: TestClient, name: Str) -> TestClient {
   expect manager.post("/members", credentials(name)).status() == 201
   log_in(name)
 }
+
+// Returns the names in a folder.
+pub fn names_in(client: TestClient, tree: Str, path: Str) -> List<Text> {
+  folder = client.get("/trees/{tree}/folders/{path}")
+  List.filled_by(folder.int_at("items.size"), i => folder.text_at("items.{i}.name"))
+}

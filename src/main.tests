@@ -1,6 +1,6 @@
 // These tests run the real server on a simulated network, disk and clock.
 import server/scenarios { anonymous, kill, start }
-import ./client { add_member, add_tree, credentials, log_in, manager_settings }
+import ./client { add_member, add_tree, credentials, log_in, manager_settings, names_in }
 
 with scenarios
 
@@ -58,5 +58,41 @@ test "a member replaces the password that the manager gave them" {
     expect ann.put("/password", change).status() == 200
     expect anonymous().post("/login", credentials("ann")).status() == 401
     expect anonymous().post("/login", `{"name":"ann","password":"only ann knows"}`).status() == 200
+  })
+}
+
+// ## Folders
+
+test "members make, browse and delete folders" {
+  with_server(() => {
+    meg = log_in("meg")
+    add_tree(meg, "ops")
+    ann = add_member(meg, "ann")
+    expect names_in(ann, "ops", "") == []
+    for path in ["docs/old/2020", "docs/a%20b", "docs2"] {
+      expect ann.put("/trees/ops/folders/{path}", "").status() == 201
+    }
+
+    expect ann.put("/trees/ops/folders/docs", "").status() == 204
+    expect names_in(ann, "ops", "") == ["docs", "docs2"]
+    expect names_in(ann, "ops", "docs") == ["a b", "old"]
+
+    expect ann.delete("/trees/ops/folders/docs/old").text_at("error") == "not_empty"
+    expect ann.delete("/trees/ops/folders/").text_at("error") == "root"
+    expect ann.delete("/trees/ops/folders/docs/old/2020").status() == 204
+    expect ann.get("/trees/ops/folders/docs/old/2020").status() == 404
+    expect ann.put("/trees/none/folders/a", "").status() == 404
+  })
+}
+
+test "a path that isn't plain is refused" {
+  with_server(() => {
+    meg = log_in("meg")
+    add_tree(meg, "ops")
+    for path in ["a/../b", "a/%2e%2e/b", "a//b", "a/", "a%0Ab", "a%2Fb", "%ff", "a".repeat(1_025)] {
+      expect (path, meg.put("/trees/ops/folders/{path}", "").status()) == (path, 400)
+    }
+
+    expect names_in(meg, "ops", "") == []
   })
 }

@@ -1,8 +1,10 @@
 // The stored data, and the rules that every change to it has to follow.
 import server/saved_state { Tx }
 import server/store
+import ./paths
 
 pub const manager_role = 1
+pub const max_items_per_tree = 50_000
 
 // A tree's name goes into addresses and file names, so it's kept plain.
 pub type TreeName = Text
@@ -12,8 +14,24 @@ pub type TreeName = Text
 // `version` goes up whenever anything in the tree changes.
 pub data Tree { version: Int = 0 }
 
+// A tree's name, and a path inside it.
+pub type Place = (Text, Text)
+
+// A folder. The root is one too, and every folder above an item has a row of its own.
+pub data Item { id: Int }
+
+pub data ItemIndexes { parent: store.Index<Place> }
+
+pub ItemIndexes is store.Indexes<Place, Item> {
+  fn add_keys(edit self, place: Place, _item: Item) {
+    if paths.parent(place.1) is some(parent) { @parent.add((place.0, parent)) }
+  }
+}
+
 pub type State {
   pub trees: store.Table<Text, Tree> = store.Table(),  // by name
+  pub items: store.Table<Place, Item, store.InMemory, ItemIndexes> = store.Table(),
+  pub items_made: Int = 0,  // The newest item's id. Ids never leave the server.
 }
 
 pub State is store.Tables
@@ -25,10 +43,26 @@ pub State is saved_state.Stored {
 
   fn rules(before: State, after: State, edit tx: Tx) {
     // A new table won't compile until it's listed here. Give it a rule, or write `name: _`.
-    State { trees } = after
+    State { trees, items, items_made: _ } = after
     is_manager = tx.role >= manager_role
 
     only_managers_add = is_manager or trees.size() == before.trees.size()
     tx.guard_rule("only a manager can add a tree", only_managers_add)
+
+    versions_rise = trees.all_changes(before.trees, (name, _, _) => after.is_newer(before, name))
+      and items.all_changes(before.items, ((tree, _), _, _) => after.is_newer(before, tree))
+    tx.guard_rule("a tree's version goes up whenever anything in it changes", versions_rise)
+
+    has_room = trees.all_changes(before.trees, (name, _, _) => {
+      items.count_under(name) <= max_items_per_tree
+    })
+
+    tx.guard_rule("a tree's size is limited", has_room, message: "The tree has too many items.")
   }
+}
+
+fn State.is_newer(self, before: State, name: Str) -> Bool {
+  tree = @trees.get(name) else return false
+  earlier = before.trees.get(name) else return true
+  tree.version > earlier.version
 }

@@ -1,6 +1,8 @@
 // These tests break each rule in `State.rules` on purpose. The routes never do, so nothing else
 // would notice if a rule were weakened or removed.
 
+import ./trees
+
 // Returns the name or message of the rule that this edit breaks, or "" if it's allowed.
 fn broken_rule(before: State, role: Int, make_edit: fn(edit State)) -> Text {
   var after = copy before, tx = saved_state.fake_tx("someone", Moment.epoch(), role: role)
@@ -13,4 +15,34 @@ test "only a manager can add a tree" {
   expect broken_rule(State {}, manager_role, state => state.trees.put("ops", Tree {})) == ""
   expect broken_rule(State {}, 0, state => state.trees.put("ops", Tree {}))
     == "only a manager can add a tree"
+}
+
+fn with_trees() -> State {
+  var state = State {}
+  for name in ["sales", "ops"] {
+    trees.add(edit state, name) catch _ { panic("the name is free") }
+  }
+
+  state
+}
+
+test "a tree's version goes up whenever anything in it changes" {
+  rule = "a tree's version goes up whenever anything in it changes"
+  before = with_trees()
+  expect broken_rule(before, 0, state => state.items.put(("ops", "a"), Item { id: 9 })) == rule
+  expect broken_rule(before, 0, state => state.items.remove(("ops", ""))) == rule
+  expect broken_rule(before, 0, state => state.trees.put("ops", Tree { version: -1 })) == rule
+  expect broken_rule(before, manager_role, state => state.trees.remove("ops")) == rule
+}
+
+fn fill_ops(edit state: State, count: Int) {
+  state.trees.put("ops", Tree { version: 1 })
+  for i in 1..count { state.items.put(("ops", "{i}"), Item { id: 100 + i }) }
+}
+
+test "a tree's size is limited" {
+  set_time_limit(120s)
+  expect broken_rule(with_trees(), 0, state => fill_ops(edit state, max_items_per_tree)) == ""
+  expect broken_rule(with_trees(), 0, state => fill_ops(edit state, max_items_per_tree + 1))
+    == "The tree has too many items."
 }

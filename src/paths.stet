@@ -1,0 +1,40 @@
+// Paths inside a tree, such as "docs/plan.txt". The root's path is "". Names are compared byte by
+// byte, and never reach the server's own file system.
+
+pub const max_bytes = 1_024
+pub const max_depth = 64
+
+pub fn is_within_limits(path: Str) -> Bool {
+  path.size <= max_bytes and path.count("/") < max_depth
+}
+
+pub fn is_valid(path: Str) -> Bool {
+  path == "" or (is_within_limits(path) and path.split('/').all(name => is_valid_name(name)))
+}
+
+fn is_valid_name(name: Str) -> Bool {
+  name != ""
+    and name != "."
+    and name != ".."
+    and name.bytes.all(byte => byte >= ' ' and byte != 127)
+}
+
+// Returns none for the root.
+pub fn parent(path: Str) -> Str? {
+  if path == "" { return none }
+  path[..path.find_last('/') else 0]
+}
+
+pub fn name(path: Str) -> Str {
+  if path.find_last('/') is some(slash) { path[slash + 1..] } else { path }
+}
+
+expect parent("a/b/c") == "a/b" and parent("a") == "" and parent("") is none
+expect name("a/b/c.txt") == "c.txt" and name("a") == "a"
+
+expect is_valid(
+  each("", "a", "a b/ü.txt", "...", ".git/x", "a".repeat(1_024), "a/".repeat(63) + "a")
+)
+
+expect not is_valid(each("/a", "a/", "a//b", "a/../b", ".", "a\nb", "a".repeat(1_025)))
+expect not is_valid("a/".repeat(64) + "a")
