@@ -27,3 +27,11 @@ pub fn names_in(client: TestClient, tree: Str, path: Str) -> List<Text> {
   folder = client.get("/trees/{tree}/folders/{path}")
   List.filled_by(folder.int_at("items.size"), i => folder.text_at("items.{i}.name"))
 }
+
+// Uploads new files, each given as "path=contents".
+pub fn upload_all(client: TestClient, tree: Str, files: [Str]) {
+  for file in files {
+    (path, contents) = file.cut('=')
+    expect client.put("/trees/{tree}/files/{path}", contents else "", :text).status() == 201
+  }
+}

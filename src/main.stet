@@ -4,6 +4,7 @@
 import cores
 import settings
 import system
+import server/attachments
 import server/auth
 import server/config
 import server/http
@@ -12,6 +13,10 @@ import server/saved_state
 import ./accounts
 import ./state { database, manager_role }
 import ./tree_routes
+
+const store_options = saved_state.Options {
+  files: attachments.Options { max_bytes_per_owner: 1 << 40, max_files_per_owner: 1_000_000 },
+}
 
 fn add_routes(edit router: http.Router<Text>) {
   accounts.add_routes(edit router)
@@ -35,7 +40,7 @@ fn main() {
 
   // Check the settings first, since opening the data may upgrade it, and that can't be undone.
   http_config.validate(host)
-  with saved_state.Store = database.open() {
+  with saved_state.Store = database.open(store_options) {
     members.add_admin_from_env("MANAGER_NAME", "MANAGER_PASSWORD", database, manager_role)
     cores.each(config.core_count(port), _ => {
       http.serve(

@@ -1,6 +1,9 @@
 // These tests run the real server on a simulated network, disk and clock.
+import tasks
 import server/scenarios { anonymous, kill, start }
-import ./client { add_member, add_tree, credentials, log_in, manager_settings, names_in }
+import ./client {
+  add_member, add_tree, credentials, log_in, manager_settings, names_in, upload_all,
+}
 
 with scenarios
 
@@ -94,5 +97,59 @@ test "a path that isn't plain is refused" {
     }
 
     expect names_in(meg, "ops", "") == []
+  })
+}
+
+// ## Files
+
+test "members upload, replace, download and delete files" {
+  with_server(() => {
+    meg = log_in("meg")
+    add_tree(meg, "ops")
+    ann = add_member(meg, "ann")
+    upload_all(ann, "ops", ["docs/plan.txt=abc", "empty="])
+    listed = meg.get("/trees/ops/folders/docs")
+    expect listed.text_at("items.0.kind") == "file" and listed.int_at("items.0.file.size") == 3
+    expect listed.text_at("items.0.file.sha256").starts_with("ba7816bf8f01cfea")
+
+    binary: List<u8> = [0, 255, 13, 10]
+    expect meg.call_with_bytes("PUT", "/trees/ops/files/docs/plan.txt", binary).status() == 200
+    kill()
+    start([])
+    expect ann.get("/trees/ops/files/docs/plan.txt").bytes() == binary
+    expect ann.get("/trees/ops/files/empty").body == ""
+    expect anonymous().get("/trees/ops/files/empty").status() == 401
+
+    expect ann.delete("/trees/ops/files/docs/plan.txt").status() == 204
+    expect ann.get("/trees/ops/files/docs/plan.txt").status() == 404
+    expect names_in(ann, "ops", "") == ["docs", "empty"]
+  })
+}
+
+test "a path is a file or a folder, and never both" {
+  with_server(() => {
+    meg = log_in("meg")
+    add_tree(meg, "ops")
+    upload_all(meg, "ops", ["docs/plan=abc"])
+    for path in ["files/", "files/docs", "files/docs/plan/a/b", "folders/docs/plan"] {
+      expect meg.put("/trees/ops/{path}", "", :text).text_at("error") == "in_the_way"
+    }
+
+    for path in ["files/docs", "folders/docs/plan"] {
+      expect meg.get("/trees/ops/{path}").status() == 404
+      expect meg.delete("/trees/ops/{path}").status() == 404
+    }
+  })
+}
+
+test "when two uploads want one name for a file and a folder, only one succeeds" {
+  with_server(() => {
+    meg = log_in("meg")
+    add_tree(meg, "ops")
+    statuses = simulate(only: [], () => {
+      tasks.map(["a", "a/b"], path => meg.put("/trees/ops/files/{path}", "x", :text).status())
+    })
+
+    expect statuses.sorted() == [201, 409]
   })
 }

@@ -1,4 +1,5 @@
 // The stored data, and the rules that every change to it has to follow.
+import server/attachments
 import server/saved_state { Tx }
 import server/store
 import ./paths
@@ -17,8 +18,13 @@ pub data Tree { version: Int = 0 }
 // A tree's name, and a path inside it.
 pub type Place = (Text, Text)
 
-// A folder. The root is one too, and every folder above an item has a row of its own.
-pub data Item { id: Int }
+pub data Upload { file: attachments.File, uploaded_at: Moment }
+
+// A file, or a folder if it has no upload. The root is a folder, and every folder above an item has
+// a row of its own.
+pub data Item { id: Int, upload: Upload? = none }
+
+pub fn Item.is_folder(self) -> Bool { @upload is none }
 
 pub data ItemIndexes { parent: store.Index<Place> }
 
@@ -40,6 +46,7 @@ pub const database = saved_state.Database<State>.new()
 
 pub State is saved_state.Stored {
   keeps_members = true
+  keeps_files = true
 
   fn rules(before: State, after: State, edit tx: Tx) {
     // A new table won't compile until it's listed here. Give it a rule, or write `name: _`.
@@ -53,6 +60,9 @@ pub State is saved_state.Stored {
       and items.all_changes(before.items, ((tree, _), _, _) => after.is_newer(before, tree))
     tx.guard_rule("a tree's version goes up whenever anything in it changes", versions_rise)
 
+    is_connected = items.all_changes(before.items, (place, _, _) => after.is_connected_at(place))
+    tx.guard_rule("every item but the root is in a folder", is_connected)
+
     has_room = trees.all_changes(before.trees, (name, _, _) => {
       items.count_under(name) <= max_items_per_tree
     })
@@ -65,4 +75,13 @@ fn State.is_newer(self, before: State, name: Str) -> Bool {
   tree = @trees.get(name) else return false
   earlier = before.trees.get(name) else return true
   tree.version > earlier.version
+}
+
+fn State.is_connected_at(self, place: Place) -> Bool {
+  has_children = @items.count_by(it => it.parent, place) > 0
+  item = @items.get(place) else return not has_children
+  parent = paths.parent(place.1) else return item.is_folder()
+  @items.get((place.0, parent)) is some(above)
+    and above.is_folder()
+    and (item.is_folder() or not has_children)
 }

@@ -1,6 +1,7 @@
 // These tests break each rule in `State.rules` on purpose. The routes never do, so nothing else
 // would notice if a rule were weakened or removed.
 
+import server/attachments { fake_file }
 import ./trees
 
 // Returns the name or message of the rule that this edit breaks, or "" if it's allowed.
@@ -45,4 +46,25 @@ test "a tree's size is limited" {
   expect broken_rule(with_trees(), 0, state => fill_ops(edit state, max_items_per_tree)) == ""
   expect broken_rule(with_trees(), 0, state => fill_ops(edit state, max_items_per_tree + 1))
     == "The tree has too many items."
+}
+
+fn upload(contents: Str) -> Upload {
+  Upload { file: fake_file(contents), uploaded_at: Moment.epoch() }
+}
+
+test "every item but the root is in a folder" {
+  var before = with_trees()
+  _ = trees.put_file(edit before, "ops", "docs/plan", upload("a"))
+  file = Item { id: 9, upload: upload("b") }
+  (path, item) = each(("a/b", some(file)), ("docs/plan/a", file), ("docs", file), ("docs", none))
+  broken = broken_rule(before, 0, state => {
+    state.trees.put("ops", Tree { version: 9 })
+    if item is some(row) {
+      state.items.put(("ops", path), row)
+    } else {
+      state.items.remove(("ops", path))
+    }
+  })
+
+  expect broken == "every item but the root is in a folder"
 }

@@ -1,12 +1,16 @@
 // The routes for trees, and the items in them.
 import error
 import json { Json }
-import server/http { Created, Reply, Request, Response, Rest, SignedIn, Staff }
+import server/attachments
+import server/http { Created, Reply, Request, Response, Rest, SignedIn, Staff, Stream }
+import server/rules
 import server/verbs { Verbs }
 import ./paging { Paging }
 import ./paths
-import ./state { database, Item, TreeName }
-import ./trees
+import ./state { database, Item, TreeName, Upload }
+import ./trees { Kind }
+
+const max_file_bytes = 4 << 30
 
 pub fn add_routes(edit router: http.Router<Text>) {
   router.write("POST /trees", create)
@@ -14,6 +18,11 @@ pub fn add_routes(edit router: http.Router<Text>) {
   router.write("PUT /trees/:tree/folders/*", make_folder)
   router.read("GET /trees/:tree/folders/*", browse)
   router.write("DELETE /trees/:tree/folders/*", delete_folder)
+  router.stream("GET /trees/:tree/files/*", download)
+  router.write("DELETE /trees/:tree/files/*", delete_file)
+  router.with(http.Options { max_body: max_file_bytes, stream_body: true }, group => {
+    group.write_stream("PUT /trees/:tree/files/*", upload)
+  })
 }
 
 // Returns the path at the end of a request's address, or fails with 400.
@@ -50,12 +59,21 @@ fn list(_: SignedIn<Text>, request: Request, paging: Paging) -> TreeList {
   })
 }
 
-// ## Folders
+// ## Folders and files
 
-data ItemView is Json { name: Text, path: Text }
+data FileView is Json { size: Int, sha256: Text, uploaded_at: Moment }
+data ItemView is Json { name: Text, path: Text, kind: Kind, file: FileView? }
 data FolderView is Json { tree: Text, path: Text, items: List<ItemView>, next: Text? }
 
-fn item_view(path: Str, _item: Item) -> ItemView { ItemView { name: paths.name(path), path } }
+fn item_view(path: Str, item: Item) -> ItemView {
+  file = item.upload.map(upload => FileView {
+    size: upload.file.blob.size,
+    sha256: upload.file.sha256,
+    uploaded_at: upload.uploaded_at,
+  })
+
+  ItemView { name: paths.name(path), path, kind: trees.kind_of(item), file }
+}
 
 fn make_folder(caller: SignedIn<Text>, request: Request, tree: Str, rest: Rest) -> Response {
   path = path_in(rest)
@@ -67,17 +85,60 @@ fn make_folder(caller: SignedIn<Text>, request: Request, tree: Str, rest: Rest) 
 fn browse(_: SignedIn<Text>, request: Request, tree: Str, rest: Rest, paging: Paging) -> Response {
   path = path_in(rest)
   database.read(request, state => {
-    if not state.items.has((tree, path)) { fail error.not_found("There is no such folder.") }
+    _ = trees.find(state, tree, path, :folder)
     children = state.items.all_with_key(it => it.parent, (tree, path))
     page = children.page(paging.from, paging.limit, ((_, child), item) => item_view(child, item))
     http.json_of(200, FolderView { tree, path, items: page.items, next: page.next })
   })
 }
 
-fn delete_folder(caller: SignedIn<Text>, request: Request, tree: Str, rest: Rest) -> Response {
+fn upload(caller: SignedIn<Text>, edit out: Stream, request: Request, tree: Str, rest: Rest) {
   path = path_in(rest)
+  attachments.receive(
+    request,
+    rules.caller(caller),
+    database.upload_folder(),
+    max_file_bytes,
+    edit out,
+    database,
+    (state, tx) => {
+      trees.check_writable(state, tree, path, :file)
+      tx.user_id
+    },
+    (state, tx, file) => {
+      is_new = trees.put_file(edit state, tree, path, Upload { file, uploaded_at: tx.now })
+      view = item_view(path, trees.find(state, tree, path, :file))
+      http.json_of(if is_new { 201 } else { 200 }, view)
+    },
+  )
+}
+
+fn download(_: SignedIn<Text>, edit out: Stream, request: Request, tree: Str, rest: Rest) {
+  path = path_in(rest)
+  item = trees.find(database.state(), tree, path, :file)
+  stored = item.upload else panic("a file has an upload")
+  folder = database.upload_folder()
+  attachments.send(
+    request,
+    folder,
+    stored.file,
+    "application/octet-stream",
+    paths.name(path),
+    edit out,
+  )
+}
+
+fn delete_folder(caller: SignedIn<Text>, request: Request, tree: Str, rest: Rest) -> Response {
+  delete(caller, request, tree, path_in(rest), :folder)
+}
+
+fn delete_file(caller: SignedIn<Text>, request: Request, tree: Str, rest: Rest) -> Response {
+  delete(caller, request, tree, path_in(rest), :file)
+}
+
+fn delete(caller: SignedIn<Text>, request: Request, tree: Str, path: Str, kind: Kind) -> Response {
   database.write(request, caller, (state, _) => {
-    trees.remove_folder(edit state, tree, path)
+    trees.remove(edit state, tree, path, kind)
     http.empty(204)
   })
 }
