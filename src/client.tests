@@ -1,6 +1,6 @@
 // Steps that the tests of the whole server share.
 import json
-import server/scenarios { TestClient, anonymous, as_user }
+import server/scenarios { Reply, TestClient, anonymous, as_user }
 
 pub const manager_settings: List<Text> = ["MANAGER_NAME=meg", "MANAGER_PASSWORD=meg password"]
 
@@ -34,4 +34,21 @@ pub fn upload_all(client: TestClient, tree: Str, files: [Str]) {
     (path, contents) = file.cut('=')
     expect client.put("/trees/{tree}/files/{path}", contents else "", :text).status() == 201
   }
+}
+
+// Returns the new merge's address.
+pub fn propose(manager: TestClient, source: Str, target: Str) -> Text {
+  body = json.object().put("source", source).put("target", target).finish()
+  "/merges/{manager.post("/merges", body).text_at("id")}"
+}
+
+// Returns a line for each entry of the list at `key`, with those of `fields` that the entry has.
+pub fn lines_of(reply: Reply, key: Str, fields: [Str]) -> List<Text> {
+  doc = json.parse(reply.body)
+  var lines = List<Text>()
+  for entry in doc.at(key).items() {
+    lines.push(fields.filter_map(field => entry.at(field).as_text()).join(" | "))
+  }
+
+  lines
 }

@@ -11,6 +11,7 @@ import server/http
 import server/members
 import server/saved_state
 import ./accounts
+import ./merge_routes
 import ./state { database, manager_role }
 import ./tree_routes
 
@@ -21,6 +22,7 @@ const store_options = saved_state.Options {
 fn add_routes(edit router: http.Router<Text>) {
   accounts.add_routes(edit router)
   tree_routes.add_routes(edit router)
+  merge_routes.add_routes(edit router)
   router.health("/healthz", () => true)
 }
 

@@ -1,8 +1,9 @@
 // These tests run the real server on a simulated network, disk and clock.
 import tasks
-import server/scenarios { anonymous, kill, start }
+import server/scenarios { TestClient, anonymous, kill, start }
 import ./client {
-  add_member, add_tree, credentials, log_in, manager_settings, names_in, upload_all,
+  add_member, add_tree, credentials, lines_of, log_in, manager_settings, names_in, propose,
+  upload_all,
 }
 
 with scenarios
@@ -151,5 +152,54 @@ test "when two uploads want one name for a file and a folder, only one succeeds"
     })
 
     expect statuses.sorted() == [201, 409]
+  })
+}
+
+// ## Proposing a merge
+
+// Fills two trees that have every kind of clash, and proposes to merge them. Returns the manager,
+// and the merge's address.
+fn set_up_merge() -> (TestClient, Text) {
+  meg = log_in("meg")
+  for name in ["sales", "ops"] { add_tree(meg, name) }
+  upload_all(meg, "sales", [
+    "docs/new=s1", "docs/plan.txt=s2", "logo=same", "notes=s3", "tax/2020=s4",
+  ])
+  upload_all(meg, "ops", ["docs/plan.txt=o1", "logo=same", "notes/may=o2", "rota=o3", "tax=o4"])
+  (meg, propose(meg, "sales", "ops"))
+}
+
+test "a proposal lists identical files, differing files, and files that meet folders" {
+  with_server(() => {
+    (meg, merge) = set_up_merge()
+    expect lines_of(meg.get("{merge}/clashes"), "clashes", ["path", "kind"]) == [
+      "docs/plan.txt | differing",
+      "logo | identical",
+      "notes | file_meets_folder",
+      "tax | folder_meets_file",
+    ]
+
+    identical = meg.get("{merge}/clashes?kind=identical")
+    expect lines_of(identical, "clashes", ["path"]) == ["logo"]
+    expect identical.int_at("clashes.0.target.size") == 4
+
+    next = meg.get("{merge}/clashes?limit=3").text_at("next")
+    expect lines_of(meg.get("{merge}/clashes?from={next}"), "clashes", ["path"]) == ["tax"]
+  })
+}
+
+test "only a manager proposes or withdraws a merge, of two trees that exist" {
+  with_server(() => {
+    (meg, merge) = set_up_merge()
+    ann = add_member(meg, "ann")
+    expect ann.post("/merges", `{"source":"sales","target":"ops"}`).status() == 403
+    expect meg.post("/merges", `{"source":"ops","target":"ops"}`).status() == 400
+    expect meg.post("/merges", `{"source":"none","target":"ops"}`).status() == 404
+    expect meg.post("/merges", `{"source":"ops","target":"none"}`).status() == 404
+    expect lines_of(ann.get("/merges"), "merges", ["source", "target"]) == ["sales | ops"]
+
+    expect ann.delete(merge).status() == 403
+    expect meg.delete(merge).status() == 204
+    expect ann.get(merge).status() == 404
   })
 }

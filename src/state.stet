@@ -2,6 +2,7 @@
 import server/attachments
 import server/saved_state { Tx }
 import server/store
+import ./clashes { Content }
 import ./paths
 
 pub const manager_role = 1
@@ -26,6 +27,10 @@ pub data Item { id: Int, upload: Upload? = none }
 
 pub fn Item.is_folder(self) -> Bool { @upload is none }
 
+pub fn Item.content(self) -> Content {
+  if @upload is some(upload) { :file(upload.file.sha256) } else { :folder }
+}
+
 pub data ItemIndexes { parent: store.Index<Place> }
 
 pub ItemIndexes is store.Indexes<Place, Item> {
@@ -34,10 +39,14 @@ pub ItemIndexes is store.Indexes<Place, Item> {
   }
 }
 
+// A proposal to pour the tree `source` into the tree `target`.
+pub data Merge { source: Text, target: Text, proposed_at: Moment }
+
 pub type State {
   pub trees: store.Table<Text, Tree> = store.Table(),  // by name
   pub items: store.Table<Place, Item, store.InMemory, ItemIndexes> = store.Table(),
   pub items_made: Int = 0,  // The newest item's id. Ids never leave the server.
+  pub merges: store.Table<Text, Merge> = store.Table(),  // by id
 }
 
 pub State is store.Tables
@@ -50,11 +59,14 @@ pub State is saved_state.Stored {
 
   fn rules(before: State, after: State, edit tx: Tx) {
     // A new table won't compile until it's listed here. Give it a rule, or write `name: _`.
-    State { trees, items, items_made: _ } = after
+    State { trees, items, items_made: _, merges } = after
     is_manager = tx.role >= manager_role
 
     only_managers_add = is_manager or trees.size() == before.trees.size()
     tx.guard_rule("only a manager can add a tree", only_managers_add)
+
+    only_managers_merge = merges.all_changes(before.merges, (_, _, _) => is_manager)
+    tx.guard_rule("only a manager can merge", only_managers_merge)
 
     versions_rise = trees.all_changes(before.trees, (name, _, _) => after.is_newer(before, name))
       and items.all_changes(before.items, ((tree, _), _, _) => after.is_newer(before, tree))

@@ -68,3 +68,11 @@ test "every item but the root is in a folder" {
 
   expect broken == "every item but the root is in a folder"
 }
+
+const proposal = Merge { source: "sales", target: "ops", proposed_at: Moment.epoch() }
+
+test "only a manager can merge" {
+  expect broken_rule(with_trees(), manager_role, state => state.merges.put("m", proposal)) == ""
+  expect broken_rule(with_trees(), 0, state => state.merges.put("m", proposal))
+    == "only a manager can merge"
+}

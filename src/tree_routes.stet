@@ -61,18 +61,23 @@ fn list(_: SignedIn<Text>, request: Request, paging: Paging) -> TreeList {
 
 // ## Folders and files
 
-data FileView is Json { size: Int, sha256: Text, uploaded_at: Moment }
+pub data FileView { size: Int, sha256: Text, uploaded_at: Moment }
+pub FileView is Json
+
 data ItemView is Json { name: Text, path: Text, kind: Kind, file: FileView? }
 data FolderView is Json { tree: Text, path: Text, items: List<ItemView>, next: Text? }
 
-fn item_view(path: Str, item: Item) -> ItemView {
-  file = item.upload.map(upload => FileView {
+// Returns none for a folder.
+pub fn file_view(item: Item) -> FileView? {
+  item.upload.map(upload => FileView {
     size: upload.file.blob.size,
     sha256: upload.file.sha256,
     uploaded_at: upload.uploaded_at,
   })
+}
 
-  ItemView { name: paths.name(path), path, kind: trees.kind_of(item), file }
+fn item_view(path: Str, item: Item) -> ItemView {
+  ItemView { name: paths.name(path), path, kind: trees.kind_of(item), file: file_view(item) }
 }
 
 fn make_folder(caller: SignedIn<Text>, request: Request, tree: Str, rest: Rest) -> Response {
