@@ -42,6 +42,11 @@ pub fn propose(manager: TestClient, source: Str, target: Str) -> Text {
   "/merges/{manager.post("/merges", body).text_at("id")}"
 }
 
+pub fn choose(manager: TestClient, merge: Str, path: Str, choice: Str) {
+  body = json.object().put("choice", choice).finish()
+  expect manager.put("{merge}/choices/{path}", body).status() == 204
+}
+
 // Returns a line for each entry of the list at `key`, with those of `fields` that the entry has.
 pub fn lines_of(reply: Reply, key: Str, fields: [Str]) -> List<Text> {
   doc = json.parse(reply.body)

@@ -2,7 +2,7 @@
 import tasks
 import server/scenarios { TestClient, anonymous, kill, start }
 import ./client {
-  add_member, add_tree, credentials, lines_of, log_in, manager_settings, names_in, propose,
+  add_member, add_tree, choose, credentials, lines_of, log_in, manager_settings, names_in, propose,
   upload_all,
 }
 
@@ -201,5 +201,35 @@ test "only a manager proposes or withdraws a merge, of two trees that exist" {
     expect ann.delete(merge).status() == 403
     expect meg.delete(merge).status() == 204
     expect ann.get(merge).status() == 404
+  })
+}
+
+// ## Choices
+
+test "each clash shows the closest choice, and a cleared choice leaves the next one in charge" {
+  with_server(() => {
+    (meg, merge) = set_up_merge()
+    choose(meg, merge, "docs/plan.txt", "prefer_source")
+    expect not meg.get("{merge}/clashes?kind=file_meets_folder").contains("governed_by")
+    choose(meg, merge, "docs", "skip")
+    choose(meg, merge, "", "keep_both")
+    clashes = meg.get("{merge}/clashes")
+    expect clashes.text_at("clashes.0.governed_by.choice") == "prefer_source"
+    expect clashes.text_at("clashes.2.governed_by.choice") == "keep_both"
+
+    expect meg.delete("{merge}/choices/docs/plan.txt").status() == 204
+    expect meg.get("{merge}/clashes").text_at("clashes.0.governed_by.at") == "docs"
+    expect lines_of(meg.get("{merge}/choices"), "choices", ["at", "choice"])
+      == [" | keep_both", "docs | skip"]
+  })
+}
+
+test "a choice has to be a manager's, and about something in the source" {
+  with_server(() => {
+    (meg, merge) = set_up_merge()
+    expect add_member(meg, "ann").put("{merge}/choices/docs", `{"choice":"skip"}`).status() == 403
+    expect meg.put("{merge}/choices/rota", `{"choice":"skip"}`).status() == 404
+    expect meg.put("{merge}/choices/docs", `{"choice":"both"}`).status() == 400
+    expect meg.delete("{merge}/choices/docs").status() == 404
   })
 }

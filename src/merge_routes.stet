@@ -1,12 +1,13 @@
 // The routes by which a manager merges two trees. Members can follow along.
 import json { Json }
-import server/http { Created, Reply, Request, Response, SignedIn, Staff }
+import server/http { Created, Reply, Request, Response, Rest, SignedIn, Staff }
 import server/verbs { Verbs }
+import ./choices { Choice, Ruling }
 import ./clashes { Clash }
 import ./merges
 import ./paging { Paging }
 import ./state { database, Merge, TreeName }
-import ./tree_routes { FileView, file_view }
+import ./tree_routes { FileView, file_view, path_in }
 
 pub fn add_routes(edit router: http.Router<Text>) {
   router.write("POST /merges", propose)
@@ -14,6 +15,9 @@ pub fn add_routes(edit router: http.Router<Text>) {
   router.read("GET /merges/:id", show)
   router.write("DELETE /merges/:id", withdraw)
   router.read("GET /merges/:id/clashes", list_clashes)
+  router.read("GET /merges/:id/choices", list_choices)
+  router.write("PUT /merges/:id/choices/*", choose)
+  router.write("DELETE /merges/:id/choices/*", clear_choice)
 }
 
 // ## Proposals
@@ -57,8 +61,16 @@ fn withdraw(caller: Staff<Text>, request: Request, id: Str) -> Response {
 
 data ClashFilter is http.Query { kind: Clash? = none }
 
-// `source` and `target` are left out for a side that has a folder.
-data ClashView is Json { path: Text, kind: Clash, source: FileView?, target: FileView? }
+// `source` and `target` are left out for a side that has a folder, and `governed_by` if no choice
+// covers the path.
+data ClashView is Json {
+  path: Text,
+  kind: Clash,
+  source: FileView?,
+  target: FileView?,
+  governed_by: Ruling?,
+}
+
 data ClashList is Json { clashes: List<ClashView>, next: Text? }
 
 // This compares the trees as they are now.
@@ -71,15 +83,52 @@ fn list_clashes(
 ) -> ClashList {
   database.read(request, state => {
     merge = merges.find(state, id)
+    chosen = merges.choices_of(state, id)
     page = state.items.all()
       .under(merge.source)
       .page(paging.from, paging.limit, ((_, path), ours) => {
         theirs = try state.items.get((merge.target, path))
         kind = try clashes.classify(ours.content(), theirs.content())
         if filter.kind is some(wanted) and kind != wanted { return none }
-        ClashView { path, kind, source: file_view(ours), target: file_view(theirs) }
+        ClashView {
+          path,
+          kind,
+          source: file_view(ours),
+          target: file_view(theirs),
+          governed_by: choices.governing(chosen, path),
+        }
       })
 
     ClashList { clashes: page.items, next: page.next }
+  })
+}
+
+// ## Choices
+
+data NewChoice is Json { choice: Choice }
+data ChoiceList is Json { choices: List<Ruling>, next: Text? }
+
+fn choose(caller: Staff<Text>, request: Request, id: Str, rest: Rest, new: NewChoice) -> Response {
+  path = path_in(rest)
+  database.write(request, caller, (state, _) => {
+    merges.choose(edit state, id, path, new.choice)
+    http.empty(204)
+  })
+}
+
+fn clear_choice(caller: Staff<Text>, request: Request, id: Str, rest: Rest) -> Response {
+  path = path_in(rest)
+  database.write(request, caller, (state, _) => {
+    merges.clear_choice(edit state, id, path)
+    http.empty(204)
+  })
+}
+
+fn list_choices(_: SignedIn<Text>, request: Request, id: Str, paging: Paging) -> ChoiceList {
+  database.read(request, state => {
+    _ = merges.find(state, id)
+    rows = state.choices.all().under(id)
+    page = rows.page(paging.from, paging.limit, ((_, at), choice) => Ruling { at, choice })
+    ChoiceList { choices: page.items, next: page.next }
   })
 }

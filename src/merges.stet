@@ -1,5 +1,6 @@
 // A merge's life in the store, from its proposal on.
 import error
+import ./choices { Choice, Choices }
 import ./state { Merge, State }
 import ./trees
 
@@ -20,4 +21,27 @@ pub fn propose(edit state: State, id: Str, take merge: Merge) {
 pub fn withdraw(edit state: State, id: Str) {
   _ = find(state, id)
   state.merges.remove(id)
+  _ = state.choices.remove_range(:under(id))
+}
+
+// ## Choices
+
+pub fn choices_of(state: State, id: Str) -> Choices {
+  Map.of(state.choices.all().under(id).to_list(), (((_, path), choice)) => (path, choice))
+}
+
+// A path that the source doesn't have is refused, so that a misspelled choice isn't just ignored.
+pub fn choose(edit state: State, id: Str, path: Str, choice: Choice) {
+  merge = find(state, id)
+  if not state.items.has((merge.source, path)) {
+    fail error.not_found("The source has nothing at that path.")
+  }
+
+  state.choices.put((id, path), choice)
+}
+
+pub fn clear_choice(edit state: State, id: Str, path: Str) {
+  _ = find(state, id)
+  if not state.choices.has((id, path)) { fail error.not_found("No choice was made there.") }
+  state.choices.remove((id, path))
 }

@@ -2,6 +2,7 @@
 import server/attachments
 import server/saved_state { Tx }
 import server/store
+import ./choices { Choice }
 import ./clashes { Content }
 import ./paths
 
@@ -47,6 +48,7 @@ pub type State {
   pub items: store.Table<Place, Item, store.InMemory, ItemIndexes> = store.Table(),
   pub items_made: Int = 0,  // The newest item's id. Ids never leave the server.
   pub merges: store.Table<Text, Merge> = store.Table(),  // by id
+  pub choices: store.Table<(Text, Text), Choice> = store.Table(),  // by merge and source path
 }
 
 pub State is store.Tables
@@ -59,13 +61,14 @@ pub State is saved_state.Stored {
 
   fn rules(before: State, after: State, edit tx: Tx) {
     // A new table won't compile until it's listed here. Give it a rule, or write `name: _`.
-    State { trees, items, items_made: _, merges } = after
+    State { trees, items, items_made: _, merges, choices } = after
     is_manager = tx.role >= manager_role
 
     only_managers_add = is_manager or trees.size() == before.trees.size()
     tx.guard_rule("only a manager can add a tree", only_managers_add)
 
     only_managers_merge = merges.all_changes(before.merges, (_, _, _) => is_manager)
+      and choices.all_changes(before.choices, (_, _, _) => is_manager)
     tx.guard_rule("only a manager can merge", only_managers_merge)
 
     versions_rise = trees.all_changes(before.trees, (name, _, _) => after.is_newer(before, name))

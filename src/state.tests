@@ -75,4 +75,6 @@ test "only a manager can merge" {
   expect broken_rule(with_trees(), manager_role, state => state.merges.put("m", proposal)) == ""
   expect broken_rule(with_trees(), 0, state => state.merges.put("m", proposal))
     == "only a manager can merge"
+  expect broken_rule(with_trees(), 0, state => state.choices.put(("m", ""), :skip))
+    == "only a manager can merge"
 }
