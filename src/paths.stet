@@ -29,6 +29,12 @@ pub fn name(path: Str) -> Str {
   if path.find_last('/') is some(slash) { path[slash + 1..] } else { path }
 }
 
+// Returns the end of the name from its last dot, or "" if it has no dot but a leading one.
+pub fn extension(path: Str) -> Str {
+  if name(path).find_last('.') is some(dot) and dot > 0 { name(path)[dot..] } else { "" }
+}
+
+expect extension("a/b.tar.gz") == ".gz" and extension(each("a.b/c", "a/.profile", "")) == ""
 expect parent("a/b/c") == "a/b" and parent("a") == "" and parent("") is none
 expect name("a/b/c.txt") == "c.txt" and name("a") == "a"
 
