@@ -47,6 +47,11 @@ pub fn choose(manager: TestClient, merge: Str, path: Str, choice: Str) {
   expect manager.put("{merge}/choices/{path}", body).status() == 204
 }
 
+// Returns the new preview's address.
+pub fn preview(manager: TestClient, merge: Str) -> Text {
+  "{merge}/previews/{manager.post("{merge}/previews", "").text_at("preview.id")}"
+}
+
 // Returns a line for each entry of the list at `key`, with those of `fields` that the entry has.
 pub fn lines_of(reply: Reply, key: Str, fields: [Str]) -> List<Text> {
   doc = json.parse(reply.body)

@@ -12,6 +12,7 @@ import server/members
 import server/saved_state
 import ./accounts
 import ./merge_routes
+import ./refusals
 import ./state { database, manager_role }
 import ./tree_routes
 
@@ -50,7 +51,7 @@ fn main() {
         port,
         http_config,
         sign_in,
-        http.coded_errors,
+        refusals.respond,
         add_routes,
         store: database.upkeep(),
       )

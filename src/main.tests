@@ -2,8 +2,8 @@
 import tasks
 import server/scenarios { TestClient, anonymous, kill, start }
 import ./client {
-  add_member, add_tree, choose, credentials, lines_of, log_in, manager_settings, names_in, propose,
-  upload_all,
+  add_member, add_tree, choose, credentials, lines_of, log_in, manager_settings, names_in, preview,
+  propose, upload_all,
 }
 
 with scenarios
@@ -231,5 +231,69 @@ test "a choice has to be a manager's, and about something in the source" {
     expect meg.put("{merge}/choices/rota", `{"choice":"skip"}`).status() == 404
     expect meg.put("{merge}/choices/docs", `{"choice":"both"}`).status() == 400
     expect meg.delete("{merge}/choices/docs").status() == 404
+  })
+}
+
+// ## Previews
+
+// Settles the conflicts of `set_up_merge`, so that there's a file with each outcome.
+fn choose_one_of_each(meg: TestClient, merge: Str) {
+  choose(meg, merge, "", "prefer_target")
+  choose(meg, merge, "docs", "skip")
+  choose(meg, merge, "docs/plan.txt", "keep_both")
+  choose(meg, merge, "notes", "prefer_source")
+}
+
+test "a preview accounts for every source file, and changes nothing" {
+  with_server(() => {
+    (meg, merge) = set_up_merge()
+    choose_one_of_each(meg, merge)
+    before = meg.get("/trees").body
+    shown = preview(meg, merge)
+    expect lines_of(meg.get("{shown}/items"), "items", ["path", "kind", "outcome", "to"]) == [
+      " | folder | moved | ",
+      "docs | folder | skipped",
+      "docs/new | file | skipped",
+      "docs/plan.txt | file | renamed | docs/plan (from sales).txt",
+      "logo | file | identical | logo",
+      "notes | file | moved | notes",
+      "tax | folder | displaced | Displaced/sales/tax",
+      "tax/2020 | file | displaced | Displaced/sales/tax/2020",
+    ]
+
+    expect lines_of(meg.get("{shown}/set-aside"), "items", ["path", "to"])
+      == ["notes | Displaced/ops/notes", "notes/may | Displaced/ops/notes/may"]
+    expect lines_of(meg.get("{shown}/items?outcome=moved"), "items", ["path"]) == ["", "notes"]
+    expect meg.get(merge).json_at("preview.source_files")
+      == `{"moved":1,"identical":1,"renamed":1,"displaced":1,"skipped":1}`
+    expect meg.get("/trees").body == before
+  })
+}
+
+test "there's no preview until every conflict has a choice" {
+  with_server(() => {
+    (meg, merge) = set_up_merge()
+    choose(meg, merge, "docs", "keep_both")
+    refusal = meg.post("{merge}/previews", "")
+    expect refusal.status() == 409 and refusal.text_at("error") == "undecided"
+    expect refusal.text_at("path") == "notes"
+    expect lines_of(meg.get("{merge}/clashes?undecided=true"), "clashes", ["path"])
+      == ["notes", "tax"]
+  })
+}
+
+test "there's no preview if a new path would be too long to ask for" {
+  with_server(() => {
+    (meg, merge) = set_up_merge()
+    long = "a".repeat(1_020)
+    for tree in ["sales", "ops"] { upload_all(meg, tree, ["{long}={tree}"]) }
+    for choice in ["keep_both", "prefer_source", "prefer_target"] {
+      choose(meg, merge, "", choice)
+      refusal = meg.post("{merge}/previews", "")
+      expect refusal.text_at("error") == "path_too_long" and refusal.text_at("path") == long
+    }
+
+    choose(meg, merge, long, "skip")
+    expect meg.post("{merge}/previews", "").status() == 201
   })
 }

@@ -6,8 +6,11 @@ import ./choices { Choice, Ruling }
 import ./clashes { Clash }
 import ./merges
 import ./paging { Paging }
-import ./state { database, Merge, TreeName }
+import ./planning { Outcome, Tally }
+import ./previews
+import ./state { database, Merge, State, TreeName }
 import ./tree_routes { FileView, file_view, path_in }
+import ./trees { Kind }
 
 pub fn add_routes(edit router: http.Router<Text>) {
   router.write("POST /merges", propose)
@@ -18,16 +21,48 @@ pub fn add_routes(edit router: http.Router<Text>) {
   router.read("GET /merges/:id/choices", list_choices)
   router.write("PUT /merges/:id/choices/*", choose)
   router.write("DELETE /merges/:id/choices/*", clear_choice)
+  router.write("POST /merges/:id/previews", make_preview)
+  router.read("GET /merges/:id/previews/:preview/items", list_steps)
+  router.read("GET /merges/:id/previews/:preview/set-aside", list_set_aside)
 }
 
 // ## Proposals
 
 data Proposal is Json { source: TreeName, target: TreeName }
-data MergeView is Json { id: Text, source: Text, target: Text, proposed_at: Moment }
+
+data PreviewView is Json {
+  id: Text,
+  is_stale: Bool,
+  source_files: Tally,
+  target_items_set_aside: Int,
+}
+
+data MergeView is Json {
+  id: Text,
+  source: Text,
+  target: Text,
+  proposed_at: Moment,
+  preview: PreviewView?,
+}
+
 data MergeList is Json { merges: List<MergeView>, next: Text? }
 
-fn merge_view(id: Str, merge: Merge) -> MergeView {
-  MergeView { id, source: merge.source, target: merge.target, proposed_at: merge.proposed_at }
+fn merge_view(state: State, id: Str) -> MergeView {
+  merge = merges.find(state, id)
+  preview = merge.preview.map(made => PreviewView {
+    id: made.id,
+    is_stale: made.basis != state.basis_of(merge),
+    source_files: made.source_files,
+    target_items_set_aside: made.target_items_set_aside,
+  })
+
+  MergeView {
+    id,
+    source: merge.source,
+    target: merge.target,
+    proposed_at: merge.proposed_at,
+    preview,
+  }
 }
 
 fn propose(caller: Staff<Text>, request: Request, proposal: Proposal) -> Response {
@@ -35,20 +70,18 @@ fn propose(caller: Staff<Text>, request: Request, proposal: Proposal) -> Respons
     id = tx.new_id()
     merge = Merge { source: proposal.source, target: proposal.target, proposed_at: tx.now }
     merges.propose(edit state, id, merge)
-    Created(merge_view(id, merge)).respond()
+    Created(merge_view(state, id)).respond()
   })
 }
 
 fn list(_: SignedIn<Text>, request: Request, paging: Paging) -> MergeList {
   database.read(request, state => {
-    page = state.merges.all().page(paging.from, paging.limit, (id, merge) => merge_view(id, merge))
+    page = state.merges.all().page(paging.from, paging.limit, (id, _) => merge_view(state, id))
     MergeList { merges: page.items, next: page.next }
   })
 }
 
-fn show(_: SignedIn<Text>, id: Str) -> MergeView {
-  merge_view(id, merges.find(database.state(), id))
-}
+fn show(_: SignedIn<Text>, id: Str) -> MergeView { merge_view(database.state(), id) }
 
 fn withdraw(caller: Staff<Text>, request: Request, id: Str) -> Response {
   database.write(request, caller, (state, _) => {
@@ -59,7 +92,7 @@ fn withdraw(caller: Staff<Text>, request: Request, id: Str) -> Response {
 
 // ## Clashes
 
-data ClashFilter is http.Query { kind: Clash? = none }
+data ClashFilter is http.Query { kind: Clash? = none, undecided: Bool = false }
 
 // `source` and `target` are left out for a side that has a folder, and `governed_by` if no choice
 // covers the path.
@@ -84,20 +117,15 @@ fn list_clashes(
   database.read(request, state => {
     merge = merges.find(state, id)
     chosen = merges.choices_of(state, id)
-    page = state.items.all()
-      .under(merge.source)
-      .page(paging.from, paging.limit, ((_, path), ours) => {
-        theirs = try state.items.get((merge.target, path))
-        kind = try clashes.classify(ours.content(), theirs.content())
-        if filter.kind is some(wanted) and kind != wanted { return none }
-        ClashView {
-          path,
-          kind,
-          source: file_view(ours),
-          target: file_view(theirs),
-          governed_by: choices.governing(chosen, path),
-        }
-      })
+    rows = state.items.all().under(merge.source)
+    page = rows.page(paging.from, paging.limit, ((_, path), ours) => {
+      theirs = try state.items.get((merge.target, path))
+      kind = try clashes.classify(ours.content(), theirs.content())
+      if filter.kind is some(wanted) and kind != wanted { return none }
+      governed_by = choices.governing(chosen, path)
+      if filter.undecided and (kind == :identical or governed_by is not none) { return none }
+      ClashView { path, kind, source: file_view(ours), target: file_view(theirs), governed_by }
+    })
 
     ClashList { clashes: page.items, next: page.next }
   })
@@ -130,5 +158,57 @@ fn list_choices(_: SignedIn<Text>, request: Request, id: Str, paging: Paging) ->
     rows = state.choices.all().under(id)
     page = rows.page(paging.from, paging.limit, ((_, at), choice) => Ruling { at, choice })
     ChoiceList { choices: page.items, next: page.next }
+  })
+}
+
+// ## Previews
+
+fn make_preview(caller: Staff<Text>, request: Request, id: Str) -> Response {
+  draft = database.read(request, state => previews.draft(state, id))
+  database.write(request, caller, (state, tx) => {
+    previews.save(edit state, id, tx.new_id(), draft)
+    Created(merge_view(state, id)).respond()
+  })
+}
+
+data StepFilter is http.Query { outcome: Outcome? = none }
+data StepView is Json { path: Text, kind: Kind, outcome: Outcome, to: Text?, governed_by: Ruling? }
+data StepList is Json { items: List<StepView>, next: Text? }
+
+fn list_steps(
+  _: SignedIn<Text>,
+  request: Request,
+  id: Str,
+  preview: Str,
+  filter: StepFilter,
+  paging: Paging,
+) -> StepList {
+  database.read(request, state => {
+    _ = previews.find(state, id, preview)
+    page = state.steps.all().under(id).page(paging.from, paging.limit, ((_, path), step) => {
+      if filter.outcome is some(wanted) and step.outcome != wanted { return none }
+      kind: Kind = if step.content == :folder { :folder } else { :file }
+      StepView { path, kind, outcome: step.outcome, to: step.to, governed_by: step.governed_by }
+    })
+
+    StepList { items: page.items, next: page.next }
+  })
+}
+
+data MoveView is Json { path: Text, to: Text }
+data MoveList is Json { items: List<MoveView>, next: Text? }
+
+fn list_set_aside(
+  _: SignedIn<Text>,
+  request: Request,
+  id: Str,
+  preview: Str,
+  paging: Paging,
+) -> MoveList {
+  database.read(request, state => {
+    _ = previews.find(state, id, preview)
+    rows = state.set_aside.all().under(id)
+    page = rows.page(paging.from, paging.limit, ((_, path), to) => MoveView { path, to })
+    MoveList { items: page.items, next: page.next }
   })
 }

@@ -22,6 +22,12 @@ pub fn withdraw(edit state: State, id: Str) {
   _ = find(state, id)
   state.merges.remove(id)
   _ = state.choices.remove_range(:under(id))
+  discard_plan(edit state, id)
+}
+
+pub fn discard_plan(edit state: State, id: Str) {
+  _ = state.steps.remove_range(:under(id))
+  _ = state.set_aside.remove_range(:under(id))
 }
 
 // ## Choices
@@ -38,10 +44,12 @@ pub fn choose(edit state: State, id: Str, path: Str, choice: Choice) {
   }
 
   state.choices.put((id, path), choice)
+  state.merges.put(id, Merge { ..merge, choices_version: merge.choices_version + 1 })
 }
 
 pub fn clear_choice(edit state: State, id: Str, path: Str) {
-  _ = find(state, id)
+  merge = find(state, id)
   if not state.choices.has((id, path)) { fail error.not_found("No choice was made there.") }
   state.choices.remove((id, path))
+  state.merges.put(id, Merge { ..merge, choices_version: merge.choices_version + 1 })
 }

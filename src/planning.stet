@@ -18,6 +18,24 @@ pub data Plan {
   set_aside: Map<Text, Text>,  // The target's items that give way, from old path to new.
 }
 
+// How many source files have each outcome.
+pub data Tally { moved: Int, identical: Int, renamed: Int, displaced: Int, skipped: Int }
+pub Tally is Json
+
+pub fn Plan.tally(self) -> Tally {
+  Tally {
+    moved: @count_files(:moved),
+    identical: @count_files(:identical),
+    renamed: @count_files(:renamed),
+    displaced: @count_files(:displaced),
+    skipped: @count_files(:skipped),
+  }
+}
+
+fn Plan.count_files(self, outcome: Outcome) -> Int {
+  @steps.count((_, step) => step.content is :file(_) and step.outcome == outcome)
+}
+
 // There's a conflict at `path`, and no choice covers it.
 pub data Undecided { path: Text }
 

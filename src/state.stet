@@ -5,6 +5,7 @@ import server/store
 import ./choices { Choice }
 import ./clashes { Content }
 import ./paths
+import ./planning { Step, Tally }
 
 pub const manager_role = 1
 pub const max_items_per_tree = 50_000
@@ -40,8 +41,20 @@ pub ItemIndexes is store.Indexes<Place, Item> {
   }
 }
 
+// The versions of all that a plan depends on.
+pub data Basis { source: Int?, target: Int?, choices: Int }
+
+// The plan itself is in the tables `steps` and `set_aside`.
+pub data Preview { id: Text, basis: Basis, source_files: Tally, target_items_set_aside: Int }
+
 // A proposal to pour the tree `source` into the tree `target`.
-pub data Merge { source: Text, target: Text, proposed_at: Moment }
+pub data Merge {
+  source: Text,
+  target: Text,
+  proposed_at: Moment,
+  choices_version: Int = 0,
+  preview: Preview? = none,
+}
 
 pub type State {
   pub trees: store.Table<Text, Tree> = store.Table(),  // by name
@@ -49,9 +62,19 @@ pub type State {
   pub items_made: Int = 0,  // The newest item's id. Ids never leave the server.
   pub merges: store.Table<Text, Merge> = store.Table(),  // by id
   pub choices: store.Table<(Text, Text), Choice> = store.Table(),  // by merge and source path
+  pub steps: store.Table<(Text, Text), Step> = store.Table(),  // by merge and source path
+  pub set_aside: store.Table<(Text, Text), Text> = store.Table(),  // by merge and target path
 }
 
 pub State is store.Tables
+
+pub fn State.basis_of(self, merge: Merge) -> Basis {
+  Basis {
+    source: @trees.get(merge.source)?.version,
+    target: @trees.get(merge.target)?.version,
+    choices: merge.choices_version,
+  }
+}
 
 pub const database = saved_state.Database<State>.new()
 
@@ -61,7 +84,7 @@ pub State is saved_state.Stored {
 
   fn rules(before: State, after: State, edit tx: Tx) {
     // A new table won't compile until it's listed here. Give it a rule, or write `name: _`.
-    State { trees, items, items_made: _, merges, choices } = after
+    State { trees, items, items_made: _, merges, choices, steps, set_aside } = after
     is_manager = tx.role >= manager_role
 
     only_managers_add = is_manager or trees.size() == before.trees.size()
@@ -69,6 +92,8 @@ pub State is saved_state.Stored {
 
     only_managers_merge = merges.all_changes(before.merges, (_, _, _) => is_manager)
       and choices.all_changes(before.choices, (_, _, _) => is_manager)
+      and steps.all_changes(before.steps, (_, _, _) => is_manager)
+      and set_aside.all_changes(before.set_aside, (_, _, _) => is_manager)
     tx.guard_rule("only a manager can merge", only_managers_merge)
 
     versions_rise = trees.all_changes(before.trees, (name, _, _) => after.is_newer(before, name))

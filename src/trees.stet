@@ -1,5 +1,6 @@
 // Finding and changing the items in a tree.
 import error
+import json { Json }
 import ./paths
 import ./state { Item, State, Tree, Upload }
 
@@ -19,6 +20,7 @@ pub fn add(edit state: State, name: Str) {
 }
 
 pub type Kind = file | folder
+pub Kind is Json
 
 pub fn kind_of(item: Item) -> Kind {
   if item.is_folder() { :folder } else { :file }

@@ -1,0 +1,74 @@
+// A preview is a plan that's been saved, along with the versions of what it was made from.
+import error
+import ./merges
+import ./paths
+import ./planning { Listing, Plan, Undecided }
+import ./refusals
+import ./state { Basis, Preview, State }
+
+pub data Draft { basis: Basis, plan: Plan }
+
+// This only reads, so other writers needn't wait for it. `save` checks that it's still current.
+pub fn draft(state: State, id: Str) -> Draft {
+  merge = merges.find(state, id)
+  (source, target) = (listing(state, merge.source), listing(state, merge.target))
+  plan = planning.plan(source, target, merges.choices_of(state, id)) catch Undecided(conflict) {
+    fail refusals.conflict_at(
+      "undecided",
+      "No choice covers this conflict.",
+      merge.source,
+      conflict.path,
+    )
+  }
+
+  for path, step in plan.steps {
+    if step.to is some(to) { check_fits(merge.source, path, to) }
+  }
+
+  for path, to in plan.set_aside { check_fits(merge.target, path, to) }
+  Draft { basis: state.basis_of(merge), plan }
+}
+
+fn listing(state: State, tree: Str) -> Listing {
+  var listed = Listing { name: tree, items: Map() }
+  for row in state.items.all().under(tree) { listed.items[row.key().1] = row.value().content() }
+  listed
+}
+
+fn check_fits(tree: Str, path: Str, to: Str) {
+  if not paths.is_within_limits(to) {
+    fail refusals.conflict_at(
+      "path_too_long",
+      "This item's new path would be too long.",
+      tree,
+      path,
+    )
+  }
+}
+
+// The new preview takes the place of the merge's last one.
+pub fn save(edit state: State, id: Str, preview_id: Str, made: Draft) {
+  var merge = merges.find(state, id)
+  if made.basis != state.basis_of(merge) { fail stale() }
+  merges.discard_plan(edit state, id)
+  for path, step in made.plan.steps { state.steps.insert((id, path), step) }
+  for path, to in made.plan.set_aside { state.set_aside.insert((id, path), to) }
+  merge.preview = Preview {
+    id: preview_id,
+    basis: made.basis,
+    source_files: made.plan.tally(),
+    target_items_set_aside: made.plan.set_aside.size,
+  }
+
+  state.merges.put(id, merge)
+}
+
+// Fails unless this is the merge's latest preview, since that's the only one that is kept.
+pub fn find(state: State, id: Str, preview_id: Str) -> Preview {
+  if merges.find(state, id).preview is some(preview) and preview.id == preview_id { return preview }
+  fail error.conflict("That isn't this merge's latest preview.", code: "stale_preview")
+}
+
+fn stale() -> error.Error {
+  error.conflict("A tree or a choice has changed. Make a new preview.", code: "stale_preview")
+}
