@@ -52,6 +52,26 @@ pub fn preview(manager: TestClient, merge: Str) -> Text {
   "{merge}/previews/{manager.post("{merge}/previews", "").text_at("preview.id")}"
 }
 
+// Returns every file in a tree, as "path=contents".
+pub fn files_in(client: TestClient, tree: Str, folder: Str = "") -> List<Text> {
+  listing = client.get("/trees/{tree}/folders/{folder.percent_encode(path_bytes)}")
+  var files = List<Text>()
+  for i in 0..listing.int_at("items.size") {
+    path = listing.text_at("items.{i}.path")
+    if listing.text_at("items.{i}.kind") == "folder" {
+      files.append(files_in(client, tree, path))
+    } else {
+      files.push(
+        "{path}={client.get("/trees/{tree}/files/{path.percent_encode(path_bytes)}").body}"
+      )
+    }
+  }
+
+  files
+}
+
+const path_bytes = ascii_set_where(byte => byte.is_letter() or byte.is_digit() or byte == '/')
+
 // Returns a line for each entry of the list at `key`, with those of `fields` that the entry has.
 pub fn lines_of(reply: Reply, key: Str, fields: [Str]) -> List<Text> {
   doc = json.parse(reply.body)

@@ -2,8 +2,8 @@
 import tasks
 import server/scenarios { TestClient, anonymous, kill, start }
 import ./client {
-  add_member, add_tree, choose, credentials, lines_of, log_in, manager_settings, names_in, preview,
-  propose, upload_all,
+  add_member, add_tree, choose, credentials, files_in, lines_of, log_in, manager_settings, names_in,
+  preview, propose, upload_all,
 }
 
 with scenarios
@@ -295,5 +295,97 @@ test "there's no preview if a new path would be too long to ask for" {
 
     choose(meg, merge, long, "skip")
     expect meg.post("{merge}/previews", "").status() == 201
+  })
+}
+
+// ## Applying
+
+const ops_before: List<Text> = [
+  "docs/plan.txt=o1", "logo=same", "notes/may=o2", "rota=o3", "tax=o4",
+]
+
+const sales_before: List<Text> = [
+  "docs/new=s1", "docs/plan.txt=s2", "logo=same", "notes=s3", "tax/2020=s4",
+]
+
+const ops_after: List<Text> = [
+  "Displaced/ops/notes/may=o2",
+  "Displaced/sales/tax/2020=s4",
+  "docs/plan (from sales).txt=s2",
+  "docs/plan.txt=o1",
+  "logo=same",
+  "notes=s3",
+  "rota=o3",
+  "tax=o4",
+]
+
+// Returns the manager, and the addresses of the merge and its preview.
+fn set_up_preview() -> (TestClient, Text, Text) {
+  (meg, merge) = set_up_merge()
+  choose_one_of_each(meg, merge)
+  (meg, merge, preview(meg, merge))
+}
+
+test "applying does what the preview showed, once, and keeps the record" {
+  with_server(() => {
+    (meg, merge, shown) = set_up_preview()
+    items = meg.get("{shown}/items").body
+    expect add_member(meg, "ann").post("{shown}/apply", "").status() == 403
+    expect meg.post("{shown}/apply", "").is_time_near("applied_at", 0s)
+    kill()
+    start([])
+    expect files_in(meg, "ops") == ops_after
+    expect files_in(meg, "sales") == ["docs/new=s1"] and names_in(meg, "sales", "") == ["docs"]
+    expect meg.get("{shown}/items").body == items
+
+    for refusal in [
+      meg.post("{shown}/apply", ""),
+      meg.post("{merge}/previews", ""),
+      meg.put("{merge}/choices/docs", `{"choice":"skip"}`),
+      meg.delete("{merge}/choices/docs"),
+      meg.delete(merge),
+    ] {
+      expect refusal.text_at("error") == "already_applied"
+    }
+  })
+}
+
+test "a preview can't be applied once either tree has changed" {
+  tree = each("sales", "ops")
+  (method, path) = each(
+    ("PUT", "files/extra"),
+    ("PUT", "files/logo"),
+    ("DELETE", "files/logo"),
+    ("PUT", "folders/extra"),
+  )
+  with_server(() => {
+    (meg, merge, shown) = set_up_preview()
+    expect meg.get(merge).json_at("preview.is_stale") == "false"
+    expect meg.call(method, "/trees/{tree}/{path}", "", :text).status() < 300
+    expect meg.get(merge).json_at("preview.is_stale") == "true"
+    expect meg.post("{shown}/apply", "").text_at("error") == "stale_preview"
+
+    // A new preview works, and doesn't bring the old one back.
+    fresh = preview(meg, merge)
+    expect meg.post("{shown}/apply", "").text_at("error") == "stale_preview"
+    expect meg.post("{fresh}/apply", "").status() == 200
+  })
+}
+
+test "a preview goes stale when a choice changes, or another merge touches its trees" {
+  with_server(() => {
+    (meg, merge, shown) = set_up_preview()
+    choose(meg, merge, "docs", "keep_both")
+    expect meg.post("{shown}/apply", "").text_at("error") == "stale_preview"
+    second = preview(meg, merge)
+    expect meg.delete("{merge}/choices/docs").status() == 204
+    expect meg.post("{second}/apply", "").text_at("error") == "stale_preview"
+
+    third = preview(meg, merge)
+    add_tree(meg, "hr")
+    upload_all(meg, "hr", ["staff=h1"])
+    expect meg.get(merge).json_at("preview.is_stale") == "false"
+    expect meg.post("{preview(meg, propose(meg, "hr", "ops"))}/apply", "").status() == 200
+    expect meg.post("{third}/apply", "").text_at("error") == "stale_preview"
   })
 }

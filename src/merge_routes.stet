@@ -2,6 +2,7 @@
 import json { Json }
 import server/http { Created, Reply, Request, Response, Rest, SignedIn, Staff }
 import server/verbs { Verbs }
+import ./applying
 import ./choices { Choice, Ruling }
 import ./clashes { Clash }
 import ./merges
@@ -24,6 +25,7 @@ pub fn add_routes(edit router: http.Router<Text>) {
   router.write("POST /merges/:id/previews", make_preview)
   router.read("GET /merges/:id/previews/:preview/items", list_steps)
   router.read("GET /merges/:id/previews/:preview/set-aside", list_set_aside)
+  router.write("POST /merges/:id/previews/:preview/apply", apply)
 }
 
 // ## Proposals
@@ -43,6 +45,7 @@ data MergeView is Json {
   target: Text,
   proposed_at: Moment,
   preview: PreviewView?,
+  applied_at: Moment?,
 }
 
 data MergeList is Json { merges: List<MergeView>, next: Text? }
@@ -51,7 +54,7 @@ fn merge_view(state: State, id: Str) -> MergeView {
   merge = merges.find(state, id)
   preview = merge.preview.map(made => PreviewView {
     id: made.id,
-    is_stale: made.basis != state.basis_of(merge),
+    is_stale: merge.applied_at is none and made.basis != state.basis_of(merge),
     source_files: made.source_files,
     target_items_set_aside: made.target_items_set_aside,
   })
@@ -62,6 +65,7 @@ fn merge_view(state: State, id: Str) -> MergeView {
     target: merge.target,
     proposed_at: merge.proposed_at,
     preview,
+    applied_at: merge.applied_at,
   }
 }
 
@@ -115,7 +119,7 @@ fn list_clashes(
   paging: Paging,
 ) -> ClashList {
   database.read(request, state => {
-    merge = merges.find(state, id)
+    merge = merges.find_open(state, id)
     chosen = merges.choices_of(state, id)
     rows = state.items.all().under(merge.source)
     page = rows.page(paging.from, paging.limit, ((_, path), ours) => {
@@ -168,6 +172,13 @@ fn make_preview(caller: Staff<Text>, request: Request, id: Str) -> Response {
   database.write(request, caller, (state, tx) => {
     previews.save(edit state, id, tx.new_id(), draft)
     Created(merge_view(state, id)).respond()
+  })
+}
+
+fn apply(caller: Staff<Text>, request: Request, id: Str, preview: Str) -> Response {
+  database.write(request, caller, (state, tx) => {
+    applying.apply(edit state, id, preview, tx.now)
+    http.json_of(200, merge_view(state, id))
   })
 }
 

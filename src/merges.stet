@@ -8,6 +8,16 @@ pub fn find(state: State, id: Str) -> Merge {
   state.merges.get(id) else fail error.not_found("There is no such merge.")
 }
 
+// An applied merge is a record of what was done, so it can only be read.
+pub fn find_open(state: State, id: Str) -> Merge {
+  merge = find(state, id)
+  if merge.applied_at is not none {
+    fail error.conflict("This merge has been applied.", code: "already_applied")
+  }
+
+  merge
+}
+
 pub fn propose(edit state: State, id: Str, take merge: Merge) {
   _ = trees.version(state, merge.source)
   _ = trees.version(state, merge.target)
@@ -19,7 +29,7 @@ pub fn propose(edit state: State, id: Str, take merge: Merge) {
 }
 
 pub fn withdraw(edit state: State, id: Str) {
-  _ = find(state, id)
+  _ = find_open(state, id)
   state.merges.remove(id)
   _ = state.choices.remove_range(:under(id))
   discard_plan(edit state, id)
@@ -38,7 +48,7 @@ pub fn choices_of(state: State, id: Str) -> Choices {
 
 // A path that the source doesn't have is refused, so that a misspelled choice isn't just ignored.
 pub fn choose(edit state: State, id: Str, path: Str, choice: Choice) {
-  merge = find(state, id)
+  merge = find_open(state, id)
   if not state.items.has((merge.source, path)) {
     fail error.not_found("The source has nothing at that path.")
   }
@@ -48,7 +58,7 @@ pub fn choose(edit state: State, id: Str, path: Str, choice: Choice) {
 }
 
 pub fn clear_choice(edit state: State, id: Str, path: Str) {
-  merge = find(state, id)
+  merge = find_open(state, id)
   if not state.choices.has((id, path)) { fail error.not_found("No choice was made there.") }
   state.choices.remove((id, path))
   state.merges.put(id, Merge { ..merge, choices_version: merge.choices_version + 1 })

@@ -4,13 +4,13 @@ import ./merges
 import ./paths
 import ./planning { Listing, Plan, Undecided }
 import ./refusals
-import ./state { Basis, Preview, State }
+import ./state { Basis, Merge, Preview, State }
 
 pub data Draft { basis: Basis, plan: Plan }
 
 // This only reads, so other writers needn't wait for it. `save` checks that it's still current.
 pub fn draft(state: State, id: Str) -> Draft {
-  merge = merges.find(state, id)
+  merge = merges.find_open(state, id)
   (source, target) = (listing(state, merge.source), listing(state, merge.target))
   plan = planning.plan(source, target, merges.choices_of(state, id)) catch Undecided(conflict) {
     fail refusals.conflict_at(
@@ -48,8 +48,8 @@ fn check_fits(tree: Str, path: Str, to: Str) {
 
 // The new preview takes the place of the merge's last one.
 pub fn save(edit state: State, id: Str, preview_id: Str, made: Draft) {
-  var merge = merges.find(state, id)
-  if made.basis != state.basis_of(merge) { fail stale() }
+  var merge = merges.find_open(state, id)
+  check_current(state, merge, made.basis)
   merges.discard_plan(edit state, id)
   for path, step in made.plan.steps { state.steps.insert((id, path), step) }
   for path, to in made.plan.set_aside { state.set_aside.insert((id, path), to) }
@@ -69,6 +69,11 @@ pub fn find(state: State, id: Str, preview_id: Str) -> Preview {
   fail error.conflict("That isn't this merge's latest preview.", code: "stale_preview")
 }
 
-fn stale() -> error.Error {
-  error.conflict("A tree or a choice has changed. Make a new preview.", code: "stale_preview")
+pub fn check_current(state: State, merge: Merge, basis: Basis) {
+  if basis != state.basis_of(merge) {
+    fail error.conflict(
+      "A tree or a choice has changed. Make a new preview.",
+      code: "stale_preview",
+    )
+  }
 }

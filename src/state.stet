@@ -54,6 +54,7 @@ pub data Merge {
   proposed_at: Moment,
   choices_version: Int = 0,
   preview: Preview? = none,
+  applied_at: Moment? = none,
 }
 
 pub type State {
@@ -100,6 +101,18 @@ pub State is saved_state.Stored {
       and items.all_changes(before.items, ((tree, _), _, _) => after.is_newer(before, tree))
     tx.guard_rule("a tree's version goes up whenever anything in it changes", versions_rise)
 
+    applied_fresh = merges.all_changes(before.merges, (_, earlier, merge) => {
+      merge?.applied_at is none or (earlier is some(open) and before.has_current_preview(open))
+    })
+
+    tx.guard_rule("a merge is applied only if nothing has changed since its preview", applied_fresh)
+
+    records_stay = merges.all_old_rows(before.merges, merge => merge.applied_at is none)
+      and choices.all_changes(before.choices, ((id, _), _, _) => not before.is_applied(id))
+      and steps.all_changes(before.steps, ((id, _), _, _) => not before.is_applied(id))
+      and set_aside.all_changes(before.set_aside, ((id, _), _, _) => not before.is_applied(id))
+    tx.guard_rule("the record of an applied merge never changes", records_stay)
+
     is_connected = items.all_changes(before.items, (place, _, _) => after.is_connected_at(place))
     tx.guard_rule("every item but the root is in a folder", is_connected)
 
@@ -125,3 +138,13 @@ fn State.is_connected_at(self, place: Place) -> Bool {
     and above.is_folder()
     and (item.is_folder() or not has_children)
 }
+
+// The routes use `basis_of`. This spells the test out, so that one slip can't fool both.
+fn State.has_current_preview(self, merge: Merge) -> Bool {
+  basis = merge.preview?.basis else return false
+  basis.source == @trees.get(merge.source)?.version
+    and basis.target == @trees.get(merge.target)?.version
+    and basis.choices == merge.choices_version
+}
+
+fn State.is_applied(self, id: Str) -> Bool { @merges.get(id)?.applied_at is not none }

@@ -2,6 +2,8 @@
 // would notice if a rule were weakened or removed.
 
 import server/attachments { fake_file }
+import ./merges
+import ./previews
 import ./trees
 
 // Returns the name or message of the rule that this edit breaks, or "" if it's allowed.
@@ -77,4 +79,45 @@ test "only a manager can merge" {
     == "only a manager can merge"
   expect broken_rule(with_trees(), 0, state => state.choices.put(("m", ""), :skip))
     == "only a manager can merge"
+}
+
+// Returns a State in which the merge "m" has a current preview.
+fn with_preview() -> State {
+  var state = with_trees()
+  _ = trees.put_file(edit state, "sales", "a", upload("1"))
+  state.merges.put("m", proposal)
+  previews.save(edit state, "m", "p", previews.draft(state, "m"))
+  state
+}
+
+fn mark_applied(edit state: State) {
+  _ = state.merges.update("m", merge => { merge.applied_at = Moment.epoch() })
+}
+
+test "a merge is applied only if nothing has changed since its preview" {
+  var before = with_preview()
+  expect broken_rule(before, manager_role, mark_applied) == ""
+  match each(0..4) {
+    0 => trees.mark_changed(edit before, "sales")
+    1 => trees.mark_changed(edit before, "ops")
+    2 => merges.choose(edit before, "m", "a", :skip)
+    else => before.merges.put("m", proposal)
+  }
+
+  expect broken_rule(before, manager_role, mark_applied)
+    == "a merge is applied only if nothing has changed since its preview"
+}
+
+test "the record of an applied merge never changes" {
+  var before = with_preview()
+  mark_applied(edit before)
+  part = each(0..4)
+  broken = broken_rule(before, manager_role, state => match part {
+    0 => state.merges.remove("m")
+    1 => state.choices.put(("m", "a"), :skip)
+    2 => state.steps.remove(("m", "a"))
+    else => state.set_aside.put(("m", "a"), "b")
+  })
+
+  expect broken == "the record of an applied merge never changes"
 }
