@@ -1,7 +1,7 @@
 // Carries out a saved preview, in one change.
 import ./merges
 import ./previews
-import ./state { Merge, State }
+import ./state { Item, Merge, State }
 import ./trees
 
 pub fn apply(edit state: State, id: Str, preview_id: Str, now: Moment) {
@@ -19,7 +19,7 @@ pub fn apply(edit state: State, id: Str, preview_id: Str, now: Moment) {
   for ((_, path), step) in state.steps.all().under(id).reversed().to_list() {
     to = step.to else continue
     if step.outcome == :identical {
-      state.items.remove((merge.source, path))
+      join(edit state, merge.source, path, item_at(state, merge.target, to).id)
     } else {
       move_item(edit state, merge.source, path, merge.target, to)
     }
@@ -28,15 +28,30 @@ pub fn apply(edit state: State, id: Str, preview_id: Str, now: Moment) {
   state.merges.put(id, Merge { ..merge, applied_at: now })
 }
 
+fn item_at(state: State, tree: Str, path: Str) -> Item {
+  state.items.get((tree, path)) else panic("the trees haven't changed since the preview")
+}
+
 // A folder joins any that's at `to`, and also stays where it was if something in it was skipped.
 fn move_item(edit state: State, tree: Str, path: Str, target: Str, to: Str) {
-  item = state.items.get((tree, path)) else panic("the tree hasn't changed since the preview")
+  item = item_at(state, tree, path)
   if item.is_folder() {
-    _ = trees.ensure_folder(edit state, target, to)
-    if trees.has_children(state, tree, path) { return }
+    folder_id = trees.ensure_folder(edit state, target, to)
+    if not trees.has_children(state, tree, path) { join(edit state, tree, path, folder_id) }
   } else {
+    leave(edit state, tree, path, item)
     trees.insert(edit state, target, to, item)
   }
+}
 
+// Removes an item, whose links lead to the one with the id `into` from now on.
+fn join(edit state: State, tree: Str, path: Str, into: Int) {
+  item = item_at(state, tree, path)
+  leave(edit state, tree, path, item)
+  state.joined.insert(item.id, into)
+}
+
+fn leave(edit state: State, tree: Str, path: Str, item: Item) {
   state.items.remove((tree, path))
+  state.old_paths.put((tree, path, item.kind().name), item.id)
 }

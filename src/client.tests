@@ -72,6 +72,20 @@ pub fn files_in(client: TestClient, tree: Str, folder: Str = "") -> List<Text> {
 
 const path_bytes = ascii_set_where(byte => byte.is_letter() or byte.is_digit() or byte == '/')
 
+// Merges two trees, with one choice for everything.
+pub fn merge_all(manager: TestClient, source: Str, target: Str, choice: Str) {
+  merge = propose(manager, source, target)
+  choose(manager, merge, "", choice)
+  expect manager.post("{preview(manager, merge)}/apply", "").status() == 200
+}
+
+// Returns the address that an old one leads to.
+pub fn new_address(client: TestClient, address: Str) -> Text {
+  reply = client.get(address)
+  expect reply.status() == 307
+  reply.header("location")
+}
+
 // Returns a line for each entry of the list at `key`, with those of `fields` that the entry has.
 pub fn lines_of(reply: Reply, key: Str, fields: [Str]) -> List<Text> {
   doc = json.parse(reply.body)

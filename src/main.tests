@@ -2,8 +2,8 @@
 import tasks
 import server/scenarios { TestClient, anonymous, kill, start }
 import ./client {
-  add_member, add_tree, choose, credentials, files_in, lines_of, log_in, manager_settings, names_in,
-  preview, propose, upload_all,
+  add_member, add_tree, choose, credentials, files_in, lines_of, log_in, manager_settings,
+  merge_all, names_in, new_address, preview, propose, upload_all,
 }
 
 with scenarios
@@ -387,5 +387,96 @@ test "a preview goes stale when a choice changes, or another merge touches its t
     expect meg.get(merge).json_at("preview.is_stale") == "false"
     expect meg.post("{preview(meg, propose(meg, "hr", "ops"))}/apply", "").status() == 200
     expect meg.post("{third}/apply", "").text_at("error") == "stale_preview"
+  })
+}
+
+// ## Old paths
+
+test "old paths lead to the new locations, whatever the outcome" {
+  with_server(() => {
+    (meg, _, shown) = set_up_preview()
+    expect meg.post("{shown}/apply", "").status() == 200
+    kill()
+    start([])
+    for (from, to) in [
+      ("sales/files/notes", "ops/files/notes"),
+      ("sales/files/logo", "ops/files/logo"),
+      ("sales/files/docs/plan.txt", "ops/files/docs/plan%20%28from%20sales%29.txt"),
+      ("sales/files/tax/2020", "ops/files/Displaced/sales/tax/2020"),
+      ("sales/folders/tax", "ops/folders/Displaced/sales/tax"),
+      ("ops/files/notes/may", "ops/files/Displaced/ops/notes/may"),
+      ("ops/folders/notes", "ops/folders/Displaced/ops/notes"),
+    ] {
+      expect new_address(meg, "/trees/{from}") == "/trees/{to}"
+      expect meg.get("/trees/{to}").status() == 200
+    }
+
+    expect meg.get("/trees/sales/files/docs/new").body == "s1"
+    expect anonymous().get("/trees/sales/files/logo").status() == 401
+  })
+}
+
+test "an old path follows its file through later merges, and back" {
+  with_server(() => {
+    meg = log_in("meg")
+    for name in ["a", "b", "c"] {
+      add_tree(meg, name)
+      upload_all(meg, name, ["x={name}", "same=same"])
+    }
+
+    merge_all(meg, "a", "b", "prefer_source")
+    merge_all(meg, "b", "c", "prefer_target")
+    expect new_address(meg, "/trees/a/files/x") == "/trees/c/files/Displaced%202/b/x"
+    expect meg.get("/trees/c/files/Displaced%202/b/x").body == "a"
+    expect new_address(meg, "/trees/a/files/same") == "/trees/c/files/same"
+    expect new_address(meg, "/trees/a/folders/") == "/trees/c/folders/"
+
+    merge_all(meg, "c", "a", "keep_both")
+    expect meg.get("/trees/a/files/same").body == "same"
+    expect new_address(meg, "/trees/b/files/same") == "/trees/a/files/same"
+    expect new_address(meg, "/trees/b/folders/") == "/trees/a/folders/"
+  })
+}
+
+test "an old path can't be written until its file is deleted, and never leads to a stranger" {
+  with_server(() => {
+    (meg, _, shown) = set_up_preview()
+    expect meg.post("{shown}/apply", "").status() == 200
+    refusal = meg.put("/trees/sales/files/docs/plan.txt", "edited", :text)
+    expect refusal.status() == 409 and refusal.text_at("error") == "moved"
+    expect refusal.text_at("tree") == "ops"
+      and refusal.text_at("path") == "docs/plan (from sales).txt"
+    expect meg.put("/trees/sales/files/tax/2021", "", :text).text_at("error") == "moved"
+    expect meg.delete("/trees/sales/files/logo").text_at("error") == "moved"
+
+    expect meg.put("/trees/ops/files/logo", "edited", :text).status() == 200
+    expect new_address(meg, "/trees/sales/files/logo") == "/trees/ops/files/logo"
+    expect meg.delete("/trees/ops/files/logo").status() == 204
+    upload_all(meg, "ops", ["logo=unrelated"])
+    expect meg.get("/trees/sales/files/logo").status() == 404
+    upload_all(meg, "sales", ["logo=new"])
+  })
+}
+
+test "deleting a file that won doesn't bring back the one that it displaced" {
+  with_server(() => {
+    (meg, _) = set_up_merge()
+    merge_all(meg, "sales", "ops", "prefer_source")
+    expect meg.get("/trees/ops/files/docs/plan.txt").body == "s2"
+    expect meg.delete("/trees/ops/files/docs/plan.txt").status() == 204
+    expect meg.get("/trees/ops/files/docs/plan.txt").status() == 404
+    expect meg.get("/trees/ops/files/Displaced/ops/docs/plan.txt").body == "o1"
+  })
+}
+
+test "an old path works for a name that an address has to escape" {
+  name = each("50% off?#&+.txt", "Résumé 日本", "a\\b;c", " ", "...", "%2F", "\"q\"")
+  with_server(() => {
+    meg = log_in("meg")
+    for tree in ["a", "b"] { add_tree(meg, tree) }
+    address = "/trees/a/files/{name.percent_encode()}/{name.percent_encode()}"
+    expect meg.put(address, "hello", :text).status() == 201
+    merge_all(meg, "a", "b", "keep_both")
+    expect meg.get(new_address(meg, address)).body == "hello"
   })
 }

@@ -9,9 +9,8 @@ import ./merges
 import ./paging { Paging }
 import ./planning { Outcome, Tally }
 import ./previews
-import ./state { database, Merge, State, TreeName }
+import ./state { database, Kind, Merge, State, TreeName }
 import ./tree_routes { FileView, file_view, path_in }
-import ./trees { Kind }
 
 pub fn add_routes(edit router: http.Router<Text>) {
   router.write("POST /merges", propose)

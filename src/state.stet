@@ -1,4 +1,5 @@
 // The stored data, and the rules that every change to it has to follow.
+import json { Json }
 import server/attachments
 import server/saved_state { Tx }
 import server/store
@@ -24,19 +25,27 @@ pub type Place = (Text, Text)
 pub data Upload { file: attachments.File, uploaded_at: Moment }
 
 // A file, or a folder if it has no upload. The root is a folder, and every folder above an item has
-// a row of its own.
+// a row of its own. An item keeps its id when it moves, and when it's uploaded again.
 pub data Item { id: Int, upload: Upload? = none }
 
+pub type Kind = file | folder
+pub Kind is Json
+
 pub fn Item.is_folder(self) -> Bool { @upload is none }
+
+pub fn Item.kind(self) -> Kind {
+  if @is_folder() { :folder } else { :file }
+}
 
 pub fn Item.content(self) -> Content {
   if @upload is some(upload) { :file(upload.file.sha256) } else { :folder }
 }
 
-pub data ItemIndexes { parent: store.Index<Place> }
+pub data ItemIndexes { id: store.Index<Int>, parent: store.Index<Place> }
 
 pub ItemIndexes is store.Indexes<Place, Item> {
-  fn add_keys(edit self, place: Place, _item: Item) {
+  fn add_keys(edit self, place: Place, item: Item) {
+    @id.add_unique(item.id)
     if paths.parent(place.1) is some(parent) { @parent.add((place.0, parent)) }
   }
 }
@@ -61,13 +70,29 @@ pub type State {
   pub trees: store.Table<Text, Tree> = store.Table(),  // by name
   pub items: store.Table<Place, Item, store.InMemory, ItemIndexes> = store.Table(),
   pub items_made: Int = 0,  // The newest item's id. Ids never leave the server.
-  pub merges: store.Table<Text, Merge> = store.Table(),  // by id
+
+  // The id of the item that a merge moved away, by its tree, its path and the name of its kind.
+  // Since it's an id and not a path, later merges don't have to update it.
+  pub old_paths: store.Table<(Text, Text, Text), Int> = store.Table(),
+
+  // The id of the item that each one became part of: an identical file, or a folder that it joined.
+  pub joined: store.Table<Int, Int> = store.Table(),
+
+  pub merges: store.Table<Text, Merge> = store.Table(),            // by id
   pub choices: store.Table<(Text, Text), Choice> = store.Table(),  // by merge and source path
-  pub steps: store.Table<(Text, Text), Step> = store.Table(),  // by merge and source path
+  pub steps: store.Table<(Text, Text), Step> = store.Table(),      // by merge and source path
   pub set_aside: store.Table<(Text, Text), Text> = store.Table(),  // by merge and target path
 }
 
 pub State is store.Tables
+
+// Returns the item that has this id or has taken it in, or none if that has been deleted. An id in
+// `joined` is never used again, so the chain can't loop.
+pub fn State.locate(self, id: Int) -> (Place, Item)? {
+  var current = id
+  while @joined.get(current) is some(next) { current = next }
+  @items.find(it => it.id, current)
+}
 
 pub fn State.basis_of(self, merge: Merge) -> Basis {
   Basis {
@@ -85,7 +110,8 @@ pub State is saved_state.Stored {
 
   fn rules(before: State, after: State, edit tx: Tx) {
     // A new table won't compile until it's listed here. Give it a rule, or write `name: _`.
-    State { trees, items, items_made: _, merges, choices, steps, set_aside } = after
+    State { trees, items, items_made: _, old_paths, joined: _, merges, choices, steps, set_aside } =
+      after
     is_manager = tx.role >= manager_role
 
     only_managers_add = is_manager or trees.size() == before.trees.size()
@@ -106,6 +132,20 @@ pub State is saved_state.Stored {
     })
 
     tx.guard_rule("a merge is applied only if nothing has changed since its preview", applied_fresh)
+
+    is_applying = not merges.all_changes(before.merges, (_, _, merge) => merge?.applied_at is none)
+    nothing_lost = not is_applying or items.all_old_rows(before.items, item => {
+      after.locate(item.id) is some((_, found)) and found.content() == item.content()
+    })
+
+    tx.guard_rule("a merge loses no file or folder", nothing_lost)
+
+    paths_kept = not is_applying or items.all_changes(before.items, ((tree, path), earlier, _) => {
+      item = earlier else return true
+      old_paths.get((tree, path, item.kind().name)) == item.id
+    })
+
+    tx.guard_rule("a merge records the old path of everything that it moves", paths_kept)
 
     records_stay = merges.all_old_rows(before.merges, merge => merge.applied_at is none)
       and choices.all_changes(before.choices, ((id, _), _, _) => not before.is_applied(id))

@@ -2,6 +2,7 @@
 // would notice if a rule were weakened or removed.
 
 import server/attachments { fake_file }
+import ./applying
 import ./merges
 import ./previews
 import ./trees
@@ -120,4 +121,25 @@ test "the record of an applied merge never changes" {
   })
 
   expect broken == "the record of an applied merge never changes"
+}
+
+test "a merge loses no file, and records its old path" {
+  (fault, rule) = each(
+    ("none", ""),
+    ("lost", "a merge loses no file or folder"),
+    ("swapped", "a merge loses no file or folder"),
+    ("unlinked", "a merge records the old path of everything that it moves"),
+  )
+
+  broken = broken_rule(with_preview(), manager_role, state => {
+    applying.apply(edit state, "m", "p", Moment.epoch()) catch _ { panic("the preview is current") }
+    if fault == "lost" { state.items.remove(("ops", "a")) }
+    if fault == "swapped" {
+      _ = state.items.update(("ops", "a"), item => { item.upload = upload("2") })
+    }
+
+    if fault == "unlinked" { state.old_paths.remove(("sales", "a", "file")) }
+  })
+
+  expect broken == rule
 }

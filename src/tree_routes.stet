@@ -7,8 +7,8 @@ import server/rules
 import server/verbs { Verbs }
 import ./paging { Paging }
 import ./paths
-import ./state { database, Item, TreeName, Upload }
-import ./trees { Kind }
+import ./state { database, Item, Kind, Place, TreeName, Upload }
+import ./trees
 
 const max_file_bytes = 4 << 30
 
@@ -77,7 +77,14 @@ pub fn file_view(item: Item) -> FileView? {
 }
 
 fn item_view(path: Str, item: Item) -> ItemView {
-  ItemView { name: paths.name(path), path, kind: trees.kind_of(item), file: file_view(item) }
+  ItemView { name: paths.name(path), path, kind: item.kind(), file: file_view(item) }
+}
+
+// It's a temporary redirect, which isn't cached, because another merge may move the item again.
+fn redirect(place: Place, kind: Kind) -> Response {
+  (tree, path) = place
+  top: Href = if kind == :file { "/trees/{tree}/files/" } else { "/trees/{tree}/folders/" }
+  http.redirect(if path == "" { top } else { Href.append_path(top, path) }, 307)
 }
 
 fn make_folder(caller: SignedIn<Text>, request: Request, tree: Str, rest: Rest) -> Response {
@@ -90,6 +97,7 @@ fn make_folder(caller: SignedIn<Text>, request: Request, tree: Str, rest: Rest) 
 fn browse(_: SignedIn<Text>, request: Request, tree: Str, rest: Rest, paging: Paging) -> Response {
   path = path_in(rest)
   database.read(request, state => {
+    if trees.moved_to(state, tree, path, :folder) is some(place) { return redirect(place, :folder) }
     _ = trees.find(state, tree, path, :folder)
     children = state.items.all_with_key(it => it.parent, (tree, path))
     page = children.page(paging.from, paging.limit, ((_, child), item) => item_view(child, item))
@@ -120,7 +128,12 @@ fn upload(caller: SignedIn<Text>, edit out: Stream, request: Request, tree: Str,
 
 fn download(_: SignedIn<Text>, edit out: Stream, request: Request, tree: Str, rest: Rest) {
   path = path_in(rest)
-  item = trees.find(database.state(), tree, path, :file)
+  state = database.state()
+  if trees.moved_to(state, tree, path, :file) is some(place) {
+    return out.send(redirect(place, :file))
+  }
+
+  item = trees.find(state, tree, path, :file)
   stored = item.upload else panic("a file has an upload")
   folder = database.upload_folder()
   attachments.send(

@@ -1,8 +1,8 @@
 // Finding and changing the items in a tree.
 import error
-import json { Json }
 import ./paths
-import ./state { Item, State, Tree, Upload }
+import ./refusals
+import ./state { Item, Kind, Place, State, Tree, Upload }
 
 pub fn version(state: State, tree: Str) -> Int {
   state.trees.get(tree)?.version else fail error.not_found("There is no such tree.")
@@ -19,25 +19,34 @@ pub fn add(edit state: State, name: Str) {
   _ = ensure_folder(edit state, name, "")
 }
 
-pub type Kind = file | folder
-pub Kind is Json
-
-pub fn kind_of(item: Item) -> Kind {
-  if item.is_folder() { :folder } else { :file }
+// Fails unless there's an item of that kind at `path`.
+pub fn find(state: State, tree: Str, path: Str, kind: Kind) -> Item {
+  if state.items.get((tree, path)) is some(item) and item.kind() == kind { return item }
+  check_not_moved(state, tree, path, kind)
+  fail error.not_found("There is no such {kind}.")
 }
 
-// Fails with 404 unless there's an item of that kind at `path`.
-pub fn find(state: State, tree: Str, path: Str, kind: Kind) -> Item {
-  if state.items.get((tree, path)) is some(item) and kind_of(item) == kind { return item }
-  fail error.not_found("There is no such {kind}.")
+// Returns where an old path leads, or none if it's in use again, or its item has been deleted.
+pub fn moved_to(state: State, tree: Str, path: Str, kind: Kind) -> Place? {
+  if state.items.get((tree, path))?.kind() == kind { return none }
+  (place, _) = try state.locate(try state.old_paths.get((tree, path, kind.name)))
+  place
+}
+
+// A write to an old path is refused. It would break the link, and split the file in two.
+fn check_not_moved(state: State, tree: Str, path: Str, kind: Kind) {
+  (new_tree, new_path) = moved_to(state, tree, path, kind) else return
+  message: Literal = "A merge has moved that item, or a folder above it, to this tree and path."
+  fail refusals.conflict_at("moved", message, new_tree, new_path)
 }
 
 // Fails unless an item of that kind may be put at `path`.
 pub fn check_writable(state: State, tree: Str, path: Str, kind: Kind) {
   _ = version(state, tree)
+  check_not_moved(state, tree, path, kind)
   if state.items.get((tree, path)) is some(item) {
-    if kind_of(item) == kind { return }
-    fail error.conflict("A {kind_of(item)} is in the way.", code: "in_the_way")
+    if item.kind() == kind { return }
+    fail error.conflict("A {item.kind()} is in the way.", code: "in_the_way")
   }
 
   if paths.parent(path) is some(parent) { check_writable(state, tree, parent, :folder) }
@@ -101,4 +110,5 @@ pub fn remove(edit state: State, tree: Str, path: Str, kind: Kind) {
 
   mark_changed(edit state, tree)
   state.items.remove((tree, path))
+  state.old_paths.remove((tree, path, kind.name))  // Or it would lead to an earlier item again.
 }
