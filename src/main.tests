@@ -1,5 +1,8 @@
 // These tests run the real server on a simulated network, disk and clock.
+import json
 import tasks
+import server/access_test { Customer }
+import server/request_search
 import server/scenarios { TestClient, anonymous, kill, start }
 import ./client {
   add_member, add_tree, choose, credentials, files_in, lines_of, log_in, manager_settings,
@@ -479,4 +482,144 @@ test "an old path works for a name that an address has to escape" {
     merge_all(meg, "a", "b", "keep_both")
     expect meg.get(new_address(meg, address)).body == "hello"
   })
+}
+
+// ## Races and failures
+
+test "an upload that races an apply either stops it, or comes wholly after it" {
+  tree = each("sales", "ops")
+  with_server(() => {
+    (meg, _, shown) = set_up_preview()
+    (applied, uploaded) = simulate(only: [], () => {
+      statuses = tasks.map_index(2, i => {
+        if i == 0 {
+          meg.post("{shown}/apply", "").status()
+        } else {
+          meg.put("/trees/{tree}/files/logo", "edited", :text).status()
+        }
+      })
+
+      (statuses[0], statuses[1])
+    })
+
+    if applied == 409 {
+      expect uploaded == 200 and meg.get("/trees/{tree}/files/logo").body == "edited"
+      expect names_in(meg, "sales", "") == ["docs", "logo", "notes", "tax"]
+    } else {
+      expect applied == 200 and uploaded == if tree == "ops" { 200 } else { 409 }
+      expect meg.get("/trees/ops/files/logo").body == if tree == "ops" { "edited" } else { "same" }
+    }
+  })
+}
+
+test "a preview that races an upload either has the file, or can't be applied" {
+  with_server(() => {
+    (meg, merge, _) = set_up_preview()
+    replies = simulate(only: [], () => {
+      tasks.map_index(2, i => {
+        if i == 0 {
+          meg.put("/trees/sales/files/late", "x", :text)
+        } else {
+          meg.post("{merge}/previews", "")
+        }
+      })
+    })
+
+    expect replies[0].status() == 201
+    shown = "{merge}/previews/{meg.get(merge).text_at("preview.id")}"
+    has_file = lines_of(meg.get("{shown}/items"), "items", ["path"]).has("late")
+    expect meg.post("{shown}/apply", "").status() == if has_file { 200 } else { 409 }
+  })
+}
+
+test "of two merges that are applied at once in opposite directions, only one succeeds" {
+  with_server(() => {
+    (meg, _, forward) = set_up_preview()
+    merge = propose(meg, "ops", "sales")
+    choose(meg, merge, "", "keep_both")
+    both = [forward, preview(meg, merge)]
+    statuses =
+      simulate(only: [], () => tasks.map(both, shown => meg.post("{shown}/apply", "").status()))
+    expect statuses.sorted() == [200, 409]
+  })
+}
+
+// `simulate` tries a crash, a power loss, a full disk and a failed sync at each write in turn.
+test "whatever fails, a merge is applied wholly or not at all, and can be retried" {
+  set_time_limit(120s)
+  with_server(() => {
+    (meg, merge, shown) = set_up_preview()
+    retrying = meg.with_header("idempotency-key", "once")
+    reply = simulate(() => retrying.post("{shown}/apply", ""))
+    if not meg.get(merge).contains("applied_at") {
+      expect reply.end is not :status(200)
+      expect files_in(meg, "ops") == ops_before and files_in(meg, "sales") == sales_before
+    }
+
+    expect retrying.post("{shown}/apply", "").status() == 200
+    expect files_in(meg, "ops") == ops_after and files_in(meg, "sales") == ["docs/new=s1"]
+    expect new_address(meg, "/trees/sales/files/logo") == "/trees/ops/files/logo"
+  })
+}
+
+test "whatever fails, an upload is whole, and is kept if it was acknowledged" {
+  set_time_limit(120s)
+  with_server(() => {
+    meg = log_in("meg")
+    add_tree(meg, "ops")
+    upload_all(meg, "ops", ["plan=first"])
+    reply = simulate(() => meg.put("/trees/ops/files/plan", "second", :text))
+    stored = meg.get("/trees/ops/files/plan").body
+    expect stored == "second" or (stored == "first" and reply.end is not :status(200))
+  })
+}
+
+// ## Every route
+
+// The next two tests find each route by themselves. This gives them something to work on.
+fn set_up_department(name: Str) -> Customer {
+  manager = log_in("meg")
+  member = add_member(manager, name)
+  leaver_id = manager.post("/members", credentials("{name}-leaver")).text_at("id")
+  leaver = log_in("{name}-leaver")
+  expect manager.delete("/members/{leaver_id}").status() == 204
+  expect add_member(manager, "{name}-new")
+      .put(
+        "/password",
+        json.object()
+          .put("password", "{name}-new password")
+          .put("new_password", "another password")
+          .finish(),
+      )
+      .status()
+    == 200
+
+  for tree in ["{name}-from", "{name}-to"] {
+    add_tree(manager, tree)
+    upload_all(member, tree, ["docs/{name}={tree}", "spare=same"])
+    expect member.put("/trees/{tree}/folders/empty", "").status() == 201
+  }
+
+  merge = propose(manager, "{name}-from", "{name}-to")
+  choose(manager, merge, "docs", "prefer_source")
+  _ = preview(manager, merge)
+  Customer {
+    people: [manager, member],
+    refused: [
+      (member, "POST PUT DELETE /merges/*"),
+      (member, "POST /trees"),
+      (member, "/members/*"),
+      (leaver, "/* except /login /healthz"),
+    ],
+  }
+}
+
+test "each route refuses strangers, and those for managers refuse members" {
+  set_time_limit(5m)
+  access_test.run(with_server, set_up_department, [:shared("/*")])
+}
+
+test "no sequence of requests breaks a rule" (seed: request_search.Seed) {
+  set_time_limit(5m)
+  request_search.run(with_server, seed, set_up_department)
 }
