@@ -18,6 +18,7 @@ import ./tree_routes
 
 const store_options = saved_state.Options {
   files: attachments.Options { max_bytes_per_owner: 1 << 40, max_files_per_owner: 1_000_000 },
+  max_change_bytes: 1 << 30,  // enough to merge full trees whose paths are all as long as can be
 }
 
 fn add_routes(edit router: http.Router<Text>) {

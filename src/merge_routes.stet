@@ -16,15 +16,20 @@ pub fn add_routes(edit router: http.Router<Text>) {
   router.write("POST /merges", propose)
   router.read("GET /merges", list)
   router.read("GET /merges/:id", show)
-  router.write("DELETE /merges/:id", withdraw)
   router.read("GET /merges/:id/clashes", list_clashes)
   router.read("GET /merges/:id/choices", list_choices)
   router.write("PUT /merges/:id/choices/*", choose)
   router.write("DELETE /merges/:id/choices/*", clear_choice)
-  router.write("POST /merges/:id/previews", make_preview)
   router.read("GET /merges/:id/previews/:preview/items", list_steps)
   router.read("GET /merges/:id/previews/:preview/set-aside", list_set_aside)
-  router.write("POST /merges/:id/previews/:preview/apply", apply)
+
+  // Each of these is one change, which may touch every item of two full trees. Other writers wait
+  // for it, but only a manager can ask.
+  router.with(http.Options { time_limit: 2m, cpu: 60s, memory: 4 << 30 }, group => {
+    group.write("POST /merges/:id/previews", make_preview)
+    group.write("POST /merges/:id/previews/:preview/apply", apply)
+    group.write("DELETE /merges/:id", withdraw)
+  })
 }
 
 // ## Proposals

@@ -9,7 +9,7 @@ import ./paths
 import ./planning { Step, Tally }
 
 pub const manager_role = 1
-pub const max_items_per_tree = 50_000
+pub const max_items_per_tree = 100_000
 
 // A tree's name goes into addresses and file names, so it's kept plain.
 pub type TreeName = Text

@@ -1,0 +1,109 @@
+#!/usr/bin/env python3
+"""Runs the largest inputs through the built server, and prints how long each request took.
+
+Usage: PROGRAM=path/to/server slow/largest.py
+"""
+import hashlib, http.client, json, os, subprocess, tempfile, threading, time
+from concurrent.futures import ThreadPoolExecutor
+
+MAX_ITEMS = 100_000
+MAX_FILE_BYTES = 4 << 30
+PORT = int(os.environ.get("PORT", 8391))
+MANAGER = {"name": "meg", "password": "a long password"}
+local, headers = threading.local(), {}
+
+
+def send(method, path, body=None, more_headers={}):
+    if not hasattr(local, "connection"):
+        local.connection = http.client.HTTPConnection("127.0.0.1", PORT, timeout=300)
+    if isinstance(body, dict):
+        body, more_headers = json.dumps(body), {"content-type": "application/json"}
+    local.connection.request(method, path, body, headers | more_headers)
+    return local.connection.getresponse()
+
+
+def call(status, *request):
+    response = send(*request)
+    body = response.read()
+    assert response.status == status, (request[0], request[1][:80], response.status, body)
+    return json.loads(body) if "json" in response.getheader("content-type", "") else body
+
+
+def timed(label, status, *request):
+    local.__dict__.clear()  # The server may have closed an idle connection.
+    began = time.time()
+    reply = call(status, *request)
+    print(f"  {label}: {time.time() - began:.2f} s", flush=True)
+    return reply
+
+
+def fill(tree, paths):
+    call(201, "POST", "/trees", {"name": tree})
+    with ThreadPoolExecutor(16) as pool:
+        list(pool.map(lambda path: call(201, "PUT", f"/trees/{tree}/files/{path}", tree), paths))
+    local.__dict__.clear()
+
+
+def merge(source, target, choice):
+    address = "/merges/" + call(201, "POST", "/merges", {"source": source, "target": target})["id"]
+    call(204, "PUT", f"{address}/choices/", {"choice": choice})
+    timed("browse", 200, "GET", f"/trees/{source}/folders/?limit=1000")
+    timed("list clashes", 200, "GET", f"{address}/clashes?limit=1000")
+    timed("search all clashes", 200, "GET", f"{address}/clashes?undecided=true")
+    timed("preview", 201, "POST", f"{address}/previews")
+    preview = timed("preview again", 201, "POST", f"{address}/previews")["preview"]
+    timed("search the preview", 200, "GET", f"{address}/previews/{preview['id']}/items?outcome=skipped")
+    with ThreadPoolExecutor(1) as pool:
+        applying = pool.submit(timed, "apply", 200, "POST", f"{address}/previews/{preview['id']}/apply")
+        slowest = 0
+        while not applying.done():
+            local.__dict__.clear()  # A new connection may be given to any core.
+            began = time.time()
+            call(200, "GET", "/trees")
+            slowest = max(slowest, time.time() - began)
+            time.sleep(0.05)
+        applying.result()
+    print(f"  slowest read meanwhile: {slowest:.2f} s", flush=True)
+    return preview["source_files"]
+
+
+def merge_full_trees(name, folder):
+    """Every file conflicts, and the result is then merged again as one full tree."""
+    print(f"{name} paths:", flush=True)
+    count = MAX_ITEMS // 2 - 70
+    paths = [f"{folder}/{i}.txt" for i in range(count)]
+    a, b, c = (f"{name}-{letter}" for letter in "abc")
+    fill(a, paths), fill(b, paths), fill(c, [])
+    assert merge(a, b, "prefer_source")["moved"] == count
+    assert merge(b, c, "keep_both")["moved"] == 2 * count
+    response = send("GET", f"/trees/{a}/files/{paths[-1]}")
+    response.read()
+    assert call(200, "GET", response.getheader("location")) == a.encode()
+
+
+def send_largest_file():
+    print("largest file:", flush=True)
+    chunk, address = os.urandom(1 << 20), "/trees/big/files/big"
+    call(201, "POST", "/trees", {"name": "big"})
+    body = (chunk for _ in range(MAX_FILE_BYTES >> 20))
+    stored = timed("upload", 201, "PUT", address, body, {"content-length": MAX_FILE_BYTES})
+    digest = hashlib.file_digest(send("GET", address), "sha256").hexdigest()
+    assert stored["file"]["size"] == MAX_FILE_BYTES and stored["file"]["sha256"] == digest
+
+
+with tempfile.TemporaryDirectory() as data:
+    settings = {"PORT": str(PORT), "DATA": data}
+    settings |= {"MANAGER_NAME": MANAGER["name"], "MANAGER_PASSWORD": MANAGER["password"]}
+    server = subprocess.Popen(
+        os.environ["PROGRAM"], env=os.environ | settings, stdout=subprocess.PIPE, stderr=subprocess.DEVNULL
+    )
+    try:
+        server.stdout.readline()
+        headers["authorization"] = "Bearer " + call(200, "POST", "/login", MANAGER)["token"]
+        merge_full_trees("usual", "projects/2026/quarterly-reports")
+        merge_full_trees("longest", "/".join(["d" * 15] * 61))
+        send_largest_file()
+        print(next(line for line in open(f"/proc/{server.pid}/status") if "VmHWM" in line), end="")
+    finally:
+        server.terminate()
+        server.wait()
