@@ -1,5 +1,6 @@
 // Runs random uploads, deletions and merges on the real State, and on a slow model that's written
 // from the spec and calls none of the real code. There are so few names that most merges clash.
+import error
 import random { Rng }
 import server/attachments { fake_file }
 import server/saved_state
@@ -146,6 +147,11 @@ fn try_merge(edit state: State, edit model: Model, edit rng: Rng, id: Str) {
   saved_state.run_rules(before, state, edit tx)
   expect tx.broken_rule is none
   model.carry_out(moves)
+
+  // A preview is refused just when its result wouldn't fit in the target.
+  size = model.paths_in(target).size
+  expect previews.draft(before, id, max_items: size).plan == draft.plan
+  expect previews.draft(before, id, max_items: size - 1) fails error.Error { status: 409, .. }
 }
 
 fn expect_agreement(state: State, model: Model) {

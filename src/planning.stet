@@ -36,6 +36,20 @@ fn Plan.count_files(self, outcome: Outcome) -> Int {
   @steps.count((_, step) => step.content is :file(_) and step.outcome == outcome)
 }
 
+// How many items the target would have, counting the folders that are made along the way.
+pub fn Plan.size_afterward(self, target: Listing) -> Int {
+  var all = Set.of(target.items.keys().filter(path => not @set_aside.has(path)))
+  for to in @steps.filter_map((_, step) => step.to) + @set_aside.values() {
+    var path: Str = to
+    while not all.has(path) {
+      all.add(path)
+      path = paths.parent(path) else break
+    }
+  }
+
+  all.size
+}
+
 // There's a conflict at `path`, and no choice covers it.
 pub data Undecided { path: Text }
 

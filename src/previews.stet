@@ -4,12 +4,12 @@ import ./merges
 import ./paths
 import ./planning { Listing, Plan, Undecided }
 import ./refusals
-import ./state { Basis, Merge, Preview, State }
+import ./state { Basis, max_items_per_tree, Merge, Preview, State }
 
 pub data Draft { basis: Basis, plan: Plan }
 
 // This only reads, so other writers needn't wait for it. `save` checks that it's still current.
-pub fn draft(state: State, id: Str) -> Draft {
+pub fn draft(state: State, id: Str, max_items: Int = max_items_per_tree) -> Draft {
   merge = merges.find_open(state, id)
   (source, target) = (listing(state, merge.source), listing(state, merge.target))
   plan = planning.plan(source, target, merges.choices_of(state, id)) catch Undecided(conflict) {
@@ -26,6 +26,10 @@ pub fn draft(state: State, id: Str) -> Draft {
   }
 
   for path, to in plan.set_aside { check_fits(merge.target, path, to) }
+  if plan.size_afterward(target) > max_items {
+    fail error.conflict("The target would have over {max_items} items.", code: "too_many_items")
+  }
+
   Draft { basis: state.basis_of(merge), plan }
 }
 
