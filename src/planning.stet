@@ -23,6 +23,9 @@ pub data Tally { moved: Int, identical: Int, renamed: Int, displaced: Int, skipp
 pub Tally is Json
 
 pub fn Plan.tally(self) -> Tally {
+  claim result.moved + result.identical + result.renamed + result.displaced + result.skipped
+    == @steps.count((_, step) => step.content is :file(_))
+
   Tally {
     moved: @count_files(:moved),
     identical: @count_files(:identical),
@@ -57,19 +60,29 @@ pub data Undecided { path: Text }
 // its own path, or else that of a file where it needs a folder.
 type Encounter = free | twin | conflict(at: Text)
 
+// Whether the target has something else at `path`, or has a file where `path` needs a folder.
+pub spec fn conflicts(target: Listing, path: Str, content: Content) -> Bool {
+  if target.items.get(path) is some(theirs) { return theirs != content }
+  any at, theirs in target.items { theirs != :folder and choices.covers(at, path) }
+}
+
 fn encounter(target: Listing, path: Str, content: Content) -> Encounter {
+  claim (result is :conflict(_)) == conflicts(target, path, content)
+  claim (result is :twin) == (content != :folder and target.items.get(path) == content)
+  claim if result is :conflict(at) and target.items.has(path) { at == path }
+
   if target.items.get(path) is some(theirs) {
     clash = clashes.classify(content, theirs) else return :free
     return if clash == :identical { :twin } else { :conflict(path) }
   }
 
-  var above = path
-  while paths.parent(above) is some(parent) {
-    if target.items.get(parent) is some(theirs) {
-      return if theirs == :folder { :free } else { :conflict(parent) }
+  for end in 0..path.size {
+    invariant every at, theirs in target.items {
+      if at.size < end and choices.covers(at, path) { theirs == :folder }
     }
 
-    above = parent
+    if end > 0 and path[end] != '/' { continue }
+    if target.items.get(path[..end]) is some(:file(_)) { return :conflict(path[..end]) }
   }
 
   :free
@@ -85,10 +98,62 @@ table outcome_of(met: Encounter, choice: Choice?) -> Outcome? {
   :conflict(_) | none                 => none
 }
 
+// Whether `step` is what its governing choice asks for.
+pub spec fn obeys(step: Step, path: Str, target: Listing) -> Bool {
+  choice = step.governed_by?.choice
+  in_conflict = conflicts(target, path, step.content)
+  is_twin = step.content != :folder and target.items.get(path) == step.content
+  match step.outcome {
+    :skipped => choice == :skip and step.to is none
+    :identical => choice != :skip and is_twin and step.to == path
+    :renamed => choice == :keep_both and in_conflict and step.to is not none
+    :displaced => choice == :prefer_target and in_conflict and step.to is not none
+    :moved => step.to == path
+      and if in_conflict { choice == :prefer_source } else { choice != :skip and not is_twin }
+  }
+}
+
 pub fn plan(source: Listing, target: Listing, chosen: Choices) -> Plan {
+  // Every source item has exactly one step, which follows the choice that was made closest to it.
+  claim if succeeds {
+    every path: Text { result.steps.get(path)?.content == source.items.get(path) }
+  }
+
+  claim if succeeds {
+    every path, step in result.steps {
+      step.governed_by == choices.governing(chosen, path) and obeys(step, path, target)
+    }
+  }
+
+  // The plan never guesses, and is never refused for any other reason.
+  claim fails == any path, content in source.items {
+    conflicts(target, path, content) and choices.governing(chosen, path) is none
+  }
+
+  // Nothing of the target's is disturbed unless the manager has preferred the source somewhere.
+  claim if succeeds and not result.set_aside.is_empty() {
+    any _, choice in chosen { choice == :prefer_source }
+  }
+
+  // A file that keeps its path never lands on something of the target's.
+  claim if succeeds {
+    every path, step in result.steps {
+      if step.outcome == :moved and step.content != :folder and target.items.has(path) {
+        result.set_aside.has(path)
+      }
+    }
+  }
+
   var names = Names {}, steps = Map<Text, Step>(), overruled = Set<Text>()
   losers = names.reserve(source, target, "Displaced", "")
   for path, content in source.items {
+    invariant overruled.is_empty() or any _, choice in chosen { choice == :prefer_source }
+    invariant every done, step in steps {
+      if step.outcome == :moved and step.content != :folder and target.items.has(done) {
+        overruled.has(done)
+      }
+    }
+
     governed_by = choices.governing(chosen, path)
     met = encounter(target, path, content)
     outcome = outcome_of(met, governed_by?.choice) else fail Undecided { path }
@@ -108,8 +173,18 @@ pub fn plan(source: Listing, target: Listing, chosen: Choices) -> Plan {
 
 // A folder that gives way takes all that's in it along.
 fn set_aside(target: Listing, overruled: Set<Text>, folder: Str) -> Map<Text, Text> {
+  claim every path, _ in target.items {
+    if overruled.has(path) { result.has(path) }
+  }
+
+  claim if overruled.is_empty() { result.is_empty() }
+
   var moves = Map<Text, Text>()
   for path, _ in target.items {
+    invariant every done, _ in target.items {
+      if overruled.has(done) and not _rest.has(done) { moves.has(done) }
+    }
+
     if is_within_any(path, overruled) { moves[path] = "{folder}/{path}" }
   }
 
@@ -117,6 +192,8 @@ fn set_aside(target: Listing, overruled: Set<Text>, folder: Str) -> Map<Text, Te
 }
 
 fn is_within_any(path: Str, branches: Set<Text>) -> Bool {
+  claim if branches.has(path) { result }
+
   var branch = path
   while not branches.has(branch) { branch = paths.parent(branch) else return false }
   true

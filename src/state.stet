@@ -125,13 +125,19 @@ pub State is saved_state.Stored {
 
     versions_rise = trees.all_changes(before.trees, (name, _, _) => after.is_newer(before, name))
       and items.all_changes(before.items, ((tree, _), _, _) => after.is_newer(before, tree))
-    tx.guard_rule("a tree's version goes up whenever anything in it changes", versions_rise)
+    kept_versions_rise =
+      tx.keeps_rule("a tree's version goes up whenever anything in it changes", versions_rise)
+    proved require kept_versions_rise
 
     applied_fresh = merges.all_changes(before.merges, (_, earlier, merge) => {
       merge?.applied_at is none or (earlier is some(open) and before.has_current_preview(open))
     })
 
-    tx.guard_rule("a merge is applied only if nothing has changed since its preview", applied_fresh)
+    kept_applied_fresh = tx.keeps_rule(
+      "a merge is applied only if nothing has changed since its preview",
+      applied_fresh,
+    )
+    proved require kept_applied_fresh
 
     is_applying = not merges.all_changes(before.merges, (_, _, merge) => merge?.applied_at is none)
     nothing_lost = not is_applying or items.all_old_rows(before.items, item => {

@@ -40,28 +40,32 @@ fn check_not_moved(state: State, tree: Str, path: Str, kind: Kind) {
   fail refusals.conflict_at("moved", message, new_tree, new_path)
 }
 
-// Fails unless an item of that kind may be put at `path`.
+// Fails unless an item of that kind may be put at `path`, along with any folders that it needs.
 pub fn check_writable(state: State, tree: Str, path: Str, kind: Kind) {
   _ = version(state, tree)
-  check_not_moved(state, tree, path, kind)
-  if state.items.get((tree, path)) is some(item) {
-    if item.kind() == kind { return }
-    fail error.conflict("A {item.kind()} is in the way.", code: "in_the_way")
-  }
+  var at = path, needed = kind
+  loop {
+    check_not_moved(state, tree, at, needed)
+    if state.items.get((tree, at)) is some(item) {
+      if item.kind() == needed { return }
+      fail error.conflict("A {item.kind()} is in the way.", code: "in_the_way")
+    }
 
-  if paths.parent(path) is some(parent) { check_writable(state, tree, parent, :folder) }
+    at = paths.parent(at) else return
+    needed = :folder
+  }
 }
 
 // Returns the id of the folder at `path`, which it makes if need be, along with those above it.
 pub fn ensure_folder(edit state: State, tree: Str, path: Str) -> Int {
-  if state.items.get((tree, path)) is some(item) {
-    if not item.is_folder() { panic("the caller has made sure that no file is in the way") }
-    return item.id
+  var at = path
+  while not state.items.has((tree, at)) {
+    id = new_id(edit state)
+    state.items.insert((tree, at), Item { id })
+    at = paths.parent(at) else break
   }
 
-  id = new_id(edit state)
-  insert(edit state, tree, path, Item { id })
-  id
+  state.items.get((tree, path))?.id else panic("the folder was there, or has just been made")
 }
 
 // Puts an item at a free path, and makes the folders above it.
