@@ -121,7 +121,8 @@ pub State is saved_state.Stored {
       and choices.all_changes(before.choices, (_, _, _) => is_manager)
       and steps.all_changes(before.steps, (_, _, _) => is_manager)
       and set_aside.all_changes(before.set_aside, (_, _, _) => is_manager)
-    tx.guard_rule("only a manager can merge", only_managers_merge)
+    kept_only_managers_merge = tx.keeps_rule("only a manager can merge", only_managers_merge)
+    proved require kept_only_managers_merge
 
     versions_rise = trees.all_changes(before.trees, (name, _, _) => after.is_newer(before, name))
       and items.all_changes(before.items, ((tree, _), _, _) => after.is_newer(before, tree))
@@ -157,7 +158,8 @@ pub State is saved_state.Stored {
       and choices.all_changes(before.choices, ((id, _), _, _) => not before.is_applied(id))
       and steps.all_changes(before.steps, ((id, _), _, _) => not before.is_applied(id))
       and set_aside.all_changes(before.set_aside, ((id, _), _, _) => not before.is_applied(id))
-    tx.guard_rule("the record of an applied merge never changes", records_stay)
+    kept_records_stay = tx.keeps_rule("the record of an applied merge never changes", records_stay)
+    proved require kept_records_stay
 
     is_connected = items.all_changes(before.items, (place, _, _) => after.is_connected_at(place))
     tx.guard_rule("every item but the root is in a folder", is_connected)
