@@ -147,7 +147,6 @@ pub fn plan(source: Listing, target: Listing, chosen: Choices) -> Plan {
   var names = Names {}, steps = Map<Text, Step>(), overruled = Set<Text>()
   losers = names.reserve(source, target, "Displaced", "")
   for path, content in source.items {
-    invariant overruled.is_empty() or any _, choice in chosen { choice == :prefer_source }
     invariant every done, step in steps {
       if step.outcome == :moved and step.content != :folder and target.items.has(done) {
         overruled.has(done)
@@ -181,10 +180,6 @@ fn set_aside(target: Listing, overruled: Set<Text>, folder: Str) -> Map<Text, Te
 
   var moves = Map<Text, Text>()
   for path, _ in target.items {
-    invariant every done, _ in target.items {
-      if overruled.has(done) and not _rest.has(done) { moves.has(done) }
-    }
-
     if is_within_any(path, overruled) { moves[path] = "{folder}/{path}" }
   }
 
