@@ -7,7 +7,7 @@ import server/rules
 import server/verbs { Verbs }
 import ./paging { Paging }
 import ./paths
-import ./state { database, Item, Kind, Place, TreeName, Upload }
+import ./state { database, Item, Kind, Place, State, TreeName, Upload }
 import ./trees
 
 const max_file_bytes = 4 << 30
@@ -126,24 +126,22 @@ fn upload(caller: SignedIn<Text>, edit out: Stream, request: Request, tree: Str,
   )
 }
 
+type Whereabouts = here(Upload) | moved(Place)
+
+fn find_file(state: State, tree: Str, path: Str) -> Whereabouts {
+  if trees.moved_to(state, tree, path, :file) is some(place) { return :moved(place) }
+  :here(trees.find(state, tree, path, :file).upload else panic("a file has an upload"))
+}
+
 fn download(_: SignedIn<Text>, edit out: Stream, request: Request, tree: Str, rest: Rest) {
   path = path_in(rest)
-  state = database.state()
-  if trees.moved_to(state, tree, path, :file) is some(place) {
-    return out.send(redirect(place, :file))
+  match database.read(request, state => find_file(state, tree, path)) {
+    :moved(place) => out.send(redirect(place, :file))
+    :here(stored) => {
+      (folder, name) = (database.upload_folder(), paths.name(path))
+      attachments.send(request, folder, stored.file, "application/octet-stream", name, edit out)
+    }
   }
-
-  item = trees.find(state, tree, path, :file)
-  stored = item.upload else panic("a file has an upload")
-  folder = database.upload_folder()
-  attachments.send(
-    request,
-    folder,
-    stored.file,
-    "application/octet-stream",
-    paths.name(path),
-    edit out,
-  )
 }
 
 fn delete_folder(caller: SignedIn<Text>, request: Request, tree: Str, rest: Rest) -> Response {
