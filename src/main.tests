@@ -68,6 +68,14 @@ test "a member replaces the password that the manager gave them" {
   })
 }
 
+test "a refusal by the library is a finished sentence" {
+  with_server(() => {
+    refusal = log_in("meg").post("/members", `{"name":"ann","password":"x"}`)
+    expect refusal.text_at("error") == "bad_password"
+    expect refusal.text_at("message").contains("8") and not refusal.text_at("message").has('{')
+  })
+}
+
 // ## Folders
 
 test "members make, browse and delete folders" {
