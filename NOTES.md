@@ -8,6 +8,9 @@
   source. The other choices only matter where there's a conflict.
 - **Where does the old path of a displaced file lead?** Here, to that same file, and not to the one
   that beat it.
+- **What if choices pull both ways where a folder meets a file?** Choices are made on the source's
+  items, and each follows its own closest one. So if anything in the folder prefers the source, the
+  target's file is set aside, even if the folder's own choice prefers the target.
 - **Who may see what?** The spec names only members and a manager. Here managers add the members,
   and every member can read and write every tree.
 
@@ -17,5 +20,28 @@
 3. A preview can't be applied if either tree has changed since it was made.
 4. Applying a preview does just what it showed, all at once or not at all.
 5. A merge never loses a file, from either tree.
-6. An old path leads to where its item is now, however many merges later.
+6. An old path leads to where its item is now, however many merges later, unless a merge has put
+   another item at that path.
 7. Only a manager can merge, and only members can see or change a tree.
+
+## Other rules
+- A merge is of two whole trees. To merge one branch, skip the root and make a choice on the branch.
+- Files are identical if they have the same path and SHA-256. Names are compared byte by byte, so
+  case and accents matter.
+- A name can't be empty, `.` or `..`, or hold an ASCII control character. A tree's name is up to 64
+  lower-case letters, digits, hyphens or underscores.
+- A choice at a path that the source doesn't have gets 404.
+- Folders merge too, even empty ones. A folder stays in the source if anything in it is skipped.
+- Where a folder meets a file, `keep_both` renames the source's item, and what's in it goes along.
+- A name that a merge makes up gets a number if it's taken, as in `Displaced 2`. What's in
+  `Displaced` is ordinary files, which members can delete.
+- Any upload, deletion, new folder or applied merge changes a tree, even if it's then undone. Setting
+  or clearing a choice makes a preview stale too.
+- Only a merge's latest preview is kept. Once that's applied, it stays as the merge's record.
+- A preview is refused if a new path would be too long, or the target would have too many items.
+- An old path follows its item through later uploads and merges. Once the item is deleted, the path
+  gets 404 and is free again. Until then, nothing can be uploaded at it or below it, so a tree that
+  has been merged whole takes no uploads. It can still be the target of a merge.
+- Trees can't be deleted or renamed. A removed member's files stay.
+- Managers come only from `MANAGER_NAME` and `MANAGER_PASSWORD`. Starting with a new name adds
+  another, and one manager can't remove another.
