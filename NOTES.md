@@ -1,18 +1,7 @@
 # Notes
 
 ## Open questions about the spec
-- **What is "displaced"?** Here it's a source file that lost a conflict, because the manager preferred
-  the target. A source file that wins is "moved". The spec doesn't say what becomes of a loser, so
-  no loser is deleted, from either side: it goes into a folder in the target.
-- **Does "skip" cover files that don't clash?** Here it does, so a skipped branch stays whole in the
-  source. The other choices only matter where there's a conflict.
-- **Where does the old path of a displaced file lead?** Here, to that same file, and not to the one
-  that beat it.
-- **What if choices pull both ways where a folder meets a file?** Choices are made on the source's
-  items, and each follows its own closest one. So if anything in the folder prefers the source, the
-  target's file is set aside, even if the folder's own choice prefers the target.
-- **Who may see what?** The spec names only members and a manager. Here managers add the members,
-  and every member can read and write every tree.
+None.
 
 ## Rules that must always hold
 1. Every source file is accounted for exactly once, as moved, identical, renamed, displaced or skipped.
@@ -25,11 +14,20 @@
 7. Only a manager can merge, and only members can see or change a tree.
 
 ## Other rules
+- Managers add the members, and every member can read and write every tree.
 - A merge is of two whole trees. To merge one branch, skip the root and make a choice on the branch.
 - Files are identical if they have the same path and SHA-256. Names are compared byte by byte, so
   case and accents matter.
 - A name can't be empty, `.` or `..`, or hold an ASCII control character. A tree's name is up to 64
   lower-case letters, digits, hyphens or underscores.
+- A source file is "displaced" if it lost a conflict, because the manager preferred the target. One
+  that wins is "moved". No loser is deleted, from either side: it goes into a folder in the target.
+- The old path of a displaced file leads to that same file, and not to the one that beat it.
+- `skip` covers files that don't clash too, so a skipped branch stays whole in the source. The other
+  choices only matter where there's a conflict.
+- Choices are made on the source's items, and each follows its own closest one. So where a folder
+  meets a file, the target's file is set aside if anything in the folder prefers the source, even if
+  the folder's own choice prefers the target.
 - A choice at a path that the source doesn't have gets 404.
 - Folders merge too, even empty ones. A folder stays in the source if anything in it is skipped.
 - Where a folder meets a file, `keep_both` renames the source's item, and what's in it goes along.
