@@ -86,6 +86,32 @@ pub fn new_address(client: TestClient, address: Str) -> Text {
   reply.header("location")
 }
 
+// Gets an address, and follows its redirect if there is one.
+pub fn follow(client: TestClient, address: Str) -> Reply {
+  reply = client.get(address)
+  if reply.status() == 307 { client.get(reply.header("location")) } else { reply }
+}
+
+// Returns each page of a folder, as a script would ask for them: always by the same address.
+pub fn pages_of(client: TestClient, address: Str, limit: Int? = none) -> List<Reply> {
+  var pages = List<Reply>(), from = List<Text>(), seen = Set<Text>()
+  size: List<Text> = if limit is some(count) { ["limit={count}"] } else { [] }
+  loop {
+    query = (size + from).join("&")
+    page = follow(client, if query == "" { "{address}" } else { "{address}?{query}" })
+    pages.push(page)
+    next = json.parse(page.body).at("next").opt_text() else return pages
+    expect not seen.has(next)  // Or the script would never end.
+    seen.add(next)
+    from = ["from={next}"]
+  }
+}
+
+// Returns the names on each page.
+pub fn names_on(pages: [Reply]) -> List<List<Text>> {
+  pages.map(page => lines_of(page, "items", ["name"]))
+}
+
 // Returns a line for each entry of the list at `key`, with those of `fields` that the entry has.
 pub fn lines_of(reply: Reply, key: Str, fields: [Str]) -> List<Text> {
   doc = json.parse(reply.body)

@@ -5,8 +5,8 @@ import server/access_test { Customer }
 import server/request_search
 import server/scenarios { TestClient, anonymous, kill, start }
 import ./client {
-  add_member, add_tree, choose, credentials, files_in, lines_of, log_in, manager_settings,
-  merge_all, names_in, new_address, preview, propose, upload_all,
+  add_member, add_tree, choose, credentials, files_in, follow, lines_of, log_in, manager_settings,
+  merge_all, names_in, names_on, new_address, pages_of, preview, propose, upload_all,
 }
 
 with scenarios
@@ -489,6 +489,80 @@ test "an old path works for a name that an address has to escape" {
     expect meg.put(address, "hello", :text).status() == 201
     merge_all(meg, "a", "b", "keep_both")
     expect meg.get(new_address(meg, address)).body == "hello"
+  })
+}
+
+// ## Listing a folder by its old path
+
+const old_quotes = "/trees/sales/folders/quotes"
+
+// Returns the names of the quotes from number `first` up to `end`, which is left out.
+fn quotes(first: Int, end: Int) -> List<Text> {
+  List.filled_by(end - first, i => "q{(first + i).zero_pad(3)}.pdf")
+}
+
+test "a long folder can be paged through by its old path, however many merges later" {
+  set_time_limit(120s)
+  with_server(() => {
+    meg = log_in("meg")
+    for tree in ["sales", "ops", "all"] { add_tree(meg, tree) }
+    for name in quotes(0, 250) { upload_all(meg, "sales", ["quotes/{name}"]) }
+    early = meg.get(old_quotes).text_at("next")
+    merge_all(meg, "sales", "ops", "keep_both")
+    expect names_on(pages_of(meg, old_quotes))
+      == [quotes(0, 100), quotes(100, 200), quotes(200, 250)]
+    expect names_on(pages_of(meg, old_quotes, 1_000)) == [quotes(0, 250)]
+    expect lines_of(follow(meg, "{old_quotes}?limit=1"), "items", ["name"]) == ["q000.pdf"]
+    expect follow(meg, "{old_quotes}?from={early}").body
+      == meg.get("/trees/ops/folders/quotes?from={early}").body
+
+    merge_all(meg, "ops", "all", "keep_both")
+    pages = pages_of(meg, old_quotes, 120)
+    expect names_on(pages) == [quotes(0, 120), quotes(120, 240), quotes(240, 250)]
+    expect pages.all(page => page.text_at("tree") == "all")
+  })
+}
+
+test "a tree's old root pages through the root that it joined" {
+  with_server(() => {
+    meg = log_in("meg")
+    for tree in ["a", "b"] { add_tree(meg, tree) }
+    upload_all(meg, "a", ["1", "2", "3"])
+    upload_all(meg, "b", ["4"])
+    merge_all(meg, "a", "b", "keep_both")
+    expect names_on(pages_of(meg, "/trees/a/folders/", 3)) == [["1", "2", "3"], ["4"]]
+  })
+}
+
+test "a renamed folder whose name has to be escaped can be paged through by its old path" {
+  with_server(() => {
+    meg = log_in("meg")
+    for tree in ["c", "d"] { add_tree(meg, tree) }
+    folder = "R&D 50% #1?".percent_encode()
+    for name in ["x", "y", "é"] { upload_all(meg, "c", ["{folder}/{name.percent_encode()}"]) }
+    upload_all(meg, "d", [folder])
+    merge_all(meg, "c", "d", "keep_both")
+    pages = pages_of(meg, "/trees/c/folders/{folder}", 1)
+    expect names_on(pages) == [["x"], ["y"], ["é"]]
+    expect pages.all(page => page.text_at("path") == "R&D 50% #1? (from c)")
+  })
+}
+
+test "a redirect has no query unless a listing is paged, and a bad limit is refused" {
+  with_server(() => {
+    meg = log_in("meg")
+    for tree in ["sales", "ops"] { add_tree(meg, tree) }
+    upload_all(meg, "sales", ["quotes/q"])
+    merge_all(meg, "sales", "ops", "keep_both")
+    for query in ["", "?", "?utm_source=mail"] {
+      expect new_address(meg, "{old_quotes}{query}") == "/trees/ops/folders/quotes"
+    }
+
+    expect new_address(meg, "/trees/sales/files/quotes/q?limit=1&from=x")
+      == "/trees/ops/files/quotes/q"
+    for limit in ["0", "1001", "-1", "x", ""] {
+      expect meg.get("{old_quotes}?limit={limit}").status() == 400
+    }
   })
 }
 
