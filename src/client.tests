@@ -70,6 +70,20 @@ pub fn files_in(client: TestClient, tree: Str, folder: Str = "") -> List<Text> {
   files
 }
 
+// Returns the address of a folder, and of every folder below it.
+pub fn folders_in(client: TestClient, tree: Str, folder: Str = "") -> List<Text> {
+  address = "/trees/{tree}/folders/{folder.percent_encode(path_bytes)}"
+  listing = client.get(address)
+  var folders: List<Text> = [address]
+  for i in 0..listing.int_at("items.size") {
+    if listing.text_at("items.{i}.kind") == "folder" {
+      folders.append(folders_in(client, tree, listing.text_at("items.{i}.path")))
+    }
+  }
+
+  folders
+}
+
 const path_bytes = ascii_set_where(byte => byte.is_letter() or byte.is_digit() or byte == '/')
 
 // Merges two trees, with one choice for everything.

@@ -1,12 +1,14 @@
 // These tests run the real server on a simulated network, disk and clock.
 import json
+import random { Rng }
 import tasks
 import server/access_test { Customer }
 import server/request_search
 import server/scenarios { TestClient, anonymous, kill, start }
 import ./client {
-  add_member, add_tree, choose, credentials, files_in, follow, lines_of, log_in, manager_settings,
-  merge_all, names_in, names_on, new_address, pages_of, preview, propose, upload_all,
+  add_member, add_tree, choose, credentials, files_in, folders_in, follow, lines_of, log_in,
+  manager_settings, merge_all, names_in, names_on, new_address, pages_of, preview, propose,
+  upload_all,
 }
 
 with scenarios
@@ -562,6 +564,60 @@ test "a redirect has no query unless a listing is paged, and a bad limit is refu
       == "/trees/ops/files/quotes/q"
     for limit in ["0", "1001", "-1", "x", ""] {
       expect meg.get("{old_quotes}?limit={limit}").status() == 400
+    }
+  })
+}
+
+// There are so few names that most trees clash. An upload is refused if a file is in its way.
+fn upload_at_random(client: TestClient, tree: Str, edit rng: Rng) {
+  names = ["a", "R&D 50% #1?", "é+;="]
+  for _ in 0..6 {
+    path = List.filled_by(1 + rng.below(3), _ => names[rng.below(3)].percent_encode()).join("/")
+    expect client.put("/trees/{tree}/files/{path}", tree, :text).status() is 200 | 201 | 409
+  }
+}
+
+// `address` may be old or present. Each of `cursors` is tried as a `from`, whatever it came from.
+fn expect_paging_works(client: TestClient, address: Str, limit: Int, cursors: [Text]) {
+  plain = client.get(address)
+  present: Text = if plain.status() == 307 { plain.header("location") } else { address }
+  names = lines_of(client.get(present), "items", ["name"])
+  pages = pages_of(client, address, limit)
+  expect names_on(pages).flat_map(page => page) == names
+  expect pages.map(page => page.body) == pages_of(client, present, limit).map(page => page.body)
+  for cursor in cursors {
+    query = "?from={cursor.percent_encode()}"
+    expect follow(client, address + query).body == client.get(present + query).body
+  }
+}
+
+test "any path of any folder pages as its present one does, and shows each item once" (
+  seed: u64,
+  junk: Text,
+) {
+  set_time_limit(5m)
+  with_server(() => {
+    var rng = random.new(seed), addresses = Set<Text>()
+    meg = log_in("meg")
+    trees = ["p", "q", "r"]
+    for tree in trees {
+      add_tree(meg, tree)
+      upload_at_random(meg, tree, edit rng)
+    }
+
+    for (source, target) in [("p", "q"), ("q", "r")] {
+      addresses.extend(folders_in(meg, source) + folders_in(meg, target))
+      early = json.parse(meg.get("/trees/{source}/folders/?limit=1").body).at("next").opt_text()
+      merge = propose(meg, source, target)
+      choose(meg, merge, "", ["keep_both", "prefer_source", "prefer_target"][rng.below(3)])
+      if rng.below(4) == 0 and names_in(meg, source, "").has("a") {
+        choose(meg, merge, "a", "skip")
+      }
+
+      expect meg.post("{preview(meg, merge)}/apply", "").status() == 200
+      for address in addresses {
+        expect_paging_works(meg, address, 1 + rng.below(3), [junk, early else ""])
+      }
     }
   })
 }
