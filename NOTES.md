@@ -12,6 +12,8 @@ None.
 6. An old path leads to where its item is now, however many merges later, unless a merge has put
    another item at that path.
 7. Only a manager can merge, and only members can see or change a tree.
+8. Paging through a folder that isn't changing ends, and shows each item exactly once, by an old path
+   as by the present one.
 
 ## Other rules
 - Managers add the members, and every member can read and write every tree.
@@ -40,6 +42,8 @@ None.
 - An old path follows its item through later uploads and merges. Once the item is deleted, the path
   gets 404 and is free again. Until then, nothing can be uploaded at it or below it, so a tree that
   has been merged whole takes no uploads. It can still be the target of a merge.
+- A listing's redirect has the request's whole query if `limit` or `from` differs from its default,
+  and otherwise has none. A download's never has one.
 - Trees can't be deleted or renamed. A removed member's files stay.
 - Managers come only from `MANAGER_NAME` and `MANAGER_PASSWORD`. Starting with a new name adds
   another, and one manager can't remove another.

@@ -59,6 +59,9 @@ api /trees/sales/files/docs/plan.txt  # "the sales plan", from ops's "docs/plan 
 | `POST /merges/ID/previews/ID/apply` | manager | Applies it, or fails with 409 `stale_preview` |
 
 A `GET` of an old path gets a 307 to the item's present location, and a write gets 409 `moved`.
+A listing's redirect keeps its `limit` and `from`, so a folder can be paged through by its old path.
+If a listing was under way when a merge was applied, begin it again: its `from` may repeat or miss
+items.
 
 ## What a merge does with a source file
 
@@ -94,5 +97,6 @@ every item, and records the old path of each that it moves. Every item but the r
 
 **Only tested:** reading the listings and choices from the store, saving a plan and showing it, the
 new names, just which of the target's items are set aside, that applying does what the preview
-showed, redirects, and who may call each route. Random merges are compared with a plain model, and
-the whole server is run through races, crashes and disk faults. slow/largest.py tries the limits.
+showed, redirects, paging, and who may call each route. Random merges are compared with a plain
+model, and their folders are paged through by old and present paths. The whole server is run through
+races, crashes and disk faults. slow/largest.py tries the limits.

@@ -80,11 +80,20 @@ fn item_view(path: Str, item: Item) -> ItemView {
   ItemView { name: paths.name(path), path, kind: item.kind(), file: file_view(item) }
 }
 
-// It's a temporary redirect, which isn't cached, because another merge may move the item again.
-fn redirect(place: Place, kind: Kind) -> Response {
+// The redirect from an old path isn't cached, because another merge may move the item again.
+const temporary_redirect = 307
+
+fn address_of(place: Place, kind: Kind) -> Href {
   (tree, path) = place
   top: Href = if kind == :file { "/trees/{tree}/files/" } else { "/trees/{tree}/folders/" }
-  http.redirect(if path == "" { top } else { Href.append_path(top, path) }, 307)
+  if path == "" { top } else { Href.append_path(top, path) }
+}
+
+// A client follows a redirect just as it's written, so it has to say which page was asked for.
+fn redirect_listing(place: Place, request: Request, paging: Paging) -> Response {
+  to = address_of(place, :folder)
+  if paging == Paging {} { return http.redirect(to, temporary_redirect) }
+  http.redirect_with_query(to, request, temporary_redirect)
 }
 
 fn make_folder(caller: SignedIn<Text>, request: Request, tree: Str, rest: Rest) -> Response {
@@ -97,7 +106,10 @@ fn make_folder(caller: SignedIn<Text>, request: Request, tree: Str, rest: Rest) 
 fn browse(_: SignedIn<Text>, request: Request, tree: Str, rest: Rest, paging: Paging) -> Response {
   path = path_in(rest)
   database.read(request, state => {
-    if trees.moved_to(state, tree, path, :folder) is some(place) { return redirect(place, :folder) }
+    if trees.moved_to(state, tree, path, :folder) is some(place) {
+      return redirect_listing(place, request, paging)
+    }
+
     _ = trees.find(state, tree, path, :folder)
     children = state.items.all_with_key(it => it.parent, (tree, path))
     page = children.page(paging.from, paging.limit, ((_, child), item) => item_view(child, item))
@@ -136,7 +148,7 @@ fn find_file(state: State, tree: Str, path: Str) -> Whereabouts {
 fn download(_: SignedIn<Text>, edit out: Stream, request: Request, tree: Str, rest: Rest) {
   path = path_in(rest)
   match database.read(request, state => find_file(state, tree, path)) {
-    :moved(place) => out.send(redirect(place, :file))
+    :moved(place) => out.send(http.redirect(address_of(place, :file), temporary_redirect))
     :here(stored) => {
       (folder, name) = (database.upload_folder(), paths.name(path))
       attachments.send(request, folder, stored.file, "application/octet-stream", name, edit out)
