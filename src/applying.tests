@@ -16,6 +16,7 @@ const names: List<Text> = ["a", "a", "a", "ab", "ab", "a.t", "a (from p)", "Disp
 type Model {
   items: Map<Place, Text?> = Map(),  // A file's contents, or none for a folder.
   links: Map<Place, Place> = Map(),  // From a file's old place to where it is now.
+  folder_links: Map<Place, Place> = Map(),
 }
 
 fn is_at_or_below(path: Str, branch: Str) -> Bool {
@@ -70,10 +71,19 @@ fn Model.carry_out(edit self, moves: Map<Place, Place>) {
   before = copy self
   @items.retain((place, _) => not moves.has(place))
   for (tree, path), contents in copy @items { @put(tree, path, contents) }
+  gone = Set.of(moves.keys().filter(place => not @items.has(place)))
+  for from, to in before.folder_links {
+    if gone.has(to) { @folder_links[from] = moves[to] }
+  }
+
   for from, to in before.links { @links[from] = moves.get(to) else to }
   for from, (tree, path) in moves {
     @put(tree, path, before.file_at(from))
-    if before.file_at(from) is not none { @links[from] = (tree, path) }
+    if before.file_at(from) is not none {
+      @links[from] = (tree, path)
+    } else if gone.has(from) {
+      @folder_links[from] = (tree, path)
+    }
   }
 }
 
@@ -168,6 +178,11 @@ fn expect_agreement(state: State, model: Model) {
 
   for from, to in model.links {
     if model.file_at(from) is none { expect trees.moved_to(state, from.0, from.1, :file) == to }
+  }
+
+  for from, to in model.folder_links {
+    is_in_use = model.items.has(from) and model.file_at(from) is none
+    expect trees.moved_to(state, from.0, from.1, :folder) == if is_in_use { none } else { some(to) }
   }
 }
 
