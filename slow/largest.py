@@ -67,6 +67,21 @@ def merge(source, target, choice):
     return preview["source_files"]
 
 
+def names_by_old_path(address):
+    """Pages through a folder, with the largest pages, and always by its old address."""
+    names, query, began = [], "?limit=1000", time.time()
+    while True:
+        redirect = send("GET", address + query)
+        redirect.read()
+        page = call(200, "GET", redirect.getheader("location"))
+        names += [item["name"] for item in page["items"]]
+        assert len(names) <= MAX_ITEMS
+        if "next" not in page:
+            print(f"  page through an old path: {time.time() - began:.2f} s", flush=True)
+            return names
+        query = f"?limit=1000&from={page['next']}"
+
+
 def merge_full_trees(name, folder):
     """Every file conflicts, and the result is then merged again as one full tree."""
     print(f"{name} paths:", flush=True)
@@ -79,6 +94,7 @@ def merge_full_trees(name, folder):
     response = send("GET", f"/trees/{a}/files/{paths[-1]}")
     response.read()
     assert call(200, "GET", response.getheader("location")) == a.encode()
+    assert names_by_old_path(f"/trees/{a}/folders/{folder}") == sorted(f"{i}.txt" for i in range(count))
 
 
 def send_largest_file():
