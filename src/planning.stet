@@ -22,9 +22,24 @@ pub data Plan {
 pub data Tally { moved: Int, identical: Int, renamed: Int, displaced: Int, skipped: Int }
 pub Tally is Json
 
+pub spec fn Tally.count_of(self, outcome: Outcome) -> Int {
+  match outcome {
+    :moved => @moved
+    :identical => @identical
+    :renamed => @renamed
+    :displaced => @displaced
+    :skipped => @skipped
+  }
+}
+
 pub fn Plan.tally(self) -> Tally {
   claim result.moved + result.identical + result.renamed + result.displaced + result.skipped
     == @steps.count((_, step) => step.content is :file(_))
+
+  claim every outcome: Outcome {
+    result.count_of(outcome)
+      == @steps.count((_, step) => step.content != :folder and step.outcome == outcome)
+  }
 
   Tally {
     moved: @count_files(:moved),
