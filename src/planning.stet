@@ -7,6 +7,15 @@ import ./paths
 // A tree's name, and all of its items by path.
 pub data Listing { name: Text, items: Map<Text, Content> }
 
+// Whether all that's above each item is listed, as a folder. `State.rules` keeps stored trees so.
+pub spec fn Listing.is_tree(self) -> Bool {
+  @items.get("") is not some(:file(_)) and every path, _ in @items {
+    every branch: Text {
+      if choices.covers(branch, path) and branch != path { @items.get(branch) == :folder }
+    }
+  }
+}
+
 pub type Outcome = moved | identical | renamed | displaced | skipped
 pub Outcome is Json
 
@@ -81,10 +90,20 @@ pub spec fn conflicts(target: Listing, path: Str, content: Content) -> Bool {
   any at, theirs in target.items { theirs != :folder and choices.covers(at, path) }
 }
 
+// Whether it's the target's item at `at` that stops `content` from being put at `path`.
+pub spec fn is_in_the_way(target: Listing, at: Str, path: Str, content: Content) -> Bool {
+  theirs = target.items.get(at) else return false
+  if at == path { theirs != content } else { theirs != :folder and choices.covers(at, path) }
+}
+
 fn encounter(target: Listing, path: Str, content: Content) -> Encounter {
   claim (result is :conflict(_)) == conflicts(target, path, content)
   claim (result is :twin) == (content != :folder and target.items.get(path) == content)
   claim if result is :conflict(at) and target.items.has(path) { at == path }
+  claim if result is :conflict(at) { is_in_the_way(target, at, path, content) }
+  claim every at: Text {
+    if target.is_tree() and is_in_the_way(target, at, path, content) { result == :conflict(at) }
+  }
 
   if target.items.get(path) is some(theirs) {
     clash = clashes.classify(content, theirs) else return :free
@@ -128,6 +147,13 @@ pub spec fn obeys(step: Step, path: Str, target: Listing) -> Bool {
   }
 }
 
+// Whether the target's item at `at` is in the way of something that's moved.
+pub spec fn is_beaten(target: Listing, steps: Map<Text, Step>, at: Str) -> Bool {
+  any path, step in steps {
+    step.outcome == :moved and is_in_the_way(target, at, path, step.content)
+  }
+}
+
 pub fn plan(source: Listing, target: Listing, chosen: Choices) -> Plan {
   // Every source item has exactly one step, which follows the choice that was made closest to it.
   claim if succeeds {
@@ -159,12 +185,35 @@ pub fn plan(source: Listing, target: Listing, chosen: Choices) -> Plan {
     }
   }
 
+  // Nor does a folder land on a file, or anything below one. What's in the way is set aside with
+  // all that's in it, and nothing else is.
+  claim if succeeds and target.is_tree() {
+    every theirs: Text {
+      result.set_aside.has(theirs)
+        == (target.items.has(theirs) and any at: Text {
+          choices.covers(at, theirs) and is_beaten(target, result.steps, at)
+        })
+    }
+  }
+
   var names = Names {}, steps = Map<Text, Step>(), overruled = Set<Text>()
   losers = names.reserve(source, target, "Displaced", "")
   for path, content in source.items {
     invariant every done, step in steps {
       if step.outcome == :moved and step.content != :folder and target.items.has(done) {
         overruled.has(done)
+      }
+    }
+
+    invariant every done, _ in steps { not _rest.has(done) }
+    invariant every at in overruled { is_beaten(target, steps, at) }
+    invariant every done, step in steps {
+      every at: Text {
+        if target.is_tree()
+            and step.outcome == :moved
+            and is_in_the_way(target, at, done, step.content) {
+          overruled.has(at)
+        }
       }
     }
 
@@ -179,7 +228,15 @@ pub fn plan(source: Listing, target: Listing, chosen: Choices) -> Plan {
     }
 
     if outcome == :moved and met is :conflict(at) { overruled.add(at) }
+    spec earlier = steps
     steps[path] = Step { content, outcome, to, governed_by }
+    prove every done, step in earlier { steps.get(done) == step }
+    prove every at: Text {
+      if is_beaten(target, earlier, at) { is_beaten(target, steps, at) }
+    }
+
+    prove steps.get(path) is some(step) and step.outcome == outcome and step.content == content
+    prove if outcome == :moved and met is :conflict(at) { is_beaten(target, steps, at) }
   }
 
   Plan { steps, set_aside: set_aside(target, overruled, "{losers}/{target.name}") }
@@ -192,6 +249,10 @@ fn set_aside(target: Listing, overruled: Set<Text>, folder: Str) -> Map<Text, Te
   }
 
   claim if overruled.is_empty() { result.is_empty() }
+  claim every path: Text {
+    result.has(path)
+      == (target.items.has(path) and any at in overruled { choices.covers(at, path) })
+  }
 
   var moves = Map<Text, Text>()
   for path, _ in target.items {
@@ -203,9 +264,18 @@ fn set_aside(target: Listing, overruled: Set<Text>, folder: Str) -> Map<Text, Te
 
 fn is_within_any(path: Str, branches: Set<Text>) -> Bool {
   claim if branches.has(path) { result }
+  claim result == any branch in branches { choices.covers(branch, path) }
 
   var branch = path
-  while not branches.has(branch) { branch = paths.parent(branch) else return false }
+  while not branches.has(branch) {
+    invariant choices.covers(branch, path)
+    invariant every other in branches {
+      if choices.covers(other, path) { choices.covers(other, branch) }
+    }
+
+    branch = paths.parent(branch) else return false
+  }
+
   true
 }
 
