@@ -1,6 +1,8 @@
 // Works out what a merge would do, from two listings and the choices. Nothing here uses the store.
+part proofs/planning
+
 import json { Json }
-import ./choices { Choice, Choices, Ruling }
+import ./choices { Choice, Choices, covers, Ruling }
 import ./clashes { Content }
 import ./paths
 
@@ -11,9 +13,18 @@ pub data Listing { name: Text, items: Map<Text, Content> }
 pub spec fn Listing.is_tree(self) -> Bool {
   @items.get("") is not some(:file(_)) and every path, _ in @items {
     every branch: Text {
-      if choices.covers(branch, path) and branch != path { @items.get(branch) == :folder }
+      if covers(branch, path) and branch != path { @items.get(branch) == :folder }
     }
   }
+}
+
+// What some of the claims take for granted of the two listings.
+pub spec fn are_two_trees(source: Listing, target: Listing) -> Bool {
+  source.is_tree()
+    and target.is_tree()
+    and source.name != target.name
+    and not source.name.has('/')
+    and not target.name.has('/')
 }
 
 pub type Outcome = moved | identical | renamed | displaced | skipped
@@ -87,13 +98,13 @@ type Encounter = free | twin | conflict(at: Text)
 // Whether the target has something else at `path`, or has a file where `path` needs a folder.
 pub spec fn conflicts(target: Listing, path: Str, content: Content) -> Bool {
   if target.items.get(path) is some(theirs) { return theirs != content }
-  any at, theirs in target.items { theirs != :folder and choices.covers(at, path) }
+  any at, theirs in target.items { theirs != :folder and covers(at, path) }
 }
 
 // Whether it's the target's item at `at` that stops `content` from being put at `path`.
 pub spec fn is_in_the_way(target: Listing, at: Str, path: Str, content: Content) -> Bool {
   theirs = target.items.get(at) else return false
-  if at == path { theirs != content } else { theirs != :folder and choices.covers(at, path) }
+  if at == path { theirs != content } else { theirs != :folder and covers(at, path) }
 }
 
 fn encounter(target: Listing, path: Str, content: Content) -> Encounter {
@@ -112,7 +123,7 @@ fn encounter(target: Listing, path: Str, content: Content) -> Encounter {
 
   for end in 0..path.size {
     invariant every at, theirs in target.items {
-      if at.size < end and choices.covers(at, path) { theirs == :folder }
+      if at.size < end and covers(at, path) { theirs == :folder }
     }
 
     if end > 0 and path[end] != '/' { continue }
@@ -154,6 +165,66 @@ pub spec fn is_beaten(target: Listing, steps: Map<Text, Step>, at: Str) -> Bool 
   }
 }
 
+// Whether neither tree has anything at `path`, or a file above it.
+pub spec fn is_free(source: Listing, target: Listing, path: Str) -> Bool {
+  not source.items.has(path) and not target.items.has(path) and every branch: Text {
+    if covers(branch, path) {
+      source.items.get(branch) is not some(:file(_))
+        and target.items.get(branch) is not some(:file(_))
+    }
+  }
+}
+
+pub spec fn Plan.makes_up_free_paths(self, source: Listing, target: Listing) -> Bool {
+  opaque
+  (every _, to in @set_aside { is_free(source, target, to) }) and every _, step in @steps {
+    if step.outcome is :renamed | :displaced { step.to is some(to) and is_free(source, target, to) }
+  }
+}
+
+// Whether an item ends up at or below another only if it was there before, or the other is the
+// root. So no two are given one path, and none is put below a file.
+pub spec fn Plan.keeps_items_apart(self) -> Bool {
+  opaque
+  ours = every a, first in @steps {
+    every b, second in @steps {
+      if first.to is some(a_to) and second.to is some(b_to) and covers(a_to, b_to) { covers(a, b) }
+    }
+  }
+
+  theirs = every a, a_to in @set_aside {
+    every b, b_to in @set_aside {
+      if covers(a_to, b_to) { covers(a, b) }
+    }
+  }
+
+  ours and theirs and every _, step in @steps {
+    every _, aside in @set_aside {
+      if step.to is some(to) {
+        not covers(aside, to) and (to == "" or not covers(to, aside))
+      }
+    }
+  }
+}
+
+// Whether an item that shares the fate of a folder above it keeps its place inside that folder.
+pub spec fn Plan.keeps_folders_together(self) -> Bool {
+  opaque
+  ours = every folder, above in @steps {
+    every path, step in @steps {
+      if covers(folder, path) and step.outcome == above.outcome and above.to is some(folder_to) {
+        step.to is some(to) and to == folder_to + path[folder.size..]
+      }
+    }
+  }
+
+  ours and every folder, folder_to in @set_aside {
+    every path, to in @set_aside {
+      if covers(folder, path) { to == folder_to + path[folder.size..] }
+    }
+  }
+}
+
 pub fn plan(source: Listing, target: Listing, chosen: Choices) -> Plan {
   // Every source item has exactly one step, which follows the choice that was made closest to it.
   claim if succeeds {
@@ -190,10 +261,16 @@ pub fn plan(source: Listing, target: Listing, chosen: Choices) -> Plan {
   claim if succeeds and target.is_tree() {
     every theirs: Text {
       result.set_aside.has(theirs)
-        == (target.items.has(theirs) and any at: Text {
-          choices.covers(at, theirs) and is_beaten(target, result.steps, at)
-        })
+        == (target.items.has(theirs)
+          and any at: Text { covers(at, theirs) and is_beaten(target, result.steps, at) })
     }
+  }
+
+  // The new paths are free and distinct, and what's in a folder goes along with it.
+  claim if succeeds and are_two_trees(source, target) {
+    result.makes_up_free_paths(source, target)
+      and result.keeps_items_apart()
+      and result.keeps_folders_together()
   }
 
   var names = Names {}, steps = Map<Text, Step>(), overruled = Set<Text>()
@@ -205,7 +282,11 @@ pub fn plan(source: Listing, target: Listing, chosen: Choices) -> Plan {
       }
     }
 
-    invariant every done, _ in steps { not _rest.has(done) }
+    invariant every done: Text {
+      steps.get(done)?.content == if _rest.has(done) { none } else { source.items.get(done) }
+    }
+
+    invariant overruled.is_empty() or any _, choice in chosen { choice == :prefer_source }
     invariant every at in overruled { is_beaten(target, steps, at) }
     invariant every done, step in steps {
       every at: Text {
@@ -215,6 +296,11 @@ pub fn plan(source: Listing, target: Listing, chosen: Choices) -> Plan {
           overruled.has(at)
         }
       }
+    }
+
+    invariant if are_two_trees(source, target) { names.is_sound(source, target, losers) }
+    invariant every done, step in steps {
+      if are_two_trees(source, target) { is_named_by(names, losers, source, target, done, step) }
     }
 
     governed_by = choices.governing(chosen, path)
@@ -239,7 +325,16 @@ pub fn plan(source: Listing, target: Listing, chosen: Choices) -> Plan {
     prove if outcome == :moved and met is :conflict(at) { is_beaten(target, steps, at) }
   }
 
-  Plan { steps, set_aside: set_aside(target, overruled, "{losers}/{target.name}") }
+  made = Plan { steps, set_aside: set_aside(target, overruled, "{losers}/{target.name}") }
+  prove if are_two_trees(source, target) {
+    made.makes_up_free_paths(source, target)
+      and made.keeps_items_apart()
+      and made.keeps_folders_together()
+  } by {
+    new_paths_are_sound(made, names, losers, source, target)
+  }
+
+  made
 }
 
 // A folder that gives way takes all that's in it along.
@@ -249,9 +344,9 @@ fn set_aside(target: Listing, overruled: Set<Text>, folder: Str) -> Map<Text, Te
   }
 
   claim if overruled.is_empty() { result.is_empty() }
+  claim every path, to in result { to == "{folder}/{path}" }
   claim every path: Text {
-    result.has(path)
-      == (target.items.has(path) and any at in overruled { choices.covers(at, path) })
+    result.has(path) == (target.items.has(path) and any at in overruled { covers(at, path) })
   }
 
   var moves = Map<Text, Text>()
@@ -264,13 +359,13 @@ fn set_aside(target: Listing, overruled: Set<Text>, folder: Str) -> Map<Text, Te
 
 fn is_within_any(path: Str, branches: Set<Text>) -> Bool {
   claim if branches.has(path) { result }
-  claim result == any branch in branches { choices.covers(branch, path) }
+  claim result == any branch in branches { covers(branch, path) }
 
   var branch = path
   while not branches.has(branch) {
-    invariant choices.covers(branch, path)
+    invariant covers(branch, path)
     invariant every other in branches {
-      if choices.covers(other, path) { choices.covers(other, branch) }
+      if covers(other, path) { covers(other, branch) }
     }
 
     branch = paths.parent(branch) else return false
@@ -285,8 +380,20 @@ type Names { reserved: Set<Text> = Set(), renames: Map<Text, Text> = Map() }
 
 // Returns `stem` and `ending` as a path that nothing else has, with a number between if need be.
 fn Names.reserve(edit self, source: Listing, target: Listing, stem: Str, ending: Str) -> Text {
+  claim not source.items.has(result) and not target.items.has(result)
+  claim not (old @reserved).has(result) and identical(@renames, old @renames)
+  claim every path: Text {
+    @reserved.has(path) == (path == result or (old @reserved).has(path))
+  }
+
+  claim result.starts_with(stem)
+  claim if not ending.has('/') { has_no_slash_from(result, stem.size) }
+
   var path = stem + ending, number = 1
   while source.items.has(path) or target.items.has(path) or @reserved.has(path) {
+    invariant path.starts_with(stem) and number >= 1
+    invariant if not ending.has('/') { has_no_slash_from(path, stem.size) }
+
     number += 1
     path = "{stem} {number}{ending}"
   }
@@ -297,10 +404,25 @@ fn Names.reserve(edit self, source: Listing, target: Listing, stem: Str, ending:
 
 // Turns "plan.txt" into "plan (from sales).txt".
 fn Names.renamed(edit self, source: Listing, target: Listing, path: Str) -> Text {
+  claim @renames.get(path) == result
+  claim every other, known in old @renames { @renames.get(other) == known }
+  claim every losers: Text {
+    if (old self).is_sound(source, target, losers) and not source.name.has('/') {
+      @is_sound(source, target, losers)
+    }
+  }
+
   if @renames.get(path) is some(known) { return known }
   extension = if source.items.get(path) == :folder { "" } else { paths.extension(path) }
   stem = path[..path.size - extension.size]
   new_path = @reserve(source, target, "{stem} (from {source.name}", "){extension}")
+  prove not extension.has('/')
+  prove if not source.name.has('/') { has_no_slash_from(new_path, stem.size) }
+  prove new_path.starts_with(stem) and path.starts_with(stem)
+  prove if not source.name.has('/') { is_beside(new_path, path) } by {
+    same_stem_is_beside(new_path, path, stem)
+  }
+
   @renames[path] = new_path
   new_path
 }

@@ -1,0 +1,356 @@
+// Why the paths that a plan makes up are sound. Each is at or below a new name, which is the folder
+// for losers or a renamed item's. Neither tree has a new name, and both have all that's above it,
+// so no new name is inside another, and nothing that was there before is inside one.
+part of planning
+
+spec fn has_no_slash_from(path: Str, start: Int) -> Bool {
+  every i in 0..path.size { i < start or path[i] != '/' }
+}
+
+// Whether every folder above `new` is above `path` too.
+spec fn is_beside(new: Str, path: Str) -> Bool {
+  every branch: Text {
+    if covers(branch, new) and branch != new and branch != "" {
+      covers(branch, path) and branch != path
+    }
+  }
+}
+
+spec fn is_new(source: Listing, target: Listing, name: Str) -> Bool {
+  name != "" and not source.items.has(name) and not target.items.has(name)
+}
+
+spec fn Names.is_sound(self, source: Listing, target: Listing, losers: Str) -> Bool {
+  opaque
+  @reserved.has(losers)
+    and is_new(source, target, losers)
+    and has_no_slash_from(losers, 0)
+    and every path, new in @renames {
+      @reserved.has(new)
+        and new != losers
+        and is_new(source, target, new)
+        and is_beside(new, path)
+        and every other, other_new in @renames { other == path or other_new != new }
+    }
+}
+
+// Whether `step` has the path that `names` gives it.
+spec fn is_named_by(
+  names: Names,
+  losers: Str,
+  source: Listing,
+  target: Listing,
+  path: Str,
+  step: Step,
+) -> Bool {
+  to = step.to else return step.outcome == :skipped
+  match step.outcome {
+    :displaced => path != "" and to == "{losers}/{source.name}/{path}"
+    :renamed => encounter(target, path, step.content) is :conflict(at)
+      and is_in_the_way(target, at, path, step.content)
+      and names.renames.get(at) is some(new)
+      and to == new + path[at.size..]
+    :moved | :identical => to == path
+    :skipped => false
+  }
+}
+
+// ## Paths
+
+proof fn same_stem_is_beside(new: Str, path: Str, stem: Str) {
+  require new.starts_with(stem), path.starts_with(stem), has_no_slash_from(new, stem.size)
+  claim is_beside(new, path)
+}
+
+proof fn branches_nest(a: Str, b: Str, path: Str) {
+  claim if covers(a, b) and covers(b, path) { covers(a, path) }
+  claim if covers(a, path) and covers(b, path) { covers(a, b) or covers(b, a) }
+}
+
+proof fn renaming_keeps_shape(at: Str, new: Str, a: Str, a_to: Str, b: Str, b_to: Str) {
+  require at != "", new != "", covers(at, a), covers(at, b)
+  require a_to == new + a[at.size..], b_to == new + b[at.size..]
+  claim covers(new, a_to)
+  claim if covers(a_to, b_to) { covers(a, b) }
+  claim if covers(a, b) { b_to == a_to + b[a.size..] }
+}
+
+proof fn displacing_keeps_shape(
+  losers: Str,
+  a_tree: Str,
+  a: Str,
+  a_to: Str,
+  b_tree: Str,
+  b: Str,
+  b_to: Str,
+) {
+  require not a_tree.has('/'), not b_tree.has('/')
+  require a_to == "{losers}/{a_tree}/{a}", b_to == "{losers}/{b_tree}/{b}"
+  claim covers(losers, a_to)
+  claim if covers(a_to, b_to) { a_tree == b_tree and covers(a, b) }
+  claim if a_tree == b_tree and a != "" and covers(a, b) { b_to == a_to + b[a.size..] }
+
+  if covers(a_to, b_to) {
+    prove b_to.starts_with(a_to)
+    prove a_to[losers.size + 1 + a_tree.size] == '/' and b_to[losers.size + 1 + b_tree.size] == '/'
+    prove a_tree.size == b_tree.size
+    prove a_tree == b_tree
+  }
+}
+
+// ## One step, and two
+
+spec fn is_sound_step(
+  names: Names,
+  losers: Str,
+  source: Listing,
+  target: Listing,
+  path: Str,
+  step: Step,
+) -> Bool {
+  are_two_trees(source, target)
+    and names.is_sound(source, target, losers)
+    and source.items.get(path) == step.content
+    and is_named_by(names, losers, source, target, path, step)
+}
+
+// Whether `name` is new, and both trees have every folder above it but perhaps the root.
+spec fn is_graft(source: Listing, target: Listing, name: Str) -> Bool {
+  is_new(source, target, name) and every branch: Text {
+    if covers(branch, name) and branch != name and branch != "" {
+      source.items.get(branch) == :folder and target.items.get(branch) == :folder
+    }
+  }
+}
+
+// The new name that a step's item goes to or below, if it's renamed or displaced.
+spec fn graft_of(names: Names, losers: Str, target: Listing, path: Str, step: Step) -> Text {
+  if step.outcome == :renamed
+      and encounter(target, path, step.content) is :conflict(at)
+      and names.renames.get(at) is some(new) {
+    new
+  } else {
+    losers
+  }
+}
+
+proof fn below_a_graft_is_free(source: Listing, target: Listing, graft: Str, path: Str) {
+  require are_two_trees(source, target), is_graft(source, target, graft), covers(graft, path)
+  claim is_free(source, target, path)
+
+  prove every branch: Text {
+    if covers(branch, path) { covers(branch, graft) or covers(graft, branch) }
+  } by {
+    branches_nest(branch, graft, path)
+  }
+}
+
+proof fn step_is_grafted(
+  names: Names,
+  losers: Str,
+  source: Listing,
+  target: Listing,
+  path: Str,
+  step: Step,
+) {
+  require is_sound_step(names, losers, source, target, path, step)
+
+  spec graft = graft_of(names, losers, target, path, step)
+  claim if step.outcome is :renamed | :displaced {
+    is_graft(source, target, graft)
+      and is_beside(graft, path)
+      and step.to is some(to)
+      and covers(graft, to)
+      and is_free(source, target, to)
+  }
+
+  to = step.to else return
+  if step.outcome == :displaced {
+    displacing_keeps_shape(losers, source.name, path, to, source.name, path, to)
+    below_a_graft_is_free(source, target, graft, to)
+  } else if step.outcome == :renamed and encounter(target, path, step.content) is :conflict(at) {
+    prove source.items.has(at) and target.items.has(at) and is_beside(graft, at)
+    prove every branch: Text {
+      if covers(branch, at) { covers(branch, path) }
+    } by {
+      branches_nest(branch, at, path)
+    }
+
+    renaming_keeps_shape(at, graft, path, to, path, to)
+    below_a_graft_is_free(source, target, graft, to)
+  }
+}
+
+proof fn steps_stay_apart(
+  names: Names,
+  losers: Str,
+  source: Listing,
+  target: Listing,
+  a: Str,
+  first: Step,
+  b: Str,
+  second: Step,
+) {
+  require is_sound_step(names, losers, source, target, a, first)
+  require is_sound_step(names, losers, source, target, b, second)
+  claim if first.to is some(a_to) and second.to is some(b_to) and covers(a_to, b_to) {
+    covers(a, b)
+  }
+
+  a_to = first.to else return
+  b_to = second.to else return
+  if not covers(a_to, b_to) { return }
+  a_graft = graft_of(names, losers, target, a, first)
+  b_graft = graft_of(names, losers, target, b, second)
+  step_is_grafted(names, losers, source, target, a, first)
+  step_is_grafted(names, losers, source, target, b, second)
+  if first.outcome is :moved | :identical {
+    branches_nest(a, b_graft, b_to)
+    return
+  }
+
+  prove second.outcome is :renamed | :displaced
+  branches_nest(a_graft, a_to, b_to)
+  branches_nest(a_graft, b_graft, b_to)
+  prove a_graft == b_graft
+  prove first.outcome == second.outcome
+  if first.outcome == :displaced {
+    displacing_keeps_shape(losers, source.name, a, a_to, source.name, b, b_to)
+  } else if encounter(target, a, first.content) is :conflict(at) {
+    prove encounter(target, b, second.content) == :conflict(at)
+    renaming_keeps_shape(at, a_graft, a, a_to, b, b_to)
+  }
+}
+
+proof fn steps_stay_together(
+  names: Names,
+  losers: Str,
+  source: Listing,
+  target: Listing,
+  a: Str,
+  first: Step,
+  b: Str,
+  second: Step,
+) {
+  require is_sound_step(names, losers, source, target, a, first)
+  require is_sound_step(names, losers, source, target, b, second)
+  claim if covers(a, b) and first.outcome == second.outcome and first.to is some(a_to) {
+    second.to is some(b_to) and b_to == a_to + b[a.size..]
+  }
+
+  a_to = first.to else return
+  b_to = second.to else return
+  if not covers(a, b) or first.outcome != second.outcome { return }
+  if first.outcome == :displaced {
+    displacing_keeps_shape(losers, source.name, a, a_to, source.name, b, b_to)
+  } else if first.outcome == :renamed and encounter(target, a, first.content) is :conflict(at) {
+    branches_nest(at, a, b)
+    prove is_in_the_way(target, at, b, second.content)
+    prove encounter(target, b, second.content) == :conflict(at)
+    renaming_keeps_shape(at, graft_of(names, losers, target, a, first), a, a_to, b, b_to)
+  }
+}
+
+proof fn step_avoids_set_aside(
+  names: Names,
+  losers: Str,
+  source: Listing,
+  target: Listing,
+  path: Str,
+  step: Step,
+  theirs: Str,
+  aside: Str,
+) {
+  require is_sound_step(names, losers, source, target, path, step)
+  require aside == "{losers}/{target.name}/{theirs}"
+  claim if step.to is some(to) {
+    not covers(aside, to) and (to == "" or not covers(to, aside))
+  }
+
+  to = step.to else return
+  graft = graft_of(names, losers, target, path, step)
+  step_is_grafted(names, losers, source, target, path, step)
+  displacing_keeps_shape(losers, target.name, theirs, aside, target.name, theirs, aside)
+  branches_nest(losers, aside, to)
+  prove is_graft(source, target, losers)
+  if step.outcome == :displaced {
+    displacing_keeps_shape(losers, target.name, theirs, aside, source.name, path, to)
+    displacing_keeps_shape(losers, source.name, path, to, target.name, theirs, aside)
+  } else if step.outcome == :renamed {
+    prove not covers(graft, losers) and not covers(losers, graft)
+    branches_nest(graft, losers, to)
+    branches_nest(graft, to, aside)
+    branches_nest(graft, losers, aside)
+  } else {
+    branches_nest(to, losers, aside)
+  }
+}
+
+// ## A whole plan
+
+proof fn new_paths_are_sound(
+  made: Plan,
+  names: Names,
+  losers: Str,
+  source: Listing,
+  target: Listing,
+) {
+  require are_two_trees(source, target), names.is_sound(source, target, losers)
+  require every path, step in made.steps {
+    source.items.get(path) == step.content
+      and is_named_by(names, losers, source, target, path, step)
+  }
+
+  require every path, to in made.set_aside { to == "{losers}/{target.name}/{path}" }
+  require not made.set_aside.has("")
+  claim made.makes_up_free_paths(source, target)
+  claim made.keeps_items_apart()
+  claim made.keeps_folders_together()
+
+  prove every path, to in made.set_aside { is_free(source, target, to) } by {
+    displacing_keeps_shape(losers, target.name, path, to, target.name, path, to)
+    below_a_graft_is_free(source, target, losers, to)
+  }
+
+  prove every path, step in made.steps {
+    if step.outcome is :renamed | :displaced { step.to is some(to) and is_free(source, target, to) }
+  } by {
+    step_is_grafted(names, losers, source, target, path, step)
+  }
+
+  prove every a, first in made.steps {
+    every b, second in made.steps {
+      if first.to is some(a_to) and second.to is some(b_to) and covers(a_to, b_to) { covers(a, b) }
+    }
+  } by {
+    steps_stay_apart(names, losers, source, target, a, first, b, second)
+  }
+
+  prove every a, first in made.steps {
+    every b, second in made.steps {
+      if covers(a, b) and first.outcome == second.outcome and first.to is some(a_to) {
+        second.to is some(b_to) and b_to == a_to + b[a.size..]
+      }
+    }
+  } by {
+    steps_stay_together(names, losers, source, target, a, first, b, second)
+  }
+
+  prove every a, a_to in made.set_aside {
+    every b, b_to in made.set_aside {
+      if covers(a, b) { b_to == a_to + b[a.size..] } else { not covers(a_to, b_to) }
+    }
+  } by {
+    displacing_keeps_shape(losers, target.name, a, a_to, target.name, b, b_to)
+  }
+
+  prove every path, step in made.steps {
+    every theirs, aside in made.set_aside {
+      if step.to is some(to) {
+        not covers(aside, to) and (to == "" or not covers(to, aside))
+      }
+    }
+  } by {
+    step_avoids_set_aside(names, losers, source, target, path, step, theirs, aside)
+  }
+}
