@@ -1,5 +1,6 @@
 // How an item in the source compares with what the target has at the same path.
 import json { Json }
+import ./choices { Ruling }
 
 // All that a merge needs to know about an item. Two files are the same if their hashes are.
 pub type Content = folder | file(sha256: Text)
@@ -15,6 +16,11 @@ pub fn classify(source: Content, target: Content?) -> Clash? {
     (:file(_), :folder) => :file_meets_folder
     (:file(ours), :file(theirs)) => if ours == theirs { :identical } else { :differing }
   }
+}
+
+// Whether the manager has yet to settle this clash, given the choice that governs its path.
+pub fn Clash.is_undecided(self, governed_by: Ruling?) -> Bool {
+  self != :identical and governed_by is none
 }
 
 expect classify(each(:folder, :file("a")), none) is none

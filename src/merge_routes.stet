@@ -131,7 +131,7 @@ fn list_clashes(
       kind = try clashes.classify(ours.content(), theirs.content())
       if filter.kind is some(wanted) and kind != wanted { return none }
       governed_by = choices.governing(chosen, path)
-      if filter.undecided and (kind == :identical or governed_by is not none) { return none }
+      if filter.undecided and not kind.is_undecided(governed_by) { return none }
       ClashView { path, kind, source: file_view(ours), target: file_view(theirs), governed_by }
     })
 

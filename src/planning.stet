@@ -9,12 +9,30 @@ import ./paths
 // A tree's name, and all of its items by path.
 pub data Listing { name: Text, items: Map<Text, Content> }
 
-// Whether all that's above each item is listed, as a folder. `State.rules` keeps stored trees so.
+// Whether all that's above each item is listed, as a folder.
 pub spec fn Listing.is_tree(self) -> Bool {
   @items.get("") is not some(:file(_)) and every path, _ in @items {
     every branch: Text {
       if covers(branch, path) and branch != path { @items.get(branch) == :folder }
     }
+  }
+}
+
+// That follows from what `State.rules` checks, which is that every item but the root is in a
+// folder.
+pub proof fn items_in_folders_make_a_tree(listing: Listing) {
+  require every path, _ in listing.items {
+    listing.items.get(paths.parent(path) else "") == :folder
+  }
+
+  claim listing.is_tree()
+
+  prove every path, _ in listing.items {
+    every branch: Text {
+      if covers(branch, path) and branch != path { listing.items.get(branch) == :folder }
+    }
+  } by {
+    folders_reach_up(listing, branch, path)
   }
 }
 
@@ -335,6 +353,30 @@ pub fn plan(source: Listing, target: Listing, chosen: Choices) -> Plan {
   }
 
   made
+}
+
+// A plan is refused just when the list of clashes has one that's undecided. That list leaves out
+// what's inside a folder that meets a file, but a choice for the folder covers it.
+pub proof fn refused_just_when_a_clash_is_undecided(
+  source: Listing,
+  target: Listing,
+  chosen: Choices,
+) {
+  require source.is_tree()
+  claim (plan(source, target, chosen) fails _) == any path, ours in source.items {
+    clashes.classify(ours, target.items.get(path)) is some(clash)
+      and clash.is_undecided(choices.governing(chosen, path))
+  }
+
+  prove every path, _ in source.items {
+    every at: Text {
+      if covers(at, path) and choices.governing(chosen, path) is none {
+        choices.governing(chosen, at) is none
+      }
+    }
+  } by {
+    if choices.governing(chosen, at) is some(ruling) { branches_nest(ruling.at, at, path) }
+  }
 }
 
 // A folder that gives way takes all that's in it along.

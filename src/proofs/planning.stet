@@ -67,6 +67,20 @@ proof fn branches_nest(a: Str, b: Str, path: Str) {
   claim if covers(a, path) and covers(b, path) { covers(a, b) or covers(b, a) }
 }
 
+proof fn folders_reach_up(listing: Listing, branch: Str, path: Str) {
+  require every item, _ in listing.items {
+    listing.items.get(paths.parent(item) else "") == :folder
+  }
+
+  require listing.items.has(path), covers(branch, path), branch != path
+  decreases path.size
+  claim listing.items.get(branch) == :folder
+
+  if paths.parent(path) is some(parent) and parent != branch {
+    folders_reach_up(listing, branch, parent)
+  }
+}
+
 proof fn renaming_keeps_shape(at: Str, new: Str, a: Str, a_to: Str, b: Str, b_to: Str) {
   require at != "", new != "", covers(at, a), covers(at, b)
   require a_to == new + a[at.size..], b_to == new + b[at.size..]
