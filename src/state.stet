@@ -161,6 +161,41 @@ pub State is saved_state.Stored {
     kept_records_stay = tx.keeps_rule("the record of an applied merge never changes", records_stay)
     proved require kept_records_stay
 
+    choices_version_rises = choices.all_changes(before.choices, ((id, _), _, choice) => {
+      merge = merges.get(id) else return choice is none
+      earlier = before.merges.get(id) else return true
+      merge.choices_version > earlier.choices_version
+    })
+
+    kept_choices_version_rises = tx.keeps_rule(
+      "the version of a merge's choices goes up whenever they change",
+      choices_version_rises,
+    )
+    proved require kept_choices_version_rises
+
+    // Or a stale preview's versions could match again.
+    basis_holds = merges.all_changes(before.merges, (_, earlier, merge) => {
+      (some(was), some(now)) = (earlier, merge) else return true
+      now.source == was.source
+        and now.target == was.target
+        and now.choices_version >= was.choices_version
+    })
+
+    kept_basis_holds =
+      tx.keeps_rule("a merge keeps its trees, and its version never falls", basis_holds)
+    proved require kept_basis_holds
+
+    // A manager applies a preview by its id, so that has to stand for just what they were shown.
+    previews_stay = merges.all_changes(before.merges, (id, earlier, merge) => {
+      merge?.preview == earlier?.preview or after.has_replaced_preview(before, id)
+    })
+      and steps.all_changes(before.steps, ((id, _), _, _) => after.has_replaced_preview(before, id))
+      and set_aside.all_changes(
+        before.set_aside,
+        ((id, _), _, _) => after.has_replaced_preview(before, id),
+      )
+    tx.guard_rule("a preview can be replaced, but never edited", previews_stay)
+
     is_connected = items.all_changes(before.items, (place, _, _) => after.is_connected_at(place))
     tx.guard_rule("every item but the root is in a folder", is_connected)
 
@@ -193,6 +228,10 @@ fn State.has_current_preview(self, merge: Merge) -> Bool {
   basis.source == @trees.get(merge.source)?.version
     and basis.target == @trees.get(merge.target)?.version
     and basis.choices == merge.choices_version
+}
+
+fn State.has_replaced_preview(self, before: State, id: Str) -> Bool {
+  @merges.get(id)?.preview?.id != before.merges.get(id)?.preview?.id
 }
 
 fn State.is_applied(self, id: Str) -> Bool { @merges.get(id)?.applied_at is not none }

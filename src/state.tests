@@ -91,6 +91,47 @@ fn with_preview() -> State {
   state
 }
 
+test "the version of a merge's choices goes up whenever they change" {
+  var before = with_preview()
+  merges.choose(edit before, "m", "a", :skip)
+  fault = each(0..4)
+  broken = broken_rule(before, manager_role, state => match fault {
+    0 => state.choices.put(("m", ""), :skip)
+    1 => state.choices.put(("m", "a"), :keep_both)
+    2 => state.choices.remove(("m", "a"))
+    else => state.choices.put(("no such merge", "a"), :skip)
+  })
+
+  expect broken == "the version of a merge's choices goes up whenever they change"
+}
+
+test "a merge keeps its trees, and its version never falls" {
+  edited = each(
+    Merge { ..proposal, choices_version: -1 },
+    Merge { ..proposal, source: "hr" },
+    Merge { ..proposal, target: "hr" },
+  )
+  expect broken_rule(with_preview(), manager_role, state => state.merges.put("m", edited))
+    == "a merge keeps its trees, and its version never falls"
+}
+
+test "a preview can be replaced, but never edited" {
+  var before = with_preview()
+  trees.mark_changed(edit before, "ops")
+  draft = previews.draft(before, "m")
+  fault = each("none", "refreshed", "step", "set aside")
+  broken = broken_rule(before, manager_role, state => match fault {
+    "step" => state.steps.remove(("m", "a"))
+    "set aside" => state.set_aside.put(("m", "a"), "b")
+    else => {
+      id = if fault == "refreshed" { "p" } else { "another" }
+      previews.save(edit state, "m", id, draft) catch _ { panic("the draft is current") }
+    }
+  })
+
+  expect broken == if fault == "none" { "" } else { "a preview can be replaced, but never edited" }
+}
+
 fn mark_applied(edit state: State) {
   _ = state.merges.update("m", merge => { merge.applied_at = Moment.epoch() })
 }
