@@ -3,6 +3,7 @@ import json { Json }
 import server/attachments
 import server/saved_state { Tx }
 import server/store
+import ./auditing
 import ./choices { Choice }
 import ./clashes { Content }
 import ./paths
@@ -153,6 +154,13 @@ pub State is saved_state.Stored {
     })
 
     tx.guard_rule("a merge records the old path of everything that it moves", paths_kept)
+
+    as_previewed = merges.all_changes(before.merges, (id, _, now) => {
+      merge = now else return true
+      merge.applied_at is none or auditing.is_as_previewed(before, after, id, merge)
+    })
+
+    tx.guard_rule("a merge does just what its preview showed", as_previewed)
 
     records_stay = merges.all_old_rows(before.merges, merge => merge.applied_at is none)
       and choices.all_changes(before.choices, ((id, _), _, _) => not before.is_applied(id))

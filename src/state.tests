@@ -132,13 +132,17 @@ test "a preview can be replaced, but never edited" {
   expect broken == if fault == "none" { "" } else { "a preview can be replaced, but never edited" }
 }
 
+fn apply(edit state: State) {
+  applying.apply(edit state, "m", "p", Moment.epoch()) catch _ { panic("the preview is current") }
+}
+
 fn mark_applied(edit state: State) {
   _ = state.merges.update("m", merge => { merge.applied_at = Moment.epoch() })
 }
 
 test "a merge is applied only if nothing has changed since its preview" {
   var before = with_preview()
-  expect broken_rule(before, manager_role, mark_applied) == ""
+  expect broken_rule(before, manager_role, apply) == ""
   match each(0..4) {
     0 => trees.mark_changed(edit before, "sales")
     1 => trees.mark_changed(edit before, "ops")
@@ -173,7 +177,7 @@ test "a merge loses no file, and records its old path" {
   )
 
   broken = broken_rule(with_preview(), manager_role, state => {
-    applying.apply(edit state, "m", "p", Moment.epoch()) catch _ { panic("the preview is current") }
+    apply(edit state)
     if fault == "lost" { state.items.remove(("ops", "a")) }
     if fault == "swapped" {
       _ = state.items.update(("ops", "a"), item => { item.upload = upload("2") })
@@ -183,4 +187,84 @@ test "a merge loses no file, and records its old path" {
   })
 
   expect broken == rule
+}
+
+// Returns a State whose preview moves, joins, skips and sets aside.
+fn with_mixed_preview() -> State {
+  var state = with_trees()
+  trees.add(edit state, "hr")
+  for (tree, path, contents) in [
+    ("sales", "docs/moved", "1"),
+    ("sales", "docs/skipped", "2"),
+    ("sales", "twin", "3"),
+    ("sales", "rival", "4"),
+    ("ops", "twin", "3"),
+    ("ops", "rival", "5"),
+    ("ops", "bystander", "6"),
+    ("hr", "stranger", "7"),
+  ] {
+    _ = trees.put_file(edit state, tree, path, upload(contents))
+  }
+
+  _ = trees.add_folder(edit state, "sales", "empty")
+  state.merges.put("m", proposal)
+  merges.choose(edit state, "m", "", :prefer_source)
+  merges.choose(edit state, "m", "docs/skipped", :skip)
+  previews.save(edit state, "m", "p", previews.draft(state, "m"))
+  state
+}
+
+// Moves an item as a merge would, so that it keeps its contents and its old path.
+fn misplace(edit state: State, tree: Str, path: Str) {
+  item = state.items.get((tree, path)) else panic("the test names an item")
+  state.trees.put(tree, Tree { version: 99 })
+  state.items.remove((tree, path))
+  if not state.old_paths.has((tree, path, item.kind().name)) {
+    state.old_paths.put((tree, path, item.kind().name), item.id)
+  }
+
+  state.items.put(("ops", "elsewhere"), item)
+}
+
+const as_previewed_rule = "a merge does just what its preview showed"
+
+test "a merge puts each item where its preview showed, and leaves the rest where they were" {
+  expect broken_rule(with_mixed_preview(), manager_role, apply) == ""
+  (tree, path) = each(
+    ("ops", "docs/moved"),
+    ("ops", "empty"),
+    ("ops", "twin"),
+    ("ops", "rival"),
+    ("ops", "Displaced/ops/rival"),
+    ("sales", "docs/skipped"),
+    ("ops", "bystander"),
+    ("hr", "stranger"),
+  )
+
+  broken = broken_rule(with_mixed_preview(), manager_role, state => {
+    apply(edit state)
+    misplace(edit state, tree, path)
+  })
+
+  expect broken == as_previewed_rule
+}
+
+test "a merge adds nothing that its preview didn't show, and leaves nothing undone" {
+  before = with_mixed_preview()
+  expect broken_rule(before, manager_role, mark_applied) == as_previewed_rule
+  twin = before.items.get(("sales", "twin")) else panic("it was uploaded")
+  (tree, path, item) = each(
+    ("ops", "extra", Item { id: 999, upload: upload("8") }),
+    ("ops", "extra", Item { id: 999 }),
+    ("sales", "empty", Item { id: 999 }),
+    ("sales", "twin", twin),
+    ("ops", "second twin", twin),
+  )
+
+  broken = broken_rule(before, manager_role, state => {
+    apply(edit state)
+    state.items.put((tree, path), item)
+  })
+
+  expect broken == as_previewed_rule
 }

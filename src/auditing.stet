@@ -1,0 +1,50 @@
+// Compares what a change did with what a merge's preview showed, for `State.rules`. It calls none
+// of the code that applies a merge.
+import ./state { Item, Merge, Place, State }
+
+pub fn is_as_previewed(before: State, after: State, id: Str, merge: Merge) -> Bool {
+  var folders_shown = Set<Text>()  // the new paths of folders
+  for row in before.steps.all().under(id) {
+    to = row.value().to else continue
+    item = arrival(before, after, (merge.source, row.key().1), (merge.target, to)) else return false
+    if item.is_folder() { folders_shown.add(to) }
+  }
+
+  for row in before.set_aside.all().under(id) {
+    to = row.value()
+    item = arrival(before, after, (merge.target, row.key().1), (merge.target, to)) else return false
+    if item.is_folder() { folders_shown.add(to) }
+  }
+
+  // Nothing else is touched, and nothing is added but the folders that hold what was moved.
+  after.items.all_changes(before.items, (place, earlier, now) => {
+    if earlier is not none and not is_shown_moving(before, id, merge, place) { return false }
+    item = now else return true
+    if not item.is_folder() { return before.items.count_by(it => it.id, item.id) > 0 }
+    place.0 == merge.target and (folders_shown.has(place.1) or is_occupied(after, place))
+  })
+}
+
+// Returns the item at `to`, if the one that was at `from` has become it or joined it.
+fn arrival(before: State, after: State, from: Place, to: Place) -> Item? {
+  (item, there) = (try before.items.get(from), try after.items.get(to))
+  if there == item { return there }  // Ids are unique, so it has left its old place.
+  if there.content() != item.content() { return none }
+  has_joined = if after.items.get(from) == item {
+    is_occupied(after, from)  // A folder also stays behind, to hold what was skipped.
+  } else {
+    after.joined.get(item.id) == there.id and after.items.count_by(it => it.id, item.id) == 0
+  }
+
+  if has_joined { there } else { none }
+}
+
+fn is_shown_moving(state: State, id: Str, merge: Merge, place: Place) -> Bool {
+  (tree, path) = place
+  (tree == merge.source and state.steps.get((id, path))?.to is not none)
+    or (tree == merge.target and state.set_aside.has((id, path)))
+}
+
+fn is_occupied(state: State, folder: Place) -> Bool {
+  state.items.count_by(it => it.parent, folder) > 0
+}
