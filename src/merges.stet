@@ -43,6 +43,8 @@ pub fn discard_plan(edit state: State, id: Str) {
 // ## Choices
 
 pub fn choices_of(state: State, id: Str) -> Choices {
+  claim every path: Text { result.get(path) == state.choices.row((id, path)) }
+
   Map.of(state.choices.all().under(id).to_list(), (((_, path), choice)) => (path, choice))
 }
 

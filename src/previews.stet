@@ -10,6 +10,20 @@ pub data Draft { basis: Basis, plan: Plan }
 
 // This only reads, so other writers needn't wait for it. `save` checks that it's still current.
 pub fn draft(state: State, id: Str, max_items: Int = max_items_per_tree) -> Draft {
+  // It's the plan for the stored trees and choices, and has their present versions.
+  claim if succeeds {
+    state.merges.row(id) is some(stored)
+      and result.basis == state.basis_of(stored)
+      and identical(
+        result.plan,
+        planning.plan(
+          listing(state, stored.source),
+          listing(state, stored.target),
+          merges.choices_of(state, id),
+        ),
+      )
+  }
+
   merge = merges.find_open(state, id)
   (source, target) = (listing(state, merge.source), listing(state, merge.target))
   plan = planning.plan(source, target, merges.choices_of(state, id)) catch Undecided(conflict) {
@@ -34,8 +48,25 @@ pub fn draft(state: State, id: Str, max_items: Int = max_items_per_tree) -> Draf
 }
 
 fn listing(state: State, tree: Str) -> Listing {
+  claim result.name == tree
+  claim every path: Text {
+    result.items.get(path) == state.items.row((tree, path))?.content()
+  }
+
   var listed = Listing { name: tree, items: Map() }
-  for row in state.items.all().under(tree) { listed.items[row.key().1] = row.value().content() }
+  for row in state.items.all().under(tree) {
+    invariant every path: Text {
+      listed.items.get(path)
+        == if _rest.rows_left().has((tree, path)) {
+          none
+        } else {
+          state.items.row((tree, path))?.content()
+        }
+    }
+
+    listed.items[row.key().1] = row.value().content()
+  }
+
   listed
 }
 
@@ -52,6 +83,25 @@ fn check_fits(tree: Str, path: Str, to: Str) {
 
 // The new preview takes the place of the merge's last one.
 pub fn save(edit state: State, id: Str, preview_id: Str, made: Draft) {
+  // What's saved is the whole of this plan, with nothing left of an earlier one.
+  claim if succeeds {
+    every path: Text { state.steps.row((id, path)) == made.plan.steps.get(path) }
+  }
+
+  claim if succeeds {
+    every path: Text {
+      state.set_aside.row((id, path)) == made.plan.set_aside.get(path)
+    }
+  }
+
+  claim if succeeds {
+    state.merges.row(id)?.preview is some(saved)
+      and saved.id == preview_id
+      and saved.basis == made.basis
+      and saved.source_files == made.plan.tally()
+      and saved.target_items_set_aside == made.plan.set_aside.size
+  }
+
   var merge = merges.find_open(state, id)
   check_current(state, merge, made.basis)
   merges.discard_plan(edit state, id)
