@@ -56,10 +56,26 @@ pub fn check_writable(state: State, tree: Str, path: Str, kind: Kind) {
   }
 }
 
+pub spec fn only_adds_folders(before: State, after: State, tree: Str) -> Bool {
+  every place: Place { is_same_or_new_folder(before, after, tree, place) }
+}
+
+pub spec fn is_same_or_new_folder(before: State, after: State, tree: Str, place: Place) -> Bool {
+  after.items.row(place) == before.items.row(place)
+    or (place.0 == tree
+      and before.items.row(place) is none
+      and after.items.row(place)?.upload is none)
+}
+
 // Returns the id of the folder at `path`, which it makes if need be, along with those above it.
 pub fn ensure_folder(edit state: State, tree: Str, path: Str) -> Int {
+  claim only_adds_folders(old state, state, tree)
+  claim state.items.row((tree, path))?.id == result
+
   var at = path
   while not state.items.has((tree, at)) {
+    invariant only_adds_folders(old state, state, tree)
+
     id = new_id(edit state)
     state.items.insert((tree, at), Item { id })
     at = paths.parent(at) else break
@@ -70,6 +86,11 @@ pub fn ensure_folder(edit state: State, tree: Str, path: Str) -> Int {
 
 // Puts an item at a free path, and makes the folders above it.
 pub fn insert(edit state: State, tree: Str, path: Str, take item: Item) {
+  claim (old state).items.row((tree, path)) is none and state.items.row((tree, path)) == old item
+  claim every place: Place {
+    place == (tree, path) or is_same_or_new_folder(old state, state, tree, place)
+  }
+
   if paths.parent(path) is some(parent) { _ = ensure_folder(edit state, tree, parent) }
   state.items.insert((tree, path), item)
 }
