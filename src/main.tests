@@ -471,6 +471,18 @@ test "an old path can't be written until its file is deleted, and never leads to
   })
 }
 
+test "a tree that has been merged whole takes no upload, even at its root" {
+  with_server(() => {
+    (meg, _) = set_up_merge()
+    merge_all(meg, "sales", "ops", "keep_both")
+    for path in ["files/new", "folders/new", "folders/", "files/"] {
+      refusal = meg.put("/trees/sales/{path}", "", :text)
+      expect (path, refusal.status()) == (path, 409)
+      expect refusal.text_at("error") == "moved" and refusal.text_at("tree") == "ops"
+    }
+  })
+}
+
 test "deleting a file that won doesn't bring back the one that it displaced" {
   with_server(() => {
     (meg, _) = set_up_merge()

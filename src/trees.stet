@@ -51,9 +51,11 @@ pub fn check_writable(state: State, tree: Str, path: Str, kind: Kind) {
       fail error.conflict("A {item.kind()} is in the way.", code: "in_the_way")
     }
 
-    at = paths.parent(at) else return
+    at = paths.parent(at) else break
     needed = :folder
   }
+
+  check_not_moved(state, tree, "", :folder)  // The root has gone, and a file can't take its place.
 }
 
 pub spec fn only_adds_folders(before: State, after: State, tree: Str) -> Bool {
