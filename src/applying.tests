@@ -6,7 +6,7 @@ import server/attachments { fake_file }
 import server/saved_state
 import ./choices { Choice }
 import ./model { Model }
-import ./state { manager_role, Place, Upload }
+import ./state { Kind, manager_role, Place, Upload }
 
 const tree_names: List<Text> = ["p", "q", "r"]
 
@@ -19,24 +19,83 @@ fn random_path(edit rng: Rng) -> Text {
   List.filled_by(1 + rng.below(3), _ => copy names[rng.below(names.size)]).join("/")
 }
 
-fn try_upload(edit state: State, edit model: Model, edit rng: Rng) {
-  (tree, path, contents) = (tree_names[rng.below(3)], random_path(edit rng), "{rng.below(2)}")
-  if rng.below(6) == 0 {
-    _ = trees.add_folder(edit state, tree, path) catch _ { return }
-    model.put(tree, path, none)
-  } else {
-    upload = Upload { file: fake_file(contents), uploaded_at: Moment.epoch() }
-    _ = trees.put_file(edit state, tree, path, upload) catch _ { return }
-    model.put(tree, path, contents)
+// Often returns an old path or one below it, since that's where a refusal may be wrong.
+fn random_place(model: Model, edit rng: Rng) -> Place {
+  if rng.below(2) == 0
+      and rng.choice(model.links.keys() + model.folder_links.keys()) is some((tree, path)) {
+    if rng.below(2) == 0 { return (tree, path) }
+    return (tree, "{path}/{random_path(edit rng)}".trim_prefix("/"))
   }
+
+  (tree_names[rng.below(3)], random_path(edit rng))
 }
 
-fn delete_a_file(edit state: State, edit model: Model, edit rng: Rng) {
-  files = model.items.keys().filter(place => model.file_at(place) is not none)
-  place = rng.choice(files) else return
-  trees.remove(edit state, place.0, place.1, :file)
-  _ = model.items.swap_remove(place)
-  model.links.retain((from, to) => from != place and to != place)
+fn expect_rules_pass(before: State, after: State, role: Int) {
+  var tx = saved_state.fake_tx("someone", Moment.epoch(), role)
+  saved_state.run_rules(before, after, edit tx)
+  expect tx.broken_rule is none
+}
+
+// Makes a change as the store would for a member. Returns its result, or the code of its refusal.
+fn attempt(edit state: State, change: fn(edit State) -> Text fails error.Error) -> Text {
+  var after = copy state
+  answer = change(edit after) catch refusal {
+    return if refusal.status == 404 { "not_found" } else { "{refusal.client_code()}" }
+  }
+
+  expect_rules_pass(state, after, 0)
+  state = after
+  answer
+}
+
+fn try_write(edit state: State, edit model: Model, edit rng: Rng, place: Place) {
+  (tree, path) = place
+  contents: Text? = if rng.below(5) == 0 { none } else { "{rng.below(2)}" }
+  answer = attempt(edit state, after => {
+    is_new = if contents is some(text) {
+      trees.put_file(edit after, tree, path, Upload {
+        file: fake_file(text),
+        uploaded_at: Moment.epoch(),
+      })
+    } else {
+      trees.add_folder(edit after, tree, path)
+    }
+
+    if is_new { "created" } else { "existed" }
+  })
+
+  expected = model.write(tree, path, contents)
+  expect (place, answer) == (place, expected)
+}
+
+fn try_delete(edit state: State, edit model: Model, place: Place, kind: Kind) {
+  answer = attempt(edit state, after => {
+    trees.remove(edit after, place.0, place.1, kind)
+    "deleted"
+  })
+
+  expected = model.delete(place, kind)
+  expect (place, answer) == (place, expected)
+}
+
+// Deletes an item and all that's in it, and then writes at one of the paths that it has had.
+fn delete_a_branch(edit state: State, edit model: Model, edit rng: Rng) {
+  (tree, top) = copy rng.choice(model.items.keys().filter(place => place.1 != "")) else return
+  var freed: List<Place> = [(tree, top)]
+  for links in [model.links, model.folder_links] {
+    freed.append(links.keys().filter(from => links[from] == (tree, top)))
+  }
+
+  try_delete(edit state, edit model, (tree, top), Kind.all[rng.below(2)])
+  for path in model.paths_in(tree).sorted().reversed() {
+    if "{path}/".starts_with("{top}/") and model.kind_at((tree, path)) is some(kind) {
+      try_delete(edit state, edit model, (tree, path), kind)
+    }
+  }
+
+  expect_agreement(state, model)
+  place = freed[rng.below(freed.size)]
+  try_write(edit state, edit model, edit rng, place)
 }
 
 fn try_merge(edit state: State, edit model: Model, edit rng: Rng, id: Str) {
@@ -73,9 +132,7 @@ fn try_merge(edit state: State, edit model: Model, edit rng: Rng, id: Str) {
   previews.save(edit state, id, "preview", draft)
   before = copy state
   apply(edit state, id, "preview", Moment.epoch())
-  var tx = saved_state.fake_tx("meg", Moment.epoch(), manager_role)
-  saved_state.run_rules(before, state, edit tx)
-  expect tx.broken_rule is none
+  expect_rules_pass(before, state, manager_role)
   model.apply(source, target, forecast)
 
   // A preview is refused just when its result wouldn't fit in the target.
@@ -90,19 +147,12 @@ fn expect_agreement(state: State, model: Model) {
     expect item.upload?.file.sha256 == model.file_at(place).map(text => copy fake_file(text).sha256)
   }
 
-  for (tree, path, kind) in state.old_paths.all().keys() {
-    if kind == "file" and not model.links.has((tree, path)) {
-      expect trees.moved_to(state, tree, path, :file) is none
+  recorded: List<Place> = state.old_paths.all().keys().map(key => (copy key.0, copy key.1))
+  for from in recorded + model.links.keys() + model.folder_links.keys() {
+    for kind in Kind.all {
+      expect (from, trees.moved_to(state, from.0, from.1, kind))
+        == (from, model.redirect(from, kind))
     }
-  }
-
-  for from, to in model.links {
-    if model.file_at(from) is none { expect trees.moved_to(state, from.0, from.1, :file) == to }
-  }
-
-  for from, to in model.folder_links {
-    is_in_use = model.items.has(from) and model.file_at(from) is none
-    expect trees.moved_to(state, from.0, from.1, :folder) == if is_in_use { none } else { some(to) }
   }
 }
 
@@ -115,10 +165,16 @@ test "merges agree with a plain model" (seed: u64) {
   }
 
   for round in 0..4 {
-    for _ in 0..if round == 0 { 24 } else { 8 } { try_upload(edit state, edit model, edit rng) }
+    for _ in 0..if round == 0 { 30 } else { 16 } {
+      place = random_place(model, edit rng)
+      try_write(edit state, edit model, edit rng, place)
+    }
+
     try_merge(edit state, edit model, edit rng, "merge {round}")
     expect_agreement(state, model)
-    delete_a_file(edit state, edit model, edit rng)
+    place = random_place(model, edit rng)
+    try_delete(edit state, edit model, place, Kind.all[rng.below(2)])
+    for _ in 0..2 { delete_a_branch(edit state, edit model, edit rng) }
     expect_agreement(state, model)
   }
 }

@@ -2,7 +2,7 @@
 // It calls none of the real code, and takes no answer from it.
 import ./choices { Choice }
 import ./planning { Outcome }
-import ./state { Place }
+import ./state { Kind, Place }
 
 pub data Model {
   items: Map<Place, Text?> = Map(),  // A file's contents, or none for a folder.
@@ -28,6 +28,53 @@ pub fn Model.put(edit self, tree: Str, path: Str, contents: Text?) {
 
   @items[(tree, path)] = contents
 }
+
+pub fn Model.kind_at(self, place: Place) -> Kind? {
+  if (try @items.get(place)) is none { :folder } else { :file }
+}
+
+// Returns where a request for a file or a folder at `place` is sent instead.
+pub fn Model.redirect(self, place: Place, kind: Kind) -> Place? {
+  if @kind_at(place) == kind { return none }
+  if kind == :file { @links.get(place) } else { @folder_links.get(place) }
+}
+
+// ## Members' changes
+
+// Uploads a file, or makes a folder if there are no contents. Returns "created", "existed" or the
+// code of a refusal.
+pub fn Model.write(edit self, tree: Str, path: Str, contents: Text?) -> Text {
+  if @redirect((tree, ""), :folder) is not none { return "moved" }
+  var needed = Map<Place, Kind>()
+  for at, byte in path.bytes {
+    if byte == '/' { needed[(tree, path[..at])] = :folder }
+  }
+
+  needed[(tree, path)] = if contents is none { :folder } else { :file }
+  if needed.any((place, kind) => @redirect(place, kind) is not none) { return "moved" }
+  if needed.any((place, kind) => @kind_at(place) is some(found) and found != kind) {
+    return "in_the_way"
+  }
+
+  existed = @items.has((tree, path))
+  @put(tree, path, contents)
+  if existed { "existed" } else { "created" }
+}
+
+// Returns "deleted" or the code of a refusal.
+pub fn Model.delete(edit self, place: Place, kind: Kind) -> Text {
+  (tree, path) = place
+  if @redirect(place, kind) is not none { return "moved" }
+  if @kind_at(place) != kind { return "not_found" }
+  if path == "" { return "root" }
+  if @paths_in(tree).any(other => other.starts_with("{path}/")) { return "not_empty" }
+  _ = @items.swap_remove(place)
+  edit links = if kind == :file { @links } else { @folder_links }
+  links.retain((from, to) => from != place and to != place)
+  "deleted"
+}
+
+// ## Merges
 
 // Whether a source item and a target item can't both keep their paths.
 fn Model.collide(self, ours: Place, theirs: Place) -> Bool {
