@@ -111,7 +111,7 @@ pub State is saved_state.Stored {
 
   fn rules(before: State, after: State, edit tx: Tx) {
     // A new table won't compile until it's listed here. Give it a rule, or write `name: _`.
-    State { trees, items, items_made: _, old_paths, joined: _, merges, choices, steps, set_aside } =
+    State { trees, items, items_made: _, old_paths, joined, merges, choices, steps, set_aside } =
       after
     is_manager = tx.role >= manager_role
 
@@ -207,6 +207,24 @@ pub State is saved_state.Stored {
     is_connected = items.all_changes(before.items, (place, _, _) => after.is_connected_at(place))
     tx.guard_rule("every item but the root is in a folder", is_connected)
 
+    // An old path's row is rewritten only as a later item leaves that path.
+    links_stay = joined.all_old_rows(before.joined, _ => false)
+      and old_paths.all_changes(before.old_paths, ((tree, path, kind), _, id) => {
+        item = before.items.get((tree, path)) else return false
+        item.kind().name == kind and (id is none or id == item.id)
+      })
+
+    tx.guard_rule("an old path is never dropped, or sent to another item", links_stay)
+
+    paths_keep_items = is_applying
+      or (joined.size() == before.joined.size()
+        and items.all_changes(before.items, (place, _, now) => {
+          item = now else return true
+          before.may_hold(place, item)
+        }))
+
+    tx.guard_rule("only a merge can give an item's path to another", paths_keep_items)
+
     has_room = trees.all_changes(before.trees, (name, _, _) => {
       items.count_under(name) <= max_items_per_tree
     })
@@ -228,6 +246,13 @@ fn State.is_connected_at(self, place: Place) -> Bool {
   @items.get((place.0, parent)) is some(above)
     and above.is_folder()
     and (item.is_folder() or not has_children)
+}
+
+// Whether `place` is this item's own, or leads to no item at all.
+fn State.may_hold(self, place: Place, item: Item) -> Bool {
+  if @items.get(place) is some(holder) { return holder.id == item.id }
+  id = @old_paths.get((place.0, place.1, item.kind().name)) else return true
+  @locate(id) is none
 }
 
 // The routes use `basis_of`. This spells the test out, so that one slip can't fool both.

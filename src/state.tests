@@ -268,3 +268,34 @@ test "a merge adds nothing that its preview didn't show, and leaves nothing undo
 
   expect broken == as_previewed_rule
 }
+
+test "an old path is never dropped, or sent to another item" {
+  var before = with_mixed_preview()
+  apply(edit before)
+  fault = each(0..4)
+  broken = broken_rule(before, manager_role, state => match fault {
+    0 => state.old_paths.remove(("sales", "twin", "file"))
+    1 => state.old_paths.put(("sales", "twin", "file"), 999)
+    2 => state.old_paths.put(("ops", "bystander", "file"), 999)
+    else => state.joined.clear()
+  })
+
+  expect broken == "an old path is never dropped, or sent to another item"
+}
+
+test "only a merge can give an item's path to another" {
+  var before = with_mixed_preview()
+  apply(edit before)
+  stranger = Item { id: 999, upload: upload("8") }
+  fault = each(0..3)
+  broken = broken_rule(before, manager_role, state => {
+    for tree in ["sales", "ops"] { state.trees.put(tree, Tree { version: 99 }) }
+    match fault {
+      0 => state.items.put(("sales", "docs/moved"), stranger)
+      1 => state.items.put(("ops", "docs/moved"), stranger)
+      else => state.joined.put(998, 999)
+    }
+  })
+
+  expect broken == "only a merge can give an item's path to another"
+}
