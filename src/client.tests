@@ -106,12 +106,17 @@ pub fn follow(client: TestClient, address: Str) -> Reply {
   if reply.status() == 307 { client.get(reply.header("location")) } else { reply }
 }
 
-// Returns each page of a folder, as a script would ask for them: always by the same address.
-pub fn pages_of(client: TestClient, address: Str, limit: Int? = none) -> List<Reply> {
+// Returns each page of a list, as a script would ask for them: always by the same address.
+pub fn pages_of(
+  client: TestClient,
+  address: Str,
+  limit: Int? = none,
+  filters: [Text] = [],
+) -> List<Reply> {
   var pages = List<Reply>(), from = List<Text>(), seen = Set<Text>()
   size: List<Text> = if limit is some(count) { ["limit={count}"] } else { [] }
   loop {
-    query = (size + from).join("&")
+    query = (size + from + filters).join("&")
     page = follow(client, if query == "" { "{address}" } else { "{address}?{query}" })
     pages.push(page)
     next = json.parse(page.body).at("next").opt_text() else return pages

@@ -5,11 +5,14 @@ import tasks
 import server/access_test { Customer }
 import server/request_search
 import server/scenarios { TestClient, anonymous, kill, start }
+import ./choices { Choice }
 import ./client {
   add_member, add_tree, choose, credentials, files_in, folders_in, follow, lines_of, log_in,
   manager_settings, merge_all, names_in, names_on, new_address, pages_of, preview, propose,
   upload_all,
 }
+import ./model { closest, Forecast, Model }
+import ./planning { Outcome }
 
 with scenarios
 
@@ -400,6 +403,123 @@ test "a preview goes stale when a choice changes, or another merge touches its t
     expect meg.get(merge).json_at("preview.is_stale") == "false"
     expect meg.post("{preview(meg, propose(meg, "hr", "ops"))}/apply", "").status() == 200
     expect meg.post("{third}/apply", "").text_at("error") == "stale_preview"
+  })
+}
+
+// ## The whole server against the plain model
+
+// Returns a line for each entry of a list, which it reads in short pages.
+fn all_lines(
+  client: TestClient,
+  address: Str,
+  key: Str,
+  fields: [Str],
+  filters: [Text] = [],
+) -> List<Text> {
+  pages_of(client, address, 3, filters).flat_map(page => lines_of(page, key, fields))
+}
+
+// Checks the list of clashes under each filter, and returns the paths of the undecided ones.
+fn check_clashes(
+  client: TestClient,
+  merge: Str,
+  model: Model,
+  chosen: Map<Text, Choice>,
+) -> List<Text> {
+  clashes = model.clashes("p", "q")
+  undecided =
+    clashes.filter(((path, kind)) => kind != "identical" and closest(chosen, path) is none)
+  for (filter, listed) in [("undecided=false", clashes), ("undecided=true", undecided)] {
+    for wanted in ["", "identical", "differing", "file_meets_folder", "folder_meets_file"] {
+      filters: List<Text> = if wanted == "" { [filter] } else { [filter, "kind={wanted}"] }
+      expect all_lines(client, "{merge}/clashes", "clashes", ["path", "kind"], filters)
+        == listed
+          .filter(((_, kind)) => wanted == "" or kind == wanted)
+          .map(((path, kind)) => "{path} | {kind}")
+    }
+  }
+
+  doc = json.parse(client.get("{merge}/clashes").body)
+  for clash in doc.at("clashes").items() {
+    at = closest(chosen, clash.at("path").text())
+    expect clash.at("governed_by").at("at").opt_text() == at
+    expect clash.at("governed_by").at("choice").opt_text() == at.map(path => "{chosen[path]}")
+  }
+
+  undecided.map(((path, _)) => copy path)
+}
+
+fn expect_preview_shows(
+  client: TestClient,
+  merge: Str,
+  shown: Str,
+  model: Model,
+  forecast: Forecast,
+) {
+  summary = client.get(merge)
+  for wanted in Outcome.all {
+    var lines = List<Text>(), files = 0
+    for path, (outcome, to) in forecast.steps {
+      if outcome != wanted { continue }
+      kind = model.kind_at(("p", path)) else panic("each step is for an item")
+      if kind == :file { files += 1 }
+      lines.push(
+        if to is some(new_path) { "{path} | {kind} | {new_path}" } else { "{path} | {kind}" }
+      )
+    }
+
+    expect all_lines(client, "{shown}/items", "items", ["path", "kind", "to"], ["outcome={wanted}"])
+      == lines
+    expect summary.int_at("preview.source_files.{wanted}") == files
+  }
+
+  expect all_lines(client, "{shown}/items", "items", ["path", "outcome"])
+    == forecast.steps.map((path, step) => "{path} | {step.0}")
+  expect all_lines(client, "{shown}/set-aside", "items", ["path", "to"])
+    == forecast.set_aside.keys().sorted().map(path => "{path} | {forecast.set_aside[path]}")
+  expect summary.int_at("preview.target_items_set_aside") == forecast.set_aside.size
+}
+
+test "the clashes, the preview and its result are what the plain model expects" (seed: u64) {
+  set_time_limit(5m)
+  with_server(() => {
+    var rng = random.new(seed), model = Model {}, chosen = Map<Text, Choice>()
+    meg = log_in("meg")
+    for tree in ["p", "q"] {
+      add_tree(meg, tree)
+      model.put(tree, "", none)
+      for _ in 0..8 {
+        path = List.filled_by(1 + rng.below(3), _ => ["a", "a.t", "ab"][rng.below(3)]).join("/")
+        contents = "{rng.below(2)}"
+        status = meg.put("/trees/{tree}/files/{path}", contents, :text).status()
+        answer = model.write(tree, path, contents)
+        expect (answer[..], status) is ("created", 201) | ("existed", 200) | ("in_the_way", 409)
+      }
+    }
+
+    // A preview is refused for as long as a clash is listed as undecided, and names the first.
+    merge = propose(meg, "p", "q")
+    loop {
+      undecided = check_clashes(meg, merge, model, chosen)
+      first = undecided.first() else break
+      refusal = meg.post("{merge}/previews", "")
+      expect refusal.text_at("error") == "undecided" and refusal.text_at("path") == first
+      paths = undecided + model.paths_in("p")
+      path = paths[rng.below(paths.size)]
+      chosen[path] = Choice.all[rng.below(4)]
+      choose(meg, merge, path, chosen[path].name)
+    }
+
+    forecast = model.forecast("p", "q", chosen) else panic("every conflict has a choice")
+    shown = preview(meg, merge)
+    expect_preview_shows(meg, merge, shown, model, forecast)
+    expect meg.post("{shown}/apply", "").status() == 200
+    model.apply("p", "q", forecast)
+    for tree in ["p", "q"] {
+      if not model.items.has((tree, "")) { continue }
+      files = model.paths_in(tree).filter_map(path => "{path}={try model.file_at((tree, path))}")
+      expect files_in(meg, tree).sorted() == files.sorted()
+    }
   })
 }
 

@@ -88,9 +88,31 @@ fn Model.rivals(self, ours: Place, target: Str) -> List<Text> {
   @paths_in(target).filter(path => @collide(ours, (target, path)))
 }
 
+// Returns the path and the kind of each clash, in order.
+pub fn Model.clashes(self, source: Str, target: Str) -> List<(Text, Text)> {
+  var found = List<(Text, Text)>()
+  for path in @paths_in(source).sorted() {
+    if not @items.has((target, path)) { continue }
+    kind = match (@file_at((source, path)), @file_at((target, path))) {
+      (none, none) => continue
+      (none, some(_)) => "folder_meets_file"
+      (some(_), none) => "file_meets_folder"
+      (some(ours), some(theirs)) => if ours == theirs { "identical" } else { "differing" }
+    }
+
+    found.push((path, kind))
+  }
+
+  found
+}
+
+// Returns where the choice that governs `path` was made.
+pub fn closest(chosen: Map<Text, Choice>, path: Str) -> Text? {
+  chosen.keys().filter(at => is_at_or_below(path, at)).max_by(at => at.size)
+}
+
 fn Model.outcome(self, ours: Place, target: Str, chosen: Map<Text, Choice>) -> Outcome? {
-  closest = chosen.keys().filter(at => is_at_or_below(ours.1, at)).max_by(at => at.size)
-  choice = closest.map(at => chosen[at])
+  choice = closest(chosen, ours.1).map(at => chosen[at])
   if choice == :skip { return :skipped }
   if @rivals(ours, target).is_empty() {
     is_twin = @file_at(ours) is not none and @items.has((target, ours.1))
