@@ -756,10 +756,22 @@ test "any path of any folder pages as its present one does, and shows each item 
 
 // ## Races and failures
 
+// A shorter run is tried in more orders, so these trees have only the file that's raced for.
+fn set_up_small_preview() -> (TestClient, Text, Text) {
+  meg = log_in("meg")
+  for name in ["sales", "ops"] {
+    add_tree(meg, name)
+    upload_all(meg, name, ["logo=same"])
+  }
+
+  merge = propose(meg, "sales", "ops")
+  (meg, merge, preview(meg, merge))
+}
+
 test "an upload that races an apply either stops it, or comes wholly after it" {
   tree = each("sales", "ops")
   with_server(() => {
-    (meg, _, shown) = set_up_preview()
+    (meg, _, shown) = set_up_small_preview()
     (applied, uploaded) = simulate(only: [], () => {
       statuses = tasks.map_index(2, i => {
         if i == 0 {
@@ -774,7 +786,7 @@ test "an upload that races an apply either stops it, or comes wholly after it" {
 
     if applied == 409 {
       expect uploaded == 200 and meg.get("/trees/{tree}/files/logo").body == "edited"
-      expect names_in(meg, "sales", "") == ["docs", "logo", "notes", "tax"]
+      expect names_in(meg, "sales", "") == ["logo"]
     } else {
       expect applied == 200 and uploaded == if tree == "ops" { 200 } else { 409 }
       expect meg.get("/trees/ops/files/logo").body == if tree == "ops" { "edited" } else { "same" }
@@ -784,7 +796,7 @@ test "an upload that races an apply either stops it, or comes wholly after it" {
 
 test "a preview that races an upload either has the file, or can't be applied" {
   with_server(() => {
-    (meg, merge, _) = set_up_preview()
+    (meg, merge, _) = set_up_small_preview()
     replies = simulate(only: [], () => {
       tasks.map_index(2, i => {
         if i == 0 {
@@ -796,9 +808,28 @@ test "a preview that races an upload either has the file, or can't be applied" {
     })
 
     expect replies[0].status() == 201
+    expect replies[1].status() == 201 or replies[1].text_at("error") == "stale_preview"
     shown = "{merge}/previews/{meg.get(merge).text_at("preview.id")}"
     has_file = lines_of(meg.get("{shown}/items"), "items", ["path"]).has("late")
     expect meg.post("{shown}/apply", "").status() == if has_file { 200 } else { 409 }
+  })
+}
+
+test "of an apply and a choice or a withdrawal that race, exactly one succeeds" {
+  (method, path, body) = each(("PUT", "/choices/logo", `{"choice":"skip"}`), ("DELETE", "", ""))
+  with_server(() => {
+    (meg, merge, shown) = set_up_small_preview()
+    statuses = simulate(
+      only: [],
+      () => tasks.all(
+        () => meg.post("{shown}/apply", "").status(),
+        () => meg.call(method, merge + path, body).status(),
+      ),
+    )
+
+    expect statuses is (200, 409) | (409, 204) | (404, 204)
+    expect (statuses.0 == 404) == (method == "DELETE" and statuses.1 == 204)
+    expect meg.get("/trees/sales/files/logo").status() == if statuses.0 == 200 { 307 } else { 200 }
   })
 }
 

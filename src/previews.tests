@@ -1,0 +1,79 @@
+// The store makes one change at a time, so a rival can only come between a merge's three stages:
+// drafting a preview, saving it and applying it. A simulation samples those orders, and this test
+// tries them all.
+import server/attachments { fake_file }
+import ./applying
+import ./state { Upload }
+import ./trees
+
+type Rival = upload | overwrite | deletion | new_folder | choice | cleared_choice | other_merge
+
+fn upload(edit state: State, tree: Str, path: Str, contents: Str) {
+  _ = trees.put_file(edit state, tree, path, Upload {
+    file: fake_file(contents),
+    uploaded_at: Moment.epoch(),
+  })
+}
+
+fn propose(edit state: State, id: Str, source: Str, target: Str) {
+  merges.propose(edit state, id, Merge { source, target, proposed_at: Moment.epoch() })
+  merges.choose(edit state, id, "", :keep_both)
+}
+
+fn Rival.act(self, edit state: State, tree: Str) {
+  match self {
+    :upload => upload(edit state, tree, "late", "new")
+    :overwrite => upload(edit state, tree, "logo", "edited")
+    :deletion => trees.remove(edit state, tree, "logo", :file)
+    :new_folder => _ = trees.add_folder(edit state, tree, "late")
+    :choice => merges.choose(edit state, "m", "logo", :skip)
+    :cleared_choice => merges.clear_choice(edit state, "m", "")
+    :other_merge => {
+      propose(edit state, "other", "legal", tree)
+      save(edit state, "other", "p", draft(state, "other"))
+      applying.apply(edit state, "other", "p", Moment.epoch())
+    }
+  }
+}
+
+test "a rival change stops a merge at its next stage, unless it came first or is to another tree" {
+  (rival, tree) = (each(Rival.all), each("sales", "ops", "hr"))
+  comes_before = each("draft", "save", "apply")
+  var state = State {}
+  for name in ["sales", "ops", "hr", "legal"] {
+    trees.add(edit state, name)
+    upload(edit state, name, "logo", "same")
+  }
+
+  propose(edit state, "m", "sales", "ops")
+  matters = tree != "hr" or rival is :choice | :cleared_choice
+
+  if comes_before == "draft" { rival.act(edit state, tree) }
+  made = draft(state, "m")
+
+  if comes_before == "save" {
+    rival.act(edit state, tree)
+    if matters {
+      expect save(edit state, "m", "p", made) fails error.Error { status: 409, .. }
+      return
+    }
+  }
+
+  save(edit state, "m", "p", made)
+
+  if comes_before == "apply" {
+    rival.act(edit state, tree)
+    if matters {
+      expect applying.apply(edit state, "m", "p", Moment.epoch()) fails error.Error {
+        status: 409,
+        ..,
+      }
+
+      return
+    }
+  }
+
+  applying.apply(edit state, "m", "p", Moment.epoch())
+  left: List<Text> = if rival == :choice { ["", "logo"] } else { [] }
+  expect listing(state, "sales").items.keys() == left
+}
