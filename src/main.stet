@@ -22,6 +22,13 @@ const store_options = saved_state.Options {
 }
 
 fn add_routes(edit router: http.Router<Text>) {
+  // Only logging in and the health check are open to strangers.
+  claim before http.Router.adds(_, route, _) {
+    route.entry is :credential | :staff
+      or route.text == "POST /login"
+      or route.text == "GET /healthz"
+  }
+
   accounts.add_routes(edit router)
   tree_routes.add_routes(edit router)
   merge_routes.add_routes(edit router)
