@@ -6,6 +6,8 @@ import ./previews
 import ./state { Item, Merge, Place, State }
 import ./trees
 
+// ## What the claims on `apply` mean
+
 spec fn is_shown_to_move(state: State, id: Str, merge: Merge, place: Place) -> Bool {
   (place.0 == merge.source and state.steps.row((id, place.1))?.to is not none)
     or (place.0 == merge.target and state.set_aside.row((id, place.1)) is not none)
@@ -32,6 +34,8 @@ spec fn has_set_aside(before: State, after: State, id: Str, merge: Merge, path: 
     or before.set_aside.row((id, to)) is not none
     or after.items.row((merge.target, to)) == item
 }
+
+// ## Applying
 
 pub fn apply(edit state: State, id: Str, preview_id: Str, now: Moment) {
   // Skipped items stay as they are, and so do the target's other items, and those of other trees.

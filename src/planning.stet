@@ -367,16 +367,6 @@ pub proof fn refused_just_when_a_clash_is_undecided(
     clashes.classify(ours, target.items.get(path)) is some(clash)
       and clash.is_undecided(choices.governing(chosen, path))
   }
-
-  prove every path, _ in source.items {
-    every at: Text {
-      if covers(at, path) and choices.governing(chosen, path) is none {
-        choices.governing(chosen, at) is none
-      }
-    }
-  } by {
-    if choices.governing(chosen, at) is some(ruling) { branches_nest(ruling.at, at, path) }
-  }
 }
 
 // A folder that gives way takes all that's in it along.
@@ -405,7 +395,6 @@ fn is_within_any(path: Str, branches: Set<Text>) -> Bool {
 
   var branch = path
   while not branches.has(branch) {
-    invariant covers(branch, path)
     invariant every other in branches {
       if covers(other, path) { covers(other, branch) }
     }
@@ -433,9 +422,6 @@ fn Names.reserve(edit self, source: Listing, target: Listing, stem: Str, ending:
 
   var path = stem + ending, number = 1
   while source.items.has(path) or target.items.has(path) or @reserved.has(path) {
-    invariant path.starts_with(stem) and number >= 1
-    invariant if not ending.has('/') { has_no_slash_from(path, stem.size) }
-
     number += 1
     path = "{stem} {number}{ending}"
   }
@@ -458,12 +444,7 @@ fn Names.renamed(edit self, source: Listing, target: Listing, path: Str) -> Text
   extension = if source.items.get(path) == :folder { "" } else { paths.extension(path) }
   stem = path[..path.size - extension.size]
   new_path = @reserve(source, target, "{stem} (from {source.name}", "){extension}")
-  prove not extension.has('/')
-  prove if not source.name.has('/') { has_no_slash_from(new_path, stem.size) }
-  prove new_path.starts_with(stem) and path.starts_with(stem)
-  prove if not source.name.has('/') { is_beside(new_path, path) } by {
-    same_stem_is_beside(new_path, path, stem)
-  }
+  prove if not source.name.has('/') { is_beside(new_path, path) }
 
   @renames[path] = new_path
   new_path

@@ -57,11 +57,6 @@ spec fn is_named_by(
 
 // ## Paths
 
-proof fn same_stem_is_beside(new: Str, path: Str, stem: Str) {
-  require new.starts_with(stem), path.starts_with(stem), has_no_slash_from(new, stem.size)
-  claim is_beside(new, path)
-}
-
 proof fn branches_nest(a: Str, b: Str, path: Str) {
   claim if covers(a, b) and covers(b, path) { covers(a, path) }
   claim if covers(a, path) and covers(b, path) { covers(a, b) or covers(b, a) }
@@ -78,37 +73,6 @@ proof fn folders_reach_up(listing: Listing, branch: Str, path: Str) {
 
   if paths.parent(path) is some(parent) and parent != branch {
     folders_reach_up(listing, branch, parent)
-  }
-}
-
-proof fn renaming_keeps_shape(at: Str, new: Str, a: Str, a_to: Str, b: Str, b_to: Str) {
-  require at != "", new != "", covers(at, a), covers(at, b)
-  require a_to == new + a[at.size..], b_to == new + b[at.size..]
-  claim covers(new, a_to)
-  claim if covers(a_to, b_to) { covers(a, b) }
-  claim if covers(a, b) { b_to == a_to + b[a.size..] }
-}
-
-proof fn displacing_keeps_shape(
-  losers: Str,
-  a_tree: Str,
-  a: Str,
-  a_to: Str,
-  b_tree: Str,
-  b: Str,
-  b_to: Str,
-) {
-  require not a_tree.has('/'), not b_tree.has('/')
-  require a_to == "{losers}/{a_tree}/{a}", b_to == "{losers}/{b_tree}/{b}"
-  claim covers(losers, a_to)
-  claim if covers(a_to, b_to) { a_tree == b_tree and covers(a, b) }
-  claim if a_tree == b_tree and a != "" and covers(a, b) { b_to == a_to + b[a.size..] }
-
-  if covers(a_to, b_to) {
-    prove b_to.starts_with(a_to)
-    prove a_to[losers.size + 1 + a_tree.size] == '/' and b_to[losers.size + 1 + b_tree.size] == '/'
-    prove a_tree.size == b_tree.size
-    prove a_tree == b_tree
   }
 }
 
@@ -151,12 +115,6 @@ spec fn graft_of(names: Names, losers: Str, target: Listing, path: Str, step: St
 proof fn below_a_graft_is_free(source: Listing, target: Listing, graft: Str, path: Str) {
   require are_two_trees(source, target), is_graft(source, target, graft), covers(graft, path)
   claim is_free(source, target, path)
-
-  prove every branch: Text {
-    if covers(branch, path) { covers(branch, graft) or covers(graft, branch) }
-  } by {
-    branches_nest(branch, graft, path)
-  }
 }
 
 proof fn step_is_grafted(
@@ -179,20 +137,7 @@ proof fn step_is_grafted(
   }
 
   to = step.to else return
-  if step.outcome == :displaced {
-    displacing_keeps_shape(losers, source.name, path, to, source.name, path, to)
-    below_a_graft_is_free(source, target, graft, to)
-  } else if step.outcome == :renamed and encounter(target, path, step.content) is :conflict(at) {
-    prove source.items.has(at) and target.items.has(at) and is_beside(graft, at)
-    prove every branch: Text {
-      if covers(branch, at) { covers(branch, path) }
-    } by {
-      branches_nest(branch, at, path)
-    }
-
-    renaming_keeps_shape(at, graft, path, to, path, to)
-    below_a_graft_is_free(source, target, graft, to)
-  }
+  if step.outcome == :displaced { below_a_graft_is_free(source, target, graft, to) }
 }
 
 proof fn steps_stay_apart(
@@ -218,51 +163,13 @@ proof fn steps_stay_apart(
   b_graft = graft_of(names, losers, target, b, second)
   step_is_grafted(names, losers, source, target, a, first)
   step_is_grafted(names, losers, source, target, b, second)
-  if first.outcome is :moved | :identical {
-    branches_nest(a, b_graft, b_to)
-    return
-  }
+  if first.outcome is :moved | :identical { return }
 
+  // Both grafts are at or above `b_to`, and no graft is inside another, so they're the same one.
   prove second.outcome is :renamed | :displaced
   branches_nest(a_graft, a_to, b_to)
   branches_nest(a_graft, b_graft, b_to)
-  prove a_graft == b_graft
   prove first.outcome == second.outcome
-  if first.outcome == :displaced {
-    displacing_keeps_shape(losers, source.name, a, a_to, source.name, b, b_to)
-  } else if encounter(target, a, first.content) is :conflict(at) {
-    prove encounter(target, b, second.content) == :conflict(at)
-    renaming_keeps_shape(at, a_graft, a, a_to, b, b_to)
-  }
-}
-
-proof fn steps_stay_together(
-  names: Names,
-  losers: Str,
-  source: Listing,
-  target: Listing,
-  a: Str,
-  first: Step,
-  b: Str,
-  second: Step,
-) {
-  require is_sound_step(names, losers, source, target, a, first)
-  require is_sound_step(names, losers, source, target, b, second)
-  claim if covers(a, b) and first.outcome == second.outcome and first.to is some(a_to) {
-    second.to is some(b_to) and b_to == a_to + b[a.size..]
-  }
-
-  a_to = first.to else return
-  b_to = second.to else return
-  if not covers(a, b) or first.outcome != second.outcome { return }
-  if first.outcome == :displaced {
-    displacing_keeps_shape(losers, source.name, a, a_to, source.name, b, b_to)
-  } else if first.outcome == :renamed and encounter(target, a, first.content) is :conflict(at) {
-    branches_nest(at, a, b)
-    prove is_in_the_way(target, at, b, second.content)
-    prove encounter(target, b, second.content) == :conflict(at)
-    renaming_keeps_shape(at, graft_of(names, losers, target, a, first), a, a_to, b, b_to)
-  }
 }
 
 proof fn step_avoids_set_aside(
@@ -281,23 +188,7 @@ proof fn step_avoids_set_aside(
     not covers(aside, to) and (to == "" or not covers(to, aside))
   }
 
-  to = step.to else return
-  graft = graft_of(names, losers, target, path, step)
   step_is_grafted(names, losers, source, target, path, step)
-  displacing_keeps_shape(losers, target.name, theirs, aside, target.name, theirs, aside)
-  branches_nest(losers, aside, to)
-  prove is_graft(source, target, losers)
-  if step.outcome == :displaced {
-    displacing_keeps_shape(losers, target.name, theirs, aside, source.name, path, to)
-    displacing_keeps_shape(losers, source.name, path, to, target.name, theirs, aside)
-  } else if step.outcome == :renamed {
-    prove not covers(graft, losers) and not covers(losers, graft)
-    branches_nest(graft, losers, to)
-    branches_nest(graft, to, aside)
-    branches_nest(graft, losers, aside)
-  } else {
-    branches_nest(to, losers, aside)
-  }
 }
 
 // ## A whole plan
@@ -321,11 +212,6 @@ proof fn new_paths_are_sound(
   claim made.keeps_items_apart()
   claim made.keeps_folders_together()
 
-  prove every path, to in made.set_aside { is_free(source, target, to) } by {
-    displacing_keeps_shape(losers, target.name, path, to, target.name, path, to)
-    below_a_graft_is_free(source, target, losers, to)
-  }
-
   prove every path, step in made.steps {
     if step.outcome is :renamed | :displaced { step.to is some(to) and is_free(source, target, to) }
   } by {
@@ -346,16 +232,6 @@ proof fn new_paths_are_sound(
         second.to is some(b_to) and b_to == a_to + b[a.size..]
       }
     }
-  } by {
-    steps_stay_together(names, losers, source, target, a, first, b, second)
-  }
-
-  prove every a, a_to in made.set_aside {
-    every b, b_to in made.set_aside {
-      if covers(a, b) { b_to == a_to + b[a.size..] } else { not covers(a_to, b_to) }
-    }
-  } by {
-    displacing_keeps_shape(losers, target.name, a, a_to, target.name, b, b_to)
   }
 
   prove every path, step in made.steps {
