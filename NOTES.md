@@ -1,7 +1,10 @@
 # Notes
 
 ## Open questions about the spec
-None.
+- Should an old path be closed to the other kind of item too? A rule below says that nothing can be
+  uploaded at or below an old path. Today that goes by kind, since files and folders have different
+  addresses: a file may take a moved folder's name, and a folder, with what's in it, a moved file's.
+  The old link still works in both cases. The model in src/model.tests expects today's behavior.
 
 ## Rules that must always hold
 1. Every source file is accounted for exactly once, as moved, identical, renamed, displaced or skipped.
@@ -14,6 +17,7 @@ None.
 7. Only a manager can merge, and only members can see or change a tree.
 8. Paging through a folder that isn't changing ends, and shows each item exactly once, by an old path
    as by the present one.
+9. A preview's id always stands for the same plan, of the same trees and choices.
 
 ## Other rules
 - Managers add the members, and every member can read and write every tree.

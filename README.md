@@ -78,25 +78,47 @@ Skipped files stay in the source, and can be merged later. All the others leave 
 ## Limits
 
 A file may have 4 GiB, a path 1,024 bytes and 64 names, and a tree 100,000 files and folders. One
-member's uploads may come to 1 TiB and a million files. Applying a merge of a full tree took about
-6 s, or 20 s with the longest paths. Other writes wait for it, and reads don't.
+member's uploads may come to 1 TiB and a million files. Applying a merge of a full tree took 4 to
+8 s, or 22 s with the longest paths. Other writes wait for it, and reads don't.
 
 ## What's proved, and what's tested
 
-**Proved,** taking the store's library on trust:
-- A plan has exactly one outcome for each item in the source's listing, and its five counts add up
-  to the number of files. The outcome is the one in the table above, for the closest choice.
-- A plan is made unless a conflict has no choice. If a moved file takes the path of one of the
-  target's items, that item is set aside. Nothing is set aside unless some choice prefers the source.
-- Every change to a tree raises its version, and no route marks a merge as applied unless the
-  versions of both trees and of the choices are those in its preview.
+**Proved,** for calls that don't panic, and taking the server's and the store's libraries on trust:
+- A plan has exactly one outcome for each source item: the one in the table above, for the closest
+  choice. Each of its five counts is the number of files with that outcome.
+- A plan is made unless a conflict has no choice, which is just when some clash passes the test that
+  `undecided=true` uses. Listing the clashes, and turning that failure into a 409, are only tested.
+- A target's item is set aside just if it, or a folder above it, is in the way of something that's
+  moved. So a moved folder never lands on a file, and nothing is moved in below one.
+- The path that's made up for a renamed, displaced or set-aside item is in neither tree, and isn't
+  below a file. No two items get the same path, and an item with the same outcome as its folder keeps
+  its place inside it. How the new names are spelled is only tested.
+- A preview is planned from just the stored items and choices, and saving it stores the whole plan,
+  with nothing left of the one before. That the route passes the one to the other is only tested.
+- Applying takes every file that isn't skipped out of the source, and puts each moved, renamed,
+  displaced or set-aside file at the path that was saved for it. Skipped items, and all others that
+  the preview doesn't move, stay as they are. That a file's new path is still empty is checked on
+  every call. Folders, an identical file's twin, and that nothing is added are left to the rules below.
+- Every change to a tree, or to a merge's choices, raises its version, and no version ever falls. No
+  route changes a merge's trees, or marks it as applied unless all three versions are its preview's.
 - Only a manager can change a merge, its choices or its preview, and nobody can once it's applied.
+- Every route but `POST /login` and `GET /healthz` needs a signed-in caller. Signing in is only tested.
 
-**Checked on every change,** which is refused if it fails: applying a merge keeps the contents of
-every item, and records the old path of each that it moves. Every item but the root is in a folder.
+The proofs about clashes, new paths and applying take it that the source and the target are two
+different trees, with no slash in their names, in which every item but the root is in a folder. The
+server checks those things as it runs.
 
-**Only tested:** reading the listings and choices from the store, saving a plan and showing it, the
-new names, just which of the target's items are set aside, that applying does what the preview
-showed, redirects, paging, and who may call each route. Random merges are compared with a plain
-model, and their folders are paged through by old and present paths. The whole server is run through
-races, crashes and disk faults. slow/largest.py tries the limits.
+**Checked on every change,** which is refused if it fails:
+- Applying a merge puts every file and folder where its preview showed, with the same contents, and
+  records its old path. It touches nothing else, and adds only the folders that hold what it moved.
+- A preview can be replaced by one with a new id, but never edited.
+- The record of an old path changes only when a later item leaves that path. Only a merge can give an
+  item's present or old path to another.
+- Every item but the root is in a folder, no tree is too large, and only a manager adds one.
+
+**Only tested:** what the replies show, the refusals of uploads, new folders and deletions, the limits
+on a preview, redirects, paging, and that only a manager can list, add or remove members. Random
+writes, deletions and merges are compared with a plain model, which works out each refusal, name and
+old path for itself. So are the server's lists of clashes and its previews. Folders are paged through
+by old and present paths. Each kind of rival change is tried at every stage of a merge, and the whole
+server is run through a sample of races, crashes and disk faults. slow/largest.py tries the limits.
