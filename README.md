@@ -112,8 +112,8 @@ server checks those things as it runs.
 - Applying a merge puts every file and folder where its preview showed, with the same contents, and
   records its old path. It touches nothing else, and adds only the folders that hold what it moved.
 - A preview can be replaced by one with a new id, but never edited.
-- The record of an old path changes only when a later item leaves that path. Only a merge can give an
-  item's present or old path to another.
+- The record of an old path can't be changed or dropped until a later item has had that path. Only a
+  merge can give an item's present or old path to another of its kind.
 - Every item but the root is in a folder, no tree is too large, and only a manager adds one.
 
 **Only tested:** what the replies show, the refusals of uploads, new folders and deletions, the limits
