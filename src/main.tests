@@ -835,7 +835,7 @@ test "of an apply and a choice or a withdrawal that race, exactly one succeeds" 
 
 test "of two merges that are applied at once in opposite directions, only one succeeds" {
   with_server(() => {
-    (meg, _, forward) = set_up_preview()
+    (meg, _, forward) = set_up_small_preview()
     merge = propose(meg, "ops", "sales")
     choose(meg, merge, "", "keep_both")
     both = [forward, preview(meg, merge)]
