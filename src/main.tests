@@ -614,6 +614,45 @@ test "deleting a file that won doesn't bring back the one that it displaced" {
   })
 }
 
+// Moves one branch of a tree, and skips the rest.
+fn merge_branch(manager: TestClient, source: Str, target: Str, branch: Str) {
+  merge = propose(manager, source, target)
+  choose(manager, merge, "", "skip")
+  choose(manager, merge, branch, "keep_both")
+  expect manager.post("{preview(manager, merge)}/apply", "").status() == 200
+}
+
+test "links to an archived Displaced folder outlast the next merge that displaces something" {
+  with_server(() => {
+    meg = log_in("meg")
+    add_tree(meg, "archive")
+    for name in ["ops", "hr", "legal"] {
+      add_tree(meg, name)
+      upload_all(meg, name, ["plan={name}"])
+    }
+
+    merge_all(meg, "hr", "ops", "prefer_source")
+    merge_branch(meg, "ops", "archive", "Displaced")
+    merge_all(meg, "legal", "ops", "prefer_source")
+    expect follow(meg, "/trees/ops/files/Displaced/ops/plan").body == "ops"
+    expect new_address(meg, "/trees/ops/folders/Displaced") == "/trees/archive/folders/Displaced"
+    expect files_in(meg, "ops") == ["Displaced 2/ops/plan=hr", "plan=legal"]
+  })
+}
+
+test "a renamed file doesn't take over the link to one that had its new name" {
+  with_server(() => {
+    meg = log_in("meg")
+    for name in ["sales", "ops", "archive"] { add_tree(meg, name) }
+    upload_all(meg, "sales", ["plan=sales"])
+    upload_all(meg, "ops", ["plan=ops", "plan%20(from%20sales)=last year's"])
+    merge_branch(meg, "ops", "archive", "plan%20(from%20sales)")
+    merge_all(meg, "sales", "ops", "keep_both")
+    expect follow(meg, "/trees/ops/files/plan%20(from%20sales)").body == "last year's"
+    expect files_in(meg, "ops") == ["plan=ops", "plan (from sales 2)=sales"]
+  })
+}
+
 test "an old path works for a name that an address has to escape" {
   name = each("50% off?#&+.txt", "Résumé 日本", "a\\b;c", " ", "...", "%2F", "\"q\"")
   with_server(() => {
