@@ -98,17 +98,43 @@ fn delete_a_branch(edit state: State, edit model: Model, edit rng: Rng) {
   try_write(edit state, edit model, edit rng, place)
 }
 
-fn try_merge(edit state: State, edit model: Model, edit rng: Rng, id: Str) {
-  first = rng.below(3)
-  (source, target) = (tree_names[first], tree_names[(first + 1 + rng.below(2)) % 3])
-  merges.propose(edit state, id, Merge { source, target, proposed_at: Moment.epoch() })
+fn delete_empty_folders(edit state: State, edit model: Model, tree: Str) {
+  for path in model.paths_in(tree).sorted().reversed() {
+    try_delete(edit state, edit model, (tree, path), :folder)
+  }
+}
+
+fn random_choices(model: Model, edit rng: Rng, source: Str) -> Map<Text, Choice> {
   var chosen = Map<Text, Choice>()
   for path in model.paths_in(source) {
-    if rng.below(4) < if path == "" { 3 } else { 1 } {
-      chosen[path] = Choice.all[rng.below(4)]
-      merges.choose(edit state, id, path, chosen[path])
-    }
+    if rng.below(4) < if path == "" { 3 } else { 1 } { chosen[path] = Choice.all[rng.below(4)] }
   }
+
+  chosen
+}
+
+// Moves just the items that have made-up names, so that a later merge finds old paths there. A
+// folder is sometimes left behind empty, to be deleted while the paths below it still lead on.
+fn tidying_choices(model: Model, edit rng: Rng, source: Str) -> Map<Text, Choice> {
+  var chosen = Map<Text, Choice>()
+  for path in model.paths_in(source) {
+    is_made_up = path.starts_with("Displaced") or path.contains(" (from ")
+    chosen[path] = if is_made_up and rng.below(8) > 0 { :keep_both } else { :skip }
+  }
+
+  chosen
+}
+
+fn try_merge(
+  edit state: State,
+  edit model: Model,
+  id: Str,
+  source: Str,
+  target: Str,
+  chosen: Map<Text, Choice>,
+) {
+  merges.propose(edit state, id, Merge { source, target, proposed_at: Moment.epoch() })
+  for path, choice in chosen { merges.choose(edit state, id, path, choice) }
 
   forecast = model.forecast(source, target, chosen) else {
     expect previews.draft(state, id) fails _
@@ -170,7 +196,17 @@ test "merges agree with a plain model" (seed: u64) {
       try_write(edit state, edit model, edit rng, place)
     }
 
-    try_merge(edit state, edit model, edit rng, "merge {round}")
+    var order = copy tree_names
+    rng.shuffle(edit order)
+    (source, target, archive) = (order[0], order[1], order[2])
+    if rng.below(3) == 0 {
+      tidying = tidying_choices(model, edit rng, target)
+      try_merge(edit state, edit model, "tidying {round}", target, archive, tidying)
+      delete_empty_folders(edit state, edit model, target)
+    }
+
+    chosen = random_choices(model, edit rng, source)
+    try_merge(edit state, edit model, "merge {round}", source, target, chosen)
     expect_agreement(state, model)
     place = random_place(model, edit rng)
     try_delete(edit state, edit model, place, Kind.all[rng.below(2)])

@@ -136,6 +136,10 @@ pub data Forecast {
 pub fn Model.forecast(self, source: Str, target: Str, chosen: Map<Text, Choice>) -> Forecast? {
   var forecast = Forecast {}
   var taken = @paths_in(source) + @paths_in(target)
+  for (tree, path) in @links.keys() + @folder_links.keys() {
+    if tree == target { taken.push(path) }
+  }
+
   var renames = Map<Text, Text>()
   losers = first_free(taken, number => "Displaced{number}")
   for path in @paths_in(source).sorted() {
@@ -167,10 +171,13 @@ pub fn Model.forecast(self, source: Str, target: Str, chosen: Map<Text, Choice>)
 }
 
 fn first_free(taken: [Text], numbered: fn(Str) -> Text) -> Text {
-  if not taken.has(numbered("")) { return numbered("") }
-  var number = 2
-  while taken.has(numbered(" {number}")) { number += 1 }
-  numbered(" {number}")
+  var name = numbered(""), number = 1
+  while taken.any(path => is_at_or_below(path, name)) {
+    number += 1
+    name = numbered(" {number}")
+  }
+
+  name
 }
 
 // The label goes before a file's extension, and otherwise at the end.

@@ -225,6 +225,22 @@ pub State is saved_state.Stored {
 
     tx.guard_rule("only a merge can give an item's path to another", paths_keep_items)
 
+    // A source item has a right to its own path, but a name that a merge makes up has none. An
+    // earlier release may have saved a preview with such a name, so there's a message.
+    links_spared = merges.all_changes(before.merges, (_, _, now) => {
+      merge = now else return true
+      merge.applied_at is none or items.all_changes(before.items, (place, _, arrived) => {
+        item = arrived else return true
+        before.items.has((merge.source, place.1)) or before.may_hold(place, item)
+      })
+    })
+
+    tx.guard_rule(
+      "a name that a merge makes up never takes over an old path",
+      links_spared,
+      message: "This preview would break an old link. Make a new one.",
+    )
+
     has_room = trees.all_changes(before.trees, (name, _, _) => {
       items.count_under(name) <= max_items_per_tree
     })

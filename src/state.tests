@@ -299,3 +299,24 @@ test "only a merge can give an item's path to another" {
 
   expect broken == "only a merge can give an item's path to another"
 }
+
+test "a name that a merge makes up never takes over an old path" {
+  var before = with_trees()
+  trees.add(edit before, "hr")
+  for tree in ["sales", "ops", "hr"] { _ = trees.put_file(edit before, tree, "a", upload(tree)) }
+  before.merges.put("m", proposal)
+  merges.choose(edit before, "m", "", :prefer_source)
+  previews.save(edit before, "m", "p", previews.draft(before, "m"))
+
+  (path, kind, is_taken_over) = each(
+    ("Displaced", "folder", true),
+    ("Displaced/ops", "folder", true),
+    ("Displaced/ops/a", "file", true),
+    ("Displaced/ops/b", "file", false),
+    ("a", "file", false),
+  )
+  item = before.items.get(("hr", if kind == "file" { "a" } else { "" })) else panic("hr has both")
+  before.old_paths.put(("ops", path, kind), item.id)
+  expect broken_rule(before, manager_role, apply)
+    == if is_taken_over { "This preview would break an old link. Make a new one." } else { "" }
+}
