@@ -12,8 +12,8 @@
 3. A preview can't be applied if either tree has changed since it was made.
 4. Applying a preview does just what it showed, all at once or not at all.
 5. A merge never loses a file, from either tree.
-6. An old path leads to where its item is now, however many merges later, unless a merge has put
-   another item at that path.
+6. An old path leads to where its item is now, however many merges later, unless a merge has brought
+   in an item that had that same path in its source. A name that a merge makes up never takes one.
 7. Only a manager can merge, and only members can see or change a tree.
 8. Paging through a folder that isn't changing ends, and shows each item exactly once, by an old path
    as by the present one.
@@ -37,8 +37,9 @@
 - A choice at a path that the source doesn't have gets 404.
 - Folders merge too, even empty ones. A folder stays in the source if anything in it is skipped.
 - Where a folder meets a file, `keep_both` renames the source's item, and what's in it goes along.
-- A name that a merge makes up gets a number if it's taken, as in `Displaced 2`. What's in
-  `Displaced` is ordinary files, which members can delete.
+- A name that a merge makes up gets a number if it's taken, as in `Displaced 2`. It's taken too while
+  an old path of the target's, at or below it, still leads to an item. What's in `Displaced` is
+  ordinary files, which members can delete.
 - Any upload, deletion, new folder or applied merge changes a tree, even if it's then undone. Setting
   or clearing a choice makes a preview stale too.
 - Only a merge's latest preview is kept. Once that's applied, it stays as the merge's record.

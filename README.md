@@ -91,8 +91,9 @@ member's uploads may come to 1 TiB and a million files. Applying a merge of a fu
 - A target's item is set aside just if it, or a folder above it, is in the way of something that's
   moved. So a moved folder never lands on a file, and nothing is moved in below one.
 - The path that's made up for a renamed, displaced or set-aside item is in neither tree, and isn't
-  below a file. No two items get the same path, and an item with the same outcome as its folder keeps
-  its place inside it. How the new names are spelled is only tested.
+  below a file. Neither it nor a folder that's made for it is an old path that still leads to an item.
+  No two items get the same path, and an item with the same outcome as its folder keeps its place
+  inside it. How the new names are spelled is only tested.
 - A preview is planned from just the stored items and choices, and saving it stores the whole plan,
   with nothing left of the one before. That the route passes the one to the other is only tested.
 - Applying takes every file that isn't skipped out of the source, and puts each moved, renamed,
@@ -113,7 +114,8 @@ server checks those things as it runs.
   records its old path. It touches nothing else, and adds only the folders that hold what it moved.
 - A preview can be replaced by one with a new id, but never edited.
 - The record of an old path can't be changed or dropped until a later item has had that path. Only a
-  merge can give an item's present or old path to another of its kind.
+  merge can give an item's present or old path to another of its kind, and only where its source has
+  that same path.
 - Every item but the root is in a folder, no tree is too large, and only a manager adds one.
 
 **Only tested:** what the replies show, the refusals of uploads, new folders and deletions, the limits

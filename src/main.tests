@@ -653,6 +653,19 @@ test "a renamed file doesn't take over the link to one that had its new name" {
   })
 }
 
+test "a merge uses a name again once the file that its link led to is deleted" {
+  with_server(() => {
+    meg = log_in("meg")
+    for name in ["sales", "ops", "archive"] { add_tree(meg, name) }
+    upload_all(meg, "sales", ["plan=sales"])
+    upload_all(meg, "ops", ["plan=ops", "plan%20(from%20sales)=last year's"])
+    merge_branch(meg, "ops", "archive", "plan%20(from%20sales)")
+    expect meg.delete("/trees/archive/files/plan%20(from%20sales)").status() == 204
+    merge_all(meg, "sales", "ops", "keep_both")
+    expect files_in(meg, "ops") == ["plan=ops", "plan (from sales)=sales"]
+  })
+}
+
 test "an old path works for a name that an address has to escape" {
   name = each("50% off?#&+.txt", "Résumé 日本", "a\\b;c", " ", "...", "%2F", "\"q\"")
   with_server(() => {

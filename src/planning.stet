@@ -6,8 +6,8 @@ import ./choices { Choice, Choices, covers, Ruling }
 import ./clashes { Content }
 import ./paths
 
-// A tree's name, and all of its items by path.
-pub data Listing { name: Text, items: Map<Text, Content> }
+// A tree's name, all of its items by path, and its old paths that still lead to an item.
+pub data Listing { name: Text, items: Map<Text, Content>, old_paths: Set<Text> = Set() }
 
 // Whether all that's above each item is listed, as a folder.
 pub spec fn Listing.is_tree(self) -> Bool {
@@ -183,12 +183,14 @@ pub spec fn is_beaten(target: Listing, steps: Map<Text, Step>, at: Str) -> Bool 
   }
 }
 
-// Whether neither tree has anything at `path`, or a file above it.
+// Whether neither tree has anything at `path`, or a file above it, and neither it nor a folder that
+// has to be made for it is one of the target's old paths.
 pub spec fn is_free(source: Listing, target: Listing, path: Str) -> Bool {
   not source.items.has(path) and not target.items.has(path) and every branch: Text {
     if covers(branch, path) {
       source.items.get(branch) is not some(:file(_))
         and target.items.get(branch) is not some(:file(_))
+        and (branch == "" or target.items.has(branch) or not target.old_paths.has(branch))
     }
   }
 }
@@ -291,7 +293,8 @@ pub fn plan(source: Listing, target: Listing, chosen: Choices) -> Plan {
       and result.keeps_folders_together()
   }
 
-  var names = Names {}, steps = Map<Text, Step>(), overruled = Set<Text>()
+  var names = Names { reserved: with_folders_above(target.old_paths) }
+  var steps = Map<Text, Step>(), overruled = Set<Text>()
   losers = names.reserve(source, target, "Displaced", "")
   for path, content in source.items {
     invariant every done, step in steps {
@@ -405,9 +408,35 @@ fn is_within_any(path: Str, branches: Set<Text>) -> Bool {
   true
 }
 
-// The paths that a plan has made up. `renames` has one for each source item that's kept beside the
-// target's, so that everything in a renamed folder stays together.
-type Names { reserved: Set<Text> = Set(), renames: Map<Text, Text> = Map() }
+fn with_folders_above(items: Set<Text>) -> Set<Text> {
+  claim every branch: Text {
+    result.has(branch) == any path in items { covers(branch, path) }
+  }
+
+  var all = Set<Text>()
+  for path in items { add_with_folders_above(edit all, path) }
+  all
+}
+
+fn add_with_folders_above(edit all: Set<Text>, path: Str) {
+  claim every branch: Text {
+    all.has(branch) == ((old all).has(branch) or covers(branch, path))
+  }
+
+  for end in 0..path.size + 1 {
+    invariant every branch: Text {
+      all.has(branch) == ((old all).has(branch) or (covers(branch, path) and branch.size < end))
+    }
+
+    if 0 < end < path.size and path[end] != '/' { continue }
+    all.add(path[..end])
+  }
+}
+
+// `reserved` has the paths that a plan has made up, and those that would break an old link.
+// `renames` has a path for each source item that's kept beside the target's, so that everything in
+// a renamed folder stays together.
+type Names { reserved: Set<Text>, renames: Map<Text, Text> = Map() }
 
 // Returns `stem` and `ending` as a path that nothing else has, with a number between if need be.
 fn Names.reserve(edit self, source: Listing, target: Listing, stem: Str, ending: Str) -> Text {

@@ -48,12 +48,12 @@ pub fn draft(state: State, id: Str, max_items: Int = max_items_per_tree) -> Draf
 }
 
 fn listing(state: State, tree: Str) -> Listing {
-  claim result.name == tree
+  claim result.name == tree and identical(result.old_paths, live_old_paths(state, tree))
   claim every path: Text {
     result.items.get(path) == state.items.row((tree, path))?.content()
   }
 
-  var listed = Listing { name: tree, items: Map() }
+  var listed = Listing { name: tree, items: Map(), old_paths: live_old_paths(state, tree) }
   for row in state.items.all().under(tree) {
     invariant every path: Text {
       listed.items.get(path)
@@ -68,6 +68,31 @@ fn listing(state: State, tree: Str) -> Listing {
   }
 
   listed
+}
+
+fn live_old_paths(state: State, tree: Str) -> Set<Text> {
+  claim every path: Text {
+    every kind: Text {
+      if state.old_paths.row((tree, path, kind)) is some(id) and state.locate(id) is not none {
+        result.has(path)
+      }
+    }
+  }
+
+  var live = Set<Text>()
+  for row in state.old_paths.all().under(tree) {
+    invariant every path: Text {
+      every kind: Text {
+        if state.old_paths.row((tree, path, kind)) is some(id) and state.locate(id) is not none {
+          live.has(path) or _rest.rows_left().has((tree, path, kind))
+        }
+      }
+    }
+
+    if state.locate(row.value()) is not none { live.add(row.key().1) }
+  }
+
+  live
 }
 
 fn check_fits(tree: Str, path: Str, to: Str) {

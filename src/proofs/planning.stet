@@ -17,7 +17,10 @@ spec fn is_beside(new: Str, path: Str) -> Bool {
 }
 
 spec fn is_new(source: Listing, target: Listing, name: Str) -> Bool {
-  name != "" and not source.items.has(name) and not target.items.has(name)
+  name != ""
+    and not source.items.has(name)
+    and not target.items.has(name)
+    and every path in target.old_paths { not covers(name, path) }
 }
 
 spec fn Names.is_sound(self, source: Listing, target: Listing, losers: Str) -> Bool {
@@ -25,6 +28,11 @@ spec fn Names.is_sound(self, source: Listing, target: Listing, losers: Str) -> B
   @reserved.has(losers)
     and is_new(source, target, losers)
     and has_no_slash_from(losers, 0)
+    and (every path in target.old_paths {
+      every branch: Text {
+        if covers(branch, path) { @reserved.has(branch) }
+      }
+    })
     and every path, new in @renames {
       @reserved.has(new)
         and new != losers
