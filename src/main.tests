@@ -1,6 +1,7 @@
 // These tests run the real server on a simulated network, disk and clock.
 import json
 import random { Rng }
+import sim
 import tasks
 import server/access_test { Customer }
 import server/request_search
@@ -843,6 +844,25 @@ test "an upload that races an apply either stops it, or comes wholly after it" {
       expect applied == 200 and uploaded == if tree == "ops" { 200 } else { 409 }
       expect meg.get("/trees/ops/files/logo").body == if tree == "ops" { "edited" } else { "same" }
     }
+  })
+}
+
+test "a file that's being uploaded again can be downloaded all the while" {
+  with_server(() => {
+    meg = log_in("meg")
+    add_tree(meg, "ops")
+    upload_all(meg, "ops", ["plan=first"])
+    simulate(only: [], () => {
+      sim.each_index(6, client => {
+        for _ in 0..5 {
+          if client < 2 {
+            expect meg.put("/trees/ops/files/plan", "second", :text).status() == 200
+          } else {
+            expect meg.get("/trees/ops/files/plan").body is "first" | "second"
+          }
+        }
+      })
+    })
   })
 }
 
