@@ -866,6 +866,29 @@ test "a file that's being uploaded again can be downloaded all the while" {
   })
 }
 
+// These are all the changes that free a file's contents.
+test "a download that races a change gets the answer from before it, or the one from after" {
+  (method, answer_after) = each(("PUT", "200 edited"), ("DELETE", "404"), ("POST", "307"))
+  with_server(() => {
+    (meg, _, shown) = set_up_small_preview()
+    file = "/trees/sales/files/logo"
+    address: Text = if method == "POST" { "{shown}/apply" } else { file }
+    body = if method == "PUT" { "edited" } else { "" }
+    simulate(only: [], () => sim.each_index(7, client => {
+      if client == 0 {
+        expect meg.call(method, address, body, :text).status() is 200 | 204
+        return
+      }
+
+      for _ in 0..6 {
+        reply = meg.get(file)
+        answer = if reply.status() == 200 { "200 {reply.body}" } else { "{reply.status()}" }
+        expect answer == "200 same" or answer == answer_after
+      }
+    }))
+  })
+}
+
 test "a preview that races an upload either has the file, or can't be applied" {
   with_server(() => {
     (meg, merge, _) = set_up_small_preview()
