@@ -18,6 +18,7 @@
 8. Paging through a folder that isn't changing ends, and shows each item exactly once, by an old path
    as by the present one.
 9. A preview's id always stands for the same plan, of the same trees and choices.
+10. A download that overlaps a change gets the answer from before it, or the one from after.
 
 ## Other rules
 - Managers add the members, and every member can read and write every tree.

@@ -123,4 +123,5 @@ on a preview, redirects, paging, and that only a manager can list, add or remove
 writes, deletions and merges are compared with a plain model, which works out each refusal, name and
 old path for itself. So are the server's lists of clashes and its previews. Folders are paged through
 by old and present paths. Each kind of rival change is tried at every stage of a merge, and the whole
-server is run through a sample of races, crashes and disk faults. slow/largest.py tries the limits.
+server is run through a sample of races, crashes and disk faults, with downloads among the racers.
+slow/largest.py tries the limits.

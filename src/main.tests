@@ -144,6 +144,17 @@ test "members upload, replace, download and delete files" {
   })
 }
 
+test "a file whose contents have been lost from the disk gets an error, and isn't waited for" {
+  with_server(() => {
+    meg = log_in("meg")
+    add_tree(meg, "ops")
+    upload_all(meg, "ops", ["plan=abc"])
+    scenarios.main_host()
+      .edit_disk(disk => disk.files.retain((path, _) => not path.contains("blobs/")))
+    expect meg.get("/trees/ops/files/plan").status() == 503
+  })
+}
+
 test "a path is a file or a folder, and never both" {
   with_server(() => {
     meg = log_in("meg")

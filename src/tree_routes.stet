@@ -147,12 +147,24 @@ fn find_file(state: State, tree: Str, path: Str) -> Whereabouts {
 
 fn download(_: SignedIn<Text>, edit out: Stream, request: Request, tree: Str, rest: Rest) {
   path = path_in(rest)
-  match database.read(request, state => find_file(state, tree, path)) {
-    :moved(place) => out.send(http.redirect(address_of(place, :file), temporary_redirect))
-    :here(stored) => {
-      (folder, name) = (database.upload_folder(), paths.name(path))
-      attachments.send(request, folder, stored.file, "application/octet-stream", name, edit out)
+  (folder, name) = (database.upload_folder(), paths.name(path))
+  var found = database.read(request, state => find_file(state, tree, path))
+  loop {
+    stored = match found {
+      :moved(place) => return out.send(http.redirect(address_of(place, :file), temporary_redirect))
+      :here(upload) => copy upload.file
     }
+
+    attachments.send(request, folder, stored, "application/octet-stream", name, edit out) catch e {
+      if out.status() != 0 { fail e }
+
+      // A change may have freed the contents before they were opened, so look again.
+      found = database.read(request, state => find_file(state, tree, path))
+      if found is :here(latest) and latest.file == stored { fail e }
+      continue
+    }
+
+    return
   }
 }
 
