@@ -96,6 +96,8 @@ member's uploads may come to 1 TiB and a million files. Applying a merge of a fu
   inside it. How the new names are spelled is only tested.
 - A preview is planned from just the stored items and choices, and saving it stores the whole plan,
   with nothing left of the one before. That the route passes the one to the other is only tested.
+- Applying is refused just when the preview that's named isn't the merge's latest, is stale, or has
+  been applied. The result still has to pass the checks below, and that it does is only tested.
 - Applying takes every file that isn't skipped out of the source, and puts each moved, renamed,
   displaced or set-aside file at the path that was saved for it. Skipped items, and all others that
   the preview doesn't move, stay as they are. That a file's new path is still empty is checked on
@@ -103,7 +105,8 @@ member's uploads may come to 1 TiB and a million files. Applying a merge of a fu
 - Every change to a tree, or to a merge's choices, raises its version, and no version ever falls. No
   route changes a merge's trees, or marks it as applied unless all three versions are its preview's.
 - Only a manager can change a merge, its choices or its preview, and nobody can once it's applied.
-- Every route but `POST /login` and `GET /healthz` needs a signed-in caller. Signing in is only tested.
+- Every route but `POST /login` and `GET /healthz` needs a signed-in caller, and those under `/members`
+  need a manager. Signing in is only tested.
 
 The proofs about clashes, new paths and applying take it that the source and the target are two
 different trees, with no slash in their names, in which every item but the root is in a folder. The
@@ -119,7 +122,7 @@ server checks those things as it runs.
 - Every item but the root is in a folder, no tree is too large, and only a manager adds one.
 
 **Only tested:** what the replies show, the refusals of uploads, new folders and deletions, the limits
-on a preview, redirects, paging, and that only a manager can list, add or remove members. Random
+on a preview, redirects, paging, and that a file's SHA-256 is what stands for its contents. Random
 writes, deletions and merges are compared with a plain model, which works out each refusal, name and
 old path for itself. So are the server's lists of clashes and its previews. Folders are paged through
 by old and present paths. Each kind of rival change is tried at every stage of a merge, and the whole

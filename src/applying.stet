@@ -8,6 +8,18 @@ import ./trees
 
 // ## What the claims on `apply` mean
 
+spec fn is_ready(state: State, id: Str, preview_id: Str) -> Bool {
+  merge = state.merges.row(id) else return false
+  preview = merge.preview else return false
+  merge.applied_at is none
+    and preview.id == preview_id
+    and state.trees.row(merge.source) is some(source)
+    and state.trees.row(merge.target) is some(target)
+    and preview.basis.source == source.version
+    and preview.basis.target == target.version
+    and preview.basis.choices == merge.choices_version
+}
+
 spec fn is_shown_to_move(state: State, id: Str, merge: Merge, place: Place) -> Bool {
   (place.0 == merge.source and state.steps.row((id, place.1))?.to is not none)
     or (place.0 == merge.target and state.set_aside.row((id, place.1)) is not none)
@@ -38,6 +50,9 @@ spec fn has_set_aside(before: State, after: State, id: Str, merge: Merge, path: 
 // ## Applying
 
 pub fn apply(edit state: State, id: Str, preview_id: Str, now: Moment) {
+  // It applies only the preview that was named, and refuses that only if it's stale or applied.
+  claim succeeds == is_ready(old state, id, preview_id)
+
   // Skipped items stay as they are, and so do the target's other items, and those of other trees.
   claim if succeeds and (old state).merges.row(id) is some(open) and open.source != open.target {
     every place: Place {

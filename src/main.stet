@@ -29,6 +29,11 @@ fn add_routes(edit router: http.Router<Text>) {
       or route.text == "GET /healthz"
   }
 
+  // Members aren't in State, so its rules can't keep them to managers.
+  claim before http.Router.adds(_, route, _) {
+    route.entry is :staff or not route.text.contains(" /members")
+  }
+
   accounts.add_routes(edit router)
   tree_routes.add_routes(edit router)
   merge_routes.add_routes(edit router)
