@@ -8,6 +8,8 @@ from concurrent.futures import ThreadPoolExecutor
 
 MAX_ITEMS = 100_000
 MAX_FILE_BYTES = 4 << 30
+USUAL_FOLDER = "projects/2026/quarterly-reports"
+LONGEST_FOLDER = "/".join(["d" * 15] * 61)
 PORT = int(os.environ.get("PORT", 8391))
 MANAGER = {"name": "meg", "password": "a long password"}
 local, headers = threading.local(), {}
@@ -44,7 +46,15 @@ def fill(tree, paths):
     local.__dict__.clear()
 
 
-def merge(source, target, choice):
+def write_until_done(applying):
+    """The store drops a change that keeps another writer waiting for 10 s."""
+    while not applying.done():
+        call(201, "PUT", "/trees/bystander/folders/new")
+        call(204, "DELETE", "/trees/bystander/folders/new")
+        time.sleep(0.05)
+
+
+def merge(source, target, choice, is_busy=False):
     address = "/merges/" + call(201, "POST", "/merges", {"source": source, "target": target})["id"]
     call(204, "PUT", f"{address}/choices/", {"choice": choice})
     timed("browse", 200, "GET", f"/trees/{source}/folders/?limit=1000")
@@ -53,8 +63,9 @@ def merge(source, target, choice):
     timed("preview", 201, "POST", f"{address}/previews")
     preview = timed("preview again", 201, "POST", f"{address}/previews")["preview"]
     timed("search the preview", 200, "GET", f"{address}/previews/{preview['id']}/items?outcome=skipped")
-    with ThreadPoolExecutor(1) as pool:
+    with ThreadPoolExecutor(2) as pool:
         applying = pool.submit(timed, "apply", 200, "POST", f"{address}/previews/{preview['id']}/apply")
+        writing = pool.submit(write_until_done, applying) if is_busy else applying
         slowest = 0
         while not applying.done():
             local.__dict__.clear()  # A new connection may be given to any core.
@@ -62,7 +73,7 @@ def merge(source, target, choice):
             call(200, "GET", "/trees")
             slowest = max(slowest, time.time() - began)
             time.sleep(0.05)
-        applying.result()
+        applying.result(), writing.result()
     print(f"  slowest read meanwhile: {slowest:.2f} s", flush=True)
     return preview["source_files"]
 
@@ -97,6 +108,13 @@ def merge_full_trees(name, folder):
     assert names_by_old_path(f"/trees/{a}/folders/{folder}") == sorted(f"{i}.txt" for i in range(count))
 
 
+def merge_long_paths_on_a_busy_server():
+    print("a full tree of the longest paths, on a busy server:", flush=True)
+    count = MAX_ITEMS - 70
+    fill("busy-a", [f"{LONGEST_FOLDER}/{i}.txt" for i in range(count)]), fill("busy-b", [])
+    assert merge("busy-a", "busy-b", "keep_both", is_busy=True)["moved"] == count
+
+
 def send_largest_file():
     print("largest file:", flush=True)
     chunk, address = os.urandom(1 << 20), "/trees/big/files/big"
@@ -116,8 +134,10 @@ with tempfile.TemporaryDirectory() as data:
     try:
         server.stdout.readline()
         headers["authorization"] = "Bearer " + call(200, "POST", "/login", MANAGER)["token"]
-        merge_full_trees("usual", "projects/2026/quarterly-reports")
-        merge_full_trees("longest", "/".join(["d" * 15] * 61))
+        fill("bystander", [])
+        merge_long_paths_on_a_busy_server()
+        merge_full_trees("usual", USUAL_FOLDER)
+        merge_full_trees("longest", LONGEST_FOLDER)
         send_largest_file()
         print(next(line for line in open(f"/proc/{server.pid}/status") if "VmHWM" in line), end="")
     finally:
