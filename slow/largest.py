@@ -39,10 +39,10 @@ def timed(label, status, *request):
     return reply
 
 
-def fill(tree, paths):
+def fill(tree, paths, contents=None):
     call(201, "POST", "/trees", {"name": tree})
     with ThreadPoolExecutor(16) as pool:
-        list(pool.map(lambda path: call(201, "PUT", f"/trees/{tree}/files/{path}", tree), paths))
+        list(pool.map(lambda path: call(201, "PUT", f"/trees/{tree}/files/{path}", contents or tree), paths))
     local.__dict__.clear()
 
 
@@ -50,11 +50,13 @@ def write_until_done(applying):
     """The store drops a change that keeps another writer waiting for 10 s."""
     while not applying.done():
         call(201, "PUT", "/trees/bystander/folders/new")
+        call(201, "PUT", "/trees/bystander/files/diary", "today")
         call(204, "DELETE", "/trees/bystander/folders/new")
+        call(204, "DELETE", "/trees/bystander/files/diary")
         time.sleep(0.05)
 
 
-def merge(source, target, choice, is_busy=False):
+def merge(source, target, choice):
     address = "/merges/" + call(201, "POST", "/merges", {"source": source, "target": target})["id"]
     call(204, "PUT", f"{address}/choices/", {"choice": choice})
     timed("browse", 200, "GET", f"/trees/{source}/folders/?limit=1000")
@@ -65,7 +67,7 @@ def merge(source, target, choice, is_busy=False):
     timed("search the preview", 200, "GET", f"{address}/previews/{preview['id']}/items?outcome=skipped")
     with ThreadPoolExecutor(2) as pool:
         applying = pool.submit(timed, "apply", 200, "POST", f"{address}/previews/{preview['id']}/apply")
-        writing = pool.submit(write_until_done, applying) if is_busy else applying
+        writing = pool.submit(write_until_done, applying)
         slowest = 0
         while not applying.done():
             local.__dict__.clear()  # A new connection may be given to any core.
@@ -108,11 +110,11 @@ def merge_full_trees(name, folder):
     assert names_by_old_path(f"/trees/{a}/folders/{folder}") == sorted(f"{i}.txt" for i in range(count))
 
 
-def merge_long_paths_on_a_busy_server():
-    print("a full tree of the longest paths, on a busy server:", flush=True)
-    count = MAX_ITEMS - 70
-    fill("busy-a", [f"{LONGEST_FOLDER}/{i}.txt" for i in range(count)]), fill("busy-b", [])
-    assert merge("busy-a", "busy-b", "keep_both", is_busy=True)["moved"] == count
+def merge_identical_trees():
+    print("identical trees of the longest paths:", flush=True)
+    paths = [f"{LONGEST_FOLDER}/{i}.txt" for i in range(MAX_ITEMS - 70)]
+    fill("twin-a", paths, "same"), fill("twin-b", paths, "same")
+    assert merge("twin-a", "twin-b", "keep_both")["identical"] == len(paths)
 
 
 def send_largest_file():
@@ -135,9 +137,9 @@ with tempfile.TemporaryDirectory() as data:
         server.stdout.readline()
         headers["authorization"] = "Bearer " + call(200, "POST", "/login", MANAGER)["token"]
         fill("bystander", [])
-        merge_long_paths_on_a_busy_server()
         merge_full_trees("usual", USUAL_FOLDER)
         merge_full_trees("longest", LONGEST_FOLDER)
+        merge_identical_trees()
         send_largest_file()
         print(next(line for line in open(f"/proc/{server.pid}/status") if "VmHWM" in line), end="")
     finally:
