@@ -44,6 +44,8 @@
 - Any upload, deletion, new folder or applied merge changes a tree, even if it's then undone. Setting
   or clearing a choice makes a preview stale too.
 - Only a merge's latest preview is kept. Once that's applied, it stays as the merge's record.
+- Applying a preview of over 10,000 items first holds back other writes for 2 s, so that those under
+  way can finish.
 - A preview is refused if a new path would be too long, or the target would have too many items.
 - An old path follows its item through later uploads and merges. Once the item is deleted, the path
   gets 404 and is free again. Until then, nothing can be uploaded at it or below it, so a tree that

@@ -78,8 +78,10 @@ Skipped files stay in the source, and can be merged later. All the others leave 
 ## Limits
 
 A file may have 4 GiB, a path 1,024 bytes and 64 names, and a tree 100,000 files and folders. One
-member's uploads may come to 1 TiB and a million files. Applying a merge of a full tree took 4 to
-8 s, or 22 s with the longest paths. Other writes wait for it, and reads don't.
+member's uploads may come to 1 TiB and a million files. Applying a merge of a full tree took 7 to
+9 s, or 21 s with the longest paths. Other writes and logins wait for it, and reads don't. If a merge
+takes over 10 s, and a slow upload that began before it ends early on, the merge gets 503 and changes
+nothing. Apply it again.
 
 ## What's proved, and what's tested
 
@@ -127,4 +129,4 @@ writes, deletions and merges are compared with a plain model, which works out ea
 old path for itself. So are the server's lists of clashes and its previews. Folders are paged through
 by old and present paths. Each kind of rival change is tried at every stage of a merge, and the whole
 server is run through a sample of races, crashes and disk faults, with downloads among the racers.
-slow/largest.py tries the limits.
+slow/largest.py tries the limits, and applies the largest merges while a member writes.

@@ -5,6 +5,7 @@ import server/http { Anyone, NoLimit, Request, Response, SignedIn, Staff }
 import server/members
 import server/verbs { Verbs }
 import ./paging { Paging }
+import ./pausing
 import ./state { database }
 
 pub fn add_routes(edit router: http.Router<Text>) {
@@ -22,16 +23,19 @@ pub fn add_routes(edit router: http.Router<Text>) {
 
 // server/members limits the rate of logins itself.
 fn log_in(_: Anyone<NoLimit>, request: Request) -> Response {
+  pausing.wait_for_turn()
   members.log_in_by_name(request, database)
 }
 
 fn log_out(caller: SignedIn<Text>, request: Request) -> Response {
+  pausing.wait_for_turn()
   members.log_out(request, caller, database)
 }
 
 data NewPassword is Json { password: account.Password, new_password: account.Password }
 
 fn change_password(caller: SignedIn<Text>, request: Request, form: NewPassword) -> Response {
+  pausing.wait_for_turn()
   members.new_password(request, caller, form.password, form.new_password, database, (_, member) => {
     member.to_response()
   })
@@ -41,6 +45,7 @@ data NewMember is Json { name: Text, password: Text }
 
 fn add(caller: Staff<Text>, request: Request, new: NewMember) -> Response {
   password = members.hash_password(new.password, database)
+  pausing.wait_for_turn()
   database.write(request, caller, (_, tx) => {
     members.add_account(edit tx, new.name, password, database).to_member().to_response(201)
   })
@@ -55,6 +60,7 @@ fn list(_: Staff<Text>, paging: Paging) -> MemberList {
 
 // What the member uploaded belongs to its tree, and stays.
 fn remove(caller: Staff<Text>, request: Request, id: Str) -> Response {
+  pausing.wait_for_turn()
   database.write(request, caller, (_, tx) => {
     members.remove_account(edit tx, id, members.as_staff(caller), database)
     http.empty(204)

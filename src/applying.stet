@@ -140,7 +140,7 @@ fn move_item(edit state: State, tree: Str, path: Str, target: Str, to: Str) {
   item = item_at(state, tree, path)
   if item.is_folder() {
     folder_id = trees.ensure_folder(edit state, target, to)
-    if not trees.has_children(state, tree, path) { join(edit state, tree, path, folder_id) }
+    if not state.has_children((tree, path)) { join(edit state, tree, path, folder_id) }
   } else {
     leave(edit state, tree, path, item)
     trees.insert(edit state, target, to, item)

@@ -20,8 +20,9 @@ pub fn is_as_previewed(before: State, after: State, id: Str, merge: Merge) -> Bo
   after.items.all_changes(before.items, (place, earlier, now) => {
     if earlier is not none and not is_shown_moving(before, id, merge, place) { return false }
     item = now else return true
-    if not item.is_folder() { return before.items.count_by(it => it.id, item.id) > 0 }
-    place.0 == merge.target and (folders_shown.has(place.1) or is_occupied(after, place))
+    if after.joined.has(item.id) { return false }  // What has joined another is nowhere else.
+    if not item.is_folder() { return before.items.find(it => it.id, item.id) is not none }
+    place.0 == merge.target and (folders_shown.has(place.1) or after.has_children(place))
   })
 }
 
@@ -31,9 +32,9 @@ fn arrival(before: State, after: State, from: Place, to: Place) -> Item? {
   if there == item { return there }  // Ids are unique, so it has left its old place.
   if there.content() != item.content() { return none }
   has_joined = if after.items.get(from) == item {
-    is_occupied(after, from)  // A folder also stays behind, to hold what was skipped.
+    after.has_children(from)  // A folder also stays behind, to hold what was skipped.
   } else {
-    after.joined.get(item.id) == there.id and after.items.count_by(it => it.id, item.id) == 0
+    after.joined.get(item.id) == there.id
   }
 
   if has_joined { there } else { none }
@@ -43,8 +44,4 @@ fn is_shown_moving(state: State, id: Str, merge: Merge, place: Place) -> Bool {
   (tree, path) = place
   (tree == merge.source and state.steps.get((id, path))?.to is not none)
     or (tree == merge.target and state.set_aside.has((id, path)))
-}
-
-fn is_occupied(state: State, folder: Place) -> Bool {
-  state.items.count_by(it => it.parent, folder) > 0
 }

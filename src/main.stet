@@ -12,6 +12,7 @@ import server/members
 import server/saved_state
 import ./accounts
 import ./merge_routes
+import ./pausing { Pause, Switch }
 import ./refusals
 import ./state { database, manager_role }
 import ./tree_routes
@@ -56,7 +57,7 @@ fn main() {
 
   // Check the settings first, since opening the data may upgrade it, and that can't be undone.
   http_config.validate(host)
-  with saved_state.Store = database.open(store_options) {
+  with saved_state.Store = database.open(store_options), Pause = Switch.new() {
     members.add_admin_from_env("MANAGER_NAME", "MANAGER_PASSWORD", database, manager_role)
     cores.each(config.core_count(port), _ => {
       http.serve(

@@ -7,6 +7,7 @@ import ./choices { Choice, Ruling }
 import ./clashes { Clash }
 import ./merges
 import ./paging { Paging }
+import ./pausing
 import ./planning { Outcome, Tally }
 import ./previews
 import ./state { database, Kind, Merge, State, TreeName }
@@ -74,6 +75,7 @@ fn merge_view(state: State, id: Str) -> MergeView {
 }
 
 fn propose(caller: Staff<Text>, request: Request, proposal: Proposal) -> Response {
+  pausing.wait_for_turn()
   database.write(request, caller, (state, tx) => {
     id = tx.new_id()
     merge = Merge { source: proposal.source, target: proposal.target, proposed_at: tx.now }
@@ -92,6 +94,7 @@ fn list(_: SignedIn<Text>, request: Request, paging: Paging) -> MergeList {
 fn show(_: SignedIn<Text>, id: Str) -> MergeView { merge_view(database.state(), id) }
 
 fn withdraw(caller: Staff<Text>, request: Request, id: Str) -> Response {
+  pausing.wait_for_turn()
   database.write(request, caller, (state, _) => {
     merges.withdraw(edit state, id)
     http.empty(204)
@@ -146,6 +149,7 @@ data ChoiceList is Json { choices: List<Ruling>, next: Text? }
 
 fn choose(caller: Staff<Text>, request: Request, id: Str, rest: Rest, new: NewChoice) -> Response {
   path = path_in(rest)
+  pausing.wait_for_turn()
   database.write(request, caller, (state, _) => {
     merges.choose(edit state, id, path, new.choice)
     http.empty(204)
@@ -154,6 +158,7 @@ fn choose(caller: Staff<Text>, request: Request, id: Str, rest: Rest, new: NewCh
 
 fn clear_choice(caller: Staff<Text>, request: Request, id: Str, rest: Rest) -> Response {
   path = path_in(rest)
+  pausing.wait_for_turn()
   database.write(request, caller, (state, _) => {
     merges.clear_choice(edit state, id, path)
     http.empty(204)
@@ -173,13 +178,27 @@ fn list_choices(_: SignedIn<Text>, request: Request, id: Str, paging: Paging) ->
 
 fn make_preview(caller: Staff<Text>, request: Request, id: Str) -> Response {
   draft = database.read(request, state => previews.draft(state, id))
+  pausing.wait_for_turn()
   database.write(request, caller, (state, tx) => {
     previews.save(edit state, id, tx.new_id(), draft)
     Created(merge_view(state, id)).respond()
   })
 }
 
+// With the longest paths, this many take about 2 s to apply.
+const max_items_without_pause = 10_000
+
 fn apply(caller: Staff<Text>, request: Request, id: Str, preview: Str) -> Response {
+  size = database.read(request, state => previews.item_count(state, id))
+  if size > max_items_without_pause {
+    return pausing.with_others_waiting(() => apply_now(caller, request, id, preview))
+  }
+
+  pausing.wait_for_turn()
+  apply_now(caller, request, id, preview)
+}
+
+fn apply_now(caller: Staff<Text>, request: Request, id: Str, preview: Str) -> Response {
   database.write(request, caller, (state, tx) => {
     applying.apply(edit state, id, preview, tx.now)
     http.json_of(200, merge_view(state, id))

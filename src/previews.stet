@@ -148,6 +148,11 @@ pub fn find(state: State, id: Str, preview_id: Str) -> Preview {
   fail error.conflict("That isn't this merge's latest preview.", code: "stale_preview")
 }
 
+// How many items the merge's latest preview lists.
+pub fn item_count(state: State, id: Str) -> Int {
+  state.steps.count_under(id) + state.set_aside.count_under(id)
+}
+
 pub fn check_current(state: State, merge: Merge, basis: Basis) {
   if basis != state.basis_of(merge) {
     fail error.conflict(

@@ -95,6 +95,11 @@ pub fn State.locate(self, id: Int) -> (Place, Item)? {
   @items.find(it => it.id, current)
 }
 
+// It looks for one child, since counting them is slow in the middle of a large change.
+pub fn State.has_children(self, folder: Place) -> Bool {
+  not @items.all_with_key(it => it.parent, folder).limit(1).keys().is_empty()
+}
+
 pub fn State.basis_of(self, merge: Merge) -> Basis {
   Basis {
     source: @trees.get(merge.source)?.version,
@@ -204,7 +209,12 @@ pub State is saved_state.Stored {
       )
     tx.guard_rule("a preview can be replaced, but never edited", previews_stay)
 
-    is_connected = items.all_changes(before.items, (place, _, _) => after.is_connected_at(place))
+    is_connected = items.all_changes(before.items, (place, earlier, now) => {
+      is_folder_gone = earlier?.kind() == :folder and now?.kind() != :folder
+      (now is none or after.is_in_a_folder(place))
+        and not (is_folder_gone and after.has_children(place))
+    })
+
     tx.guard_rule("every item but the root is in a folder", is_connected)
 
     // An old path's row is rewritten only as a later item leaves that path.
@@ -255,13 +265,9 @@ fn State.is_newer(self, before: State, name: Str) -> Bool {
   tree.version > earlier.version
 }
 
-fn State.is_connected_at(self, place: Place) -> Bool {
-  has_children = @items.count_by(it => it.parent, place) > 0
-  item = @items.get(place) else return not has_children
-  parent = paths.parent(place.1) else return item.is_folder()
-  @items.get((place.0, parent)) is some(above)
-    and above.is_folder()
-    and (item.is_folder() or not has_children)
+// The root counts as being in one, unless it's a file.
+fn State.is_in_a_folder(self, place: Place) -> Bool {
+  @items.get((place.0, paths.parent(place.1) else ""))?.kind() == :folder
 }
 
 // Whether `place` is this item's own, or leads to no item at all.

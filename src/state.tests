@@ -59,7 +59,15 @@ test "every item but the root is in a folder" {
   var before = with_trees()
   _ = trees.put_file(edit before, "ops", "docs/plan", upload("a"))
   file = Item { id: 9, upload: upload("b") }
-  (path, item) = each(("a/b", some(file)), ("docs/plan/a", file), ("docs", file), ("docs", none))
+  (path, item) = each(
+    ("a/b", some(file)),
+    ("docs/plan/a", file),
+    ("docs", file),
+    ("docs", none),
+    ("", file),
+    ("", none),
+  )
+
   broken = broken_rule(before, 0, state => {
     state.trees.put("ops", Tree { version: 9 })
     if item is some(row) {

@@ -6,6 +6,7 @@ import server/http { Created, Reply, Request, Response, Rest, SignedIn, Staff, S
 import server/rules
 import server/verbs { Verbs }
 import ./paging { Paging }
+import ./pausing
 import ./paths
 import ./state { database, Item, Kind, Place, State, TreeName, Upload }
 import ./trees
@@ -44,6 +45,7 @@ data TreeView is Json { name: Text, version: Int }
 data TreeList is Json { trees: List<TreeView>, next: Text? }
 
 fn create(caller: Staff<Text>, request: Request, new: NewTree) -> Response {
+  pausing.wait_for_turn()
   database.write(request, caller, (state, _) => {
     trees.add(edit state, new.name)
     Created(TreeView { name: new.name, version: trees.version(state, new.name) }).respond()
@@ -98,6 +100,7 @@ fn redirect_listing(place: Place, request: Request, paging: Paging) -> Response 
 
 fn make_folder(caller: SignedIn<Text>, request: Request, tree: Str, rest: Rest) -> Response {
   path = path_in(rest)
+  pausing.wait_for_turn()
   database.write(request, caller, (state, _) => {
     http.empty(if trees.add_folder(edit state, tree, path) { 201 } else { 204 })
   })
@@ -119,6 +122,7 @@ fn browse(_: SignedIn<Text>, request: Request, tree: Str, rest: Rest, paging: Pa
 
 fn upload(caller: SignedIn<Text>, edit out: Stream, request: Request, tree: Str, rest: Rest) {
   path = path_in(rest)
+  pausing.wait_for_turn()
   attachments.receive(
     request,
     rules.caller(caller),
@@ -177,6 +181,7 @@ fn delete_file(caller: SignedIn<Text>, request: Request, tree: Str, rest: Rest) 
 }
 
 fn delete(caller: SignedIn<Text>, request: Request, tree: Str, path: Str, kind: Kind) -> Response {
+  pausing.wait_for_turn()
   database.write(request, caller, (state, _) => {
     trees.remove(edit state, tree, path, kind)
     http.empty(204)

@@ -121,17 +121,13 @@ pub fn put_file(edit state: State, tree: Str, path: Str, upload: Upload) -> Bool
   true
 }
 
-pub fn has_children(state: State, tree: Str, path: Str) -> Bool {
-  state.items.count_by(it => it.parent, (tree, path)) > 0
-}
-
 pub fn remove(edit state: State, tree: Str, path: Str, kind: Kind) {
   _ = find(state, tree, path, kind)
   if path == "" {
     fail error.conflict("A tree's root can't be deleted.", code: "root")
   }
 
-  if has_children(state, tree, path) {
+  if state.has_children((tree, path)) {
     fail error.conflict("The folder isn't empty.", code: "not_empty")
   }
 
