@@ -21,7 +21,9 @@ pub fn add_routes(edit router: http.Router<Text>) {
   router.write("DELETE /trees/:tree/folders/*", delete_folder)
   router.stream("GET /trees/:tree/files/*", download)
   router.write("DELETE /trees/:tree/files/*", delete_file)
-  router.with(http.Options { max_body: max_file_bytes, stream_body: true }, group => {
+
+  // A write may have to help rewrite a large journal, and a stream gets only 250 ms by default.
+  router.with(http.Options { max_body: max_file_bytes, stream_body: true, cpu: 10s }, group => {
     group.write_stream("PUT /trees/:tree/files/*", upload)
   })
 }
