@@ -1,10 +1,17 @@
 # Notes
 
 ## Open questions about the spec
-- Should an old path be closed to the other kind of item too? A rule below says that nothing can be
-  uploaded at or below an old path. Today that goes by kind, since files and folders have different
-  addresses: a file may take a moved folder's name, and a folder, with what's in it, a moved file's.
-  The old link still works in both cases. The model in src/model.tests expects today's behavior.
+- Should a source item be allowed to take over an old path of the target's? Say that `b/x` was merged
+  into `c`, and then `a`, which has its own `x`, is merged into `b`. No clash is listed and the preview
+  just says "moved", but the old link `b/x` now gives `a`'s file. The alternative is to list that as a
+  conflict which needs a choice.
+- Should an old path be closed to the other kind of item too? Files and folders have different
+  addresses, so a file may take a moved folder's name, and a folder, with what's in it, a moved file's.
+  Both links work, through later merges too. The model in src/model.tests expects that.
+- Should an upload or a deletion honor `If-Match` and `If-None-Match`? A download has an ETag, but writes
+  ignore those headers, so the last upload wins, and what it replaces is gone.
+- Should there be a quota on folders? One member can fill a tree's 100,000 items with about 1,600
+  requests for deep folders, and undoing that takes a request for each.
 
 ## Rules that must always hold
 1. Every source file is accounted for exactly once, as moved, identical, renamed, displaced or skipped.
@@ -25,8 +32,9 @@
 - A merge is of two whole trees. To merge one branch, skip the root and make a choice on the branch.
 - Files are identical if they have the same path and SHA-256. Names are compared byte by byte, so
   case and accents matter.
-- A name can't be empty, `.` or `..`, or hold an ASCII control character. A tree's name is up to 64
-  lower-case letters, digits, hyphens or underscores.
+- A name can't be empty, `.` or `..`, or hold an ASCII control character. Names that could be read
+  as `.` or `..`, such as `..;` or `a\..\b`, get 400 too. A tree's name is up to 64 lower-case letters,
+  digits, hyphens or underscores.
 - A source file is "displaced" if it lost a conflict, because the manager preferred the target. One
   that wins is "moved". No loser is deleted, from either side: it goes into a folder in the target.
 - The old path of a displaced file leads to that same file, and not to the one that beat it.
@@ -48,8 +56,9 @@
   way can finish.
 - A preview is refused if a new path would be too long, or the target would have too many items.
 - An old path follows its item through later uploads and merges. Once the item is deleted, the path
-  gets 404 and is free again. Until then, nothing can be uploaded at it or below it, so a tree that
-  has been merged whole takes no uploads. It can still be the target of a merge.
+  gets 404 and is free again. Until then, a file's old path takes no file, and a folder's takes no
+  folder and nothing below it. So a tree that has been merged whole takes no uploads. It can still be
+  the target of a merge.
 - A listing's redirect has the request's whole query if `limit` or `from` differs from its default,
   and otherwise has none. A download's never has one.
 - Trees can't be deleted or renamed. A removed member's files stay.
