@@ -47,6 +47,20 @@ spec fn has_set_aside(before: State, after: State, id: Str, merge: Merge, path: 
     or after.items.row((merge.target, to)) == item
 }
 
+spec fn changes_only_its_trees(before: State, after: State, merge: Merge) -> Bool {
+  every place: Place {
+    place.0 == merge.source
+      or place.0 == merge.target
+      or after.items.row(place) == before.items.row(place)
+  }
+}
+
+spec fn has_risen(before: State, after: State, tree: Str) -> Bool {
+  before.trees.row(tree) is some(was)
+    and after.trees.row(tree) is some(now)
+    and now.version > was.version
+}
+
 // ## Applying
 
 pub fn apply(edit state: State, id: Str, preview_id: Str, now: Moment) {
@@ -67,6 +81,13 @@ pub fn apply(edit state: State, id: Str, preview_id: Str, now: Moment) {
       has_delivered(old state, state, id, open, path)
         and has_set_aside(old state, state, id, open, path)
     }
+  }
+
+  // Only its two trees change, and both of their versions rise.
+  claim if succeeds and (old state).merges.row(id) is some(open) {
+    changes_only_its_trees(old state, state, open)
+      and has_risen(old state, state, open.source)
+      and has_risen(old state, state, open.target)
   }
 
   merge = merges.find_open(state, id)
@@ -98,6 +119,7 @@ fn make_way(edit state: State, id: Str, merge: Merge) {
 
 // Moves the source's items, backward too.
 fn pour(edit state: State, id: Str, merge: Merge) {
+  claim changes_only_its_trees(old state, state, merge)
   claim if merge.source != merge.target {
     only_pours(old state, state, id, merge)
       and every path: Text { has_delivered(old state, state, id, merge, path) }
@@ -105,6 +127,7 @@ fn pour(edit state: State, id: Str, merge: Merge) {
 
   steps = state.steps.all().under(id).reversed().to_list()
   for done, ((_, path), step) in steps {
+    invariant changes_only_its_trees(old state, state, merge)
     invariant merge.source == merge.target or only_pours(old state, state, id, merge)
     invariant merge.source == merge.target
       or every i in 0..done { has_delivered(old state, state, id, merge, steps[i].0.1) }
