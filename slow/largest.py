@@ -117,6 +117,18 @@ def merge_identical_trees():
     assert merge("twin-a", "twin-b", "keep_both")["identical"] == len(paths)
 
 
+def make_folders():
+    """By now the journal is large, and these writes have to help rewrite it."""
+    print("two full trees of folders:", flush=True)
+    for tree in ["folders-a", "folders-b"]:
+        fill(tree, [])
+        addresses = (f"/trees/{tree}/folders/{LONGEST_FOLDER}/{i}" for i in range(MAX_ITEMS - 70))
+        with ThreadPoolExecutor(16) as pool:
+            list(pool.map(lambda address: call(201, "PUT", address), addresses))
+        local.__dict__.clear()
+    merge("folders-a", "folders-b", "keep_both")
+
+
 def send_largest_file():
     print("largest file:", flush=True)
     chunk, address = os.urandom(1 << 20), "/trees/big/files/big"
@@ -139,6 +151,7 @@ with tempfile.TemporaryDirectory() as data:
         fill("bystander", [])
         merge_full_trees("usual", USUAL_FOLDER)
         merge_full_trees("longest", LONGEST_FOLDER)
+        make_folders()
         merge_identical_trees()
         send_largest_file()
         print(next(line for line in open(f"/proc/{server.pid}/status") if "VmHWM" in line), end="")
