@@ -51,6 +51,7 @@ fn main() {
   port = settings.port("PORT") else 8080
   http_config = http.Config {
     max_body: 65_536,
+    cpu: 5s,  // Any write may have to help rewrite a large journal, which can take it a second.
     staff_role: manager_role,
     logged_params: ["id", "tree"],
   }

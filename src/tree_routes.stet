@@ -21,9 +21,7 @@ pub fn add_routes(edit router: http.Router<Text>) {
   router.write("DELETE /trees/:tree/folders/*", delete_folder)
   router.stream("GET /trees/:tree/files/*", download)
   router.write("DELETE /trees/:tree/files/*", delete_file)
-
-  // A write may have to help rewrite a large journal, and a stream gets only 250 ms by default.
-  router.with(http.Options { max_body: max_file_bytes, stream_body: true, cpu: 10s }, group => {
+  router.with(http.Options { max_body: max_file_bytes, stream_body: true }, group => {
     group.write_stream("PUT /trees/:tree/files/*", upload)
   })
 }
