@@ -473,6 +473,8 @@ fn Names.renamed(edit self, source: Listing, target: Listing, path: Str) -> Text
   extension = if source.items.get(path) == :folder { "" } else { paths.extension(path) }
   stem = path[..path.size - extension.size]
   new_path = @reserve(source, target, "{stem} (from {source.name}", "){extension}")
+
+  // The label has no slash, so the item stays in its folder.
   prove if not source.name.has('/') { is_beside(new_path, path) }
 
   @renames[path] = new_path

@@ -76,6 +76,7 @@ pub fn ensure_folder(edit state: State, tree: Str, path: Str) -> Int {
 
   var at = path
   while not state.items.has((tree, at)) {
+    // Each turn fills a path that was empty.
     invariant only_adds_folders(old state, state, tree)
 
     id = new_id(edit state)
