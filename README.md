@@ -79,9 +79,9 @@ Skipped files stay in the source, and can be merged later. All the others leave 
 
 A file may have 4 GiB, a path 1,024 bytes and 64 names, and a tree 100,000 files and folders. One
 member's uploads may come to 1 TiB and a million files. Applying a merge of a full tree took 7 to
-9 s, or 21 s with the longest paths. Other writes and logins wait for it, and reads don't. If a merge
-takes over 10 s, and a slow upload that began before it ends early on, the merge gets 503 and changes
-nothing. Apply it again.
+9 s, or 21 s with the longest paths. Other writes and logins wait for it, and reads don't. The store
+drops a change that keeps another waiting for 10 s, so a large merge holds new writes back until it's
+done. If one slips past, the merge may get 503 and change nothing, and can be applied again.
 
 ## What's proved, and what's tested
 
