@@ -98,8 +98,8 @@ done. If one slips past, the merge may get 503 and change nothing, and can be ap
   inside it. How the new names are spelled is only tested.
 - A preview is planned from just the stored items and choices, and saving it stores the whole plan,
   with nothing left of the one before. That the route passes the one to the other is only tested.
-- Applying is refused just when the preview that's named isn't the merge's latest, is stale, or has
-  been applied. The result still has to pass the checks below, and that it does is only tested.
+- Applying goes ahead just if the preview that's named is the merge's latest, isn't stale, and hasn't
+  been applied. That the result then passes the checks below, and is saved, is only tested.
 - Applying takes every file that isn't skipped out of the source, and puts each moved, renamed,
   displaced or set-aside file at the path that was saved for it. Skipped items, and all others that
   the preview doesn't move, stay as they are. That a file's new path is still empty is checked on
