@@ -690,6 +690,135 @@ test "an old path works for a name that an address has to escape" {
   })
 }
 
+// ## A source file at an old path of the target's
+
+const old_link = "/trees/ops/files/docs/plan.txt"
+const archived_plan = "/trees/archive/files/docs/plan.txt"
+
+// Moves ops's plan to an archive, and gives sales one at the same path. Returns the manager.
+fn set_up_old_link(sales_plan: Str = "sales plan") -> TestClient {
+  meg = log_in("meg")
+  for name in ["sales", "ops", "archive"] { add_tree(meg, name) }
+  upload_all(meg, "ops", ["docs/plan.txt=ops plan", "live.txt"])
+  merge_branch(meg, "ops", "archive", "docs")
+  upload_all(meg, "sales", ["docs/plan.txt={sales_plan}"])
+  meg
+}
+
+// Returns a line for each file in a preview.
+fn files_shown(client: TestClient, shown: Str) -> List<Text> {
+  lines_of(client.get("{shown}/items"), "items", ["kind", "path", "outcome", "to"])
+    .filter_map(line => copy try line.strip_prefix("file | "))
+}
+
+test "a file at an old link is a clash that needs a choice, whatever it holds" {
+  contents = each("sales plan", "ops plan")
+  with_server(() => {
+    meg = set_up_old_link(contents)
+    merge = propose(meg, "sales", "ops")
+    listed = meg.get("{merge}/clashes")
+    expect lines_of(listed, "clashes", ["path", "kind"]) == ["docs/plan.txt | old_link"]
+    expect listed.json_at("clashes.0.leads_to") == `{"tree":"archive","path":"docs/plan.txt"}`
+    expect listed.int_at("clashes.0.source.size") == contents.size
+    expect not listed.contains("target") and not listed.contains("governed_by")
+    for filter in ["kind=old_link", "undecided=true"] {
+      expect meg.get("{merge}/clashes?{filter}").body == listed.body
+    }
+
+    expect meg.get("{merge}/clashes?kind=differing").int_at("clashes.size") == 0
+    refusal = meg.post("{merge}/previews", "")
+    expect refusal.status() == 409 and refusal.text_at("error") == "undecided"
+    expect refusal.text_at("tree") == "sales" and refusal.text_at("path") == "docs/plan.txt"
+
+    choose(meg, merge, "docs", "skip")
+    expect meg.get("{merge}/clashes").text_at("clashes.0.governed_by.at") == "docs"
+    expect meg.get("{merge}/clashes?undecided=true").int_at("clashes.size") == 0
+  })
+}
+
+test "a file that's renamed or displaced leaves the old link as it was" {
+  (choice, fate) = each(
+    ("keep_both", "renamed | docs/plan (from sales).txt"),
+    ("prefer_target", "displaced | Displaced/sales/docs/plan.txt"),
+  )
+  with_server(() => {
+    meg = set_up_old_link()
+    merge = propose(meg, "sales", "ops")
+    choose(meg, merge, "", choice)
+    shown = preview(meg, merge)
+    expect files_shown(meg, shown) == ["docs/plan.txt | {fate}"]
+    expect meg.post("{shown}/apply", "").status() == 200
+    expect new_address(meg, old_link) == archived_plan and follow(meg, old_link).body == "ops plan"
+    expect follow(meg, "/trees/sales/files/docs/plan.txt").body == "sales plan"
+    expect meg.get("/trees/ops/folders/docs").status() == 200
+  })
+}
+
+test "a file that's preferred takes the old link over, and nothing is set aside" {
+  with_server(() => {
+    meg = set_up_old_link()
+    merge = propose(meg, "sales", "ops")
+    choose(meg, merge, "", "skip")
+    choose(meg, merge, "docs/plan.txt", "prefer_source")
+    shown = preview(meg, merge)
+    expect files_shown(meg, shown) == ["docs/plan.txt | moved | docs/plan.txt"]
+    expect meg.get("{shown}/set-aside").int_at("items.size") == 0
+    expect meg.post("{shown}/apply", "").status() == 200
+    expect meg.get(old_link).status() == 200 and meg.get(old_link).body == "sales plan"
+    expect meg.get(archived_plan).body == "ops plan"
+  })
+}
+
+test "a link whose file has been deleted is no clash" {
+  with_server(() => {
+    meg = set_up_old_link()
+    expect meg.delete(archived_plan).status() == 204
+    merge = propose(meg, "sales", "ops")
+    expect meg.get("{merge}/clashes").int_at("clashes.size") == 0
+    expect meg.post("{preview(meg, merge)}/apply", "").status() == 200
+    expect files_in(meg, "ops") == ["docs/plan.txt=sales plan", "live.txt="]
+  })
+}
+
+test "a preview still does what it showed if the link's file is then deleted from a third tree" {
+  with_server(() => {
+    meg = set_up_old_link()
+    merge = propose(meg, "sales", "ops")
+    choose(meg, merge, "", "keep_both")
+    shown = preview(meg, merge)
+    expect meg.delete(archived_plan).status() == 204
+    expect meg.post("{shown}/apply", "").status() == 200
+    expect files_in(meg, "ops") == ["docs/plan (from sales).txt=sales plan", "live.txt="]
+  })
+}
+
+test "a file goes back to its own old path with no choice" {
+  with_server(() => {
+    meg = set_up_old_link()
+    merge = propose(meg, "archive", "ops")
+    expect meg.get("{merge}/clashes").int_at("clashes.size") == 0
+    shown = preview(meg, merge)
+    expect files_shown(meg, shown) == ["docs/plan.txt | moved | docs/plan.txt"]
+    expect meg.post("{shown}/apply", "").status() == 200
+    expect meg.get(old_link).status() == 200 and meg.get(old_link).body == "ops plan"
+  })
+}
+
+test "a file at an old link that's below one of the target's files goes along with its folder" {
+  with_server(() => {
+    meg = set_up_old_link()
+    upload_all(meg, "ops", ["docs=a file"])
+    merge = propose(meg, "sales", "ops")
+    expect lines_of(meg.get("{merge}/clashes"), "clashes", ["path", "kind"])
+      == ["docs | folder_meets_file", "docs/plan.txt | old_link"]
+    choose(meg, merge, "docs", "keep_both")
+    shown = preview(meg, merge)
+    expect files_shown(meg, shown) == ["docs/plan.txt | renamed | docs (from sales)/plan.txt"]
+    expect meg.post("{shown}/apply", "").status() == 200
+    expect follow(meg, old_link).body == "ops plan"
+  })
+}
+
 // ## Listing a folder by its old path
 
 const old_quotes = "/trees/sales/folders/quotes"
