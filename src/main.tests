@@ -442,7 +442,9 @@ fn check_clashes(
   undecided =
     clashes.filter(((path, kind)) => kind != "identical" and closest(chosen, path) is none)
   for (filter, listed) in [("undecided=false", clashes), ("undecided=true", undecided)] {
-    for wanted in ["", "identical", "differing", "file_meets_folder", "folder_meets_file"] {
+    for wanted in [
+      "", "identical", "differing", "file_meets_folder", "folder_meets_file", "old_link",
+    ] {
       filters: List<Text> = if wanted == "" { [filter] } else { [filter, "kind={wanted}"] }
       expect all_lines(client, "{merge}/clashes", "clashes", ["path", "kind"], filters)
         == listed
@@ -456,6 +458,9 @@ fn check_clashes(
     at = closest(chosen, clash.at("path").text())
     expect clash.at("governed_by").at("at").opt_text() == at
     expect clash.at("governed_by").at("choice").opt_text() == at.map(path => "{chosen[path]}")
+    link = model.links.get(("q", clash.at("path").text()))
+    expect clash.at("leads_to").at("tree").opt_text() == link?.0
+    expect clash.at("leads_to").at("path").opt_text() == link?.1
   }
 
   undecided.map(((path, _)) => copy path)
@@ -492,6 +497,21 @@ fn expect_preview_shows(
   expect summary.int_at("preview.target_items_set_aside") == forecast.set_aside.size
 }
 
+// Moves some of q's files to a third tree, which leaves links at their paths.
+fn archive_some(manager: TestClient, edit model: Model, edit rng: Rng) {
+  add_tree(manager, "r")
+  model.put("r", "", none)
+  var chosen: Map<Text, Choice> = Map.of_pairs([("", :skip)])
+  for path in model.paths_in("q") {
+    if model.kind_at(("q", path)) == :file and rng.below(3) == 0 { chosen[path] = :keep_both }
+  }
+
+  merge = propose(manager, "q", "r")
+  for path, choice in chosen { choose(manager, merge, path, choice.name) }
+  expect manager.post("{preview(manager, merge)}/apply", "").status() == 200
+  model.apply("q", "r", model.forecast("q", "r", chosen) else panic("r is empty"))
+}
+
 test "the clashes, the preview and its result are what the plain model expects" (seed: u64) {
   set_time_limit(5m)
   with_server(() => {
@@ -508,6 +528,8 @@ test "the clashes, the preview and its result are what the plain model expects" 
         expect (answer[..], status) is ("created", 201) | ("existed", 200) | ("in_the_way", 409)
       }
     }
+
+    archive_some(meg, edit model, edit rng)
 
     // A preview is refused for as long as a clash is listed as undecided, and names the first.
     merge = propose(meg, "p", "q")

@@ -88,10 +88,19 @@ fn Model.rivals(self, ours: Place, target: Str) -> List<Text> {
   @paths_in(target).filter(path => @collide(ours, (target, path)))
 }
 
+// Whether a source file's path is vacant in the target, and leads from there to some other file.
+fn Model.meets_link(self, ours: Place, target: Str) -> Bool {
+  @file_at(ours) is not none
+    and not @items.has((target, ours.1))
+    and @links.get((target, ours.1)) is some(to)
+    and to != ours
+}
+
 // Returns the path and the kind of each clash, in order.
 pub fn Model.clashes(self, source: Str, target: Str) -> List<(Text, Text)> {
   var found = List<(Text, Text)>()
   for path in @paths_in(source).sorted() {
+    if @meets_link((source, path), target) { found.push((path, "old_link")) }
     if not @items.has((target, path)) { continue }
     kind = match (@file_at((source, path)), @file_at((target, path))) {
       (none, none) => continue
@@ -114,7 +123,7 @@ pub fn closest(chosen: Map<Text, Choice>, path: Str) -> Text? {
 fn Model.outcome(self, ours: Place, target: Str, chosen: Map<Text, Choice>) -> Outcome? {
   choice = closest(chosen, ours.1).map(at => chosen[at])
   if choice == :skip { return :skipped }
-  if @rivals(ours, target).is_empty() {
+  if @rivals(ours, target).is_empty() and not @meets_link(ours, target) {
     is_twin = @file_at(ours) is not none and @items.has((target, ours.1))
     return if is_twin { :identical } else { :moved }
   }
@@ -150,7 +159,7 @@ pub fn Model.forecast(self, source: Str, target: Str, chosen: Map<Text, Choice>)
       :moved | :identical => path
       :displaced => "{losers}/{source}/{path}"
       :renamed => {
-        top = rivals.min_by(rival => rival.size) else panic("only a conflict renames")
+        top = rivals.min_by(rival => rival.size) else path
         if not renames.has(top) {
           renames[top] =
             first_free(taken, number => @labeled((source, top), " (from {source}{number})"))

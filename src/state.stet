@@ -110,6 +110,8 @@ pub fn State.basis_of(self, merge: Merge) -> Basis {
 
 pub const database = saved_state.Database<State>.new()
 
+const breaks_a_link: Literal = "This preview would break an old link. Make a new one."
+
 pub State is saved_state.Stored {
   keeps_members = true
   keeps_files = true
@@ -235,8 +237,8 @@ pub State is saved_state.Stored {
 
     tx.guard_rule("only a merge can give an item's path to another", paths_keep_items)
 
-    // A source item has a right to its own path, but a name that a merge makes up has none. An
-    // earlier release may have saved a preview with such a name, so there's a message.
+    // An earlier release may have saved a preview that breaks one of the next two rules, so they
+    // have a message.
     links_spared = merges.all_changes(before.merges, (_, _, now) => {
       merge = now else return true
       merge.applied_at is none or items.all_changes(before.items, (place, _, arrived) => {
@@ -248,7 +250,23 @@ pub State is saved_state.Stored {
     tx.guard_rule(
       "a name that a merge makes up never takes over an old path",
       links_spared,
-      message: "This preview would break an old link. Make a new one.",
+      message: breaks_a_link,
+    )
+
+    takeovers_chosen = merges.all_changes(before.merges, (id, _, now) => {
+      merge = now else return true
+      merge.applied_at is none or items.all_changes(before.items, (place, _, arrived) => {
+        item = arrived else return true
+        item.is_folder()
+          or not before.leads_to_another_file(place, item)
+          or before.steps.get((id, place.1))?.governed_by?.choice == :prefer_source
+      })
+    })
+
+    tx.guard_rule(
+      "a merge gives a file's old path to another only if the source is preferred",
+      takeovers_chosen,
+      message: breaks_a_link,
     )
 
     has_room = trees.all_changes(before.trees, (name, _, _) => {
@@ -275,6 +293,11 @@ fn State.may_hold(self, place: Place, item: Item) -> Bool {
   if @items.get(place) is some(holder) { return holder.id == item.id }
   id = @old_paths.get((place.0, place.1, item.kind().name)) else return true
   @locate(id) is none
+}
+
+fn State.leads_to_another_file(self, place: Place, file: Item) -> Bool {
+  id = @old_paths.get((place.0, place.1, Kind.file.name)) else return false
+  @locate(id) is some((_, linked)) and linked.id != file.id
 }
 
 // The routes use `basis_of`. This spells the test out, so that one slip can't fool both.

@@ -328,3 +328,27 @@ test "a name that a merge makes up never takes over an old path" {
   expect broken_rule(before, manager_role, apply)
     == if is_taken_over { "This preview would break an old link. Make a new one." } else { "" }
 }
+
+test "a merge gives a file's old path to another only if the source is preferred" {
+  choice: Choice? = each(none, some(Choice.keep_both), :prefer_target, :prefer_source)
+  (kind, leads_to, is_taken_over) = each(
+    ("file", "hr", true),
+    ("file", "sales", false),
+    ("file", "nothing", false),
+    ("folder", "hr", false),
+  )
+
+  var before = with_trees()
+  trees.add(edit before, "hr")
+  for tree in ["sales", "hr"] { _ = trees.put_file(edit before, tree, "a", upload("same")) }
+  before.merges.put("m", proposal)
+  if choice is some(made) { merges.choose(edit before, "m", "", made) }
+
+  // The old path is added after the preview, which overlooks it as an earlier release did.
+  previews.save(edit before, "m", "p", previews.draft(before, "m"))
+  linked = before.items.get((leads_to, if kind == "file" { "a" } else { "" }))
+  before.old_paths.put(("ops", "a", kind), linked?.id else 999)
+  is_refused = is_taken_over and choice != :prefer_source
+  expect broken_rule(before, manager_role, apply)
+    == if is_refused { "This preview would break an old link. Make a new one." } else { "" }
+}
