@@ -1,17 +1,8 @@
 # Notes
 
 ## Open questions about the spec
-- Should a source item be allowed to take over an old path of the target's? Say that `b/x` was merged
-  into `c`, and then `a`, which has its own `x`, is merged into `b`. No clash is listed and the preview
-  just says "moved", but the old link `b/x` now gives `a`'s file. The alternative is to list that as a
-  conflict which needs a choice.
-- Should an old path be closed to the other kind of item too? Files and folders have different
-  addresses, so a file may take a moved folder's name, and a folder, with what's in it, a moved file's.
-  Both links work, through later merges too. The model in src/model.tests expects that.
 - Should an upload or a deletion honor `If-Match` and `If-None-Match`? A download has an ETag, but writes
   ignore those headers, so the last upload wins, and what it replaces is gone.
-- Should there be a quota on folders? One member can fill a tree's 100,000 items with about 1,600
-  requests for deep folders, and undoing that takes a request for each.
 
 ## Rules that must always hold
 1. Every source file is accounted for exactly once, as moved, identical, renamed, displaced or skipped.
@@ -21,6 +12,8 @@
 5. A merge never loses a file, from either tree.
 6. An old path leads to where its item is now, however many merges later, unless a merge has brought
    in an item that had that same path in its source. A name that a merge makes up never takes one.
+   While an old path leads to a file, a merge puts another file there only if `prefer_source` governs
+   that other file.
 7. Only a manager can merge, and only members can see or change a tree.
 8. Paging through a folder that isn't changing ends, and shows each item exactly once, by an old path
    as by the present one.
@@ -43,6 +36,10 @@
 - Choices are made on the source's items, and each follows its own closest one. So where a folder
   meets a file, the target's file is set aside if anything in the folder prefers the source, even if
   the folder's own choice prefers the target.
+- A source file at an old link that's below one of the target's files is listed as an `old_link`, and
+  its folder as a `folder_meets_file`. `keep_both` renames the folder, and the file goes along.
+- Changes in a third tree don't make a preview stale, even if they end a link that it steers around.
+- A preview that an earlier release saved gets 409 when it's applied, if it would break rule 6.
 - A choice at a path that the source doesn't have gets 404.
 - Folders merge too, even empty ones. A folder stays in the source if anything in it is skipped.
 - Where a folder meets a file, `keep_both` renames the source's item, and what's in it goes along.
@@ -59,6 +56,9 @@
   gets 404 and is free again. Until then, a file's old path takes no file, and a folder's takes no
   folder and nothing below it. So a tree that has been merged whole takes no uploads. It can still be
   the target of a merge.
+- An old path is closed only to its own kind of item. So a file may take a moved folder's name, and a
+  folder a moved file's, and both links work.
+- There's no quota on folders, since a manager chooses the members.
 - A listing's redirect has the request's whole query if `limit` or `from` differs from its default,
   and otherwise has none. A download's never has one.
 - Trees can't be deleted or renamed. A removed member's files stay.

@@ -50,7 +50,7 @@ api /trees/sales/files/docs/plan.txt  # "the sales plan", from ops's "docs/plan 
 | `PUT`, `GET`, `DELETE /trees/TREE/folders/PATH` | member | Makes a folder, lists it, or deletes an empty one |
 | `POST /merges`, `DELETE /merges/ID` | manager | Proposes to merge `source` into `target`, or withdraws that |
 | `GET /merges`, `GET /merges/ID` | member | Shows merges, each with its latest preview's counts, and whether that `is_stale` |
-| `GET /merges/ID/clashes` | member | Lists what's `identical`, `differing`, `file_meets_folder` or `folder_meets_file`. Filter by `kind`, or `undecided=true` |
+| `GET /merges/ID/clashes` | member | Lists what's `identical`, `differing`, `file_meets_folder`, `folder_meets_file` or `old_link`. Filter by `kind`, or `undecided=true` |
 | `PUT`, `DELETE /merges/ID/choices/PATH` | manager | Sets or clears the `choice` for a source item and all below it |
 | `GET /merges/ID/choices` | member | Lists the choices |
 | `POST /merges/ID/previews` | manager | Makes a preview, or fails with 409 `undecided` if a conflict has no choice |
@@ -75,6 +75,12 @@ items.
 
 Skipped files stay in the source, and can be merged later. All the others leave it.
 
+A source file also conflicts if the target has no item at its path, but that's an old path which
+still leads to another file, whatever the two hold. The clash is an `old_link`, and its `leads_to` has
+the `tree` and `path` where the link leads now. With `prefer_source`, the file takes the link over and
+nothing is set aside. Any other choice leaves the link as it was. Folders still combine, so a source
+folder takes a folder's old path with no choice.
+
 ## Limits
 
 A file may have 4 GiB, a path 1,024 bytes and 64 names, and a tree 100,000 files and folders. One
@@ -90,14 +96,16 @@ done. If one slips past, the merge may get 503 and change nothing, and can be ap
   choice. Each of its five counts is the number of files with that outcome.
 - A plan is made unless a conflict has no choice, which is just when some clash passes the test that
   `undecided=true` uses. Listing the clashes, and turning that failure into a 409, are only tested.
+- A plan gives a source file the path of a link to another file only if `prefer_source` governs it.
 - A target's item is set aside just if it, or a folder above it, is in the way of something that's
   moved. So a moved folder never lands on a file, and nothing is moved in below one.
 - The path that's made up for a renamed, displaced or set-aside item is in neither tree, and isn't
-  below a file. Neither it nor a folder that's made for it is an old path that still leads to an item.
-  No two items get the same path, and an item with the same outcome as its folder keeps its place
-  inside it. How the new names are spelled is only tested.
-- A preview is planned from just the stored items and choices, and saving it stores the whole plan,
-  with nothing left of the one before. That the route passes the one to the other is only tested.
+  below a file. Neither it nor a folder that's made for it is an old path that still leads to an item,
+  unless the source has that folder. No two items get the same path, and an item with the same outcome
+  as its folder keeps its place inside it. How the new names are spelled is only tested.
+- A preview is planned from just the stored items, links and choices, and saving it stores the whole
+  plan, with nothing left of the one before. That the route passes the one to the other is only
+  tested, and so is finding where a link leads.
 - Applying goes ahead just if the preview that's named is the merge's latest, isn't stale, and hasn't
   been applied. That the result then passes the checks below, and is saved, is only tested.
 - Applying takes every file that isn't skipped out of the source, and puts each moved, renamed,
@@ -120,7 +128,7 @@ server checks those things as it runs.
 - A preview can be replaced by one with a new id, but never edited.
 - The record of an old path can't be changed or dropped until a later item has had that path. Only a
   merge can give an item's present or old path to another of its kind, and only where its source has
-  that same path.
+  that same path. A file's old path goes to another file only if `prefer_source` governs that one.
 - Every item but the root is in a folder, no tree is too large, and only a manager adds one.
 
 **Only tested:** what the replies show, the refusals of uploads, new folders and deletions, the limits

@@ -12,6 +12,7 @@ import ./planning { Outcome, Tally }
 import ./previews
 import ./state { database, Kind, Merge, State, TreeName }
 import ./tree_routes { FileView, file_view, path_in }
+import ./trees
 
 pub fn add_routes(edit router: http.Router<Text>) {
   router.write("POST /merges", propose)
@@ -105,13 +106,16 @@ fn withdraw(caller: Staff<Text>, request: Request, id: Str) -> Response {
 
 data ClashFilter is http.Query { kind: Clash? = none, undecided: Bool = false }
 
-// `source` and `target` are left out for a side that has a folder, and `governed_by` if no choice
-// covers the path.
+data PlaceView is Json { tree: Text, path: Text }
+
+// `source` and `target` are left out for a side that has no file, and `governed_by` if no choice
+// covers the path. Only an `old_link` has `leads_to`.
 data ClashView is Json {
   path: Text,
   kind: Clash,
   source: FileView?,
   target: FileView?,
+  leads_to: PlaceView?,
   governed_by: Ruling?,
 }
 
@@ -130,12 +134,21 @@ fn list_clashes(
     chosen = merges.choices_of(state, id)
     rows = state.items.all().under(merge.source)
     page = rows.page(paging.from, paging.limit, ((_, path), ours) => {
-      theirs = try state.items.get((merge.target, path))
-      kind = try clashes.classify(ours.content(), theirs.content())
+      theirs = state.items.get((merge.target, path))
+      link = if theirs is none { trees.moved_to(state, merge.target, path, :file) } else { none }
+      is_linked_elsewhere = clashes.leads_elsewhere(link, merge.source, path)
+      kind = try clashes.classify(ours.content(), theirs?.content(), is_linked_elsewhere)
       if filter.kind is some(wanted) and kind != wanted { return none }
       governed_by = choices.governing(chosen, path)
       if filter.undecided and not kind.is_undecided(governed_by) { return none }
-      ClashView { path, kind, source: file_view(ours), target: file_view(theirs), governed_by }
+      ClashView {
+        path,
+        kind,
+        source: file_view(ours),
+        target: if theirs is some(item) { file_view(item) } else { none },
+        leads_to: link.map(((tree, to)) => PlaceView { tree, path: to }),
+        governed_by,
+      }
     })
 
     ClashList { clashes: page.items, next: page.next }

@@ -3,11 +3,17 @@ part proofs/planning
 
 import json { Json }
 import ./choices { Choice, Choices, covers, Ruling }
-import ./clashes { Content }
+import ./clashes { Clash, Content }
 import ./paths
+import ./state { Place }
 
-// A tree's name, all of its items by path, and its old paths that still lead to an item.
-pub data Listing { name: Text, items: Map<Text, Content>, old_paths: Set<Text> = Set() }
+// All that a plan needs to know about a tree.
+pub data Listing {
+  name: Text,
+  items: Map<Text, Content>,             // by path
+  old_paths: Set<Text> = Set(),          // those of either kind that still lead to an item
+  file_links: Map<Text, Place> = Map(),  // where a request for a file is sent instead, by old path
+}
 
 // Whether all that's above each item is listed, as a folder.
 pub spec fn Listing.is_tree(self) -> Bool {
@@ -110,13 +116,21 @@ pub fn Plan.size_afterward(self, target: Listing) -> Int {
 pub data Undecided { path: Text }
 
 // What a source item finds in the target. `at` is the path of the item that's in its way, which is
-// its own path, or else that of a file where it needs a folder.
-type Encounter = free | twin | conflict(at: Text)
+// its own path, or else that of a file where it needs a folder. With `old_link`, no item is in its
+// way, but its path leads to another file.
+type Encounter = free | twin | conflict(at: Text) | old_link
 
-// Whether the target has something else at `path`, or has a file where `path` needs a folder.
-pub spec fn conflicts(target: Listing, path: Str, content: Content) -> Bool {
+// Whether the target has something else at `path`, or has a file where `path` needs a folder, or
+// has a link there that a file would take over.
+pub spec fn conflicts(source: Listing, target: Listing, path: Str, content: Content) -> Bool {
   if target.items.get(path) is some(theirs) { return theirs != content }
-  any at, theirs in target.items { theirs != :folder and covers(at, path) }
+  (content != :folder and links_to_another_file(source, target, path))
+    or any at, theirs in target.items { theirs != :folder and covers(at, path) }
+}
+
+// Whether `path` is a link in the target, to a file that isn't the source's at `path`.
+pub spec fn links_to_another_file(source: Listing, target: Listing, path: Str) -> Bool {
+  target.file_links.get(path) is some(place) and not (place.0 == source.name and place.1 == path)
 }
 
 // Whether it's the target's item at `at` that stops `content` from being put at `path`.
@@ -125,8 +139,19 @@ pub spec fn is_in_the_way(target: Listing, at: Str, path: Str, content: Content)
   if at == path { theirs != content } else { theirs != :folder and covers(at, path) }
 }
 
-fn encounter(target: Listing, path: Str, content: Content) -> Encounter {
-  claim (result is :conflict(_)) == conflicts(target, path, content)
+fn clash_at(source: Listing, target: Listing, path: Str, content: Content) -> Clash? {
+  is_linked_elsewhere = clashes.leads_elsewhere(target.file_links.get(path), source.name, path)
+  clashes.classify(content, target.items.get(path), is_linked_elsewhere)
+}
+
+fn encounter(source: Listing, target: Listing, path: Str, content: Content) -> Encounter {
+  claim (result is :conflict(_) | :old_link) == conflicts(source, target, path, content)
+  claim if result is :old_link {
+    content != :folder and not target.items.has(path) and every at, theirs in target.items {
+      if covers(at, path) { theirs == :folder }
+    }
+  }
+
   claim (result is :twin) == (content != :folder and target.items.get(path) == content)
   claim if result is :conflict(at) and target.items.has(path) { at == path }
   claim if result is :conflict(at) { is_in_the_way(target, at, path, content) }
@@ -134,8 +159,9 @@ fn encounter(target: Listing, path: Str, content: Content) -> Encounter {
     if target.is_tree() and is_in_the_way(target, at, path, content) { result == :conflict(at) }
   }
 
-  if target.items.get(path) is some(theirs) {
-    clash = clashes.classify(content, theirs) else return :free
+  clash = clash_at(source, target, path, content)
+  if target.items.has(path) {
+    if clash is none { return :free }
     return if clash == :identical { :twin } else { :conflict(path) }
   }
 
@@ -148,23 +174,23 @@ fn encounter(target: Listing, path: Str, content: Content) -> Encounter {
     if target.items.get(path[..end]) is some(:file(_)) { return :conflict(path[..end]) }
   }
 
-  :free
+  if clash == :old_link { :old_link } else { :free }
 }
 
 table outcome_of(met: Encounter, choice: Choice?) -> Outcome? {
-  _            | some(:skip)          => :skipped
-  :free        | _                    => :moved
-  :twin        | _                    => :identical
-  :conflict(_) | some(:prefer_source) => :moved
-  :conflict(_) | some(:prefer_target) => :displaced
-  :conflict(_) | some(:keep_both)     => :renamed
-  :conflict(_) | none                 => none
+  _                         | some(:skip)          => :skipped
+  :free                     | _                    => :moved
+  :twin                     | _                    => :identical
+  :conflict(_) or :old_link | some(:prefer_source) => :moved
+  :conflict(_) or :old_link | some(:prefer_target) => :displaced
+  :conflict(_) or :old_link | some(:keep_both)     => :renamed
+  :conflict(_) or :old_link | none                 => none
 }
 
 // Whether `step` is what its governing choice asks for.
-pub spec fn obeys(step: Step, path: Str, target: Listing) -> Bool {
+pub spec fn obeys(step: Step, path: Str, source: Listing, target: Listing) -> Bool {
   choice = step.governed_by?.choice
-  in_conflict = conflicts(target, path, step.content)
+  in_conflict = conflicts(source, target, path, step.content)
   is_twin = step.content != :folder and target.items.get(path) == step.content
   match step.outcome {
     :skipped => choice == :skip and step.to is none
@@ -183,14 +209,17 @@ pub spec fn is_beaten(target: Listing, steps: Map<Text, Step>, at: Str) -> Bool 
   }
 }
 
-// Whether neither tree has anything at `path`, or a file above it, and neither it nor a folder that
-// has to be made for it is one of the target's old paths.
+// Whether neither tree has anything at `path`, or a file above it, and neither it nor a folder
+// above it is one of the target's old paths, unless one of the trees has that folder.
 pub spec fn is_free(source: Listing, target: Listing, path: Str) -> Bool {
   not source.items.has(path) and not target.items.has(path) and every branch: Text {
     if covers(branch, path) {
       source.items.get(branch) is not some(:file(_))
         and target.items.get(branch) is not some(:file(_))
-        and (branch == "" or target.items.has(branch) or not target.old_paths.has(branch))
+        and (branch == ""
+          or source.items.has(branch)
+          or target.items.has(branch)
+          or not target.old_paths.has(branch))
     }
   }
 }
@@ -253,13 +282,26 @@ pub fn plan(source: Listing, target: Listing, chosen: Choices) -> Plan {
 
   claim if succeeds {
     every path, step in result.steps {
-      step.governed_by == choices.governing(chosen, path) and obeys(step, path, target)
+      step.governed_by == choices.governing(chosen, path) and obeys(step, path, source, target)
     }
   }
 
   // The plan never guesses, and is never refused for any other reason.
   claim fails == any path, content in source.items {
-    conflicts(target, path, content) and choices.governing(chosen, path) is none
+    conflicts(source, target, path, content) and choices.governing(chosen, path) is none
+  }
+
+  // Whoever follows a link gets the same file as before, unless the manager preferred the one that
+  // takes its path. A renamed or displaced file's path is made up, which is covered below.
+  claim if succeeds {
+    every path, step in result.steps {
+      if step.content != :folder
+          and step.outcome is :moved | :identical
+          and links_to_another_file(source, target, path)
+          and target.items.get(path) is not some(:file(_)) {
+        choices.governing(chosen, path)?.choice == :prefer_source
+      }
+    }
   }
 
   // Nothing of the target's is disturbed unless the manager has preferred the source somewhere.
@@ -325,12 +367,13 @@ pub fn plan(source: Listing, target: Listing, chosen: Choices) -> Plan {
     }
 
     governed_by = choices.governing(chosen, path)
-    met = encounter(target, path, content)
+    met = encounter(source, target, path, content)
     outcome = outcome_of(met, governed_by?.choice) else fail Undecided { path }
     to: Text? = match (outcome, met) {
       (:skipped, _) => none
       (:displaced, _) => "{losers}/{source.name}/{path}"
       (:renamed, :conflict(at)) => names.renamed(source, target, at) + path[at.size..]
+      (:renamed, :old_link) => names.renamed(source, target, path)
       else => path
     }
 
@@ -367,7 +410,7 @@ pub proof fn refused_just_when_a_clash_is_undecided(
 ) {
   require source.is_tree()
   claim (plan(source, target, chosen) fails _) == any path, ours in source.items {
-    clashes.classify(ours, target.items.get(path)) is some(clash)
+    clash_at(source, target, path, ours) is some(clash)
       and clash.is_undecided(choices.governing(chosen, path))
   }
 }

@@ -4,7 +4,8 @@ import ./merges
 import ./paths
 import ./planning { Listing, Plan, Undecided }
 import ./refusals
-import ./state { Basis, max_items_per_tree, Merge, Preview, State }
+import ./state { Basis, Kind, max_items_per_tree, Merge, Place, Preview, State }
+import ./trees
 
 pub data Draft { basis: Basis, plan: Plan }
 
@@ -49,11 +50,18 @@ pub fn draft(state: State, id: Str, max_items: Int = max_items_per_tree) -> Draf
 
 fn listing(state: State, tree: Str) -> Listing {
   claim result.name == tree and identical(result.old_paths, live_old_paths(state, tree))
+  claim identical(result.file_links, file_links(state, tree))
   claim every path: Text {
     result.items.get(path) == state.items.row((tree, path))?.content()
   }
 
-  var listed = Listing { name: tree, items: Map(), old_paths: live_old_paths(state, tree) }
+  var listed = Listing {
+    name: tree,
+    items: Map(),
+    old_paths: live_old_paths(state, tree),
+    file_links: file_links(state, tree),
+  }
+
   for row in state.items.all().under(tree) {
     invariant every path: Text {
       listed.items.get(path)
@@ -93,6 +101,23 @@ fn live_old_paths(state: State, tree: Str) -> Set<Text> {
   }
 
   live
+}
+
+fn file_links(state: State, tree: Str) -> Map<Text, Place> {
+  claim every path: Text { result.get(path) == trees.moved_to(state, tree, path, :file) }
+
+  var links = Map<Text, Place>()
+  for row in state.old_paths.all().under(tree) {
+    invariant every path: Text {
+      links.get(path) == trees.moved_to(state, tree, path, :file)
+        or (not links.has(path) and _rest.rows_left().has((tree, path, Kind.file.name)))
+    }
+
+    path = row.key().1
+    if trees.moved_to(state, tree, path, :file) is some(place) { links[path] = place }
+  }
+
+  links
 }
 
 fn check_fits(tree: Str, path: Str, to: Str) {

@@ -1,6 +1,6 @@
 // Why the paths that a plan makes up are sound. Each is at or below a new name, which is the folder
-// for losers or a renamed item's. Neither tree has a new name, and both have all that's above it,
-// so no new name is inside another, and nothing that was there before is inside one.
+// for losers or a renamed item's. Neither tree has a new name, and the source has all that's above
+// it, so no new name is inside another, and nothing that was there before is inside one.
 part of planning
 
 spec fn has_no_slash_from(path: Str, start: Int) -> Bool {
@@ -54,10 +54,13 @@ spec fn is_named_by(
   to = step.to else return step.outcome == :skipped
   match step.outcome {
     :displaced => path != "" and to == "{losers}/{source.name}/{path}"
-    :renamed => encounter(target, path, step.content) is :conflict(at)
-      and is_in_the_way(target, at, path, step.content)
-      and names.renames.get(at) is some(new)
-      and to == new + path[at.size..]
+    :renamed => match encounter(source, target, path, step.content) {
+      :conflict(at) => is_in_the_way(target, at, path, step.content)
+        and names.renames.get(at) is some(new)
+        and to == new + path[at.size..]
+      :old_link => names.renames.get(path) == to
+      :free | :twin => false
+    }
     :moved | :identical => to == path
     :skipped => false
   }
@@ -100,24 +103,31 @@ spec fn is_sound_step(
     and is_named_by(names, losers, source, target, path, step)
 }
 
-// Whether `name` is new, and both trees have every folder above it but perhaps the root.
+// Whether `name` is new, and all that's above it but perhaps the root is a folder in the source,
+// and no file in the target.
 spec fn is_graft(source: Listing, target: Listing, name: Str) -> Bool {
   is_new(source, target, name) and every branch: Text {
     if covers(branch, name) and branch != name and branch != "" {
-      source.items.get(branch) == :folder and target.items.get(branch) == :folder
+      source.items.get(branch) == :folder and target.items.get(branch) is not some(:file(_))
     }
   }
 }
 
 // The new name that a step's item goes to or below, if it's renamed or displaced.
-spec fn graft_of(names: Names, losers: Str, target: Listing, path: Str, step: Step) -> Text {
-  if step.outcome == :renamed
-      and encounter(target, path, step.content) is :conflict(at)
-      and names.renames.get(at) is some(new) {
-    new
-  } else {
-    losers
+spec fn graft_of(
+  names: Names,
+  losers: Str,
+  source: Listing,
+  target: Listing,
+  path: Str,
+  step: Step,
+) -> Text {
+  renamed = match encounter(source, target, path, step.content) {
+    :conflict(at) => names.renames.get(at)
+    else => names.renames.get(path)
   }
+
+  if step.outcome == :renamed and renamed is some(new) { new } else { losers }
 }
 
 proof fn below_a_graft_is_free(source: Listing, target: Listing, graft: Str, path: Str) {
@@ -135,7 +145,7 @@ proof fn step_is_grafted(
 ) {
   require is_sound_step(names, losers, source, target, path, step)
 
-  spec graft = graft_of(names, losers, target, path, step)
+  spec graft = graft_of(names, losers, source, target, path, step)
   claim if step.outcome is :renamed | :displaced {
     is_graft(source, target, graft)
       and is_beside(graft, path)
@@ -167,8 +177,8 @@ proof fn steps_stay_apart(
   a_to = first.to else return
   b_to = second.to else return
   if not covers(a_to, b_to) { return }
-  a_graft = graft_of(names, losers, target, a, first)
-  b_graft = graft_of(names, losers, target, b, second)
+  a_graft = graft_of(names, losers, source, target, a, first)
+  b_graft = graft_of(names, losers, source, target, b, second)
   step_is_grafted(names, losers, source, target, a, first)
   step_is_grafted(names, losers, source, target, b, second)
   if first.outcome is :moved | :identical { return }
