@@ -1,6 +1,8 @@
 // These tests run the real server on a simulated network, disk and clock.
+import codec
 import json
 import random { Rng }
+import sha256
 import sim
 import tasks
 import server/access_test { Customer }
@@ -180,6 +182,72 @@ test "when two uploads want one name for a file and a folder, only one succeeds"
     })
 
     expect statuses.sorted() == [201, 409]
+  })
+}
+
+// ## Conditions on uploads and deletions
+
+const note = "/trees/ops/files/n.txt"
+
+fn tag_of(contents: Str) -> Text { "\"{codec.hex(sha256.sha256(contents))}\"" }
+
+fn if_match(client: TestClient, contents: Str) -> TestClient {
+  client.with_header("if-match", tag_of(contents))
+}
+
+// Returns the manager of a tree whose note says "one".
+fn set_up_note() -> TestClient {
+  meg = log_in("meg")
+  for name in ["ops", "archive"] { add_tree(meg, name) }
+  expect meg.with_header("if-none-match", "*").put(note, "one", :text).status() == 201
+  meg
+}
+
+test "an upload or a deletion whose condition fails changes nothing" {
+  with_server(() => {
+    meg = set_up_note()
+    expect meg.with_header("if-none-match", "*").put(note, "one", :text).status() == 412
+    expect if_match(meg, "one").put(note, "two", :text).status() == 200
+    merge = propose(meg, "ops", "archive")
+    _ = preview(meg, merge)
+    expect if_match(meg, "one").put(note, "three", :text).status() == 412
+    expect if_match(meg, "one").delete(note).status() == 412
+    expect meg.get(note).body == "two" and meg.get(merge).json_at("preview.is_stale") == "false"
+
+    expect if_match(meg, "two").delete(note).status() == 204
+    expect if_match(meg, "two").delete(note).status() == 404
+    expect meg.with_header("if-match", "*").put(note, "four", :text).status() == 412
+  })
+}
+
+test "of two uploads with one tag that both begin before either ends, only one is saved" {
+  with_server(() => {
+    meg = set_up_note()
+    slow = if_match(meg, "one").with_slow_body(2s)
+    edits = ["two", "three"]
+    statuses =
+      simulate(only: [], () => tasks.map(edits, text => slow.put(note, text, :text).status()))
+    expect statuses.sorted() == [200, 412]
+    expect meg.get(note).body == edits[if statuses[0] == 200 { 0 } else { 1 }]
+  })
+}
+
+test "the other refusals come before a failed condition, and folders ignore conditions" {
+  with_server(() => {
+    meg = set_up_note()
+    wrong = if_match(meg, "something else")
+    expect wrong.put("{note}/below", "", :text).text_at("error") == "in_the_way"
+    expect wrong.put("/trees/none/files/n.txt", "", :text).status() == 404
+    expect wrong.put("/trees/ops/folders/docs", "").status() == 201
+    expect wrong.delete("/trees/ops/files/docs").status() == 404
+    expect wrong.delete("/trees/ops/folders/docs").status() == 204
+
+    merge_all(meg, "ops", "archive", "keep_both")
+    for client in [wrong, if_match(meg, "one"), meg.with_header("if-match", "*")] {
+      for refusal in [client.put(note, "two", :text), client.delete(note)] {
+        expect refusal.status() == 409 and refusal.text_at("error") == "moved"
+      }
+    }
   })
 }
 
