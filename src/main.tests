@@ -251,6 +251,111 @@ test "the other refusals come before a failed condition, and folders ignore cond
   })
 }
 
+// What either header may hold, and whether that names a file which says "one". HTTP compares tags
+// strongly for If-Match, and weakly for If-None-Match.
+data Tags { text: Text, names_strongly: Bool, names_weakly: Bool }
+
+fn every_kind_of_tags() -> List<Tags?> {
+  (right, wrong) = (tag_of("one"), tag_of("two"))
+  var all: List<Tags?> = [none]
+  for text in ["*", right, "\"a,b\" , {wrong},{right}"] {
+    all.push(Tags { text, names_strongly: true, names_weakly: true })
+  }
+
+  all.push(Tags { text: "W/{right}", names_strongly: false, names_weakly: true })
+  for text in [wrong, "{wrong}, \"*\""] {
+    all.push(Tags { text, names_strongly: false, names_weakly: false })
+  }
+
+  all
+}
+
+test "a write goes ahead just if both of its conditions hold, and otherwise changes nothing" {
+  set_time_limit(120s)
+  (method, exists, status) =
+    each(("PUT", true, 200), ("PUT", false, 201), ("DELETE", true, 204), ("DELETE", false, 404))
+  with_server(() => {
+    meg = set_up_note()
+    for must_match in every_kind_of_tags() {
+      for must_not_match in every_kind_of_tags() {
+        _ = if exists { meg.put(note, "one", :text) } else { meg.delete(note) }
+
+        // No other condition counts.
+        var client = meg.with_header("if-unmodified-since", "Fri, 01 Jan 2010 00:00:00 GMT")
+        var holds = true
+        if must_match is some(tags) {
+          client = client.with_header("if-match", tags.text)
+          holds = exists and tags.names_strongly
+        }
+
+        if must_not_match is some(tags) {
+          client = client.with_header("if-none-match", tags.text)
+          holds = holds and not (exists and tags.names_weakly)
+        }
+
+        before = (meg.get("/trees").body, meg.get(note).body)
+        sent = (must_match?.text, must_not_match?.text)
+        expect (sent, client.call(method, note, "", :text).status())
+          == (sent, if holds or status == 404 { status } else { 412 })
+        if not holds {
+          expect (meg.get("/trees").body, meg.get(note).body) == before
+        }
+      }
+    }
+  })
+}
+
+test "an upload's condition is judged as it's saved, whatever overtakes it" {
+  (header, rival, status) = each(
+    ("if-match", "PUT", 412),
+    ("if-match", "DELETE", 412),
+    ("if-match", "merge", 409),
+    ("if-none-match", "PUT", 412),
+  )
+  with_server(() => {
+    meg = set_up_note()
+    if header == "if-none-match" { expect meg.delete(note).status() == 204 }
+    tags: Text = if header == "if-match" { tag_of("one") } else { "*" }
+    slow = meg.with_header(header, tags).with_slow_body(10s)
+    (reply, left_by_rival) = tasks.all(
+      () => slow.put(note, "a slow edit", :text),
+      () => {
+        _ = tasks.sleep(1s)
+        if rival == "merge" {
+          merge_all(meg, "ops", "archive", "keep_both")
+        } else {
+          expect meg.call(rival, note, "", :text).status() < 300
+        }
+
+        (meg.get("/trees").body, follow(meg, note).body)
+      },
+    )
+
+    expect reply.status() == status
+    expect (meg.get("/trees").body, follow(meg, note).body) == left_by_rival
+  })
+}
+
+test "members who save with their download's ETag never lose each other's edits" {
+  with_server(() => {
+    meg = set_up_note()
+    names = ["ann", "bo", "cy"]
+    simulate(only: [], () => sim.each_index(names.size, i => {
+      // A try only fails because someone else has saved, which each of them does once.
+      for _ in names {
+        seen = meg.get(note)
+        expect seen.header("etag") == tag_of(seen.body)
+        guarded = meg.with_header("if-match", seen.header("etag"))
+        status = guarded.put(note, "{seen.body} {names[i]}", :text).status()
+        if status == 200 { return }
+        expect status == 412
+      }
+    }))
+
+    expect meg.get(note).body.words().list().sorted() == ["ann", "bo", "cy", "one"]
+  })
+}
+
 // ## Proposing a merge
 
 // Fills two trees that have every kind of clash, and proposes to merge them. Returns the manager,
