@@ -1,8 +1,7 @@
 # Notes
 
 ## Open questions about the spec
-- Should an upload or a deletion honor `If-Match` and `If-None-Match`? A download has an ETag, but writes
-  ignore those headers, so the last upload wins, and what it replaces is gone.
+None.
 
 ## Rules that must always hold
 1. Every source file is accounted for exactly once, as moved, identical, renamed, displaced or skipped.
@@ -19,6 +18,7 @@
    as by the present one.
 9. A preview's id always stands for the same plan, of the same trees and choices.
 10. A download that overlaps a change gets the answer from before it, or the one from after.
+11. An upload or a deletion whose condition fails changes nothing, and makes no preview stale.
 
 ## Other rules
 - Managers add the members, and every member can read and write every tree.
@@ -61,6 +61,9 @@
 - There's no quota on folders, since a manager chooses the members.
 - A listing's redirect has the request's whole query if `limit` or `from` differs from its default,
   and otherwise has none. A download's never has one.
+- An upload's condition is judged before its body is read too, so a 412 then comes before a refusal
+  for the member's quota. If-Unmodified-Since is ignored.
+- A tag without its quotes names no file.
 - Trees can't be deleted or renamed. A removed member's files stay.
 - Managers come only from `MANAGER_NAME` and `MANAGER_PASSWORD`. Starting with a new name adds
   another, and one manager can't remove another.

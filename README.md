@@ -63,6 +63,14 @@ A listing's redirect keeps its `limit` and `from`, so a folder can be paged thro
 If a listing was under way when a merge was applied, begin it again: its `from` may repeat or miss
 items.
 
+Uploading and deleting a file honor `If-Match` and `If-None-Match`, so a save needn't overwrite someone
+else's. A condition is judged as the change is saved, and gets 412 `bad_condition` if it fails. The
+other refusals come first, such as 409 `moved`. Folders ignore those headers.
+
+A file's tag is its SHA-256 in quotes, so take it from a listing or an upload's reply, or hash what you
+downloaded. **A download's `ETag` isn't that tag, and gets 412 in `If-Match`.** The server's library
+chooses it, and it only works for downloading again.
+
 ## What a merge does with a source file
 
 | Closest choice | Its path is free | The target has the same file | It conflicts |
@@ -114,6 +122,8 @@ done. If one slips past, the merge may get 503 and change nothing, and can be ap
   every call. Folders, an identical file's twin, and that nothing is added are left to the rules below.
 - Every change to a tree, or to a merge's choices, raises its version, and no version ever falls. No
   route changes a merge's trees, or marks it as applied unless all three versions are its preview's.
+- An upload or a deletion goes ahead only if its conditions hold of the file as it is in that same
+  change, and one that's refused changes nothing. Reading and judging the headers are only tested.
 - Only a manager can change a merge, its choices or its preview, and nobody can once it's applied.
 - Every route but `POST /login` and `GET /healthz` needs a signed-in caller, and those under `/members`
   need a manager. Signing in is only tested.
@@ -132,9 +142,10 @@ server checks those things as it runs.
 - Every item but the root is in a folder, no tree is too large, and only a manager adds one.
 
 **Only tested:** what the replies show, the refusals of uploads, new folders and deletions, the limits
-on a preview, redirects, paging, and that a file's SHA-256 is what stands for its contents. Random
-writes, deletions and merges are compared with a plain model, which works out each refusal, name and
-old path for itself. So are the server's lists of clashes and its previews. Folders are paged through
-by old and present paths. Each kind of rival change is tried at every stage of a merge, and the whole
-server is run through a sample of races, crashes and disk faults, with downloads among the racers.
+on a preview, redirects, paging, which tags a condition names, and that a file's SHA-256 is what
+stands for its contents. Random writes, deletions and merges are compared with a plain model, which
+works out each refusal, name and old path for itself. So are the server's lists of clashes and its
+previews. Folders are paged through by old and present paths. Each kind of rival change is tried at
+every stage of a merge, and during a guarded upload. The whole server is run through a sample of
+races, crashes and disk faults, with downloads and guarded saves among the racers.
 slow/largest.py tries the limits, and applies the largest merges while a member writes.

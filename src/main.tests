@@ -258,12 +258,12 @@ data Tags { text: Text, names_strongly: Bool, names_weakly: Bool }
 fn every_kind_of_tags() -> List<Tags?> {
   (right, wrong) = (tag_of("one"), tag_of("two"))
   var all: List<Tags?> = [none]
-  for text in ["*", right, "\"a,b\" , {wrong},{right}"] {
+  for text in ["*", right, "\"a,b\" , {wrong},{right}", "{wrong}, ".repeat(50) + right] {
     all.push(Tags { text, names_strongly: true, names_weakly: true })
   }
 
   all.push(Tags { text: "W/{right}", names_strongly: false, names_weakly: true })
-  for text in [wrong, "{wrong}, \"*\""] {
+  for text in [wrong, "{wrong}, \"*\"", `"a,*,b"`] {
     all.push(Tags { text, names_strongly: false, names_weakly: false })
   }
 
@@ -336,17 +336,24 @@ test "an upload's condition is judged as it's saved, whatever overtakes it" {
   })
 }
 
-test "members who save with their download's ETag never lose each other's edits" {
+test "a download's ETag isn't the file's tag, as README.md warns" {
+  with_server(() => {
+    meg = set_up_note()
+    guarded = meg.with_header("if-match", meg.get(note).header("etag"))
+    refusal = guarded.put(note, "two", :text)
+    expect refusal.status() == 412 and refusal.text_at("error") == "bad_condition"
+  })
+}
+
+test "members who save with the tag of what they downloaded never lose each other's edits" {
   with_server(() => {
     meg = set_up_note()
     names = ["ann", "bo", "cy"]
     simulate(only: [], () => sim.each_index(names.size, i => {
       // A try only fails because someone else has saved, which each of them does once.
       for _ in names {
-        seen = meg.get(note)
-        expect seen.header("etag") == tag_of(seen.body)
-        guarded = meg.with_header("if-match", seen.header("etag"))
-        status = guarded.put(note, "{seen.body} {names[i]}", :text).status()
+        seen = meg.get(note).body
+        status = if_match(meg, seen).put(note, "{seen} {names[i]}", :text).status()
         if status == 200 { return }
         expect status == 412
       }

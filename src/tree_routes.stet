@@ -5,6 +5,7 @@ import server/attachments
 import server/http { Created, Reply, Request, Response, Rest, SignedIn, Staff, Stream }
 import server/rules
 import server/verbs { Verbs }
+import ./conditions { Conditions }
 import ./paging { Paging }
 import ./pausing
 import ./paths
@@ -120,8 +121,15 @@ fn browse(_: SignedIn<Text>, request: Request, tree: Str, rest: Rest, paging: Pa
   })
 }
 
+fn conditions_in(request: Request) -> Conditions {
+  Conditions {
+    if_match: request.header_bytes("if-match"),
+    if_none_match: request.header_bytes("if-none-match"),
+  }
+}
+
 fn upload(caller: SignedIn<Text>, edit out: Stream, request: Request, tree: Str, rest: Rest) {
-  path = path_in(rest)
+  (path, conditions) = (path_in(rest), conditions_in(request))
   pausing.wait_for_turn()
   attachments.receive(
     request,
@@ -131,11 +139,12 @@ fn upload(caller: SignedIn<Text>, edit out: Stream, request: Request, tree: Str,
     edit out,
     database,
     (state, tx) => {
-      trees.check_writable(state, tree, path, :file)
+      trees.check_upload(state, tree, path, conditions)
       tx.user_id
     },
     (state, tx, file) => {
-      is_new = trees.put_file(edit state, tree, path, Upload { file, uploaded_at: tx.now })
+      received = Upload { file, uploaded_at: tx.now }
+      is_new = trees.put_file(edit state, tree, path, received, conditions)
       view = item_view(path, trees.find(state, tree, path, :file))
       http.json_of(if is_new { 201 } else { 200 }, view)
     },
@@ -181,9 +190,10 @@ fn delete_file(caller: SignedIn<Text>, request: Request, tree: Str, rest: Rest) 
 }
 
 fn delete(caller: SignedIn<Text>, request: Request, tree: Str, path: Str, kind: Kind) -> Response {
+  conditions = if kind == :file { conditions_in(request) } else { Conditions {} }
   pausing.wait_for_turn()
   database.write(request, caller, (state, _) => {
-    trees.remove(edit state, tree, path, kind)
+    trees.remove(edit state, tree, path, kind, conditions)
     http.empty(204)
   })
 }

@@ -1,5 +1,6 @@
 // Finding and changing the items in a tree.
 import error
+import ./conditions { Conditions }
 import ./paths
 import ./refusals
 import ./state { Item, Kind, Place, State, Tree, Upload }
@@ -58,6 +59,18 @@ pub fn check_writable(state: State, tree: Str, path: Str, kind: Kind) {
   check_not_moved(state, tree, "", :folder)  // The root has gone, and a file can't take its place.
 }
 
+// Fails unless a file may be uploaded to `path`. The conditions come after the other refusals.
+pub fn check_upload(state: State, tree: Str, path: Str, conditions: Conditions) {
+  check_writable(state, tree, path, :file)
+  check_conditions(state.items.get((tree, path)), conditions)
+}
+
+fn check_conditions(item: Item?, conditions: Conditions) {
+  if not conditions.hold(item?.upload?.file.sha256) {
+    fail error.new(412, "The file doesn't meet If-Match or If-None-Match.")
+  }
+}
+
 pub spec fn only_adds_folders(before: State, after: State, tree: Str) -> Bool {
   every place: Place { is_same_or_new_folder(before, after, tree, place) }
 }
@@ -113,8 +126,21 @@ pub fn add_folder(edit state: State, tree: Str, path: Str) -> Bool {
 }
 
 // Returns false if the upload replaced a file's contents.
-pub fn put_file(edit state: State, tree: Str, path: Str, upload: Upload) -> Bool {
-  check_writable(state, tree, path, :file)
+pub fn put_file(
+  edit state: State,
+  tree: Str,
+  path: Str,
+  upload: Upload,
+  conditions: Conditions = Conditions {},
+) -> Bool {
+  // It only replaces what the conditions allow, and a refusal changes nothing.
+  claim if succeeds {
+    conditions.hold((old state).items.row((tree, path))?.upload?.file.sha256)
+  }
+
+  claim if fails { identical(state, old state) }
+
+  check_upload(state, tree, path, conditions)
   mark_changed(edit state, tree)
   if state.items.update((tree, path), item => { item.upload = upload }) { return false }
   id = new_id(edit state)
@@ -122,8 +148,21 @@ pub fn put_file(edit state: State, tree: Str, path: Str, upload: Upload) -> Bool
   true
 }
 
-pub fn remove(edit state: State, tree: Str, path: Str, kind: Kind) {
-  _ = find(state, tree, path, kind)
+pub fn remove(
+  edit state: State,
+  tree: Str,
+  path: Str,
+  kind: Kind,
+  conditions: Conditions = Conditions {},
+) {
+  // It only deletes what the conditions allow, and a refusal changes nothing.
+  claim if succeeds {
+    conditions.hold((old state).items.row((tree, path))?.upload?.file.sha256)
+  }
+
+  claim if fails { identical(state, old state) }
+
+  item = find(state, tree, path, kind)
   if path == "" {
     fail error.conflict("A tree's root can't be deleted.", code: "root")
   }
@@ -132,6 +171,7 @@ pub fn remove(edit state: State, tree: Str, path: Str, kind: Kind) {
     fail error.conflict("The folder isn't empty.", code: "not_empty")
   }
 
+  check_conditions(item, conditions)
   mark_changed(edit state, tree)
   state.items.remove((tree, path))
   state.old_paths.remove((tree, path, kind.name))  // Or it would lead to an earlier item again.
