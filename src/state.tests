@@ -1,8 +1,10 @@
 // These tests break each rule in `State.rules` on purpose. The routes never do, so nothing else
 // would notice if a rule were weakened or removed.
 
+import error
 import server/attachments { fake_file }
 import ./applying
+import ./conditions { Conditions }
 import ./merges
 import ./previews
 import ./trees
@@ -49,6 +51,18 @@ test "a tree's size is limited" {
   expect broken_rule(with_trees(), 0, state => fill_ops(edit state, max_items_per_tree)) == ""
   expect broken_rule(with_trees(), 0, state => fill_ops(edit state, max_items_per_tree + 1))
     == "The tree has too many items."
+}
+
+test "an upload that wouldn't fit is refused for that, before its condition is judged" {
+  set_time_limit(120s)
+  var state = with_trees()
+  fill_ops(edit state, max_items_per_tree - 1)
+  wrong = Conditions { if_match: copy `"wrong"`.bytes }
+  expect trees.check_upload(state, "ops", "1/fits", wrong) fails error.Error { status: 412, .. }
+  expect trees.check_upload(state, "ops", "new/a", wrong) fails error.Error { status: 409, .. }
+
+  expect trees.put_file(edit state, "ops", "last", upload("a"))
+  expect trees.check_upload(state, "ops", "last", wrong) fails error.Error { status: 412, .. }
 }
 
 fn upload(contents: Str) -> Upload {

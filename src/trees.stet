@@ -3,7 +3,7 @@ import error
 import ./conditions { Conditions }
 import ./paths
 import ./refusals
-import ./state { Item, Kind, Place, State, Tree, Upload }
+import ./state { Item, Kind, max_items_per_tree, Place, State, Tree, Upload }
 
 pub fn version(state: State, tree: Str) -> Int {
   state.trees.get(tree)?.version else fail error.not_found("There is no such tree.")
@@ -62,7 +62,18 @@ pub fn check_writable(state: State, tree: Str, path: Str, kind: Kind) {
 // Fails unless a file may be uploaded to `path`. The conditions come after the other refusals.
 pub fn check_upload(state: State, tree: Str, path: Str, conditions: Conditions) {
   check_writable(state, tree, path, :file)
+  check_room(state, tree, path)
   check_conditions(state.items.get((tree, path)), conditions)
+}
+
+// `State.rules` gives the same refusal, but too late to come before a condition's.
+fn check_room(state: State, tree: Str, path: Str) {
+  var at = path, size = state.items.count_under(tree)
+  while not state.items.has((tree, at)) {
+    size += 1
+    if size > max_items_per_tree { fail error.conflict("The tree has too many items.") }
+    at = paths.parent(at) else break
+  }
 }
 
 fn check_conditions(item: Item?, conditions: Conditions) {
