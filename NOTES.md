@@ -19,6 +19,7 @@ None.
 9. A preview's id always stands for the same plan, of the same trees and choices.
 10. A download that overlaps a change gets the answer from before it, or the one from after.
 11. An upload or a deletion whose condition fails changes nothing, and makes no preview stale.
+12. A large merge can be applied while others write.
 
 ## Other rules
 - Managers add the members, and every member can read and write every tree.

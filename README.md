@@ -127,6 +127,8 @@ done. If one slips past, the merge may get 503 and change nothing, and can be ap
 - Only a manager can change a merge, its choices or its preview, and nobody can once it's applied.
 - Every route but `POST /login` and `GET /healthz` needs a signed-in caller, and those under `/members`
   need a manager. Signing in is only tested.
+- No route writes to the store until it has waited its turn, or has paused the others to apply a large
+  merge. That the wait lasts as long as the merge is only tested.
 
 The proofs about clashes, new paths and applying take it that the source and the target are two
 different trees, with no slash in their names, in which every item but the root is in a folder. The

@@ -14,7 +14,7 @@ import ./accounts
 import ./merge_routes
 import ./pausing { Pause, Switch }
 import ./refusals
-import ./state { database, manager_role }
+import ./state { database, manager_role, State }
 import ./tree_routes
 
 const store_options = saved_state.Options {
@@ -33,6 +33,12 @@ fn add_routes(edit router: http.Router<Text>) {
   // Members aren't in State, so its rules can't keep them to managers.
   claim before http.Router.adds(_, route, _) {
     route.entry is :staff or not route.text.contains(" /members")
+  }
+
+  // A route that writes has first waited for any large merge, or is applying one. This names the
+  // store's own step, since uploads and logins save without calling `database.write`.
+  claim before saved_state.Store<State>.take_step {
+    pausing.wait_for_turn returned _ or Pause.turn_on returned true
   }
 
   accounts.add_routes(edit router)

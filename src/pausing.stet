@@ -27,7 +27,7 @@ pub locked port Pause = Switch { is_off, turn_on, turn_off }
 // The pause lasts as long as this does, however the request ends.
 unique type Paused {} cleanup Pause.turn_off()
 
-// Every route that writes has to call this first.
+// Every route that writes has to call this first, or a claim in main.stet fails.
 pub fn wait_for_turn() {
   if not resumed.wait_until(test: () => Pause.is_off()) { fail gave_up() }
 }
