@@ -117,6 +117,17 @@ def merge_identical_trees():
     assert merge("twin-a", "twin-b", "keep_both")["identical"] == len(paths)
 
 
+def merge_onto_old_links():
+    """The tree twin-a has been merged away, so each of these files meets a link."""
+    print("old links at the longest paths:", flush=True)
+    paths = [f"{LONGEST_FOLDER}/{i}.txt" for i in range(MAX_ITEMS - 70)]
+    fill("relinked", paths)
+    assert merge("relinked", "twin-a", "keep_both")["renamed"] == len(paths)
+    response = send("GET", f"/trees/twin-a/files/{paths[-1]}")
+    response.read()
+    assert call(200, "GET", response.getheader("location")) == b"same"
+
+
 def make_folders():
     """By now the journal is large, and these writes have to help rewrite it."""
     print("two full trees of folders:", flush=True)
@@ -134,9 +145,10 @@ def send_largest_file():
     chunk, address = os.urandom(1 << 20), "/trees/big/files/big"
     call(201, "POST", "/trees", {"name": "big"})
     body = (chunk for _ in range(MAX_FILE_BYTES >> 20))
-    stored = timed("upload", 201, "PUT", address, body, {"content-length": MAX_FILE_BYTES})
+    stored = timed("upload", 201, "PUT", address, body, {"content-length": MAX_FILE_BYTES, "if-none-match": "*"})
     digest = hashlib.file_digest(send("GET", address), "sha256").hexdigest()
     assert stored["file"]["size"] == MAX_FILE_BYTES and stored["file"]["sha256"] == digest
+    timed("delete", 204, "DELETE", address, None, {"if-match": f'"{digest}"'})
 
 
 with tempfile.TemporaryDirectory() as data:
@@ -153,6 +165,7 @@ with tempfile.TemporaryDirectory() as data:
         merge_full_trees("longest", LONGEST_FOLDER)
         make_folders()
         merge_identical_trees()
+        merge_onto_old_links()
         send_largest_file()
         print(next(line for line in open(f"/proc/{server.pid}/status") if "VmHWM" in line), end="")
     finally:
