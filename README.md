@@ -123,7 +123,8 @@ done. If one slips past, the merge may get 503 and change nothing, and can be ap
 - Every change to a tree, or to a merge's choices, raises its version, and no version ever falls. No
   route changes a merge's trees, or marks it as applied unless all three versions are its preview's.
 - An upload or a deletion goes ahead only if its conditions hold of the file as it is in that same
-  change, and one that's refused changes nothing. Reading and judging the headers are only tested.
+  change, and one that's refused changes nothing. That the routes pass the headers on, and that
+  they're judged as HTTP says, are only tested.
 - Only a manager can change a merge, its choices or its preview, and nobody can once it's applied.
 - Every route but `POST /login` and `GET /healthz` needs a signed-in caller, and those under `/members`
   need a manager. Signing in is only tested.
@@ -143,11 +144,11 @@ server checks those things as it runs.
   that same path. A file's old path goes to another file only if `prefer_source` governs that one.
 - Every item but the root is in a folder, no tree is too large, and only a manager adds one.
 
-**Only tested:** what the replies show, the refusals of uploads, new folders and deletions, the limits
-on a preview, redirects, paging, which tags a condition names, and that a file's SHA-256 is what
-stands for its contents. Random writes, deletions and merges are compared with a plain model, which
-works out each refusal, name and old path for itself. So are the server's lists of clashes and its
-previews. Folders are paged through by old and present paths. Each kind of rival change is tried at
-every stage of a merge, and during a guarded upload. The whole server is run through a sample of
-races, crashes and disk faults, with downloads and guarded saves among the racers.
+**Only tested:** what the replies show, the refusals of uploads, new folders and deletions, the
+limits on a preview, redirects, paging, and that a file's SHA-256 is what stands for its contents.
+Random writes, deletions and merges are compared with a plain model, which works out each refusal,
+name and old path for itself. So are the server's lists of clashes and its previews. Folders are
+paged through by old and present paths. Each kind of rival change is tried at every stage of a merge,
+and during a guarded upload. The whole server is run through a sample of races, crashes and disk
+faults, with downloads and guarded saves among the racers.
 slow/largest.py tries the limits, and applies the largest merges while a member writes.
