@@ -1,7 +1,9 @@
 # Notes
 
 ## Open questions about the spec
-None.
+- Should a made-up name avoid a source path whose item has been sent elsewhere? The ticket says that
+  it "also" avoids landing paths, so it does. If the source's `Displaced` is sent to `Old`, the losers
+  still go to `Displaced 2`.
 
 ## Rules that must always hold
 1. Every source file is accounted for exactly once, as moved, identical, renamed, displaced or skipped.
@@ -9,26 +11,30 @@ None.
 3. A preview can't be applied if either tree has changed since it was made.
 4. Applying a preview does just what it showed, all at once or not at all.
 5. A merge never loses a file, from either tree.
-6. An old path leads to where its item is now, however many merges later, unless a merge has brought
-   in an item that had that same path in its source. A name that a merge makes up never takes one.
+6. An old path leads to where its item is now, however many merges later, unless a merge has landed an
+   item there, or made a folder there to hold a landing path. A name that a merge makes up never takes one.
    While an old path leads to a file, a merge puts another file there only if `prefer_source` governs
    that other file.
 7. Only a manager can merge, and only members can see or change a tree.
 8. Paging through a folder that isn't changing ends, and shows each item exactly once, by an old path
    as by the present one.
-9. A preview's id always stands for the same plan, of the same trees and choices.
+9. A preview's id always stands for the same plan, of the same trees, choices and destinations.
 10. A download that overlaps a change gets the answer from before it, or the one from after.
 11. An upload or a deletion whose condition fails changes nothing, and makes no preview stale.
 12. A large merge can be applied while others write.
+13. An item that's moved or identical ends at the path that its closest destination gives, and its old
+    path then leads there, unless it's a folder that stays behind.
+14. Whatever the destinations, a merge overwrites no file and loses none.
+15. A merge with no destinations lands every item at its own path, and never has a collision.
 
 ## Other rules
 - Managers add the members, and every member can read and write every tree.
 - A merge is of two whole trees. To merge one branch, skip the root and make a choice on the branch.
-- Files are identical if they have the same path and SHA-256. Names are compared byte by byte, so
-  case and accents matter.
+- A source file is identical if the target's file at its landing path has the same SHA-256. Names are
+  compared byte by byte, so case and accents matter.
 - A name can't be empty, `.` or `..`, or hold an ASCII control character. Names that could be read
-  as `.` or `..`, such as `..;` or `a\..\b`, get 400 too. A tree's name is up to 64 lower-case letters,
-  digits, hyphens or underscores.
+  as `.` or `..`, such as `..;` or `a\..\b`, get 400 too, in a destination's `to` as in an address.
+  A tree's name is up to 64 lower-case letters, digits, hyphens or underscores.
 - A source file is "displaced" if it lost a conflict, because the manager preferred the target. One
   that wins is "moved". No loser is deleted, from either side: it goes into a folder in the target.
 - The old path of a displaced file leads to that same file, and not to the one that beat it.
@@ -41,18 +47,21 @@ None.
   its folder as a `folder_meets_file`. `keep_both` renames the folder, and the file goes along.
 - Changes in a third tree don't make a preview stale, even if they end a link that it steers around.
 - A preview that an earlier release saved gets 409 when it's applied, if it would break rule 6.
-- A choice at a path that the source doesn't have gets 404.
+- A choice or a destination at a path that the source doesn't have gets 404. If its item is deleted
+  later, it stays listed and can be cleared, and does nothing unless that path is used again.
 - Folders merge too, even empty ones. A folder stays in the source if anything in it is skipped.
-- Where a folder meets a file, `keep_both` renames the source's item, and what's in it goes along.
+- Where a folder meets a file, `keep_both` renames the source's item, and what's in it goes along,
+  unless that has a destination of its own. Folders that land at one file's path share one new name.
 - A name that a merge makes up gets a number if it's taken, as in `Displaced 2`. It's taken too while
-  an old path of the target's, at or below it, still leads to an item. What's in `Displaced` is
-  ordinary files, which members can delete.
+  an old path of the target's, at or below it, still leads to an item, or a landing path is at or
+  below it. What's in `Displaced` is ordinary files, which members can delete.
 - Any upload, deletion, new folder or applied merge changes a tree, even if it's then undone. Setting
-  or clearing a choice makes a preview stale too.
+  or clearing a choice or a destination makes a preview stale too.
 - Only a merge's latest preview is kept. Once that's applied, it stays as the merge's record.
 - Applying a preview of over 10,000 items first holds back other writes for 2 s, so that those under
-  way can finish.
-- A preview is refused if a new path would be too long, or the target would have too many items.
+  way can finish. The folders above each destination count as items, whether or not they exist yet.
+- A preview is refused if a new path would be too long, or the target would have too many items. So a
+  destination that makes a path too long is accepted, and it's the preview that's refused.
 - An old path follows its item through later uploads and merges. Once the item is deleted, the path
   gets 404 and is free again. Until then, a file's old path takes no file, and a folder's takes no
   folder and nothing below it. So a tree that has been merged whole takes no uploads. It can still be
