@@ -47,6 +47,14 @@ pub fn choose(manager: TestClient, merge: Str, path: Str, choice: Str) {
   expect manager.put("{merge}/choices/{path}", body).status() == 204
 }
 
+pub fn try_sending(client: TestClient, merge: Str, path: Str, to: Str) -> Reply {
+  client.put("{merge}/destinations/{path}", json.object().put("to", to).finish())
+}
+
+pub fn send(manager: TestClient, merge: Str, path: Str, to: Str) {
+  expect try_sending(manager, merge, path, to).status() == 204
+}
+
 // Returns the new preview's address.
 pub fn preview(manager: TestClient, merge: Str) -> Text {
   "{merge}/previews/{manager.post("{merge}/previews", "").text_at("preview.id")}"

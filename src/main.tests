@@ -11,8 +11,8 @@ import server/scenarios { TestClient, anonymous, kill, start }
 import ./choices { Choice }
 import ./client {
   add_member, add_tree, choose, credentials, files_in, folders_in, follow, lines_of, log_in,
-  manager_settings, merge_all, names_in, names_on, new_address, pages_of, preview, propose,
-  upload_all,
+  manager_settings, merge_all, names_in, names_on, new_address, pages_of, preview, propose, send,
+  try_sending, upload_all,
 }
 import ./model { closest, Forecast, Model }
 import ./planning { Outcome }
@@ -551,6 +551,8 @@ test "applying does what the preview showed, once, and keeps the record" {
       meg.post("{merge}/previews", ""),
       meg.put("{merge}/choices/docs", `{"choice":"skip"}`),
       meg.delete("{merge}/choices/docs"),
+      try_sending(meg, merge, "docs", "papers"),
+      meg.delete("{merge}/destinations/docs"),
       meg.delete(merge),
     ] {
       expect refusal.text_at("error") == "already_applied"
@@ -1021,6 +1023,84 @@ test "a file at an old link that's below one of the target's files goes along wi
   })
 }
 
+// ## Destinations
+
+// Fills two trees that name one branch differently, and proposes to merge them. Returns the
+// manager, and the merge's address.
+fn set_up_branches() -> (TestClient, Text) {
+  meg = log_in("meg")
+  for name in ["sales", "ops"] { add_tree(meg, name) }
+  upload_all(meg, "sales", [
+    "Finance/1.pdf=one",
+    "Finance/2.pdf=sales two",
+    "Finance/Tax/vat.txt=vat",
+    "memo.txt=memo",
+  ])
+  upload_all(meg, "ops", [
+    "Accounts/1.pdf=one",
+    "Accounts/2.pdf=ops two",
+    "Backup/1.pdf=one",
+    "readme.txt=hello",
+  ])
+  (meg, propose(meg, "sales", "ops"))
+}
+
+test "a manager sets, replaces and clears destinations, which members page through" {
+  with_server(() => {
+    (meg, merge) = set_up_branches()
+    ann = add_member(meg, "ann")
+    for (path, to) in [("memo.txt", "a"), ("Finance", "b"), ("", "Sales"), ("Finance", "")] {
+      send(meg, merge, path, to)
+    }
+
+    pages = pages_of(ann, "{merge}/destinations", 2)
+    expect pages.map(page => lines_of(page, "destinations", ["at", "to"]).join(", "))
+      == [" | Sales, Finance | ", "memo.txt | a"]
+    expect try_sending(ann, merge, "Finance", "c").status() == 403
+    expect ann.delete("{merge}/destinations/Finance").status() == 403
+
+    expect meg.delete("/trees/sales/files/memo.txt").status() == 204
+    for path in ["", "memo.txt"] {
+      expect meg.delete("{merge}/destinations/{path}").status() == 204
+    }
+
+    expect ann.get("{merge}/destinations").json_at("destinations") == `[{"at":"Finance","to":""}]`
+  })
+}
+
+test "a destination has to be about something in the source, and have a valid path" {
+  with_server(() => {
+    (meg, merge) = set_up_branches()
+    expect try_sending(meg, merge, "Accounts", "a").status() == 404
+    expect meg.delete("{merge}/destinations/Finance").status() == 404
+    expect try_sending(meg, "/merges/none", "Finance", "a").status() == 404
+    expect meg.get("/merges/none/destinations").status() == 404
+    expect meg.put("{merge}/destinations/Finance", `{}`).status() == 400
+    for to in ["a//b", "a/../b", "/a", "a/", "a\nb", "a".repeat(1_025), "a/".repeat(64) + "a"] {
+      refusal = try_sending(meg, merge, "Finance", to)
+      expect (to, refusal.status(), refusal.text_at("error")) == (to, 400, "bad_path")
+    }
+
+    expect meg.get("{merge}/destinations").int_at("destinations.size") == 0
+  })
+}
+
+test "a destination takes just the names that an address does" {
+  set_time_limit(120s)
+  with_server(() => {
+    (meg, merge) = set_up_branches()
+    pieces = ["", ".", "..", ";", "\\", "a", " ", "%2e"]
+    names = pieces.flat_map(a => pieces.flat_map(b => pieces.map(c => "{a}{b}{c}")))
+    for name in Set.of(names.filter(name => name != "")) {
+      // This refusal is the library's, and comes before any route of ours is called.
+      asked = meg.get("/trees/ops/folders/new/{name.percent_encode()}")
+      is_unreachable = asked.text_at("error") == "odd_path"
+      expect (name, try_sending(meg, merge, "Finance", "new/{name}").status())
+        == (name, if is_unreachable { 400 } else { 204 })
+    }
+  })
+}
+
 // ## Listing a folder by its old path
 
 const old_quotes = "/trees/sales/folders/quotes"
@@ -1252,8 +1332,12 @@ test "a preview that races an upload either has the file, or can't be applied" {
   })
 }
 
-test "of an apply and a choice or a withdrawal that race, exactly one succeeds" {
-  (method, path, body) = each(("PUT", "/choices/logo", `{"choice":"skip"}`), ("DELETE", "", ""))
+test "of an apply and a choice, a destination or a withdrawal that race, exactly one succeeds" {
+  (method, path, body) = each(
+    ("PUT", "/choices/logo", `{"choice":"skip"}`),
+    ("PUT", "/destinations/logo", `{"to":"new logo"}`),
+    ("DELETE", "", ""),
+  )
   with_server(() => {
     (meg, merge, shown) = set_up_small_preview()
     statuses = simulate(
@@ -1304,6 +1388,7 @@ test "every kind of write waits outside the store for a large merge, and reads d
     (open, unwanted) = (propose(meg, "p", "q"), propose(meg, "p", "q"))
     (undrafted, small) = (propose(meg, "q", "t"), preview(meg, propose(meg, "r", "s")))
     choose(meg, open, "a", "skip")
+    send(meg, open, "a", "e")
     (ann, bo) = (add_member(meg, "ann"), add_member(meg, "bo"))
     leaver = meg.post("/members", credentials("cy")).text_at("id")
     writes: List<(TestClient, Text, Text, Text)> = [
@@ -1320,6 +1405,8 @@ test "every kind of write waits outside the store for a large merge, and reads d
       (meg, "DELETE", unwanted, ""),
       (meg, "PUT", "{open}/choices/", `{"choice":"skip"}`),
       (meg, "DELETE", "{open}/choices/a", ""),
+      (meg, "PUT", "{open}/destinations/", `{"to":"e"}`),
+      (meg, "DELETE", "{open}/destinations/a", ""),
       (meg, "POST", "{undrafted}/previews", ""),
       (meg, "POST", "{small}/apply", ""),
     ]
@@ -1412,6 +1499,7 @@ fn set_up_department(name: Str) -> Customer {
 
   merge = propose(manager, "{name}-from", "{name}-to")
   choose(manager, merge, "docs", "prefer_source")
+  send(manager, merge, "empty", "sent/empty")
   _ = preview(manager, merge)
   Customer {
     people: [manager, member],

@@ -5,13 +5,14 @@ import server/verbs { Verbs }
 import ./applying
 import ./choices { Choice, Ruling }
 import ./clashes { Clash }
+import ./destinations { Destination }
 import ./merges
 import ./paging { Paging }
 import ./pausing
 import ./planning { Outcome, Tally }
 import ./previews
 import ./state { database, Kind, Merge, State, TreeName }
-import ./tree_routes { FileView, file_view, path_in }
+import ./tree_routes { check_path, FileView, file_view, path_in }
 import ./trees
 
 pub fn add_routes(edit router: http.Router<Text>) {
@@ -22,6 +23,9 @@ pub fn add_routes(edit router: http.Router<Text>) {
   router.read("GET /merges/:id/choices", list_choices)
   router.write("PUT /merges/:id/choices/*", choose)
   router.write("DELETE /merges/:id/choices/*", clear_choice)
+  router.read("GET /merges/:id/destinations", list_destinations)
+  router.write("PUT /merges/:id/destinations/*", send)
+  router.write("DELETE /merges/:id/destinations/*", clear_destination)
   router.read("GET /merges/:id/previews/:preview/items", list_steps)
   router.read("GET /merges/:id/previews/:preview/set-aside", list_set_aside)
 
@@ -184,6 +188,50 @@ fn list_choices(_: SignedIn<Text>, request: Request, id: Str, paging: Paging) ->
     rows = state.choices.all().under(id)
     page = rows.page(paging.from, paging.limit, ((_, at), choice) => Ruling { at, choice })
     ChoiceList { choices: page.items, next: page.next }
+  })
+}
+
+// ## Destinations
+
+data NewDestination is Json { to: Text }
+data DestinationList is Json { destinations: List<Destination>, next: Text? }
+
+fn send(
+  caller: Staff<Text>,
+  request: Request,
+  id: Str,
+  rest: Rest,
+  new: NewDestination,
+) -> Response {
+  path = path_in(rest)
+  check_path(new.to)
+  pausing.wait_for_turn()
+  database.write(request, caller, (state, _) => {
+    merges.send(edit state, id, path, new.to)
+    http.empty(204)
+  })
+}
+
+fn clear_destination(caller: Staff<Text>, request: Request, id: Str, rest: Rest) -> Response {
+  path = path_in(rest)
+  pausing.wait_for_turn()
+  database.write(request, caller, (state, _) => {
+    merges.clear_destination(edit state, id, path)
+    http.empty(204)
+  })
+}
+
+fn list_destinations(
+  _: SignedIn<Text>,
+  request: Request,
+  id: Str,
+  paging: Paging,
+) -> DestinationList {
+  database.read(request, state => {
+    _ = merges.find(state, id)
+    rows = state.destinations.all().under(id)
+    page = rows.page(paging.from, paging.limit, ((_, at), to) => Destination { at, to })
+    DestinationList { destinations: page.items, next: page.next }
   })
 }
 

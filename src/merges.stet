@@ -32,6 +32,7 @@ pub fn withdraw(edit state: State, id: Str) {
   _ = find_open(state, id)
   state.merges.remove(id)
   _ = state.choices.remove_range(:under(id))
+  _ = state.destinations.remove_range(:under(id))
   discard_plan(edit state, id)
 }
 
@@ -48,13 +49,16 @@ pub fn choices_of(state: State, id: Str) -> Choices {
   Map.of(state.choices.all().under(id).to_list(), (((_, path), choice)) => (path, choice))
 }
 
-// A path that the source doesn't have is refused, so that a misspelled choice isn't just ignored.
-pub fn choose(edit state: State, id: Str, path: Str, choice: Choice) {
-  merge = find_open(state, id)
+// A path that the source doesn't have is refused, so that a misspelled one isn't just ignored.
+fn check_in_source(state: State, merge: Merge, path: Str) {
   if not state.items.has((merge.source, path)) {
     fail error.not_found("The source has nothing at that path.")
   }
+}
 
+pub fn choose(edit state: State, id: Str, path: Str, choice: Choice) {
+  merge = find_open(state, id)
+  check_in_source(state, merge, path)
   state.choices.put((id, path), choice)
   state.merges.put(id, Merge { ..merge, choices_version: merge.choices_version + 1 })
 }
@@ -63,5 +67,24 @@ pub fn clear_choice(edit state: State, id: Str, path: Str) {
   merge = find_open(state, id)
   if not state.choices.has((id, path)) { fail error.not_found("No choice was made there.") }
   state.choices.remove((id, path))
+  state.merges.put(id, Merge { ..merge, choices_version: merge.choices_version + 1 })
+}
+
+// ## Destinations
+
+pub fn send(edit state: State, id: Str, path: Str, to: Str) {
+  merge = find_open(state, id)
+  check_in_source(state, merge, path)
+  state.destinations.put((id, path), to)
+  state.merges.put(id, Merge { ..merge, choices_version: merge.choices_version + 1 })
+}
+
+pub fn clear_destination(edit state: State, id: Str, path: Str) {
+  merge = find_open(state, id)
+  if not state.destinations.has((id, path)) {
+    fail error.not_found("No destination was set there.")
+  }
+
+  state.destinations.remove((id, path))
   state.merges.put(id, Merge { ..merge, choices_version: merge.choices_version + 1 })
 }

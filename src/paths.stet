@@ -12,10 +12,13 @@ pub fn is_valid(path: Str) -> Bool {
   path == "" or (is_within_limits(path) and path.split('/').all(name => is_valid_name(name)))
 }
 
+// The server's library refuses an address with `.` or `..` between these, so nobody could ask for
+// an item with such a name.
+const lookalike_slashes = ascii_set(";\\")
+
 fn is_valid_name(name: Str) -> Bool {
   name != ""
-    and name != "."
-    and name != ".."
+    and name.split_in(lookalike_slashes).all(part => part != "." and part != "..")
     and name.bytes.all(byte => byte >= ' ' and byte != 127)
 }
 
@@ -44,3 +47,4 @@ expect is_valid(
 
 expect not is_valid(each("/a", "a/", "a//b", "a/../b", ".", "a\nb", "a".repeat(1_025)))
 expect not is_valid("a/".repeat(64) + "a")
+expect not is_valid(each("..;", "a\\..\\b", "a/b;.")) and is_valid("a;b\\...")

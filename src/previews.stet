@@ -181,7 +181,7 @@ pub fn item_count(state: State, id: Str) -> Int {
 pub fn check_current(state: State, merge: Merge, basis: Basis) {
   if basis != state.basis_of(merge) {
     fail error.conflict(
-      "A tree or a choice has changed. Make a new preview.",
+      "A tree, a choice or a destination has changed. Make a new preview.",
       code: "stale_preview",
     )
   }

@@ -6,7 +6,16 @@ import ./applying
 import ./state { Upload }
 import ./trees
 
-type Rival = upload | overwrite | deletion | new_folder | choice | cleared_choice | other_merge
+type Rival =
+  | upload
+  | overwrite
+  | deletion
+  | new_folder
+  | choice
+  | cleared_choice
+  | destination
+  | cleared_destination
+  | other_merge
 
 fn upload(edit state: State, tree: Str, path: Str, contents: Str) {
   _ = trees.put_file(edit state, tree, path, Upload {
@@ -28,6 +37,8 @@ fn Rival.act(self, edit state: State, tree: Str) {
     :new_folder => _ = trees.add_folder(edit state, tree, "late")
     :choice => merges.choose(edit state, "m", "logo", :skip)
     :cleared_choice => merges.clear_choice(edit state, "m", "")
+    :destination => merges.send(edit state, "m", "logo", "new logo")
+    :cleared_destination => merges.clear_destination(edit state, "m", "")
     :other_merge => {
       propose(edit state, "other", "legal", tree)
       save(edit state, "other", "p", draft(state, "other"))
@@ -46,7 +57,8 @@ test "a rival change stops a merge at its next stage, unless it came first or is
   }
 
   propose(edit state, "m", "sales", "ops")
-  matters = tree != "hr" or rival is :choice | :cleared_choice
+  if rival == :cleared_destination { merges.send(edit state, "m", "", "Sales") }
+  matters = tree != "hr" or rival is :choice | :cleared_choice | :destination | :cleared_destination
 
   if comes_before == "draft" { rival.act(edit state, tree) }
   made = draft(state, "m")

@@ -62,7 +62,7 @@ pub data Merge {
   source: Text,
   target: Text,
   proposed_at: Moment,
-  choices_version: Int = 0,
+  choices_version: Int = 0,  // This counts changes to its destinations too.
   preview: Preview? = none,
   applied_at: Moment? = none,
 }
@@ -83,6 +83,9 @@ pub type State {
   pub choices: store.Table<(Text, Text), Choice> = store.Table(),  // by merge and source path
   pub steps: store.Table<(Text, Text), Step> = store.Table(),      // by merge and source path
   pub set_aside: store.Table<(Text, Text), Text> = store.Table(),  // by merge and target path
+
+  // The path in the target that an item is sent to, by merge and source path.
+  pub destinations: store.Table<(Text, Text), Text> = store.Table(),
 }
 
 pub State is store.Tables
@@ -118,8 +121,19 @@ pub State is saved_state.Stored {
 
   fn rules(before: State, after: State, edit tx: Tx) {
     // A new table won't compile until it's listed here. Give it a rule, or write `name: _`.
-    State { trees, items, items_made: _, old_paths, joined, merges, choices, steps, set_aside } =
-      after
+    State {
+      trees,
+      items,
+      items_made: _,
+      old_paths,
+      joined,
+      merges,
+      choices,
+      steps,
+      set_aside,
+      destinations,
+    } = after
+
     is_manager = tx.role >= manager_role
 
     only_managers_add = is_manager or trees.size() == before.trees.size()
@@ -127,6 +141,7 @@ pub State is saved_state.Stored {
 
     only_managers_merge = merges.all_changes(before.merges, (_, _, _) => is_manager)
       and choices.all_changes(before.choices, (_, _, _) => is_manager)
+      and destinations.all_changes(before.destinations, (_, _, _) => is_manager)
       and steps.all_changes(before.steps, (_, _, _) => is_manager)
       and set_aside.all_changes(before.set_aside, (_, _, _) => is_manager)
     kept_only_managers_merge = tx.keeps_rule("only a manager can merge", only_managers_merge)
@@ -171,6 +186,10 @@ pub State is saved_state.Stored {
 
     records_stay = merges.all_old_rows(before.merges, merge => merge.applied_at is none)
       and choices.all_changes(before.choices, ((id, _), _, _) => not before.is_applied(id))
+      and destinations.all_changes(
+        before.destinations,
+        ((id, _), _, _) => not before.is_applied(id),
+      )
       and steps.all_changes(before.steps, ((id, _), _, _) => not before.is_applied(id))
       and set_aside.all_changes(before.set_aside, ((id, _), _, _) => not before.is_applied(id))
     kept_records_stay = tx.keeps_rule("the record of an applied merge never changes", records_stay)
@@ -187,6 +206,18 @@ pub State is saved_state.Stored {
       choices_version_rises,
     )
     proved require kept_choices_version_rises
+
+    destinations_raise_version = destinations.all_changes(before.destinations, ((id, _), _, to) => {
+      merge = merges.get(id) else return to is none
+      earlier = before.merges.get(id) else return true
+      merge.choices_version > earlier.choices_version
+    })
+
+    kept_destinations_raise_version = tx.keeps_rule(
+      "the version of a merge's choices goes up whenever its destinations change",
+      destinations_raise_version,
+    )
+    proved require kept_destinations_raise_version
 
     // Or a stale preview's versions could match again.
     basis_holds = merges.all_changes(before.merges, (_, earlier, merge) => {

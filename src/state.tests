@@ -102,6 +102,8 @@ test "only a manager can merge" {
     == "only a manager can merge"
   expect broken_rule(with_trees(), 0, state => state.choices.put(("m", ""), :skip))
     == "only a manager can merge"
+  expect broken_rule(with_trees(), 0, state => state.destinations.put(("m", ""), "a"))
+    == "only a manager can merge"
 }
 
 // Returns a State in which the merge "m" has a current preview.
@@ -125,6 +127,27 @@ test "the version of a merge's choices goes up whenever they change" {
   })
 
   expect broken == "the version of a merge's choices goes up whenever they change"
+}
+
+test "the version of a merge's choices goes up whenever its destinations change" {
+  var before = with_preview()
+  merges.send(edit before, "m", "a", "b")
+  fault = each(0..4)
+  broken = broken_rule(before, manager_role, state => match fault {
+    0 => state.destinations.put(("m", ""), "b")
+    1 => state.destinations.put(("m", "a"), "c")
+    2 => state.destinations.remove(("m", "a"))
+    else => state.destinations.put(("no such merge", "a"), "b")
+  })
+
+  expect broken == "the version of a merge's choices goes up whenever its destinations change"
+}
+
+test "withdrawing a merge removes its destinations" {
+  var state = with_preview()
+  merges.send(edit state, "m", "a", "b")
+  merges.withdraw(edit state, "m")
+  expect state.destinations.size() == 0
 }
 
 test "a merge keeps its trees, and its version never falls" {
@@ -179,11 +202,12 @@ test "a merge is applied only if nothing has changed since its preview" {
 test "the record of an applied merge never changes" {
   var before = with_preview()
   mark_applied(edit before)
-  part = each(0..4)
+  part = each(0..5)
   broken = broken_rule(before, manager_role, state => match part {
     0 => state.merges.remove("m")
     1 => state.choices.put(("m", "a"), :skip)
     2 => state.steps.remove(("m", "a"))
+    3 => state.destinations.put(("m", "a"), "b")
     else => state.set_aside.put(("m", "a"), "b")
   })
 

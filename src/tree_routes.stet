@@ -29,14 +29,17 @@ pub fn add_routes(edit router: http.Router<Text>) {
 
 // Returns the path at the end of a request's address, or fails with 400.
 pub fn path_in(rest: Rest) -> Str {
-  if not paths.is_valid(rest.text) {
+  check_path(rest.text)
+  rest.text
+}
+
+pub fn check_path(path: Str) {
+  if not paths.is_valid(path) {
     fail error.bad_request(
       "A path has at most {paths.max_bytes} bytes and {paths.max_depth} names, and a name can't be empty, . or .., or hold a control character.",
       code: "bad_path",
     )
   }
-
-  rest.text
 }
 
 // ## Trees
