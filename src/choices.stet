@@ -1,5 +1,6 @@
 // The manager's choices, and which of them governs an item.
 import json { Json }
+import ./paths { covers }
 
 pub type Choice = keep_both | prefer_source | prefer_target | skip
 pub Choice is Json
@@ -11,11 +12,6 @@ pub type Choices = Map<Text, Choice>
 pub data Ruling { at: Text, choice: Choice }
 pub Ruling is Json
 
-// Whether `branch` is the item at `path`, or a folder above it.
-pub spec fn covers(branch: Str, path: Str) -> Bool {
-  branch == "" or branch == path or (path.starts_with(branch) and path[branch.size] == '/')
-}
-
 // Returns the choice that was made closest to `path`.
 pub fn governing(choices: Choices, path: Str) -> Ruling? {
   claim if result is some(ruling) {
@@ -26,12 +22,8 @@ pub fn governing(choices: Choices, path: Str) -> Ruling? {
     if covers(branch, path) { result is some(ruling) and ruling.at.size >= branch.size }
   }
 
-  for end in reverse 0..path.size + 1 {
-    if 0 < end < path.size and path[end] != '/' { continue }
-    if choices.get(path[..end]) is some(choice) { return Ruling { at: path[..end], choice } }
-  }
-
-  none
+  at = try paths.closest(choices, path)
+  Ruling { at, choice: choices[at] }
 }
 
 test "the closest choice governs, and a name that only starts alike isn't covered" {

@@ -1,4 +1,4 @@
-// How an item in the source compares with what the target has at the same path.
+// How an item in the source compares with what the target has at its landing path.
 import json { Json }
 import ./choices { Ruling }
 import ./state { Place }
@@ -9,7 +9,7 @@ pub type Content = folder | file(sha256: Text)
 pub type Clash = identical | differing | file_meets_folder | folder_meets_file | old_link
 pub Clash is Json
 
-// Whether a file's old path in the target leads to any file but the source's own at that path.
+// Whether a file's old path in the target leads to any file but the source's at `path`.
 pub fn leads_elsewhere(link: Place?, source: Str, path: Str) -> Bool {
   link is some((tree, to)) and (tree != source or to != path)
 }

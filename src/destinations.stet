@@ -1,6 +1,40 @@
-// Where the manager has sent the source's branches.
+// Where the manager has sent the source's branches, and so where each item lands in the target.
 import json { Json }
+import ./paths { covers }
+
+// The destinations for one merge, from a path in the source to one in the target.
+pub type Destinations = Map<Text, Text>
 
 // The source's item at `at` is to land at `to` in the target, and what's in it below that.
 pub data Destination { at: Text, to: Text }
 pub Destination is Json
+
+// `sent_to` is the `to` of an item's closest destination, and `path` is its landing path.
+pub data Landing { sent_to: Text, path: Text }
+
+// Returns none if no destination covers `path`, so that the item lands at its own path.
+pub fn landing(sent: Destinations, path: Str) -> Landing? {
+  at = try paths.closest(sent, path)
+  rest = if at == "" or at == path { path[at.size..] } else { path[at.size + 1..] }
+  Landing { sent_to: sent[at], path: paths.join(sent[at], rest) }
+}
+
+pub fn landing_path(sent: Destinations, path: Str) -> Text { landing(sent, path)?.path else path }
+
+test "an item lands at its closest destination, followed by the rest of its path" {
+  sent: Destinations = Map.of_pairs([("a", "x/y"), ("a/b", ""), ("a/b/c", "a")])
+  (path, lands_at) = each(
+    ("", ""),
+    ("ab/c", "ab/c"),
+    ("a", "x/y"),
+    ("a/bc/é", "x/y/bc/é"),
+    ("a/b", ""),
+    ("a/b/d/e", "d/e"),
+    ("a/b/c/d", "a/d"),
+  )
+  expect landing_path(sent, path) == lands_at
+}
+
+expect landing_path(Map.of_pairs([("", "x")]), "") == "x"
+expect landing_path(Map.of_pairs([("", "x")]), "a/b") == "x/a/b"
+expect landing_path(Map.of_pairs([("", "")]), "a/b") == "a/b"

@@ -1101,6 +1101,50 @@ test "a destination takes just the names that an address does" {
   })
 }
 
+fn clashes_of(client: TestClient, merge: Str) -> List<Text> {
+  lines_of(client.get("{merge}/clashes"), "clashes", ["path", "kind", "lands_at"])
+}
+
+test "clashes are judged at the landing path" {
+  with_server(() => {
+    (meg, merge) = set_up_branches()
+    expect clashes_of(meg, merge) == []
+    send(meg, merge, "Finance", "Accounts")
+    expect clashes_of(meg, merge) == [
+      "Finance/1.pdf | identical | Accounts/1.pdf",
+      "Finance/2.pdf | differing | Accounts/2.pdf",
+    ]
+    expect meg.get("{merge}/clashes").int_at("clashes.1.target.size") == "ops two".size
+
+    // Choices are still made on the source's paths.
+    choose(meg, merge, "Finance", "keep_both")
+    expect meg.get("{merge}/clashes").text_at("clashes.1.governed_by.at") == "Finance"
+
+    expect meg.delete("{merge}/destinations/Finance").status() == 204
+    upload_all(meg, "sales", ["readme.txt=bye"])
+    expect clashes_of(meg, merge) == ["readme.txt | differing | readme.txt"]
+    send(meg, merge, "", "readme.txt")
+    expect clashes_of(meg, merge) == [" | folder_meets_file | readme.txt"]
+  })
+}
+
+// Leaves an old link at ops's Backup, and sends Finance there.
+fn send_to_an_old_link(meg: TestClient, merge: Str) {
+  add_tree(meg, "archive")
+  merge_branch(meg, "ops", "archive", "Backup")
+  send(meg, merge, "Finance", "Backup")
+}
+
+test "a file that lands at an old link is a clash" {
+  with_server(() => {
+    (meg, merge) = set_up_branches()
+    send_to_an_old_link(meg, merge)
+    expect clashes_of(meg, merge) == ["Finance/1.pdf | old_link | Backup/1.pdf"]
+    expect meg.get("{merge}/clashes").json_at("clashes.0.leads_to")
+      == `{"tree":"archive","path":"Backup/1.pdf"}`
+  })
+}
+
 // ## Listing a folder by its old path
 
 const old_quotes = "/trees/sales/folders/quotes"

@@ -116,6 +116,7 @@ data PlaceView is Json { tree: Text, path: Text }
 // covers the path. Only an `old_link` has `leads_to`.
 data ClashView is Json {
   path: Text,
+  lands_at: Text,
   kind: Clash,
   source: FileView?,
   target: FileView?,
@@ -135,11 +136,17 @@ fn list_clashes(
 ) -> ClashList {
   database.read(request, state => {
     merge = merges.find_open(state, id)
-    chosen = merges.choices_of(state, id)
+    (chosen, sent) = (merges.choices_of(state, id), merges.destinations_of(state, id))
     rows = state.items.all().under(merge.source)
     page = rows.page(paging.from, paging.limit, ((_, path), ours) => {
-      theirs = state.items.get((merge.target, path))
-      link = if theirs is none { trees.moved_to(state, merge.target, path, :file) } else { none }
+      lands_at = destinations.landing_path(sent, path)
+      theirs = state.items.get((merge.target, lands_at))
+      link = if theirs is none {
+        trees.moved_to(state, merge.target, lands_at, :file)
+      } else {
+        none
+      }
+
       is_linked_elsewhere = clashes.leads_elsewhere(link, merge.source, path)
       kind = try clashes.classify(ours.content(), theirs?.content(), is_linked_elsewhere)
       if filter.kind is some(wanted) and kind != wanted { return none }
@@ -147,6 +154,7 @@ fn list_clashes(
       if filter.undecided and not kind.is_undecided(governed_by) { return none }
       ClashView {
         path,
+        lands_at,
         kind,
         source: file_view(ours),
         target: if theirs is some(item) { file_view(item) } else { none },

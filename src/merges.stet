@@ -1,6 +1,7 @@
 // A merge's life in the store, from its proposal on.
 import error
 import ./choices { Choice, Choices }
+import ./destinations { Destinations }
 import ./state { Merge, State }
 import ./trees
 
@@ -71,6 +72,12 @@ pub fn clear_choice(edit state: State, id: Str, path: Str) {
 }
 
 // ## Destinations
+
+pub fn destinations_of(state: State, id: Str) -> Destinations {
+  claim every path: Text { result.get(path) == state.destinations.row((id, path)) }
+
+  Map.of(state.destinations.all().under(id).to_list(), (((_, path), to)) => (path, to))
+}
 
 pub fn send(edit state: State, id: Str, path: Str, to: Str) {
   merge = find_open(state, id)

@@ -32,6 +32,32 @@ pub fn name(path: Str) -> Str {
   if path.find_last('/') is some(slash) { path[slash + 1..] } else { path }
 }
 
+// Returns the path that `rest` has inside `folder`. Either may be empty.
+pub fn join(folder: Str, rest: Str) -> Text {
+  if folder == "" or rest == "" { folder + rest } else { "{folder}/{rest}" }
+}
+
+// Whether `branch` is the item at `path`, or a folder above it.
+pub spec fn covers(branch: Str, path: Str) -> Bool {
+  branch == "" or branch == path or (path.starts_with(branch) and path[branch.size] == '/')
+}
+
+// Returns the key that's closest to `path`, of those at or above it.
+pub fn closest<V>(by_path: Map<Text, V>, path: Str) -> Str? {
+  claim if result is some(at) { by_path.has(at) and covers(at, path) }
+  claim every branch, _ in by_path {
+    if covers(branch, path) { result is some(at) and at.size >= branch.size }
+  }
+
+  if by_path.is_empty() { return none }
+  for end in reverse 0..path.size + 1 {
+    if 0 < end < path.size and path[end] != '/' { continue }
+    if by_path.has(path[..end]) { return path[..end] }
+  }
+
+  none
+}
+
 // Returns the end of the name from its last dot, or "" if it has no dot but a leading one.
 pub fn extension(path: Str) -> Str {
   if name(path).find_last('.') is some(dot) and dot > 0 { name(path)[dot..] } else { "" }

@@ -2,9 +2,9 @@
 part proofs/planning
 
 import json { Json }
-import ./choices { Choice, Choices, covers, Ruling }
+import ./choices { Choice, Choices, Ruling }
 import ./clashes { Clash, Content }
-import ./paths
+import ./paths { covers }
 import ./state { Place }
 
 // All that a plan needs to know about a tree.
