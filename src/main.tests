@@ -1145,6 +1145,47 @@ test "a file that lands at an old link is a clash" {
   })
 }
 
+fn expect_collision(manager: TestClient, merge: Str, involved: [Str]) {
+  refusal = manager.post("{merge}/previews", "")
+  expect refusal.status() == 409 and refusal.text_at("error") == "collision"
+  expect refusal.text_at("tree") == "sales" and involved.has(refusal.text_at("path"))
+}
+
+test "two files that would land at one path collide, until one is skipped" {
+  contents = each("memo", "one")
+  with_server(() => {
+    (meg, merge) = set_up_branches()
+    expect meg.put("/trees/sales/files/memo.txt", contents, :text).status() == 200
+    send(meg, merge, "Finance", "Accounts")
+    send(meg, merge, "memo.txt", "Accounts/1.pdf")
+    expect_collision(meg, merge, ["memo.txt", "Finance/1.pdf"])
+    for choice in ["prefer_source", "prefer_target", "keep_both"] {
+      choose(meg, merge, "", choice)
+      expect_collision(meg, merge, ["memo.txt", "Finance/1.pdf"])
+    }
+
+    choose(meg, merge, "Finance/1.pdf", "skip")
+    expect meg.post("{merge}/previews", "").status() == 201
+  })
+}
+
+test "nothing can be sent below a file, and no file to the root or onto a folder's landing path" {
+  (path, to, involved) = each(
+    ("Finance", "memo.txt/old", "memo.txt Finance"),
+    ("Finance", "readme.txt/old", "Finance"),
+    ("memo.txt", "", "memo.txt"),
+    ("memo.txt", "Finance/Tax", "memo.txt Finance/Tax"),
+  )
+  with_server(() => {
+    (meg, merge) = set_up_branches()
+    choose(meg, merge, "", "prefer_source")
+    send(meg, merge, path, to)
+    expect_collision(meg, merge, involved.words().list())
+    choose(meg, merge, path, "skip")
+    expect meg.post("{merge}/previews", "").status() == 201
+  })
+}
+
 // ## Listing a folder by its old path
 
 const old_quotes = "/trees/sales/folders/quotes"

@@ -4,6 +4,8 @@ part proofs/planning
 import json { Json }
 import ./choices { Choice, Choices, Ruling }
 import ./clashes { Clash, Content }
+import ./collisions { collides }
+import ./destinations { Landing }
 import ./paths { covers }
 import ./state { Place }
 
@@ -13,6 +15,36 @@ pub data Listing {
   items: Map<Text, Content>,             // by path
   old_paths: Set<Text> = Set(),          // those of either kind that still lead to an item
   file_links: Map<Text, Place> = Map(),  // where a request for a file is sent instead, by old path
+  landings: Map<Text, Landing> = Map(),  // for each item that a destination covers, by path
+}
+
+// Returns the landing path of the source's item at `path`.
+pub fn Listing.landing(self, path: Str) -> Str {
+  if @landings.get(path) is some(landing) { landing.path } else { path }
+}
+
+// Returns the path of the highest file that `path` is below.
+pub fn Listing.file_above(self, path: Str) -> Str? {
+  claim if result is some(at) {
+    @items.get(at) is some(:file(_)) and covers(at, path) and at != path
+  }
+
+  claim every at, content in @items {
+    if content != :folder and covers(at, path) and at != path {
+      result is some(highest) and highest.size <= at.size
+    }
+  }
+
+  for end in 0..path.size {
+    invariant every at, content in @items {
+      if at.size < end and covers(at, path) { content == :folder }
+    }
+
+    if end > 0 and path[end] != '/' { continue }
+    if @items.get(path[..end]) is some(:file(_)) { return path[..end] }
+  }
+
+  none
 }
 
 // Whether all that's above each item is listed, as a folder.
@@ -115,6 +147,9 @@ pub fn Plan.size_afterward(self, target: Listing) -> Int {
 // There's a conflict at `path`, and no choice covers it.
 pub data Undecided { path: Text }
 
+// The source's item at `path` can't land where it's been sent.
+pub data Collision { path: Text }
+
 // What a source item finds in the target. `at` is the path of the item that's in its way, which is
 // its own path, or else that of a file where it needs a folder. With `old_link`, no item is in its
 // way, but its path leads to another file.
@@ -165,15 +200,7 @@ fn encounter(source: Listing, target: Listing, path: Str, content: Content) -> E
     return if clash == :identical { :twin } else { :conflict(path) }
   }
 
-  for end in 0..path.size {
-    invariant every at, theirs in target.items {
-      if at.size < end and covers(at, path) { theirs == :folder }
-    }
-
-    if end > 0 and path[end] != '/' { continue }
-    if target.items.get(path[..end]) is some(:file(_)) { return :conflict(path[..end]) }
-  }
-
+  if target.file_above(path) is some(at) { return :conflict(at) }
   if clash == :old_link { :old_link } else { :free }
 }
 
@@ -286,10 +313,20 @@ pub fn plan(source: Listing, target: Listing, chosen: Choices) -> Plan {
     }
   }
 
-  // The plan never guesses, and is never refused for any other reason.
-  claim fails == any path, content in source.items {
-    conflicts(source, target, path, content) and choices.governing(chosen, path) is none
+  // A collision is refused first, and takes a destination.
+  claim if source.is_tree() {
+    (fails Collision(_)) == any path, _ in source.items { collides(source, target, chosen, path) }
   }
+
+  claim if fails Collision(found) {
+    collides(source, target, chosen, found.path) and not source.landings.is_empty()
+  }
+
+  // The plan never guesses, and is never refused for any other reason.
+  claim (fails Collision(_))
+    or fails == any path, content in source.items {
+      conflicts(source, target, path, content) and choices.governing(chosen, path) is none
+    }
 
   // Whoever follows a link gets the same file as before, unless the manager preferred the one that
   // takes its path. A renamed or displaced file's path is made up, which is covered below.
@@ -335,6 +372,7 @@ pub fn plan(source: Listing, target: Listing, chosen: Choices) -> Plan {
       and result.keeps_folders_together()
   }
 
+  if collisions.find(source, target, chosen) is some(path) { fail Collision { path } }
   var names = Names { reserved: with_folders_above(target.old_paths) }
   var steps = Map<Text, Step>(), overruled = Set<Text>()
   losers = names.reserve(source, target, "Displaced", "")

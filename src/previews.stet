@@ -1,8 +1,9 @@
 // A preview is a plan that's been saved, along with the versions of what it was made from.
 import error
+import ./destinations { Destinations }
 import ./merges
 import ./paths
-import ./planning { Listing, Plan, Undecided }
+import ./planning { Collision, Listing, Plan, Undecided }
 import ./refusals
 import ./state { Basis, Kind, max_items_per_tree, Merge, Place, Preview, State }
 import ./trees
@@ -11,14 +12,14 @@ pub data Draft { basis: Basis, plan: Plan }
 
 // This only reads, so other writers needn't wait for it. `save` checks that it's still current.
 pub fn draft(state: State, id: Str, max_items: Int = max_items_per_tree) -> Draft {
-  // It's the plan for the stored trees and choices, and has their present versions.
+  // It's the plan for the stored trees, choices and destinations, and has their present versions.
   claim if succeeds {
     state.merges.row(id) is some(stored)
       and result.basis == state.basis_of(stored)
       and identical(
         result.plan,
         planning.plan(
-          listing(state, stored.source),
+          with_landings(listing(state, stored.source), merges.destinations_of(state, id)),
           listing(state, stored.target),
           merges.choices_of(state, id),
         ),
@@ -26,14 +27,23 @@ pub fn draft(state: State, id: Str, max_items: Int = max_items_per_tree) -> Draf
   }
 
   merge = merges.find_open(state, id)
-  (source, target) = (listing(state, merge.source), listing(state, merge.target))
-  plan = planning.plan(source, target, merges.choices_of(state, id)) catch Undecided(conflict) {
-    fail refusals.conflict_at(
-      "undecided",
-      "No choice covers this conflict.",
-      merge.source,
-      conflict.path,
-    )
+  source = with_landings(listing(state, merge.source), merges.destinations_of(state, id))
+  target = listing(state, merge.target)
+  plan = planning.plan(source, target, merges.choices_of(state, id)) catch refusal {
+    fail match refusal {
+      Collision(item) => refusals.conflict_at(
+        "collision",
+        "This item would land at the root, on or above another, or below one of the target's files.",
+        merge.source,
+        item.path,
+      )
+      Undecided(item) => refusals.conflict_at(
+        "undecided",
+        "No choice covers this conflict.",
+        merge.source,
+        item.path,
+      )
+    }
   }
 
   for path, step in plan.steps {
@@ -76,6 +86,14 @@ fn listing(state: State, tree: Str) -> Listing {
   }
 
   listed
+}
+
+fn with_landings(take source: Listing, sent: Destinations) -> Listing {
+  for path, _ in source.items {
+    if destinations.landing(sent, path) is some(landing) { source.landings[path] = landing }
+  }
+
+  source
 }
 
 fn live_old_paths(state: State, tree: Str) -> Set<Text> {
