@@ -1,5 +1,8 @@
 // Compares what a change did with what a merge's preview showed, for `State.rules`. It calls none
 // of the code that applies a merge.
+import ./destinations
+import ./merges
+import ./paths
 import ./state { Item, Merge, Place, State }
 
 pub fn is_as_previewed(before: State, after: State, id: Str, merge: Merge) -> Bool {
@@ -44,4 +47,11 @@ fn is_shown_moving(state: State, id: Str, merge: Merge, place: Place) -> Bool {
   (tree, path) = place
   (tree == merge.source and state.steps.get((id, path))?.to is not none)
     or (tree == merge.target and state.set_aside.has((id, path)))
+}
+
+// Returns the paths that a merge doesn't make up: each landing path, and the folders above those.
+pub fn given_paths(state: State, id: Str, merge: Merge) -> Set<Text> {
+  sent = merges.destinations_of(state, id)
+  sources = state.items.all().under(merge.source).keys()
+  paths.with_folders_above(sources.map(((_, path)) => destinations.landing_path(sent, path)))
 }

@@ -1116,6 +1116,9 @@ test "clashes are judged at the landing path" {
     ]
     expect meg.get("{merge}/clashes").int_at("clashes.1.target.size") == "ops two".size
 
+    refusal = meg.post("{merge}/previews", "")
+    expect refusal.text_at("error") == "undecided" and refusal.text_at("path") == "Finance/2.pdf"
+
     // Choices are still made on the source's paths.
     choose(meg, merge, "Finance", "keep_both")
     expect meg.get("{merge}/clashes").text_at("clashes.1.governed_by.at") == "Finance"
@@ -1128,20 +1131,27 @@ test "clashes are judged at the landing path" {
   })
 }
 
-// Leaves an old link at ops's Backup, and sends Finance there.
-fn send_to_an_old_link(meg: TestClient, merge: Str) {
-  add_tree(meg, "archive")
-  merge_branch(meg, "ops", "archive", "Backup")
-  send(meg, merge, "Finance", "Backup")
+// Returns a line for each file in the preview.
+fn apply_new_preview(manager: TestClient, merge: Str) -> List<Text> {
+  shown = preview(manager, merge)
+  expect manager.post("{shown}/apply", "").status() == 200
+  files_shown(manager, shown)
 }
 
-test "a file that lands at an old link is a clash" {
+test "a file that lands at an old link is a clash, and a folder just takes its old path" {
   with_server(() => {
     (meg, merge) = set_up_branches()
-    send_to_an_old_link(meg, merge)
+    add_tree(meg, "archive")
+    merge_branch(meg, "ops", "archive", "Backup")
+    send(meg, merge, "Finance", "Backup")
     expect clashes_of(meg, merge) == ["Finance/1.pdf | old_link | Backup/1.pdf"]
     expect meg.get("{merge}/clashes").json_at("clashes.0.leads_to")
       == `{"tree":"archive","path":"Backup/1.pdf"}`
+
+    choose(meg, merge, "", "keep_both")
+    expect apply_new_preview(meg, merge).has("Finance/1.pdf | renamed | Backup/1 (from sales).pdf")
+    expect new_address(meg, "/trees/ops/files/Backup/1.pdf") == "/trees/archive/files/Backup/1.pdf"
+    expect meg.get("/trees/ops/folders/Backup").status() == 200
   })
 }
 
@@ -1165,7 +1175,13 @@ test "two files that would land at one path collide, until one is skipped" {
     }
 
     choose(meg, merge, "Finance/1.pdf", "skip")
-    expect meg.post("{merge}/previews", "").status() == 201
+    fate = if contents == "one" {
+      "identical | Accounts/1.pdf"
+    } else {
+      "renamed | Accounts/1 (from sales).pdf"
+    }
+
+    expect files_shown(meg, preview(meg, merge)).has("memo.txt | {fate}")
   })
 }
 
@@ -1183,6 +1199,119 @@ test "nothing can be sent below a file, and no file to the root or onto a folder
     expect_collision(meg, merge, involved.words().list())
     choose(meg, merge, path, "skip")
     expect meg.post("{merge}/previews", "").status() == 201
+  })
+}
+
+test "each item follows its closest destination, and its old path leads to where it ended up" {
+  with_server(() => {
+    (meg, merge) = set_up_branches()
+    send(meg, merge, "Finance", "Accounts")
+    send(meg, merge, "Finance/Tax", "Legal/2026/Tax")
+    choose(meg, merge, "Finance", "keep_both")
+    _ = apply_new_preview(meg, merge)
+    expect meg.get(merge).json_at("preview.source_files")
+      == `{"moved":2,"identical":1,"renamed":1,"displaced":0,"skipped":0}`
+    for (from, to) in [
+      ("files/Finance/1.pdf", "files/Accounts/1.pdf"),
+      ("files/Finance/2.pdf", "files/Accounts/2%20%28from%20sales%29.pdf"),
+      ("files/Finance/Tax/vat.txt", "files/Legal/2026/Tax/vat.txt"),
+      ("files/memo.txt", "files/memo.txt"),
+      ("folders/Finance", "folders/Accounts"),
+    ] {
+      expect new_address(meg, "/trees/sales/{from}") == "/trees/ops/{to}"
+    }
+
+    for path in ["Finance", "Accounts/Tax"] {
+      expect meg.get("/trees/ops/folders/{path}").status() == 404
+    }
+  })
+}
+
+test "a source file is displaced by its own path, and the target's by the landing path" {
+  with_server(() => {
+    (meg, merge) = set_up_branches()
+    send(meg, merge, "Finance", "Accounts")
+    choose(meg, merge, "", "prefer_target")
+    expect files_shown(meg, preview(meg, merge))
+      .has("Finance/2.pdf | displaced | Displaced/sales/Finance/2.pdf")
+
+    choose(meg, merge, "", "prefer_source")
+    choose(meg, merge, "Finance/Tax", "skip")
+    expect apply_new_preview(meg, merge).has("Finance/2.pdf | moved | Accounts/2.pdf")
+    expect meg.get("/trees/ops/files/Accounts/2.pdf").body == "sales two"
+    expect meg.get("/trees/ops/files/Displaced/ops/Accounts/2.pdf").body == "ops two"
+    expect files_in(meg, "sales") == ["Finance/Tax/vat.txt=vat"]
+  })
+}
+
+test "the root can be sent to a new folder, or be displaced by a file" {
+  (to, outcome, folder) =
+    each(("Sales", "moved", "Sales"), ("readme.txt", "displaced", "Displaced/sales"))
+  with_server(() => {
+    (meg, merge) = set_up_branches()
+    send(meg, merge, "", to)
+    if outcome == "displaced" { choose(meg, merge, "", "prefer_target") }
+    files = ["Finance/1.pdf", "Finance/2.pdf", "Finance/Tax/vat.txt", "memo.txt"]
+    expect apply_new_preview(meg, merge)
+      == files.map(path => "{path} | {outcome} | {folder}/{path}")
+    expect new_address(meg, "/trees/sales/folders/") == "/trees/ops/folders/{folder}"
+  })
+}
+
+test "folders that are sent to the root combine there" {
+  with_server(() => {
+    (meg, merge) = set_up_branches()
+    for path in ["Finance", "Finance/Tax"] { send(meg, merge, path, "") }
+    _ = apply_new_preview(meg, merge)
+    expect names_in(meg, "ops", "")
+      == ["1.pdf", "2.pdf", "Accounts", "Backup", "memo.txt", "readme.txt", "vat.txt"]
+    expect new_address(meg, "/trees/sales/folders/Finance/Tax") == "/trees/ops/folders/"
+  })
+}
+
+test "a made-up name avoids every landing path and the folders above it, skipped or not" {
+  is_skipped = each(false, true)
+  (to, choice, fate) = each(
+    ("Accounts/2 (from sales).pdf", "keep_both", "renamed | Accounts/2 (from sales 2).pdf"),
+    ("Displaced/memo.txt", "prefer_target", "displaced | Displaced 2/sales/Finance/2.pdf"),
+  )
+  with_server(() => {
+    (meg, merge) = set_up_branches()
+    send(meg, merge, "Finance", "Accounts")
+    send(meg, merge, "memo.txt", to)
+    choose(meg, merge, "", choice)
+    if is_skipped { choose(meg, merge, "memo.txt", "skip") }
+    files = apply_new_preview(meg, merge)
+    expect files.has("Finance/2.pdf | {fate}")
+    expect files.has(if is_skipped { "memo.txt | skipped" } else { "memo.txt | moved | {to}" })
+  })
+}
+
+test "a destination makes a preview stale, survives a crash and stays on the record" {
+  with_server(() => {
+    (meg, merge) = set_up_branches()
+    shown = preview(meg, merge)
+    send(meg, merge, "memo.txt", "Notes/memo 2026.txt")
+    expect meg.post("{shown}/apply", "").text_at("error") == "stale_preview"
+    kill()
+    start([])
+    listed = `[{"at":"memo.txt","to":"Notes/memo 2026.txt"}]`
+    expect meg.get("{merge}/destinations").json_at("destinations") == listed
+    expect apply_new_preview(meg, merge).has("memo.txt | moved | Notes/memo 2026.txt")
+    expect meg.get("{merge}/destinations").json_at("destinations") == listed
+  })
+}
+
+test "there's no preview if a landing path would be too long or too deep" {
+  to = each("a".repeat(1_013), "a/".repeat(62) + "a")
+  with_server(() => {
+    (meg, merge) = set_up_branches()
+    send(meg, merge, "Finance", to)
+    refusal = meg.post("{merge}/previews", "")
+    expect refusal.text_at("error") == "path_too_long"
+    expect refusal.text_at("path") == "Finance/Tax/vat.txt"
+    choose(meg, merge, "Finance/Tax/vat.txt", "skip")
+    expect apply_new_preview(meg, merge).has("Finance/1.pdf | moved | {to}/1.pdf")
   })
 }
 

@@ -58,6 +58,23 @@ pub fn closest<V>(by_path: Map<Text, V>, path: Str) -> Str? {
   none
 }
 
+pub fn with_folders_above(items: [Text]) -> Set<Text> {
+  claim every branch: Text {
+    result.has(branch) == any path in items { covers(branch, path) }
+  }
+
+  var all = Set<Text>()
+  for path in items {
+    var branch: Str = path
+    while not all.has(branch) {
+      all.add(branch)
+      branch = parent(branch) else break
+    }
+  }
+
+  all
+}
+
 // Returns the end of the name from its last dot, or "" if it has no dot but a leading one.
 pub fn extension(path: Str) -> Str {
   if name(path).find_last('.') is some(dot) and dot > 0 { name(path)[dot..] } else { "" }

@@ -151,21 +151,23 @@ pub data Undecided { path: Text }
 pub data Collision { path: Text }
 
 // What a source item finds in the target. `at` is the path of the item that's in its way, which is
-// its own path, or else that of a file where it needs a folder. With `old_link`, no item is in its
-// way, but its path leads to another file.
+// its landing path, or else that of a file where it needs a folder. With `old_link`, no item is in
+// its way, but its landing path leads to another file.
 type Encounter = free | twin | conflict(at: Text) | old_link
 
-// Whether the target has something else at `path`, or has a file where `path` needs a folder, or
-// has a link there that a file would take over.
+// Whether the target has something else where the item at `path` lands, or has a file where that
+// needs a folder, or has a link there that a file would take over.
 pub spec fn conflicts(source: Listing, target: Listing, path: Str, content: Content) -> Bool {
-  if target.items.get(path) is some(theirs) { return theirs != content }
+  lands_at = source.landing(path)
+  if target.items.get(lands_at) is some(theirs) { return theirs != content }
   (content != :folder and links_to_another_file(source, target, path))
-    or any at, theirs in target.items { theirs != :folder and covers(at, path) }
+    or any at, theirs in target.items { theirs != :folder and covers(at, lands_at) }
 }
 
-// Whether `path` is a link in the target, to a file that isn't the source's at `path`.
+// Whether the source's item at `path` lands on a link in the target, to any file but itself.
 pub spec fn links_to_another_file(source: Listing, target: Listing, path: Str) -> Bool {
-  target.file_links.get(path) is some(place) and not (place.0 == source.name and place.1 == path)
+  target.file_links.get(source.landing(path)) is some(place)
+    and not (place.0 == source.name and place.1 == path)
 }
 
 // Whether it's the target's item at `at` that stops `content` from being put at `path`.
@@ -175,32 +177,34 @@ pub spec fn is_in_the_way(target: Listing, at: Str, path: Str, content: Content)
 }
 
 fn clash_at(source: Listing, target: Listing, path: Str, content: Content) -> Clash? {
-  is_linked_elsewhere = clashes.leads_elsewhere(target.file_links.get(path), source.name, path)
-  clashes.classify(content, target.items.get(path), is_linked_elsewhere)
+  lands_at = source.landing(path)
+  is_linked_elsewhere = clashes.leads_elsewhere(target.file_links.get(lands_at), source.name, path)
+  clashes.classify(content, target.items.get(lands_at), is_linked_elsewhere)
 }
 
 fn encounter(source: Listing, target: Listing, path: Str, content: Content) -> Encounter {
+  spec there = source.landing(path)
   claim (result is :conflict(_) | :old_link) == conflicts(source, target, path, content)
   claim if result is :old_link {
-    content != :folder and not target.items.has(path) and every at, theirs in target.items {
-      if covers(at, path) { theirs == :folder }
+    content != :folder and not target.items.has(there) and every at, theirs in target.items {
+      if covers(at, there) { theirs == :folder }
     }
   }
 
-  claim (result is :twin) == (content != :folder and target.items.get(path) == content)
-  claim if result is :conflict(at) and target.items.has(path) { at == path }
-  claim if result is :conflict(at) { is_in_the_way(target, at, path, content) }
+  claim (result is :twin) == (content != :folder and target.items.get(there) == content)
+  claim if result is :conflict(at) and target.items.has(there) { at == there }
+  claim if result is :conflict(at) { is_in_the_way(target, at, there, content) }
   claim every at: Text {
-    if target.is_tree() and is_in_the_way(target, at, path, content) { result == :conflict(at) }
+    if target.is_tree() and is_in_the_way(target, at, there, content) { result == :conflict(at) }
   }
 
-  clash = clash_at(source, target, path, content)
-  if target.items.has(path) {
+  (clash, lands_at) = (clash_at(source, target, path, content), source.landing(path))
+  if target.items.has(lands_at) {
     if clash is none { return :free }
-    return if clash == :identical { :twin } else { :conflict(path) }
+    return if clash == :identical { :twin } else { :conflict(lands_at) }
   }
 
-  if target.file_above(path) is some(at) { return :conflict(at) }
+  if target.file_above(lands_at) is some(at) { return :conflict(at) }
   if clash == :old_link { :old_link } else { :free }
 }
 
@@ -216,37 +220,49 @@ table outcome_of(met: Encounter, choice: Choice?) -> Outcome? {
 
 // Whether `step` is what its governing choice asks for.
 pub spec fn obeys(step: Step, path: Str, source: Listing, target: Listing) -> Bool {
-  choice = step.governed_by?.choice
+  (choice, lands_at) = (step.governed_by?.choice, source.landing(path))
   in_conflict = conflicts(source, target, path, step.content)
-  is_twin = step.content != :folder and target.items.get(path) == step.content
+  is_twin = step.content != :folder and target.items.get(lands_at) == step.content
   match step.outcome {
     :skipped => choice == :skip and step.to is none
-    :identical => choice != :skip and is_twin and step.to == path
+    :identical => choice != :skip and is_twin and step.to == lands_at
     :renamed => choice == :keep_both and in_conflict and step.to is not none
     :displaced => choice == :prefer_target and in_conflict and step.to is not none
-    :moved => step.to == path
+    :moved => step.to == lands_at
       and if in_conflict { choice == :prefer_source } else { choice != :skip and not is_twin }
   }
 }
 
 // Whether the target's item at `at` is in the way of something that's moved.
 pub spec fn is_beaten(target: Listing, steps: Map<Text, Step>, at: Str) -> Bool {
-  any path, step in steps {
-    step.outcome == :moved and is_in_the_way(target, at, path, step.content)
+  any _, step in steps {
+    step.outcome == :moved and step.to is some(to) and is_in_the_way(target, at, to, step.content)
   }
 }
 
-// Whether neither tree has anything at `path`, or a file above it, and neither it nor a folder
-// above it is one of the target's old paths, unless one of the trees has that folder.
+// Whether neither tree has `name`, and no old path of the target's or landing path is at or below
+// it.
+pub spec fn is_new(source: Listing, target: Listing, name: Str) -> Bool {
+  name != ""
+    and not source.items.has(name)
+    and not target.items.has(name)
+    and (every path in target.old_paths { not covers(name, path) })
+    and every path, _ in source.items { not covers(name, source.landing(path)) }
+}
+
+pub spec fn holds_a_landing_path(source: Listing, folder: Str) -> Bool {
+  any path, _ in source.items {
+    covers(folder, source.landing(path)) and folder != source.landing(path)
+  }
+}
+
+// Whether `path` is new, and isn't below a file of the target's, and each folder above it is new
+// too unless it's there to hold a landing path.
 pub spec fn is_free(source: Listing, target: Listing, path: Str) -> Bool {
-  not source.items.has(path) and not target.items.has(path) and every branch: Text {
+  is_new(source, target, path) and every branch: Text {
     if covers(branch, path) {
-      source.items.get(branch) is not some(:file(_))
-        and target.items.get(branch) is not some(:file(_))
-        and (branch == ""
-          or source.items.has(branch)
-          or target.items.has(branch)
-          or not target.old_paths.has(branch))
+      target.items.get(branch) is not some(:file(_))
+        and (branch == "" or is_new(source, target, branch) or holds_a_landing_path(source, branch))
     }
   }
 }
@@ -258,13 +274,21 @@ pub spec fn Plan.makes_up_free_paths(self, source: Listing, target: Listing) -> 
   }
 }
 
-// Whether an item ends up at or below another only if it was there before, or the other is the
-// root. So no two are given one path, and none is put below a file.
-pub spec fn Plan.keeps_items_apart(self) -> Bool {
+// The path that an item's new one is made from.
+pub spec fn course(source: Listing, path: Str, step: Step) -> Str {
+  if step.outcome == :displaced { path } else { source.landing(path) }
+}
+
+// Whether an item ends up at or below another only if it was there before or has been sent there,
+// or the other ends up at the root. Nothing else is given a file's path, or is put below one.
+pub spec fn Plan.keeps_items_apart(self, source: Listing) -> Bool {
   opaque
   ours = every a, first in @steps {
     every b, second in @steps {
-      if first.to is some(a_to) and second.to is some(b_to) and covers(a_to, b_to) { covers(a, b) }
+      if first.to is some(a_to) and second.to is some(b_to) and covers(a_to, b_to) {
+        covers(course(source, a, first), course(source, b, second))
+          and (first.content == :folder or a == b)
+      }
     }
   }
 
@@ -284,12 +308,18 @@ pub spec fn Plan.keeps_items_apart(self) -> Bool {
 }
 
 // Whether an item that shares the fate of a folder above it keeps its place inside that folder.
-pub spec fn Plan.keeps_folders_together(self) -> Bool {
+pub spec fn Plan.keeps_folders_together(self, source: Listing) -> Bool {
   opaque
   ours = every folder, above in @steps {
     every path, step in @steps {
-      if covers(folder, path) and step.outcome == above.outcome and above.to is some(folder_to) {
-        step.to is some(to) and to == folder_to + path[folder.size..]
+      (top, below) = (course(source, folder, above), course(source, path, step))
+      if covers(top, below) and step.outcome == above.outcome and above.to is some(folder_to) {
+        step.to is some(to)
+          and if top == "" and below != "" and folder_to != "" {
+            to == "{folder_to}/{below}"
+          } else {
+            to == folder_to + below[top.size..]
+          }
       }
     }
   }
@@ -335,7 +365,7 @@ pub fn plan(source: Listing, target: Listing, chosen: Choices) -> Plan {
       if step.content != :folder
           and step.outcome is :moved | :identical
           and links_to_another_file(source, target, path)
-          and target.items.get(path) is not some(:file(_)) {
+          and target.items.get(source.landing(path)) is not some(:file(_)) {
         choices.governing(chosen, path)?.choice == :prefer_source
       }
     }
@@ -346,11 +376,13 @@ pub fn plan(source: Listing, target: Listing, chosen: Choices) -> Plan {
     any _, choice in chosen { choice == :prefer_source }
   }
 
-  // A file that keeps its path never lands on something of the target's.
+  // A file that's moved never lands on something of the target's.
   claim if succeeds {
     every path, step in result.steps {
-      if step.outcome == :moved and step.content != :folder and target.items.has(path) {
-        result.set_aside.has(path)
+      if step.outcome == :moved
+          and step.content != :folder
+          and target.items.has(source.landing(path)) {
+        result.set_aside.has(source.landing(path))
       }
     }
   }
@@ -368,18 +400,21 @@ pub fn plan(source: Listing, target: Listing, chosen: Choices) -> Plan {
   // The new paths are free and distinct, and what's in a folder goes along with it.
   claim if succeeds and are_two_trees(source, target) {
     result.makes_up_free_paths(source, target)
-      and result.keeps_items_apart()
-      and result.keeps_folders_together()
+      and result.keeps_items_apart(source)
+      and result.keeps_folders_together(source)
   }
 
   if collisions.find(source, target, chosen) is some(path) { fail Collision { path } }
-  var names = Names { reserved: with_folders_above(target.old_paths) }
+  landing_paths = source.landings.map((_, landing) => copy landing.path)
+  var names = Names { reserved: paths.with_folders_above(target.old_paths.keys() + landing_paths) }
   var steps = Map<Text, Step>(), overruled = Set<Text>()
   losers = names.reserve(source, target, "Displaced", "")
   for path, content in source.items {
     invariant every done, step in steps {
-      if step.outcome == :moved and step.content != :folder and target.items.has(done) {
-        overruled.has(done)
+      if step.outcome == :moved
+          and step.content != :folder
+          and target.items.has(source.landing(done)) {
+        overruled.has(source.landing(done))
       }
     }
 
@@ -393,7 +428,7 @@ pub fn plan(source: Listing, target: Listing, chosen: Choices) -> Plan {
       every at: Text {
         if target.is_tree()
             and step.outcome == :moved
-            and is_in_the_way(target, at, done, step.content) {
+            and is_in_the_way(target, at, source.landing(done), step.content) {
           overruled.has(at)
         }
       }
@@ -404,15 +439,18 @@ pub fn plan(source: Listing, target: Listing, chosen: Choices) -> Plan {
       if are_two_trees(source, target) { is_named_by(names, losers, source, target, done, step) }
     }
 
-    governed_by = choices.governing(chosen, path)
+    (governed_by, lands_at) = (choices.governing(chosen, path), source.landing(path))
     met = encounter(source, target, path, content)
     outcome = outcome_of(met, governed_by?.choice) else fail Undecided { path }
     to: Text? = match (outcome, met) {
       (:skipped, _) => none
-      (:displaced, _) => "{losers}/{source.name}/{path}"
-      (:renamed, :conflict(at)) => names.renamed(source, target, at) + path[at.size..]
-      (:renamed, :old_link) => names.renamed(source, target, path)
-      else => path
+      (:displaced, _) => paths.join("{losers}/{source.name}", path)
+      (:renamed, :conflict(at)) => {
+        is_file = content != :folder and at == lands_at
+        names.renamed(source, target, at, is_file) + lands_at[at.size..]
+      }
+      (:renamed, :old_link) => names.renamed(source, target, lands_at, is_file: true)
+      else => lands_at
     }
 
     if outcome == :moved and met is :conflict(at) { overruled.add(at) }
@@ -430,8 +468,8 @@ pub fn plan(source: Listing, target: Listing, chosen: Choices) -> Plan {
   made = Plan { steps, set_aside: set_aside(target, overruled, "{losers}/{target.name}") }
   prove if are_two_trees(source, target) {
     made.makes_up_free_paths(source, target)
-      and made.keeps_items_apart()
-      and made.keeps_folders_together()
+      and made.keeps_items_apart(source)
+      and made.keeps_folders_together(source)
   } by {
     new_paths_are_sound(made, names, losers, source, target)
   }
@@ -489,34 +527,9 @@ fn is_within_any(path: Str, branches: Set<Text>) -> Bool {
   true
 }
 
-fn with_folders_above(items: Set<Text>) -> Set<Text> {
-  claim every branch: Text {
-    result.has(branch) == any path in items { covers(branch, path) }
-  }
-
-  var all = Set<Text>()
-  for path in items { add_with_folders_above(edit all, path) }
-  all
-}
-
-fn add_with_folders_above(edit all: Set<Text>, path: Str) {
-  claim every branch: Text {
-    all.has(branch) == ((old all).has(branch) or covers(branch, path))
-  }
-
-  for end in 0..path.size + 1 {
-    invariant every branch: Text {
-      all.has(branch) == ((old all).has(branch) or (covers(branch, path) and branch.size < end))
-    }
-
-    if 0 < end < path.size and path[end] != '/' { continue }
-    all.add(path[..end])
-  }
-}
-
-// `reserved` has the paths that a plan has made up, and those that would break an old link.
-// `renames` has a path for each source item that's kept beside the target's, so that everything in
-// a renamed folder stays together.
+// `reserved` has the paths that a plan has made up, and those at or above an old path or a landing
+// path. `renames` has a new path for each landing path whose item is kept beside the target's, so
+// that everything in a renamed folder stays together.
 type Names { reserved: Set<Text>, renames: Map<Text, Text> = Map() }
 
 // Returns `stem` and `ending` as a path that nothing else has, with a number between if need be.
@@ -541,7 +554,7 @@ fn Names.reserve(edit self, source: Listing, target: Listing, stem: Str, ending:
 }
 
 // Turns "plan.txt" into "plan (from sales).txt".
-fn Names.renamed(edit self, source: Listing, target: Listing, path: Str) -> Text {
+fn Names.renamed(edit self, source: Listing, target: Listing, path: Str, is_file: Bool) -> Text {
   claim @renames.get(path) == result
   claim every other, known in old @renames { @renames.get(other) == known }
   claim every losers: Text {
@@ -551,7 +564,7 @@ fn Names.renamed(edit self, source: Listing, target: Listing, path: Str) -> Text
   }
 
   if @renames.get(path) is some(known) { return known }
-  extension = if source.items.get(path) == :folder { "" } else { paths.extension(path) }
+  extension = if is_file { paths.extension(path) } else { "" }
   stem = path[..path.size - extension.size]
   new_path = @reserve(source, target, "{stem} (from {source.name}", "){extension}")
 

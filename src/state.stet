@@ -270,11 +270,13 @@ pub State is saved_state.Stored {
 
     // An earlier release may have saved a preview that breaks one of the next two rules, so they
     // have a message.
-    links_spared = merges.all_changes(before.merges, (_, _, now) => {
+    links_spared = merges.all_changes(before.merges, (id, _, now) => {
       merge = now else return true
-      merge.applied_at is none or items.all_changes(before.items, (place, _, arrived) => {
+      if merge.applied_at is none { return true }
+      given = auditing.given_paths(before, id, merge)
+      items.all_changes(before.items, (place, _, arrived) => {
         item = arrived else return true
-        before.items.has((merge.source, place.1)) or before.may_hold(place, item)
+        given.has(place.1) or before.may_hold(place, item)
       })
     })
 
@@ -290,7 +292,7 @@ pub State is saved_state.Stored {
         item = arrived else return true
         item.is_folder()
           or not before.leads_to_another_file(place, item)
-          or before.steps.get((id, place.1))?.governed_by?.choice == :prefer_source
+          or before.choice_for(id, merge, item) == :prefer_source
       })
     })
 
@@ -329,6 +331,12 @@ fn State.may_hold(self, place: Place, item: Item) -> Bool {
 fn State.leads_to_another_file(self, place: Place, file: Item) -> Bool {
   id = @old_paths.get((place.0, place.1, Kind.file.name)) else return false
   @locate(id) is some((_, linked)) and linked.id != file.id
+}
+
+// Returns the choice that the preview shows for `item`, or none if that isn't the source's.
+fn State.choice_for(self, id: Str, merge: Merge, item: Item) -> Choice? {
+  ((tree, path), _) = try @items.find(it => it.id, item.id)
+  if tree == merge.source { @steps.get((id, path))?.governed_by?.choice } else { none }
 }
 
 // The routes use `basis_of`. This spells the test out, so that one slip can't fool both.

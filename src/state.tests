@@ -367,6 +367,43 @@ test "a name that a merge makes up never takes over an old path" {
     == if is_taken_over { "This preview would break an old link. Make a new one." } else { "" }
 }
 
+test "a made-up name doesn't take an old path just because the source has sent that name elsewhere" {
+  var before = with_trees()
+  for tree in ["sales", "ops"] { _ = trees.put_file(edit before, tree, "a", upload(tree)) }
+  _ = trees.put_file(edit before, "sales", "b", upload("b"))
+  before.merges.put("m", proposal)
+  merges.choose(edit before, "m", "", :prefer_source)
+  merges.send(edit before, "m", "b", "new/b")
+  previews.save(edit before, "m", "p", previews.draft(before, "m"))
+
+  // These come after the preview, as if it had overlooked them.
+  before.items.put(("sales", "Displaced"), Item { id: 999 })
+  before.destinations.put(("m", "Displaced"), "Old")
+  (path, is_refused) = each(("Displaced", true), ("new", false))
+  before.old_paths.put(("ops", path, "folder"), 999)
+  expect broken_rule(before, manager_role, apply)
+    == if is_refused { "This preview would break an old link. Make a new one." } else { "" }
+}
+
+test "it's the choice for the file that lands at an old link that lets it take the link" {
+  preferred = each("a", "b")
+  var before = with_trees()
+  trees.add(edit before, "hr")
+  for (tree, path) in [("sales", "a"), ("sales", "b"), ("hr", "b")] {
+    _ = trees.put_file(edit before, tree, path, upload(path))
+  }
+
+  before.merges.put("m", proposal)
+  merges.send(edit before, "m", "a", "b")
+  merges.send(edit before, "m", "b", "c")
+  merges.choose(edit before, "m", preferred, :prefer_source)
+  previews.save(edit before, "m", "p", previews.draft(before, "m"))
+  linked = before.items.get(("hr", "b")) else panic("it was uploaded")
+  before.old_paths.put(("ops", "b", "file"), linked.id)
+  expect broken_rule(before, manager_role, apply)
+    == if preferred == "a" { "" } else { "This preview would break an old link. Make a new one." }
+}
+
 test "a merge gives a file's old path to another only if the source is preferred" {
   choice: Choice? = each(none, some(Choice.keep_both), :prefer_target, :prefer_source)
   (kind, leads_to, is_taken_over) = each(

@@ -16,13 +16,6 @@ spec fn is_beside(new: Str, path: Str) -> Bool {
   }
 }
 
-spec fn is_new(source: Listing, target: Listing, name: Str) -> Bool {
-  name != ""
-    and not source.items.has(name)
-    and not target.items.has(name)
-    and every path in target.old_paths { not covers(name, path) }
-}
-
 spec fn Names.is_sound(self, source: Listing, target: Listing, losers: Str) -> Bool {
   opaque
   @reserved.has(losers)
@@ -227,8 +220,8 @@ proof fn new_paths_are_sound(
   require every path, to in made.set_aside { to == "{losers}/{target.name}/{path}" }
   require not made.set_aside.has("")
   claim made.makes_up_free_paths(source, target)
-  claim made.keeps_items_apart()
-  claim made.keeps_folders_together()
+  claim made.keeps_items_apart(source)
+  claim made.keeps_folders_together(source)
 
   prove every path, step in made.steps {
     if step.outcome is :renamed | :displaced { step.to is some(to) and is_free(source, target, to) }
