@@ -5,7 +5,7 @@ import random { Rng }
 import server/attachments { fake_file }
 import server/saved_state
 import ./choices { Choice }
-import ./model { Model }
+import ./model { Model, Wishes }
 import ./state { Kind, manager_role, Place, Upload }
 
 const tree_names: List<Text> = ["p", "q", "r"]
@@ -125,19 +125,61 @@ fn tidying_choices(model: Model, edit rng: Rng, source: Str) -> Map<Text, Choice
   chosen
 }
 
+// Most go where there's something to meet: an item, an old path, or another destination.
+fn random_destinations(model: Model, edit rng: Rng, source: Str, target: Str) -> Map<Text, Text> {
+  var sent = Map<Text, Text>()
+  old_places = model.links.keys() + model.folder_links.keys()
+  old_paths = old_places.filter(place => place.0 == target).map(place => copy place.1)
+  for _ in 0..1 + rng.below(5) {
+    at = copy rng.choice(model.paths_in(source)) else break
+    known = [model.paths_in(target), model.paths_in(source), old_paths, sent.values()]
+    near = copy rng.choice(known[rng.below(4)]) else ""
+    sent[at] = if rng.below(3) > 0 {
+      near
+    } else {
+      "{near}/{random_path(edit rng)}".trim_prefix("/")
+    }
+  }
+
+  sent
+}
+
+// Has the manager skip each item that a collision names, until there's none.
+fn settle_collisions(edit state: State, model: Model, id: Str, merge: Merge, edit wishes: Wishes) {
+  loop {
+    involved = model.colliding(merge.source, merge.target, wishes)
+    if involved.is_empty() { return }
+    _ = previews.draft(state, id) catch refusal {
+      expect "{refusal.client_code()}" == "collision"
+      (_, values) = refusal.sentence() else panic("it names an item")
+      path = copy values[1].1
+      expect involved.has(path)
+      wishes.chosen[path] = :skip
+      merges.choose(edit state, id, path, :skip)
+      continue
+    }
+
+    panic("a collision was let through")
+  }
+}
+
 fn try_merge(
   edit state: State,
   edit model: Model,
   id: Str,
   source: Str,
   target: Str,
-  chosen: Map<Text, Choice>,
+  take wishes: Wishes,
 ) {
-  merges.propose(edit state, id, Merge { source, target, proposed_at: Moment.epoch() })
-  for path, choice in chosen { merges.choose(edit state, id, path, choice) }
+  merge = Merge { source, target, proposed_at: Moment.epoch() }
+  merges.propose(edit state, id, merge)
+  for path, choice in wishes.chosen { merges.choose(edit state, id, path, choice) }
+  for path, to in wishes.sent { merges.send(edit state, id, path, to) }
+  settle_collisions(edit state, model, id, merge, edit wishes)
 
-  forecast = model.forecast(source, target, chosen) else {
-    expect previews.draft(state, id) fails _
+  forecast = model.forecast(source, target, wishes) else {
+    expect (previews.draft(state, id) fails error.Error(refusal))
+      and "{refusal.client_code()}" == "undecided"
     return
   }
 
@@ -152,7 +194,15 @@ fn try_merge(
     if outcome is :renamed | :displaced { copy to } else { none }
   })
 
-  expect Set.of(made_up).size == made_up.size
+  // Only folders that have been sent to one path may share one.
+  shared = made_up.filter(to => made_up.count(other => other == to) > 1)
+  for path, (_, new_path) in forecast.steps {
+    if new_path is some(to) and shared.has(to) {
+      expect not wishes.sent.is_empty() and model.kind_at((source, path)) == :folder
+    }
+  }
+
+  expect not forecast.set_aside.values().any(to => shared.has(to))
   expect made_up.all(to => not model.items.has((source, to)) and not model.items.has((target, to)))
 
   previews.save(edit state, id, "preview", draft)
@@ -184,6 +234,15 @@ fn expect_agreement(state: State, model: Model) {
 
 test "merges agree with a plain model" (seed: u64) {
   set_time_limit(120s)
+  compare_with_model(seed, has_destinations: false)
+}
+
+test "merges with destinations agree with a plain model" (seed: u64) {
+  set_time_limit(120s)
+  compare_with_model(seed, has_destinations: true)
+}
+
+fn compare_with_model(seed: u64, has_destinations: Bool) {
   var state = State {}, model = Model {}, rng = random.new(seed)
   for tree in tree_names {
     trees.add(edit state, tree)
@@ -201,12 +260,19 @@ test "merges agree with a plain model" (seed: u64) {
     (source, target, archive) = (order[0], order[1], order[2])
     if rng.below(3) == 0 {
       tidying = tidying_choices(model, edit rng, target)
-      try_merge(edit state, edit model, "tidying {round}", target, archive, tidying)
+      try_merge(edit state, edit model, "tidying {round}", target, archive, Wishes {
+        chosen: tidying,
+      })
+
       delete_empty_folders(edit state, edit model, target)
     }
 
-    chosen = random_choices(model, edit rng, source)
-    try_merge(edit state, edit model, "merge {round}", source, target, chosen)
+    var wishes = Wishes { chosen: random_choices(model, edit rng, source) }
+    if has_destinations {
+      wishes.sent = random_destinations(model, edit rng, source, target)
+    }
+
+    try_merge(edit state, edit model, "merge {round}", source, target, wishes)
     expect_agreement(state, model)
     place = random_place(model, edit rng)
     try_delete(edit state, edit model, place, Kind.all[rng.below(2)])

@@ -14,7 +14,7 @@ import ./client {
   manager_settings, merge_all, names_in, names_on, new_address, pages_of, preview, propose, send,
   try_sending, upload_all,
 }
-import ./model { closest, Forecast, Model }
+import ./model { closest, Forecast, is_at_or_below, Model, Wishes }
 import ./planning { Outcome }
 
 with scenarios
@@ -614,13 +614,8 @@ fn all_lines(
 }
 
 // Checks the list of clashes under each filter, and returns the paths of the undecided ones.
-fn check_clashes(
-  client: TestClient,
-  merge: Str,
-  model: Model,
-  chosen: Map<Text, Choice>,
-) -> List<Text> {
-  clashes = model.clashes("p", "q")
+fn check_clashes(client: TestClient, merge: Str, model: Model, wishes: Wishes) -> List<Text> {
+  (clashes, chosen) = (model.clashes("p", "q", wishes), wishes.chosen)
   undecided =
     clashes.filter(((path, kind)) => kind != "identical" and closest(chosen, path) is none)
   for (filter, listed) in [("undecided=false", clashes), ("undecided=true", undecided)] {
@@ -640,7 +635,9 @@ fn check_clashes(
     at = closest(chosen, clash.at("path").text())
     expect clash.at("governed_by").at("at").opt_text() == at
     expect clash.at("governed_by").at("choice").opt_text() == at.map(path => "{chosen[path]}")
-    link = model.links.get(("q", clash.at("path").text()))
+    lands_at = wishes.landing(clash.at("path").text())
+    expect clash.at("lands_at").text() == lands_at
+    link = model.links.get(("q", lands_at))
     expect clash.at("leads_to").at("tree").opt_text() == link?.0
     expect clash.at("leads_to").at("path").opt_text() == link?.1
   }
@@ -691,19 +688,33 @@ fn archive_some(manager: TestClient, edit model: Model, edit rng: Rng) {
   merge = propose(manager, "q", "r")
   for path, choice in chosen { choose(manager, merge, path, choice.name) }
   expect manager.post("{preview(manager, merge)}/apply", "").status() == 200
-  model.apply("q", "r", model.forecast("q", "r", chosen) else panic("r is empty"))
+  model.apply("q", "r", model.forecast("q", "r", Wishes { chosen }) else panic("r is empty"))
 }
 
 test "the clashes, the preview and its result are what the plain model expects" (seed: u64) {
   set_time_limit(5m)
+  compare_with_model(seed, destinations: 0)
+}
+
+test "they're what it expects with destinations too" (seed: u64) {
+  set_time_limit(5m)
+  compare_with_model(seed, destinations: 3)
+}
+
+fn random_path(edit rng: Rng, depth: Int) -> Text {
+  List.filled_by(depth, _ => ["a", "a.t", "ab"][rng.below(3)]).join("/")
+}
+
+fn compare_with_model(seed: u64, destinations: Int) {
   with_server(() => {
-    var rng = random.new(seed), model = Model {}, chosen = Map<Text, Choice>()
+    var rng = random.new(seed), model = Model {}, wishes = Wishes {}
     meg = log_in("meg")
     for tree in ["p", "q"] {
       add_tree(meg, tree)
       model.put(tree, "", none)
       for _ in 0..8 {
-        path = List.filled_by(1 + rng.below(3), _ => ["a", "a.t", "ab"][rng.below(3)]).join("/")
+        depth = 1 + rng.below(3)
+        path = random_path(edit rng, depth)
         contents = "{rng.below(2)}"
         status = meg.put("/trees/{tree}/files/{path}", contents, :text).status()
         answer = model.write(tree, path, contents)
@@ -713,20 +724,39 @@ test "the clashes, the preview and its result are what the plain model expects" 
 
     archive_some(meg, edit model, edit rng)
 
-    // A preview is refused for as long as a clash is listed as undecided, and names the first.
     merge = propose(meg, "p", "q")
+    for _ in 0..destinations {
+      (at, depth) = (copy rng.choice(model.paths_in("p")) else "", rng.below(3))
+      wishes.sent[at] = random_path(edit rng, depth)
+      send(meg, merge, at, wishes.sent[at])
+    }
+
     loop {
-      undecided = check_clashes(meg, merge, model, chosen)
+      involved = model.colliding("p", "q", wishes)
+      if involved.is_empty() { break }
+      refusal = meg.post("{merge}/previews", "")
+      expect refusal.text_at("error") == "collision" and involved.has(refusal.text_at("path"))
+      wishes.chosen[refusal.text_at("path")] = :skip
+      choose(meg, merge, refusal.text_at("path"), "skip")
+    }
+
+    // A preview is refused for as long as a clash is listed as undecided, and names the first.
+    skipped = wishes.chosen.keys()
+    loop {
+      undecided = check_clashes(meg, merge, model, wishes)
       first = undecided.first() else break
       refusal = meg.post("{merge}/previews", "")
       expect refusal.text_at("error") == "undecided" and refusal.text_at("path") == first
-      paths = undecided + model.paths_in("p")
+
+      // What was skipped stays so, or its collision would come back.
+      paths = undecided
+        + model.paths_in("p").filter(path => not skipped.any(at => is_at_or_below(path, at)))
       path = paths[rng.below(paths.size)]
-      chosen[path] = Choice.all[rng.below(4)]
-      choose(meg, merge, path, chosen[path].name)
+      wishes.chosen[path] = Choice.all[rng.below(4)]
+      choose(meg, merge, path, wishes.chosen[path].name)
     }
 
-    forecast = model.forecast("p", "q", chosen) else panic("every conflict has a choice")
+    forecast = model.forecast("p", "q", wishes) else panic("every conflict has a choice")
     shown = preview(meg, merge)
     expect_preview_shows(meg, merge, shown, model, forecast)
     expect meg.post("{shown}/apply", "").status() == 200

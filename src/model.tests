@@ -10,7 +10,7 @@ pub data Model {
   folder_links: Map<Place, Place> = Map(),
 }
 
-fn is_at_or_below(path: Str, branch: Str) -> Bool {
+pub fn is_at_or_below(path: Str, branch: Str) -> Bool {
   branch == "" or "{path}/".starts_with("{branch}/")
 }
 
@@ -76,33 +76,53 @@ pub fn Model.delete(edit self, place: Place, kind: Kind) -> Text {
 
 // ## Merges
 
-// Whether a source item and a target item can't both keep their paths.
-fn Model.collide(self, ours: Place, theirs: Place) -> Bool {
+// What the manager has asked for, by path in the source.
+pub data Wishes { chosen: Map<Text, Choice> = Map(), sent: Map<Text, Text> = Map() }
+
+// Returns where the choice or the destination that governs `path` was set.
+pub fn closest<V>(by_path: Map<Text, V>, path: Str) -> Text? {
+  by_path.keys().filter(at => is_at_or_below(path, at)).max_by(at => at.size)
+}
+
+fn Wishes.choice(self, path: Str) -> Choice? { closest(@chosen, path).map(at => @chosen[at]) }
+
+fn names_of(path: Str) -> List<Text> {
+  path.split('/').filter(name => name != "").map(name => copy name)
+}
+
+pub fn Wishes.landing(self, path: Str) -> Text {
+  at = closest(@sent, path) else return path
+  (names_of(@sent[at]) + names_of(path)[names_of(at).size..]).join("/")
+}
+
+// Whether a source item and a target item can't both be where they're meant to.
+fn Model.are_rivals(self, ours: Place, lands_at: Str, theirs: Place) -> Bool {
   (our_file, their_file) = (@file_at(ours), @file_at(theirs))
-  if ours.1 == theirs.1 { return our_file != their_file }
-  (our_file is not none and is_at_or_below(theirs.1, ours.1))
-    or (their_file is not none and is_at_or_below(ours.1, theirs.1))
+  if lands_at == theirs.1 { return our_file != their_file }
+  (our_file is not none and is_at_or_below(theirs.1, lands_at))
+    or (their_file is not none and is_at_or_below(lands_at, theirs.1))
 }
 
-fn Model.rivals(self, ours: Place, target: Str) -> List<Text> {
-  @paths_in(target).filter(path => @collide(ours, (target, path)))
+fn Model.rivals(self, ours: Place, there: Place) -> List<Text> {
+  @paths_in(there.0).filter(path => @are_rivals(ours, there.1, (there.0, path)))
 }
 
-// Whether a source file's path is vacant in the target, and leads from there to some other file.
-fn Model.meets_link(self, ours: Place, target: Str) -> Bool {
+// Whether a source file lands at a vacant path, which leads to some other file.
+fn Model.meets_link(self, ours: Place, there: Place) -> Bool {
   @file_at(ours) is not none
-    and not @items.has((target, ours.1))
-    and @links.get((target, ours.1)) is some(to)
+    and not @items.has(there)
+    and @links.get(there) is some(to)
     and to != ours
 }
 
 // Returns the path and the kind of each clash, in order.
-pub fn Model.clashes(self, source: Str, target: Str) -> List<(Text, Text)> {
+pub fn Model.clashes(self, source: Str, target: Str, wishes: Wishes) -> List<(Text, Text)> {
   var found = List<(Text, Text)>()
   for path in @paths_in(source).sorted() {
-    if @meets_link((source, path), target) { found.push((path, "old_link")) }
-    if not @items.has((target, path)) { continue }
-    kind = match (@file_at((source, path)), @file_at((target, path))) {
+    there: Place = (target, wishes.landing(path))
+    if @meets_link((source, path), there) { found.push((path, "old_link")) }
+    if not @items.has(there) { continue }
+    kind = match (@file_at((source, path)), @file_at(there)) {
       (none, none) => continue
       (none, some(_)) => "folder_meets_file"
       (some(_), none) => "file_meets_folder"
@@ -115,16 +135,32 @@ pub fn Model.clashes(self, source: Str, target: Str) -> List<(Text, Text)> {
   found
 }
 
-// Returns where the choice that governs `path` was made.
-pub fn closest(chosen: Map<Text, Choice>, path: Str) -> Text? {
-  chosen.keys().filter(at => is_at_or_below(path, at)).max_by(at => at.size)
+// Returns the source's items that are involved in a collision.
+pub fn Model.colliding(self, source: Str, target: Str, wishes: Wishes) -> Set<Text> {
+  leaving = @paths_in(source).filter(path => wishes.choice(path) != :skip)
+  landings = Map.of(leaving, path => (path, wishes.landing(path)))
+  their_files = @paths_in(target).filter(path => @file_at((target, path)) is not none)
+  var involved = Set<Text>()
+  for path, lands_at in landings {
+    if closest(wishes.sent, path) is some(at)
+        and their_files.any(file => wishes.sent[at].starts_with("{file}/")) {
+      involved.add(path)
+    }
+
+    if @file_at((source, path)) is none { continue }
+    if lands_at == "" { involved.add(path) }
+    for other, below in landings {
+      if other != path and is_at_or_below(below, lands_at) { involved.extend([path, other]) }
+    }
+  }
+
+  involved
 }
 
-fn Model.outcome(self, ours: Place, target: Str, chosen: Map<Text, Choice>) -> Outcome? {
-  choice = closest(chosen, ours.1).map(at => chosen[at])
+fn Model.outcome(self, ours: Place, there: Place, choice: Choice?) -> Outcome? {
   if choice == :skip { return :skipped }
-  if @rivals(ours, target).is_empty() and not @meets_link(ours, target) {
-    is_twin = @file_at(ours) is not none and @items.has((target, ours.1))
+  if @rivals(ours, there).is_empty() and not @meets_link(ours, there) {
+    is_twin = @file_at(ours) is not none and @items.has(there)
     return if is_twin { :identical } else { :moved }
   }
 
@@ -141,10 +177,11 @@ pub data Forecast {
   set_aside: Map<Text, Text> = Map(),
 }
 
-// Returns none if a conflict has no choice.
-pub fn Model.forecast(self, source: Str, target: Str, chosen: Map<Text, Choice>) -> Forecast? {
+// Returns none if a conflict has no choice. There mustn't be a collision.
+pub fn Model.forecast(self, source: Str, target: Str, wishes: Wishes) -> Forecast? {
   var forecast = Forecast {}
   var taken = @paths_in(source) + @paths_in(target)
+  taken.append(@paths_in(source).map(path => wishes.landing(path)))
   for (tree, path) in @links.keys() + @folder_links.keys() {
     if tree == target { taken.push(path) }
   }
@@ -152,21 +189,23 @@ pub fn Model.forecast(self, source: Str, target: Str, chosen: Map<Text, Choice>)
   var renames = Map<Text, Text>()
   losers = first_free(taken, number => "Displaced{number}")
   for path in @paths_in(source).sorted() {
-    outcome = try @outcome((source, path), target, chosen)
-    rivals = @rivals((source, path), target)
+    lands_at = wishes.landing(path)
+    outcome = try @outcome((source, path), (target, lands_at), wishes.choice(path))
+    rivals = @rivals((source, path), (target, lands_at))
     to: Text? = match outcome {
       :skipped => none
-      :moved | :identical => path
-      :displaced => "{losers}/{source}/{path}"
+      :moved | :identical => lands_at
+      :displaced => "{losers}/{source}/{path}".trim_suffix("/")
       :renamed => {
-        top = rivals.min_by(rival => rival.size) else path
+        top = rivals.min_by(rival => rival.size) else lands_at
+        is_file = top == lands_at and @file_at((source, path)) is not none
         if not renames.has(top) {
           renames[top] =
-            first_free(taken, number => @labeled((source, top), " (from {source}{number})"))
+            first_free(taken, number => labeled(top, is_file, " (from {source}{number})"))
           taken.push(renames[top])
         }
 
-        renames[top] + path.trim_prefix(top)
+        renames[top] + lands_at.trim_prefix(top)
       }
     }
 
@@ -190,16 +229,13 @@ fn first_free(taken: [Text], numbered: fn(Str) -> Text) -> Text {
 }
 
 // The label goes before a file's extension, and otherwise at the end.
-fn Model.labeled(self, place: Place, label: Str) -> Text {
-  (stem, ending) = place.1.cut_last('.')
+fn labeled(path: Str, is_file: Bool, label: Str) -> Text {
+  (stem, ending) = path.cut_last('.')
   is_hidden = stem == "" or stem.ends_with("/")
-  if @file_at(place) is not none
-      and ending is some(extension)
-      and not extension.has('/')
-      and not is_hidden {
+  if is_file and ending is some(extension) and not extension.has('/') and not is_hidden {
     "{stem}{label}.{extension}"
   } else {
-    "{place.1}{label}"
+    "{path}{label}"
   }
 }
 
