@@ -125,15 +125,21 @@ fn tidying_choices(model: Model, edit rng: Rng, source: Str) -> Map<Text, Choice
   chosen
 }
 
-// Most go where there's something to meet: an item, an old path, or another destination.
+// Most go where there's something to meet: an item, an old path, another destination, or a name
+// that the merge might make up. Some files are sent back to a path that they once had.
 fn random_destinations(model: Model, edit rng: Rng, source: Str, target: Str) -> Map<Text, Text> {
   var sent = Map<Text, Text>()
   old_places = model.links.keys() + model.folder_links.keys()
   old_paths = old_places.filter(place => place.0 == target).map(place => copy place.1)
+  made_up = model.paths_in(target).flat_map(path => ["{path} (from {source})", "Displaced"])
+  for from, to in model.links {
+    if from.0 == target and to.0 == source and rng.below(2) == 0 { sent[to.1] = from.1 }
+  }
+
   for _ in 0..1 + rng.below(5) {
     at = copy rng.choice(model.paths_in(source)) else break
-    known = [model.paths_in(target), model.paths_in(source), old_paths, sent.values()]
-    near = copy rng.choice(known[rng.below(4)]) else ""
+    known = [model.paths_in(target), model.paths_in(source), old_paths, sent.values(), made_up]
+    near = copy rng.choice(known[rng.below(known.size)]) else ""
     sent[at] = if rng.below(3) > 0 {
       near
     } else {

@@ -1232,6 +1232,24 @@ test "nothing can be sent below a file, and no file to the root or onto a folder
   })
 }
 
+test "a file that's sent back to its own old path needs no choice, and any other file does" {
+  with_server(() => {
+    (meg, merge) = set_up_branches()
+    send(meg, merge, "memo.txt", "note.txt")
+    send(meg, merge, "Finance/2.pdf", "memo.txt")
+    _ = apply_new_preview(meg, merge)
+
+    back = propose(meg, "ops", "sales")
+    expect clashes_of(meg, back) == ["memo.txt | old_link | memo.txt"]
+    send(meg, back, "note.txt", "memo.txt")
+    send(meg, back, "memo.txt", "Finance/2.pdf")
+    expect clashes_of(meg, back) == []
+    _ = apply_new_preview(meg, back)
+    expect meg.get("/trees/sales/files/memo.txt").body == "memo"
+    expect meg.get("/trees/sales/files/Finance/2.pdf").body == "sales two"
+  })
+}
+
 test "each item follows its closest destination, and its old path leads to where it ended up" {
   with_server(() => {
     (meg, merge) = set_up_branches()
