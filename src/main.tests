@@ -553,6 +553,7 @@ test "applying does what the preview showed, once, and keeps the record" {
       meg.delete("{merge}/choices/docs"),
       try_sending(meg, merge, "docs", "papers"),
       meg.delete("{merge}/destinations/docs"),
+      meg.get("{merge}/copies"),
       meg.delete(merge),
     ] {
       expect refusal.text_at("error") == "already_applied"
@@ -755,6 +756,9 @@ fn compare_with_model(seed: u64, destinations: Int) {
       wishes.chosen[path] = Choice.all[rng.below(4)]
       choose(meg, merge, path, wishes.chosen[path].name)
     }
+
+    expect all_lines(meg, "{merge}/copies", "copies", ["path", "copy_at"])
+      == model.copies("p", "q", wishes).map(((path, copy_at)) => "{path} | {copy_at}")
 
     forecast = model.forecast("p", "q", wishes) else panic("every conflict has a choice")
     shown = preview(meg, merge)
@@ -1360,6 +1364,43 @@ test "there's no preview if a landing path would be too long or too deep" {
     expect refusal.text_at("path") == "Finance/Tax/vat.txt"
     choose(meg, merge, "Finance/Tax/vat.txt", "skip")
     expect apply_new_preview(meg, merge).has("Finance/1.pdf | moved | {to}/1.pdf")
+  })
+}
+
+// ## Copies
+
+test "copies are listed until their branch is sent where it belongs, whatever the choices" {
+  with_server(() => {
+    (meg, merge) = set_up_branches()
+    ann = add_member(meg, "ann")
+    listed = `{"copies":[{"path":"Finance/1.pdf","copy_at":"Accounts/1.pdf"}]}`
+    expect ann.get("{merge}/copies").body == listed
+    upload_all(meg, "sales", ["empty="])
+    upload_all(meg, "ops", ["nothing="])
+    choose(meg, merge, "", "skip")
+    expect ann.get("{merge}/copies").body == listed
+
+    // Any copy at the landing path will do, and not just the first.
+    for to in ["Accounts", "Backup"] {
+      send(meg, merge, "Finance", to)
+      expect ann.get("{merge}/copies").int_at("copies.size") == 0
+    }
+
+    send(meg, merge, "Finance/1.pdf", "Accounts/2.pdf")
+    expect ann.get("{merge}/copies").body == listed
+    expect ann.get("/merges/none/copies").status() == 404
+    expect ann.get("{merge}/copies?limit=0").status() == 400
+  })
+}
+
+test "the copy that's shown is the target's first in byte order" {
+  with_server(() => {
+    (meg, merge) = set_up_branches()
+    for path in ["é", "a/b", "a.b", "a b", "Z"] {
+      upload_all(meg, "ops", ["{path.percent_encode().replace("%2F", "/")}=memo"])
+      expect all_lines(meg, "{merge}/copies", "copies", ["path", "copy_at"])
+        == ["Finance/1.pdf | Accounts/1.pdf", "memo.txt | {path}"]
+    }
   })
 }
 

@@ -20,6 +20,7 @@ pub fn add_routes(edit router: http.Router<Text>) {
   router.read("GET /merges", list)
   router.read("GET /merges/:id", show)
   router.read("GET /merges/:id/clashes", list_clashes)
+  router.read("GET /merges/:id/copies", list_copies)
   router.read("GET /merges/:id/choices", list_choices)
   router.write("PUT /merges/:id/choices/*", choose)
   router.write("DELETE /merges/:id/choices/*", clear_choice)
@@ -164,6 +165,30 @@ fn list_clashes(
     })
 
     ClashList { clashes: page.items, next: page.next }
+  })
+}
+
+// ## Copies
+
+data CopyView is Json { path: Text, copy_at: Text }
+data CopyList is Json { copies: List<CopyView>, next: Text? }
+
+// Lists the source's files that the target has too, but not where they'd land.
+fn list_copies(_: SignedIn<Text>, request: Request, id: Str, paging: Paging) -> CopyList {
+  database.read(request, state => {
+    merge = merges.find_open(state, id)
+    (sent, first_files) =
+      (merges.destinations_of(state, id), trees.first_files(state, merge.target))
+    rows = state.items.all().under(merge.source)
+    page = rows.page(paging.from, paging.limit, ((_, path), ours) => {
+      first = try first_files.get(try ours.upload?.file.sha256)
+      theirs = state.items.get((merge.target, destinations.landing_path(sent, path)))
+      if theirs?.content() == ours.content() { return none }
+      ((_, copy_at), _) = state.locate(first) else panic("the target has that file")
+      CopyView { path, copy_at }
+    })
+
+    CopyList { copies: page.items, next: page.next }
   })
 }
 

@@ -135,6 +135,20 @@ pub fn Model.clashes(self, source: Str, target: Str, wishes: Wishes) -> List<(Te
   found
 }
 
+// Returns the path of each source file that has a copy elsewhere, and that of the first copy.
+pub fn Model.copies(self, source: Str, target: Str, wishes: Wishes) -> List<(Text, Text)> {
+  var found = List<(Text, Text)>()
+  for path in @paths_in(source).sorted() {
+    contents = @file_at((source, path)) else continue
+    holders = @paths_in(target).filter(theirs => @file_at((target, theirs)) == contents)
+    if contents != "" and not holders.has(wishes.landing(path)) and holders.min() is some(first) {
+      found.push((path, first))
+    }
+  }
+
+  found
+}
+
 // Returns the source's items that are involved in a collision.
 pub fn Model.colliding(self, source: Str, target: Str, wishes: Wishes) -> Set<Text> {
   leaving = @paths_in(source).filter(path => wishes.choice(path) != :skip)

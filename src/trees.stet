@@ -34,6 +34,20 @@ pub fn moved_to(state: State, tree: Str, path: Str, kind: Kind) -> Place? {
   place
 }
 
+// Returns the id of the first file with each SHA-256, in the order of paths. Empty files are left
+// out. Ids take far less memory than a full tree's paths would.
+pub fn first_files(state: State, tree: Str) -> Map<Text, Int> {
+  var ids = Map<Text, Int>()
+  for row in state.items.all().under(tree) {
+    item = row.value()
+    if item.upload is some(upload) and upload.file.blob.size > 0 {
+      _ = ids.get_or_insert(upload.file.sha256, item.id)
+    }
+  }
+
+  ids
+}
+
 // A write to an old path is refused. It would break the link, and split the file in two.
 fn check_not_moved(state: State, tree: Str, path: Str, kind: Kind) {
   (new_tree, new_path) = moved_to(state, tree, path, kind) else return
