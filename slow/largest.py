@@ -7,6 +7,7 @@ import hashlib, http.client, json, os, subprocess, tempfile, threading, time
 from concurrent.futures import ThreadPoolExecutor
 
 MAX_ITEMS = 100_000
+MAX_DESTINATIONS = 10_000  # There's no limit, but this many have to work.
 MAX_FILE_BYTES = 4 << 30
 USUAL_FOLDER = "projects/2026/quarterly-reports"
 LONGEST_FOLDER = "/".join(["d" * 15] * 61)
@@ -40,9 +41,10 @@ def timed(label, status, *request):
 
 
 def fill(tree, paths, contents=None):
+    contents = contents or (lambda _: tree)
     call(201, "POST", "/trees", {"name": tree})
     with ThreadPoolExecutor(16) as pool:
-        list(pool.map(lambda path: call(201, "PUT", f"/trees/{tree}/files/{path}", contents or tree), paths))
+        list(pool.map(lambda path: call(201, "PUT", f"/trees/{tree}/files/{path}", contents(path)), paths))
     local.__dict__.clear()
 
 
@@ -56,8 +58,18 @@ def write_until_done(applying):
         time.sleep(0.05)
 
 
-def merge(source, target, choice):
-    address = "/merges/" + call(201, "POST", "/merges", {"source": source, "target": target})["id"]
+def propose(source, target):
+    return "/merges/" + call(201, "POST", "/merges", {"source": source, "target": target})["id"]
+
+
+def send_branches(address, destinations):
+    with ThreadPoolExecutor(16) as pool:
+        list(pool.map(lambda at: call(204, "PUT", f"{address}/destinations/{at}", {"to": destinations[at]}), destinations))
+    local.__dict__.clear()
+
+
+def merge(source, target, choice, address=None):
+    address = address or propose(source, target)
     call(204, "PUT", f"{address}/choices/", {"choice": choice})
     timed("browse", 200, "GET", f"/trees/{source}/folders/?limit=1000")
     timed("list clashes", 200, "GET", f"{address}/clashes?limit=1000")
@@ -113,7 +125,7 @@ def merge_full_trees(name, folder):
 def merge_identical_trees():
     print("identical trees of the longest paths:", flush=True)
     paths = [f"{LONGEST_FOLDER}/{i}.txt" for i in range(MAX_ITEMS - 70)]
-    fill("twin-a", paths, "same"), fill("twin-b", paths, "same")
+    fill("twin-a", paths, lambda _: "same"), fill("twin-b", paths, lambda _: "same")
     assert merge("twin-a", "twin-b", "keep_both")["identical"] == len(paths)
 
 
@@ -126,6 +138,51 @@ def merge_onto_old_links():
     response = send("GET", f"/trees/twin-a/files/{paths[-1]}")
     response.read()
     assert call(200, "GET", response.getheader("location")) == b"same"
+
+
+def count_entries(address, key):
+    count, query, began = 0, "?limit=1000", time.time()
+    while True:
+        page = call(200, "GET", f"{address}/{key}{query}")
+        count += len(page[key])
+        if "next" not in page:
+            print(f"  page through {count} {key}: {time.time() - began:.2f} s", flush=True)
+            return count
+        query = f"?limit=1000&from={page['next']}"
+
+
+def send_every_branch():
+    """Each of the source's folders has another name in the target, and every file is different."""
+    print("full trees of the longest paths, with 10,000 destinations:", flush=True)
+    destinations = {f"{LONGEST_FOLDER}/ours-{i}": f"{LONGEST_FOLDER}/theirs-{i}" for i in range(MAX_DESTINATIONS)}
+    count = MAX_ITEMS - MAX_DESTINATIONS - 70
+    for tree, folders in [("sent-a", list(destinations)), ("sent-b", list(destinations.values()))]:
+        paths = [f"{folders[i % MAX_DESTINATIONS]}/{i}.txt" for i in range(count)]
+        fill(tree, paths, os.path.basename)
+    address = propose("sent-a", "sent-b")
+    assert count_entries(address, "copies") == count
+    send_branches(address, destinations)
+    assert count_entries(address, "destinations") == MAX_DESTINATIONS
+    assert timed("search all copies", 200, "GET", f"{address}/copies") == {"copies": []}
+    assert merge("sent-a", "sent-b", "keep_both", address)["identical"] == count
+
+
+def send_to_new_folders():
+    """The preview has few items, but their destinations need a full tree of folders."""
+    print("few files, each sent to the bottom of its own folders:", flush=True)
+    destinations = {f"{i}": f"{i}/{LONGEST_FOLDER}/file" for i in range(MAX_ITEMS // 63)}
+    fill("deep-a", destinations), fill("deep-b", [])
+    address = propose("deep-a", "deep-b")
+    send_branches(address, destinations)
+    assert merge("deep-a", "deep-b", "keep_both", address)["moved"] == len(destinations)
+
+    print("10,000 such destinations, which don't fit unless they're skipped:", flush=True)
+    destinations = {f"{i}": f"{i}/{LONGEST_FOLDER}/file" for i in range(MAX_DESTINATIONS)}
+    fill("deep-c", destinations), fill("deep-d", [])
+    address = propose("deep-c", "deep-d")
+    send_branches(address, destinations)
+    assert timed("refuse a preview", 409, "POST", f"{address}/previews")["error"] == "too_many_items"
+    assert merge("deep-c", "deep-d", "skip", address)["skipped"] == len(destinations)
 
 
 def make_folders():
@@ -166,6 +223,8 @@ with tempfile.TemporaryDirectory() as data:
         make_folders()
         merge_identical_trees()
         merge_onto_old_links()
+        send_every_branch()
+        send_to_new_folders()
         send_largest_file()
         print(next(line for line in open(f"/proc/{server.pid}/status") if "VmHWM" in line), end="")
     finally:
