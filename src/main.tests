@@ -1732,6 +1732,32 @@ test "every kind of write waits outside the store for a large merge, and reads d
   })
 }
 
+test "a merge is large if its destinations need many folders, however few items it has" {
+  set_time_limit(5m)
+  with_server(() => {
+    meg = log_in("meg")
+    for name in ["sales", "ops", "hr"] { add_tree(meg, name) }
+    merge = propose(meg, "sales", "ops")
+    for i in 0..160 {
+      expect meg.put("/trees/sales/folders/{i}", "").status() == 201
+      send(meg, merge, "{i}", "{i}{"/a".repeat(63)}")
+    }
+
+    shown = preview(meg, merge)
+    (applied, _) = tasks.all(
+      () => meg.post("{shown}/apply", "").status(),
+      () => {
+        _ = tasks.sleep(500ms)
+        expect meg.get("/trees/sales/folders/").status() == 200
+        upload_all(meg, "hr", ["late"])
+        expect meg.get("/trees/sales/folders/").status() == 307
+      },
+    )
+
+    expect applied == 200
+  })
+}
+
 test "writes go on after a large merge is refused, and a second one waits for the first" {
   set_time_limit(5m)
   with_server(() => {

@@ -191,9 +191,11 @@ pub fn find(state: State, id: Str, preview_id: Str) -> Preview {
   fail error.conflict("That isn't this merge's latest preview.", code: "stale_preview")
 }
 
-// How many items the merge's latest preview lists.
+// How many items the merge's latest preview lists, and how many folders its destinations may need.
 pub fn item_count(state: State, id: Str) -> Int {
-  state.steps.count_under(id) + state.set_aside.count_under(id)
+  var count = state.steps.count_under(id) + state.set_aside.count_under(id)
+  for row in state.destinations.all().under(id) { count += row.value().count("/") }
+  count
 }
 
 pub fn check_current(state: State, merge: Merge, basis: Basis) {
