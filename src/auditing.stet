@@ -52,6 +52,10 @@ fn is_shown_moving(state: State, id: Str, merge: Merge, place: Place) -> Bool {
 // Returns the paths that a merge doesn't make up: each landing path, and the folders above those.
 pub fn given_paths(state: State, id: Str, merge: Merge) -> Set<Text> {
   sent = merges.destinations_of(state, id)
-  sources = state.items.all().under(merge.source).keys()
-  paths.with_folders_above(sources.map(((_, path)) => destinations.landing_path(sent, path)))
+  var landing_paths = Set<Text>()
+  for row in state.items.all().under(merge.source) {
+    landing_paths.add(destinations.landing_path(sent, row.key().1))
+  }
+
+  paths.with_folders_above(landing_paths)
 }

@@ -1,6 +1,6 @@
 // Where the manager has sent the source's branches, and so where each item lands in the target.
 import json { Json }
-import ./paths { covers }
+import ./paths
 
 // The destinations for one merge, from a path in the source to one in the target.
 pub type Destinations = Map<Text, Text>
@@ -12,11 +12,20 @@ pub Destination is Json
 // `sent_to` is the `to` of an item's closest destination, and `path` is its landing path.
 pub data Landing { sent_to: Text, path: Text }
 
+// Whether `landing` is what the closest destination gives `path`.
+pub spec fn is_landing(sent: Destinations, path: Str, landing: Landing?) -> Bool {
+  at = paths.closest(sent, path) else return landing is none
+  landing is some(given)
+    and sent.get(at) == given.sent_to
+    and paths.is_rebased(path, at, given.sent_to, given.path)
+}
+
 // Returns none if no destination covers `path`, so that the item lands at its own path.
 pub fn landing(sent: Destinations, path: Str) -> Landing? {
+  claim is_landing(sent, path, result)
+
   at = try paths.closest(sent, path)
-  rest = if at == "" or at == path { path[at.size..] } else { path[at.size + 1..] }
-  Landing { sent_to: sent[at], path: paths.join(sent[at], rest) }
+  Landing { sent_to: sent[at], path: paths.rebase(path, at, sent[at]) }
 }
 
 pub fn landing_path(sent: Destinations, path: Str) -> Text { landing(sent, path)?.path else path }

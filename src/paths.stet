@@ -32,14 +32,30 @@ pub fn name(path: Str) -> Str {
   if path.find_last('/') is some(slash) { path[slash + 1..] } else { path }
 }
 
-// Returns the path that `rest` has inside `folder`. Either may be empty.
-pub fn join(folder: Str, rest: Str) -> Text {
-  if folder == "" or rest == "" { folder + rest } else { "{folder}/{rest}" }
-}
-
 // Whether `branch` is the item at `path`, or a folder above it.
 pub spec fn covers(branch: Str, path: Str) -> Bool {
   branch == "" or branch == path or (path.starts_with(branch) and path[branch.size] == '/')
+}
+
+// Whether `new` is `to`, followed by what comes after `from` in `path`.
+pub spec fn is_rebased(path: Str, from: Str, to: Str, new: Str) -> Bool {
+  if not covers(from, path) { return false }
+  if from == path { return new == to }
+  match (from == "", to == "") {
+    (true, true) => new == path
+    (true, false) => new == "{to}/{path}"
+    (false, true) => path == "{from}/{new}"
+    (false, false) => new == to + path[from.size..]
+  }
+}
+
+// Returns what `path` becomes if `from`, which is at or above it, is moved to `to`.
+pub fn rebase(path: Str, from: Str, to: Str) -> Text {
+  claim if covers(from, path) { is_rebased(path, from, to, result) }
+
+  if from == path { return to }
+  rest = if from == "" { path } else { path[from.size + 1..] }
+  if to == "" { rest } else { "{to}/{rest}" }
 }
 
 // Returns the key that's closest to `path`, of those at or above it.
@@ -58,15 +74,25 @@ pub fn closest<V>(by_path: Map<Text, V>, path: Str) -> Str? {
   none
 }
 
-pub fn with_folders_above(items: [Text]) -> Set<Text> {
+pub fn with_folders_above(items: Set<Text>) -> Set<Text> {
   claim every branch: Text {
     result.has(branch) == any path in items { covers(branch, path) }
   }
 
   var all = Set<Text>()
   for path in items {
+    invariant every branch: Text {
+      all.has(branch) == any done in items { not _rest.has(done) and covers(branch, done) }
+    }
+
+    // Once it meets a folder that's there already, so are all of those above.
+    spec earlier = all
     var branch: Str = path
     while not all.has(branch) {
+      invariant covers(branch, path) and every other: Text {
+        all.has(other) == (earlier.has(other) or (covers(other, path) and other.size > branch.size))
+      }
+
       all.add(branch)
       branch = parent(branch) else break
     }

@@ -5,7 +5,7 @@ import json { Json }
 import ./choices { Choice, Choices, Ruling }
 import ./clashes { Clash, Content }
 import ./collisions { collides }
-import ./destinations { Landing }
+import ./destinations { Destinations, Landing }
 import ./paths { covers }
 import ./state { Place }
 
@@ -16,6 +16,33 @@ pub data Listing {
   old_paths: Set<Text> = Set(),          // those of either kind that still lead to an item
   file_links: Map<Text, Place> = Map(),  // where a request for a file is sent instead, by old path
   landings: Map<Text, Landing> = Map(),  // for each item that a destination covers, by path
+}
+
+// Whether each item's landing is the one that its closest destination gives.
+pub spec fn Listing.follows(self, sent: Destinations) -> Bool {
+  every path, _ in @items { destinations.is_landing(sent, path, @landings.get(path)) }
+}
+
+pub fn Listing.with_landings(take self, sent: Destinations) -> Listing {
+  claim result.follows(sent)
+    and identical(result, Listing { ..old self, landings: result.landings })
+  claim if sent.is_empty() { result.landings.is_empty() }
+
+  var landings = Map<Text, Landing>()
+  for path, _ in @items {
+    invariant if sent.is_empty() { landings.is_empty() }
+    invariant every done, _ in @items {
+      if _rest.has(done) {
+        not landings.has(done)
+      } else {
+        destinations.is_landing(sent, done, landings.get(done))
+      }
+    }
+
+    if destinations.landing(sent, path) is some(landing) { landings[path] = landing }
+  }
+
+  Listing { ..self, landings }
 }
 
 // Returns the landing path of the source's item at `path`.
@@ -307,21 +334,19 @@ pub spec fn Plan.keeps_items_apart(self, source: Listing) -> Bool {
   }
 }
 
-// Whether an item that shares the fate of a folder above it keeps its place inside that folder.
+// Whether the item at `path` keeps its place inside `folder`, if it's in it and shares its fate.
+pub spec fn goes_along(source: Listing, folder: Str, above: Step, path: Str, step: Step) -> Bool {
+  (top, below) = (course(source, folder, above), course(source, path, step))
+  folder_to = above.to else return true
+  if not covers(top, below) or step.outcome != above.outcome { return true }
+  step.to is some(to) and paths.is_rebased(below, top, folder_to, to)
+}
+
+// Whether what's in a folder goes along with it, in the source and among what's set aside.
 pub spec fn Plan.keeps_folders_together(self, source: Listing) -> Bool {
   opaque
   ours = every folder, above in @steps {
-    every path, step in @steps {
-      (top, below) = (course(source, folder, above), course(source, path, step))
-      if covers(top, below) and step.outcome == above.outcome and above.to is some(folder_to) {
-        step.to is some(to)
-          and if top == "" and below != "" and folder_to != "" {
-            to == "{folder_to}/{below}"
-          } else {
-            to == folder_to + below[top.size..]
-          }
-      }
-    }
+    every path, step in @steps { goes_along(source, folder, above, path, step) }
   }
 
   ours and every folder, folder_to in @set_aside {
@@ -405,11 +430,14 @@ pub fn plan(source: Listing, target: Listing, chosen: Choices) -> Plan {
   }
 
   if collisions.find(source, target, chosen) is some(path) { fail Collision { path } }
-  landing_paths = source.landings.map((_, landing) => copy landing.path)
-  var names = Names { reserved: paths.with_folders_above(target.old_paths.keys() + landing_paths) }
+  var names = Names { reserved: paths_to_avoid(source, target) }
   var steps = Map<Text, Step>(), overruled = Set<Text>()
   losers = names.reserve(source, target, "Displaced", "")
   for path, content in source.items {
+    invariant every done, step in steps {
+      step.governed_by == choices.governing(chosen, done) and obeys(step, done, source, target)
+    }
+
     invariant every done, step in steps {
       if step.outcome == :moved
           and step.content != :folder
@@ -444,7 +472,7 @@ pub fn plan(source: Listing, target: Listing, chosen: Choices) -> Plan {
     outcome = outcome_of(met, governed_by?.choice) else fail Undecided { path }
     to: Text? = match (outcome, met) {
       (:skipped, _) => none
-      (:displaced, _) => paths.join("{losers}/{source.name}", path)
+      (:displaced, _) => paths.rebase(path, "", "{losers}/{source.name}")
       (:renamed, :conflict(at)) => {
         is_file = content != :folder and at == lands_at
         names.renamed(source, target, at, is_file) + lands_at[at.size..]
@@ -466,6 +494,17 @@ pub fn plan(source: Listing, target: Listing, chosen: Choices) -> Plan {
   }
 
   made = Plan { steps, set_aside: set_aside(target, overruled, "{losers}/{target.name}") }
+  prove every path, step in made.steps {
+    if step.to is not none { collisions.is_leaving(source, chosen, path) }
+  }
+
+  prove every a, first in made.steps {
+    every b, second in made.steps {
+      if source.is_tree() { lands_clear(source, a, first, b, second) }
+    }
+  }
+
+  prove if are_two_trees(source, target) { not is_beaten(target, made.steps, "") }
   prove if are_two_trees(source, target) {
     made.makes_up_free_paths(source, target)
       and made.keeps_items_apart(source)
@@ -477,17 +516,84 @@ pub fn plan(source: Listing, target: Listing, chosen: Choices) -> Plan {
   made
 }
 
-// A plan is refused just when the list of clashes has one that's undecided. That list leaves out
-// what's inside a folder that meets a file, but a choice for the folder covers it.
+// Unless there's a collision, a plan is refused just when the list of clashes has one that's
+// undecided. That list leaves out what's inside a folder that meets a file, but a choice for the
+// folder covers it.
 pub proof fn refused_just_when_a_clash_is_undecided(
   source: Listing,
   target: Listing,
   chosen: Choices,
+  sent: Destinations,
 ) {
-  require source.is_tree()
-  claim (plan(source, target, chosen) fails _) == any path, ours in source.items {
+  require source.is_tree(), source.follows(sent)
+  require every path, _ in source.landings { not path.starts_with("/") }
+  claim (plan(source, target, chosen) fails Collision(_))
+    or (plan(source, target, chosen) fails _) == has_undecided_clash(source, target, chosen)
+
+  prove every path, content in source.items {
+    if conflicts(source, target, path, content)
+        and choices.governing(chosen, path) is none
+        and not collides(source, target, chosen, path) {
+      has_undecided_clash(source, target, chosen)
+    }
+  } by {
+    conflict_is_listed(source, target, chosen, sent, path, content)
+  }
+}
+
+pub spec fn has_undecided_clash(source: Listing, target: Listing, chosen: Choices) -> Bool {
+  any path, ours in source.items {
     clash_at(source, target, path, ours) is some(clash)
       and clash.is_undecided(choices.governing(chosen, path))
+  }
+}
+
+// An item that's moved or identical ends at the path that its closest destination gives, or at its
+// own if it has none.
+pub proof fn items_end_where_they_were_sent(
+  source: Listing,
+  target: Listing,
+  chosen: Choices,
+  sent: Destinations,
+) {
+  require source.follows(sent)
+  claim if plan(source, target, chosen) returns made {
+    every path, step in made.steps {
+      if step.outcome is :moved | :identical {
+        step.to is some(to) and match paths.closest(sent, path) {
+          none => to == path
+          some(at) => sent.get(at) is some(sent_to) and paths.is_rebased(path, at, sent_to, to)
+        }
+      }
+    }
+  }
+}
+
+// Whether the target's item at `at` can stay where it is, once `step` has put an item at `to`.
+pub spec fn is_unharmed(at: Str, theirs: Content, step: Step, to: Str) -> Bool {
+  if at == to {
+    return theirs == step.content and (theirs == :folder or step.outcome == :identical)
+  }
+
+  (theirs == :folder or not covers(at, to)) and (step.content == :folder or not covers(to, at))
+}
+
+// Whatever the destinations, nothing that stays in the target is overwritten, and an identical
+// file's twin is among what stays. `keeps_items_apart` says the same of what's moved.
+pub proof fn nothing_is_overwritten(source: Listing, target: Listing, chosen: Choices) {
+  require are_two_trees(source, target)
+  claim if plan(source, target, chosen) returns made {
+    every _, step in made.steps {
+      every at, theirs in target.items {
+        if step.to is some(to) {
+          if made.set_aside.has(at) {
+            not (step.outcome == :identical and at == to)
+          } else {
+            is_unharmed(at, theirs, step, to)
+          }
+        }
+      }
+    }
   }
 }
 
@@ -525,6 +631,25 @@ fn is_within_any(path: Str, branches: Set<Text>) -> Bool {
   }
 
   true
+}
+
+// Returns what a made-up name has to avoid, besides the items of both trees.
+fn paths_to_avoid(source: Listing, target: Listing) -> Set<Text> {
+  claim every branch: Text {
+    result.has(branch)
+      == ((any path in target.old_paths { covers(branch, path) })
+        or any _, landing in source.landings { covers(branch, landing.path) })
+  }
+
+  var taken = copy target.old_paths
+  for _, landing in source.landings { taken.add(landing.path) }
+  prove every path in target.old_paths { taken.has(path) }
+  prove every _, landing in source.landings { taken.has(landing.path) }
+  prove every path in taken {
+    target.old_paths.has(path) or any _, landing in source.landings { landing.path == path }
+  }
+
+  paths.with_folders_above(taken)
 }
 
 // `reserved` has the paths that a plan has made up, and those at or above an old path or a landing

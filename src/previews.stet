@@ -1,6 +1,5 @@
 // A preview is a plan that's been saved, along with the versions of what it was made from.
 import error
-import ./destinations { Destinations }
 import ./merges
 import ./paths
 import ./planning { Collision, Listing, Plan, Undecided }
@@ -19,7 +18,7 @@ pub fn draft(state: State, id: Str, max_items: Int = max_items_per_tree) -> Draf
       and identical(
         result.plan,
         planning.plan(
-          with_landings(listing(state, stored.source), merges.destinations_of(state, id)),
+          listing(state, stored.source).with_landings(merges.destinations_of(state, id)),
           listing(state, stored.target),
           merges.choices_of(state, id),
         ),
@@ -27,7 +26,7 @@ pub fn draft(state: State, id: Str, max_items: Int = max_items_per_tree) -> Draf
   }
 
   merge = merges.find_open(state, id)
-  source = with_landings(listing(state, merge.source), merges.destinations_of(state, id))
+  source = listing(state, merge.source).with_landings(merges.destinations_of(state, id))
   target = listing(state, merge.target)
   plan = planning.plan(source, target, merges.choices_of(state, id)) catch refusal {
     fail match refusal {
@@ -86,14 +85,6 @@ fn listing(state: State, tree: Str) -> Listing {
   }
 
   listed
-}
-
-fn with_landings(take source: Listing, sent: Destinations) -> Listing {
-  for path, _ in source.items {
-    if destinations.landing(sent, path) is some(landing) { source.landings[path] = landing }
-  }
-
-  source
 }
 
 fn live_old_paths(state: State, tree: Str) -> Set<Text> {

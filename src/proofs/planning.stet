@@ -1,6 +1,6 @@
 // Why the paths that a plan makes up are sound. Each is at or below a new name, which is the folder
-// for losers or a renamed item's. Neither tree has a new name, and the source has all that's above
-// it, so no new name is inside another, and nothing that was there before is inside one.
+// for losers or a renamed item's. No landing path is at or below a new name, and all that's above
+// it holds one, so no new name is inside another, and nothing else lands inside one.
 part of planning
 
 spec fn has_no_slash_from(path: Str, start: Int) -> Bool {
@@ -26,6 +26,13 @@ spec fn Names.is_sound(self, source: Listing, target: Listing, losers: Str) -> B
         if covers(branch, path) { @reserved.has(branch) }
       }
     })
+    and (every path, _ in source.items {
+      every branch: Text {
+        if covers(branch, source.landing(path)) {
+          @reserved.has(branch) or source.items.has(branch)
+        }
+      }
+    })
     and every path, new in @renames {
       @reserved.has(new)
         and new != losers
@@ -45,16 +52,21 @@ spec fn is_named_by(
   step: Step,
 ) -> Bool {
   to = step.to else return step.outcome == :skipped
+  lands_at = source.landing(path)
   match step.outcome {
-    :displaced => path != "" and to == "{losers}/{source.name}/{path}"
+    :displaced => if path == "" {
+      to == "{losers}/{source.name}"
+    } else {
+      to == "{losers}/{source.name}/{path}"
+    }
     :renamed => match encounter(source, target, path, step.content) {
-      :conflict(at) => is_in_the_way(target, at, path, step.content)
+      :conflict(at) => is_in_the_way(target, at, lands_at, step.content)
         and names.renames.get(at) is some(new)
-        and to == new + path[at.size..]
-      :old_link => names.renames.get(path) == to
+        and to == new + lands_at[at.size..]
+      :old_link => names.renames.get(lands_at) == to
       :free | :twin => false
     }
-    :moved | :identical => to == path
+    :moved | :identical => to == lands_at
     :skipped => false
   }
 }
@@ -96,12 +108,20 @@ spec fn is_sound_step(
     and is_named_by(names, losers, source, target, path, step)
 }
 
-// Whether `name` is new, and all that's above it but perhaps the root is a folder in the source,
-// and no file in the target.
+// Whether the first item is no file that's in the second one's way, unless one of them is skipped.
+spec fn lands_clear(source: Listing, a: Str, first: Step, b: Str, second: Step) -> Bool {
+  first.to is none
+    or second.to is none
+    or first.content == :folder
+    or (source.landing(a) != "" and (a == b or not covers(source.landing(a), source.landing(b))))
+}
+
+// Whether `name` is new, and all that's above it but perhaps the root holds a landing path, and is
+// no file in the target.
 spec fn is_graft(source: Listing, target: Listing, name: Str) -> Bool {
   is_new(source, target, name) and every branch: Text {
     if covers(branch, name) and branch != name and branch != "" {
-      source.items.get(branch) == :folder and target.items.get(branch) is not some(:file(_))
+      holds_a_landing_path(source, branch) and target.items.get(branch) is not some(:file(_))
     }
   }
 }
@@ -117,15 +137,30 @@ spec fn graft_of(
 ) -> Text {
   renamed = match encounter(source, target, path, step.content) {
     :conflict(at) => names.renames.get(at)
-    else => names.renames.get(path)
+    else => names.renames.get(source.landing(path))
   }
 
   if step.outcome == :renamed and renamed is some(new) { new } else { losers }
 }
 
+proof fn below_a_new_name_is_new(source: Listing, target: Listing, name: Str, below: Str) {
+  require are_two_trees(source, target), is_new(source, target, name), covers(name, below)
+  claim is_new(source, target, below)
+}
+
 proof fn below_a_graft_is_free(source: Listing, target: Listing, graft: Str, path: Str) {
   require are_two_trees(source, target), is_graft(source, target, graft), covers(graft, path)
   claim is_free(source, target, path)
+
+  prove every branch: Text {
+    if covers(graft, branch) { is_new(source, target, branch) }
+  } by {
+    below_a_new_name_is_new(source, target, graft, branch)
+  }
+
+  prove every branch: Text {
+    if covers(branch, path) { covers(graft, branch) or covers(branch, graft) }
+  }
 }
 
 proof fn step_is_grafted(
@@ -141,14 +176,23 @@ proof fn step_is_grafted(
   spec graft = graft_of(names, losers, source, target, path, step)
   claim if step.outcome is :renamed | :displaced {
     is_graft(source, target, graft)
-      and is_beside(graft, path)
+      and is_beside(graft, source.landing(path))
       and step.to is some(to)
       and covers(graft, to)
       and is_free(source, target, to)
   }
 
   to = step.to else return
-  if step.outcome == :displaced { below_a_graft_is_free(source, target, graft, to) }
+  if step.outcome is not :renamed | :displaced { return }
+  prove is_new(source, target, graft) and covers(graft, to)
+  prove is_beside(graft, source.landing(path))
+  prove every branch: Text {
+    if covers(branch, graft) and branch != graft and branch != "" {
+      holds_a_landing_path(source, branch)
+    }
+  }
+
+  below_a_graft_is_free(source, target, graft, to)
 }
 
 proof fn steps_stay_apart(
@@ -163,8 +207,10 @@ proof fn steps_stay_apart(
 ) {
   require is_sound_step(names, losers, source, target, a, first)
   require is_sound_step(names, losers, source, target, b, second)
+  require lands_clear(source, a, first, b, second)
   claim if first.to is some(a_to) and second.to is some(b_to) and covers(a_to, b_to) {
-    covers(a, b)
+    covers(course(source, a, first), course(source, b, second))
+      and (first.content == :folder or a == b)
   }
 
   a_to = first.to else return
@@ -174,13 +220,39 @@ proof fn steps_stay_apart(
   b_graft = graft_of(names, losers, source, target, b, second)
   step_is_grafted(names, losers, source, target, a, first)
   step_is_grafted(names, losers, source, target, b, second)
-  if first.outcome is :moved | :identical { return }
+  if first.outcome is :moved | :identical {
+    if second.outcome is :renamed | :displaced { branches_nest(a_to, b_graft, b_to) }
+    prove covers(source.landing(a), source.landing(b))
+    return
+  }
 
   // Both grafts are at or above `b_to`, and no graft is inside another, so they're the same one.
   prove second.outcome is :renamed | :displaced
   branches_nest(a_graft, a_to, b_to)
   branches_nest(a_graft, b_graft, b_to)
+  prove a_graft == b_graft
   prove first.outcome == second.outcome
+  if first.outcome == :displaced {
+    prove covers(a, b)
+  } else {
+    prove covers(source.landing(a), source.landing(b))
+  }
+}
+
+proof fn steps_stay_together(
+  names: Names,
+  losers: Str,
+  source: Listing,
+  target: Listing,
+  a: Str,
+  first: Step,
+  b: Str,
+  second: Step,
+) {
+  require is_sound_step(names, losers, source, target, a, first)
+  require is_sound_step(names, losers, source, target, b, second)
+  require lands_clear(source, a, first, b, second), a != b or first == second
+  claim goes_along(source, a, first, b, second)
 }
 
 proof fn step_avoids_set_aside(
@@ -219,6 +291,10 @@ proof fn new_paths_are_sound(
 
   require every path, to in made.set_aside { to == "{losers}/{target.name}/{path}" }
   require not made.set_aside.has("")
+  require every a, first in made.steps {
+    every b, second in made.steps { lands_clear(source, a, first, b, second) }
+  }
+
   claim made.makes_up_free_paths(source, target)
   claim made.keeps_items_apart(source)
   claim made.keeps_folders_together(source)
@@ -231,18 +307,19 @@ proof fn new_paths_are_sound(
 
   prove every a, first in made.steps {
     every b, second in made.steps {
-      if first.to is some(a_to) and second.to is some(b_to) and covers(a_to, b_to) { covers(a, b) }
+      if first.to is some(a_to) and second.to is some(b_to) and covers(a_to, b_to) {
+        covers(course(source, a, first), course(source, b, second))
+          and (first.content == :folder or a == b)
+      }
     }
   } by {
     steps_stay_apart(names, losers, source, target, a, first, b, second)
   }
 
   prove every a, first in made.steps {
-    every b, second in made.steps {
-      if covers(a, b) and first.outcome == second.outcome and first.to is some(a_to) {
-        second.to is some(b_to) and b_to == a_to + b[a.size..]
-      }
-    }
+    every b, second in made.steps { goes_along(source, a, first, b, second) }
+  } by {
+    steps_stay_together(names, losers, source, target, a, first, b, second)
   }
 
   prove every path, step in made.steps {
@@ -254,4 +331,76 @@ proof fn new_paths_are_sound(
   } by {
     step_avoids_set_aside(names, losers, source, target, path, step, theirs, aside)
   }
+}
+
+// ## Conflicts and the list of clashes
+
+// Returns the size of the folder above `path` that lands at `at`, which is above `landed`.
+spec fn origin_of(path: Str, from: Str, to: Str, landed: Str, at: Str) -> Int {
+  if at == to { from.size } else { path.size - (landed.size - at.size) }
+}
+
+proof fn folders_land_above(path: Str, from: Str, to: Str, landed: Str, at: Str) {
+  require paths.is_rebased(path, from, to, landed), covers(to, at), covers(at, landed), at != landed
+  require not path.starts_with("/")
+
+  spec end = origin_of(path, from, to, landed, at)
+  claim 0 <= end < path.size
+    and (end == 0 or path[end] == '/')
+    and covers(path[..end], path)
+    and paths.is_rebased(path[..end], from, to, at)
+}
+
+// A conflict is either listed, or is below a folder that's listed as meeting a file.
+proof fn conflict_is_listed(
+  source: Listing,
+  target: Listing,
+  chosen: Choices,
+  sent: Destinations,
+  path: Str,
+  content: Content,
+) {
+  require source.is_tree(), source.follows(sent), source.items.get(path) == content
+  require conflicts(source, target, path, content), choices.governing(chosen, path) is none
+  require not collides(source, target, chosen, path)
+  require not (source.landings.has(path) and path.starts_with("/"))
+  claim has_undecided_clash(source, target, chosen)
+
+  if clash_at(source, target, path, content) is not none { return }
+  lands_at = source.landing(path)
+  prove target.file_above(lands_at) is not none
+  at = target.file_above(lands_at) else return
+  prove destinations.is_landing(sent, path, source.landings.get(path))
+  if paths.closest(sent, path) is some(from) and source.landings.get(path) is some(landing) {
+    prove covers(landing.sent_to, lands_at)
+    branches_nest(landing.sent_to, at, lands_at)
+    folders_land_above(path, from, landing.sent_to, lands_at, at)
+    folder = path[..origin_of(path, from, landing.sent_to, lands_at, at)]
+    prove source.items.get(folder) == :folder
+    prove paths.closest(sent, folder) == from
+    prove destinations.is_landing(sent, folder, source.landings.get(folder))
+    prove source.landing(folder) == at
+    folder_is_listed(source, target, chosen, path, folder)
+  } else {
+    prove source.items.get(at) == :folder
+    prove paths.closest(sent, at) is none
+    prove source.landing(at) == at
+    folder_is_listed(source, target, chosen, path, at)
+  }
+}
+
+proof fn folder_is_listed(
+  source: Listing,
+  target: Listing,
+  chosen: Choices,
+  path: Str,
+  folder: Str,
+) {
+  require covers(folder, path), choices.governing(chosen, path) is none
+  require source.items.get(folder) == :folder
+  require target.items.get(source.landing(folder)) is some(:file(_))
+  claim has_undecided_clash(source, target, chosen)
+
+  prove choices.governing(chosen, folder) is none
+  prove clash_at(source, target, folder, :folder) == :folder_meets_file
 }
