@@ -81,10 +81,6 @@ pub fn with_folders_above(items: Set<Text>) -> Set<Text> {
 
   var all = Set<Text>()
   for path in items {
-    invariant every branch: Text {
-      all.has(branch) == any done in items { not _rest.has(done) and covers(branch, done) }
-    }
-
     // Once it meets a folder that's there already, so are all of those above.
     spec earlier = all
     var branch: Str = path

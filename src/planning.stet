@@ -30,7 +30,6 @@ pub fn Listing.with_landings(take self, sent: Destinations) -> Listing {
 
   var landings = Map<Text, Landing>()
   for path, _ in @items {
-    invariant if sent.is_empty() { landings.is_empty() }
     invariant every done, _ in @items {
       if _rest.has(done) {
         not landings.has(done)
@@ -63,10 +62,6 @@ pub fn Listing.file_above(self, path: Str) -> Str? {
   }
 
   for end in 0..path.size {
-    invariant every at, content in @items {
-      if at.size < end and covers(at, path) { content == :folder }
-    }
-
     if end > 0 and path[end] != '/' { continue }
     if @items.get(path[..end]) is some(:file(_)) { return path[..end] }
   }

@@ -73,11 +73,6 @@ spec fn is_named_by(
 
 // ## Paths
 
-proof fn branches_nest(a: Str, b: Str, path: Str) {
-  claim if covers(a, b) and covers(b, path) { covers(a, path) }
-  claim if covers(a, path) and covers(b, path) { covers(a, b) or covers(b, a) }
-}
-
 proof fn folders_reach_up(listing: Listing, branch: Str, path: Str) {
   require every item, _ in listing.items {
     listing.items.get(paths.parent(item) else "") == :folder
@@ -143,24 +138,9 @@ spec fn graft_of(
   if step.outcome == :renamed and renamed is some(new) { new } else { losers }
 }
 
-proof fn below_a_new_name_is_new(source: Listing, target: Listing, name: Str, below: Str) {
-  require are_two_trees(source, target), is_new(source, target, name), covers(name, below)
-  claim is_new(source, target, below)
-}
-
 proof fn below_a_graft_is_free(source: Listing, target: Listing, graft: Str, path: Str) {
   require are_two_trees(source, target), is_graft(source, target, graft), covers(graft, path)
   claim is_free(source, target, path)
-
-  prove every branch: Text {
-    if covers(graft, branch) { is_new(source, target, branch) }
-  } by {
-    below_a_new_name_is_new(source, target, graft, branch)
-  }
-
-  prove every branch: Text {
-    if covers(branch, path) { covers(graft, branch) or covers(branch, graft) }
-  }
 }
 
 proof fn step_is_grafted(
@@ -184,13 +164,7 @@ proof fn step_is_grafted(
 
   to = step.to else return
   if step.outcome is not :renamed | :displaced { return }
-  prove is_new(source, target, graft) and covers(graft, to)
   prove is_beside(graft, source.landing(path))
-  prove every branch: Text {
-    if covers(branch, graft) and branch != graft and branch != "" {
-      holds_a_landing_path(source, branch)
-    }
-  }
 
   below_a_graft_is_free(source, target, graft, to)
 }
@@ -220,16 +194,10 @@ proof fn steps_stay_apart(
   b_graft = graft_of(names, losers, source, target, b, second)
   step_is_grafted(names, losers, source, target, a, first)
   step_is_grafted(names, losers, source, target, b, second)
-  if first.outcome is :moved | :identical {
-    if second.outcome is :renamed | :displaced { branches_nest(a_to, b_graft, b_to) }
-    prove covers(source.landing(a), source.landing(b))
-    return
-  }
+  if first.outcome is :moved | :identical { return }
 
   // Both grafts are at or above `b_to`, and no graft is inside another, so they're the same one.
   prove second.outcome is :renamed | :displaced
-  branches_nest(a_graft, a_to, b_to)
-  branches_nest(a_graft, b_graft, b_to)
   prove a_graft == b_graft
   prove first.outcome == second.outcome
   if first.outcome == :displaced {
@@ -368,18 +336,13 @@ proof fn conflict_is_listed(
 
   if clash_at(source, target, path, content) is not none { return }
   lands_at = source.landing(path)
-  prove target.file_above(lands_at) is not none
   at = target.file_above(lands_at) else return
   prove destinations.is_landing(sent, path, source.landings.get(path))
   if paths.closest(sent, path) is some(from) and source.landings.get(path) is some(landing) {
-    prove covers(landing.sent_to, lands_at)
-    branches_nest(landing.sent_to, at, lands_at)
     folders_land_above(path, from, landing.sent_to, lands_at, at)
     folder = path[..origin_of(path, from, landing.sent_to, lands_at, at)]
     prove source.items.get(folder) == :folder
     prove paths.closest(sent, folder) == from
-    prove destinations.is_landing(sent, folder, source.landings.get(folder))
-    prove source.landing(folder) == at
     folder_is_listed(source, target, chosen, path, folder)
   } else {
     prove source.items.get(at) == :folder
@@ -400,7 +363,4 @@ proof fn folder_is_listed(
   require source.items.get(folder) == :folder
   require target.items.get(source.landing(folder)) is some(:file(_))
   claim has_undecided_clash(source, target, chosen)
-
-  prove choices.governing(chosen, folder) is none
-  prove clash_at(source, target, folder, :folder) == :folder_meets_file
 }
