@@ -12,9 +12,9 @@
 4. Applying a preview does just what it showed, all at once or not at all.
 5. A merge never loses a file, from either tree.
 6. An old path leads to where its item is now, however many merges later, unless a merge has landed an
-   item there, or made a folder there to hold a landing path. A name that a merge makes up never takes one.
-   While an old path leads to a file, a merge puts another file there only if `prefer_source` governs
-   that other file.
+   item there, or made a folder there to hold a landing path. A name that a merge makes up never takes
+   one. While an old path leads to a file, a merge puts another file there only if `prefer_source`
+   governs that other file.
 7. Only a manager can merge, and only members can see or change a tree.
 8. Paging through a folder that isn't changing ends, and shows each item exactly once, by an old path
    as by the present one.

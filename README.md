@@ -1,8 +1,9 @@
 # Merging two folder trees
 
 An HTTP file store in which members upload and browse files, and a manager pours one tree into
-another. The manager sees where the trees clash, makes choices for whole branches or single items,
-previews the result and applies it. No file is lost, and old paths redirect to the new locations.
+another. The manager sends branches to where they belong, sees where the trees clash, makes choices for
+whole branches or single items, previews the result and applies it. No file is lost, and old paths
+redirect to the new locations.
 
 ## Running it
 
@@ -33,6 +34,23 @@ api /merges/$merge/previews/$preview/apply -X POST
 api /trees/sales/files/docs/plan.txt  # "the sales plan", from ops's "docs/plan (from sales).txt"
 ```
 
+### Finding a branch, and sending it
+
+Here hr's `Finance` is ops's `Accounts`. Nothing clashes, so a merge would leave second copies. The
+list of copies shows where the branch belongs, and shrinks once it's been sent there.
+
+```sh
+api /trees --json '{"name":"hr"}'
+api /trees/hr/files/Finance/1.pdf -X PUT --data-binary one
+api /trees/ops/files/Accounts/1.pdf -X PUT --data-binary one
+
+merge=$(api /merges --json '{"source":"hr","target":"ops"}' | field '["id"]')
+api /merges/$merge/copies   # {"copies":[{"path":"Finance/1.pdf","copy_at":"Accounts/1.pdf"}]}
+api /merges/$merge/destinations/Finance -X PUT --json '{"to":"Accounts"}'
+api /merges/$merge/copies   # {"copies":[]}
+api /merges/$merge/clashes  # Finance/1.pdf is identical, and lands at Accounts/1.pdf
+```
+
 ## Routes
 
 `PATH` may have slashes. The root's path is empty, as in `/trees/ops/folders/`. A list takes `limit`
@@ -50,10 +68,13 @@ api /trees/sales/files/docs/plan.txt  # "the sales plan", from ops's "docs/plan 
 | `PUT`, `GET`, `DELETE /trees/TREE/folders/PATH` | member | Makes a folder, lists it, or deletes an empty one |
 | `POST /merges`, `DELETE /merges/ID` | manager | Proposes to merge `source` into `target`, or withdraws that |
 | `GET /merges`, `GET /merges/ID` | member | Shows merges, each with its latest preview's counts, and whether that `is_stale` |
-| `GET /merges/ID/clashes` | member | Lists what's `identical`, `differing`, `file_meets_folder`, `folder_meets_file` or `old_link`. Filter by `kind`, or `undecided=true` |
+| `GET /merges/ID/clashes` | member | Lists what's `identical`, `differing`, `file_meets_folder`, `folder_meets_file` or `old_link`, each with the source's `path` and where it `lands_at`. Filter by `kind`, or `undecided=true` |
+| `GET /merges/ID/copies` | member | Lists each source file whose contents the target has, but not at its landing path. `copy_at` is the first path that has them. Empty files are left out |
+| `PUT`, `DELETE /merges/ID/destinations/PATH` | manager | Sends a source item and all below it `to` another path in the target, or clears that |
+| `GET /merges/ID/destinations` | member | Lists the destinations |
 | `PUT`, `DELETE /merges/ID/choices/PATH` | manager | Sets or clears the `choice` for a source item and all below it |
 | `GET /merges/ID/choices` | member | Lists the choices |
-| `POST /merges/ID/previews` | manager | Makes a preview, or fails with 409 `undecided` if a conflict has no choice |
+| `POST /merges/ID/previews` | manager | Makes a preview, or fails with 409 `collision`, or else `undecided` if a conflict has no choice |
 | `GET /merges/ID/previews/ID/items` | member | Lists each source item's outcome, new path and governing choice. Filter by `outcome` |
 | `GET /merges/ID/previews/ID/set-aside` | member | Lists the target's items that give way |
 | `POST /merges/ID/previews/ID/apply` | manager | Applies it, or fails with 409 `stale_preview` |
@@ -73,7 +94,12 @@ chooses it, and it only works for downloading again.
 
 ## What a merge does with a source file
 
-| Closest choice | Its path is free | The target has the same file | It conflicts |
+An item's *landing path* is the `to` of the closest destination at or above it, followed by the rest of
+its own path. With no destination, it's the item's own path. Either path of a destination may be the
+root's, and `to` needn't exist. Choices are made on the source's paths, and an item follows its closest
+choice and its closest destination independently.
+
+| Closest choice | Its landing path is free | The target has the same file | It conflicts |
 |-|-|-|-|
 | none | moved | identical | no preview is made |
 | `keep_both` | moved | identical | renamed, as in `plan (from sales).txt` |
@@ -81,13 +107,19 @@ chooses it, and it only works for downloading again.
 | `prefer_target` | moved | identical | displaced, to `Displaced/SOURCE/PATH` in the target |
 | `skip` | skipped | skipped | skipped |
 
-Skipped files stay in the source, and can be merged later. All the others leave it.
+Skipped files stay in the source, and can be merged later. All the others leave it. A moved or
+identical file ends at its landing path, and a renamed one's name is made from that. A displaced one's
+PATH is its own in the source. Missing folders are made, and folders that land at one path combine.
 
-A source file also conflicts if the target has no item at its path, but that's an old path which
+Leaving skipped items aside, it's a `collision` if a file would land at the root, or at or above another
+item's landing path, or if an item's closest destination is below one of the target's files. Change the
+destination, or `skip` an item that's involved. No other choice settles it.
+
+A source file also conflicts if the target has no item at its landing path, but that's an old path which
 still leads to another file, whatever the two hold. The clash is an `old_link`, and its `leads_to` has
 the `tree` and `path` where the link leads now. With `prefer_source`, the file takes the link over and
-nothing is set aside. Any other choice leaves the link as it was. Folders still combine, so a source
-folder takes a folder's old path with no choice.
+nothing is set aside. Any other choice leaves the link as it was. Folders still combine, so a folder
+that lands at a folder's old path, or is made there to hold a landing path, takes it with no choice.
 
 ## Limits
 
@@ -97,58 +129,74 @@ member's uploads may come to 1 TiB and a million files. Applying a merge of a fu
 drops a change that keeps another waiting for 10 s, so a large merge holds new writes back until it's
 done. If one slips past, the merge may get 503 and change nothing, and can be applied again.
 
+There's no limit on destinations. With 10,000 of them, on full trees of the longest paths, a page of
+clashes or copies took under 1 s, a preview 5 to 8 s, and applying it 20 s.
+
 ## What's proved, and what's tested
 
 **Proved,** for calls that don't panic, and taking the server's and the store's libraries on trust:
 - A plan has exactly one outcome for each source item: the one in the table above, for the closest
   choice. Each of its five counts is the number of files with that outcome.
-- A plan is made unless a conflict has no choice, which is just when some clash passes the test that
-  `undecided=true` uses. Listing the clashes, and turning that failure into a 409, are only tested.
+- A plan gives each moved or identical item the path that its closest destination gives, or its own
+  if it has none. That its old path then leads there is left to the checks below.
+- A plan is refused for a collision just if there is one, and names an item that's involved. With no
+  destinations, there's none.
+- Otherwise a plan is made unless a conflict has no choice, which is just when some clash passes the
+  test that `undecided=true` uses. Listing the clashes, and turning either failure into a 409, are only
+  tested.
 - A plan gives a source file the path of a link to another file only if `prefer_source` governs it.
 - A target's item is set aside just if it, or a folder above it, is in the way of something that's
-  moved. So a moved folder never lands on a file, and nothing is moved in below one.
-- The path that's made up for a renamed, displaced or set-aside item is in neither tree, and isn't
-  below a file. Neither it nor a folder that's made for it is an old path that still leads to an item,
-  unless the source has that folder. No two items get the same path, and an item with the same outcome
-  as its folder keeps its place inside it. How the new names are spelled is only tested.
-- A preview is planned from just the stored items, links and choices, and saving it stores the whole
-  plan, with nothing left of the one before. That the route passes the one to the other is only
-  tested, and so is finding where a link leads.
+  moved. Whatever the destinations, a plan puts nothing on or below a file that stays, except an
+  identical file on its twin, and that twin is never set aside.
+- The path that's made up for a renamed, displaced or set-aside item is in neither tree, isn't below
+  one of the target's files, and has no landing path at or below it. Neither it nor a folder that's made
+  for it is an old path that still leads to an item, unless that folder holds a landing path. How the
+  new names are spelled is only tested.
+- No two items get the same path, except folders that land together, and nothing is put below a file.
+  An item with the same outcome as the folder that it lands in keeps its place inside it. If they're
+  displaced, that's the folder that it was in.
+- A preview is planned from just the stored items, links, choices and destinations, and saving it stores
+  the whole plan, with nothing left of the one before. That the route passes the one to the other is
+  only tested, and so is finding where a link leads.
 - Applying goes ahead just if the preview that's named is the merge's latest, isn't stale, and hasn't
   been applied. That the result then passes the checks below, and is saved, is only tested.
 - Applying takes every file that isn't skipped out of the source, and puts each moved, renamed,
   displaced or set-aside file at the path that was saved for it. Skipped items, and all others that
   the preview doesn't move, stay as they are. That a file's new path is still empty is checked on
   every call. Folders, an identical file's twin, and that nothing is added are left to the rules below.
-- Every change to a tree, or to a merge's choices, raises its version, and no version ever falls. No
-  route changes a merge's trees, or marks it as applied unless all three versions are its preview's.
+- Every change to a tree, or to a merge's choices or destinations, raises its version, and no version
+  ever falls. No route changes a merge's trees, or marks it as applied unless all three versions are its
+  preview's.
 - An upload or a deletion goes ahead only if its conditions hold of the file as it is in that same
   change, and one that's refused changes nothing. That the routes pass the headers on, and that
   they're judged as HTTP says, are only tested.
-- Only a manager can change a merge, its choices or its preview, and nobody can once it's applied.
+- Only a manager can change a merge, its choices, its destinations or its preview, and nobody can once
+  it's applied.
 - Every route but `POST /login` and `GET /healthz` needs a signed-in caller, and those under `/members`
   need a manager. Signing in is only tested.
 - No route writes to the store until it has waited its turn, or has paused the others to apply a large
   merge. That the wait lasts as long as the merge is only tested.
 
-The proofs about clashes, new paths and applying take it that the source and the target are two
-different trees, with no slash in their names, in which every item but the root is in a folder. The
-server checks those things as it runs.
+The proofs about clashes, collisions, new paths and applying take it that the source and the target are
+two different trees, with no slash in their names, in which every item but the root is in a folder. The
+one about clashes also takes it that no path begins with a slash. The server checks those things as it
+runs.
 
 **Checked on every change,** which is refused if it fails:
 - Applying a merge puts every file and folder where its preview showed, with the same contents, and
   records its old path. It touches nothing else, and adds only the folders that hold what it moved.
 - A preview can be replaced by one with a new id, but never edited.
 - The record of an old path can't be changed or dropped until a later item has had that path. Only a
-  merge can give an item's present or old path to another of its kind, and only where its source has
-  that same path. A file's old path goes to another file only if `prefer_source` governs that one.
+  merge can give an item's present or old path to another of its kind, and only at or above a landing
+  path. A file's old path goes to another file only if `prefer_source` governs that one.
 - Every item but the root is in a folder, no tree is too large, and only a manager adds one.
 
 **Only tested:** what the replies show, the refusals of uploads, new folders and deletions, the
-limits on a preview, redirects, paging, and that a file's SHA-256 is what stands for its contents.
-Random writes, deletions and merges are compared with a plain model, which works out each refusal,
-name and old path for itself. So are the server's lists of clashes and its previews. Folders are
-paged through by old and present paths. Each kind of rival change is tried at every stage of a merge,
-and during a guarded upload. The whole server is run through a sample of races, crashes and disk
-faults, with downloads and guarded saves among the racers.
-slow/largest.py tries the limits, and applies the largest merges while a member writes.
+limits on a preview, the list of copies, redirects, paging, and that a file's SHA-256 is what stands
+for its contents. Random writes, deletions and merges, with destinations and without, are compared
+with a plain model, which works out each refusal, name and old path for itself. So are the server's
+lists of clashes and copies, and its previews. Folders are paged through by old and present paths.
+Each kind of rival change is tried at every stage of a merge, and during a guarded upload.
+The whole server is run through a sample of races, crashes and disk faults, with downloads and guarded
+saves among the racers. slow/largest.py tries the limits and 10,000 destinations, and applies the
+largest merges while a member writes.
