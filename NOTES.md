@@ -1,9 +1,10 @@
 # Notes
 
 ## Open questions about the spec
-- Should a made-up name avoid a source path whose item has been sent elsewhere? The ticket says that
-  it "also" avoids landing paths, so it does. If the source's `Displaced` is sent to `Old`, the losers
-  still go to `Displaced 2`.
+- Should a manager be able to delete an empty tree whose old paths still lead to another tree? The
+  ticket would delete it and have its addresses get 404, which breaks rule 6. So it's refused, with 409
+  `in_use`, until the items that they lead to have been deleted. The root's old path counts, so a tree
+  that was merged whole stays for as long as the folder that its root became, even if it was empty.
 
 ## Rules that must always hold
 1. Every source file is accounted for exactly once, as moved, identical, renamed, displaced or skipped.
@@ -26,6 +27,10 @@
     path then leads there, unless it's a folder that stays behind.
 14. Whatever the destinations, a merge overwrites no file and loses none.
 15. A merge with no destinations lands every item at its own path, and never has a collision.
+16. Only a manager can delete a tree.
+17. Deleting a tree never takes a file with it. If an upload overlaps the deletion, at most one of the
+    two succeeds, even if a new tree has taken the name by the time that the upload ends.
+18. A deletion of a tree that's refused changes nothing, and makes no preview stale.
 
 ## Other rules
 - Managers add the members, and every member can read and write every tree.
@@ -55,6 +60,8 @@
 - A name that a merge makes up gets a number if it's taken, as in `Displaced 2`. It's taken too while
   an old path of the target's, at or below it, still leads to an item, or a landing path is at or
   below it. What's in `Displaced` is ordinary files, which members can delete.
+- A made-up name avoids a source path even if its item has been sent elsewhere. If the source's
+  `Displaced` is sent to `Old`, the losers still go to `Displaced 2`.
 - Any upload, deletion, new folder or applied merge changes a tree, even if it's then undone. Setting
   or clearing a choice or a destination makes a preview stale too.
 - Only a merge's latest preview is kept. Once that's applied, it stays as the merge's record.
@@ -74,6 +81,10 @@
 - An upload's condition is judged before its body is read too, so a 412 then comes before a refusal
   for the member's quota. If-Unmodified-Since is ignored.
 - A tag without its quotes names no file.
-- Trees can't be deleted or renamed. A removed member's files stay.
+- Deleting a tree deletes its root, so an old path that led to that root gets 404 and is free again, as
+  for any folder. A new tree of that name doesn't bring it back.
+- A new tree's version starts at 0, even if its name has been used before. The record of an applied
+  merge keeps its trees' names, whatever has become of them.
+- Trees can't be renamed. A removed member's files stay.
 - Managers come only from `MANAGER_NAME` and `MANAGER_PASSWORD`. Starting with a new name adds
   another, and one manager can't remove another.
