@@ -1532,6 +1532,142 @@ test "any path of any folder pages as its present one does, and shows each item 
   })
 }
 
+// ## Deleting a tree
+
+// Returns the manager of sales, which has a memo, and of ops and slaes, which are empty.
+fn set_up_mistake() -> TestClient {
+  meg = log_in("meg")
+  for name in ["sales", "ops", "slaes"] { add_tree(meg, name) }
+  upload_all(meg, "sales", ["memo.txt=memo"])
+  meg
+}
+
+fn tree_names(client: TestClient) -> List<Text> {
+  lines_of(client.get("/trees"), "trees", ["name"])
+}
+
+fn expect_deleted(manager: TestClient, tree: Str) {
+  expect manager.delete("/trees/{tree}").status() == 204
+}
+
+// The list of trees has their versions, so it shows any change.
+fn expect_kept(manager: TestClient, tree: Str, code: Str) {
+  listed = manager.get("/trees").body
+  refusal = manager.delete("/trees/{tree}")
+  expect refusal.status() == 409 and refusal.text_at("error") == code
+  expect manager.get("/trees").body == listed
+}
+
+fn expect_never_existed(manager: TestClient, tree: Str) {
+  answers = [tree, "nope"].map(name => {
+    [
+      manager.get("/trees/{name}/folders/"),
+      manager.get("/trees/{name}/files/memo.txt"),
+      manager.put("/trees/{name}/files/a.txt", "a", :text),
+      manager.put("/trees/{name}/folders/a", ""),
+      manager.delete("/trees/{name}/folders/"),
+      manager.post("/merges", json.object().put("source", "sales").put("target", name).finish()),
+      manager.delete("/trees/{name}"),
+    ].map(reply => (reply.status(), reply.text_at("error"), reply.text_at("message")))
+  })
+
+  expect answers[0] == answers[1]
+  expect answers[0].all(((status, code, _)) => status == 404 and code == "not_found")
+}
+
+test "a deleted tree answers as one that never existed, after a crash too" {
+  with_server(() => {
+    meg = set_up_mistake()
+    expect_deleted(meg, "slaes")
+    expect tree_names(meg) == ["ops", "sales"]
+    expect_never_existed(meg, "slaes")
+    kill()
+    start([])
+    expect tree_names(meg) == ["ops", "sales"]
+    expect_never_existed(meg, "slaes")
+  })
+}
+
+test "a deleted tree's name is free for a new one" {
+  with_server(() => {
+    meg = set_up_mistake()
+    expect_deleted(meg, "slaes")
+    add_tree(meg, "slaes")
+    expect names_in(meg, "slaes", "") == []
+    upload_all(meg, "slaes", ["a/b.txt=b"])
+    expect files_in(meg, "slaes") == ["a/b.txt=b"]
+    kill()
+    start([])
+    expect files_in(meg, "slaes") == ["a/b.txt=b"]
+  })
+}
+
+test "a tree that holds a file or a folder isn't deleted" {
+  with_server(() => {
+    meg = set_up_mistake()
+    expect_kept(meg, "sales", "not_empty")
+    expect meg.get("/trees/sales/files/memo.txt").body == "memo"
+    expect meg.delete("/trees/sales/files/memo.txt").status() == 204
+    expect meg.put("/trees/sales/folders/Old", "").status() == 201
+    expect_kept(meg, "sales", "not_empty")
+    expect meg.delete("/trees/sales/folders/Old").status() == 204
+    refusal = meg.delete("/trees/sales/folders/")
+    expect refusal.status() == 409 and refusal.text_at("error") == "root"
+    expect_deleted(meg, "sales")
+  })
+}
+
+test "neither a refused deletion nor that of another tree makes a preview stale" {
+  with_server(() => {
+    meg = set_up_mistake()
+    merge = propose(meg, "sales", "ops")
+    shown = preview(meg, merge)
+    expect_kept(meg, "ops", "in_use")
+    expect_kept(meg, "sales", "not_empty")
+    expect_deleted(meg, "slaes")
+    expect meg.get(merge).json_at("preview.is_stale") == "false"
+    expect meg.post("{shown}/apply", "").status() == 200
+  })
+}
+
+test "a tree is in use until every proposal that has it is withdrawn" {
+  with_server(() => {
+    meg = set_up_mistake()
+    for merge in [propose(meg, "slaes", "ops"), propose(meg, "slaes", "sales")] {
+      expect_kept(meg, "slaes", "in_use")
+      expect meg.delete(merge).status() == 204
+    }
+
+    expect_deleted(meg, "slaes")
+  })
+}
+
+test "only a manager deletes a tree, and only one that exists" {
+  with_server(() => {
+    meg = set_up_mistake()
+    expect add_member(meg, "ann").delete("/trees/slaes").status() == 403
+    expect anonymous().delete("/trees/slaes").status() == 401
+    expect tree_names(meg) == ["ops", "sales", "slaes"]
+    refusal = meg.delete("/trees/nope")
+    expect refusal.status() == 404 and refusal.text_at("error") == "not_found"
+  })
+}
+
+test "an emptied tree is in use for as long as one of its old paths leads to another" {
+  with_server(() => {
+    meg = set_up_mistake()
+    merge_branch(meg, "sales", "ops", "memo.txt")
+    expect_kept(meg, "sales", "in_use")
+    expect meg.delete("/trees/sales").text_at("path") == "memo.txt"
+    expect follow(meg, "/trees/sales/files/memo.txt").body == "memo"
+
+    expect meg.delete("/trees/ops/files/memo.txt").status() == 204
+    expect_deleted(meg, "sales")
+    add_tree(meg, "sales")
+    upload_all(meg, "sales", ["memo.txt=another"])
+  })
+}
+
 // ## Races and failures
 
 // A shorter run is tried in more orders, so these trees have only the file that's raced for.
@@ -1686,7 +1822,7 @@ test "every kind of write waits outside the store for a large merge, and reads d
   set_time_limit(5m)
   with_server(() => {
     (meg, large) = set_up_large_preview()
-    for name in ["p", "q", "r", "s", "t"] { add_tree(meg, name) }
+    for name in ["p", "q", "r", "s", "t", "v"] { add_tree(meg, name) }
     upload_all(meg, "p", ["a", "b"])
     (open, unwanted) = (propose(meg, "p", "q"), propose(meg, "p", "q"))
     (undrafted, small) = (propose(meg, "q", "t"), preview(meg, propose(meg, "r", "s")))
@@ -1701,6 +1837,7 @@ test "every kind of write waits outside the store for a large merge, and reads d
       (meg, "POST", "/members", credentials("di")),
       (meg, "DELETE", "/members/{leaver}", ""),
       (meg, "POST", "/trees", `{"name":"u"}`),
+      (meg, "DELETE", "/trees/v", ""),
       (meg, "PUT", "/trees/p/folders/c", ""),
       (meg, "PUT", "/trees/p/files/d", ""),
       (meg, "DELETE", "/trees/p/files/b", ""),
@@ -1835,6 +1972,7 @@ fn set_up_department(name: Str) -> Customer {
     refused: [
       (member, "POST PUT DELETE /merges/*"),
       (member, "POST /trees"),
+      (member, "DELETE /trees/:tree"),
       (member, "/members/*"),
       (leaver, "/* except /login /healthz"),
     ],

@@ -136,6 +136,12 @@ pub State is saved_state.Stored {
 
     is_manager = tx.role >= manager_role
 
+    only_managers_delete =
+      trees.all_changes(before.trees, (_, _, now) => now is not none or is_manager)
+    kept_only_managers_delete =
+      tx.keeps_rule("only a manager can delete a tree", only_managers_delete)
+    proved require kept_only_managers_delete
+
     only_managers_add = is_manager or trees.size() == before.trees.size()
     tx.guard_rule("only a manager can add a tree", only_managers_add)
 
@@ -147,8 +153,21 @@ pub State is saved_state.Stored {
     kept_only_managers_merge = tx.keeps_rule("only a manager can merge", only_managers_merge)
     proved require kept_only_managers_merge
 
-    versions_rise = trees.all_changes(before.trees, (name, _, _) => after.is_newer(before, name))
-      and items.all_changes(before.items, ((tree, _), _, _) => after.is_newer(before, tree))
+    // A new tree's version starts again, so no preview may be left that knew the old one.
+    unneeded = trees.all_changes(before.trees, (name, _, now) => {
+      now is not none
+        or (not before.has_children((name, "")) and after.has_nothing_that_needs(name))
+    })
+
+    tx.guard_rule("a tree is deleted only if it's empty, and nothing needs it", unneeded)
+
+    versions_rise = trees.all_changes(before.trees, (name, _, _) => {
+      after.is_newer_or_deleted(before, name)
+    })
+      and items.all_changes(before.items, ((tree, _), _, _) => {
+        after.is_newer_or_deleted(before, tree)
+      })
+
     kept_versions_rise =
       tx.keeps_rule("a tree's version goes up whenever anything in it changes", versions_rise)
     proved require kept_versions_rise
@@ -310,10 +329,19 @@ pub State is saved_state.Stored {
   }
 }
 
-fn State.is_newer(self, before: State, name: Str) -> Bool {
-  tree = @trees.get(name) else return false
+fn State.is_newer_or_deleted(self, before: State, name: Str) -> Bool {
+  tree = @trees.get(name) else return before.trees.has(name)
   earlier = before.trees.get(name) else return true
   tree.version > earlier.version
+}
+
+// Whether the tree has no item, no old path that leads to one, and no merge that's still open.
+fn State.has_nothing_that_needs(self, tree: Str) -> Bool {
+  @items.count_under(tree) == 0
+    and @old_paths.all().under(tree).values().all(id => @locate(id) is none)
+    and @merges.all().values().all(merge => {
+      merge.applied_at is not none or (merge.source != tree and merge.target != tree)
+    })
 }
 
 // The root counts as being in one, unless it's a file.

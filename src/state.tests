@@ -38,7 +38,8 @@ test "a tree's version goes up whenever anything in it changes" {
   expect broken_rule(before, 0, state => state.items.put(("ops", "a"), Item { id: 9 })) == rule
   expect broken_rule(before, 0, state => state.items.remove(("ops", ""))) == rule
   expect broken_rule(before, 0, state => state.trees.put("ops", Tree { version: -1 })) == rule
-  expect broken_rule(before, manager_role, state => state.trees.remove("ops")) == rule
+  expect broken_rule(before, 0, state => state.items.put(("no such tree", ""), Item { id: 9 }))
+    == rule
 }
 
 fn fill_ops(edit state: State, count: Int) {
@@ -104,6 +105,34 @@ test "only a manager can merge" {
     == "only a manager can merge"
   expect broken_rule(with_trees(), 0, state => state.destinations.put(("m", ""), "a"))
     == "only a manager can merge"
+}
+
+// Deletes the tree and its items, with none of the checks.
+fn wipe_ops(edit state: State) {
+  state.trees.remove("ops")
+  _ = state.items.remove_range(:under("ops"))
+}
+
+test "only a manager can delete a tree" {
+  expect broken_rule(with_trees(), manager_role, wipe_ops) == ""
+  expect broken_rule(with_trees(), 0, wipe_ops) == "only a manager can delete a tree"
+}
+
+test "a tree is deleted only if it's empty, and nothing needs it" {
+  rule = "a tree is deleted only if it's empty, and nothing needs it"
+  var before = with_trees()
+  expect broken_rule(before, manager_role, state => state.trees.remove("ops")) == rule
+
+  sales_root = before.items.get(("sales", ""))?.id else panic("a new tree has a root")
+  match each(0..5) {
+    0 => _ = trees.put_file(edit before, "ops", "a", upload("1"))
+    1 => _ = trees.add_folder(edit before, "ops", "a")
+    2 => before.merges.put("m", proposal)
+    3 => before.merges.put("m", Merge { ..proposal, source: "ops", target: "sales" })
+    else => before.old_paths.put(("ops", "a", "folder"), sales_root)
+  }
+
+  expect broken_rule(before, manager_role, wipe_ops) == rule
 }
 
 // Returns a State in which the merge "m" has a current preview.

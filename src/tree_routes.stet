@@ -17,6 +17,7 @@ const max_file_bytes = 4 << 30
 pub fn add_routes(edit router: http.Router<Text>) {
   router.write("POST /trees", create)
   router.read("GET /trees", list)
+  router.write("DELETE /trees/:tree", delete_tree)
   router.write("PUT /trees/:tree/folders/*", make_folder)
   router.read("GET /trees/:tree/folders/*", browse)
   router.write("DELETE /trees/:tree/folders/*", delete_folder)
@@ -62,6 +63,14 @@ fn list(_: SignedIn<Text>, request: Request, paging: Paging) -> TreeList {
       .page(paging.from, paging.limit, (name, tree) => { TreeView { name, version: tree.version } })
 
     TreeList { trees: page.items, next: page.next }
+  })
+}
+
+fn delete_tree(caller: Staff<Text>, request: Request, tree: Str) -> Response {
+  pausing.wait_for_turn()
+  database.write(request, caller, (state, _) => {
+    trees.delete(edit state, tree)
+    http.empty(204)
   })
 }
 

@@ -20,6 +20,54 @@ pub fn add(edit state: State, name: Str) {
   _ = ensure_folder(edit state, name, "")
 }
 
+// Deletes a tree that nothing needs. Its old paths that lead nowhere are left, and never lead
+// anywhere again, since no id is used twice.
+pub fn delete(edit state: State, tree: Str) {
+  _ = version(state, tree)
+  if holds_anything(state, tree) {
+    fail error.conflict("The tree isn't empty.", code: "not_empty")
+  }
+
+  if is_in_a_proposal(state, tree) {
+    fail error.conflict("A merge that hasn't been applied has this tree.", code: "in_use")
+  }
+
+  if path_leading_out(state, tree) is some(path) {
+    fail refusals.conflict_at("in_use", "This old path still leads to another tree.", tree, path)
+  }
+
+  state.trees.remove(tree)
+  if state.items.has((tree, "")) { discard(edit state, tree, "", :folder) }  // A merge may take it.
+}
+
+fn holds_anything(state: State, tree: Str) -> Bool {
+  for row in state.items.all().under(tree) {
+    if row.key().1 != "" or not row.value().is_folder() { return true }
+  }
+
+  false
+}
+
+fn is_in_a_proposal(state: State, tree: Str) -> Bool {
+  for row in state.merges.all() {
+    merge = row.value()
+    if merge.applied_at is none and (merge.source == tree or merge.target == tree) { return true }
+  }
+
+  false
+}
+
+// Returns the first of the tree's old paths that leads to an item in another tree.
+fn path_leading_out(state: State, tree: Str) -> Text? {
+  for row in state.old_paths.all().under(tree) {
+    ((holder, _), item) = state.locate(row.value()) else continue
+    path = row.key().1
+    if holder != tree and state.items.get((tree, path))?.kind() != item.kind() { return path }
+  }
+
+  none
+}
+
 // Fails unless there's an item of that kind at `path`.
 pub fn find(state: State, tree: Str, path: Str, kind: Kind) -> Item {
   if state.items.get((tree, path)) is some(item) and item.kind() == kind { return item }
@@ -198,6 +246,10 @@ pub fn remove(
 
   check_conditions(item, conditions)
   mark_changed(edit state, tree)
+  discard(edit state, tree, path, kind)
+}
+
+fn discard(edit state: State, tree: Str, path: Str, kind: Kind) {
   state.items.remove((tree, path))
   state.old_paths.remove((tree, path, kind.name))  // Or it would lead to an earlier item again.
 }
