@@ -1668,6 +1668,46 @@ test "an emptied tree is in use for as long as one of its old paths leads to ano
   })
 }
 
+test "an upload that's under way when its tree is deleted gets 404, even if the name is used again" {
+  is_replaced_meanwhile = each(false, true)
+  with_server(() => {
+    meg = set_up_mistake()
+    slow = add_member(meg, "ann").with_slow_body(10s)
+    (reply, _) = tasks.all(
+      () => slow.put("/trees/slaes/files/late.txt", "a late upload", :text),
+      () => {
+        _ = tasks.sleep(5s)
+        expect_deleted(meg, "slaes")
+        if is_replaced_meanwhile { add_tree(meg, "slaes") }
+      },
+    )
+
+    expect reply.status() == 404 and reply.text_at("error") == "not_found"
+    if not is_replaced_meanwhile {
+      expect tree_names(meg) == ["ops", "sales"]
+      add_tree(meg, "slaes")
+    }
+
+    expect names_in(meg, "slaes", "") == []
+  })
+}
+
+test "an upload that's under way is saved if its tree is only changed, or given a new root" {
+  with_server(() => {
+    meg = set_up_mistake()
+    (reply, _) = tasks.all(
+      () => meg.with_slow_body(10s).put("/trees/sales/files/late.txt", "late", :text),
+      () => {
+        _ = tasks.sleep(1s)
+        merge_all(meg, "sales", "ops", "keep_both")
+        merge_all(meg, "ops", "sales", "keep_both")
+      },
+    )
+
+    expect reply.status() == 201 and files_in(meg, "sales") == ["late.txt=late", "memo.txt=memo"]
+  })
+}
+
 // ## Races and failures
 
 // A shorter run is tried in more orders, so these trees have only the file that's raced for.
@@ -1805,6 +1845,30 @@ test "of two merges that are applied at once in opposite directions, only one su
   })
 }
 
+test "of a tree's deletion and an upload, a new folder or a proposal that race, exactly one succeeds" {
+  (method, address, body, refusal) = each(
+    ("PUT", "/trees/slaes/files/late", "late", "not_empty"),
+    ("PUT", "/trees/slaes/folders/late", "", "not_empty"),
+    ("POST", "/merges", `{"source":"sales","target":"slaes"}`, "in_use"),
+  )
+  with_server(() => {
+    meg = set_up_mistake()
+    (deletion, rival) = simulate(
+      only: [],
+      () => tasks.all(() => meg.delete("/trees/slaes"), () => meg.call(method, address, body)),
+    )
+
+    if rival.status() == 201 {
+      expect deletion.status() == 409 and deletion.text_at("error") == refusal
+      if refusal == "not_empty" { expect names_in(meg, "slaes", "") == ["late"] }
+    } else {
+      expect rival.status() == 404 and deletion.status() == 204
+      add_tree(meg, "slaes")
+      expect names_in(meg, "slaes", "") == [] and meg.get("/merges").int_at("merges.size") == 0
+    }
+  })
+}
+
 // Returns the manager, and the address of a preview that has over 10,000 items.
 fn set_up_large_preview() -> (TestClient, Text) {
   meg = log_in("meg")
@@ -1934,6 +1998,19 @@ test "whatever fails, an upload is whole, and is kept if it was acknowledged" {
     reply = simulate(() => meg.put("/trees/ops/files/plan", "second", :text))
     stored = meg.get("/trees/ops/files/plan").body
     expect stored == "second" or (stored == "first" and reply.end is not :status(200))
+  })
+}
+
+test "whatever fails, a tree is whole or gone, and is gone if its deletion was acknowledged" {
+  set_time_limit(120s)
+  with_server(() => {
+    meg = set_up_mistake()
+    reply = simulate(() => meg.delete("/trees/slaes"))
+    if tree_names(meg).has("slaes") {
+      expect reply.end is not :status(204) and names_in(meg, "slaes", "") == []
+    } else {
+      expect_never_existed(meg, "slaes")
+    }
   })
 }
 

@@ -17,8 +17,9 @@ pub type TreeName = Text
   where 1 <= it.size <= 64 and it.bytes.all(byte => byte is 'a'..='z' | '0'..='9' | '-' | '_'),
     "must be 1 to 64 lower-case letters, digits, hyphens or underscores"
 
-// `version` goes up whenever anything in the tree changes.
-pub data Tree { version: Int = 0 }
+// `version` goes up whenever anything in the tree changes. `id` tells it from the other trees that
+// have had its name. It's that of its first root, or 0 if an earlier release added it.
+pub data Tree { version: Int = 0, id: Int = 0 }
 
 // A tree's name, and a path inside it.
 pub type Place = (Text, Text)

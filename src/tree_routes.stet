@@ -142,6 +142,9 @@ fn conditions_in(request: Request) -> Conditions {
 
 fn upload(caller: SignedIn<Text>, edit out: Stream, request: Request, tree: Str, rest: Rest) {
   (path, conditions) = (path_in(rest), conditions_in(request))
+
+  // Before the body has arrived, the tree may be deleted and its name given to a new one.
+  tree_id = database.state().trees.get(tree)?.id
   pausing.wait_for_turn()
   attachments.receive(
     request,
@@ -151,6 +154,7 @@ fn upload(caller: SignedIn<Text>, edit out: Stream, request: Request, tree: Str,
     edit out,
     database,
     (state, tx) => {
+      trees.check_is_same(state, tree, tree_id)
       trees.check_upload(state, tree, path, conditions)
       tx.user_id
     },

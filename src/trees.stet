@@ -5,19 +5,27 @@ import ./paths
 import ./refusals
 import ./state { Item, Kind, max_items_per_tree, Place, State, Tree, Upload }
 
-pub fn version(state: State, tree: Str) -> Int {
-  state.trees.get(tree)?.version else fail error.not_found("There is no such tree.")
+fn no_such_tree() -> error.Error { error.not_found("There is no such tree.") }
+
+fn named(state: State, tree: Str) -> Tree { state.trees.get(tree) else fail no_such_tree() }
+
+pub fn version(state: State, tree: Str) -> Int { named(state, tree).version }
+
+// Fails unless the name still belongs to the tree that had this id.
+pub fn check_is_same(state: State, tree: Str, id: Int?) {
+  if named(state, tree).id != id { fail no_such_tree() }
 }
 
 // Every change to a tree's items has to call this, or `State.rules` refuses it.
 pub fn mark_changed(edit state: State, tree: Str) {
-  state.trees.put(tree, Tree { version: version(state, tree) + 1 })
+  earlier = named(state, tree)
+  state.trees.put(tree, Tree { ..earlier, version: earlier.version + 1 })
 }
 
 pub fn add(edit state: State, name: Str) {
   if state.trees.has(name) { fail error.conflict("A tree has that name.", code: "taken") }
-  state.trees.insert(name, Tree {})
-  _ = ensure_folder(edit state, name, "")
+  id = ensure_folder(edit state, name, "")
+  state.trees.insert(name, Tree { id })
 }
 
 // Deletes a tree that nothing needs. Its old paths that lead nowhere are left, and never lead
