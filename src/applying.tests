@@ -8,6 +8,7 @@ import ./choices { Choice }
 import ./model { Model, Wishes }
 import ./state { Kind, manager_role, Place, Upload }
 
+const member_role = 0
 const tree_names: List<Text> = ["p", "q", "r"]
 
 // The last three are names that a merge makes up too.
@@ -36,14 +37,14 @@ fn expect_rules_pass(before: State, after: State, role: Int) {
   expect tx.broken_rule is none
 }
 
-// Makes a change as the store would for a member. Returns its result, or the code of its refusal.
-fn attempt(edit state: State, change: fn(edit State) -> Text fails error.Error) -> Text {
+// Makes a change as the store would. Returns its result, or the code of its refusal.
+fn attempt(edit state: State, role: Int, change: fn(edit State) -> Text fails error.Error) -> Text {
   var after = copy state
   answer = change(edit after) catch refusal {
     return if refusal.status == 404 { "not_found" } else { "{refusal.client_code()}" }
   }
 
-  expect_rules_pass(state, after, 0)
+  expect_rules_pass(state, after, role)
   state = after
   answer
 }
@@ -51,7 +52,7 @@ fn attempt(edit state: State, change: fn(edit State) -> Text fails error.Error) 
 fn try_write(edit state: State, edit model: Model, edit rng: Rng, place: Place) {
   (tree, path) = place
   contents: Text? = if rng.below(5) == 0 { none } else { "{rng.below(2)}" }
-  answer = attempt(edit state, after => {
+  answer = attempt(edit state, member_role, after => {
     is_new = if contents is some(text) {
       trees.put_file(edit after, tree, path, Upload {
         file: fake_file(text),
@@ -69,7 +70,7 @@ fn try_write(edit state: State, edit model: Model, edit rng: Rng, place: Place) 
 }
 
 fn try_delete(edit state: State, edit model: Model, place: Place, kind: Kind) {
-  answer = attempt(edit state, after => {
+  answer = attempt(edit state, member_role, after => {
     trees.remove(edit after, place.0, place.1, kind)
     "deleted"
   })
@@ -179,6 +180,7 @@ fn try_merge(
 ) {
   merge = Merge { source, target, proposed_at: Moment.epoch() }
   merges.propose(edit state, id, merge)
+  model.proposals[id] = [source, target]
   for path, choice in wishes.chosen { merges.choose(edit state, id, path, choice) }
   for path, to in wishes.sent { merges.send(edit state, id, path, to) }
   settle_collisions(edit state, model, id, merge, edit wishes)
@@ -216,6 +218,7 @@ fn try_merge(
   apply(edit state, id, "preview", Moment.epoch())
   expect_rules_pass(before, state, manager_role)
   model.apply(source, target, forecast)
+  _ = model.proposals.swap_remove(id)
 
   // A preview is refused just when its result wouldn't fit in the target.
   size = model.paths_in(target).size
@@ -283,6 +286,68 @@ fn compare_with_model(seed: u64, has_destinations: Bool) {
     place = random_place(model, edit rng)
     try_delete(edit state, edit model, place, Kind.all[rng.below(2)])
     for _ in 0..2 { delete_a_branch(edit state, edit model, edit rng) }
+    expect_agreement(state, model)
+  }
+}
+
+fn delete_everything_in(edit state: State, edit model: Model, tree: Str) {
+  for path in model.paths_in(tree).sorted().reversed() {
+    if model.kind_at((tree, path)) is some(kind) {
+      try_delete(edit state, edit model, (tree, path), kind)
+    }
+  }
+}
+
+// A new tree takes the name at once, so that later steps can use it.
+fn try_replacing_tree(edit state: State, edit model: Model, tree: Str) {
+  answer = attempt(edit state, manager_role, after => {
+    trees.delete(edit after, tree)
+    "deleted"
+  })
+
+  expected = model.delete_tree(tree)
+  expect (tree, answer) == (tree, expected)
+  expect_agreement(state, model)
+  if answer == "deleted" {
+    trees.add(edit state, tree)
+    model.put(tree, "", none)
+  }
+}
+
+// The trees are small and often emptied, so that it's the old paths and proposals that decide.
+test "deleting trees agrees with a plain model" (seed: u64) {
+  set_time_limit(120s)
+  var state = State {}, model = Model {}, rng = random.new(seed)
+  for tree in tree_names {
+    trees.add(edit state, tree)
+    model.put(tree, "", none)
+  }
+
+  for round in 0..40 {
+    var order = copy tree_names
+    rng.shuffle(edit order)
+    (tree, other) = (order[0], order[1])
+    match rng.below(8) {
+      0 | 1 => {
+        place = random_place(model, edit rng)
+        try_write(edit state, edit model, edit rng, place)
+      }
+      2 | 3 | 4 => {
+        var wishes = Wishes { chosen: random_choices(model, edit rng, tree) }
+        if rng.below(2) == 0 {
+          wishes.sent = random_destinations(model, edit rng, tree, other)
+        }
+
+        try_merge(edit state, edit model, "merge {round}", tree, other, wishes)
+      }
+      5 => for id in model.proposals.keys() {
+        merges.withdraw(edit state, id)
+        _ = model.proposals.swap_remove(id)
+      }
+      else => delete_everything_in(edit state, edit model, tree)
+    }
+
+    try_replacing_tree(edit state, edit model, order[rng.below(3)])
     expect_agreement(state, model)
   }
 }

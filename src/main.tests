@@ -1668,6 +1668,74 @@ test "an emptied tree is in use for as long as one of its old paths leads to ano
   })
 }
 
+test "a tree that was merged whole stays until its root's new home is deleted, and so does the record" {
+  with_server(() => {
+    meg = set_up_mistake()
+    merge = propose(meg, "slaes", "ops")
+    shown = preview(meg, merge)
+    expect meg.post("{shown}/apply", "").status() == 200
+    addresses = [merge, "{merge}/choices", "{merge}/destinations", "{shown}/items"]
+    record = addresses.map(address => copy meg.get(address).body)
+    expect_kept(meg, "slaes", "in_use")
+    expect new_address(meg, "/trees/slaes/folders/") == "/trees/ops/folders/"
+
+    expect_deleted(meg, "ops")
+    add_tree(meg, "ops")
+    expect meg.get("/trees/slaes/folders/").status() == 404
+    expect_deleted(meg, "slaes")
+    kill()
+    start([])
+    expect_never_existed(meg, "slaes")
+    expect addresses.map(address => copy meg.get(address).body) == record
+  })
+}
+
+test "old paths that went by way of a tree outlast it" {
+  with_server(() => {
+    meg = set_up_mistake()
+    upload_all(meg, "slaes", ["memo.txt=memo"])
+    merge_branch(meg, "sales", "slaes", "memo.txt")
+    merge_branch(meg, "slaes", "ops", "memo.txt")
+
+    // A stranger takes the link in slaes over, and ends it. The one in sales is still needed.
+    upload_all(meg, "sales", ["stranger=x"])
+    merge = propose(meg, "sales", "slaes")
+    choose(meg, merge, "", "prefer_source")
+    send(meg, merge, "stranger", "memo.txt")
+    _ = apply_new_preview(meg, merge)
+    expect meg.delete("/trees/slaes/files/memo.txt").status() == 204
+    expect_deleted(meg, "slaes")
+    expect new_address(meg, "/trees/sales/files/memo.txt") == "/trees/ops/files/memo.txt"
+  })
+}
+
+test "an old path that only leads to the tree's own root doesn't keep it, or come back" {
+  with_server(() => {
+    meg = set_up_mistake()
+    expect meg.put("/trees/slaes/folders/docs", "").status() == 201
+    merge_all(meg, "slaes", "ops", "keep_both")
+    back = propose(meg, "ops", "slaes")
+    send(meg, back, "docs", "")
+    _ = apply_new_preview(meg, back)
+    expect new_address(meg, "/trees/slaes/folders/docs") == "/trees/slaes/folders/"
+
+    expect_deleted(meg, "slaes")
+    add_tree(meg, "slaes")
+    upload_all(meg, "slaes", ["docs/a=a"])
+  })
+}
+
+test "an old root that a later merge took over doesn't lead anywhere again" {
+  with_server(() => {
+    meg = set_up_mistake()
+    add_tree(meg, "hr")
+    merge_all(meg, "slaes", "ops", "keep_both")
+    merge_all(meg, "hr", "slaes", "keep_both")
+    expect_deleted(meg, "slaes")
+    expect_never_existed(meg, "slaes")
+  })
+}
+
 test "an upload that's under way when its tree is deleted gets 404, even if the name is used again" {
   is_replaced_meanwhile = each(false, true)
   with_server(() => {

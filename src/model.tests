@@ -8,6 +8,7 @@ pub data Model {
   items: Map<Place, Text?> = Map(),  // A file's contents, or none for a folder.
   links: Map<Place, Place> = Map(),  // From a file's old place to where it is now.
   folder_links: Map<Place, Place> = Map(),
+  proposals: Map<Text, List<Text>> = Map(),  // The trees of each merge that's still open.
 }
 
 pub fn is_at_or_below(path: Str, branch: Str) -> Bool {
@@ -71,6 +72,23 @@ pub fn Model.delete(edit self, place: Place, kind: Kind) -> Text {
   _ = @items.swap_remove(place)
   edit links = if kind == :file { @links } else { @folder_links }
   links.retain((from, to) => from != place and to != place)
+  "deleted"
+}
+
+// ## Deleting a tree
+
+// Returns "deleted" or the code of a refusal.
+pub fn Model.delete_tree(edit self, tree: Str) -> Text {
+  if @paths_in(tree).any(path => path != "") { return "not_empty" }
+  if @proposals.any((_, both) => both.has(tree)) { return "in_use" }
+  for from in @links.keys() + @folder_links.keys() {
+    leads_out = Kind.all.any(kind => @redirect(from, kind) is some(to) and to.0 != tree)
+    if from.0 == tree and leads_out { return "in_use" }
+  }
+
+  @items.retain((place, _) => place.0 != tree)
+  @links.retain((from, to) => from.0 != tree and to.0 != tree)
+  @folder_links.retain((from, to) => from.0 != tree and to.0 != tree)
   "deleted"
 }
 
