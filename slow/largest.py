@@ -197,6 +197,25 @@ def make_folders():
     merge("folders-a", "folders-b", "keep_both")
 
 
+def delete_emptied_trees():
+    """Each of the source's old paths has to be looked at, to be sure that it leads nowhere."""
+    print("deleting a tree that has a full tree of old paths:", flush=True)
+    paths = [f"{LONGEST_FOLDER}/{i}.txt" for i in range(MAX_ITEMS - 70)]
+    fill("gone-a", paths), fill("gone-b", [])
+    assert timed("refuse a full tree", 409, "DELETE", "/trees/gone-a")["error"] == "not_empty"
+    merge("gone-a", "gone-b", "keep_both")
+    assert timed("refuse for its links", 409, "DELETE", "/trees/gone-a")["error"] == "in_use"
+    with ThreadPoolExecutor(16) as pool:
+        list(pool.map(lambda path: call(204, "DELETE", f"/trees/gone-b/files/{path}"), paths))
+    local.__dict__.clear()
+    folder = LONGEST_FOLDER
+    while folder:
+        call(204, "DELETE", f"/trees/gone-b/folders/{folder}")
+        folder = os.path.dirname(folder)
+    timed("delete the target", 204, "DELETE", "/trees/gone-b")
+    timed("delete the source", 204, "DELETE", "/trees/gone-a")
+
+
 def send_largest_file():
     print("largest file:", flush=True)
     chunk, address = os.urandom(1 << 20), "/trees/big/files/big"
@@ -225,6 +244,7 @@ with tempfile.TemporaryDirectory() as data:
         merge_onto_old_links()
         send_every_branch()
         send_to_new_folders()
+        delete_emptied_trees()
         send_largest_file()
         print(next(line for line in open(f"/proc/{server.pid}/status") if "VmHWM" in line), end="")
     finally:
