@@ -64,6 +64,7 @@ api /merges/$merge/clashes  # Finance/1.pdf is identical, and lands at Accounts/
 | `POST`, `GET /members`, `DELETE /members/ID` | manager | Adds a member by `name` and `password`, lists them, or removes one |
 | `POST /trees` | manager | Adds a tree by `name` |
 | `GET /trees` | member | Lists the trees |
+| `DELETE /trees/TREE` | manager | Deletes an empty tree, or fails with 409 `not_empty`, or else `in_use` |
 | `PUT`, `GET`, `DELETE /trees/TREE/files/PATH` | member | Uploads the body, making any folders above it, downloads or deletes |
 | `PUT`, `GET`, `DELETE /trees/TREE/folders/PATH` | member | Makes a folder, lists it, or deletes an empty one |
 | `POST /merges`, `DELETE /merges/ID` | manager | Proposes to merge `source` into `target`, or withdraws that |
@@ -91,6 +92,12 @@ other refusals come first, such as 409 `moved`. Folders ignore those headers.
 A file's tag is its SHA-256 in quotes, so take it from a listing or an upload's reply, or hash what you
 downloaded. **A download's `ETag` isn't that tag, and gets 412 in `If-Match`.** The server's library
 chooses it, and it only works for downloading again.
+
+A tree is `not_empty` if it has any file or folder but its root. It's `in_use` if a merge that hasn't been
+applied has it as its source or target, so withdraw that first. **It's also `in_use` while one of its old
+paths leads to another tree,** as after it has been merged away, and the error then has that `path`.
+A deleted tree answers as one that never existed, and its name is free. An upload to it that was under
+way gets 404, even if a new tree has the name by then.
 
 ## What a merge does with a source file
 
@@ -165,8 +172,12 @@ clashes or copies took under 1 s, a preview 5 to 8 s, and applying it 20 s.
   the preview doesn't move, stay as they are. That a file's new path is still empty is checked on
   every call. Folders, an identical file's twin, and that nothing is added are left to the rules below.
 - Every change to a tree, or to a merge's choices or destinations, raises its version, and no version
-  ever falls. No route changes a merge's trees, or marks it as applied unless all three versions are its
-  preview's.
+  falls while its tree or merge exists. No route changes a merge's trees, or marks it as applied unless
+  all three versions are its preview's.
+- Only a manager can delete a tree. A deletion goes ahead just if the tree exists, has nothing but its
+  root, is in no open merge, and has no old path that leads to another tree. It removes no file, leaves
+  other trees' items and versions as they were, and changes nothing if it's refused. Which error a
+  refusal gets, and that an overlapping upload then fails, are only tested.
 - An upload or a deletion goes ahead only if its conditions hold of the file as it is in that same
   change, and one that's refused changes nothing. That the routes pass the headers on, and that
   they're judged as HTTP says, are only tested.
@@ -190,12 +201,14 @@ runs.
   merge can give an item's present or old path to another of its kind, and only at or above a landing
   path. A file's old path goes to another file only if `prefer_source` governs that one.
 - Every item but the root is in a folder, no tree is too large, and only a manager adds one.
+- A tree that's deleted was empty, and leaves no item, open merge or working old path under its name.
 
 **Only tested:** what the replies show, the refusals of uploads, new folders and deletions, the
 limits on a preview, the list of copies, redirects, paging, and that a file's SHA-256 is what stands
-for its contents. Random writes, deletions and merges, with destinations and without, are compared
-with a plain model, which works out each refusal, name and old path for itself. So are the server's
-lists of clashes and copies, and its previews. Folders are paged through by old and present paths.
+for its contents. Random writes, deletions of items and of trees, and merges, with destinations and
+without, are compared with a plain model, which works out each refusal, name and old path for itself.
+So are the server's lists of clashes and copies, and its previews. Folders are paged through by old and
+present paths.
 Each kind of rival change is tried at every stage of a merge, and during a guarded upload.
 The whole server is run through a sample of races, crashes and disk faults, with downloads and guarded
 saves among the racers. slow/largest.py tries the limits and 10,000 destinations, and applies the
