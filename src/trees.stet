@@ -106,10 +106,6 @@ fn is_in_a_proposal(state: State, tree: Str) -> Bool {
   claim result != every id: Text { not is_open_merge_of(state, tree, id) }
 
   for row in state.merges.all() {
-    invariant every id: Text {
-      not is_open_merge_of(state, tree, id) or _rest.rows_left().has(id)
-    }
-
     merge = row.value()
     if merge.applied_at is none and (merge.source == tree or merge.target == tree) { return true }
   }
