@@ -62,7 +62,9 @@ pub fn delete(edit state: State, tree: Str) {
   }
 
   state.trees.remove(tree)
-  if state.items.has((tree, "")) { discard(edit state, tree, "", :folder) }  // A merge may take it.
+
+  // A tree that was merged whole has no root.
+  if state.items.has((tree, "")) { discard(edit state, tree, "", :folder) }
 }
 
 spec fn is_needed(state: State, tree: Str) -> Bool {
