@@ -141,61 +141,70 @@ clashes or copies took under 1 s, a preview 5 to 8 s, and applying it 20 s.
 
 ## What's proved, and what's tested
 
-**Proved,** for calls that don't panic, and taking the server's and the store's libraries on trust:
-- A plan has exactly one outcome for each source item: the one in the table above, for the closest
-  choice. Each of its five counts is the number of files with that outcome.
-- A plan gives each moved or identical item the path that its closest destination gives, or its own
-  if it has none. That its old path then leads there is left to the checks below.
-- A plan is refused for a collision just if there is one, and names an item that's involved. With no
-  destinations, there's none.
-- Otherwise a plan is made unless a conflict has no choice, which is just when some clash passes the
-  test that `undecided=true` uses. Listing the clashes, and turning either failure into a 409, are only
-  tested.
-- A plan gives a source file the path of a link to another file only if `prefer_source` governs it.
-- A target's item is set aside just if it, or a folder above it, is in the way of something that's
-  moved. Whatever the destinations, a plan puts nothing on or below a file that stays, except an
-  identical file on its twin, and that twin is never set aside.
-- The path that's made up for a renamed, displaced or set-aside item is in neither tree, isn't below
-  one of the target's files, and has no landing path at or below it. Neither it nor a folder that's made
-  for it is an old path that still leads to an item, unless that folder holds a landing path. How the
-  new names are spelled is only tested.
-- No two items get the same path, except folders that land together, and nothing is put below a file.
-  An item with the same outcome as the folder that it lands in keeps its place inside it. If they're
-  displaced, that's the folder that it was in.
-- A preview is planned from just the stored items, links, choices and destinations, and saving it stores
-  the whole plan, with nothing left of the one before. That the route passes the one to the other is
-  only tested, and so is finding where a link leads.
-- Applying goes ahead just if the preview that's named is the merge's latest, isn't stale, and hasn't
-  been applied. That the result then passes the checks below, and is saved, is only tested.
-- Applying takes every file that isn't skipped out of the source, and puts each moved, renamed,
-  displaced or set-aside file at the path that was saved for it. Skipped items, and all others that
-  the preview doesn't move, stay as they are. That a file's new path is still empty is checked on
-  every call. Folders, an identical file's twin, and that nothing is added are left to the rules below.
-- Every change to a tree, or to a merge's choices or destinations, raises its version, and no version
-  falls while its tree or merge exists. No route changes a merge's trees, or marks it as applied unless
-  all three versions are its preview's.
-- Only a manager can delete a tree. A deletion goes ahead just if the tree exists, has nothing but its
-  root, is in no open merge, and has no old path that leads to another tree. It removes no file, leaves
-  other trees' items and versions as they were, and changes nothing if it's refused. Which error a
-  refusal gets, and that an overlapping upload then fails, are only tested.
-- An upload or a deletion goes ahead only if its conditions hold of the file as it is in that same
-  change, and one that's refused changes nothing. That the routes pass the headers on, and that
-  they're judged as HTTP says, are only tested.
-- Only a manager can change a merge, its choices, its destinations or its preview, and nobody can once
-  it's applied.
-- Every route but `POST /login` and `GET /healthz` needs a signed-in caller, and those under `/members`
-  need a manager. Signing in is only tested.
-- No route writes to the store until it has waited its turn, or has paused the others to apply a large
-  merge. That the wait lasts as long as the merge is only tested.
+The proofs are about calls that don't panic, and take the server's and the store's libraries on trust.
+A *plan* is what a preview shows: each source item's outcome and new path, and what's set aside.
 
-The proofs about clashes, collisions, new paths and applying take it that the source and the target are
-two different trees, with no slash in their names, in which every item but the root is in a folder. The
-one about clashes also takes it that no path begins with a slash. The server checks those things as it
-runs.
+**Proved of a plan:**
+- Each source item has exactly one outcome: the one in the table above, for its closest choice. Each of
+  the five counts is the number of files with that outcome.
+- A moved or identical item is given its landing path.
+- A plan is refused for a collision just if there is one, and the refusal names an item that's involved.
+  With no destinations, there's none. That skipped items never collide is only tested.
+- Otherwise it's refused just if a conflict has no choice, which is just when a clash is undecided.
+- A source file takes over a link to another file only if `prefer_source` governs it.
+- A target's item is set aside just if it, or a folder above it, is in the way of something that's moved.
+- Nothing is put on or below a file that stays, except an identical file on its twin. That twin is never
+  set aside.
+- No two items get the same path, except folders that land together, and nothing is put below a file.
+- The path that's made up for a renamed, displaced or set-aside item is free. It's in neither tree, isn't
+  a working old path or below one of the target's files, and has no landing path at or below it. A folder
+  that's made for it takes no working old path either, unless that folder holds a landing path.
+- An item that has the same outcome as its folder keeps its place inside it. That's the folder that it
+  lands in, or if they're displaced, the one that it was in.
+
+Some of those take it that the source and the target are two different trees with no slash in their
+names, that every item but the root is in a folder, and that no path begins with a slash. The server
+checks those things as it runs.
+
+**Proved of previewing and applying:**
+- A preview is planned from just the stored items, links, choices and destinations. Saving it stores the
+  whole plan, with nothing left of the one before.
+- Applying goes ahead just if the preview that's named is the merge's latest, isn't stale, and hasn't
+  been applied.
+- Any change to a tree, or to a merge's choices or destinations, raises its version, and no version falls
+  while its tree or merge exists. No route can mark a merge as applied unless the versions of its source,
+  its target and its choices are still the preview's. Nor can one give it another source or target.
+- Applying takes every file that isn't skipped out of the source, and puts each moved, renamed,
+  displaced or set-aside file where the preview showed. What the preview doesn't move stays as it is.
+  The rest is checked on every change, as below: where folders and identical files end up, that old
+  paths are recorded, and that nothing else is added.
+
+**Proved of deleting and uploading:**
+- A tree's deletion goes ahead just if the tree exists, has nothing but its root, is in no open merge,
+  and has no old path that leads to another tree. It removes no file, leaves other trees' items and
+  versions as they were, and changes nothing if it's refused. That an upload which overlaps it then
+  fails is only tested.
+- A file is uploaded or deleted only if its conditions hold at that moment, and a refusal changes nothing.
+  That `If-Match` and `If-None-Match` are judged as HTTP says is only tested. Folders and trees ignore them.
+
+**Proved of every route:**
+- All but `POST /login` and `GET /healthz` need a signed-in caller, and those under `/members` need a
+  manager. Signing in is only tested.
+- Only a manager can delete a tree, or change a merge, its choices, its destinations or its preview.
+  Nobody can change a merge once it's applied.
+- Each one that writes first waits for its turn, or pauses the others to apply a large merge. That the wait
+  lasts as long as the merge is only tested. An upload waits only before its body is read, so one that's
+  already under way isn't held back.
+
+**Where the proofs stop.** Only that last group, and the rule on versions, are proved of the routes. The
+others are proved of the functions that the routes call. So it's only tested that a route passes on the
+right request, gives the right error for a refusal, and saves what goes ahead. Finding where an old path
+leads is only tested too, though the rules on links and on deleting a tree depend on it.
 
 **Checked on every change,** which is refused if it fails:
 - Applying a merge puts every file and folder where its preview showed, with the same contents, and
-  records its old path. It touches nothing else, and adds only the folders that hold what it moved.
+  records its old path, unless it's a folder that stays behind. It touches nothing else, and adds only
+  the folders that hold what it moved. It puts no file over another.
 - A preview can be replaced by one with a new id, but never edited.
 - The record of an old path can't be changed or dropped until a later item has had that path. Only a
   merge can give an item's present or old path to another of its kind, and only at or above a landing
@@ -203,12 +212,13 @@ runs.
 - Every item but the root is in a folder, no tree is too large, and only a manager adds one.
 - A tree that's deleted was empty, and leaves no item, open merge or working old path under its name.
 
-**Only tested:** what the replies show, the refusals of uploads, new folders and deletions, the
-limits on a preview, the list of copies, redirects, paging, and that a file's SHA-256 is what stands
-for its contents. Random writes, deletions of items and of trees, and merges, with destinations and
-without, are compared with a plain model, which works out each refusal, name and old path for itself.
-So are the server's lists of clashes and copies, and its previews. Folders are paged through by old and
-present paths.
+**Only tested:** what the replies show, the refusals of uploads, new folders and deletions of items, the
+limits on a preview, the lists of clashes and copies, how new names are spelled, redirects, paging, and
+that a file's SHA-256 is what stands for its contents.
+
+Random writes, deletions of items and of trees, and merges, with destinations and without, are compared
+with a plain model, which works out each refusal, name and old path for itself. So are the server's
+lists of clashes and copies, and its previews. Folders are paged through by old and present paths.
 Each kind of rival change is tried at every stage of a merge, and during a guarded upload.
 The whole server is run through a sample of races, crashes and disk faults, with downloads and guarded
 saves among the racers. slow/largest.py tries the limits and 10,000 destinations, and applies the
