@@ -55,3 +55,46 @@ README.md or NOTES.md gives most of these, and each was seen.
   change, and logs that. A second server on the same data is refused, and data behind a link opens.
 
 Not tried: a 4 GiB file, the members' quotas, a full disk, and data from an earlier release.
+
+## 2027-01-07, at e6b9b50
+
+No new bug. This looked where the review above didn't. The code hasn't changed since, so its two bugs stand.
+
+### For the owner to decide
+Each was seen.
+- **After a merge of many identical files, whoever uploaded the source's copies can't upload for a while.**
+  With 99,000 of them, that member's next upload, to a third tree, waited 9 to 13 s. After three such
+  merges in a row, on a server with a million files, four uploads each got 503 after 20 s, and one worked
+  after 95 s in all. Other members weren't held up. The server's library holds off a member until their
+  freed files are gone from the disk, so it isn't counted as a bug.
+- **Merging branch by branch fills memory, and nothing frees it.** Each merge's record lists the whole
+  source, skipped items too, and can't be deleted. With 99,000 files, taken 500 at a time by skipping the
+  root, each took about 9 MB. Under `STET_MEMORY=1G`, the 80th preview got 503, though the server had
+  needed only 73 MB before the first. A full tree of the longest paths takes 235 MB a merge.
+- **An upload that's under way can replace a file that a merge has just moved.** Begin uploading `plan` to
+  `d`, which has none. Merge `c`, which has a `plan`, into `d`: no clash. The upload then ends with 200, and
+  `c`'s contents are gone. With `If-None-Match: *` it gets 412, and the file is kept.
+- **One skipped file costs its folder the old link.** Skip just `docs/.DS_Store`. The preview shows `docs`
+  as moved, but its old path lists only that file, and still takes uploads. Once it's emptied and deleted,
+  that path gets 404. The links to what was in it work. Rule 13 allows this.
+- **Names that differ only in case, or in how an accent is encoded, don't clash.** `Docs` and `docs`, or two
+  spellings of `café.txt`, end up side by side. Many desktops can't hold both.
+- **`curl -C -` can't resume a download,** and fails with error 33. A download says `Accept-Ranges: bytes`,
+  but a `Range` gets the whole file unless `If-Range` comes with it.
+
+### What else was tried, and held
+- Data from three earlier releases (f17d150, ffb2fd6, 397464a), opened after a kill. Over 14,000 addresses
+  from each answered as before. Their open previews did what they showed, or got the 409 that NOTES.md
+  gives, and could be made again. Going back to the earlier release is refused, and harms nothing.
+- A 4 GiB file, with a length and in chunks. One byte more gets 413. A slow download of it was whole, though
+  the file was merged and deleted meanwhile. A removed member's download was cut off within 30 s.
+- A member's million files: one more gets 507, replacing one works, and deleting one makes room. Their
+  files outlast their removal and a restart.
+- A disk that refuses writes, by a limit on file size: uploads and applying get 507, and reads go on. Once
+  the limit was lifted, the same preview applied, with no restart.
+- Full trees of the longest paths while a member writes: four previews at once, 40 readers, a manager who
+  hangs up during an apply, and five merges back and forth. No write failed.
+- Paging by old and present paths of over 1,000 bytes that need escaping, 30,000 damaged or misplaced
+  cursors, odd ids and JSON, and a download resumed after its file was replaced.
+
+Not tried: the 1 TiB quota, a disk that's really full, and backups.
