@@ -1,10 +1,7 @@
 # Notes
 
 ## Open questions about the spec
-- Should a manager be able to delete an empty tree whose old paths still lead to another tree? The
-  ticket would delete it and have its addresses get 404, which breaks rule 6. So it's refused, with 409
-  `in_use`, until the items that they lead to have been deleted. The root's old path counts, so a tree
-  that was merged whole stays for as long as the folder that its root became, even if it was empty.
+None.
 
 ## Rules that must always hold
 1. Every source file is accounted for exactly once, as moved, identical, renamed, displaced or skipped.
@@ -81,6 +78,8 @@
 - An upload's condition is judged before its body is read too, so a 412 then comes before a refusal
   for the member's quota. If-Unmodified-Since is ignored.
 - A tag without its quotes names no file.
+- The root's old path keeps a tree in use as any other does. So a tree that was merged whole stays for
+  as long as the folder that its root became, even if it was empty.
 - Deleting a tree deletes its root, so an old path that led to that root gets 404 and is free again, as
   for any folder. A new tree of that name doesn't bring it back.
 - A new tree's version starts at 0, even if its name has been used before. The record of an applied
