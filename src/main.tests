@@ -7,7 +7,7 @@ import sim
 import tasks
 import server/access_test { Customer }
 import server/request_search
-import server/scenarios { TestClient, anonymous, kill, start }
+import server/scenarios { Reply, TestClient, anonymous, kill, start }
 import ./choices { Choice }
 import ./client {
   add_member, add_tree, choose, credentials, files_in, folders_in, follow, lines_of, log_in,
@@ -1776,6 +1776,83 @@ test "an upload that's under way is saved if its tree is only changed, or given 
   })
 }
 
+// ## An upload that's under way during a merge
+
+const d_plan = "/trees/d/files/plan"
+
+// Returns the manager of c, whose plan says `c_says`, of d, which has `d_files`, and of e.
+fn set_up_plans(c_says: Str, d_files: [Str]) -> TestClient {
+  meg = log_in("meg")
+  for name in ["c", "d", "e"] { add_tree(meg, name) }
+  upload_all(meg, "c", ["plan={c_says}"])
+  upload_all(meg, "d", d_files)
+  meg
+}
+
+// Uploads d's plan slowly, and calls `meanwhile` when half of it has been sent.
+fn upload_during(client: TestClient, meanwhile: concurrent fn()) -> Reply {
+  (reply, _) = tasks.all(
+    () => client.with_slow_body(10s).put(d_plan, "d's plan", :text),
+    () => {
+      _ = tasks.sleep(5s)
+      meanwhile()
+    },
+  )
+
+  reply
+}
+
+fn is_just_merged(reply: Reply) -> Bool {
+  reply.status() == 409 and reply.text_at("error") == "just_merged"
+}
+
+test "an upload is refused if a merge has put a file at its path meanwhile, and can be sent again" {
+  with_server(() => {
+    meg = set_up_plans("c's plan", [])
+    ann = add_member(meg, "ann").with_header("idempotency-key", "once")
+    onward = propose(meg, "d", "e")
+    expect is_just_merged(upload_during(ann, () => {
+      _ = apply_new_preview(meg, propose(meg, "c", "d"))
+      _ = preview(meg, onward)
+    }))
+
+    expect meg.get(d_plan).body == "c's plan"
+    expect follow(meg, "/trees/c/files/plan").body == "c's plan"
+    expect meg.get(onward).json_at("preview.is_stale") == "false"
+    expect ann.put(d_plan, "d's plan", :text).status() == 200
+    expect meg.get(d_plan).body == "d's plan"
+  })
+}
+
+test "a failed condition comes before that refusal, and one that holds doesn't get round it" {
+  (header, tags, code) =
+    each(("if-none-match", "*", "bad_condition"), ("if-none-match", `"another"`, "just_merged"))
+  with_server(() => {
+    meg = set_up_plans("c's plan", [])
+    reply =
+      upload_during(meg.with_header(header, tags), () => merge_all(meg, "c", "d", "keep_both"))
+    expect reply.text_at("error") == code and meg.get(d_plan).body == "c's plan"
+  })
+}
+
+test "an upload goes ahead if the target's own file stays, and not if that gives way" {
+  with_server(() => {
+    (c_says, choice) = each(("c's plan", "prefer_source"), ("c's plan", "keep_both"), ("old", ""))
+    meg = set_up_plans(c_says, ["plan=old"])
+    merge = propose(meg, "c", "d")
+    if choice != "" { choose(meg, merge, "", choice) }
+    reply = upload_during(meg, () => { _ = apply_new_preview(meg, merge) })
+    expect if choice == "prefer_source" { is_just_merged(reply) } else { reply.status() == 200 }
+    files: List<Text> = match choice {
+      "prefer_source" => ["Displaced/d/plan=old", "plan=c's plan"]
+      "keep_both" => ["plan=d's plan", "plan (from c)=c's plan"]
+      else => ["plan=d's plan"]
+    }
+
+    expect files_in(meg, "d") == files
+  })
+}
+
 // ## Races and failures
 
 // A shorter run is tried in more orders, so these trees have only the file that's raced for.
@@ -1998,6 +2075,25 @@ test "every kind of write waits outside the store for a large merge, and reads d
     )
 
     expect applied == 200
+  })
+}
+
+test "an upload that waits for a large merge doesn't replace a file that it brings" {
+  set_time_limit(5m)
+  with_server(() => {
+    (meg, _) = set_up_large_preview()
+    upload_all(meg, "sales", ["plan=sales"])
+    large = preview(meg, propose(meg, "sales", "ops"))
+    (applied, uploaded) = tasks.all(
+      () => meg.post("{large}/apply", "").status(),
+      () => {
+        _ = tasks.sleep(500ms)
+        meg.put("/trees/ops/files/plan", "late", :text)
+      },
+    )
+
+    expect applied == 200 and is_just_merged(uploaded)
+    expect meg.get("/trees/ops/files/plan").body == "sales"
   })
 }
 
