@@ -62,16 +62,14 @@ pub fn preview(manager: TestClient, merge: Str) -> Text {
 
 // Returns every file in a tree, as "path=contents".
 pub fn files_in(client: TestClient, tree: Str, folder: Str = "") -> List<Text> {
-  listing = client.get("/trees/{tree}/folders/{folder.percent_encode(path_bytes)}")
+  listing = client.get("/trees/{tree}/folders/{escaped(folder)}")
   var files = List<Text>()
   for i in 0..listing.int_at("items.size") {
     path = listing.text_at("items.{i}.path")
     if listing.text_at("items.{i}.kind") == "folder" {
       files.append(files_in(client, tree, path))
     } else {
-      files.push(
-        "{path}={client.get("/trees/{tree}/files/{path.percent_encode(path_bytes)}").body}"
-      )
+      files.push("{path}={client.get("/trees/{tree}/files/{escaped(path)}").body}")
     }
   }
 
@@ -80,7 +78,7 @@ pub fn files_in(client: TestClient, tree: Str, folder: Str = "") -> List<Text> {
 
 // Returns the address of a folder, and of every folder below it.
 pub fn folders_in(client: TestClient, tree: Str, folder: Str = "") -> List<Text> {
-  address = "/trees/{tree}/folders/{folder.percent_encode(path_bytes)}"
+  address = "/trees/{tree}/folders/{escaped(folder)}"
   listing = client.get(address)
   var folders: List<Text> = [address]
   for i in 0..listing.int_at("items.size") {
@@ -93,6 +91,9 @@ pub fn folders_in(client: TestClient, tree: Str, folder: Str = "") -> List<Text>
 }
 
 const path_bytes = ascii_set_where(byte => byte.is_letter() or byte.is_digit() or byte == '/')
+
+// Returns a path as it's written in an address.
+pub fn escaped(path: Str) -> Text { path.percent_encode(path_bytes) }
 
 // Merges two trees, with one choice for everything.
 pub fn merge_all(manager: TestClient, source: Str, target: Str, choice: Str) {

@@ -10,12 +10,13 @@ import server/request_search
 import server/scenarios { Reply, TestClient, anonymous, kill, start }
 import ./choices { Choice }
 import ./client {
-  add_member, add_tree, choose, credentials, files_in, folders_in, follow, lines_of, log_in,
-  manager_settings, merge_all, names_in, names_on, new_address, pages_of, preview, propose, send,
-  try_sending, upload_all,
+  add_member, add_tree, choose, credentials, escaped, files_in, folders_in, follow, lines_of,
+  log_in, manager_settings, merge_all, names_in, names_on, new_address, pages_of, preview, propose,
+  send, try_sending, upload_all,
 }
 import ./model { closest, Forecast, is_at_or_below, Model, Wishes }
 import ./planning { Outcome }
+import ./state { Place }
 
 with scenarios
 
@@ -1397,7 +1398,7 @@ test "the copy that's shown is the target's first in byte order" {
   with_server(() => {
     (meg, merge) = set_up_branches()
     for path in ["é", "a/b", "a.b", "a b", "Z"] {
-      upload_all(meg, "ops", ["{path.percent_encode().replace("%2F", "/")}=memo"])
+      upload_all(meg, "ops", ["{escaped(path)}=memo"])
       expect all_lines(meg, "{merge}/copies", "copies", ["path", "copy_at"])
         == ["Finance/1.pdf | Accounts/1.pdf", "memo.txt | {path}"]
     }
@@ -1850,6 +1851,110 @@ test "an upload goes ahead if the target's own file stays, and not if that gives
     }
 
     expect files_in(meg, "d") == files
+  })
+}
+
+type Event = merge(source: Text, target: Text, Wishes) | upload(Place, Text) | deletion(Place)
+
+const racing_trees: List<Text> = ["p", "q", "r"]
+
+// Returns the answer in the model's words.
+fn answer_of(reply: Reply) -> Text {
+  match reply.status() {
+    200 => "existed"
+    201 => "created"
+    204 => "deleted"
+    else => reply.text_at("error")
+  }
+}
+
+fn file_address(place: Place) -> Text { "/trees/{place.0}/files/{escaped(place.1)}" }
+
+fn random_upload(edit model: Model, edit rng: Rng) -> Event {
+  (tree, depth, contents) = (racing_trees[rng.below(3)], 1 + rng.below(2), "{rng.below(2)}")
+  path = random_path(edit rng, depth)
+  _ = model.write(tree, path, contents)
+  :upload((tree, path), contents)
+}
+
+// Makes the change in the model, and returns it. Most are merges, or are about what one has moved.
+fn random_event(edit model: Model, edit rng: Rng) -> Event {
+  if rng.below(3) == 0 and rng.choice(copy model.arrivals) is some(place) {
+    if rng.below(2) == 0 {
+      _ = model.write(place.0, place.1, "edited")
+      return :upload(place, "edited")
+    }
+
+    _ = model.delete(place, :file)
+    return :deletion(place)
+  }
+
+  var order = copy racing_trees, wishes = Wishes {}
+  rng.shuffle(edit order)
+  (source, target) = (order[0], order[1])
+  at = copy rng.choice(model.paths_in(source)) else return random_upload(edit model, edit rng)
+  wishes.chosen[""] = Choice.all[rng.below(3)]
+  wishes.chosen[at] = Choice.all[rng.below(4)]
+  if rng.below(3) == 0 { wishes.sent[at] = random_path(edit rng, 1) }
+  if not model.colliding(source, target, wishes).is_empty() { wishes.sent = Map() }
+  model.apply(source, target, model.forecast(source, target, wishes) else panic("all is chosen"))
+  :merge(source, target, wishes)
+}
+
+fn Event.happen(self, manager: TestClient) {
+  match self {
+    :upload(place, contents) => _ = manager.put(file_address(place), contents, :text)
+    :deletion(place) => _ = manager.delete(file_address(place))
+    :merge(source, target, wishes) => {
+      merge = propose(manager, source, target)
+      for path, choice in wishes.chosen { choose(manager, merge, escaped(path), choice.name) }
+
+      for path, to in wishes.sent { send(manager, merge, escaped(path), to) }
+
+      _ = apply_new_preview(manager, merge)
+    }
+  }
+}
+
+// The model goes first, so that there can be an upload to every path that will have had a file.
+test "whatever overtakes slow uploads, just those at a merged file's path are refused for it" (
+  seed: u64,
+) {
+  set_time_limit(5m)
+  var rng = random.new(seed), model = Model {}
+  for tree in racing_trees { model.put(tree, "", none) }
+  var earlier = List.filled_by(9, _ => random_upload(edit model, edit rng))
+  if rng.below(2) == 0 { earlier.push(random_event(edit model, edit rng)) }
+  at_first = copy model
+  meanwhile = List.filled_by(1 + rng.below(4), _ => random_event(edit model, edit rng))
+
+  // An upload that's refused before its body is read is never under way.
+  places = Set.of(at_first.items.keys() + model.arrivals).keys().filter(((tree, path)) => {
+    var trial = copy at_first
+    trial.write(tree, path, "slow") is "created" | "existed"
+  })
+
+  answers = places.map(((tree, path)) => model.write(tree, path, "slow", at_first.arrivals.size))
+  with_server(() => {
+    meg = log_in("meg")
+    for tree in racing_trees { add_tree(meg, tree) }
+    for event in earlier { event.happen(meg) }
+    (replies, _) = tasks.all(
+      () => tasks.map_index(places.size, i => {
+        meg.with_slow_body(10s + 1s * i).put(file_address(places[i]), "slow", :text)
+      }),
+      () => {
+        _ = tasks.sleep(1s)
+        for event in meanwhile { event.happen(meg) }
+      },
+    )
+
+    for i, place in places { expect (place, answer_of(replies[i])) == (place, answers[i]) }
+    for place, contents in model.items {
+      if contents is some(text) {
+        expect (place, meg.get(file_address(place)).body) == (place, text)
+      }
+    }
   })
 }
 

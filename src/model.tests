@@ -9,6 +9,7 @@ pub data Model {
   links: Map<Place, Place> = Map(),  // From a file's old place to where it is now.
   folder_links: Map<Place, Place> = Map(),
   proposals: Map<Text, List<Text>> = Map(),  // The trees of each merge that's still open.
+  arrivals: List<Place> = [],                // Where merges have put files, oldest first.
 }
 
 pub fn is_at_or_below(path: Str, branch: Str) -> Bool {
@@ -43,8 +44,8 @@ pub fn Model.redirect(self, place: Place, kind: Kind) -> Place? {
 // ## Members' changes
 
 // Uploads a file, or makes a folder if there are no contents. Returns "created", "existed" or the
-// code of a refusal.
-pub fn Model.write(edit self, tree: Str, path: Str, contents: Text?) -> Text {
+// code of a refusal. A slow upload gives the number of `arrivals` that there were when it began.
+pub fn Model.write(edit self, tree: Str, path: Str, contents: Text?, began: Int? = none) -> Text {
   if @redirect((tree, ""), :folder) is not none { return "moved" }
   var needed = Map<Place, Kind>()
   for at, byte in path.bytes {
@@ -57,6 +58,7 @@ pub fn Model.write(edit self, tree: Str, path: Str, contents: Text?) -> Text {
     return "in_the_way"
   }
 
+  if began is some(seen) and @arrivals[seen..].has((tree, path)) { return "just_merged" }
   existed = @items.has((tree, path))
   @put(tree, path, contents)
   if existed { "existed" } else { "created" }
@@ -278,6 +280,11 @@ pub fn Model.apply(edit self, source: Str, target: Str, forecast: Forecast) {
   }
 
   for path, to in forecast.set_aside { moves[(target, path)] = (target, to) }
+  for from, to in moves {
+    has_twin = from.0 == source and forecast.steps[from.1].0 == :identical
+    if @kind_at(from) == :file and not has_twin { @arrivals.push(to) }
+  }
+
   @carry_out(moves)
 }
 
