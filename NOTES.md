@@ -28,6 +28,7 @@ None.
 17. Deleting a tree never takes a file with it. If an upload overlaps the deletion, at most one of the
     two succeeds, even if a new tree has taken the name by the time that the upload ends.
 18. A deletion of a tree that's refused changes nothing, and makes no preview stale.
+19. An upload never replaces a file that a merge put at its path while the upload was under way.
 
 ## Other rules
 - Managers add the members, and every member can read and write every tree.
@@ -77,6 +78,9 @@ None.
   and otherwise has none. A download's never has one.
 - An upload's condition is judged before its body is read too, so a 412 then comes before a refusal
   for the member's quota. If-Unmodified-Since is ignored.
+- An upload gets `just_merged` even if the merged file has since been replaced or deleted, or is the one
+  that was there at first and has come back. It's refused only once its whole body has arrived. It then
+  stores nothing, so it isn't also judged by what's left of the member's quota.
 - A tag without its quotes names no file.
 - The root's old path keeps a tree in use as any other does. So a tree that was merged whole stays for
   as long as the folder that its root became, even if it was empty.

@@ -89,6 +89,11 @@ Uploading and deleting a file honor `If-Match` and `If-None-Match`, so a save ne
 else's. A condition is judged as the change is saved, and gets 412 `bad_condition` if it fails. The
 other refusals come first, such as 409 `moved`. Folders ignore those headers.
 
+If a merge puts a file at an upload's path while the upload is under way, or is waiting for a large
+merge, the upload gets 409 `just_merged` and changes nothing. Look at that file, and send the upload again
+if it should still replace it. The other refusals come first, 412 included. Where the target's own file
+stays, as with an identical one, the upload goes ahead.
+
 A file's tag is its SHA-256 in quotes, so take it from a listing or an upload's reply, or hash what you
 downloaded. **A download's `ETag` isn't that tag, and gets 412 in `If-Match`.** The server's library
 chooses it, and it only works for downloading again.

@@ -3,7 +3,7 @@ part proofs/applying
 
 import ./merges
 import ./previews
-import ./state { Item, Merge, Place, State }
+import ./state { arrival_key, Item, Merge, Place, State }
 import ./trees
 
 // ## What the claims on `apply` mean
@@ -94,6 +94,7 @@ pub fn apply(edit state: State, id: Str, preview_id: Str, now: Moment) {
   previews.check_current(state, merge, previews.find(state, id, preview_id).basis)
   trees.mark_changed(edit state, merge.source)
   trees.mark_changed(edit state, merge.target)
+  state.merges_applied += 1
 
   make_way(edit state, id, merge)
   pour(edit state, id, merge)
@@ -167,6 +168,7 @@ fn move_item(edit state: State, tree: Str, path: Str, target: Str, to: Str) {
   } else {
     leave(edit state, tree, path, item)
     trees.insert(edit state, target, to, item)
+    state.arrivals.put(arrival_key(target, to), state.merges_applied)
   }
 }
 

@@ -1,10 +1,15 @@
-// If-Match and If-None-Match, on an upload or a deletion. The library's `check_preconditions` would
-// also refuse a long list of tags, and a new file that's sent with If-Unmodified-Since.
+// What an upload or a deletion takes for granted about its file.
 
-// Each is a header's value, or none if it wasn't sent.
-pub data Conditions { if_match: List<u8>? = none, if_none_match: List<u8>? = none }
+// Each header is none if it wasn't sent. `merges_seen` is how many merges had been applied when the
+// request began.
+pub data Conditions {
+  if_match: List<u8>? = none,
+  if_none_match: List<u8>? = none,
+  merges_seen: Int? = none,
+}
 
-// `sha256` is none if there's no file.
+// Judges the headers. `sha256` is none if there's no file. The library's `check_preconditions`
+// would also refuse a long list of tags, and a new file that's sent with If-Unmodified-Since.
 pub fn Conditions.hold(self, sha256: Str?) -> Bool {
   hash = sha256 else return @if_match is none
   (strong, weak) = ("\"{hash}\"", "W/\"{hash}\"")

@@ -2270,6 +2270,19 @@ test "whatever fails, an upload is whole, and is kept if it was acknowledged" {
   })
 }
 
+test "whatever fails, a slow upload doesn't replace a file that a merge has just brought" {
+  set_time_limit(120s)
+  with_server(() => {
+    meg = set_up_plans("c's plan", [])
+    merge = propose(meg, "c", "d")
+    shown = preview(meg, merge)
+    reply = simulate(() => upload_during(meg, () => { _ = meg.post("{shown}/apply", "") }))
+    if meg.get(merge).contains("applied_at") {
+      expect reply.end is not :status(200) and meg.get(d_plan).body == "c's plan"
+    }
+  })
+}
+
 test "whatever fails, a tree is whole or gone, and is gone if its deletion was acknowledged" {
   set_time_limit(120s)
   with_server(() => {

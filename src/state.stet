@@ -1,5 +1,6 @@
 // The stored data, and the rules that every change to it has to follow.
 import json { Json }
+import sha256
 import server/attachments
 import server/saved_state { Tx }
 import server/store
@@ -87,9 +88,18 @@ pub type State {
 
   // The path in the target that an item is sent to, by merge and source path.
   pub destinations: store.Table<(Text, Text), Text> = store.Table(),
+
+  // Merges are numbered as they're applied. `arrivals` has the latest that put a file at each
+  // place, by `arrival_key`. Only a request that's under way needs that, and none outlasts a
+  // restart.
+  pub merges_applied: Int = 0,
+  pub arrivals: store.Table<(Text, [u8; 32]), Int, store.Unsaved> = store.Table(),
 }
 
 pub State is store.Tables
+
+// Hashes take far less memory than a full tree's paths would.
+pub fn arrival_key(tree: Str, path: Str) -> (Text, [u8; 32]) { (tree, sha256.sha256(path)) }
 
 // Returns the item that has this id or has taken it in, or none if that has been deleted. An id in
 // `joined` is never used again, so the chain can't loop.
@@ -133,6 +143,8 @@ pub State is saved_state.Stored {
       steps,
       set_aside,
       destinations,
+      merges_applied,
+      arrivals,
     } = after
 
     is_manager = tx.role >= manager_role
@@ -321,6 +333,14 @@ pub State is saved_state.Stored {
       takeovers_chosen,
       message: breaks_a_link,
     )
+
+    arrivals_noted = merges_applied == before.merges_applied + (if is_applying { 1 } else { 0 })
+      and arrivals.all_changes(before.arrivals, (_, _, number) => number == merges_applied)
+      and (not is_applying or items.all_changes(before.items, ((tree, path), _, now) => {
+        now?.kind() != :file or arrivals.get(arrival_key(tree, path)) == merges_applied
+      }))
+
+    tx.guard_rule("a merge notes each path at which it puts a file", arrivals_noted)
 
     has_room = trees.all_changes(before.trees, (name, _, _) => {
       items.count_under(name) <= max_items_per_tree

@@ -264,6 +264,23 @@ test "a merge loses no file, and records its old path" {
   expect broken == rule
 }
 
+test "a merge notes each path at which it puts a file" {
+  fault = each(0..3)
+  broken = broken_rule(with_preview(), manager_role, state => {
+    apply(edit state)
+    match fault {
+      0 => state.arrivals.remove(arrival_key("ops", "a"))
+      1 => state.arrivals.put(arrival_key("ops", "b"), 0)
+      else => {
+        state.merges_applied = 0
+        state.arrivals.put(arrival_key("ops", "a"), 0)
+      }
+    }
+  })
+
+  expect broken == "a merge notes each path at which it puts a file"
+}
+
 // Returns a State whose preview moves, joins, skips and sets aside.
 fn with_mixed_preview() -> State {
   var state = with_trees()

@@ -133,10 +133,12 @@ fn browse(_: SignedIn<Text>, request: Request, tree: Str, rest: Rest, paging: Pa
   })
 }
 
+// Call this before the request waits for anything.
 fn conditions_in(request: Request) -> Conditions {
   Conditions {
     if_match: request.header_bytes("if-match"),
     if_none_match: request.header_bytes("if-none-match"),
+    merges_seen: database.state().merges_applied,
   }
 }
 

@@ -3,7 +3,7 @@ import error
 import ./conditions { Conditions }
 import ./paths
 import ./refusals
-import ./state { Item, Kind, max_items_per_tree, Place, State, Tree, Upload }
+import ./state { arrival_key, Item, Kind, max_items_per_tree, Place, State, Tree, Upload }
 
 fn no_such_tree() -> error.Error { error.not_found("There is no such tree.") }
 
@@ -212,6 +212,20 @@ fn check_conditions(item: Item?, conditions: Conditions) {
   }
 }
 
+fn check_not_just_merged(state: State, tree: Str, path: Str, conditions: Conditions) {
+  seen = conditions.merges_seen else return
+  if state.arrivals.get(arrival_key(tree, path)) is some(number) and number > seen {
+    fail error.conflict("A merge has just put a file at that path.", code: "just_merged")
+  }
+}
+
+// Whether a merge has put a file at `path` since the request began.
+spec fn is_overtaken(state: State, tree: Str, path: Str, conditions: Conditions) -> Bool {
+  conditions.merges_seen is some(seen)
+    and state.arrivals.row(arrival_key(tree, path)) is some(number)
+    and number > seen
+}
+
 pub spec fn only_adds_folders(before: State, after: State, tree: Str) -> Bool {
   every place: Place { is_same_or_new_folder(before, after, tree, place) }
 }
@@ -277,11 +291,14 @@ pub fn put_file(
   // It only replaces what the conditions allow, and a refusal changes nothing.
   claim if succeeds {
     conditions.hold((old state).items.row((tree, path))?.upload?.file.sha256)
+      and not is_overtaken(old state, tree, path, conditions)
   }
 
   claim if fails { identical(state, old state) }
 
+  // The last check isn't in `check_upload`, so that the refusals of a body come before it too.
   check_upload(state, tree, path, conditions)
+  check_not_just_merged(state, tree, path, conditions)
   mark_changed(edit state, tree)
   if state.items.update((tree, path), item => { item.upload = upload }) { return false }
   id = new_id(edit state)
