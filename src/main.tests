@@ -2183,22 +2183,29 @@ test "every kind of write waits outside the store for a large merge, and reads d
   })
 }
 
-test "an upload that waits for a large merge doesn't replace a file that it brings" {
+test "a write that waits for a large merge doesn't destroy a file that it brings" {
   set_time_limit(5m)
   with_server(() => {
     (meg, _) = set_up_large_preview()
-    upload_all(meg, "sales", ["plan=sales"])
-    large = preview(meg, propose(meg, "sales", "ops"))
-    (applied, uploaded) = tasks.all(
+    upload_all(meg, "sales", ["plan=sales", "rota=sales", "logo=same"])
+    upload_all(meg, "ops", ["rota=ops", "logo=same"])
+    merge = propose(meg, "sales", "ops")
+    choose(meg, merge, "", "prefer_source")
+    large = preview(meg, merge)
+    writes = [("PUT", "plan"), ("DELETE", "plan"), ("DELETE", "rota"), ("DELETE", "logo")]
+    (applied, answers) = tasks.all(
       () => meg.post("{large}/apply", "").status(),
       () => {
         _ = tasks.sleep(500ms)
-        meg.put("/trees/ops/files/plan", "late", :text)
+        tasks.map(writes, ((method, path)) => {
+          answer_of(meg.call(method, "/trees/ops/files/{path}", "", :text))
+        })
       },
     )
 
-    expect applied == 200 and is_just_merged(uploaded)
-    expect meg.get("/trees/ops/files/plan").body == "sales"
+    expect applied == 200 and answers == ["just_merged", "just_merged", "just_merged", "deleted"]
+    for path in ["plan", "rota"] { expect meg.get("/trees/ops/files/{path}").body == "sales" }
+    expect meg.delete("/trees/ops/files/rota").status() == 204
   })
 }
 
