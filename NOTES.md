@@ -1,7 +1,9 @@
 # Notes
 
 ## Open questions about the spec
-None.
+- Should deleting a file get 409 `just_merged` too? Only uploads were asked for. But a deletion that
+  waits for a large merge would destroy a file that the merge had put at its path, so it's refused in
+  the same way.
 
 ## Rules that must always hold
 1. Every source file is accounted for exactly once, as moved, identical, renamed, displaced or skipped.

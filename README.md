@@ -92,7 +92,7 @@ other refusals come first, such as 409 `moved`. Folders ignore those headers.
 If a merge puts a file at an upload's path while the upload is under way, or is waiting for a large
 merge, the upload gets 409 `just_merged` and changes nothing. Look at that file, and send the upload again
 if it should still replace it. The other refusals come first, 412 included. Where the target's own file
-stays, as with an identical one, the upload goes ahead.
+stays, as with an identical one, the upload goes ahead. Deleting a file follows the same rule.
 
 A file's tag is its SHA-256 in quotes, so take it from a listing or an upload's reply, or hash what you
 downloaded. **A download's `ETag` isn't that tag, and gets 412 in `If-Match`.** The server's library

@@ -316,6 +316,7 @@ pub fn remove(
   // It only deletes what the conditions allow, and a refusal changes nothing.
   claim if succeeds {
     conditions.hold((old state).items.row((tree, path))?.upload?.file.sha256)
+      and not is_overtaken(old state, tree, path, conditions)
   }
 
   claim if fails { identical(state, old state) }
@@ -330,6 +331,7 @@ pub fn remove(
   }
 
   check_conditions(item, conditions)
+  check_not_just_merged(state, tree, path, conditions)
   mark_changed(edit state, tree)
   discard(edit state, tree, path, kind)
 }
