@@ -67,6 +67,36 @@ test "a member who is removed is shut out at once" {
   })
 }
 
+// Restarts the server with this MANAGER_NAME.
+fn start_with_manager(name: Str) {
+  start(["MANAGER_NAME={name}", "MANAGER_PASSWORD={name} password"])
+}
+
+fn id_of(name: Str) -> Text { anonymous().post("/login", credentials(name)).text_at("id") }
+
+test "a new manager shuts out the one who has left, whose files and merges stay" {
+  with_server(() => {
+    meg = log_in("meg")
+    for name in ["sales", "ops"] { add_tree(meg, name) }
+    upload_all(meg, "sales", ["plan=meg's"])
+    merge = propose(meg, "sales", "ops")
+
+    start_with_manager("max")
+    max = log_in("max")
+    refusal = meg.delete("/members/{id_of("max")}")
+    expect refusal.status() == 403 and refusal.text_at("error") == "outranked"
+    expect max.delete("/members/{id_of("meg")}").status() == 204
+    for _ in 0..2 {
+      expect meg.get("/trees").status() == 401
+      expect anonymous().post("/login", credentials("meg")).status() == 401
+      start_with_manager("meg")
+    }
+
+    expect max.get("/trees/sales/files/plan").body == "meg's"
+    expect max.post("{preview(max, merge)}/apply", "").status() == 200
+  })
+}
+
 test "a member replaces the password that the manager gave them" {
   with_server(() => {
     ann = add_member(log_in("meg"), "ann")
