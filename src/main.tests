@@ -97,6 +97,58 @@ test "a new manager shuts out the one who has left, whose files and merges stay"
   })
 }
 
+// Neither their names nor the clock are in the order that they were added.
+test "a manager can remove any member or earlier manager, and nobody can remove anyone else" {
+  set_time_limit(120s)
+  people = [("meg", true), ("zoe", false), ("max", true), ("ann", false), ("abe", true)]
+  (remover, leaver) = (each(0..people.size), each(0..people.size))
+  with_server(() => {
+    for (name, is_manager) in people {
+      scenarios.move_clock(-24h)
+      if is_manager { start_with_manager(name) } else { _ = add_member(log_in("meg"), name) }
+    }
+
+    clients = people.map(((name, _)) => log_in(name))
+    may = people[remover].1 and (not people[leaver].1 or leaver < remover)
+    expect clients[remover].delete("/members/{id_of(people[leaver].0)}").status()
+      == if may { 204 } else { 403 }
+    for i, client in clients {
+      status = if may and i == leaver { 401 } else { 200 }
+      expect client.get("/trees").status() == status
+      expect anonymous().post("/login", credentials(people[i].0)).status() == status
+    }
+  })
+}
+
+test "of two managers who remove each other at once, the later one stays" {
+  with_server(() => {
+    start_with_manager("max")
+    (meg, max) = (log_in("meg"), log_in("max"))
+    (meg_id, max_id) = (id_of("meg"), id_of("max"))
+    statuses = simulate(
+      only: [],
+      () => tasks.all(
+        () => meg.delete("/members/{max_id}").status(),
+        () => max.delete("/members/{meg_id}").status(),
+      ),
+    )
+
+    expect statuses is (401 | 403, 204)
+    expect lines_of(max.get("/members"), "members", ["name"]) == ["max"]
+  })
+}
+
+test "an upload that's under way when its manager is removed isn't saved" {
+  with_server(() => {
+    meg = set_up_plans("c's plan", [])
+    start_with_manager("max")
+    max = log_in("max")
+    reply =
+      upload_during(meg, () => { expect max.delete("/members/{id_of("meg")}").status() == 204 })
+    expect reply.status() == 401 and names_in(max, "d", "") == []
+  })
+}
+
 test "a member replaces the password that the manager gave them" {
   with_server(() => {
     ann = add_member(log_in("meg"), "ann")
