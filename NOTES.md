@@ -31,6 +31,8 @@
     two succeeds, even if a new tree has taken the name by the time that the upload ends.
 18. A deletion of a tree that's refused changes nothing, and makes no preview stale.
 19. An upload never replaces a file that a merge put at its path while the upload was under way.
+20. A manager can't remove one who was added later, and one who's been removed can't see or change
+    anything.
 
 ## Other rules
 - Managers add the members, and every member can read and write every tree.
@@ -91,5 +93,5 @@
 - A new tree's version starts at 0, even if its name has been used before. The record of an applied
   merge keeps its trees' names, whatever has become of them.
 - Trees can't be renamed. A removed member's files stay.
-- Managers come only from `MANAGER_NAME` and `MANAGER_PASSWORD`. Starting with a new name adds
-  another, and one manager can't remove another.
+- Two managers who were both added by an earlier release rank by the times at which they were added,
+  so the later of those can remove the other too.

@@ -51,6 +51,21 @@ api /merges/$merge/copies   # {"copies":[]}
 api /merges/$merge/clashes  # Finance/1.pdf is identical, and lands at Accounts/1.pdf
 ```
 
+### Replacing a manager
+
+Managers come only from `MANAGER_NAME` and `MANAGER_PASSWORD`, and starting with a new name adds another.
+**`MANAGER_PASSWORD` counts only when a name is first used.** Starting with that name again doesn't change
+its password, or bring back a manager who's been removed.
+
+A manager can remove any manager who was added earlier, and gets 403 `outranked` for a later one or for
+themselves. So if one has left, or their password is lost or has leaked:
+
+1. Restart with a `MANAGER_NAME` that no manager has had and no member has, and a `MANAGER_PASSWORD`.
+2. Log in as the new manager, and find the old one's `id` in `GET /members`.
+3. `DELETE /members/ID`. That ends their access, as for any member. Their files and merges stay.
+
+A manager chooses each member's first password, so also remove any member whose password they may know.
+
 ## Routes
 
 `PATH` may have slashes. The root's path is empty, as in `/trees/ops/folders/`. A list takes `limit`

@@ -6,7 +6,7 @@ import server/members
 import server/verbs { Verbs }
 import ./paging { Paging }
 import ./pausing
-import ./state { database }
+import ./state { database, manager_role, State }
 
 pub fn add_routes(edit router: http.Router<Text>) {
   router.write("POST /logout", log_out)
@@ -19,6 +19,19 @@ pub fn add_routes(edit router: http.Router<Text>) {
     group.write("POST /members", add)
     group.write("PUT /password", change_password)
   })
+}
+
+// Adds the manager that the settings name, unless that name has been used before.
+pub fn add_manager_from_env() {
+  members.add_admin_from_env_with(
+    "MANAGER_NAME",
+    "MANAGER_PASSWORD",
+    database,
+    manager_role,
+    (draft, manager) => {
+      draft.state.manager_ranks.insert(manager.id, draft.state.manager_ranks.size() + 1)
+    },
+  )
 }
 
 // server/members limits the rate of logins itself.
@@ -61,8 +74,22 @@ fn list(_: Staff<Text>, paging: Paging) -> MemberList {
 // What the member uploaded belongs to its tree, and stays.
 fn remove(caller: Staff<Text>, request: Request, id: Str) -> Response {
   pausing.wait_for_turn()
-  database.write(request, caller, (_, tx) => {
-    members.remove_account(edit tx, id, members.as_staff(caller), database)
+  database.write(request, caller, (state, tx) => {
+    // Managers all have one role, so `as_staff` covers only the other members.
+    permission = if outranks(state, caller.id, id) {
+      members.allowed_by_app()
+    } else {
+      members.as_staff(caller)
+    }
+
+    members.remove_account(edit tx, id, permission, database)
     http.empty(204)
   })
+}
+
+// An earlier release gave its managers no rank. They go by their ids, which begin with the time
+// that they were added. That alone wouldn't do, since the clock can be set back.
+fn outranks(state: State, manager: Str, other: Str) -> Bool {
+  (ours, theirs) = (state.manager_ranks.get(manager) else 0, state.manager_ranks.get(other) else 0)
+  ours > theirs or (ours == theirs and manager > other)
 }

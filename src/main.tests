@@ -120,6 +120,36 @@ test "a manager can remove any member or earlier manager, and nobody can remove 
   })
 }
 
+// With EARLIER_RELEASE set, this first adds the manager as that did, with no rank.
+fn main_after_earlier_release() -> u8 {
+  if Env.get("EARLIER_RELEASE") == "yes" {
+    add_unranked_manager() catch _ { return 1 }
+  }
+
+  main()
+}
+
+fn add_unranked_manager() {
+  with saved_state.Store = database.open(store_options) {
+    members.add_admin_from_env("MANAGER_NAME", "MANAGER_PASSWORD", database, manager_role)
+    database.close()
+  }
+}
+
+test "managers whom an earlier release added rank in their order, and below a new one" {
+  names = ["meg", "max", "abe"]
+  (remover, leaver) = (each(0..3), each(0..3))
+  settings = manager_settings + ["EARLIER_RELEASE=yes"]
+  scenarios.run(main_after_earlier_release, settings: settings, () => {
+    start_with_manager("max")
+    scenarios.move_clock(-24h)
+    start(["EARLIER_RELEASE=no"])
+    start_with_manager("abe")
+    expect log_in(names[remover]).delete("/members/{id_of(names[leaver])}").status()
+      == if leaver < remover { 204 } else { 403 }
+  })
+}
+
 test "of two managers who remove each other at once, the later one stays" {
   with_server(() => {
     start_with_manager("max")

@@ -94,6 +94,9 @@ pub type State {
   // restart.
   pub merges_applied: Int = 0,
   pub arrivals: store.Table<(Text, [u8; 32]), Int, store.Unsaved> = store.Table(),
+
+  // By member id, from 1 up, in the order that they were added. A removed manager's row stays.
+  pub manager_ranks: store.Table<Text, Int> = store.Table(),
 }
 
 pub State is store.Tables
@@ -145,9 +148,19 @@ pub State is saved_state.Stored {
       destinations,
       merges_applied,
       arrivals,
+      manager_ranks,
     } = after
 
     is_manager = tx.role >= manager_role
+
+    ranks_rise = manager_ranks.all_changes(before.manager_ranks, (id, earlier, rank) => {
+      is_manager
+        and id == tx.user_id
+        and earlier is none
+        and rank == before.manager_ranks.size() + 1
+    })
+
+    tx.guard_rule("a new manager gets the highest rank, and no rank changes", ranks_rise)
 
     only_managers_delete =
       trees.all_changes(before.trees, (_, _, now) => now is not none or is_manager)

@@ -23,6 +23,23 @@ test "only a manager can add a tree" {
     == "only a manager can add a tree"
 }
 
+test "a new manager gets the highest rank, and no rank changes" {
+  rule = "a new manager gets the highest rank, and no rank changes"
+  var before = State {}
+  before.manager_ranks.put("meg", 1)
+  (role, id, rank, broken) = each(
+    (manager_role, "someone", 2, ""),
+    (manager_role, "someone", 1, rule),
+    (manager_role, "max", 2, rule),
+    (0, "someone", 2, rule),
+  )
+  expect broken_rule(before, role, state => state.manager_ranks.put(id, rank)) == broken
+
+  before.manager_ranks.put("someone", 2)
+  expect broken_rule(before, manager_role, state => state.manager_ranks.put("someone", 3)) == rule
+  expect broken_rule(before, manager_role, state => state.manager_ranks.remove("meg")) == rule
+}
+
 fn with_trees() -> State {
   var state = State {}
   for name in ["sales", "ops"] {
