@@ -1041,6 +1041,103 @@ test "an old path works for a name that an address has to escape" {
   })
 }
 
+// ## A folder that stays behind
+
+const a_docs = "/trees/a/folders/docs"
+
+// Returns the manager of a, b, c and z. Just `tree` has any files.
+fn set_up_docs(tree: Str) -> TestClient {
+  meg = log_in("meg")
+  for name in ["a", "b", "c", "z"] { add_tree(meg, name) }
+  upload_all(meg, tree, ["docs/a.txt=a", "docs/.DS_Store=litter"])
+  meg
+}
+
+fn merge_all_but(manager: TestClient, source: Str, target: Str, skipped: Str) {
+  merge = propose(manager, source, target)
+  choose(manager, merge, skipped, "skip")
+  _ = apply_new_preview(manager, merge)
+}
+
+// Deletes the files in a folder, and then the folder.
+fn delete_folder(client: TestClient, tree: Str, folder: Str) {
+  for name in names_in(client, tree, folder) {
+    expect client.delete("/trees/{tree}/files/{folder}/{name}").status() == 204
+  }
+
+  expect client.delete("/trees/{tree}/folders/{folder}").status() == 204
+}
+
+test "once a folder that stayed behind is deleted, its path is an ordinary old path" {
+  with_server(() => {
+    meg = set_up_docs("a")
+    merge_all_but(meg, "a", "b", "docs/.DS_Store")
+    expect names_in(meg, "a", "docs") == [".DS_Store"]
+    delete_folder(add_member(meg, "ann"), "a", "docs")
+    expect new_address(meg, a_docs) == "/trees/b/folders/docs"
+    kill()
+    start([])
+    expect new_address(meg, a_docs) == "/trees/b/folders/docs"
+    refusal = meg.put("/trees/a/files/docs/new.txt", "new", :text)
+    expect refusal.status() == 409 and refusal.text_at("error") == "moved"
+
+    onward = propose(meg, "b", "c")
+    send(meg, onward, "docs", "Old")
+    _ = apply_new_preview(meg, onward)
+    expect new_address(meg, a_docs) == "/trees/c/folders/Old"
+    delete_folder(meg, "c", "Old")
+    expect meg.get(a_docs).status() == 404
+    upload_all(meg, "a", ["docs/new.txt=new"])
+  })
+}
+
+test "the old paths that led to a folder that stayed behind outlast it too" {
+  with_server(() => {
+    meg = set_up_docs("z")
+    merge_all(meg, "z", "a", "keep_both")
+    merge_all_but(meg, "a", "b", "docs/.DS_Store")
+    expect new_address(meg, "/trees/z/folders/docs") == a_docs
+    delete_folder(meg, "a", "docs")
+    expect new_address(meg, "/trees/z/folders/docs") == "/trees/b/folders/docs"
+  })
+}
+
+test "a folder that stayed behind leaves no link if its new one has been merged back into it" {
+  with_server(() => {
+    meg = set_up_docs("a")
+    merge_all_but(meg, "a", "b", "docs/.DS_Store")
+    _ = apply_new_preview(meg, propose(meg, "b", "a"))
+    delete_folder(meg, "a", "docs")
+    expect meg.get(a_docs).status() == 404 and meg.get("/trees/b/folders/docs").status() == 404
+    expect meg.put(a_docs, "").status() == 201
+  })
+}
+
+test "of two folders that were merged into each other and stayed, the first to go leads to the other" {
+  (first, second) = each(("a", "b"), ("b", "a"))
+  with_server(() => {
+    meg = set_up_docs("a")
+    merge_all_but(meg, "a", "b", "docs/.DS_Store")
+    merge_all_but(meg, "b", "a", "docs/a.txt")
+    delete_folder(meg, first, "docs")
+    expect new_address(meg, "/trees/{first}/folders/docs") == "/trees/{second}/folders/docs"
+    delete_folder(meg, second, "docs")
+    for tree in ["a", "b"] { expect meg.get("/trees/{tree}/folders/docs").status() == 404 }
+  })
+}
+
+test "a root that stayed behind leaves no link when its tree is deleted" {
+  with_server(() => {
+    meg = set_up_mistake()
+    merge_all(meg, "sales", "slaes", "keep_both")
+    merge_all_but(meg, "slaes", "ops", "memo.txt")
+    expect meg.delete("/trees/slaes/files/memo.txt").status() == 204
+    expect_deleted(meg, "slaes")
+    expect_never_existed(meg, "slaes")
+    upload_all(meg, "sales", ["new=new"])
+  })
+}
+
 // ## A source file at an old path of the target's
 
 const old_link = "/trees/ops/files/docs/plan.txt"
