@@ -351,3 +351,36 @@ test "deleting trees agrees with a plain model" (seed: u64) {
     expect_agreement(state, model)
   }
 }
+
+// Each tree has the same few folders, and a merge skips one item in them. So most leave a folder
+// behind, and those are then merged on, merged back and deleted in every order.
+test "folders that stay behind agree with a plain model" (seed: u64) {
+  set_time_limit(120s)
+  var state = State {}, model = Model {}, rng = random.new(seed)
+  for tree in tree_names {
+    trees.add(edit state, tree)
+    model.put(tree, "", none)
+  }
+
+  for round in 0..30 {
+    var order = copy tree_names
+    rng.shuffle(edit order)
+    (tree, other, folder) = (order[0], order[1], ["a", "a/a", "ab"][rng.below(3)])
+    if rng.below(3) == 0 {
+      delete_everything_in(edit state, edit model, tree)
+      try_replacing_tree(edit state, edit model, tree)
+    } else {
+      litter = "{folder}/{round}"
+      try_write(edit state, edit model, edit rng, (tree, litter))
+      var wishes = Wishes { chosen: random_choices(model, edit rng, tree) }
+      if model.items.has((tree, litter)) { wishes.chosen[litter] = :skip }
+      if rng.below(4) == 0 {
+        wishes.sent = random_destinations(model, edit rng, tree, other)
+      }
+
+      try_merge(edit state, edit model, "merge {round}", tree, other, wishes)
+    }
+
+    expect_agreement(state, model)
+  }
+}

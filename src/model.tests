@@ -8,6 +8,7 @@ pub data Model {
   items: Map<Place, Text?> = Map(),  // A file's contents, or none for a folder.
   links: Map<Place, Place> = Map(),  // From a file's old place to where it is now.
   folder_links: Map<Place, Place> = Map(),
+  left_behind: Map<Place, Place> = Map(),  // From a folder that stayed to the one it was merged into.
   proposals: Map<Text, List<Text>> = Map(),  // The trees of each merge that's still open.
   arrivals: List<Place> = [],                // Where merges have put files, oldest first.
 }
@@ -72,6 +73,20 @@ pub fn Model.delete(edit self, place: Place, kind: Kind) -> Text {
   if path == "" { return "root" }
   if @paths_in(tree).any(other => other.starts_with("{path}/")) { return "not_empty" }
   _ = @items.swap_remove(place)
+  if @left_behind.swap_remove(place) is some(heir) and heir != place {
+    for from, to in copy @folder_links {
+      if to == place { @folder_links[from] = heir }
+    }
+
+    for from, to in copy @left_behind {
+      if to == place { @left_behind[from] = heir }
+    }
+
+    @folder_links[place] = heir
+    return "deleted"
+  }
+
+  @left_behind.retain((_, to) => to != place)
   edit links = if kind == :file { @links } else { @folder_links }
   links.retain((from, to) => from != place and to != place)
   "deleted"
@@ -91,6 +106,7 @@ pub fn Model.delete_tree(edit self, tree: Str) -> Text {
   @items.retain((place, _) => place.0 != tree)
   @links.retain((from, to) => from.0 != tree and to.0 != tree)
   @folder_links.retain((from, to) => from.0 != tree and to.0 != tree)
+  @left_behind.retain((_, to) => to.0 != tree)
   "deleted"
 }
 
@@ -298,6 +314,11 @@ fn Model.carry_out(edit self, moves: Map<Place, Place>) {
     if gone.has(to) { @folder_links[from] = moves[to] }
   }
 
+  for from, to in before.left_behind {
+    if gone.has(to) { @left_behind[from] = moves[to] }
+  }
+
+  @left_behind.retain((from, _) => not gone.has(from))
   for from, to in before.links { @links[from] = moves.get(to) else to }
   for from, (tree, path) in moves {
     @put(tree, path, before.file_at(from))
@@ -305,6 +326,8 @@ fn Model.carry_out(edit self, moves: Map<Place, Place>) {
       @links[from] = (tree, path)
     } else if gone.has(from) {
       @folder_links[from] = (tree, path)
+    } else if from.1 != "" {
+      @left_behind[from] = (tree, path)
     }
   }
 }
