@@ -33,6 +33,8 @@
 19. An upload never replaces a file that a merge put at its path while the upload was under way.
 20. A manager can't remove one who was added later, and one who's been removed can't see or change
     anything.
+21. Deleting a folder that stayed behind breaks no link to it, so long as the folder that it was merged
+    into still exists. Roots are left out, and so are merges that an earlier release applied.
 
 ## Other rules
 - Managers add the members, and every member can read and write every tree.
@@ -57,6 +59,10 @@
 - A choice or a destination at a path that the source doesn't have gets 404. If its item is deleted
   later, it stays listed and can be cleared, and does nothing unless that path is used again.
 - Folders merge too, even empty ones. A folder stays in the source if anything in it is skipped.
+- If the folder that it was merged into stays behind in its turn and is deleted, the links follow that
+  one's old path, whichever of the two is deleted first. A merge back only counts once that folder has
+  gone: of two that were merged into each other and both stayed, the first to be deleted leads to the other.
+- A folder that stayed behind, and that a later merge takes away whole, is like any other that has moved.
 - Where a folder meets a file, `keep_both` renames the source's item, and what's in it goes along,
   unless that has a destination of its own. Folders that land at one file's path share one new name.
 - A name that a merge makes up gets a number if it's taken, as in `Displaced 2`. It's taken too while

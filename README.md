@@ -138,6 +138,11 @@ Skipped files stay in the source, and can be merged later. All the others leave 
 identical file ends at its landing path, and a renamed one's name is made from that. A displaced one's
 PATH is its own in the source. Missing folders are made, and folders that land at one path combine.
 
+A folder that's given a new path stays behind too if something in it is skipped, and is still an ordinary
+folder. Once it's deleted, its path and the old paths that led to it lead to the folder that the latest
+such merge showed, wherever that is now. If that one has been deleted, or merged back into this one, they
+get 404 and are free. This doesn't go for a root, or for a merge that an earlier release applied.
+
 Leaving skipped items aside, it's a `collision` if a file would land at the root, or at or above another
 item's landing path, or if an item's closest destination is below one of the target's files. Change the
 destination, or `skip` an item that's involved. No other choice settles it.

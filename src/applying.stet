@@ -136,7 +136,8 @@ fn pour(edit state: State, id: Str, merge: Merge) {
     prove (old state).steps.row((id, path)) == step
     to = step.to else continue
     if step.outcome == :identical {
-      join(edit state, merge.source, path, item_at(state, merge.target, to).id)
+      (ours, twin) = (item_at(state, merge.source, path), item_at(state, merge.target, to))
+      trees.join(edit state, merge.source, path, ours, twin.id)
     } else {
       move_item(edit state, merge.source, path, merge.target, to)
     }
@@ -164,27 +165,14 @@ fn move_item(edit state: State, tree: Str, path: Str, target: Str, to: Str) {
   item = item_at(state, tree, path)
   if item.is_folder() {
     folder_id = trees.ensure_folder(edit state, target, to)
-    if not state.has_children((tree, path)) { join(edit state, tree, path, folder_id) }
+    if not state.has_children((tree, path)) {
+      trees.join(edit state, tree, path, item, folder_id)
+    } else if path != "" {
+      state.left_behind.put(item.id, folder_id)
+    }
   } else {
-    leave(edit state, tree, path, item)
+    trees.leave(edit state, tree, path, item)
     trees.insert(edit state, target, to, item)
     state.arrivals.put(arrival_key(target, to), state.merges_applied)
   }
-}
-
-// Removes an item, whose links lead to the one with the id `into` from now on.
-fn join(edit state: State, tree: Str, path: Str, into: Int) {
-  claim every place: Place {
-    state.items.row(place)
-      == if place == (tree, path) { none } else { (old state).items.row(place) }
-  }
-
-  item = item_at(state, tree, path)
-  leave(edit state, tree, path, item)
-  state.joined.insert(item.id, into)
-}
-
-fn leave(edit state: State, tree: Str, path: Str, item: Item) {
-  state.items.remove((tree, path))
-  state.old_paths.put((tree, path, item.kind().name), item.id)
 }

@@ -35,7 +35,8 @@ fn arrival(before: State, after: State, from: Place, to: Place) -> Item? {
   if there == item { return there }  // Ids are unique, so it has left its old place.
   if there.content() != item.content() { return none }
   has_joined = if after.items.get(from) == item {
-    after.has_children(from)  // A folder also stays behind, to hold what was skipped.
+    // A folder also stays behind, to hold what was skipped.
+    after.has_children(from) and (from.1 == "" or after.left_behind.get(item.id) == there.id)
   } else {
     after.joined.get(item.id) == there.id
   }

@@ -8,7 +8,8 @@ pub data Model {
   items: Map<Place, Text?> = Map(),  // A file's contents, or none for a folder.
   links: Map<Place, Place> = Map(),  // From a file's old place to where it is now.
   folder_links: Map<Place, Place> = Map(),
-  left_behind: Map<Place, Place> = Map(),  // From a folder that stayed to the one it was merged into.
+  // From a folder that stayed to the one it was merged into.
+  left_behind: Map<Place, Place> = Map(),
   proposals: Map<Text, List<Text>> = Map(),  // The trees of each merge that's still open.
   arrivals: List<Place> = [],                // Where merges have put files, oldest first.
 }

@@ -81,6 +81,10 @@ pub type State {
   // The id of the item that each one became part of: an identical file, or a folder that it joined.
   pub joined: store.Table<Int, Int> = store.Table(),
 
+  // For each folder that stayed behind, the id of the one that it joins when it's deleted. A root
+  // has no row.
+  pub left_behind: store.Table<Int, Int> = store.Table(),
+
   pub merges: store.Table<Text, Merge> = store.Table(),            // by id
   pub choices: store.Table<(Text, Text), Choice> = store.Table(),  // by merge and source path
   pub steps: store.Table<(Text, Text), Step> = store.Table(),      // by merge and source path
@@ -141,6 +145,7 @@ pub State is saved_state.Stored {
       items_made: _,
       old_paths,
       joined,
+      left_behind,
       merges,
       choices,
       steps,
@@ -305,13 +310,26 @@ pub State is saved_state.Stored {
     tx.guard_rule("an old path is never dropped, or sent to another item", links_stay)
 
     paths_keep_items = is_applying
-      or (joined.size() == before.joined.size()
+      or (joined.all_changes(before.joined, (id, _, into) => {
+        into == before.heir_of(id) and items.find(it => it.id, id) is none
+      })
         and items.all_changes(before.items, (place, _, now) => {
           item = now else return true
           before.may_hold(place, item)
         }))
 
     tx.guard_rule("only a merge can give an item's path to another", paths_keep_items)
+
+    heirs_inherit = left_behind.all_changes(before.left_behind, (id, _, into) => {
+      if into is none { items.find(it => it.id, id) is none } else { is_applying }
+    })
+      and (is_applying or items.all_changes(before.items, ((tree, path), earlier, now) => {
+        (some(folder), none) = (earlier, now) else return true
+        heir = before.heir_of(folder.id) else return true
+        joined.get(folder.id) == heir and old_paths.get((tree, path, Kind.folder.name)) == folder.id
+      }))
+
+    tx.guard_rule("deleting a folder that stayed behind breaks no link to it", heirs_inherit)
 
     // An earlier release may have saved a preview that breaks one of the next two rules, so they
     // have a message.
@@ -388,6 +406,13 @@ fn State.may_hold(self, place: Place, item: Item) -> Bool {
   if @items.get(place) is some(holder) { return holder.id == item.id }
   id = @old_paths.get((place.0, place.1, item.kind().name)) else return true
   @locate(id) is none
+}
+
+// Returns the id that a folder which stayed behind is to join, if that leads to another folder.
+fn State.heir_of(self, id: Int) -> Int? {
+  into = try @left_behind.get(id)
+  (_, found) = try @locate(into)
+  if found.id == id { none } else { into }
 }
 
 fn State.leads_to_another_file(self, place: Place, file: Item) -> Bool {

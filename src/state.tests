@@ -409,6 +409,43 @@ test "only a merge can give an item's path to another" {
   expect broken == "only a merge can give an item's path to another"
 }
 
+test "a merge records where a folder that stays behind was to go" {
+  before = with_mixed_preview()
+  docs = before.items.get(("sales", "docs"))?.id else panic("it holds files")
+  broken = broken_rule(before, manager_role, state => {
+    apply(edit state)
+    state.left_behind.put(docs, 999)
+  })
+
+  expect broken == as_previewed_rule
+}
+
+test "deleting a folder that stayed behind breaks no link to it" {
+  rule = "deleting a folder that stayed behind breaks no link to it"
+  var before = with_mixed_preview()
+  apply(edit before)
+  trees.remove(edit before, "sales", "docs/skipped", :file)
+  docs = before.items.get(("sales", "docs"))?.id else panic("it stayed behind")
+  expect broken_rule(before, 0, state => state.left_behind.remove(docs)) == rule
+  expect broken_rule(before, 0, state => state.left_behind.put(docs, 999)) == rule
+
+  (fault, expected) = each(
+    ("none", ""),
+    ("no old path", rule),
+    ("not joined", rule),
+    ("joined a stranger", "only a merge can give an item's path to another"),
+  )
+
+  broken = broken_rule(before, 0, state => {
+    trees.remove(edit state, "sales", "docs", :folder) catch _ { panic("it's empty") }
+    if fault == "no old path" { state.old_paths.remove(("sales", "docs", "folder")) }
+    if fault == "not joined" { state.joined.remove(docs) }
+    if fault == "joined a stranger" { state.joined.put(docs, 1) }
+  })
+
+  expect broken == expected
+}
+
 test "a name that a merge makes up never takes over an old path" {
   var before = with_trees()
   trees.add(edit before, "hr")

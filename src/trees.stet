@@ -333,7 +333,34 @@ pub fn remove(
   check_conditions(item, conditions)
   check_not_just_merged(state, tree, path, conditions)
   mark_changed(edit state, tree)
+
+  // A folder that stayed behind finishes its move, unless there's no other folder left to join.
+  if state.left_behind.get(item.id) is some(into)
+      and state.locate(into) is some((_, heir))
+      and heir.id != item.id {
+    return join(edit state, tree, path, item, into)
+  }
+
+  state.left_behind.remove(item.id)
   discard(edit state, tree, path, kind)
+}
+
+// Removes the item at `path`, whose links lead to the one with the id `into` from now on.
+pub fn join(edit state: State, tree: Str, path: Str, item: Item, into: Int) {
+  claim every place: Place {
+    state.items.row(place)
+      == if place == (tree, path) { none } else { (old state).items.row(place) }
+  }
+
+  leave(edit state, tree, path, item)
+  state.left_behind.remove(item.id)
+  state.joined.insert(item.id, into)
+}
+
+// Removes the item at `path`, which becomes an old path of that item's.
+pub fn leave(edit state: State, tree: Str, path: Str, item: Item) {
+  state.items.remove((tree, path))
+  state.old_paths.put((tree, path, item.kind().name), item.id)
 }
 
 fn discard(edit state: State, tree: Str, path: Str, kind: Kind) {
