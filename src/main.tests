@@ -1138,6 +1138,39 @@ test "a root that stayed behind leaves no link when its tree is deleted" {
   })
 }
 
+// ## A root whose old path leads nowhere
+
+// Merges a whole into b, and then deletes what its root became: a folder, or else b's own root.
+fn lose_root(manager: TestClient, is_sent_to_a_folder: Bool) {
+  for name in ["a", "b"] { add_tree(manager, name) }
+  merge = propose(manager, "a", "b")
+  if is_sent_to_a_folder {
+    upload_all(manager, "a", ["f=f"])
+    send(manager, merge, "", "Archive")
+  }
+
+  _ = apply_new_preview(manager, merge)
+  expect answer_of(manager.put("/trees/a/files/", "x", :text)) == "moved"
+  if is_sent_to_a_folder {
+    delete_folder(manager, "b", "Archive")
+  } else {
+    expect_deleted(manager, "b")
+  }
+}
+
+test "once a root's old path leads nowhere, it's listed as empty, and is in a file's way" {
+  is_sent_to_a_folder = each(true, false)
+  with_server(() => {
+    meg = log_in("meg")
+    lose_root(meg, is_sent_to_a_folder)
+    refusal = meg.put("/trees/a/files/", "x", :text)
+    expect refusal.status() == 409 and refusal.text_at("error") == "in_the_way"
+    expect meg.get("/trees/a/folders/").status() == 200 and names_in(meg, "a", "") == []
+    upload_all(meg, "a", ["g=g"])
+    expect names_in(meg, "a", "") == ["g"]
+  })
+}
+
 // ## A source file at an old path of the target's
 
 const old_link = "/trees/ops/files/docs/plan.txt"
