@@ -347,6 +347,8 @@ test "deleting trees agrees with a plain model" (seed: u64) {
       else => delete_everything_in(edit state, edit model, tree)
     }
 
+    try_write(edit state, edit model, edit rng, (tree, ""))
+    try_delete(edit state, edit model, (other, ""), Kind.all[rng.below(2)])
     try_replacing_tree(edit state, edit model, order[rng.below(3)])
     expect_agreement(state, model)
   }

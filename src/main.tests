@@ -1171,6 +1171,27 @@ test "once a root's old path leads nowhere, it's listed as empty, and is in a fi
   })
 }
 
+test "a tree whose root's old path leads nowhere answers as a new one does" {
+  is_sent_to_a_folder = each(true, false)
+  (method, kind, path) = (each("GET", "PUT", "DELETE"), each("files", "folders"), each("", "g/h"))
+  with_server(() => {
+    meg = log_in("meg")
+    lose_root(meg, is_sent_to_a_folder)
+    for name in ["new", "other"] { add_tree(meg, name) }
+    answers = ["a", "new"].map(tree => {
+      (merge, listed) = (propose(meg, tree, "other"), meg.get("/trees").body)
+      [
+        answer_of(meg.put("{merge}/choices/{path}", `{"choice":"skip"}`)),
+        answer_of(try_sending(meg, merge, path, "there")),
+        answer_of(meg.call(method, "/trees/{tree}/{kind}/{path}", "", :text)),
+        if meg.get("/trees").body == listed { "unchanged" } else { "changed" },
+      ] + names_in(meg, tree, "")
+    })
+
+    expect answers[0] == answers[1]
+  })
+}
+
 // ## A source file at an old path of the target's
 
 const old_link = "/trees/ops/files/docs/plan.txt"

@@ -37,6 +37,11 @@ pub fn Model.kind_at(self, place: Place) -> Kind? {
   if (try @items.get(place)) is none { :folder } else { :file }
 }
 
+// A tree has a root, as a new one does, unless that has moved and is still there.
+fn Model.has_root_at(self, place: Place) -> Bool {
+  place.1 == "" and @redirect(place, :folder) is none
+}
+
 // Returns where a request for a file or a folder at `place` is sent instead.
 pub fn Model.redirect(self, place: Place, kind: Kind) -> Place? {
   if @kind_at(place) == kind { return none }
@@ -60,6 +65,10 @@ pub fn Model.write(edit self, tree: Str, path: Str, contents: Text?, began: Int?
     return "in_the_way"
   }
 
+  if @has_root_at((tree, path)) {
+    return if contents is none { "existed" } else { "in_the_way" }
+  }
+
   if began is some(seen) and @arrivals[seen..].has((tree, path)) { return "just_merged" }
   existed = @items.has((tree, path))
   @put(tree, path, contents)
@@ -70,8 +79,8 @@ pub fn Model.write(edit self, tree: Str, path: Str, contents: Text?, began: Int?
 pub fn Model.delete(edit self, place: Place, kind: Kind) -> Text {
   (tree, path) = place
   if @redirect(place, kind) is not none { return "moved" }
+  if kind == :folder and @has_root_at(place) { return "root" }
   if @kind_at(place) != kind { return "not_found" }
-  if path == "" { return "root" }
   if @paths_in(tree).any(other => other.starts_with("{path}/")) { return "not_empty" }
   _ = @items.swap_remove(place)
   if @left_behind.swap_remove(place) is some(heir) and heir != place {
