@@ -78,7 +78,7 @@
 - A preview is refused if a new path would be too long, or the target would have too many items. So a
   destination that makes a path too long is accepted, and it's the preview that's refused.
 - An old path follows its item through later uploads and merges. Once the item is deleted, the path
-  gets 404 and is free again. Until then, a file's old path takes no file, and a folder's takes no
+  is free again, and gets 404 unless it's a root. Until then, a file's old path takes no file, and a folder's takes no
   folder and nothing below it. So a tree that has been merged whole takes no uploads. It can still be
   the target of a merge.
 - An old path is closed only to its own kind of item. So a file may take a moved folder's name, and a
@@ -94,8 +94,11 @@
 - A tag without its quotes names no file.
 - The root's old path keeps a tree in use as any other does. So a tree that was merged whole stays for
   as long as the folder that its root became, even if it was empty.
-- Deleting a tree deletes its root, so an old path that led to that root gets 404 and is free again, as
-  for any folder. A new tree of that name doesn't bring it back.
+- Deleting a tree deletes its root, so an old path that led to that root is free again, as for any
+  folder. A new tree of that name doesn't bring it back.
+- A root whose old path leads nowhere answers as a new tree's does: making it gets 204, deleting it gets
+  409 `root`, and it takes a choice or a destination. But until something is put in it, a merge from it
+  has no items, and leaves no link.
 - A new tree's version starts at 0, even if its name has been used before. The record of an applied
   merge keeps its trees' names, whatever has become of them.
 - Trees can't be renamed. A removed member's files stay.

@@ -98,7 +98,7 @@ A manager chooses each member's first password, so also remove any member whose 
 A `GET` of an old path gets a 307 to the item's present location, and a write gets 409 `moved`.
 A listing's redirect keeps its `limit` and `from`, so a folder can be paged through by its old path.
 If a listing was under way when a merge was applied, begin it again: its `from` may repeat or miss
-items.
+items. Once a root's old path leads nowhere, it's an empty root again, as in a new tree.
 
 Uploading and deleting a file honor `If-Match` and `If-None-Match`, so a save needn't overwrite someone
 else's. A condition is judged as the change is saved, and gets 412 `bad_condition` if it fails. The

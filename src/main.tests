@@ -1945,7 +1945,7 @@ test "a tree that was merged whole stays until its root's new home is deleted, a
 
     expect_deleted(meg, "ops")
     add_tree(meg, "ops")
-    expect meg.get("/trees/slaes/folders/").status() == 404
+    expect meg.get("/trees/slaes/folders/").status() == 200 and names_in(meg, "slaes", "") == []
     expect_deleted(meg, "slaes")
     kill()
     start([])

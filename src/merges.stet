@@ -52,7 +52,7 @@ pub fn choices_of(state: State, id: Str) -> Choices {
 
 // A path that the source doesn't have is refused, so that a misspelled one isn't just ignored.
 fn check_in_source(state: State, merge: Merge, path: Str) {
-  if not state.items.has((merge.source, path)) {
+  if trees.kind_at(state, merge.source, path) is none {
     fail error.not_found("The source has nothing at that path.")
   }
 }

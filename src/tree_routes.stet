@@ -126,7 +126,7 @@ fn browse(_: SignedIn<Text>, request: Request, tree: Str, rest: Rest, paging: Pa
       return redirect_listing(place, request, paging)
     }
 
-    _ = trees.find(state, tree, path, :folder)
+    trees.check_exists(state, tree, path, :folder)
     children = state.items.all_with_key(it => it.parent, (tree, path))
     page = children.page(paging.from, paging.limit, ((_, child), item) => item_view(child, item))
     http.json_of(200, FolderView { tree, path, items: page.items, next: page.next })

@@ -63,7 +63,7 @@ pub fn delete(edit state: State, tree: Str) {
 
   state.trees.remove(tree)
 
-  // A tree that was merged whole has no root.
+  // A tree that was merged whole has no row for its root.
   if state.items.has((tree, "")) { discard(edit state, tree, "", :folder) }
 }
 
@@ -136,11 +136,25 @@ fn path_leading_out(state: State, tree: Str) -> Text? {
   none
 }
 
+// A root that has moved is back once its old path leads nowhere, though it has no row until
+// something is put in it.
+pub fn kind_at(state: State, tree: Str, path: Str) -> Kind? {
+  if state.items.get((tree, path)) is some(item) { return item.kind() }
+  is_root = path == "" and state.trees.has(tree) and moved_to(state, tree, "", :folder) is none
+  if is_root { :folder } else { none }
+}
+
 // Fails unless there's an item of that kind at `path`.
-pub fn find(state: State, tree: Str, path: Str, kind: Kind) -> Item {
-  if state.items.get((tree, path)) is some(item) and item.kind() == kind { return item }
+pub fn check_exists(state: State, tree: Str, path: Str, kind: Kind) {
+  if kind_at(state, tree, path) == kind { return }
   check_not_moved(state, tree, path, kind)
   fail error.not_found("There is no such {kind}.")
+}
+
+// This isn't for a root folder, which may have no row.
+pub fn find(state: State, tree: Str, path: Str, kind: Kind) -> Item {
+  check_exists(state, tree, path, kind)
+  state.items.get((tree, path)) else panic("only a root has no row")
 }
 
 // Returns where an old path leads, or none if it's in use again, or its item has been deleted.
@@ -177,9 +191,9 @@ pub fn check_writable(state: State, tree: Str, path: Str, kind: Kind) {
   var at = path, needed = kind
   loop {
     check_not_moved(state, tree, at, needed)
-    if state.items.get((tree, at)) is some(item) {
-      if item.kind() == needed { return }
-      fail error.conflict("A {item.kind()} is in the way.", code: "in_the_way")
+    if kind_at(state, tree, at) is some(found) {
+      if found == needed { return }
+      fail error.conflict("A {found} is in the way.", code: "in_the_way")
     }
 
     at = paths.parent(at) else break
@@ -274,7 +288,7 @@ fn new_id(edit state: State) -> Int {
 // Returns false if the folder was already there.
 pub fn add_folder(edit state: State, tree: Str, path: Str) -> Bool {
   check_writable(state, tree, path, :folder)
-  if state.items.has((tree, path)) { return false }
+  if kind_at(state, tree, path) is not none { return false }
   mark_changed(edit state, tree)
   _ = ensure_folder(edit state, tree, path)
   true
@@ -321,11 +335,12 @@ pub fn remove(
 
   claim if fails { identical(state, old state) }
 
-  item = find(state, tree, path, kind)
   if path == "" {
+    check_exists(state, tree, path, kind)
     fail error.conflict("A tree's root can't be deleted.", code: "root")
   }
 
+  item = find(state, tree, path, kind)
   if state.has_children((tree, path)) {
     fail error.conflict("The folder isn't empty.", code: "not_empty")
   }
