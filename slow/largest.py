@@ -185,6 +185,25 @@ def send_to_new_folders():
     assert merge("deep-c", "deep-d", "skip", address)["skipped"] == len(destinations)
 
 
+def send_and_choose_everything():
+    """The merge's own rows come to more than a request's memory, so a list can't load them."""
+    print("a destination and a choice on every item of a full tree of the longest paths:", flush=True)
+    ours = "/".join(["s" * 15] * 63)
+    files = [f"{ours}/{i:016}" for i in range(MAX_ITEMS - 70)]
+    folders = [ours[:end] for end in range(15, len(ours) + 1, 16)]
+    fill("every-a", files, lambda _: "x"), fill("every-b", ["x"], lambda _: "x")
+    address = propose("every-a", "every-b")
+    send_branches(address, {path: path.replace("s", "t") for path in folders + files})
+    with ThreadPoolExecutor(16) as pool:
+        list(pool.map(lambda at: call(204, "PUT", f"{address}/choices/{at}", {"choice": "keep_both"}), folders + files))
+    for limit in [1, 1000]:
+        assert timed(f"{limit} of the clashes", 200, "GET", f"{address}/clashes?limit={limit}") == {"clashes": []}
+        page = timed(f"{limit} of the copies", 200, "GET", f"{address}/copies?limit={limit}")
+        assert page["copies"][0] == {"path": files[0], "copy_at": "x"}
+    assert count_entries(address, "copies") == len(files)
+    assert merge("every-a", "every-b", "keep_both", address)["moved"] == len(files)
+
+
 def make_folders():
     """By now the journal is large, and these writes have to help rewrite it."""
     print("two full trees of folders:", flush=True)
@@ -244,6 +263,7 @@ with tempfile.TemporaryDirectory() as data:
         merge_onto_old_links()
         send_every_branch()
         send_to_new_folders()
+        send_and_choose_everything()
         delete_emptied_trees()
         send_largest_file()
         print(next(line for line in open(f"/proc/{server.pid}/status") if "VmHWM" in line), end="")
