@@ -12,6 +12,7 @@ import ./pausing
 import ./planning { Outcome, Tally }
 import ./previews
 import ./state { database, Kind, Merge, State, TreeName }
+import ./trail { Trail }
 import ./tree_routes { check_path, FileView, file_view, path_in }
 import ./trees
 
@@ -137,10 +138,11 @@ fn list_clashes(
 ) -> ClashList {
   database.read(request, state => {
     merge = merges.find_open(state, id)
-    (chosen, sent) = (merges.choices_of(state, id), merges.destinations_of(state, id))
+    var chosen = Trail<Choice>(), sent = Trail<Text>()
     rows = state.items.all().under(merge.source)
     page = rows.page(paging.from, paging.limit, ((_, path), ours) => {
-      lands_at = destinations.landing_path(sent, path)
+      sent.move_to(state.destinations, id, path)
+      lands_at = destinations.landing_path(sent.rows, path)
       theirs = state.items.get((merge.target, lands_at))
       link = if theirs is none {
         trees.moved_to(state, merge.target, lands_at, :file)
@@ -151,7 +153,8 @@ fn list_clashes(
       is_linked_elsewhere = clashes.leads_elsewhere(link, merge.source, path)
       kind = try clashes.classify(ours.content(), theirs?.content(), is_linked_elsewhere)
       if filter.kind is some(wanted) and kind != wanted { return none }
-      governed_by = choices.governing(chosen, path)
+      chosen.move_to(state.choices, id, path)
+      governed_by = choices.governing(chosen.rows, path)
       if filter.undecided and not kind.is_undecided(governed_by) { return none }
       ClashView {
         path,
@@ -177,12 +180,13 @@ data CopyList is Json { copies: List<CopyView>, next: Text? }
 fn list_copies(_: SignedIn<Text>, request: Request, id: Str, paging: Paging) -> CopyList {
   database.read(request, state => {
     merge = merges.find_open(state, id)
-    (sent, first_files) =
-      (merges.destinations_of(state, id), trees.first_files(state, merge.target))
+    first_files = trees.first_files(state, merge.target)
+    var sent = Trail<Text>()
     rows = state.items.all().under(merge.source)
     page = rows.page(paging.from, paging.limit, ((_, path), ours) => {
       first = try first_files.get(try ours.upload?.file.sha256)
-      theirs = state.items.get((merge.target, destinations.landing_path(sent, path)))
+      sent.move_to(state.destinations, id, path)
+      theirs = state.items.get((merge.target, destinations.landing_path(sent.rows, path)))
       if theirs?.content() == ours.content() { return none }
       ((_, copy_at), _) = state.locate(first) else panic("the target has that file")
       CopyView { path, copy_at }

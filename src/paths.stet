@@ -37,6 +37,13 @@ pub spec fn covers(branch: Str, path: Str) -> Bool {
   branch == "" or branch == path or (path.starts_with(branch) and path[branch.size] == '/')
 }
 
+pub fn is_at_or_below(path: Str, branch: Str) -> Bool {
+  claim result == covers(branch, path)
+
+  rest = path.strip_prefix(branch) else return false
+  branch == "" or rest == "" or rest.starts_with("/")
+}
+
 // Whether `new` is `to`, followed by what comes after `from` in `path`.
 pub spec fn is_rebased(path: Str, from: Str, to: Str, new: Str) -> Bool {
   if not covers(from, path) { return false }
