@@ -8,3 +8,4 @@ limits src/main.stet
   may edit ($DATA or data) including $MORE_DATA
   // These load all of a merge's rows, which only fit in the memory that previewing and applying get.
   only src/previews, src/auditing may use src/merges.choices_of, src/merges.destinations_of
+  only src/accounts may use members.allowed_by_app

@@ -73,6 +73,9 @@ fn list(_: Staff<Text>, paging: Paging) -> MemberList {
 
 // What the member uploaded belongs to its tree, and stays.
 fn remove(caller: Staff<Text>, request: Request, id: Str) -> Response {
+  // It goes beyond what the library lets staff do only for someone whom the caller outranks.
+  claim before members.allowed_by_app { outranks(manager: caller.id, other: id) returned true }
+
   pausing.wait_for_turn()
   database.write(request, caller, (state, tx) => {
     // Managers all have one role, so `as_staff` covers only the other members.
@@ -92,4 +95,14 @@ fn remove(caller: Staff<Text>, request: Request, id: Str) -> Response {
 fn outranks(state: State, manager: Str, other: Str) -> Bool {
   (ours, theirs) = (state.manager_ranks.get(manager) else 0, state.manager_ranks.get(other) else 0)
   ours > theirs or (ours == theirs and manager > other)
+}
+
+// A ranked manager outranks all who came before, and none of those outranks them. Nobody outranks
+// themselves, and no two can remove each other.
+pub proof fn the_later_manager_wins(state: State, earlier: Str, later: Str) {
+  claim not (outranks(state, earlier, later) and outranks(state, later, earlier))
+  claim if state.manager_ranks.row(later) is some(rank)
+      and (state.manager_ranks.row(earlier) else 0) < rank {
+    outranks(state, later, earlier)
+  }
 }

@@ -26,6 +26,15 @@ pub fn Trail.move_to(edit self, stored: Rows<V>, id: Str, path: Str) {
   @rows.retain((branch, _) => paths.is_at_or_below(path, branch))
   var branch = path
   while not (@end is some(end) and paths.is_at_or_below(end, branch)) {
+    invariant covers(branch, path) and @end == old @end
+    invariant if (old self).is_from(stored, id) {
+      every other: Text {
+        is_read = other.size > branch.size or (@end is some(last) and covers(other, last))
+        @rows.get(other)
+          == if covers(other, path) and is_read { stored.row((id, other)) } else { none }
+      }
+    }
+
     if stored.get((id, branch)) is some(row) { @rows[branch] = row }
     branch = paths.parent(branch) else break
   }
