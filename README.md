@@ -211,10 +211,15 @@ checks those things as it runs.
   fails is only tested.
 - A file is uploaded or deleted only if its conditions hold at that moment, and a refusal changes nothing.
   That `If-Match` and `If-None-Match` are judged as HTTP says is only tested. Folders and trees ignore them.
+- Nor is a file uploaded or deleted if a merge that the request hadn't seen has noted a file at its path.
+  Those notes are checked on every change. That a request looks before it waits is only tested.
 
 **Proved of every route:**
 - All but `POST /login` and `GET /healthz` need a signed-in caller, and those under `/members` need a
   manager. Signing in is only tested.
+- A manager removes another only if they outrank them. A higher rank does that, nobody outranks themselves,
+  and no two outrank each other. That each new manager is given a rank, the order of those whom an earlier
+  release added, and that removal ends their access, are only tested.
 - Only a manager can delete a tree, or change a merge, its choices, its destinations or its preview.
   Nobody can change a merge once it's applied.
 - Each one that writes first waits for its turn, or pauses the others to apply a large merge. That the wait
@@ -228,13 +233,17 @@ leads is only tested too, though the rules on links and on deleting a tree depen
 
 **Checked on every change,** which is refused if it fails:
 - Applying a merge puts every file and folder where its preview showed, with the same contents, and
-  records its old path, unless it's a folder that stays behind. It touches nothing else, and adds only
-  the folders that hold what it moved. It puts no file over another.
+  records its old path, or for a folder that stays behind, what it's to join. It touches nothing else,
+  and adds only the folders that hold what it moved. It puts no file over another, and notes each path
+  at which it puts one.
+- Deleting a folder that stayed behind sends its links to the folder that it's to join, if that's still
+  there and hasn't become part of it.
 - A preview can be replaced by one with a new id, but never edited.
-- The record of an old path can't be changed or dropped until a later item has had that path. Only a
-  merge can give an item's present or old path to another of its kind, and only at or above a landing
-  path. A file's old path goes to another file only if `prefer_source` governs that one.
+- The record of an old path can't be changed or dropped until a later item has had that path. Apart
+  from that deletion, only a merge can give an item's present or old path to another of its kind, and
+  only at or above a landing path. A file's old path goes to another file only if `prefer_source` governs that one.
 - Every item but the root is in a folder, no tree is too large, and only a manager adds one.
+- The rank that a manager is given is the highest, and never changes.
 - A tree that's deleted was empty, and leaves no item, open merge or working old path under its name.
 
 **Only tested:** what the replies show, the refusals of uploads, new folders and deletions of items, the
@@ -245,6 +254,7 @@ Random writes, deletions of items and of trees, and merges, with destinations an
 with a plain model, which works out each refusal, name and old path for itself. So are the server's
 lists of clashes and copies, and its previews. Folders are paged through by old and present paths.
 Each kind of rival change is tried at every stage of a merge, and during a guarded upload.
+Slow uploads are raced with random merges, and their answers compared with the model's.
 The whole server is run through a sample of races, crashes and disk faults, with downloads and guarded
-saves among the racers. slow/largest.py tries the limits and 10,000 destinations, and applies the
-largest merges while a member writes.
+saves among the racers. slow/largest.py tries the limits and a destination on every item, and applies
+the largest merges while a member writes.
