@@ -59,9 +59,10 @@
 - A choice or a destination at a path that the source doesn't have gets 404. If its item is deleted
   later, it stays listed and can be cleared, and does nothing unless that path is used again.
 - Folders merge too, even empty ones. A folder stays in the source if anything in it is skipped.
-- If the folder that it was merged into stays behind in its turn and is deleted, the links follow that
-  one's old path, whichever of the two is deleted first. A merge back only counts once that folder has
-  gone: of two that were merged into each other and both stayed, the first to be deleted leads to the other.
+- If a folder stayed behind, and so did the one that it was merged into in a later merge, deleting both
+  sends their links on to the third, whichever is deleted first.
+- If two folders were merged into each other and both stayed behind, the first to be deleted leads to
+  the other, as rule 21 asks.
 - A folder that stayed behind, and that a later merge takes away whole, is like any other that has moved.
 - Where a folder meets a file, `keep_both` renames the source's item, and what's in it goes along,
   unless that has a destination of its own. Folders that land at one file's path share one new name.
@@ -78,9 +79,9 @@
 - A preview is refused if a new path would be too long, or the target would have too many items. So a
   destination that makes a path too long is accepted, and it's the preview that's refused.
 - An old path follows its item through later uploads and merges. Once the item is deleted, the path
-  is free again, and gets 404 unless it's a root. Until then, a file's old path takes no file, and a folder's takes no
-  folder and nothing below it. So a tree that has been merged whole takes no uploads. It can still be
-  the target of a merge.
+  is free again, and gets 404 unless it's a root. Until then, a file's old path takes no file, and a
+  folder's takes no folder and nothing below it. So a tree that has been merged whole takes no uploads.
+  It can still be the target of a merge.
 - An old path is closed only to its own kind of item. So a file may take a moved folder's name, and a
   folder a moved file's, and both links work.
 - There's no quota on folders, since a manager chooses the members.

@@ -156,13 +156,13 @@ that lands at a folder's old path, or is made there to hold a landing path, take
 ## Limits
 
 A file may have 4 GiB, a path 1,024 bytes and 64 names, and a tree 100,000 files and folders. One
-member's uploads may come to 1 TiB and a million files. Applying a merge of a full tree took 7 to
-9 s, or 21 s with the longest paths. Other writes and logins wait for it, and reads don't. The store
+member's uploads may come to 1 TiB and a million files. Applying a merge of a full tree took 8 to
+9 s, or 21 to 28 s with the longest paths. Other writes and logins wait for it, and reads don't. The store
 drops a change that keeps another waiting for 10 s, so a large merge holds new writes back until it's
 done. If one slips past, the merge may get 503 and change nothing, and can be applied again.
 
-There's no limit on destinations. With 10,000 of them, on full trees of the longest paths, a page of
-clashes or copies took under 1 s, a preview 5 to 8 s, and applying it 20 s.
+There's no limit on destinations. With one, and a choice, on every item of a full tree of the longest
+paths, a page of clashes or copies took up to 1 s, a preview 7 to 10 s, and applying it 28 s.
 
 ## What's proved, and what's tested
 
