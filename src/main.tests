@@ -189,6 +189,18 @@ test "a member replaces the password that the manager gave them" {
   })
 }
 
+test "logging out ends just that session, after a restart too" {
+  with_server(() => {
+    first = add_member(log_in("meg"), "ann")
+    second = log_in("ann")
+    expect first.post("/logout", "").status() == 204
+    expect first.get("/trees").status() == 401 and second.get("/trees").status() == 200
+    kill()
+    start([])
+    expect first.get("/trees").status() == 401 and second.get("/trees").status() == 200
+  })
+}
+
 test "a refusal by the library is a finished sentence" {
   with_server(() => {
     refusal = log_in("meg").post("/members", `{"name":"ann","password":"x"}`)
@@ -330,6 +342,22 @@ test "an upload or a deletion whose condition fails changes nothing" {
     expect if_match(meg, "two").delete(note).status() == 204
     expect if_match(meg, "two").delete(note).status() == 404
     expect meg.with_header("if-match", "*").put(note, "four", :text).status() == 412
+  })
+}
+
+test "a tag without its quotes names no file, and any upload that's saved makes a preview stale" {
+  with_server(() => {
+    meg = log_in("meg")
+    for name in ["a", "b"] { add_tree(meg, name) }
+    upload_all(meg, "a", ["docs/f=one"])
+    merge = propose(meg, "a", "b")
+    _ = preview(meg, merge)
+    (file, bare) = ("/trees/a/files/docs/f", codec.hex(sha256.sha256("one")))
+    expect meg.put("/trees/a/folders/docs", "").status() == 204
+    expect meg.with_header("if-match", bare).put(file, "one", :text).status() == 412
+    expect meg.get(merge).json_at("preview.is_stale") == "false"
+    expect meg.with_header("if-none-match", bare).put(file, "one", :text).status() == 200
+    expect meg.get(merge).json_at("preview.is_stale") == "true"
   })
 }
 
@@ -954,6 +982,21 @@ test "an old path can't be written until its file is deleted, and never leads to
   })
 }
 
+test "a file may take a moved folder's name, and the folder's links still work" {
+  with_server(() => {
+    meg = log_in("meg")
+    for name in ["a", "b"] { add_tree(meg, name) }
+    upload_all(meg, "a", ["docs/x", "keep"])
+    merge_all_but(meg, "a", "b", "keep")
+    upload_all(meg, "a", ["docs=a file"])
+    expect meg.get("/trees/a/files/docs").body == "a file"
+    expect new_address(meg, "/trees/a/folders/docs") == "/trees/b/folders/docs"
+    expect new_address(meg, "/trees/a/files/docs/x") == "/trees/b/files/docs/x"
+    refusal = meg.put("/trees/a/files/docs/y", "", :text)
+    expect refusal.status() == 409 and refusal.text_at("error") == "moved"
+  })
+}
+
 test "a tree that has been merged whole takes no upload, even at its root" {
   with_server(() => {
     (meg, _) = set_up_merge()
@@ -1102,6 +1145,22 @@ test "the old paths that led to a folder that stayed behind outlast it too" {
   })
 }
 
+test "a folder that stayed behind twice leads to where the later merge showed it" {
+  with_server(() => {
+    meg = log_in("meg")
+    for name in ["a", "b", "c"] { add_tree(meg, name) }
+    upload_all(meg, "a", ["docs/x", "docs/y", "docs/junk"])
+    first = propose(meg, "a", "b")
+    for path in ["docs/y", "docs/junk"] { choose(meg, first, path, "skip") }
+    _ = apply_new_preview(meg, first)
+    merge_all_but(meg, "a", "c", "docs/junk")
+    expect meg.delete("/trees/a/files/docs/junk").status() == 204
+    expect meg.delete(a_docs).status() == 204
+    expect new_address(meg, a_docs) == "/trees/c/folders/docs"
+    expect new_address(meg, "/trees/a/files/docs/x") == "/trees/b/files/docs/x"
+  })
+}
+
 test "a folder that stayed behind leaves no link if its new one has been merged back into it" {
   with_server(() => {
     meg = set_up_docs("a")
@@ -1189,6 +1248,19 @@ test "a tree whose root's old path leads nowhere answers as a new one does" {
     })
 
     expect answers[0] == answers[1]
+  })
+}
+
+test "a merge from a root whose old path leads nowhere has no items, and leaves no link" {
+  with_server(() => {
+    meg = log_in("meg")
+    add_tree(meg, "c")
+    lose_root(meg, is_sent_to_a_folder: false)
+    shown = preview(meg, propose(meg, "a", "c"))
+    expect meg.get("{shown}/items").int_at("items.size") == 0
+    expect meg.post("{shown}/apply", "").status() == 200
+    expect meg.get("/trees/a/folders/").status() == 200 and names_in(meg, "a", "") == []
+    expect_deleted(meg, "a")
   })
 }
 
@@ -1380,6 +1452,25 @@ test "a destination has to be about something in the source, and have a valid pa
     }
 
     expect meg.get("{merge}/destinations").int_at("destinations.size") == 0
+  })
+}
+
+test "a choice and a destination outlast their item, and count again if its path is used again" {
+  with_server(() => {
+    meg = log_in("meg")
+    for name in ["a", "b"] { add_tree(meg, name) }
+    upload_all(meg, "a", ["f=one"])
+    upload_all(meg, "b", ["g=two"])
+    merge = propose(meg, "a", "b")
+    send(meg, merge, "f", "g")
+    choose(meg, merge, "f", "keep_both")
+    expect meg.delete("/trees/a/files/f").status() == 204
+    expect meg.get("{merge}/choices").json_at("choices") == `[{"at":"f","choice":"keep_both"}]`
+    expect meg.get("{merge}/destinations").json_at("destinations") == `[{"at":"f","to":"g"}]`
+    expect lines_of(meg.get("{preview(meg, merge)}/items"), "items", ["path"]) == [""]
+
+    upload_all(meg, "a", ["f=one"])
+    expect files_shown(meg, preview(meg, merge)) == ["f | renamed | g (from a)"]
   })
 }
 
@@ -1582,6 +1673,25 @@ test "folders that are sent to the root combine there" {
     expect names_in(meg, "ops", "")
       == ["1.pdf", "2.pdf", "Accounts", "Backup", "memo.txt", "readme.txt", "vat.txt"]
     expect new_address(meg, "/trees/sales/folders/Finance/Tax") == "/trees/ops/folders/"
+  })
+}
+
+test "folders that are sent to one file's path share one new name" {
+  with_server(() => {
+    meg = log_in("meg")
+    for name in ["a", "b"] { add_tree(meg, name) }
+    upload_all(meg, "a", ["X/1", "Y/2"])
+    upload_all(meg, "b", ["n"])
+    merge = propose(meg, "a", "b")
+    for folder in ["X", "Y"] { send(meg, merge, folder, "n") }
+    choose(meg, merge, "", "keep_both")
+    _ = apply_new_preview(meg, merge)
+    renamed = "n%20%28from%20a%29"
+    expect names_in(meg, "b", "") == ["n", "n (from a)"]
+    expect names_in(meg, "b", renamed) == ["1", "2"]
+    for folder in ["X", "Y"] {
+      expect new_address(meg, "/trees/a/folders/{folder}") == "/trees/b/folders/{renamed}"
+    }
   })
 }
 
@@ -2085,6 +2195,20 @@ test "an upload is refused if a merge has put a file at its path meanwhile, and 
     expect meg.get(onward).json_at("preview.is_stale") == "false"
     expect ann.put(d_plan, "d's plan", :text).status() == 200
     expect meg.get(d_plan).body == "d's plan"
+  })
+}
+
+test "an upload is refused even if the merged file has since been deleted" {
+  with_server(() => {
+    meg = set_up_plans("c's plan", [])
+    ann = add_member(meg, "ann")
+    expect is_just_merged(upload_during(ann, () => {
+      _ = apply_new_preview(meg, propose(meg, "c", "d"))
+      expect meg.delete(d_plan).status() == 204
+    }))
+
+    expect names_in(meg, "d", "") == []
+    expect ann.put(d_plan, "d's plan", :text).status() == 201
   })
 }
 
