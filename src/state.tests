@@ -172,7 +172,7 @@ test "the version of a merge's choices goes up whenever they change" {
     else => state.choices.put(("no such merge", "a"), :skip)
   })
 
-  expect broken == "the version of a merge's choices goes up whenever they change"
+  expect broken == "a merge's version goes up whenever its choices or destinations change"
 }
 
 test "the version of a merge's choices goes up whenever its destinations change" {
@@ -186,7 +186,7 @@ test "the version of a merge's choices goes up whenever its destinations change"
     else => state.destinations.put(("no such merge", "a"), "b")
   })
 
-  expect broken == "the version of a merge's choices goes up whenever its destinations change"
+  expect broken == "a merge's version goes up whenever its choices or destinations change"
 }
 
 test "withdrawing a merge removes its destinations" {
