@@ -1,5 +1,6 @@
 // Steps that the tests of the whole server share.
 import json
+import tasks
 import server/scenarios { Reply, TestClient, anonymous, as_user }
 
 pub const manager_settings: List<Text> = ["MANAGER_NAME=meg", "MANAGER_PASSWORD=meg password"]
@@ -60,6 +61,48 @@ pub fn preview(manager: TestClient, merge: Str) -> Text {
   "{merge}/previews/{manager.post("{merge}/previews", "").text_at("preview.id")}"
 }
 
+// Returns a line for each file in a preview.
+pub fn files_shown(client: TestClient, shown: Str) -> List<Text> {
+  lines_of(client.get("{shown}/items"), "items", ["kind", "path", "outcome", "to"])
+    .filter_map(line => copy try line.strip_prefix("file | "))
+}
+
+// Makes a preview and applies it. Returns a line for each file that it showed.
+pub fn apply_new_preview(manager: TestClient, merge: Str) -> List<Text> {
+  shown = preview(manager, merge)
+  expect manager.post("{shown}/apply", "").status() == 200
+  files_shown(manager, shown)
+}
+
+// Merges two trees, with the choices that are given by path.
+pub fn merge_with(manager: TestClient, source: Str, target: Str, choices: [(Text, Text)]) {
+  merge = propose(manager, source, target)
+  for (path, choice) in choices { choose(manager, merge, path, choice) }
+  _ = apply_new_preview(manager, merge)
+}
+
+// Uploads a file slowly, and calls `meanwhile` when half of it has been sent. Returns the upload's
+// reply, and what `meanwhile` returned.
+pub fn upload_during<T: Owned>(
+  client: TestClient,
+  address: Str,
+  contents: Str,
+  meanwhile: concurrent fn() -> T,
+) -> (Reply, T) {
+  tasks.all(
+    () => client.with_slow_body(10s).put(address, contents, :text),
+    () => {
+      _ = tasks.sleep(5s)
+      meanwhile()
+    },
+  )
+}
+
+// Returns the code of a refusal, or else the status.
+pub fn answer_of(reply: Reply) -> Text {
+  if reply.status() < 300 { "{reply.status()}" } else { reply.text_at("error") }
+}
+
 // Returns every file in a tree, as "path=contents".
 pub fn files_in(client: TestClient, tree: Str, folder: Str = "") -> List<Text> {
   listing = client.get("/trees/{tree}/folders/{escaped(folder)}")
@@ -94,13 +137,6 @@ const path_bytes = ascii_set_where(byte => byte.is_letter() or byte.is_digit() o
 
 // Returns a path as it's written in an address.
 pub fn escaped(path: Str) -> Text { path.percent_encode(path_bytes) }
-
-// Merges two trees, with one choice for everything.
-pub fn merge_all(manager: TestClient, source: Str, target: Str, choice: Str) {
-  merge = propose(manager, source, target)
-  choose(manager, merge, "", choice)
-  expect manager.post("{preview(manager, merge)}/apply", "").status() == 200
-}
 
 // Returns the address that an old one leads to.
 pub fn new_address(client: TestClient, address: Str) -> Text {

@@ -11,8 +11,8 @@ import server/scenarios { Reply, TestClient, anonymous, kill, start }
 import ./choices { Choice }
 import ./client {
   add_member, add_tree, choose, credentials, escaped, files_in, folders_in, follow, lines_of,
-  log_in, manager_settings, merge_all, names_in, names_on, new_address, pages_of, preview, propose,
-  send, try_sending, upload_all,
+  log_in, manager_settings, merge_with, answer_of, apply_new_preview, files_shown, upload_during,
+  names_in, names_on, new_address, pages_of, preview, propose, send, try_sending, upload_all,
 }
 import ./model { closest, Forecast, is_at_or_below, Model, Wishes }
 import ./planning { Outcome }
@@ -173,8 +173,10 @@ test "an upload that's under way when its manager is removed isn't saved" {
     meg = set_up_plans("c's plan", [])
     start_with_manager("max")
     max = log_in("max")
-    reply =
-      upload_during(meg, () => { expect max.delete("/members/{id_of("meg")}").status() == 204 })
+    (reply, _) = upload_during(meg, d_plan, "d's plan", () => {
+      expect max.delete("/members/{id_of("meg")}").status() == 204
+    })
+
     expect reply.status() == 401 and names_in(max, "d", "") == []
   })
 }
@@ -383,7 +385,7 @@ test "the other refusals come before a failed condition, and folders ignore cond
     expect wrong.delete("/trees/ops/files/docs").status() == 404
     expect wrong.delete("/trees/ops/folders/docs").status() == 204
 
-    merge_all(meg, "ops", "archive", "keep_both")
+    merge_with(meg, "ops", "archive", [("", "keep_both")])
     for client in [wrong, if_match(meg, "one"), meg.with_header("if-match", "*")] {
       for refusal in [client.put(note, "two", :text), client.delete(note)] {
         expect refusal.status() == 409 and refusal.text_at("error") == "moved"
@@ -457,20 +459,16 @@ test "an upload's condition is judged as it's saved, whatever overtakes it" {
     meg = set_up_note()
     if header == "if-none-match" { expect meg.delete(note).status() == 204 }
     tags: Text = if header == "if-match" { tag_of("one") } else { "*" }
-    slow = meg.with_header(header, tags).with_slow_body(10s)
-    (reply, left_by_rival) = tasks.all(
-      () => slow.put(note, "a slow edit", :text),
-      () => {
-        _ = tasks.sleep(1s)
-        if rival == "merge" {
-          merge_all(meg, "ops", "archive", "keep_both")
-        } else {
-          expect meg.call(rival, note, "", :text).status() < 300
-        }
+    guarded = meg.with_header(header, tags)
+    (reply, left_by_rival) = upload_during(guarded, note, "a slow edit", () => {
+      if rival == "merge" {
+        merge_with(meg, "ops", "archive", [("", "keep_both")])
+      } else {
+        expect meg.call(rival, note, "", :text).status() < 300
+      }
 
-        (meg.get("/trees").body, follow(meg, note).body)
-      },
-    )
+      (meg.get("/trees").body, follow(meg, note).body)
+    })
 
     expect reply.status() == status
     expect (meg.get("/trees").body, follow(meg, note).body) == left_by_rival
@@ -948,14 +946,14 @@ test "an old path follows its file through later merges, and back" {
       upload_all(meg, name, ["x={name}", "same=same"])
     }
 
-    merge_all(meg, "a", "b", "prefer_source")
-    merge_all(meg, "b", "c", "prefer_target")
+    merge_with(meg, "a", "b", [("", "prefer_source")])
+    merge_with(meg, "b", "c", [("", "prefer_target")])
     expect new_address(meg, "/trees/a/files/x") == "/trees/c/files/Displaced%202/b/x"
     expect meg.get("/trees/c/files/Displaced%202/b/x").body == "a"
     expect new_address(meg, "/trees/a/files/same") == "/trees/c/files/same"
     expect new_address(meg, "/trees/a/folders/") == "/trees/c/folders/"
 
-    merge_all(meg, "c", "a", "keep_both")
+    merge_with(meg, "c", "a", [("", "keep_both")])
     expect meg.get("/trees/a/files/same").body == "same"
     expect new_address(meg, "/trees/b/files/same") == "/trees/a/files/same"
     expect new_address(meg, "/trees/b/folders/") == "/trees/a/folders/"
@@ -987,7 +985,7 @@ test "a file may take a moved folder's name, and the folder's links still work" 
     meg = log_in("meg")
     for name in ["a", "b"] { add_tree(meg, name) }
     upload_all(meg, "a", ["docs/x", "keep"])
-    merge_all_but(meg, "a", "b", "keep")
+    merge_with(meg, "a", "b", [("keep", "skip")])
     upload_all(meg, "a", ["docs=a file"])
     expect meg.get("/trees/a/files/docs").body == "a file"
     expect new_address(meg, "/trees/a/folders/docs") == "/trees/b/folders/docs"
@@ -1000,7 +998,7 @@ test "a file may take a moved folder's name, and the folder's links still work" 
 test "a tree that has been merged whole takes no upload, even at its root" {
   with_server(() => {
     (meg, _) = set_up_merge()
-    merge_all(meg, "sales", "ops", "keep_both")
+    merge_with(meg, "sales", "ops", [("", "keep_both")])
     for path in ["files/new", "folders/new", "folders/", "files/"] {
       refusal = meg.put("/trees/sales/{path}", "", :text)
       expect (path, refusal.status()) == (path, 409)
@@ -1012,20 +1010,12 @@ test "a tree that has been merged whole takes no upload, even at its root" {
 test "deleting a file that won doesn't bring back the one that it displaced" {
   with_server(() => {
     (meg, _) = set_up_merge()
-    merge_all(meg, "sales", "ops", "prefer_source")
+    merge_with(meg, "sales", "ops", [("", "prefer_source")])
     expect meg.get("/trees/ops/files/docs/plan.txt").body == "s2"
     expect meg.delete("/trees/ops/files/docs/plan.txt").status() == 204
     expect meg.get("/trees/ops/files/docs/plan.txt").status() == 404
     expect meg.get("/trees/ops/files/Displaced/ops/docs/plan.txt").body == "o1"
   })
-}
-
-// Moves one branch of a tree, and skips the rest.
-fn merge_branch(manager: TestClient, source: Str, target: Str, branch: Str) {
-  merge = propose(manager, source, target)
-  choose(manager, merge, "", "skip")
-  choose(manager, merge, branch, "keep_both")
-  expect manager.post("{preview(manager, merge)}/apply", "").status() == 200
 }
 
 test "links to an archived Displaced folder outlast the next merge that displaces something" {
@@ -1037,9 +1027,9 @@ test "links to an archived Displaced folder outlast the next merge that displace
       upload_all(meg, name, ["plan={name}"])
     }
 
-    merge_all(meg, "hr", "ops", "prefer_source")
-    merge_branch(meg, "ops", "archive", "Displaced")
-    merge_all(meg, "legal", "ops", "prefer_source")
+    merge_with(meg, "hr", "ops", [("", "prefer_source")])
+    merge_with(meg, "ops", "archive", [("", "skip"), ("Displaced", "keep_both")])
+    merge_with(meg, "legal", "ops", [("", "prefer_source")])
     expect follow(meg, "/trees/ops/files/Displaced/ops/plan").body == "ops"
     expect new_address(meg, "/trees/ops/folders/Displaced") == "/trees/archive/folders/Displaced"
     expect files_in(meg, "ops") == ["Displaced 2/ops/plan=hr", "plan=legal"]
@@ -1052,8 +1042,8 @@ test "a renamed file doesn't take over the link to one that had its new name" {
     for name in ["sales", "ops", "archive"] { add_tree(meg, name) }
     upload_all(meg, "sales", ["plan=sales"])
     upload_all(meg, "ops", ["plan=ops", "plan%20(from%20sales)=last year's"])
-    merge_branch(meg, "ops", "archive", "plan%20(from%20sales)")
-    merge_all(meg, "sales", "ops", "keep_both")
+    merge_with(meg, "ops", "archive", [("", "skip"), ("plan%20(from%20sales)", "keep_both")])
+    merge_with(meg, "sales", "ops", [("", "keep_both")])
     expect follow(meg, "/trees/ops/files/plan%20(from%20sales)").body == "last year's"
     expect files_in(meg, "ops") == ["plan=ops", "plan (from sales 2)=sales"]
   })
@@ -1065,9 +1055,9 @@ test "a merge uses a name again once the file that its link led to is deleted" {
     for name in ["sales", "ops", "archive"] { add_tree(meg, name) }
     upload_all(meg, "sales", ["plan=sales"])
     upload_all(meg, "ops", ["plan=ops", "plan%20(from%20sales)=last year's"])
-    merge_branch(meg, "ops", "archive", "plan%20(from%20sales)")
+    merge_with(meg, "ops", "archive", [("", "skip"), ("plan%20(from%20sales)", "keep_both")])
     expect meg.delete("/trees/archive/files/plan%20(from%20sales)").status() == 204
-    merge_all(meg, "sales", "ops", "keep_both")
+    merge_with(meg, "sales", "ops", [("", "keep_both")])
     expect files_in(meg, "ops") == ["plan=ops", "plan (from sales)=sales"]
   })
 }
@@ -1079,7 +1069,7 @@ test "an old path works for a name that an address has to escape" {
     for tree in ["a", "b"] { add_tree(meg, tree) }
     address = "/trees/a/files/{name.percent_encode()}/{name.percent_encode()}"
     expect meg.put(address, "hello", :text).status() == 201
-    merge_all(meg, "a", "b", "keep_both")
+    merge_with(meg, "a", "b", [("", "keep_both")])
     expect meg.get(new_address(meg, address)).body == "hello"
   })
 }
@@ -1096,12 +1086,6 @@ fn set_up_docs(tree: Str) -> TestClient {
   meg
 }
 
-fn merge_all_but(manager: TestClient, source: Str, target: Str, skipped: Str) {
-  merge = propose(manager, source, target)
-  choose(manager, merge, skipped, "skip")
-  _ = apply_new_preview(manager, merge)
-}
-
 // Deletes the files in a folder, and then the folder.
 fn delete_folder(client: TestClient, tree: Str, folder: Str) {
   for name in names_in(client, tree, folder) {
@@ -1114,7 +1098,7 @@ fn delete_folder(client: TestClient, tree: Str, folder: Str) {
 test "once a folder that stayed behind is deleted, its path is an ordinary old path" {
   with_server(() => {
     meg = set_up_docs("a")
-    merge_all_but(meg, "a", "b", "docs/.DS_Store")
+    merge_with(meg, "a", "b", [("docs/.DS_Store", "skip")])
     expect names_in(meg, "a", "docs") == [".DS_Store"]
     delete_folder(add_member(meg, "ann"), "a", "docs")
     expect new_address(meg, a_docs) == "/trees/b/folders/docs"
@@ -1137,8 +1121,8 @@ test "once a folder that stayed behind is deleted, its path is an ordinary old p
 test "the old paths that led to a folder that stayed behind outlast it too" {
   with_server(() => {
     meg = set_up_docs("z")
-    merge_all(meg, "z", "a", "keep_both")
-    merge_all_but(meg, "a", "b", "docs/.DS_Store")
+    merge_with(meg, "z", "a", [("", "keep_both")])
+    merge_with(meg, "a", "b", [("docs/.DS_Store", "skip")])
     expect new_address(meg, "/trees/z/folders/docs") == a_docs
     delete_folder(meg, "a", "docs")
     expect new_address(meg, "/trees/z/folders/docs") == "/trees/b/folders/docs"
@@ -1150,10 +1134,8 @@ test "a folder that stayed behind twice leads to where the later merge showed it
     meg = log_in("meg")
     for name in ["a", "b", "c"] { add_tree(meg, name) }
     upload_all(meg, "a", ["docs/x", "docs/y", "docs/junk"])
-    first = propose(meg, "a", "b")
-    for path in ["docs/y", "docs/junk"] { choose(meg, first, path, "skip") }
-    _ = apply_new_preview(meg, first)
-    merge_all_but(meg, "a", "c", "docs/junk")
+    merge_with(meg, "a", "b", [("docs/y", "skip"), ("docs/junk", "skip")])
+    merge_with(meg, "a", "c", [("docs/junk", "skip")])
     expect meg.delete("/trees/a/files/docs/junk").status() == 204
     expect meg.delete(a_docs).status() == 204
     expect new_address(meg, a_docs) == "/trees/c/folders/docs"
@@ -1164,8 +1146,8 @@ test "a folder that stayed behind twice leads to where the later merge showed it
 test "a folder that stayed behind leaves no link if its new one has been merged back into it" {
   with_server(() => {
     meg = set_up_docs("a")
-    merge_all_but(meg, "a", "b", "docs/.DS_Store")
-    _ = apply_new_preview(meg, propose(meg, "b", "a"))
+    merge_with(meg, "a", "b", [("docs/.DS_Store", "skip")])
+    merge_with(meg, "b", "a", [])
     delete_folder(meg, "a", "docs")
     expect meg.get(a_docs).status() == 404 and meg.get("/trees/b/folders/docs").status() == 404
     expect meg.put(a_docs, "").status() == 201
@@ -1176,8 +1158,8 @@ test "of two folders that were merged into each other and stayed, the first to g
   (first, second) = each(("a", "b"), ("b", "a"))
   with_server(() => {
     meg = set_up_docs("a")
-    merge_all_but(meg, "a", "b", "docs/.DS_Store")
-    merge_all_but(meg, "b", "a", "docs/a.txt")
+    merge_with(meg, "a", "b", [("docs/.DS_Store", "skip")])
+    merge_with(meg, "b", "a", [("docs/a.txt", "skip")])
     delete_folder(meg, first, "docs")
     expect new_address(meg, "/trees/{first}/folders/docs") == "/trees/{second}/folders/docs"
     delete_folder(meg, second, "docs")
@@ -1188,8 +1170,8 @@ test "of two folders that were merged into each other and stayed, the first to g
 test "a root that stayed behind leaves no link when its tree is deleted" {
   with_server(() => {
     meg = set_up_mistake()
-    merge_all(meg, "sales", "slaes", "keep_both")
-    merge_all_but(meg, "slaes", "ops", "memo.txt")
+    merge_with(meg, "sales", "slaes", [("", "keep_both")])
+    merge_with(meg, "slaes", "ops", [("memo.txt", "skip")])
     expect meg.delete("/trees/slaes/files/memo.txt").status() == 204
     expect_deleted(meg, "slaes")
     expect_never_existed(meg, "slaes")
@@ -1274,15 +1256,9 @@ fn set_up_old_link(sales_plan: Str = "sales plan") -> TestClient {
   meg = log_in("meg")
   for name in ["sales", "ops", "archive"] { add_tree(meg, name) }
   upload_all(meg, "ops", ["docs/plan.txt=ops plan", "live.txt"])
-  merge_branch(meg, "ops", "archive", "docs")
+  merge_with(meg, "ops", "archive", [("", "skip"), ("docs", "keep_both")])
   upload_all(meg, "sales", ["docs/plan.txt={sales_plan}"])
   meg
-}
-
-// Returns a line for each file in a preview.
-fn files_shown(client: TestClient, shown: Str) -> List<Text> {
-  lines_of(client.get("{shown}/items"), "items", ["kind", "path", "outcome", "to"])
-    .filter_map(line => copy try line.strip_prefix("file | "))
 }
 
 test "a file at an old link is a clash that needs a choice, whatever it holds" {
@@ -1520,18 +1496,11 @@ test "clashes are judged at the landing path" {
   })
 }
 
-// Returns a line for each file in the preview.
-fn apply_new_preview(manager: TestClient, merge: Str) -> List<Text> {
-  shown = preview(manager, merge)
-  expect manager.post("{shown}/apply", "").status() == 200
-  files_shown(manager, shown)
-}
-
 test "a file that lands at an old link is a clash, and a folder just takes its old path" {
   with_server(() => {
     (meg, merge) = set_up_branches()
     add_tree(meg, "archive")
-    merge_branch(meg, "ops", "archive", "Backup")
+    merge_with(meg, "ops", "archive", [("", "skip"), ("Backup", "keep_both")])
     send(meg, merge, "Finance", "Backup")
     expect clashes_of(meg, merge) == ["Finance/1.pdf | old_link | Backup/1.pdf"]
     expect meg.get("{merge}/clashes").json_at("clashes.0.leads_to")
@@ -1794,7 +1763,7 @@ test "a long folder can be paged through by its old path, however many merges la
     for tree in ["sales", "ops", "all"] { add_tree(meg, tree) }
     for name in quotes(0, 250) { upload_all(meg, "sales", ["quotes/{name}"]) }
     early = meg.get(old_quotes).text_at("next")
-    merge_all(meg, "sales", "ops", "keep_both")
+    merge_with(meg, "sales", "ops", [("", "keep_both")])
     expect names_on(pages_of(meg, old_quotes))
       == [quotes(0, 100), quotes(100, 200), quotes(200, 250)]
     expect names_on(pages_of(meg, old_quotes, 1_000)) == [quotes(0, 250)]
@@ -1802,7 +1771,7 @@ test "a long folder can be paged through by its old path, however many merges la
     expect follow(meg, "{old_quotes}?from={early}").body
       == meg.get("/trees/ops/folders/quotes?from={early}").body
 
-    merge_all(meg, "ops", "all", "keep_both")
+    merge_with(meg, "ops", "all", [("", "keep_both")])
     pages = pages_of(meg, old_quotes, 120)
     expect names_on(pages) == [quotes(0, 120), quotes(120, 240), quotes(240, 250)]
     expect pages.all(page => page.text_at("tree") == "all")
@@ -1815,7 +1784,7 @@ test "a tree's old root pages through the root that it joined" {
     for tree in ["a", "b"] { add_tree(meg, tree) }
     upload_all(meg, "a", ["1", "2", "3"])
     upload_all(meg, "b", ["4"])
-    merge_all(meg, "a", "b", "keep_both")
+    merge_with(meg, "a", "b", [("", "keep_both")])
     expect names_on(pages_of(meg, "/trees/a/folders/", 3)) == [["1", "2", "3"], ["4"]]
   })
 }
@@ -1827,7 +1796,7 @@ test "a renamed folder whose name has to be escaped can be paged through by its 
     folder = "R&D 50% #1?".percent_encode()
     for name in ["x", "y", "é"] { upload_all(meg, "c", ["{folder}/{name.percent_encode()}"]) }
     upload_all(meg, "d", [folder])
-    merge_all(meg, "c", "d", "keep_both")
+    merge_with(meg, "c", "d", [("", "keep_both")])
     pages = pages_of(meg, "/trees/c/folders/{folder}", 1)
     expect names_on(pages) == [["x"], ["y"], ["é"]]
     expect pages.all(page => page.text_at("path") == "R&D 50% #1? (from c)")
@@ -1839,7 +1808,7 @@ test "a redirect has no query unless a listing is paged, and a bad limit is refu
     meg = log_in("meg")
     for tree in ["sales", "ops"] { add_tree(meg, tree) }
     upload_all(meg, "sales", ["quotes/q"])
-    merge_all(meg, "sales", "ops", "keep_both")
+    merge_with(meg, "sales", "ops", [("", "keep_both")])
     for query in ["", "?", "?utm_source=mail"] {
       expect new_address(meg, "{old_quotes}{query}") == "/trees/ops/folders/quotes"
     }
@@ -2030,7 +1999,7 @@ test "only a manager deletes a tree, and only one that exists" {
 test "an emptied tree is in use for as long as one of its old paths leads to another" {
   with_server(() => {
     meg = set_up_mistake()
-    merge_branch(meg, "sales", "ops", "memo.txt")
+    merge_with(meg, "sales", "ops", [("", "skip"), ("memo.txt", "keep_both")])
     expect_kept(meg, "sales", "in_use")
     expect meg.delete("/trees/sales").text_at("path") == "memo.txt"
     expect follow(meg, "/trees/sales/files/memo.txt").body == "memo"
@@ -2068,8 +2037,8 @@ test "old paths that went by way of a tree outlast it" {
   with_server(() => {
     meg = set_up_mistake()
     upload_all(meg, "slaes", ["memo.txt=memo"])
-    merge_branch(meg, "sales", "slaes", "memo.txt")
-    merge_branch(meg, "slaes", "ops", "memo.txt")
+    merge_with(meg, "sales", "slaes", [("", "skip"), ("memo.txt", "keep_both")])
+    merge_with(meg, "slaes", "ops", [("", "skip"), ("memo.txt", "keep_both")])
 
     // A stranger takes the link in slaes over, and ends it. The one in sales is still needed.
     upload_all(meg, "sales", ["stranger=x"])
@@ -2087,7 +2056,7 @@ test "an old path that only leads to the tree's own root doesn't keep it, or com
   with_server(() => {
     meg = set_up_mistake()
     expect meg.put("/trees/slaes/folders/docs", "").status() == 201
-    merge_all(meg, "slaes", "ops", "keep_both")
+    merge_with(meg, "slaes", "ops", [("", "keep_both")])
     back = propose(meg, "ops", "slaes")
     send(meg, back, "docs", "")
     _ = apply_new_preview(meg, back)
@@ -2103,8 +2072,8 @@ test "an old root that a later merge took over doesn't lead anywhere again" {
   with_server(() => {
     meg = set_up_mistake()
     add_tree(meg, "hr")
-    merge_all(meg, "slaes", "ops", "keep_both")
-    merge_all(meg, "hr", "slaes", "keep_both")
+    merge_with(meg, "slaes", "ops", [("", "keep_both")])
+    merge_with(meg, "hr", "slaes", [("", "keep_both")])
     expect_deleted(meg, "slaes")
     expect_never_existed(meg, "slaes")
   })
@@ -2114,15 +2083,11 @@ test "an upload that's under way when its tree is deleted gets 404, even if the 
   is_replaced_meanwhile = each(false, true)
   with_server(() => {
     meg = set_up_mistake()
-    slow = add_member(meg, "ann").with_slow_body(10s)
-    (reply, _) = tasks.all(
-      () => slow.put("/trees/slaes/files/late.txt", "a late upload", :text),
-      () => {
-        _ = tasks.sleep(5s)
-        expect_deleted(meg, "slaes")
-        if is_replaced_meanwhile { add_tree(meg, "slaes") }
-      },
-    )
+    ann = add_member(meg, "ann")
+    (reply, _) = upload_during(ann, "/trees/slaes/files/late.txt", "a late upload", () => {
+      expect_deleted(meg, "slaes")
+      if is_replaced_meanwhile { add_tree(meg, "slaes") }
+    })
 
     expect reply.status() == 404 and reply.text_at("error") == "not_found"
     if not is_replaced_meanwhile {
@@ -2137,14 +2102,10 @@ test "an upload that's under way when its tree is deleted gets 404, even if the 
 test "an upload that's under way is saved if its tree is only changed, or given a new root" {
   with_server(() => {
     meg = set_up_mistake()
-    (reply, _) = tasks.all(
-      () => meg.with_slow_body(10s).put("/trees/sales/files/late.txt", "late", :text),
-      () => {
-        _ = tasks.sleep(1s)
-        merge_all(meg, "sales", "ops", "keep_both")
-        merge_all(meg, "ops", "sales", "keep_both")
-      },
-    )
+    (reply, _) = upload_during(meg, "/trees/sales/files/late.txt", "late", () => {
+      merge_with(meg, "sales", "ops", [("", "keep_both")])
+      merge_with(meg, "ops", "sales", [("", "keep_both")])
+    })
 
     expect reply.status() == 201 and files_in(meg, "sales") == ["late.txt=late", "memo.txt=memo"]
   })
@@ -2163,19 +2124,6 @@ fn set_up_plans(c_says: Str, d_files: [Str]) -> TestClient {
   meg
 }
 
-// Uploads d's plan slowly, and calls `meanwhile` when half of it has been sent.
-fn upload_during(client: TestClient, meanwhile: concurrent fn()) -> Reply {
-  (reply, _) = tasks.all(
-    () => client.with_slow_body(10s).put(d_plan, "d's plan", :text),
-    () => {
-      _ = tasks.sleep(5s)
-      meanwhile()
-    },
-  )
-
-  reply
-}
-
 fn is_just_merged(reply: Reply) -> Bool {
   reply.status() == 409 and reply.text_at("error") == "just_merged"
 }
@@ -2185,11 +2133,12 @@ test "an upload is refused if a merge has put a file at its path meanwhile, and 
     meg = set_up_plans("c's plan", [])
     ann = add_member(meg, "ann").with_header("idempotency-key", "once")
     onward = propose(meg, "d", "e")
-    expect is_just_merged(upload_during(ann, () => {
-      _ = apply_new_preview(meg, propose(meg, "c", "d"))
+    (reply, _) = upload_during(ann, d_plan, "d's plan", () => {
+      merge_with(meg, "c", "d", [])
       _ = preview(meg, onward)
-    }))
+    })
 
+    expect is_just_merged(reply)
     expect meg.get(d_plan).body == "c's plan"
     expect follow(meg, "/trees/c/files/plan").body == "c's plan"
     expect meg.get(onward).json_at("preview.is_stale") == "false"
@@ -2202,11 +2151,12 @@ test "an upload is refused even if the merged file has since been deleted" {
   with_server(() => {
     meg = set_up_plans("c's plan", [])
     ann = add_member(meg, "ann")
-    expect is_just_merged(upload_during(ann, () => {
-      _ = apply_new_preview(meg, propose(meg, "c", "d"))
+    (reply, _) = upload_during(ann, d_plan, "d's plan", () => {
+      merge_with(meg, "c", "d", [])
       expect meg.delete(d_plan).status() == 204
-    }))
+    })
 
+    expect is_just_merged(reply)
     expect names_in(meg, "d", "") == []
     expect ann.put(d_plan, "d's plan", :text).status() == 201
   })
@@ -2217,8 +2167,12 @@ test "a failed condition comes before that refusal, and one that holds doesn't g
     each(("if-none-match", "*", "bad_condition"), ("if-none-match", `"another"`, "just_merged"))
   with_server(() => {
     meg = set_up_plans("c's plan", [])
-    reply =
-      upload_during(meg.with_header(header, tags), () => merge_all(meg, "c", "d", "keep_both"))
+    (reply, _) = upload_during(
+      meg.with_header(header, tags),
+      d_plan,
+      "d's plan",
+      () => merge_with(meg, "c", "d", [("", "keep_both")]),
+    )
     expect reply.text_at("error") == code and meg.get(d_plan).body == "c's plan"
   })
 }
@@ -2229,7 +2183,7 @@ test "an upload goes ahead if the target's own file stays, and not if that gives
     meg = set_up_plans(c_says, ["plan=old"])
     merge = propose(meg, "c", "d")
     if choice != "" { choose(meg, merge, "", choice) }
-    reply = upload_during(meg, () => { _ = apply_new_preview(meg, merge) })
+    (reply, _) = upload_during(meg, d_plan, "d's plan", () => { _ = apply_new_preview(meg, merge) })
     expect if choice == "prefer_source" { is_just_merged(reply) } else { reply.status() == 200 }
     files: List<Text> = match choice {
       "prefer_source" => ["Displaced/d/plan=old", "plan=c's plan"]
@@ -2245,12 +2199,11 @@ type Event = merge(source: Text, target: Text, Wishes) | upload(Place, Text) | d
 
 const racing_trees: List<Text> = ["p", "q", "r"]
 
-// Returns the answer in the model's words.
-fn answer_of(reply: Reply) -> Text {
+// Returns an upload's answer in the model's words.
+fn upload_answer(reply: Reply) -> Text {
   match reply.status() {
     200 => "existed"
     201 => "created"
-    204 => "deleted"
     else => reply.text_at("error")
   }
 }
@@ -2336,7 +2289,10 @@ test "whatever overtakes slow uploads, just those at a merged file's path are re
       },
     )
 
-    for i, place in places { expect (place, answer_of(replies[i])) == (place, answers[i]) }
+    for i, place in places {
+      expect (place, upload_answer(replies[i])) == (place, answers[i])
+    }
+
     for place, contents in model.items {
       if contents is some(text) {
         expect (place, meg.get(file_address(place)).body) == (place, text)
@@ -2590,7 +2546,7 @@ test "a write that waits for a large merge doesn't destroy a file that it brings
       },
     )
 
-    expect applied == 200 and answers == ["just_merged", "just_merged", "just_merged", "deleted"]
+    expect applied == 200 and answers == ["just_merged", "just_merged", "just_merged", "204"]
     for path in ["plan", "rota"] { expect meg.get("/trees/ops/files/{path}").body == "sales" }
     expect meg.delete("/trees/ops/files/rota").status() == 204
   })
@@ -2670,7 +2626,10 @@ test "whatever fails, a slow upload doesn't replace a file that a merge has just
     meg = set_up_plans("c's plan", [])
     merge = propose(meg, "c", "d")
     shown = preview(meg, merge)
-    reply = simulate(() => upload_during(meg, () => { _ = meg.post("{shown}/apply", "") }))
+    (reply, _) = simulate(() => upload_during(meg, d_plan, "d's plan", () => {
+      _ = meg.post("{shown}/apply", "")
+    }))
+
     if meg.get(merge).contains("applied_at") {
       expect reply.end is not :status(200) and meg.get(d_plan).body == "c's plan"
     }
