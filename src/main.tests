@@ -7,15 +7,20 @@ import sim
 import tasks
 import server/access_test { Customer }
 import server/request_search
-import server/scenarios { Reply, TestClient, anonymous, kill, start }
+import server/scenarios { anonymous, kill, Reply, start, TestClient }
 import ./choices { Choice }
 import ./client {
-  add_member, add_tree, choose, credentials, escaped, files_in, folders_in, follow, lines_of,
-  log_in, manager_settings, merge_with, answer_of, apply_new_preview, files_shown, upload_during,
-  names_in, names_on, new_address, pages_of, preview, propose, send, try_sending, upload_all,
+  add_member, add_tree, all_lines, answer_of, apply_new_preview, choose, credentials, delete_folder,
+  escaped, expect_deleted, expect_never_existed, files_in, files_shown, folders_in, follow,
+  lines_of, log_in, manager_settings, merge_with, names_in, names_on, new_address, pages_of,
+  preview, propose, send, tree_names, try_sending, upload_all, upload_during,
 }
 import ./model { closest, Forecast, is_at_or_below, Model, Wishes }
 import ./planning { Outcome }
+import ./set_ups {
+  choose_one_of_each, d_plan, ops_after, ops_before, sales_before, set_up_merge, set_up_mistake,
+  set_up_plans, set_up_preview,
+}
 import ./state { Place }
 
 with scenarios
@@ -504,18 +509,6 @@ test "members who save with the tag of what they downloaded never lose each othe
 
 // ## Proposing a merge
 
-// Fills two trees that have every kind of clash, and proposes to merge them. Returns the manager,
-// and the merge's address.
-fn set_up_merge() -> (TestClient, Text) {
-  meg = log_in("meg")
-  for name in ["sales", "ops"] { add_tree(meg, name) }
-  upload_all(meg, "sales", [
-    "docs/new=s1", "docs/plan.txt=s2", "logo=same", "notes=s3", "tax/2020=s4",
-  ])
-  upload_all(meg, "ops", ["docs/plan.txt=o1", "logo=same", "notes/may=o2", "rota=o3", "tax=o4"])
-  (meg, propose(meg, "sales", "ops"))
-}
-
 test "a proposal lists identical files, differing files, and files that meet folders" {
   with_server(() => {
     (meg, merge) = set_up_merge()
@@ -583,14 +576,6 @@ test "a choice has to be a manager's, and about something in the source" {
 
 // ## Previews
 
-// Settles the conflicts of `set_up_merge`, so that there's a file with each outcome.
-fn choose_one_of_each(meg: TestClient, merge: Str) {
-  choose(meg, merge, "", "prefer_target")
-  choose(meg, merge, "docs", "skip")
-  choose(meg, merge, "docs/plan.txt", "keep_both")
-  choose(meg, merge, "notes", "prefer_source")
-}
-
 test "a preview accounts for every source file, and changes nothing" {
   with_server(() => {
     (meg, merge) = set_up_merge()
@@ -646,32 +631,6 @@ test "there's no preview if a new path would be too long to ask for" {
 }
 
 // ## Applying
-
-const ops_before: List<Text> = [
-  "docs/plan.txt=o1", "logo=same", "notes/may=o2", "rota=o3", "tax=o4",
-]
-
-const sales_before: List<Text> = [
-  "docs/new=s1", "docs/plan.txt=s2", "logo=same", "notes=s3", "tax/2020=s4",
-]
-
-const ops_after: List<Text> = [
-  "Displaced/ops/notes/may=o2",
-  "Displaced/sales/tax/2020=s4",
-  "docs/plan (from sales).txt=s2",
-  "docs/plan.txt=o1",
-  "logo=same",
-  "notes=s3",
-  "rota=o3",
-  "tax=o4",
-]
-
-// Returns the manager, and the addresses of the merge and its preview.
-fn set_up_preview() -> (TestClient, Text, Text) {
-  (meg, merge) = set_up_merge()
-  choose_one_of_each(meg, merge)
-  (meg, merge, preview(meg, merge))
-}
 
 test "applying does what the preview showed, once, and keeps the record" {
   with_server(() => {
@@ -741,17 +700,6 @@ test "a preview goes stale when a choice changes, or another merge touches its t
 }
 
 // ## The whole server against the plain model
-
-// Returns a line for each entry of a list, which it reads in short pages.
-fn all_lines(
-  client: TestClient,
-  address: Str,
-  key: Str,
-  fields: [Str],
-  filters: [Text] = [],
-) -> List<Text> {
-  pages_of(client, address, 3, filters).flat_map(page => lines_of(page, key, fields))
-}
 
 // Checks the list of clashes under each filter, and returns the paths of the undecided ones.
 fn check_clashes(client: TestClient, merge: Str, model: Model, wishes: Wishes) -> List<Text> {
@@ -1084,15 +1032,6 @@ fn set_up_docs(tree: Str) -> TestClient {
   for name in ["a", "b", "c", "z"] { add_tree(meg, name) }
   upload_all(meg, tree, ["docs/a.txt=a", "docs/.DS_Store=litter"])
   meg
-}
-
-// Deletes the files in a folder, and then the folder.
-fn delete_folder(client: TestClient, tree: Str, folder: Str) {
-  for name in names_in(client, tree, folder) {
-    expect client.delete("/trees/{tree}/files/{folder}/{name}").status() == 204
-  }
-
-  expect client.delete("/trees/{tree}/folders/{folder}").status() == 204
 }
 
 test "once a folder that stayed behind is deleted, its path is an ordinary old path" {
@@ -1877,45 +1816,12 @@ test "any path of any folder pages as its present one does, and shows each item 
 
 // ## Deleting a tree
 
-// Returns the manager of sales, which has a memo, and of ops and slaes, which are empty.
-fn set_up_mistake() -> TestClient {
-  meg = log_in("meg")
-  for name in ["sales", "ops", "slaes"] { add_tree(meg, name) }
-  upload_all(meg, "sales", ["memo.txt=memo"])
-  meg
-}
-
-fn tree_names(client: TestClient) -> List<Text> {
-  lines_of(client.get("/trees"), "trees", ["name"])
-}
-
-fn expect_deleted(manager: TestClient, tree: Str) {
-  expect manager.delete("/trees/{tree}").status() == 204
-}
-
 // The list of trees has their versions, so it shows any change.
 fn expect_kept(manager: TestClient, tree: Str, code: Str) {
   listed = manager.get("/trees").body
   refusal = manager.delete("/trees/{tree}")
   expect refusal.status() == 409 and refusal.text_at("error") == code
   expect manager.get("/trees").body == listed
-}
-
-fn expect_never_existed(manager: TestClient, tree: Str) {
-  answers = [tree, "nope"].map(name => {
-    [
-      manager.get("/trees/{name}/folders/"),
-      manager.get("/trees/{name}/files/memo.txt"),
-      manager.put("/trees/{name}/files/a.txt", "a", :text),
-      manager.put("/trees/{name}/folders/a", ""),
-      manager.delete("/trees/{name}/folders/"),
-      manager.post("/merges", json.object().put("source", "sales").put("target", name).finish()),
-      manager.delete("/trees/{name}"),
-    ].map(reply => (reply.status(), reply.text_at("error"), reply.text_at("message")))
-  })
-
-  expect answers[0] == answers[1]
-  expect answers[0].all(((status, code, _)) => status == 404 and code == "not_found")
 }
 
 test "a deleted tree answers as one that never existed, after a crash too" {
@@ -2112,17 +2018,6 @@ test "an upload that's under way is saved if its tree is only changed, or given 
 }
 
 // ## An upload that's under way during a merge
-
-const d_plan = "/trees/d/files/plan"
-
-// Returns the manager of c, whose plan says `c_says`, of d, which has `d_files`, and of e.
-fn set_up_plans(c_says: Str, d_files: [Str]) -> TestClient {
-  meg = log_in("meg")
-  for name in ["c", "d", "e"] { add_tree(meg, name) }
-  upload_all(meg, "c", ["plan={c_says}"])
-  upload_all(meg, "d", d_files)
-  meg
-}
 
 fn is_just_merged(reply: Reply) -> Bool {
   reply.status() == 409 and reply.text_at("error") == "just_merged"
