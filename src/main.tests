@@ -25,104 +25,12 @@ import ./state { Place }
 
 with scenarios
 
-fn with_server(scene: fn()) { scenarios.run(main, settings: manager_settings, scene) }
+pub fn with_server(scene: fn()) { scenarios.run(main, settings: manager_settings, scene) }
 
-// ## Trees
-
-test "a manager adds trees, which survive a crash" {
-  with_server(() => {
-    meg = log_in("meg")
-    for name in ["sales", "ops"] { add_tree(meg, name) }
-    expect meg.post("/trees", `{"name":"ops"}`).status() == 409
-    for name in ["", "Ops", "a/b", ".."] {
-      expect meg.post("/trees", "\{\"name\":\"{name}\"}").status() == 400
-    }
-
-    kill()
-    start([])
-    first = meg.get("/trees?limit=1")
-    expect first.text_at("trees.0.name") == "ops"
-    expect meg.get("/trees?from={first.text_at("next")}").text_at("trees.0.name") == "sales"
-    expect anonymous().get("/trees").status() == 401
-  })
-}
-
-// ## Members
-
-test "only a manager adds members and trees" {
-  with_server(() => {
-    ann = add_member(log_in("meg"), "ann")
-    expect ann.get("/trees").status() == 200
-    expect ann.post("/trees", `{"name":"ops"}`).status() == 403
-    expect ann.post("/members", credentials("bo")).status() == 403
-    expect ann.get("/members").status() == 403
-    expect anonymous().post("/members", credentials("bo")).status() == 401
-  })
-}
-
-test "a member who is removed is shut out at once" {
-  with_server(() => {
-    meg = log_in("meg")
-    id = meg.post("/members", credentials("ann")).text_at("id")
-    ann = log_in("ann")
-    expect meg.get("/members").int_at("members.size") == 2
-    expect meg.delete("/members/{id}").status() == 204
-    expect ann.get("/trees").status() == 401
-    expect meg.delete("/members/{id}").status() == 404
-  })
-}
-
-// Restarts the server with this MANAGER_NAME.
-fn start_with_manager(name: Str) {
-  start(["MANAGER_NAME={name}", "MANAGER_PASSWORD={name} password"])
-}
-
-fn id_of(name: Str) -> Text { anonymous().post("/login", credentials(name)).text_at("id") }
-
-test "a new manager shuts out the one who has left, whose files and merges stay" {
-  with_server(() => {
-    meg = log_in("meg")
-    for name in ["sales", "ops"] { add_tree(meg, name) }
-    upload_all(meg, "sales", ["plan=meg's"])
-    merge = propose(meg, "sales", "ops")
-
-    start_with_manager("max")
-    max = log_in("max")
-    refusal = meg.delete("/members/{id_of("max")}")
-    expect refusal.status() == 403 and refusal.text_at("error") == "outranked"
-    expect max.delete("/members/{id_of("meg")}").status() == 204
-    for _ in 0..2 {
-      expect meg.get("/trees").status() == 401
-      expect anonymous().post("/login", credentials("meg")).status() == 401
-      start_with_manager("meg")
-    }
-
-    expect max.get("/trees/sales/files/plan").body == "meg's"
-    expect max.post("{preview(max, merge)}/apply", "").status() == 200
-  })
-}
-
-// Neither their names nor the clock are in the order that they were added.
-test "a manager can remove any member or earlier manager, and nobody can remove anyone else" {
-  set_time_limit(120s)
-  people = [("meg", true), ("zoe", false), ("max", true), ("ann", false), ("abe", true)]
-  (remover, leaver) = (each(0..people.size), each(0..people.size))
-  with_server(() => {
-    for (name, is_manager) in people {
-      scenarios.move_clock(-24h)
-      if is_manager { start_with_manager(name) } else { _ = add_member(log_in("meg"), name) }
-    }
-
-    clients = people.map(((name, _)) => log_in(name))
-    may = people[remover].1 and (not people[leaver].1 or leaver < remover)
-    expect clients[remover].delete("/members/{id_of(people[leaver].0)}").status()
-      == if may { 204 } else { 403 }
-    for i, client in clients {
-      status = if may and i == leaver { 401 } else { 200 }
-      expect client.get("/trees").status() == status
-      expect anonymous().post("/login", credentials(people[i].0)).status() == status
-    }
-  })
+// Each manager is added as an earlier release did, until a restart sets EARLIER_RELEASE to "no".
+pub fn with_earlier_release(scene: fn()) {
+  settings = manager_settings + ["EARLIER_RELEASE=yes"]
+  scenarios.run(main_after_earlier_release, settings: settings, scene)
 }
 
 // With EARLIER_RELEASE set, this first adds the manager as that did, with no rank.
@@ -141,179 +49,23 @@ fn add_unranked_manager() {
   }
 }
 
-test "managers whom an earlier release added rank in their order, and below a new one" {
-  names = ["meg", "max", "abe"]
-  (remover, leaver) = (each(0..3), each(0..3))
-  settings = manager_settings + ["EARLIER_RELEASE=yes"]
-  scenarios.run(main_after_earlier_release, settings: settings, () => {
-    start_with_manager("max")
-    scenarios.move_clock(-24h)
-    start(["EARLIER_RELEASE=no"])
-    start_with_manager("abe")
-    expect log_in(names[remover]).delete("/members/{id_of(names[leaver])}").status()
-      == if leaver < remover { 204 } else { 403 }
-  })
-}
+// ## Trees
 
-test "of two managers who remove each other at once, the later one stays" {
+test "a manager adds trees, which survive a crash" {
   with_server(() => {
-    start_with_manager("max")
-    (meg, max) = (log_in("meg"), log_in("max"))
-    (meg_id, max_id) = (id_of("meg"), id_of("max"))
-    statuses = simulate(
-      only: [],
-      () => tasks.all(
-        () => meg.delete("/members/{max_id}").status(),
-        () => max.delete("/members/{meg_id}").status(),
-      ),
-    )
+    meg = log_in("meg")
+    for name in ["sales", "ops"] { add_tree(meg, name) }
+    expect meg.post("/trees", `{"name":"ops"}`).status() == 409
+    for name in ["", "Ops", "a/b", ".."] {
+      expect meg.post("/trees", "\{\"name\":\"{name}\"}").status() == 400
+    }
 
-    expect statuses is (401 | 403, 204)
-    expect lines_of(max.get("/members"), "members", ["name"]) == ["max"]
-  })
-}
-
-test "an upload that's under way when its manager is removed isn't saved" {
-  with_server(() => {
-    meg = set_up_plans("c's plan", [])
-    start_with_manager("max")
-    max = log_in("max")
-    (reply, _) = upload_during(meg, d_plan, "d's plan", () => {
-      expect max.delete("/members/{id_of("meg")}").status() == 204
-    })
-
-    expect reply.status() == 401 and names_in(max, "d", "") == []
-  })
-}
-
-test "a member replaces the password that the manager gave them" {
-  with_server(() => {
-    ann = add_member(log_in("meg"), "ann")
-    change = `{"password":"ann password","new_password":"only ann knows"}`
-    expect ann.put("/password", change).status() == 200
-    expect anonymous().post("/login", credentials("ann")).status() == 401
-    expect anonymous().post("/login", `{"name":"ann","password":"only ann knows"}`).status() == 200
-  })
-}
-
-test "logging out ends just that session, after a restart too" {
-  with_server(() => {
-    first = add_member(log_in("meg"), "ann")
-    second = log_in("ann")
-    expect first.post("/logout", "").status() == 204
-    expect first.get("/trees").status() == 401 and second.get("/trees").status() == 200
     kill()
     start([])
-    expect first.get("/trees").status() == 401 and second.get("/trees").status() == 200
-  })
-}
-
-test "a refusal by the library is a finished sentence" {
-  with_server(() => {
-    refusal = log_in("meg").post("/members", `{"name":"ann","password":"x"}`)
-    expect refusal.text_at("error") == "bad_password"
-    expect refusal.text_at("message").contains("8") and not refusal.text_at("message").has('{')
-  })
-}
-
-// ## Folders
-
-test "members make, browse and delete folders" {
-  with_server(() => {
-    meg = log_in("meg")
-    add_tree(meg, "ops")
-    ann = add_member(meg, "ann")
-    expect names_in(ann, "ops", "") == []
-    for path in ["docs/old/2020", "docs/a%20b", "docs2"] {
-      expect ann.put("/trees/ops/folders/{path}", "").status() == 201
-    }
-
-    expect ann.put("/trees/ops/folders/docs", "").status() == 204
-    expect names_in(ann, "ops", "") == ["docs", "docs2"]
-    expect names_in(ann, "ops", "docs") == ["a b", "old"]
-
-    expect ann.delete("/trees/ops/folders/docs/old").text_at("error") == "not_empty"
-    expect ann.delete("/trees/ops/folders/").text_at("error") == "root"
-    expect ann.delete("/trees/ops/folders/docs/old/2020").status() == 204
-    expect ann.get("/trees/ops/folders/docs/old/2020").status() == 404
-    expect ann.put("/trees/none/folders/a", "").status() == 404
-  })
-}
-
-test "a path that isn't plain is refused" {
-  with_server(() => {
-    meg = log_in("meg")
-    add_tree(meg, "ops")
-    for path in ["a/../b", "a/%2e%2e/b", "a//b", "a/", "a%0Ab", "a%2Fb", "%ff", "a".repeat(1_025)] {
-      expect (path, meg.put("/trees/ops/folders/{path}", "").status()) == (path, 400)
-    }
-
-    expect names_in(meg, "ops", "") == []
-  })
-}
-
-// ## Files
-
-test "members upload, replace, download and delete files" {
-  with_server(() => {
-    meg = log_in("meg")
-    add_tree(meg, "ops")
-    ann = add_member(meg, "ann")
-    upload_all(ann, "ops", ["docs/plan.txt=abc", "empty="])
-    listed = meg.get("/trees/ops/folders/docs")
-    expect listed.text_at("items.0.kind") == "file" and listed.int_at("items.0.file.size") == 3
-    expect listed.text_at("items.0.file.sha256").starts_with("ba7816bf8f01cfea")
-
-    binary: List<u8> = [0, 255, 13, 10]
-    expect meg.call_with_bytes("PUT", "/trees/ops/files/docs/plan.txt", binary).status() == 200
-    kill()
-    start([])
-    expect ann.get("/trees/ops/files/docs/plan.txt").bytes() == binary
-    expect ann.get("/trees/ops/files/empty").body == ""
-    expect anonymous().get("/trees/ops/files/empty").status() == 401
-
-    expect ann.delete("/trees/ops/files/docs/plan.txt").status() == 204
-    expect ann.get("/trees/ops/files/docs/plan.txt").status() == 404
-    expect names_in(ann, "ops", "") == ["docs", "empty"]
-  })
-}
-
-test "a file whose contents have been lost from the disk gets an error, and isn't waited for" {
-  with_server(() => {
-    meg = log_in("meg")
-    add_tree(meg, "ops")
-    upload_all(meg, "ops", ["plan=abc"])
-    scenarios.main_host()
-      .edit_disk(disk => disk.files.retain((path, _) => not path.contains("blobs/")))
-    expect meg.get("/trees/ops/files/plan").status() == 503
-  })
-}
-
-test "a path is a file or a folder, and never both" {
-  with_server(() => {
-    meg = log_in("meg")
-    add_tree(meg, "ops")
-    upload_all(meg, "ops", ["docs/plan=abc"])
-    for path in ["files/", "files/docs", "files/docs/plan/a/b", "folders/docs/plan"] {
-      expect meg.put("/trees/ops/{path}", "", :text).text_at("error") == "in_the_way"
-    }
-
-    for path in ["files/docs", "folders/docs/plan"] {
-      expect meg.get("/trees/ops/{path}").status() == 404
-      expect meg.delete("/trees/ops/{path}").status() == 404
-    }
-  })
-}
-
-test "when two uploads want one name for a file and a folder, only one succeeds" {
-  with_server(() => {
-    meg = log_in("meg")
-    add_tree(meg, "ops")
-    statuses = simulate(only: [], () => {
-      tasks.map(["a", "a/b"], path => meg.put("/trees/ops/files/{path}", "x", :text).status())
-    })
-
-    expect statuses.sorted() == [201, 409]
+    first = meg.get("/trees?limit=1")
+    expect first.text_at("trees.0.name") == "ops"
+    expect meg.get("/trees?from={first.text_at("next")}").text_at("trees.0.name") == "sales"
+    expect anonymous().get("/trees").status() == 401
   })
 }
 
