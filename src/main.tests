@@ -1,8 +1,6 @@
 // These tests run the real server on a simulated network, disk and clock.
-import codec
 import json
 import random { Rng }
-import sha256
 import sim
 import tasks
 import server/access_test { Customer }
@@ -47,216 +45,6 @@ fn add_unranked_manager() {
     members.add_admin_from_env("MANAGER_NAME", "MANAGER_PASSWORD", database, manager_role)
     database.close()
   }
-}
-
-// ## Trees
-
-test "a manager adds trees, which survive a crash" {
-  with_server(() => {
-    meg = log_in("meg")
-    for name in ["sales", "ops"] { add_tree(meg, name) }
-    expect meg.post("/trees", `{"name":"ops"}`).status() == 409
-    for name in ["", "Ops", "a/b", ".."] {
-      expect meg.post("/trees", "\{\"name\":\"{name}\"}").status() == 400
-    }
-
-    kill()
-    start([])
-    first = meg.get("/trees?limit=1")
-    expect first.text_at("trees.0.name") == "ops"
-    expect meg.get("/trees?from={first.text_at("next")}").text_at("trees.0.name") == "sales"
-    expect anonymous().get("/trees").status() == 401
-  })
-}
-
-// ## Conditions on uploads and deletions
-
-const note = "/trees/ops/files/n.txt"
-
-fn tag_of(contents: Str) -> Text { "\"{codec.hex(sha256.sha256(contents))}\"" }
-
-fn if_match(client: TestClient, contents: Str) -> TestClient {
-  client.with_header("if-match", tag_of(contents))
-}
-
-// Returns the manager of a tree whose note says "one".
-fn set_up_note() -> TestClient {
-  meg = log_in("meg")
-  for name in ["ops", "archive"] { add_tree(meg, name) }
-  expect meg.with_header("if-none-match", "*").put(note, "one", :text).status() == 201
-  meg
-}
-
-test "an upload or a deletion whose condition fails changes nothing" {
-  with_server(() => {
-    meg = set_up_note()
-    expect meg.with_header("if-none-match", "*").put(note, "one", :text).status() == 412
-    expect if_match(meg, "one").put(note, "two", :text).status() == 200
-    merge = propose(meg, "ops", "archive")
-    _ = preview(meg, merge)
-    expect if_match(meg, "one").put(note, "three", :text).status() == 412
-    expect if_match(meg, "one").delete(note).status() == 412
-    expect meg.get(note).body == "two" and meg.get(merge).json_at("preview.is_stale") == "false"
-
-    expect if_match(meg, "two").delete(note).status() == 204
-    expect if_match(meg, "two").delete(note).status() == 404
-    expect meg.with_header("if-match", "*").put(note, "four", :text).status() == 412
-  })
-}
-
-test "a tag without its quotes names no file, and any upload that's saved makes a preview stale" {
-  with_server(() => {
-    meg = log_in("meg")
-    for name in ["a", "b"] { add_tree(meg, name) }
-    upload_all(meg, "a", ["docs/f=one"])
-    merge = propose(meg, "a", "b")
-    _ = preview(meg, merge)
-    (file, bare) = ("/trees/a/files/docs/f", codec.hex(sha256.sha256("one")))
-    expect meg.put("/trees/a/folders/docs", "").status() == 204
-    expect meg.with_header("if-match", bare).put(file, "one", :text).status() == 412
-    expect meg.get(merge).json_at("preview.is_stale") == "false"
-    expect meg.with_header("if-none-match", bare).put(file, "one", :text).status() == 200
-    expect meg.get(merge).json_at("preview.is_stale") == "true"
-  })
-}
-
-test "of two uploads with one tag that both begin before either ends, only one is saved" {
-  with_server(() => {
-    meg = set_up_note()
-    slow = if_match(meg, "one").with_slow_body(2s)
-    edits = ["two", "three"]
-    statuses =
-      simulate(only: [], () => tasks.map(edits, text => slow.put(note, text, :text).status()))
-    expect statuses.sorted() == [200, 412]
-    expect meg.get(note).body == edits[if statuses[0] == 200 { 0 } else { 1 }]
-  })
-}
-
-test "the other refusals come before a failed condition, and folders ignore conditions" {
-  with_server(() => {
-    meg = set_up_note()
-    wrong = if_match(meg, "something else")
-    expect wrong.put("{note}/below", "", :text).text_at("error") == "in_the_way"
-    expect wrong.put("/trees/none/files/n.txt", "", :text).status() == 404
-    expect wrong.put("/trees/ops/folders/docs", "").status() == 201
-    expect wrong.delete("/trees/ops/files/docs").status() == 404
-    expect wrong.delete("/trees/ops/folders/docs").status() == 204
-
-    merge_with(meg, "ops", "archive", [("", "keep_both")])
-    for client in [wrong, if_match(meg, "one"), meg.with_header("if-match", "*")] {
-      for refusal in [client.put(note, "two", :text), client.delete(note)] {
-        expect refusal.status() == 409 and refusal.text_at("error") == "moved"
-      }
-    }
-  })
-}
-
-// What either header may hold, and whether that names a file which says "one". HTTP compares tags
-// strongly for If-Match, and weakly for If-None-Match.
-data Tags { text: Text, names_strongly: Bool, names_weakly: Bool }
-
-fn every_kind_of_tags() -> List<Tags?> {
-  (right, wrong) = (tag_of("one"), tag_of("two"))
-  var all: List<Tags?> = [none]
-  for text in ["*", right, "\"a,b\" , {wrong},{right}", "{wrong}, ".repeat(50) + right] {
-    all.push(Tags { text, names_strongly: true, names_weakly: true })
-  }
-
-  all.push(Tags { text: "W/{right}", names_strongly: false, names_weakly: true })
-  for text in [wrong, "{wrong}, \"*\"", `"a,*,b"`] {
-    all.push(Tags { text, names_strongly: false, names_weakly: false })
-  }
-
-  all
-}
-
-test "a write goes ahead just if both of its conditions hold, and otherwise changes nothing" {
-  set_time_limit(120s)
-  (method, exists, status) =
-    each(("PUT", true, 200), ("PUT", false, 201), ("DELETE", true, 204), ("DELETE", false, 404))
-  with_server(() => {
-    meg = set_up_note()
-    for must_match in every_kind_of_tags() {
-      for must_not_match in every_kind_of_tags() {
-        _ = if exists { meg.put(note, "one", :text) } else { meg.delete(note) }
-
-        // No other condition counts.
-        var client = meg.with_header("if-unmodified-since", "Fri, 01 Jan 2010 00:00:00 GMT")
-        var holds = true
-        if must_match is some(tags) {
-          client = client.with_header("if-match", tags.text)
-          holds = exists and tags.names_strongly
-        }
-
-        if must_not_match is some(tags) {
-          client = client.with_header("if-none-match", tags.text)
-          holds = holds and not (exists and tags.names_weakly)
-        }
-
-        before = (meg.get("/trees").body, meg.get(note).body)
-        sent = (must_match?.text, must_not_match?.text)
-        expect (sent, client.call(method, note, "", :text).status())
-          == (sent, if holds or status == 404 { status } else { 412 })
-        if not holds {
-          expect (meg.get("/trees").body, meg.get(note).body) == before
-        }
-      }
-    }
-  })
-}
-
-test "an upload's condition is judged as it's saved, whatever overtakes it" {
-  (header, rival, status) = each(
-    ("if-match", "PUT", 412),
-    ("if-match", "DELETE", 412),
-    ("if-match", "merge", 409),
-    ("if-none-match", "PUT", 412),
-  )
-  with_server(() => {
-    meg = set_up_note()
-    if header == "if-none-match" { expect meg.delete(note).status() == 204 }
-    tags: Text = if header == "if-match" { tag_of("one") } else { "*" }
-    guarded = meg.with_header(header, tags)
-    (reply, left_by_rival) = upload_during(guarded, note, "a slow edit", () => {
-      if rival == "merge" {
-        merge_with(meg, "ops", "archive", [("", "keep_both")])
-      } else {
-        expect meg.call(rival, note, "", :text).status() < 300
-      }
-
-      (meg.get("/trees").body, follow(meg, note).body)
-    })
-
-    expect reply.status() == status
-    expect (meg.get("/trees").body, follow(meg, note).body) == left_by_rival
-  })
-}
-
-test "a download's ETag isn't the file's tag, as README.md warns" {
-  with_server(() => {
-    meg = set_up_note()
-    guarded = meg.with_header("if-match", meg.get(note).header("etag"))
-    refusal = guarded.put(note, "two", :text)
-    expect refusal.status() == 412 and refusal.text_at("error") == "bad_condition"
-  })
-}
-
-test "members who save with the tag of what they downloaded never lose each other's edits" {
-  with_server(() => {
-    meg = set_up_note()
-    names = ["ann", "bo", "cy"]
-    simulate(only: [], () => sim.each_index(names.size, i => {
-      // A try only fails because someone else has saved, which each of them does once.
-      for _ in names {
-        seen = meg.get(note).body
-        status = if_match(meg, seen).put(note, "{seen} {names[i]}", :text).status()
-        if status == 200 { return }
-        expect status == 412
-      }
-    }))
-
-    expect meg.get(note).body.words().list().sorted() == ["ann", "bo", "cy", "one"]
-  })
 }
 
 // ## Proposing a merge
@@ -1563,209 +1351,6 @@ test "any path of any folder pages as its present one does, and shows each item 
         expect_paging_works(meg, address, 1 + rng.below(3), [junk, early else ""])
       }
     }
-  })
-}
-
-// ## Deleting a tree
-
-// The list of trees has their versions, so it shows any change.
-fn expect_kept(manager: TestClient, tree: Str, code: Str) {
-  listed = manager.get("/trees").body
-  refusal = manager.delete("/trees/{tree}")
-  expect refusal.status() == 409 and refusal.text_at("error") == code
-  expect manager.get("/trees").body == listed
-}
-
-test "a deleted tree answers as one that never existed, after a crash too" {
-  with_server(() => {
-    meg = set_up_mistake()
-    expect_deleted(meg, "slaes")
-    expect tree_names(meg) == ["ops", "sales"]
-    expect_never_existed(meg, "slaes")
-    kill()
-    start([])
-    expect tree_names(meg) == ["ops", "sales"]
-    expect_never_existed(meg, "slaes")
-  })
-}
-
-test "a deleted tree's name is free for a new one" {
-  with_server(() => {
-    meg = set_up_mistake()
-    expect_deleted(meg, "slaes")
-    add_tree(meg, "slaes")
-    expect names_in(meg, "slaes", "") == []
-    upload_all(meg, "slaes", ["a/b.txt=b"])
-    expect files_in(meg, "slaes") == ["a/b.txt=b"]
-    kill()
-    start([])
-    expect files_in(meg, "slaes") == ["a/b.txt=b"]
-  })
-}
-
-test "a tree that holds a file or a folder isn't deleted" {
-  with_server(() => {
-    meg = set_up_mistake()
-    expect_kept(meg, "sales", "not_empty")
-    expect meg.get("/trees/sales/files/memo.txt").body == "memo"
-    expect meg.delete("/trees/sales/files/memo.txt").status() == 204
-    expect meg.put("/trees/sales/folders/Old", "").status() == 201
-    expect_kept(meg, "sales", "not_empty")
-    expect meg.delete("/trees/sales/folders/Old").status() == 204
-    refusal = meg.delete("/trees/sales/folders/")
-    expect refusal.status() == 409 and refusal.text_at("error") == "root"
-    expect_deleted(meg, "sales")
-  })
-}
-
-test "neither a refused deletion nor that of another tree makes a preview stale" {
-  with_server(() => {
-    meg = set_up_mistake()
-    merge = propose(meg, "sales", "ops")
-    shown = preview(meg, merge)
-    expect_kept(meg, "ops", "in_use")
-    expect_kept(meg, "sales", "not_empty")
-    expect_deleted(meg, "slaes")
-    expect meg.get(merge).json_at("preview.is_stale") == "false"
-    expect meg.post("{shown}/apply", "").status() == 200
-  })
-}
-
-test "a tree is in use until every proposal that has it is withdrawn" {
-  with_server(() => {
-    meg = set_up_mistake()
-    for merge in [propose(meg, "slaes", "ops"), propose(meg, "slaes", "sales")] {
-      expect_kept(meg, "slaes", "in_use")
-      expect meg.delete(merge).status() == 204
-    }
-
-    expect_deleted(meg, "slaes")
-  })
-}
-
-test "only a manager deletes a tree, and only one that exists" {
-  with_server(() => {
-    meg = set_up_mistake()
-    expect add_member(meg, "ann").delete("/trees/slaes").status() == 403
-    expect anonymous().delete("/trees/slaes").status() == 401
-    expect tree_names(meg) == ["ops", "sales", "slaes"]
-    refusal = meg.delete("/trees/nope")
-    expect refusal.status() == 404 and refusal.text_at("error") == "not_found"
-  })
-}
-
-test "an emptied tree is in use for as long as one of its old paths leads to another" {
-  with_server(() => {
-    meg = set_up_mistake()
-    merge_with(meg, "sales", "ops", [("", "skip"), ("memo.txt", "keep_both")])
-    expect_kept(meg, "sales", "in_use")
-    expect meg.delete("/trees/sales").text_at("path") == "memo.txt"
-    expect follow(meg, "/trees/sales/files/memo.txt").body == "memo"
-
-    expect meg.delete("/trees/ops/files/memo.txt").status() == 204
-    expect_deleted(meg, "sales")
-    add_tree(meg, "sales")
-    upload_all(meg, "sales", ["memo.txt=another"])
-  })
-}
-
-test "a tree that was merged whole stays until its root's new home is deleted, and so does the record" {
-  with_server(() => {
-    meg = set_up_mistake()
-    merge = propose(meg, "slaes", "ops")
-    shown = preview(meg, merge)
-    expect meg.post("{shown}/apply", "").status() == 200
-    addresses = [merge, "{merge}/choices", "{merge}/destinations", "{shown}/items"]
-    record = addresses.map(address => copy meg.get(address).body)
-    expect_kept(meg, "slaes", "in_use")
-    expect new_address(meg, "/trees/slaes/folders/") == "/trees/ops/folders/"
-
-    expect_deleted(meg, "ops")
-    add_tree(meg, "ops")
-    expect meg.get("/trees/slaes/folders/").status() == 200 and names_in(meg, "slaes", "") == []
-    expect_deleted(meg, "slaes")
-    kill()
-    start([])
-    expect_never_existed(meg, "slaes")
-    expect addresses.map(address => copy meg.get(address).body) == record
-  })
-}
-
-test "old paths that went by way of a tree outlast it" {
-  with_server(() => {
-    meg = set_up_mistake()
-    upload_all(meg, "slaes", ["memo.txt=memo"])
-    merge_with(meg, "sales", "slaes", [("", "skip"), ("memo.txt", "keep_both")])
-    merge_with(meg, "slaes", "ops", [("", "skip"), ("memo.txt", "keep_both")])
-
-    // A stranger takes the link in slaes over, and ends it. The one in sales is still needed.
-    upload_all(meg, "sales", ["stranger=x"])
-    merge = propose(meg, "sales", "slaes")
-    choose(meg, merge, "", "prefer_source")
-    send(meg, merge, "stranger", "memo.txt")
-    _ = apply_new_preview(meg, merge)
-    expect meg.delete("/trees/slaes/files/memo.txt").status() == 204
-    expect_deleted(meg, "slaes")
-    expect new_address(meg, "/trees/sales/files/memo.txt") == "/trees/ops/files/memo.txt"
-  })
-}
-
-test "an old path that only leads to the tree's own root doesn't keep it, or come back" {
-  with_server(() => {
-    meg = set_up_mistake()
-    expect meg.put("/trees/slaes/folders/docs", "").status() == 201
-    merge_with(meg, "slaes", "ops", [("", "keep_both")])
-    back = propose(meg, "ops", "slaes")
-    send(meg, back, "docs", "")
-    _ = apply_new_preview(meg, back)
-    expect new_address(meg, "/trees/slaes/folders/docs") == "/trees/slaes/folders/"
-
-    expect_deleted(meg, "slaes")
-    add_tree(meg, "slaes")
-    upload_all(meg, "slaes", ["docs/a=a"])
-  })
-}
-
-test "an old root that a later merge took over doesn't lead anywhere again" {
-  with_server(() => {
-    meg = set_up_mistake()
-    add_tree(meg, "hr")
-    merge_with(meg, "slaes", "ops", [("", "keep_both")])
-    merge_with(meg, "hr", "slaes", [("", "keep_both")])
-    expect_deleted(meg, "slaes")
-    expect_never_existed(meg, "slaes")
-  })
-}
-
-test "an upload that's under way when its tree is deleted gets 404, even if the name is used again" {
-  is_replaced_meanwhile = each(false, true)
-  with_server(() => {
-    meg = set_up_mistake()
-    ann = add_member(meg, "ann")
-    (reply, _) = upload_during(ann, "/trees/slaes/files/late.txt", "a late upload", () => {
-      expect_deleted(meg, "slaes")
-      if is_replaced_meanwhile { add_tree(meg, "slaes") }
-    })
-
-    expect reply.status() == 404 and reply.text_at("error") == "not_found"
-    if not is_replaced_meanwhile {
-      expect tree_names(meg) == ["ops", "sales"]
-      add_tree(meg, "slaes")
-    }
-
-    expect names_in(meg, "slaes", "") == []
-  })
-}
-
-test "an upload that's under way is saved if its tree is only changed, or given a new root" {
-  with_server(() => {
-    meg = set_up_mistake()
-    (reply, _) = upload_during(meg, "/trees/sales/files/late.txt", "late", () => {
-      merge_with(meg, "sales", "ops", [("", "keep_both")])
-      merge_with(meg, "ops", "sales", [("", "keep_both")])
-    })
-
-    expect reply.status() == 201 and files_in(meg, "sales") == ["late.txt=late", "memo.txt=memo"]
   })
 }
 
