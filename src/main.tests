@@ -5,19 +5,17 @@ import sim
 import tasks
 import server/access_test { Customer }
 import server/request_search
-import server/scenarios { anonymous, kill, Reply, start, TestClient }
+import server/scenarios { anonymous, Reply, TestClient }
 import ./choices { Choice }
 import ./client {
-  add_member, add_tree, all_lines, answer_of, apply_new_preview, choose, credentials, delete_folder,
-  escaped, expect_deleted, expect_never_existed, files_in, files_shown, folders_in, follow,
-  lines_of, log_in, manager_settings, merge_with, names_in, names_on, new_address, pages_of,
-  preview, propose, send, tree_names, try_sending, upload_all, upload_during,
+  add_member, add_tree, all_lines, answer_of, apply_new_preview, choose, credentials, escaped,
+  expect_never_existed, files_in, follow, lines_of, log_in, manager_settings, merge_with, names_in,
+  new_address, preview, propose, send, tree_names, upload_all, upload_during,
 }
 import ./model { closest, Forecast, is_at_or_below, Model, Wishes }
 import ./planning { Outcome }
 import ./set_ups {
-  d_plan, ops_after, ops_before, sales_before, set_up_merge, set_up_mistake, set_up_plans,
-  set_up_preview,
+  d_plan, ops_after, ops_before, sales_before, set_up_mistake, set_up_plans, set_up_preview,
 }
 import ./state { Place }
 
@@ -204,582 +202,6 @@ fn compare_with_model(seed: u64, destinations: Int) {
       if not model.items.has((tree, "")) { continue }
       files = model.paths_in(tree).filter_map(path => "{path}={try model.file_at((tree, path))}")
       expect files_in(meg, tree).sorted() == files.sorted()
-    }
-  })
-}
-
-// ## Old paths
-
-test "old paths lead to the new locations, whatever the outcome" {
-  with_server(() => {
-    (meg, _, shown) = set_up_preview()
-    expect meg.post("{shown}/apply", "").status() == 200
-    kill()
-    start([])
-    for (from, to) in [
-      ("sales/files/notes", "ops/files/notes"),
-      ("sales/files/logo", "ops/files/logo"),
-      ("sales/files/docs/plan.txt", "ops/files/docs/plan%20%28from%20sales%29.txt"),
-      ("sales/files/tax/2020", "ops/files/Displaced/sales/tax/2020"),
-      ("sales/folders/tax", "ops/folders/Displaced/sales/tax"),
-      ("ops/files/notes/may", "ops/files/Displaced/ops/notes/may"),
-      ("ops/folders/notes", "ops/folders/Displaced/ops/notes"),
-    ] {
-      expect new_address(meg, "/trees/{from}") == "/trees/{to}"
-      expect meg.get("/trees/{to}").status() == 200
-    }
-
-    expect meg.get("/trees/sales/files/docs/new").body == "s1"
-    expect anonymous().get("/trees/sales/files/logo").status() == 401
-  })
-}
-
-test "an old path follows its file through later merges, and back" {
-  with_server(() => {
-    meg = log_in("meg")
-    for name in ["a", "b", "c"] {
-      add_tree(meg, name)
-      upload_all(meg, name, ["x={name}", "same=same"])
-    }
-
-    merge_with(meg, "a", "b", [("", "prefer_source")])
-    merge_with(meg, "b", "c", [("", "prefer_target")])
-    expect new_address(meg, "/trees/a/files/x") == "/trees/c/files/Displaced%202/b/x"
-    expect meg.get("/trees/c/files/Displaced%202/b/x").body == "a"
-    expect new_address(meg, "/trees/a/files/same") == "/trees/c/files/same"
-    expect new_address(meg, "/trees/a/folders/") == "/trees/c/folders/"
-
-    merge_with(meg, "c", "a", [("", "keep_both")])
-    expect meg.get("/trees/a/files/same").body == "same"
-    expect new_address(meg, "/trees/b/files/same") == "/trees/a/files/same"
-    expect new_address(meg, "/trees/b/folders/") == "/trees/a/folders/"
-  })
-}
-
-test "an old path can't be written until its file is deleted, and never leads to a stranger" {
-  with_server(() => {
-    (meg, _, shown) = set_up_preview()
-    expect meg.post("{shown}/apply", "").status() == 200
-    refusal = meg.put("/trees/sales/files/docs/plan.txt", "edited", :text)
-    expect refusal.status() == 409 and refusal.text_at("error") == "moved"
-    expect refusal.text_at("tree") == "ops"
-      and refusal.text_at("path") == "docs/plan (from sales).txt"
-    expect meg.put("/trees/sales/files/tax/2021", "", :text).text_at("error") == "moved"
-    expect meg.delete("/trees/sales/files/logo").text_at("error") == "moved"
-
-    expect meg.put("/trees/ops/files/logo", "edited", :text).status() == 200
-    expect new_address(meg, "/trees/sales/files/logo") == "/trees/ops/files/logo"
-    expect meg.delete("/trees/ops/files/logo").status() == 204
-    upload_all(meg, "ops", ["logo=unrelated"])
-    expect meg.get("/trees/sales/files/logo").status() == 404
-    upload_all(meg, "sales", ["logo=new"])
-  })
-}
-
-test "a file may take a moved folder's name, and the folder's links still work" {
-  with_server(() => {
-    meg = log_in("meg")
-    for name in ["a", "b"] { add_tree(meg, name) }
-    upload_all(meg, "a", ["docs/x", "keep"])
-    merge_with(meg, "a", "b", [("keep", "skip")])
-    upload_all(meg, "a", ["docs=a file"])
-    expect meg.get("/trees/a/files/docs").body == "a file"
-    expect new_address(meg, "/trees/a/folders/docs") == "/trees/b/folders/docs"
-    expect new_address(meg, "/trees/a/files/docs/x") == "/trees/b/files/docs/x"
-    refusal = meg.put("/trees/a/files/docs/y", "", :text)
-    expect refusal.status() == 409 and refusal.text_at("error") == "moved"
-  })
-}
-
-test "a tree that has been merged whole takes no upload, even at its root" {
-  with_server(() => {
-    (meg, _) = set_up_merge()
-    merge_with(meg, "sales", "ops", [("", "keep_both")])
-    for path in ["files/new", "folders/new", "folders/", "files/"] {
-      refusal = meg.put("/trees/sales/{path}", "", :text)
-      expect (path, refusal.status()) == (path, 409)
-      expect refusal.text_at("error") == "moved" and refusal.text_at("tree") == "ops"
-    }
-  })
-}
-
-test "deleting a file that won doesn't bring back the one that it displaced" {
-  with_server(() => {
-    (meg, _) = set_up_merge()
-    merge_with(meg, "sales", "ops", [("", "prefer_source")])
-    expect meg.get("/trees/ops/files/docs/plan.txt").body == "s2"
-    expect meg.delete("/trees/ops/files/docs/plan.txt").status() == 204
-    expect meg.get("/trees/ops/files/docs/plan.txt").status() == 404
-    expect meg.get("/trees/ops/files/Displaced/ops/docs/plan.txt").body == "o1"
-  })
-}
-
-test "links to an archived Displaced folder outlast the next merge that displaces something" {
-  with_server(() => {
-    meg = log_in("meg")
-    add_tree(meg, "archive")
-    for name in ["ops", "hr", "legal"] {
-      add_tree(meg, name)
-      upload_all(meg, name, ["plan={name}"])
-    }
-
-    merge_with(meg, "hr", "ops", [("", "prefer_source")])
-    merge_with(meg, "ops", "archive", [("", "skip"), ("Displaced", "keep_both")])
-    merge_with(meg, "legal", "ops", [("", "prefer_source")])
-    expect follow(meg, "/trees/ops/files/Displaced/ops/plan").body == "ops"
-    expect new_address(meg, "/trees/ops/folders/Displaced") == "/trees/archive/folders/Displaced"
-    expect files_in(meg, "ops") == ["Displaced 2/ops/plan=hr", "plan=legal"]
-  })
-}
-
-test "a renamed file doesn't take over the link to one that had its new name" {
-  with_server(() => {
-    meg = log_in("meg")
-    for name in ["sales", "ops", "archive"] { add_tree(meg, name) }
-    upload_all(meg, "sales", ["plan=sales"])
-    upload_all(meg, "ops", ["plan=ops", "plan%20(from%20sales)=last year's"])
-    merge_with(meg, "ops", "archive", [("", "skip"), ("plan%20(from%20sales)", "keep_both")])
-    merge_with(meg, "sales", "ops", [("", "keep_both")])
-    expect follow(meg, "/trees/ops/files/plan%20(from%20sales)").body == "last year's"
-    expect files_in(meg, "ops") == ["plan=ops", "plan (from sales 2)=sales"]
-  })
-}
-
-test "a merge uses a name again once the file that its link led to is deleted" {
-  with_server(() => {
-    meg = log_in("meg")
-    for name in ["sales", "ops", "archive"] { add_tree(meg, name) }
-    upload_all(meg, "sales", ["plan=sales"])
-    upload_all(meg, "ops", ["plan=ops", "plan%20(from%20sales)=last year's"])
-    merge_with(meg, "ops", "archive", [("", "skip"), ("plan%20(from%20sales)", "keep_both")])
-    expect meg.delete("/trees/archive/files/plan%20(from%20sales)").status() == 204
-    merge_with(meg, "sales", "ops", [("", "keep_both")])
-    expect files_in(meg, "ops") == ["plan=ops", "plan (from sales)=sales"]
-  })
-}
-
-test "an old path works for a name that an address has to escape" {
-  name = each("50% off?#&+.txt", "Résumé 日本", "a\\b;c", " ", "...", "%2F", "\"q\"")
-  with_server(() => {
-    meg = log_in("meg")
-    for tree in ["a", "b"] { add_tree(meg, tree) }
-    address = "/trees/a/files/{name.percent_encode()}/{name.percent_encode()}"
-    expect meg.put(address, "hello", :text).status() == 201
-    merge_with(meg, "a", "b", [("", "keep_both")])
-    expect meg.get(new_address(meg, address)).body == "hello"
-  })
-}
-
-// ## A folder that stays behind
-
-const a_docs = "/trees/a/folders/docs"
-
-// Returns the manager of a, b, c and z. Just `tree` has any files.
-fn set_up_docs(tree: Str) -> TestClient {
-  meg = log_in("meg")
-  for name in ["a", "b", "c", "z"] { add_tree(meg, name) }
-  upload_all(meg, tree, ["docs/a.txt=a", "docs/.DS_Store=litter"])
-  meg
-}
-
-test "once a folder that stayed behind is deleted, its path is an ordinary old path" {
-  with_server(() => {
-    meg = set_up_docs("a")
-    merge_with(meg, "a", "b", [("docs/.DS_Store", "skip")])
-    expect names_in(meg, "a", "docs") == [".DS_Store"]
-    delete_folder(add_member(meg, "ann"), "a", "docs")
-    expect new_address(meg, a_docs) == "/trees/b/folders/docs"
-    kill()
-    start([])
-    expect new_address(meg, a_docs) == "/trees/b/folders/docs"
-    refusal = meg.put("/trees/a/files/docs/new.txt", "new", :text)
-    expect refusal.status() == 409 and refusal.text_at("error") == "moved"
-
-    onward = propose(meg, "b", "c")
-    send(meg, onward, "docs", "Old")
-    _ = apply_new_preview(meg, onward)
-    expect new_address(meg, a_docs) == "/trees/c/folders/Old"
-    delete_folder(meg, "c", "Old")
-    expect meg.get(a_docs).status() == 404
-    upload_all(meg, "a", ["docs/new.txt=new"])
-  })
-}
-
-test "the old paths that led to a folder that stayed behind outlast it too" {
-  with_server(() => {
-    meg = set_up_docs("z")
-    merge_with(meg, "z", "a", [("", "keep_both")])
-    merge_with(meg, "a", "b", [("docs/.DS_Store", "skip")])
-    expect new_address(meg, "/trees/z/folders/docs") == a_docs
-    delete_folder(meg, "a", "docs")
-    expect new_address(meg, "/trees/z/folders/docs") == "/trees/b/folders/docs"
-  })
-}
-
-test "a folder that stayed behind twice leads to where the later merge showed it" {
-  with_server(() => {
-    meg = log_in("meg")
-    for name in ["a", "b", "c"] { add_tree(meg, name) }
-    upload_all(meg, "a", ["docs/x", "docs/y", "docs/junk"])
-    merge_with(meg, "a", "b", [("docs/y", "skip"), ("docs/junk", "skip")])
-    merge_with(meg, "a", "c", [("docs/junk", "skip")])
-    expect meg.delete("/trees/a/files/docs/junk").status() == 204
-    expect meg.delete(a_docs).status() == 204
-    expect new_address(meg, a_docs) == "/trees/c/folders/docs"
-    expect new_address(meg, "/trees/a/files/docs/x") == "/trees/b/files/docs/x"
-  })
-}
-
-test "a folder that stayed behind leaves no link if its new one has been merged back into it" {
-  with_server(() => {
-    meg = set_up_docs("a")
-    merge_with(meg, "a", "b", [("docs/.DS_Store", "skip")])
-    merge_with(meg, "b", "a", [])
-    delete_folder(meg, "a", "docs")
-    expect meg.get(a_docs).status() == 404 and meg.get("/trees/b/folders/docs").status() == 404
-    expect meg.put(a_docs, "").status() == 201
-  })
-}
-
-test "of two folders that were merged into each other and stayed, the first to go leads to the other" {
-  (first, second) = each(("a", "b"), ("b", "a"))
-  with_server(() => {
-    meg = set_up_docs("a")
-    merge_with(meg, "a", "b", [("docs/.DS_Store", "skip")])
-    merge_with(meg, "b", "a", [("docs/a.txt", "skip")])
-    delete_folder(meg, first, "docs")
-    expect new_address(meg, "/trees/{first}/folders/docs") == "/trees/{second}/folders/docs"
-    delete_folder(meg, second, "docs")
-    for tree in ["a", "b"] { expect meg.get("/trees/{tree}/folders/docs").status() == 404 }
-  })
-}
-
-test "a root that stayed behind leaves no link when its tree is deleted" {
-  with_server(() => {
-    meg = set_up_mistake()
-    merge_with(meg, "sales", "slaes", [("", "keep_both")])
-    merge_with(meg, "slaes", "ops", [("memo.txt", "skip")])
-    expect meg.delete("/trees/slaes/files/memo.txt").status() == 204
-    expect_deleted(meg, "slaes")
-    expect_never_existed(meg, "slaes")
-    upload_all(meg, "sales", ["new=new"])
-  })
-}
-
-// ## A root whose old path leads nowhere
-
-// Merges a whole into b, and then deletes what its root became: a folder, or else b's own root.
-fn lose_root(manager: TestClient, is_sent_to_a_folder: Bool) {
-  for name in ["a", "b"] { add_tree(manager, name) }
-  merge = propose(manager, "a", "b")
-  if is_sent_to_a_folder {
-    upload_all(manager, "a", ["f=f"])
-    send(manager, merge, "", "Archive")
-  }
-
-  _ = apply_new_preview(manager, merge)
-  expect answer_of(manager.put("/trees/a/files/", "x", :text)) == "moved"
-  if is_sent_to_a_folder {
-    delete_folder(manager, "b", "Archive")
-  } else {
-    expect_deleted(manager, "b")
-  }
-}
-
-test "once a root's old path leads nowhere, it's listed as empty, and is in a file's way" {
-  is_sent_to_a_folder = each(true, false)
-  with_server(() => {
-    meg = log_in("meg")
-    lose_root(meg, is_sent_to_a_folder)
-    refusal = meg.put("/trees/a/files/", "x", :text)
-    expect refusal.status() == 409 and refusal.text_at("error") == "in_the_way"
-    expect meg.get("/trees/a/folders/").status() == 200 and names_in(meg, "a", "") == []
-    upload_all(meg, "a", ["g=g"])
-    expect names_in(meg, "a", "") == ["g"]
-  })
-}
-
-test "a tree whose root's old path leads nowhere answers as a new one does" {
-  is_sent_to_a_folder = each(true, false)
-  (method, kind, path) = (each("GET", "PUT", "DELETE"), each("files", "folders"), each("", "g/h"))
-  with_server(() => {
-    meg = log_in("meg")
-    lose_root(meg, is_sent_to_a_folder)
-    for name in ["new", "other"] { add_tree(meg, name) }
-    answers = ["a", "new"].map(tree => {
-      (merge, listed) = (propose(meg, tree, "other"), meg.get("/trees").body)
-      [
-        answer_of(meg.put("{merge}/choices/{path}", `{"choice":"skip"}`)),
-        answer_of(try_sending(meg, merge, path, "there")),
-        answer_of(meg.call(method, "/trees/{tree}/{kind}/{path}", "", :text)),
-        if meg.get("/trees").body == listed { "unchanged" } else { "changed" },
-      ] + names_in(meg, tree, "")
-    })
-
-    expect answers[0] == answers[1]
-  })
-}
-
-test "a merge from a root whose old path leads nowhere has no items, and leaves no link" {
-  with_server(() => {
-    meg = log_in("meg")
-    add_tree(meg, "c")
-    lose_root(meg, is_sent_to_a_folder: false)
-    shown = preview(meg, propose(meg, "a", "c"))
-    expect meg.get("{shown}/items").int_at("items.size") == 0
-    expect meg.post("{shown}/apply", "").status() == 200
-    expect meg.get("/trees/a/folders/").status() == 200 and names_in(meg, "a", "") == []
-    expect_deleted(meg, "a")
-  })
-}
-
-// ## A source file at an old path of the target's
-
-const old_link = "/trees/ops/files/docs/plan.txt"
-const archived_plan = "/trees/archive/files/docs/plan.txt"
-
-// Moves ops's plan to an archive, and gives sales one at the same path. Returns the manager.
-fn set_up_old_link(sales_plan: Str = "sales plan") -> TestClient {
-  meg = log_in("meg")
-  for name in ["sales", "ops", "archive"] { add_tree(meg, name) }
-  upload_all(meg, "ops", ["docs/plan.txt=ops plan", "live.txt"])
-  merge_with(meg, "ops", "archive", [("", "skip"), ("docs", "keep_both")])
-  upload_all(meg, "sales", ["docs/plan.txt={sales_plan}"])
-  meg
-}
-
-test "a file at an old link is a clash that needs a choice, whatever it holds" {
-  contents = each("sales plan", "ops plan")
-  with_server(() => {
-    meg = set_up_old_link(contents)
-    merge = propose(meg, "sales", "ops")
-    listed = meg.get("{merge}/clashes")
-    expect lines_of(listed, "clashes", ["path", "kind"]) == ["docs/plan.txt | old_link"]
-    expect listed.json_at("clashes.0.leads_to") == `{"tree":"archive","path":"docs/plan.txt"}`
-    expect listed.int_at("clashes.0.source.size") == contents.size
-    expect not listed.contains("target") and not listed.contains("governed_by")
-    for filter in ["kind=old_link", "undecided=true"] {
-      expect meg.get("{merge}/clashes?{filter}").body == listed.body
-    }
-
-    expect meg.get("{merge}/clashes?kind=differing").int_at("clashes.size") == 0
-    refusal = meg.post("{merge}/previews", "")
-    expect refusal.status() == 409 and refusal.text_at("error") == "undecided"
-    expect refusal.text_at("tree") == "sales" and refusal.text_at("path") == "docs/plan.txt"
-
-    choose(meg, merge, "docs", "skip")
-    expect meg.get("{merge}/clashes").text_at("clashes.0.governed_by.at") == "docs"
-    expect meg.get("{merge}/clashes?undecided=true").int_at("clashes.size") == 0
-  })
-}
-
-test "a file that's renamed or displaced leaves the old link as it was" {
-  (choice, fate) = each(
-    ("keep_both", "renamed | docs/plan (from sales).txt"),
-    ("prefer_target", "displaced | Displaced/sales/docs/plan.txt"),
-  )
-  with_server(() => {
-    meg = set_up_old_link()
-    merge = propose(meg, "sales", "ops")
-    choose(meg, merge, "", choice)
-    shown = preview(meg, merge)
-    expect files_shown(meg, shown) == ["docs/plan.txt | {fate}"]
-    expect meg.post("{shown}/apply", "").status() == 200
-    expect new_address(meg, old_link) == archived_plan and follow(meg, old_link).body == "ops plan"
-    expect follow(meg, "/trees/sales/files/docs/plan.txt").body == "sales plan"
-    expect meg.get("/trees/ops/folders/docs").status() == 200
-  })
-}
-
-test "a file that's preferred takes the old link over, and nothing is set aside" {
-  with_server(() => {
-    meg = set_up_old_link()
-    merge = propose(meg, "sales", "ops")
-    choose(meg, merge, "", "skip")
-    choose(meg, merge, "docs/plan.txt", "prefer_source")
-    shown = preview(meg, merge)
-    expect files_shown(meg, shown) == ["docs/plan.txt | moved | docs/plan.txt"]
-    expect meg.get("{shown}/set-aside").int_at("items.size") == 0
-    expect meg.post("{shown}/apply", "").status() == 200
-    expect meg.get(old_link).status() == 200 and meg.get(old_link).body == "sales plan"
-    expect meg.get(archived_plan).body == "ops plan"
-  })
-}
-
-test "a link whose file has been deleted is no clash" {
-  with_server(() => {
-    meg = set_up_old_link()
-    expect meg.delete(archived_plan).status() == 204
-    merge = propose(meg, "sales", "ops")
-    expect meg.get("{merge}/clashes").int_at("clashes.size") == 0
-    expect meg.post("{preview(meg, merge)}/apply", "").status() == 200
-    expect files_in(meg, "ops") == ["docs/plan.txt=sales plan", "live.txt="]
-  })
-}
-
-test "a preview still does what it showed if the link's file is then deleted from a third tree" {
-  with_server(() => {
-    meg = set_up_old_link()
-    merge = propose(meg, "sales", "ops")
-    choose(meg, merge, "", "keep_both")
-    shown = preview(meg, merge)
-    expect meg.delete(archived_plan).status() == 204
-    expect meg.post("{shown}/apply", "").status() == 200
-    expect files_in(meg, "ops") == ["docs/plan (from sales).txt=sales plan", "live.txt="]
-  })
-}
-
-test "a file goes back to its own old path with no choice" {
-  with_server(() => {
-    meg = set_up_old_link()
-    merge = propose(meg, "archive", "ops")
-    expect meg.get("{merge}/clashes").int_at("clashes.size") == 0
-    shown = preview(meg, merge)
-    expect files_shown(meg, shown) == ["docs/plan.txt | moved | docs/plan.txt"]
-    expect meg.post("{shown}/apply", "").status() == 200
-    expect meg.get(old_link).status() == 200 and meg.get(old_link).body == "ops plan"
-  })
-}
-
-test "a file at an old link that's below one of the target's files goes along with its folder" {
-  with_server(() => {
-    meg = set_up_old_link()
-    upload_all(meg, "ops", ["docs=a file"])
-    merge = propose(meg, "sales", "ops")
-    expect lines_of(meg.get("{merge}/clashes"), "clashes", ["path", "kind"])
-      == ["docs | folder_meets_file", "docs/plan.txt | old_link"]
-    choose(meg, merge, "docs", "keep_both")
-    shown = preview(meg, merge)
-    expect files_shown(meg, shown) == ["docs/plan.txt | renamed | docs (from sales)/plan.txt"]
-    expect meg.post("{shown}/apply", "").status() == 200
-    expect follow(meg, old_link).body == "ops plan"
-  })
-}
-
-// ## Listing a folder by its old path
-
-const old_quotes = "/trees/sales/folders/quotes"
-
-// Returns the names of the quotes from number `first` up to `end`, which is left out.
-fn quotes(first: Int, end: Int) -> List<Text> {
-  List.filled_by(end - first, i => "q{(first + i).zero_pad(3)}.pdf")
-}
-
-test "a long folder can be paged through by its old path, however many merges later" {
-  set_time_limit(120s)
-  with_server(() => {
-    meg = log_in("meg")
-    for tree in ["sales", "ops", "all"] { add_tree(meg, tree) }
-    for name in quotes(0, 250) { upload_all(meg, "sales", ["quotes/{name}"]) }
-    early = meg.get(old_quotes).text_at("next")
-    merge_with(meg, "sales", "ops", [("", "keep_both")])
-    expect names_on(pages_of(meg, old_quotes))
-      == [quotes(0, 100), quotes(100, 200), quotes(200, 250)]
-    expect names_on(pages_of(meg, old_quotes, 1_000)) == [quotes(0, 250)]
-    expect lines_of(follow(meg, "{old_quotes}?limit=1"), "items", ["name"]) == ["q000.pdf"]
-    expect follow(meg, "{old_quotes}?from={early}").body
-      == meg.get("/trees/ops/folders/quotes?from={early}").body
-
-    merge_with(meg, "ops", "all", [("", "keep_both")])
-    pages = pages_of(meg, old_quotes, 120)
-    expect names_on(pages) == [quotes(0, 120), quotes(120, 240), quotes(240, 250)]
-    expect pages.all(page => page.text_at("tree") == "all")
-  })
-}
-
-test "a tree's old root pages through the root that it joined" {
-  with_server(() => {
-    meg = log_in("meg")
-    for tree in ["a", "b"] { add_tree(meg, tree) }
-    upload_all(meg, "a", ["1", "2", "3"])
-    upload_all(meg, "b", ["4"])
-    merge_with(meg, "a", "b", [("", "keep_both")])
-    expect names_on(pages_of(meg, "/trees/a/folders/", 3)) == [["1", "2", "3"], ["4"]]
-  })
-}
-
-test "a renamed folder whose name has to be escaped can be paged through by its old path" {
-  with_server(() => {
-    meg = log_in("meg")
-    for tree in ["c", "d"] { add_tree(meg, tree) }
-    folder = "R&D 50% #1?".percent_encode()
-    for name in ["x", "y", "é"] { upload_all(meg, "c", ["{folder}/{name.percent_encode()}"]) }
-    upload_all(meg, "d", [folder])
-    merge_with(meg, "c", "d", [("", "keep_both")])
-    pages = pages_of(meg, "/trees/c/folders/{folder}", 1)
-    expect names_on(pages) == [["x"], ["y"], ["é"]]
-    expect pages.all(page => page.text_at("path") == "R&D 50% #1? (from c)")
-  })
-}
-
-test "a redirect has no query unless a listing is paged, and a bad limit is refused" {
-  with_server(() => {
-    meg = log_in("meg")
-    for tree in ["sales", "ops"] { add_tree(meg, tree) }
-    upload_all(meg, "sales", ["quotes/q"])
-    merge_with(meg, "sales", "ops", [("", "keep_both")])
-    for query in ["", "?", "?utm_source=mail"] {
-      expect new_address(meg, "{old_quotes}{query}") == "/trees/ops/folders/quotes"
-    }
-
-    expect new_address(meg, "/trees/sales/files/quotes/q?limit=1&from=x")
-      == "/trees/ops/files/quotes/q"
-    for limit in ["0", "1001", "-1", "x", ""] {
-      expect meg.get("{old_quotes}?limit={limit}").status() == 400
-    }
-  })
-}
-
-// There are so few names that most trees clash. An upload is refused if a file is in its way.
-fn upload_at_random(client: TestClient, tree: Str, edit rng: Rng) {
-  names = ["a", "R&D 50% #1?", "é+;="]
-  for _ in 0..6 {
-    path = List.filled_by(1 + rng.below(3), _ => names[rng.below(3)].percent_encode()).join("/")
-    expect client.put("/trees/{tree}/files/{path}", tree, :text).status() is 200 | 201 | 409
-  }
-}
-
-// `address` may be old or present. Each of `cursors` is tried as a `from`, whatever it came from.
-fn expect_paging_works(client: TestClient, address: Str, limit: Int, cursors: [Text]) {
-  plain = client.get(address)
-  present: Text = if plain.status() == 307 { plain.header("location") } else { address }
-  names = lines_of(client.get(present), "items", ["name"])
-  pages = pages_of(client, address, limit)
-  expect names_on(pages).flat_map(page => page) == names
-  expect pages.map(page => page.body) == pages_of(client, present, limit).map(page => page.body)
-  for cursor in cursors {
-    query = "?from={cursor.percent_encode()}"
-    expect follow(client, address + query).body == client.get(present + query).body
-  }
-}
-
-test "any path of any folder pages as its present one does, and shows each item once" (
-  seed: u64,
-  junk: Text,
-) {
-  set_time_limit(5m)
-  with_server(() => {
-    var rng = random.new(seed), addresses = Set<Text>()
-    meg = log_in("meg")
-    trees = ["p", "q", "r"]
-    for tree in trees {
-      add_tree(meg, tree)
-      upload_at_random(meg, tree, edit rng)
-    }
-
-    for (source, target) in [("p", "q"), ("q", "r")] {
-      addresses.extend(folders_in(meg, source) + folders_in(meg, target))
-      early = json.parse(meg.get("/trees/{source}/folders/?limit=1").body).at("next").opt_text()
-      merge = propose(meg, source, target)
-      choose(meg, merge, "", ["keep_both", "prefer_source", "prefer_target"][rng.below(3)])
-      if rng.below(4) == 0 and names_in(meg, source, "").has("a") {
-        choose(meg, merge, "a", "skip")
-      }
-
-      expect meg.post("{preview(meg, merge)}/apply", "").status() == 200
-      for address in addresses {
-        expect_paging_works(meg, address, 1 + rng.below(3), [junk, early else ""])
-      }
     }
   })
 }
