@@ -2,11 +2,11 @@
 // There are so few names that most merges clash.
 import error
 import random { Rng }
-import server/attachments { fake_file }
 import server/saved_state
 import ./choices { Choice }
+import ./fakes { fake_upload, upload }
 import ./model { Model, Wishes }
-import ./state { Kind, manager_role, Place, Upload }
+import ./state { Kind, manager_role, Place }
 
 const member_role = 0
 const tree_names: List<Text> = ["p", "q", "r"]
@@ -15,6 +15,13 @@ const tree_names: List<Text> = ["p", "q", "r"]
 const names: List<Text> = [
   "a", "a", "a", "a", "ab", "ab", "a.t", "a.t", ".a", "a (from p)", "a (from q).t", "Displaced",
 ]
+
+fn add_trees(edit state: State, edit model: Model, added: [Text]) {
+  for tree in added {
+    trees.add(edit state, tree)
+    model.put(tree, "", none)
+  }
+}
 
 fn random_path(edit rng: Rng) -> Text {
   List.filled_by(1 + rng.below(3), _ => copy names[rng.below(names.size)]).join("/")
@@ -54,10 +61,7 @@ fn try_write(edit state: State, edit model: Model, edit rng: Rng, place: Place) 
   contents: Text? = if rng.below(5) == 0 { none } else { "{rng.below(2)}" }
   answer = attempt(edit state, member_role, after => {
     is_new = if contents is some(text) {
-      trees.put_file(edit after, tree, path, Upload {
-        file: fake_file(text),
-        uploaded_at: Moment.epoch(),
-      })
+      upload(edit after, tree, path, text)
     } else {
       trees.add_folder(edit after, tree, path)
     }
@@ -229,7 +233,8 @@ fn try_merge(
 fn expect_agreement(state: State, model: Model) {
   expect Set.of(state.items.all().keys()) == Set.of(model.items.keys())
   for place, item in state.items.all().to_map() {
-    expect item.upload?.file.sha256 == model.file_at(place).map(text => copy fake_file(text).sha256)
+    expect item.upload?.file.sha256
+      == model.file_at(place).map(text => copy fake_upload(text).file.sha256)
   }
 
   recorded: List<Place> = state.old_paths.all().keys().map(key => (copy key.0, copy key.1))
@@ -253,11 +258,7 @@ test "merges with destinations agree with a plain model" (seed: u64) {
 
 fn compare_with_model(seed: u64, has_destinations: Bool) {
   var state = State {}, model = Model {}, rng = random.new(seed)
-  for tree in tree_names {
-    trees.add(edit state, tree)
-    model.put(tree, "", none)
-  }
-
+  add_trees(edit state, edit model, tree_names)
   for round in 0..4 {
     for _ in 0..if round == 0 { 30 } else { 16 } {
       place = random_place(model, edit rng)
@@ -308,21 +309,14 @@ fn try_replacing_tree(edit state: State, edit model: Model, tree: Str) {
   expected = model.delete_tree(tree)
   expect (tree, answer) == (tree, expected)
   expect_agreement(state, model)
-  if answer == "deleted" {
-    trees.add(edit state, tree)
-    model.put(tree, "", none)
-  }
+  if answer == "deleted" { add_trees(edit state, edit model, [tree]) }
 }
 
 // The trees are small and often emptied, so that it's the old paths and proposals that decide.
 test "deleting trees agrees with a plain model" (seed: u64) {
   set_time_limit(120s)
   var state = State {}, model = Model {}, rng = random.new(seed)
-  for tree in tree_names {
-    trees.add(edit state, tree)
-    model.put(tree, "", none)
-  }
-
+  add_trees(edit state, edit model, tree_names)
   for round in 0..40 {
     var order = copy tree_names
     rng.shuffle(edit order)
@@ -359,11 +353,7 @@ test "deleting trees agrees with a plain model" (seed: u64) {
 test "folders that stay behind agree with a plain model" (seed: u64) {
   set_time_limit(120s)
   var state = State {}, model = Model {}, rng = random.new(seed)
-  for tree in tree_names {
-    trees.add(edit state, tree)
-    model.put(tree, "", none)
-  }
-
+  add_trees(edit state, edit model, tree_names)
   for round in 0..30 {
     var order = copy tree_names
     rng.shuffle(edit order)

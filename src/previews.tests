@@ -1,9 +1,8 @@
 // The store makes one change at a time, so a rival can only come between a merge's three stages:
 // drafting a preview, saving it and applying it. A simulation samples those orders, and this test
 // tries them all.
-import server/attachments { fake_file }
 import ./applying
-import ./state { Upload }
+import ./fakes { upload }
 import ./trees
 
 type Rival =
@@ -17,13 +16,6 @@ type Rival =
   | cleared_destination
   | other_merge
 
-fn upload(edit state: State, tree: Str, path: Str, contents: Str) {
-  _ = trees.put_file(edit state, tree, path, Upload {
-    file: fake_file(contents),
-    uploaded_at: Moment.epoch(),
-  })
-}
-
 fn propose(edit state: State, id: Str, source: Str, target: Str) {
   merges.propose(edit state, id, Merge { source, target, proposed_at: Moment.epoch() })
   merges.choose(edit state, id, "", :keep_both)
@@ -31,8 +23,8 @@ fn propose(edit state: State, id: Str, source: Str, target: Str) {
 
 fn Rival.act(self, edit state: State, tree: Str) {
   match self {
-    :upload => upload(edit state, tree, "late", "new")
-    :overwrite => upload(edit state, tree, "logo", "edited")
+    :upload => _ = upload(edit state, tree, "late", "new")
+    :overwrite => _ = upload(edit state, tree, "logo", "edited")
     :deletion => trees.remove(edit state, tree, "logo", :file)
     :new_folder => _ = trees.add_folder(edit state, tree, "late")
     :choice => merges.choose(edit state, "m", "logo", :skip)
@@ -53,7 +45,7 @@ test "a rival change stops a merge at its next stage, unless it came first or is
   var state = State {}
   for name in ["sales", "ops", "hr", "legal"] {
     trees.add(edit state, name)
-    upload(edit state, name, "logo", "same")
+    _ = upload(edit state, name, "logo", "same")
   }
 
   propose(edit state, "m", "sales", "ops")

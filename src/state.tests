@@ -2,9 +2,9 @@
 // would notice if a rule were weakened or removed.
 
 import error
-import server/attachments { fake_file }
 import ./applying
 import ./conditions { Conditions }
+import ./fakes { fake_upload, upload }
 import ./merges
 import ./previews
 import ./trees
@@ -79,18 +79,14 @@ test "an upload that wouldn't fit is refused for that, before its condition is j
   expect trees.check_upload(state, "ops", "1/fits", wrong) fails error.Error { status: 412, .. }
   expect trees.check_upload(state, "ops", "new/a", wrong) fails error.Error { status: 409, .. }
 
-  expect trees.put_file(edit state, "ops", "last", upload("a"))
+  expect upload(edit state, "ops", "last", "a")
   expect trees.check_upload(state, "ops", "last", wrong) fails error.Error { status: 412, .. }
-}
-
-fn upload(contents: Str) -> Upload {
-  Upload { file: fake_file(contents), uploaded_at: Moment.epoch() }
 }
 
 test "every item but the root is in a folder" {
   var before = with_trees()
-  _ = trees.put_file(edit before, "ops", "docs/plan", upload("a"))
-  file = Item { id: 9, upload: upload("b") }
+  _ = upload(edit before, "ops", "docs/plan", "a")
+  file = Item { id: 9, upload: fake_upload("b") }
   (path, item) = each(
     ("a/b", some(file)),
     ("docs/plan/a", file),
@@ -142,7 +138,7 @@ test "a tree is deleted only if it's empty, and nothing needs it" {
 
   sales_root = before.items.get(("sales", ""))?.id else panic("a new tree has a root")
   match each(0..5) {
-    0 => _ = trees.put_file(edit before, "ops", "a", upload("1"))
+    0 => _ = upload(edit before, "ops", "a", "1")
     1 => _ = trees.add_folder(edit before, "ops", "a")
     2 => before.merges.put("m", proposal)
     3 => before.merges.put("m", Merge { ..proposal, source: "ops", target: "sales" })
@@ -155,7 +151,7 @@ test "a tree is deleted only if it's empty, and nothing needs it" {
 // Returns a State in which the merge "m" has a current preview.
 fn with_preview() -> State {
   var state = with_trees()
-  _ = trees.put_file(edit state, "sales", "a", upload("1"))
+  _ = upload(edit state, "sales", "a", "1")
   state.merges.put("m", proposal)
   previews.save(edit state, "m", "p", previews.draft(state, "m"))
   state
@@ -272,7 +268,7 @@ test "a merge loses no file, and records its old path" {
     apply(edit state)
     if fault == "lost" { state.items.remove(("ops", "a")) }
     if fault == "swapped" {
-      _ = state.items.update(("ops", "a"), item => { item.upload = upload("2") })
+      _ = state.items.update(("ops", "a"), item => { item.upload = fake_upload("2") })
     }
 
     if fault == "unlinked" { state.old_paths.remove(("sales", "a", "file")) }
@@ -312,7 +308,7 @@ fn with_mixed_preview() -> State {
     ("ops", "bystander", "6"),
     ("hr", "stranger", "7"),
   ] {
-    _ = trees.put_file(edit state, tree, path, upload(contents))
+    _ = upload(edit state, tree, path, contents)
   }
 
   _ = trees.add_folder(edit state, "sales", "empty")
@@ -363,7 +359,7 @@ test "a merge adds nothing that its preview didn't show, and leaves nothing undo
   expect broken_rule(before, manager_role, mark_applied) == as_previewed_rule
   twin = before.items.get(("sales", "twin")) else panic("it was uploaded")
   (tree, path, item) = each(
-    ("ops", "extra", Item { id: 999, upload: upload("8") }),
+    ("ops", "extra", Item { id: 999, upload: fake_upload("8") }),
     ("ops", "extra", Item { id: 999 }),
     ("sales", "empty", Item { id: 999 }),
     ("sales", "twin", twin),
@@ -395,7 +391,7 @@ test "an old path is never dropped, or sent to another item" {
 test "only a merge can give an item's path to another" {
   var before = with_mixed_preview()
   apply(edit before)
-  stranger = Item { id: 999, upload: upload("8") }
+  stranger = Item { id: 999, upload: fake_upload("8") }
   fault = each(0..3)
   broken = broken_rule(before, manager_role, state => {
     for tree in ["sales", "ops"] { state.trees.put(tree, Tree { version: 99 }) }
@@ -449,7 +445,7 @@ test "deleting a folder that stayed behind breaks no link to it" {
 test "a name that a merge makes up never takes over an old path" {
   var before = with_trees()
   trees.add(edit before, "hr")
-  for tree in ["sales", "ops", "hr"] { _ = trees.put_file(edit before, tree, "a", upload(tree)) }
+  for tree in ["sales", "ops", "hr"] { _ = upload(edit before, tree, "a", tree) }
   before.merges.put("m", proposal)
   merges.choose(edit before, "m", "", :prefer_source)
   previews.save(edit before, "m", "p", previews.draft(before, "m"))
@@ -469,8 +465,8 @@ test "a name that a merge makes up never takes over an old path" {
 
 test "a made-up name doesn't take an old path just because the source has sent that name elsewhere" {
   var before = with_trees()
-  for tree in ["sales", "ops"] { _ = trees.put_file(edit before, tree, "a", upload(tree)) }
-  _ = trees.put_file(edit before, "sales", "b", upload("b"))
+  for tree in ["sales", "ops"] { _ = upload(edit before, tree, "a", tree) }
+  _ = upload(edit before, "sales", "b", "b")
   before.merges.put("m", proposal)
   merges.choose(edit before, "m", "", :prefer_source)
   merges.send(edit before, "m", "b", "new/b")
@@ -490,7 +486,7 @@ test "it's the choice for the file that lands at an old link that lets it take t
   var before = with_trees()
   trees.add(edit before, "hr")
   for (tree, path) in [("sales", "a"), ("sales", "b"), ("hr", "b")] {
-    _ = trees.put_file(edit before, tree, path, upload(path))
+    _ = upload(edit before, tree, path, path)
   }
 
   before.merges.put("m", proposal)
@@ -515,7 +511,7 @@ test "a merge gives a file's old path to another only if the source is preferred
 
   var before = with_trees()
   trees.add(edit before, "hr")
-  for tree in ["sales", "hr"] { _ = trees.put_file(edit before, tree, "a", upload("same")) }
+  for tree in ["sales", "hr"] { _ = upload(edit before, tree, "a", "same") }
   before.merges.put("m", proposal)
   if choice is some(made) { merges.choose(edit before, "m", "", made) }
 
