@@ -2,6 +2,7 @@
 part proofs/applying
 
 import ./merges
+import ./placing
 import ./previews
 import ./state { arrival_key, Item, Merge, Place, State }
 import ./trees
@@ -137,7 +138,7 @@ fn pour(edit state: State, id: Str, merge: Merge) {
     to = step.to else continue
     if step.outcome == :identical {
       (ours, twin) = (item_at(state, merge.source, path), item_at(state, merge.target, to))
-      trees.join(edit state, merge.source, path, ours, twin.id)
+      placing.join(edit state, merge.source, path, ours, twin.id)
     } else {
       move_item(edit state, merge.source, path, merge.target, to)
     }
@@ -164,15 +165,15 @@ fn move_item(edit state: State, tree: Str, path: Str, target: Str, to: Str) {
 
   item = item_at(state, tree, path)
   if item.is_folder() {
-    folder_id = trees.ensure_folder(edit state, target, to)
+    folder_id = placing.ensure_folder(edit state, target, to)
     if not state.has_children((tree, path)) {
-      trees.join(edit state, tree, path, item, folder_id)
+      placing.join(edit state, tree, path, item, folder_id)
     } else if path != "" {
       state.left_behind.put(item.id, folder_id)
     }
   } else {
-    trees.leave(edit state, tree, path, item)
-    trees.insert(edit state, target, to, item)
+    placing.leave(edit state, tree, path, item)
+    placing.insert(edit state, target, to, item)
     state.arrivals.put(arrival_key(target, to), state.merges_applied)
   }
 }

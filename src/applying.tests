@@ -5,8 +5,10 @@ import random { Rng }
 import server/saved_state
 import ./choices { Choice }
 import ./fakes { fake_upload, upload }
+import ./finding
 import ./model { Model, Wishes }
 import ./state { Kind, manager_role, Place }
+import ./writing
 
 const member_role = 0
 const tree_names: List<Text> = ["p", "q", "r"]
@@ -63,7 +65,7 @@ fn try_write(edit state: State, edit model: Model, edit rng: Rng, place: Place) 
     is_new = if contents is some(text) {
       upload(edit after, tree, path, text)
     } else {
-      trees.add_folder(edit after, tree, path)
+      writing.add_folder(edit after, tree, path)
     }
 
     if is_new { "created" } else { "existed" }
@@ -75,7 +77,7 @@ fn try_write(edit state: State, edit model: Model, edit rng: Rng, place: Place) 
 
 fn try_delete(edit state: State, edit model: Model, place: Place, kind: Kind) {
   answer = attempt(edit state, member_role, after => {
-    trees.remove(edit after, place.0, place.1, kind)
+    writing.remove(edit after, place.0, place.1, kind)
     "deleted"
   })
 
@@ -240,7 +242,7 @@ fn expect_agreement(state: State, model: Model) {
   recorded: List<Place> = state.old_paths.all().keys().map(key => (copy key.0, copy key.1))
   for from in recorded + model.links.keys() + model.folder_links.keys() {
     for kind in Kind.all {
-      expect (from, trees.moved_to(state, from.0, from.1, kind))
+      expect (from, finding.moved_to(state, from.0, from.1, kind))
         == (from, model.redirect(from, kind))
     }
   }

@@ -1,7 +1,7 @@
 // Uploads for the tests that change a State directly, with no server.
 import server/attachments { fake_file }
 import ./state { State, Upload }
-import ./trees
+import ./writing
 
 pub fn fake_upload(contents: Str) -> Upload {
   Upload { file: fake_file(contents), uploaded_at: Moment.epoch() }
@@ -9,5 +9,5 @@ pub fn fake_upload(contents: Str) -> Upload {
 
 // Returns false if it replaced a file's contents.
 pub fn upload(edit state: State, tree: Str, path: Str, contents: Str) -> Bool {
-  trees.put_file(edit state, tree, path, fake_upload(contents))
+  writing.put_file(edit state, tree, path, fake_upload(contents))
 }

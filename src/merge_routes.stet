@@ -6,6 +6,7 @@ import ./applying
 import ./choices { Choice, Ruling }
 import ./clashes { Clash }
 import ./destinations { Destination }
+import ./finding
 import ./merges
 import ./paging { Paging }
 import ./pausing
@@ -145,7 +146,7 @@ fn list_clashes(
       lands_at = destinations.landing_path(sent.rows, path)
       theirs = state.items.get((merge.target, lands_at))
       link = if theirs is none {
-        trees.moved_to(state, merge.target, lands_at, :file)
+        finding.moved_to(state, merge.target, lands_at, :file)
       } else {
         none
       }

@@ -2,6 +2,7 @@
 import error
 import ./choices { Choice, Choices }
 import ./destinations { Destinations }
+import ./finding
 import ./state { Merge, State }
 import ./trees
 
@@ -52,7 +53,7 @@ pub fn choices_of(state: State, id: Str) -> Choices {
 
 // A path that the source doesn't have is refused, so that a misspelled one isn't just ignored.
 fn check_in_source(state: State, merge: Merge, path: Str) {
-  if trees.kind_at(state, merge.source, path) is none {
+  if finding.kind_at(state, merge.source, path) is none {
     fail error.not_found("The source has nothing at that path.")
   }
 }

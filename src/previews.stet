@@ -1,11 +1,11 @@
 // A preview is a plan that's been saved, along with the versions of what it was made from.
 import error
+import ./finding
 import ./merges
 import ./paths
 import ./planning { Collision, Listing, Plan, Undecided }
 import ./refusals
 import ./state { Basis, Kind, max_items_per_tree, Merge, Place, Preview, State }
-import ./trees
 
 pub data Draft { basis: Basis, plan: Plan }
 
@@ -113,17 +113,19 @@ fn live_old_paths(state: State, tree: Str) -> Set<Text> {
 }
 
 fn file_links(state: State, tree: Str) -> Map<Text, Place> {
-  claim every path: Text { result.get(path) == trees.moved_to(state, tree, path, :file) }
+  claim every path: Text {
+    result.get(path) == finding.moved_to(state, tree, path, :file)
+  }
 
   var links = Map<Text, Place>()
   for row in state.old_paths.all().under(tree) {
     invariant every path: Text {
-      links.get(path) == trees.moved_to(state, tree, path, :file)
+      links.get(path) == finding.moved_to(state, tree, path, :file)
         or (not links.has(path) and _rest.rows_left().has((tree, path, Kind.file.name)))
     }
 
     path = row.key().1
-    if trees.moved_to(state, tree, path, :file) is some(place) { links[path] = place }
+    if finding.moved_to(state, tree, path, :file) is some(place) { links[path] = place }
   }
 
   links

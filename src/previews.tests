@@ -4,6 +4,7 @@
 import ./applying
 import ./fakes { upload }
 import ./trees
+import ./writing
 
 type Rival =
   | upload
@@ -25,8 +26,8 @@ fn Rival.act(self, edit state: State, tree: Str) {
   match self {
     :upload => _ = upload(edit state, tree, "late", "new")
     :overwrite => _ = upload(edit state, tree, "logo", "edited")
-    :deletion => trees.remove(edit state, tree, "logo", :file)
-    :new_folder => _ = trees.add_folder(edit state, tree, "late")
+    :deletion => writing.remove(edit state, tree, "logo", :file)
+    :new_folder => _ = writing.add_folder(edit state, tree, "late")
     :choice => merges.choose(edit state, "m", "logo", :skip)
     :cleared_choice => merges.clear_choice(edit state, "m", "")
     :destination => merges.send(edit state, "m", "logo", "new logo")

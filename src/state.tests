@@ -8,6 +8,7 @@ import ./fakes { fake_upload, upload }
 import ./merges
 import ./previews
 import ./trees
+import ./writing
 
 // Returns the name or message of the rule that this edit breaks, or "" if it's allowed.
 fn broken_rule(before: State, role: Int, make_edit: fn(edit State)) -> Text {
@@ -76,11 +77,11 @@ test "an upload that wouldn't fit is refused for that, before its condition is j
   var state = with_trees()
   fill_ops(edit state, max_items_per_tree - 1)
   wrong = Conditions { if_match: copy `"wrong"`.bytes }
-  expect trees.check_upload(state, "ops", "1/fits", wrong) fails error.Error { status: 412, .. }
-  expect trees.check_upload(state, "ops", "new/a", wrong) fails error.Error { status: 409, .. }
+  expect writing.check_upload(state, "ops", "1/fits", wrong) fails error.Error { status: 412, .. }
+  expect writing.check_upload(state, "ops", "new/a", wrong) fails error.Error { status: 409, .. }
 
   expect upload(edit state, "ops", "last", "a")
-  expect trees.check_upload(state, "ops", "last", wrong) fails error.Error { status: 412, .. }
+  expect writing.check_upload(state, "ops", "last", wrong) fails error.Error { status: 412, .. }
 }
 
 test "every item but the root is in a folder" {
@@ -139,7 +140,7 @@ test "a tree is deleted only if it's empty, and nothing needs it" {
   sales_root = before.items.get(("sales", ""))?.id else panic("a new tree has a root")
   match each(0..5) {
     0 => _ = upload(edit before, "ops", "a", "1")
-    1 => _ = trees.add_folder(edit before, "ops", "a")
+    1 => _ = writing.add_folder(edit before, "ops", "a")
     2 => before.merges.put("m", proposal)
     3 => before.merges.put("m", Merge { ..proposal, source: "ops", target: "sales" })
     else => before.old_paths.put(("ops", "a", "folder"), sales_root)
@@ -311,7 +312,7 @@ fn with_mixed_preview() -> State {
     _ = upload(edit state, tree, path, contents)
   }
 
-  _ = trees.add_folder(edit state, "sales", "empty")
+  _ = writing.add_folder(edit state, "sales", "empty")
   state.merges.put("m", proposal)
   merges.choose(edit state, "m", "", :prefer_source)
   merges.choose(edit state, "m", "docs/skipped", :skip)
@@ -420,7 +421,7 @@ test "deleting a folder that stayed behind breaks no link to it" {
   rule = "deleting a folder that stayed behind breaks no link to it"
   var before = with_mixed_preview()
   apply(edit before)
-  trees.remove(edit before, "sales", "docs/skipped", :file)
+  writing.remove(edit before, "sales", "docs/skipped", :file)
   docs = before.items.get(("sales", "docs"))?.id else panic("it stayed behind")
   expect broken_rule(before, 0, state => state.left_behind.remove(docs)) == rule
   expect broken_rule(before, 0, state => state.left_behind.put(docs, 999)) == rule
@@ -433,7 +434,7 @@ test "deleting a folder that stayed behind breaks no link to it" {
   )
 
   broken = broken_rule(before, 0, state => {
-    trees.remove(edit state, "sales", "docs", :folder) catch _ { panic("it's empty") }
+    writing.remove(edit state, "sales", "docs", :folder) catch _ { panic("it's empty") }
     if fault == "no old path" { state.old_paths.remove(("sales", "docs", "folder")) }
     if fault == "not joined" { state.joined.remove(docs) }
     if fault == "joined a stranger" { state.joined.put(docs, 1) }

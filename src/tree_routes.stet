@@ -6,11 +6,13 @@ import server/http { Created, Reply, Request, Response, Rest, SignedIn, Staff, S
 import server/rules
 import server/verbs { Verbs }
 import ./conditions { Conditions }
+import ./finding
 import ./paging { Paging }
 import ./pausing
 import ./paths
 import ./state { database, Item, Kind, Place, State, TreeName, Upload }
 import ./trees
+import ./writing
 
 const max_file_bytes = 4 << 30
 
@@ -115,18 +117,18 @@ fn make_folder(caller: SignedIn<Text>, request: Request, tree: Str, rest: Rest) 
   path = path_in(rest)
   pausing.wait_for_turn()
   database.write(request, caller, (state, _) => {
-    http.empty(if trees.add_folder(edit state, tree, path) { 201 } else { 204 })
+    http.empty(if writing.add_folder(edit state, tree, path) { 201 } else { 204 })
   })
 }
 
 fn browse(_: SignedIn<Text>, request: Request, tree: Str, rest: Rest, paging: Paging) -> Response {
   path = path_in(rest)
   database.read(request, state => {
-    if trees.moved_to(state, tree, path, :folder) is some(place) {
+    if finding.moved_to(state, tree, path, :folder) is some(place) {
       return redirect_listing(place, request, paging)
     }
 
-    trees.check_exists(state, tree, path, :folder)
+    finding.check_exists(state, tree, path, :folder)
     children = state.items.all_with_key(it => it.parent, (tree, path))
     page = children.page(paging.from, paging.limit, ((_, child), item) => item_view(child, item))
     http.json_of(200, FolderView { tree, path, items: page.items, next: page.next })
@@ -157,13 +159,13 @@ fn upload(caller: SignedIn<Text>, edit out: Stream, request: Request, tree: Str,
     database,
     (state, tx) => {
       trees.check_is_same(state, tree, tree_id)
-      trees.check_upload(state, tree, path, conditions)
+      writing.check_upload(state, tree, path, conditions)
       tx.user_id
     },
     (state, tx, file) => {
       received = Upload { file, uploaded_at: tx.now }
-      is_new = trees.put_file(edit state, tree, path, received, conditions)
-      view = item_view(path, trees.find(state, tree, path, :file))
+      is_new = writing.put_file(edit state, tree, path, received, conditions)
+      view = item_view(path, finding.find(state, tree, path, :file))
       http.json_of(if is_new { 201 } else { 200 }, view)
     },
   )
@@ -172,8 +174,8 @@ fn upload(caller: SignedIn<Text>, edit out: Stream, request: Request, tree: Str,
 type Whereabouts = here(Upload) | moved(Place)
 
 fn find_file(state: State, tree: Str, path: Str) -> Whereabouts {
-  if trees.moved_to(state, tree, path, :file) is some(place) { return :moved(place) }
-  :here(trees.find(state, tree, path, :file).upload else panic("a file has an upload"))
+  if finding.moved_to(state, tree, path, :file) is some(place) { return :moved(place) }
+  :here(finding.find(state, tree, path, :file).upload else panic("a file has an upload"))
 }
 
 fn download(_: SignedIn<Text>, edit out: Stream, request: Request, tree: Str, rest: Rest) {
@@ -211,7 +213,7 @@ fn delete(caller: SignedIn<Text>, request: Request, tree: Str, path: Str, kind: 
   conditions = if kind == :file { conditions_in(request) } else { Conditions {} }
   pausing.wait_for_turn()
   database.write(request, caller, (state, _) => {
-    trees.remove(edit state, tree, path, kind, conditions)
+    writing.remove(edit state, tree, path, kind, conditions)
     http.empty(204)
   })
 }

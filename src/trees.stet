@@ -1,9 +1,8 @@
-// Finding and changing the items in a tree.
+// Adding and deleting trees, and their versions.
 import error
-import ./conditions { Conditions }
-import ./paths
+import ./placing
 import ./refusals
-import ./state { arrival_key, Item, Kind, max_items_per_tree, Place, State, Tree, Upload }
+import ./state { Place, State, Tree }
 
 fn no_such_tree() -> error.Error { error.not_found("There is no such tree.") }
 
@@ -24,7 +23,7 @@ pub fn mark_changed(edit state: State, tree: Str) {
 
 pub fn add(edit state: State, name: Str) {
   if state.trees.has(name) { fail error.conflict("A tree has that name.", code: "taken") }
-  id = ensure_folder(edit state, name, "")
+  id = placing.ensure_folder(edit state, name, "")
   state.trees.insert(name, Tree { id })
 }
 
@@ -64,7 +63,7 @@ pub fn delete(edit state: State, tree: Str) {
   state.trees.remove(tree)
 
   // A tree that was merged whole has no row for its root.
-  if state.items.has((tree, "")) { discard(edit state, tree, "", :folder) }
+  if state.items.has((tree, "")) { placing.discard(edit state, tree, "", :folder) }
 }
 
 spec fn is_needed(state: State, tree: Str) -> Bool {
@@ -136,34 +135,6 @@ fn path_leading_out(state: State, tree: Str) -> Text? {
   none
 }
 
-// A root that has moved is back once its old path leads nowhere, though it has no row until
-// something is put in it.
-pub fn kind_at(state: State, tree: Str, path: Str) -> Kind? {
-  if state.items.get((tree, path)) is some(item) { return item.kind() }
-  is_root = path == "" and state.trees.has(tree) and moved_to(state, tree, "", :folder) is none
-  if is_root { :folder } else { none }
-}
-
-// Fails unless there's an item of that kind at `path`.
-pub fn check_exists(state: State, tree: Str, path: Str, kind: Kind) {
-  if kind_at(state, tree, path) == kind { return }
-  check_not_moved(state, tree, path, kind)
-  fail error.not_found("There is no such {kind}.")
-}
-
-// This isn't for a root folder, which may have no row.
-pub fn find(state: State, tree: Str, path: Str, kind: Kind) -> Item {
-  check_exists(state, tree, path, kind)
-  state.items.get((tree, path)) else panic("only a root has no row")
-}
-
-// Returns where an old path leads, or none if it's in use again, or its item has been deleted.
-pub fn moved_to(state: State, tree: Str, path: Str, kind: Kind) -> Place? {
-  if state.items.get((tree, path))?.kind() == kind { return none }
-  (place, _) = try state.locate(try state.old_paths.get((tree, path, kind.name)))
-  place
-}
-
 // Returns the id of the first file with each SHA-256, in the order of paths. Empty files are left
 // out. Ids take far less memory than a full tree's paths would.
 pub fn first_files(state: State, tree: Str) -> Map<Text, Int> {
@@ -176,209 +147,4 @@ pub fn first_files(state: State, tree: Str) -> Map<Text, Int> {
   }
 
   ids
-}
-
-// A write to an old path is refused. It would break the link, and split the file in two.
-fn check_not_moved(state: State, tree: Str, path: Str, kind: Kind) {
-  (new_tree, new_path) = moved_to(state, tree, path, kind) else return
-  message: Literal = "A merge has moved that item, or a folder above it, to this tree and path."
-  fail refusals.conflict_at("moved", message, new_tree, new_path)
-}
-
-// Fails unless an item of that kind may be put at `path`, along with any folders that it needs.
-pub fn check_writable(state: State, tree: Str, path: Str, kind: Kind) {
-  _ = version(state, tree)
-  var at = path, needed = kind
-  loop {
-    check_not_moved(state, tree, at, needed)
-    if kind_at(state, tree, at) is some(found) {
-      if found == needed { return }
-      fail error.conflict("A {found} is in the way.", code: "in_the_way")
-    }
-
-    at = paths.parent(at) else break
-    needed = :folder
-  }
-
-  check_not_moved(state, tree, "", :folder)  // The root has gone, and a file can't take its place.
-}
-
-// Fails unless a file may be uploaded to `path`. The conditions come after the other refusals.
-pub fn check_upload(state: State, tree: Str, path: Str, conditions: Conditions) {
-  check_writable(state, tree, path, :file)
-  check_room(state, tree, path)
-  check_conditions(state.items.get((tree, path)), conditions)
-}
-
-// `State.rules` gives the same refusal, but too late to come before a condition's.
-fn check_room(state: State, tree: Str, path: Str) {
-  var at = path, size = state.items.count_under(tree)
-  while not state.items.has((tree, at)) {
-    size += 1
-    if size > max_items_per_tree { fail error.conflict("The tree has too many items.") }
-    at = paths.parent(at) else break
-  }
-}
-
-fn check_conditions(item: Item?, conditions: Conditions) {
-  if not conditions.hold(item?.upload?.file.sha256) {
-    fail error.new(412, "The file doesn't meet If-Match or If-None-Match.")
-  }
-}
-
-fn check_not_just_merged(state: State, tree: Str, path: Str, conditions: Conditions) {
-  seen = conditions.merges_seen else return
-  if state.arrivals.get(arrival_key(tree, path)) is some(number) and number > seen {
-    fail error.conflict("A merge has just put a file at that path.", code: "just_merged")
-  }
-}
-
-// Whether a merge has put a file at `path` since the request began.
-spec fn is_overtaken(state: State, tree: Str, path: Str, conditions: Conditions) -> Bool {
-  conditions.merges_seen is some(seen)
-    and state.arrivals.row(arrival_key(tree, path)) is some(number)
-    and number > seen
-}
-
-pub spec fn only_adds_folders(before: State, after: State, tree: Str) -> Bool {
-  every place: Place { is_same_or_new_folder(before, after, tree, place) }
-}
-
-pub spec fn is_same_or_new_folder(before: State, after: State, tree: Str, place: Place) -> Bool {
-  after.items.row(place) == before.items.row(place)
-    or (place.0 == tree
-      and before.items.row(place) is none
-      and after.items.row(place)?.upload is none)
-}
-
-// Returns the id of the folder at `path`, which it makes if need be, along with those above it.
-pub fn ensure_folder(edit state: State, tree: Str, path: Str) -> Int {
-  claim only_adds_folders(old state, state, tree)
-  claim state.items.row((tree, path))?.id == result
-
-  var at = path
-  while not state.items.has((tree, at)) {
-    // Each turn fills a path that was empty.
-    invariant only_adds_folders(old state, state, tree)
-
-    id = new_id(edit state)
-    state.items.insert((tree, at), Item { id })
-    at = paths.parent(at) else break
-  }
-
-  state.items.get((tree, path))?.id else panic("the folder was there, or has just been made")
-}
-
-// Puts an item at a free path, and makes the folders above it.
-pub fn insert(edit state: State, tree: Str, path: Str, take item: Item) {
-  claim (old state).items.row((tree, path)) is none and state.items.row((tree, path)) == old item
-  claim every place: Place {
-    place == (tree, path) or is_same_or_new_folder(old state, state, tree, place)
-  }
-
-  if paths.parent(path) is some(parent) { _ = ensure_folder(edit state, tree, parent) }
-  state.items.insert((tree, path), item)
-}
-
-fn new_id(edit state: State) -> Int {
-  state.items_made += 1
-  state.items_made
-}
-
-// Returns false if the folder was already there.
-pub fn add_folder(edit state: State, tree: Str, path: Str) -> Bool {
-  check_writable(state, tree, path, :folder)
-  if kind_at(state, tree, path) is not none { return false }
-  mark_changed(edit state, tree)
-  _ = ensure_folder(edit state, tree, path)
-  true
-}
-
-// Returns false if the upload replaced a file's contents.
-pub fn put_file(
-  edit state: State,
-  tree: Str,
-  path: Str,
-  upload: Upload,
-  conditions: Conditions = Conditions {},
-) -> Bool {
-  // It only replaces what the conditions allow, and a refusal changes nothing.
-  claim if succeeds {
-    conditions.hold((old state).items.row((tree, path))?.upload?.file.sha256)
-      and not is_overtaken(old state, tree, path, conditions)
-  }
-
-  claim if fails { identical(state, old state) }
-
-  // The last check isn't in `check_upload`, so that the refusals of a body come before it too.
-  check_upload(state, tree, path, conditions)
-  check_not_just_merged(state, tree, path, conditions)
-  mark_changed(edit state, tree)
-  if state.items.update((tree, path), item => { item.upload = upload }) { return false }
-  id = new_id(edit state)
-  insert(edit state, tree, path, Item { id, upload })
-  true
-}
-
-pub fn remove(
-  edit state: State,
-  tree: Str,
-  path: Str,
-  kind: Kind,
-  conditions: Conditions = Conditions {},
-) {
-  // It only deletes what the conditions allow, and a refusal changes nothing.
-  claim if succeeds {
-    conditions.hold((old state).items.row((tree, path))?.upload?.file.sha256)
-      and not is_overtaken(old state, tree, path, conditions)
-  }
-
-  claim if fails { identical(state, old state) }
-
-  if path == "" {
-    check_exists(state, tree, path, kind)
-    fail error.conflict("A tree's root can't be deleted.", code: "root")
-  }
-
-  item = find(state, tree, path, kind)
-  if state.has_children((tree, path)) {
-    fail error.conflict("The folder isn't empty.", code: "not_empty")
-  }
-
-  check_conditions(item, conditions)
-  check_not_just_merged(state, tree, path, conditions)
-  mark_changed(edit state, tree)
-
-  // A folder that stayed behind finishes its move, unless there's no other folder left to join.
-  if state.left_behind.get(item.id) is some(into)
-      and state.locate(into) is some((_, heir))
-      and heir.id != item.id {
-    return join(edit state, tree, path, item, into)
-  }
-
-  state.left_behind.remove(item.id)
-  discard(edit state, tree, path, kind)
-}
-
-// Removes the item at `path`, whose links lead to the one with the id `into` from now on.
-pub fn join(edit state: State, tree: Str, path: Str, item: Item, into: Int) {
-  claim every place: Place {
-    state.items.row(place)
-      == if place == (tree, path) { none } else { (old state).items.row(place) }
-  }
-
-  leave(edit state, tree, path, item)
-  state.left_behind.remove(item.id)
-  state.joined.insert(item.id, into)
-}
-
-// Removes the item at `path`, which becomes an old path of that item's.
-pub fn leave(edit state: State, tree: Str, path: Str, item: Item) {
-  state.items.remove((tree, path))
-  state.old_paths.put((tree, path, item.kind().name), item.id)
-}
-
-fn discard(edit state: State, tree: Str, path: Str, kind: Kind) {
-  state.items.remove((tree, path))
-  state.old_paths.remove((tree, path, kind.name))  // Or it would lead to an earlier item again.
 }
