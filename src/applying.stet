@@ -172,7 +172,7 @@ fn move_item(edit state: State, tree: Str, path: Str, target: Str, to: Str) {
       state.left_behind.put(item.id, folder_id)
     }
   } else {
-    placing.leave(edit state, tree, path, item)
+    placing.replace_with_link(edit state, tree, path, item)
     placing.insert(edit state, target, to, item)
     state.arrivals.put(arrival_key(target, to), state.merges_applied)
   }

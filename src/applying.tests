@@ -77,7 +77,11 @@ fn try_write(edit state: State, edit model: Model, edit rng: Rng, place: Place) 
 
 fn try_delete(edit state: State, edit model: Model, place: Place, kind: Kind) {
   answer = attempt(edit state, member_role, after => {
-    writing.remove(edit after, place.0, place.1, kind)
+    match kind {
+      :file => writing.delete_file(edit after, place.0, place.1)
+      :folder => writing.delete_folder(edit after, place.0, place.1)
+    }
+
     "deleted"
   })
 

@@ -21,8 +21,8 @@ pub fn find_open(state: State, id: Str) -> Merge {
 }
 
 pub fn propose(edit state: State, id: Str, take merge: Merge) {
-  _ = trees.version(state, merge.source)
-  _ = trees.version(state, merge.target)
+  trees.check_exists(state, merge.source)
+  trees.check_exists(state, merge.target)
   if merge.source == merge.target {
     fail error.bad_request("A tree can't be merged into itself.", code: "same_tree")
   }

@@ -1,6 +1,6 @@
 // Puts items in and takes them out, for a write or a merge that has already been judged.
 import ./paths
-import ./state { Item, Kind, Place, State }
+import ./state { Item, Place, State }
 
 pub spec fn only_adds_folders(before: State, after: State, tree: Str) -> Bool {
   every place: Place { is_same_or_new_folder(before, after, tree, place) }
@@ -54,18 +54,20 @@ pub fn join(edit state: State, tree: Str, path: Str, item: Item, into: Int) {
       == if place == (tree, path) { none } else { (old state).items.row(place) }
   }
 
-  leave(edit state, tree, path, item)
+  replace_with_link(edit state, tree, path, item)
   state.left_behind.remove(item.id)
   state.joined.insert(item.id, into)
 }
 
 // Removes the item at `path`, which becomes an old path of that item's.
-pub fn leave(edit state: State, tree: Str, path: Str, item: Item) {
+pub fn replace_with_link(edit state: State, tree: Str, path: Str, item: Item) {
   state.items.remove((tree, path))
   state.old_paths.put((tree, path, item.kind().name), item.id)
 }
 
-pub fn discard(edit state: State, tree: Str, path: Str, kind: Kind) {
+// Removes any item at `path`, which then leads nowhere.
+pub fn remove_without_link(edit state: State, tree: Str, path: Str) {
+  kind = state.items.get((tree, path))?.kind() else return
   state.items.remove((tree, path))
   state.old_paths.remove((tree, path, kind.name))  // Or it would lead to an earlier item again.
 }

@@ -421,7 +421,7 @@ test "deleting a folder that stayed behind breaks no link to it" {
   rule = "deleting a folder that stayed behind breaks no link to it"
   var before = with_mixed_preview()
   apply(edit before)
-  writing.remove(edit before, "sales", "docs/skipped", :file)
+  writing.delete_file(edit before, "sales", "docs/skipped")
   docs = before.items.get(("sales", "docs"))?.id else panic("it stayed behind")
   expect broken_rule(before, 0, state => state.left_behind.remove(docs)) == rule
   expect broken_rule(before, 0, state => state.left_behind.put(docs, 999)) == rule
@@ -434,7 +434,7 @@ test "deleting a folder that stayed behind breaks no link to it" {
   )
 
   broken = broken_rule(before, 0, state => {
-    writing.remove(edit state, "sales", "docs", :folder) catch _ { panic("it's empty") }
+    writing.delete_folder(edit state, "sales", "docs") catch _ { panic("it's empty") }
     if fault == "no old path" { state.old_paths.remove(("sales", "docs", "folder")) }
     if fault == "not joined" { state.joined.remove(docs) }
     if fault == "joined a stranger" { state.joined.put(docs, 1) }

@@ -55,7 +55,7 @@ fn create(caller: Staff<Text>, request: Request, new: NewTree) -> Response {
   pausing.wait_for_turn()
   database.write(request, caller, (state, _) => {
     trees.add(edit state, new.name)
-    Created(TreeView { name: new.name, version: trees.version(state, new.name) }).respond()
+    Created(TreeView { name: new.name, version: trees.find(state, new.name).version }).respond()
   })
 }
 
@@ -128,7 +128,7 @@ fn browse(_: SignedIn<Text>, request: Request, tree: Str, rest: Rest, paging: Pa
       return redirect_listing(place, request, paging)
     }
 
-    finding.check_exists(state, tree, path, :folder)
+    finding.check_is_folder(state, tree, path)
     children = state.items.all_with_key(it => it.parent, (tree, path))
     page = children.page(paging.from, paging.limit, ((_, child), item) => item_view(child, item))
     http.json_of(200, FolderView { tree, path, items: page.items, next: page.next })
@@ -165,7 +165,7 @@ fn upload(caller: SignedIn<Text>, edit out: Stream, request: Request, tree: Str,
     (state, tx, file) => {
       received = Upload { file, uploaded_at: tx.now }
       is_new = writing.put_file(edit state, tree, path, received, conditions)
-      view = item_view(path, finding.find(state, tree, path, :file))
+      view = item_view(path, finding.file_at(state, tree, path))
       http.json_of(if is_new { 201 } else { 200 }, view)
     },
   )
@@ -175,7 +175,7 @@ type Whereabouts = here(Upload) | moved(Place)
 
 fn find_file(state: State, tree: Str, path: Str) -> Whereabouts {
   if finding.moved_to(state, tree, path, :file) is some(place) { return :moved(place) }
-  :here(finding.find(state, tree, path, :file).upload else panic("a file has an upload"))
+  :here(finding.file_at(state, tree, path).upload else panic("a file has an upload"))
 }
 
 fn download(_: SignedIn<Text>, edit out: Stream, request: Request, tree: Str, rest: Rest) {
@@ -202,18 +202,19 @@ fn download(_: SignedIn<Text>, edit out: Stream, request: Request, tree: Str, re
 }
 
 fn delete_folder(caller: SignedIn<Text>, request: Request, tree: Str, rest: Rest) -> Response {
-  delete(caller, request, tree, path_in(rest), :folder)
+  path = path_in(rest)
+  pausing.wait_for_turn()
+  database.write(request, caller, (state, _) => {
+    writing.delete_folder(edit state, tree, path)
+    http.empty(204)
+  })
 }
 
 fn delete_file(caller: SignedIn<Text>, request: Request, tree: Str, rest: Rest) -> Response {
-  delete(caller, request, tree, path_in(rest), :file)
-}
-
-fn delete(caller: SignedIn<Text>, request: Request, tree: Str, path: Str, kind: Kind) -> Response {
-  conditions = if kind == :file { conditions_in(request) } else { Conditions {} }
+  (path, conditions) = (path_in(rest), conditions_in(request))
   pausing.wait_for_turn()
   database.write(request, caller, (state, _) => {
-    writing.remove(edit state, tree, path, kind, conditions)
+    writing.delete_file(edit state, tree, path, conditions)
     http.empty(204)
   })
 }

@@ -6,18 +6,20 @@ import ./state { Place, State, Tree }
 
 fn no_such_tree() -> error.Error { error.not_found("There is no such tree.") }
 
-fn named(state: State, tree: Str) -> Tree { state.trees.get(tree) else fail no_such_tree() }
+pub fn find(state: State, tree: Str) -> Tree { state.trees.get(tree) else fail no_such_tree() }
 
-pub fn version(state: State, tree: Str) -> Int { named(state, tree).version }
+pub fn check_exists(state: State, tree: Str) {
+  if not state.trees.has(tree) { fail no_such_tree() }
+}
 
 // Fails unless the name still belongs to the tree that had this id.
 pub fn check_is_same(state: State, tree: Str, id: Int?) {
-  if named(state, tree).id != id { fail no_such_tree() }
+  if find(state, tree).id != id { fail no_such_tree() }
 }
 
 // Every change to a tree's items has to call this, or `State.rules` refuses it.
 pub fn mark_changed(edit state: State, tree: Str) {
-  earlier = named(state, tree)
+  earlier = find(state, tree)
   state.trees.put(tree, Tree { ..earlier, version: earlier.version + 1 })
 }
 
@@ -47,7 +49,7 @@ pub fn delete(edit state: State, tree: Str) {
     state.trees.row(tree) is none and every path: Text { state.items.row((tree, path)) is none }
   }
 
-  _ = version(state, tree)
+  check_exists(state, tree)
   if holds_anything(state, tree) {
     fail error.conflict("The tree isn't empty.", code: "not_empty")
   }
@@ -61,9 +63,7 @@ pub fn delete(edit state: State, tree: Str) {
   }
 
   state.trees.remove(tree)
-
-  // A tree that was merged whole has no row for its root.
-  if state.items.has((tree, "")) { placing.discard(edit state, tree, "", :folder) }
+  placing.remove_without_link(edit state, tree, "")
 }
 
 spec fn is_needed(state: State, tree: Str) -> Bool {

@@ -8,22 +8,21 @@ import ./state { arrival_key, Item, Kind, max_items_per_tree, State, Upload }
 import ./trees
 
 // Fails unless an item of that kind may be put at `path`, along with any folders that it needs.
-pub fn check_writable(state: State, tree: Str, path: Str, kind: Kind) {
-  _ = trees.version(state, tree)
+fn check_writable(state: State, tree: Str, path: Str, kind: Kind) {
+  trees.check_exists(state, tree)
+
+  // It goes up until it finds an item or an old path, and the root is always one or the other.
   var at = path, needed = kind
   loop {
-    finding.check_not_moved(state, tree, at, needed)
+    if finding.moved_refusal(state, tree, at, needed) is some(refusal) { fail refusal }
     if finding.kind_at(state, tree, at) is some(found) {
       if found == needed { return }
       fail error.conflict("A {found} is in the way.", code: "in_the_way")
     }
 
-    at = paths.parent(at) else break
+    at = paths.parent(at) else ""
     needed = :folder
   }
-
-  // The root has gone, and a file can't take its place.
-  finding.check_not_moved(state, tree, "", :folder)
 }
 
 // Fails unless a file may be uploaded to `path`. The conditions come after the other refusals.
@@ -98,11 +97,10 @@ pub fn put_file(
   true
 }
 
-pub fn remove(
+pub fn delete_file(
   edit state: State,
   tree: Str,
   path: Str,
-  kind: Kind,
   conditions: Conditions = Conditions {},
 ) {
   // It only deletes what the conditions allow, and a refusal changes nothing.
@@ -113,27 +111,34 @@ pub fn remove(
 
   claim if fails { identical(state, old state) }
 
+  check_conditions(finding.file_at(state, tree, path), conditions)
+  check_not_just_merged(state, tree, path, conditions)
+  trees.mark_changed(edit state, tree)
+  placing.remove_without_link(edit state, tree, path)
+}
+
+pub fn delete_folder(edit state: State, tree: Str, path: Str) {
+  claim if fails { identical(state, old state) }
+
+  finding.check_is_folder(state, tree, path)
   if path == "" {
-    finding.check_exists(state, tree, path, kind)
     fail error.conflict("A tree's root can't be deleted.", code: "root")
   }
 
-  item = finding.find(state, tree, path, kind)
   if state.has_children((tree, path)) {
     fail error.conflict("The folder isn't empty.", code: "not_empty")
   }
 
-  check_conditions(item, conditions)
-  check_not_just_merged(state, tree, path, conditions)
   trees.mark_changed(edit state, tree)
+  folder = state.items.get((tree, path)) else panic("it has just been found")
 
   // A folder that stayed behind finishes its move, unless there's no other folder left to join.
-  if state.left_behind.get(item.id) is some(into)
+  if state.left_behind.get(folder.id) is some(into)
       and state.locate(into) is some((_, heir))
-      and heir.id != item.id {
-    return placing.join(edit state, tree, path, item, into)
+      and heir.id != folder.id {
+    return placing.join(edit state, tree, path, folder, into)
   }
 
-  state.left_behind.remove(item.id)
-  placing.discard(edit state, tree, path, kind)
+  state.left_behind.remove(folder.id)
+  placing.remove_without_link(edit state, tree, path)
 }
