@@ -4,7 +4,7 @@ import error
 import random { Rng }
 import server/saved_state
 import ./choices { Choice }
-import ./fakes { fake_upload, upload }
+import ./fakes { delete_file, fake_upload, upload }
 import ./finding
 import ./model { Model, Wishes }
 import ./state { Kind, manager_role, Place }
@@ -78,7 +78,7 @@ fn try_write(edit state: State, edit model: Model, edit rng: Rng, place: Place) 
 fn try_delete(edit state: State, edit model: Model, place: Place, kind: Kind) {
   answer = attempt(edit state, member_role, after => {
     match kind {
-      :file => writing.delete_file(edit after, place.0, place.1)
+      :file => delete_file(edit after, place.0, place.1)
       :folder => writing.delete_folder(edit after, place.0, place.1)
     }
 

@@ -1,12 +1,7 @@
-// What an upload or a deletion takes for granted about its file.
+// What an upload or a deletion asks of its file, by If-Match and If-None-Match.
 
-// Each header is none if it wasn't sent. `merges_seen` is how many merges had been applied when the
-// request began.
-pub data Conditions {
-  if_match: List<u8>? = none,
-  if_none_match: List<u8>? = none,
-  merges_seen: Int? = none,
-}
+// Each header is none if it wasn't sent.
+pub data Conditions { if_match: List<u8>? = none, if_none_match: List<u8>? = none }
 
 // Judges the headers. `sha256` is none if there's no file. The library's `check_preconditions`
 // would also refuse a long list of tags, and a new file that's sent with If-Unmodified-Since.

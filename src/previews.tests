@@ -2,7 +2,7 @@
 // drafting a preview, saving it and applying it. A simulation samples those orders, and this test
 // tries them all.
 import ./applying
-import ./fakes { upload }
+import ./fakes { delete_file, upload }
 import ./trees
 import ./writing
 
@@ -26,7 +26,7 @@ fn Rival.act(self, edit state: State, tree: Str) {
   match self {
     :upload => _ = upload(edit state, tree, "late", "new")
     :overwrite => _ = upload(edit state, tree, "logo", "edited")
-    :deletion => writing.delete_file(edit state, tree, "logo")
+    :deletion => delete_file(edit state, tree, "logo")
     :new_folder => _ = writing.add_folder(edit state, tree, "late")
     :choice => merges.choose(edit state, "m", "logo", :skip)
     :cleared_choice => merges.clear_choice(edit state, "m", "")

@@ -4,7 +4,7 @@
 import error
 import ./applying
 import ./conditions { Conditions }
-import ./fakes { fake_upload, upload }
+import ./fakes { delete_file, fake_upload, upload }
 import ./merges
 import ./previews
 import ./trees
@@ -72,16 +72,20 @@ test "a tree's size is limited" {
     == "The tree has too many items."
 }
 
+fn check_wrong_tag(state: State, path: Str) {
+  wrong = Conditions { if_match: copy `"wrong"`.bytes }
+  writing.check_upload(state, writing.begin(state, "ops", path, wrong), :before_body)
+}
+
 test "an upload that wouldn't fit is refused for that, before its condition is judged" {
   set_time_limit(120s)
   var state = with_trees()
   fill_ops(edit state, max_items_per_tree - 1)
-  wrong = Conditions { if_match: copy `"wrong"`.bytes }
-  expect writing.check_upload(state, "ops", "1/fits", wrong) fails error.Error { status: 412, .. }
-  expect writing.check_upload(state, "ops", "new/a", wrong) fails error.Error { status: 409, .. }
+  expect check_wrong_tag(state, "1/fits") fails error.Error { status: 412, .. }
+  expect check_wrong_tag(state, "new/a") fails error.Error { status: 409, .. }
 
   expect upload(edit state, "ops", "last", "a")
-  expect writing.check_upload(state, "ops", "last", wrong) fails error.Error { status: 412, .. }
+  expect check_wrong_tag(state, "last") fails error.Error { status: 412, .. }
 }
 
 test "every item but the root is in a folder" {
@@ -295,6 +299,15 @@ test "a merge notes each path at which it puts a file" {
   expect broken == "a merge notes each path at which it puts a file"
 }
 
+test "an upload isn't refused for a merged file until its body has arrived" {
+  var state = with_preview()
+  write = writing.begin(state, "ops", "a")
+  apply(edit state)
+  expect writing.check_upload(state, write, :before_body) succeeds
+  expect (writing.check_upload(state, write, :saving) fails error.Error(refusal))
+    and "{refusal.client_code()}" == "just_merged"
+}
+
 // Returns a State whose preview moves, joins, skips and sets aside.
 fn with_mixed_preview() -> State {
   var state = with_trees()
@@ -421,7 +434,7 @@ test "deleting a folder that stayed behind breaks no link to it" {
   rule = "deleting a folder that stayed behind breaks no link to it"
   var before = with_mixed_preview()
   apply(edit before)
-  writing.delete_file(edit before, "sales", "docs/skipped")
+  delete_file(edit before, "sales", "docs/skipped")
   docs = before.items.get(("sales", "docs"))?.id else panic("it stayed behind")
   expect broken_rule(before, 0, state => state.left_behind.remove(docs)) == rule
   expect broken_rule(before, 0, state => state.left_behind.put(docs, 999)) == rule

@@ -12,7 +12,7 @@ import ./pausing
 import ./paths
 import ./state { database, Item, Kind, Place, State, TreeName, Upload }
 import ./trees
-import ./writing
+import ./writing { FileWrite }
 
 const max_file_bytes = 4 << 30
 
@@ -136,19 +136,15 @@ fn browse(_: SignedIn<Text>, request: Request, tree: Str, rest: Rest, paging: Pa
 }
 
 // Call this before the request waits for anything.
-fn conditions_in(request: Request) -> Conditions {
-  Conditions {
+fn begin_write(request: Request, tree: Str, rest: Rest) -> FileWrite {
+  writing.begin(database.state(), tree, path_in(rest), Conditions {
     if_match: request.header_bytes("if-match"),
     if_none_match: request.header_bytes("if-none-match"),
-    merges_seen: database.state().merges_applied,
-  }
+  })
 }
 
 fn upload(caller: SignedIn<Text>, edit out: Stream, request: Request, tree: Str, rest: Rest) {
-  (path, conditions) = (path_in(rest), conditions_in(request))
-
-  // Before the body has arrived, the tree may be deleted and its name given to a new one.
-  tree_id = database.state().trees.get(tree)?.id
+  write = begin_write(request, tree, rest)
   pausing.wait_for_turn()
   attachments.receive(
     request,
@@ -158,14 +154,12 @@ fn upload(caller: SignedIn<Text>, edit out: Stream, request: Request, tree: Str,
     edit out,
     database,
     (state, tx) => {
-      trees.check_is_same(state, tree, tree_id)
-      writing.check_upload(state, tree, path, conditions)
+      writing.check_upload(state, write, :before_body)
       tx.user_id
     },
     (state, tx, file) => {
-      received = Upload { file, uploaded_at: tx.now }
-      is_new = writing.put_file(edit state, tree, path, received, conditions)
-      view = item_view(path, finding.file_at(state, tree, path))
+      is_new = writing.put_file(edit state, write, Upload { file, uploaded_at: tx.now })
+      view = item_view(write.path, finding.file_at(state, tree, write.path))
       http.json_of(if is_new { 201 } else { 200 }, view)
     },
   )
@@ -211,10 +205,10 @@ fn delete_folder(caller: SignedIn<Text>, request: Request, tree: Str, rest: Rest
 }
 
 fn delete_file(caller: SignedIn<Text>, request: Request, tree: Str, rest: Rest) -> Response {
-  (path, conditions) = (path_in(rest), conditions_in(request))
+  write = begin_write(request, tree, rest)
   pausing.wait_for_turn()
   database.write(request, caller, (state, _) => {
-    writing.delete_file(edit state, tree, path, conditions)
+    writing.delete_file(edit state, write)
     http.empty(204)
   })
 }
