@@ -18,7 +18,7 @@ spec fn is_ready(state: State, id: Str, preview_id: Str) -> Bool {
     and state.trees.row(merge.target) is some(target)
     and preview.basis.source == source.version
     and preview.basis.target == target.version
-    and preview.basis.choices == merge.choices_version
+    and preview.basis.wishes == merge.wishes_version
 }
 
 spec fn is_shown_to_move(state: State, id: Str, merge: Merge, place: Place) -> Bool {

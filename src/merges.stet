@@ -43,6 +43,18 @@ pub fn discard_plan(edit state: State, id: Str) {
   _ = state.set_aside.remove_range(:under(id))
 }
 
+// A path that the source doesn't have is refused, so that a misspelled one isn't just ignored.
+fn check_in_source(state: State, merge: Merge, path: Str) {
+  if finding.kind_at(state, merge.source, path) is none {
+    fail error.not_found("The source has nothing at that path.")
+  }
+}
+
+// Every change to a merge's choices or destinations has to call this, or `State.rules` refuses it.
+fn mark_wishes_changed(edit state: State, id: Str, take merge: Merge) {
+  state.merges.put(id, Merge { ..merge, wishes_version: merge.wishes_version + 1 })
+}
+
 // ## Choices
 
 pub fn choices_of(state: State, id: Str) -> Choices {
@@ -51,25 +63,18 @@ pub fn choices_of(state: State, id: Str) -> Choices {
   Map.of(state.choices.all().under(id).to_list(), (((_, path), choice)) => (path, choice))
 }
 
-// A path that the source doesn't have is refused, so that a misspelled one isn't just ignored.
-fn check_in_source(state: State, merge: Merge, path: Str) {
-  if finding.kind_at(state, merge.source, path) is none {
-    fail error.not_found("The source has nothing at that path.")
-  }
-}
-
 pub fn choose(edit state: State, id: Str, path: Str, choice: Choice) {
   merge = find_open(state, id)
   check_in_source(state, merge, path)
   state.choices.put((id, path), choice)
-  state.merges.put(id, Merge { ..merge, choices_version: merge.choices_version + 1 })
+  mark_wishes_changed(edit state, id, merge)
 }
 
 pub fn clear_choice(edit state: State, id: Str, path: Str) {
   merge = find_open(state, id)
   if not state.choices.has((id, path)) { fail error.not_found("No choice was made there.") }
   state.choices.remove((id, path))
-  state.merges.put(id, Merge { ..merge, choices_version: merge.choices_version + 1 })
+  mark_wishes_changed(edit state, id, merge)
 }
 
 // ## Destinations
@@ -84,7 +89,7 @@ pub fn send(edit state: State, id: Str, path: Str, to: Str) {
   merge = find_open(state, id)
   check_in_source(state, merge, path)
   state.destinations.put((id, path), to)
-  state.merges.put(id, Merge { ..merge, choices_version: merge.choices_version + 1 })
+  mark_wishes_changed(edit state, id, merge)
 }
 
 pub fn clear_destination(edit state: State, id: Str, path: Str) {
@@ -94,5 +99,5 @@ pub fn clear_destination(edit state: State, id: Str, path: Str) {
   }
 
   state.destinations.remove((id, path))
-  state.merges.put(id, Merge { ..merge, choices_version: merge.choices_version + 1 })
+  mark_wishes_changed(edit state, id, merge)
 }

@@ -56,20 +56,24 @@ pub ItemIndexes is store.Indexes<Place, Item> {
 }
 
 // The versions of all that a plan depends on.
-pub data Basis { source: Int?, target: Int?, choices: Int }
+pub data Basis { source: Int?, target: Int?, wishes: Int }
+Basis is store.Row { wishes as "choices" }
 
 // The plan itself is in the tables `steps` and `set_aside`.
 pub data Preview { id: Text, basis: Basis, source_files: Tally, target_items_set_aside: Int }
 
-// A proposal to pour the tree `source` into the tree `target`.
+// A proposal to pour the tree `source` into the tree `target`. The manager's *wishes* are its
+// choices and its destinations.
 pub data Merge {
   source: Text,
   target: Text,
   proposed_at: Moment,
-  choices_version: Int = 0,  // This counts changes to its destinations too.
+  wishes_version: Int = 0,
   preview: Preview? = none,
   applied_at: Moment? = none,
 }
+
+Merge is store.Row { wishes_version as "choices_version" }
 
 pub type State {
   pub trees: store.Table<Text, Tree> = store.Table(),  // by name
@@ -127,7 +131,7 @@ pub fn State.basis_of(self, merge: Merge) -> Basis {
   Basis {
     source: @trees.get(merge.source)?.version,
     target: @trees.get(merge.target)?.version,
-    choices: merge.choices_version,
+    wishes: merge.wishes_version,
   }
 }
 

@@ -162,7 +162,7 @@ fn with_preview() -> State {
   state
 }
 
-test "the version of a merge's choices goes up whenever they change" {
+test "a merge's version goes up whenever its choices change" {
   var before = with_preview()
   merges.choose(edit before, "m", "a", :skip)
   fault = each(0..4)
@@ -176,7 +176,7 @@ test "the version of a merge's choices goes up whenever they change" {
   expect broken == "a merge's version goes up whenever its choices or destinations change"
 }
 
-test "the version of a merge's choices goes up whenever its destinations change" {
+test "a merge's version goes up whenever its destinations change" {
   var before = with_preview()
   merges.send(edit before, "m", "a", "b")
   fault = each(0..4)
@@ -199,7 +199,7 @@ test "withdrawing a merge removes its destinations" {
 
 test "a merge keeps its trees, and its version never falls" {
   edited = each(
-    Merge { ..proposal, choices_version: -1 },
+    Merge { ..proposal, wishes_version: -1 },
     Merge { ..proposal, source: "hr" },
     Merge { ..proposal, target: "hr" },
   )

@@ -25,7 +25,7 @@ fn State.has_current_preview(self, merge: Merge) -> Bool {
   basis = merge.preview?.basis else return false
   basis.source == @trees.get(merge.source)?.version
     and basis.target == @trees.get(merge.target)?.version
-    and basis.choices == merge.choices_version
+    and basis.wishes == merge.wishes_version
 }
 
 fn merges_lose_nothing(before: State, after: State, is_applying: Bool) -> Bool {

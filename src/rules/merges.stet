@@ -26,7 +26,7 @@ fn merge_versions_rise(before: State, after: State) -> Bool {
 fn State.has_counted_edit(self, before: State, id: Str, is_removal: Bool) -> Bool {
   merge = @merges.get(id) else return is_removal
   earlier = before.merges.get(id) else return true
-  merge.choices_version > earlier.choices_version
+  merge.wishes_version > earlier.wishes_version
 }
 
 // Without this, a stale preview's versions could match again.
@@ -35,7 +35,7 @@ fn basis_never_goes_back(before: State, after: State) -> Bool {
     (some(was), some(now)) = (earlier, merge) else return true
     now.source == was.source
       and now.target == was.target
-      and now.choices_version >= was.choices_version
+      and now.wishes_version >= was.wishes_version
   })
 }
 
