@@ -4,18 +4,15 @@ import server/http { Created, Reply, Request, Response, Rest, SignedIn, Staff }
 import server/verbs { Verbs }
 import ./applying
 import ./choices { Choice, Ruling }
-import ./clashes { Clash }
+import ./comparing { ClashFilter, ClashList, CopyList }
 import ./destinations { Destination }
-import ./finding
 import ./merges
 import ./paging { Paging }
 import ./pausing
 import ./planning { Outcome, Tally }
 import ./previews
+import ./request_paths { check_path, path_in }
 import ./state { database, Kind, Merge, State, TreeName }
-import ./trail { Trail }
-import ./tree_routes { check_path, FileView, file_view, path_in }
-import ./trees
 
 pub fn add_routes(edit router: http.Router<Text>) {
   router.write("POST /merges", propose)
@@ -109,27 +106,8 @@ fn withdraw(caller: Staff<Text>, request: Request, id: Str) -> Response {
   })
 }
 
-// ## Clashes
+// ## Clashes and copies
 
-data ClashFilter is http.Query { kind: Clash? = none, undecided: Bool = false }
-
-data PlaceView is Json { tree: Text, path: Text }
-
-// `source` and `target` are left out for a side that has no file, and `governed_by` if no choice
-// covers the path. Only an `old_link` has `leads_to`.
-data ClashView is Json {
-  path: Text,
-  lands_at: Text,
-  kind: Clash,
-  source: FileView?,
-  target: FileView?,
-  leads_to: PlaceView?,
-  governed_by: Ruling?,
-}
-
-data ClashList is Json { clashes: List<ClashView>, next: Text? }
-
-// This compares the trees as they are now.
 fn list_clashes(
   _: SignedIn<Text>,
   request: Request,
@@ -137,64 +115,11 @@ fn list_clashes(
   filter: ClashFilter,
   paging: Paging,
 ) -> ClashList {
-  database.read(request, state => {
-    merge = merges.find_open(state, id)
-    var chosen = Trail<Choice>(), sent = Trail<Text>()
-    rows = state.items.all().under(merge.source)
-    page = rows.page(paging.from, paging.limit, ((_, path), ours) => {
-      sent.move_to(state.destinations, id, path)
-      lands_at = destinations.landing_path(sent.rows, path)
-      theirs = state.items.get((merge.target, lands_at))
-      link = if theirs is none {
-        finding.moved_to(state, merge.target, lands_at, :file)
-      } else {
-        none
-      }
-
-      is_linked_elsewhere = clashes.leads_elsewhere(link, merge.source, path)
-      kind = try clashes.classify(ours.content(), theirs?.content(), is_linked_elsewhere)
-      if filter.kind is some(wanted) and kind != wanted { return none }
-      chosen.move_to(state.choices, id, path)
-      governed_by = choices.governing(chosen.rows, path)
-      if filter.undecided and not kind.is_undecided(governed_by) { return none }
-      ClashView {
-        path,
-        lands_at,
-        kind,
-        source: file_view(ours),
-        target: if theirs is some(item) { file_view(item) } else { none },
-        leads_to: link.map(((tree, to)) => PlaceView { tree, path: to }),
-        governed_by,
-      }
-    })
-
-    ClashList { clashes: page.items, next: page.next }
-  })
+  database.read(request, state => comparing.list_clashes(state, id, filter, paging))
 }
 
-// ## Copies
-
-data CopyView is Json { path: Text, copy_at: Text }
-data CopyList is Json { copies: List<CopyView>, next: Text? }
-
-// Lists the source's files that the target has too, but not where they'd land.
 fn list_copies(_: SignedIn<Text>, request: Request, id: Str, paging: Paging) -> CopyList {
-  database.read(request, state => {
-    merge = merges.find_open(state, id)
-    first_files = trees.first_files(state, merge.target)
-    var sent = Trail<Text>()
-    rows = state.items.all().under(merge.source)
-    page = rows.page(paging.from, paging.limit, ((_, path), ours) => {
-      first = try first_files.get(try ours.upload?.file.sha256)
-      sent.move_to(state.destinations, id, path)
-      theirs = state.items.get((merge.target, destinations.landing_path(sent.rows, path)))
-      if theirs?.content() == ours.content() { return none }
-      ((_, copy_at), _) = state.locate(first) else panic("the target has that file")
-      CopyView { path, copy_at }
-    })
-
-    CopyList { copies: page.items, next: page.next }
-  })
+  database.read(request, state => comparing.list_copies(state, id, paging))
 }
 
 // ## Choices

@@ -1,15 +1,16 @@
 // The routes for trees, and the items in them.
-import error
 import json { Json }
 import server/attachments
 import server/http { Created, Reply, Request, Response, Rest, SignedIn, Staff, Stream }
 import server/rules
 import server/verbs { Verbs }
 import ./conditions { Conditions }
+import ./file_views { FileView, file_view }
 import ./finding
 import ./paging { Paging }
 import ./pausing
 import ./paths
+import ./request_paths { path_in }
 import ./state { database, Item, Kind, Place, State, TreeName, Upload }
 import ./trees
 import ./writing { FileWrite }
@@ -28,21 +29,6 @@ pub fn add_routes(edit router: http.Router<Text>) {
   router.with(http.Options { max_body: max_file_bytes, stream_body: true }, group => {
     group.write_stream("PUT /trees/:tree/files/*", upload)
   })
-}
-
-// Returns the path at the end of a request's address, or fails with 400.
-pub fn path_in(rest: Rest) -> Str {
-  check_path(rest.text)
-  rest.text
-}
-
-pub fn check_path(path: Str) {
-  if not paths.is_valid(path) {
-    fail error.bad_request(
-      "A path has at most {paths.max_bytes} bytes and {paths.max_depth} names, and a name can't be empty, . or .., or hold a control character.",
-      code: "bad_path",
-    )
-  }
 }
 
 // ## Trees
@@ -78,20 +64,8 @@ fn delete_tree(caller: Staff<Text>, request: Request, tree: Str) -> Response {
 
 // ## Folders and files
 
-pub data FileView { size: Int, sha256: Text, uploaded_at: Moment }
-pub FileView is Json
-
 data ItemView is Json { name: Text, path: Text, kind: Kind, file: FileView? }
 data FolderView is Json { tree: Text, path: Text, items: List<ItemView>, next: Text? }
-
-// Returns none for a folder.
-pub fn file_view(item: Item) -> FileView? {
-  item.upload.map(upload => FileView {
-    size: upload.file.blob.size,
-    sha256: upload.file.sha256,
-    uploaded_at: upload.uploaded_at,
-  })
-}
 
 fn item_view(path: Str, item: Item) -> ItemView {
   ItemView { name: paths.name(path), path, kind: item.kind(), file: file_view(item) }

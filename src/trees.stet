@@ -134,17 +134,3 @@ fn path_leading_out(state: State, tree: Str) -> Text? {
 
   none
 }
-
-// Returns the id of the first file with each SHA-256, in the order of paths. Empty files are left
-// out. Ids take far less memory than a full tree's paths would.
-pub fn first_files(state: State, tree: Str) -> Map<Text, Int> {
-  var ids = Map<Text, Int>()
-  for row in state.items.all().under(tree) {
-    item = row.value()
-    if item.upload is some(upload) and upload.file.blob.size > 0 {
-      _ = ids.get_or_insert(upload.file.sha256, item.id)
-    }
-  }
-
-  ids
-}
