@@ -2,9 +2,10 @@
 part proofs/applying
 
 import ./merges
+import ./paths { Place }
 import ./placing
 import ./previews
-import ./state { arrival_key, Item, Merge, Place, State }
+import ./state { arrival_key, Item, Merge, State }
 import ./trees
 
 // ## What the claims on `apply` mean

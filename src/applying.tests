@@ -7,7 +7,7 @@ import ./choices { Choice }
 import ./fakes { delete_file, fake_upload, upload }
 import ./finding
 import ./model { Model, Wishes }
-import ./state { Kind, manager_role, Place }
+import ./state { Kind, manager_role }
 import ./writing
 
 const member_role = 0

@@ -2,8 +2,8 @@
 // of the code that applies a merge.
 import ./destinations
 import ./merges
-import ./paths
-import ./state { Item, Merge, Place, State }
+import ./paths { Place }
+import ./state { Item, Merge, State }
 
 pub fn is_as_previewed(before: State, after: State, id: Str, merge: Merge) -> Bool {
   var folders_shown = Set<Text>()  // the new paths of folders

@@ -1,7 +1,7 @@
 // How an item in the source compares with what the target has at its landing path.
 import json { Json }
 import ./choices { Ruling }
-import ./state { Place }
+import ./paths { Place }
 
 // All that a merge needs to know about an item. Two files are the same if their hashes are.
 pub type Content = folder | file(sha256: Text)

@@ -1,7 +1,7 @@
 // Destinations that can't be followed, whatever the manager prefers.
 import ./choices { Choices }
+import ./listings { Listing }
 import ./paths { covers }
-import ./planning { Listing }
 
 // Whether the source has an item at `path` that isn't skipped.
 pub fn is_leaving(source: Listing, chosen: Choices, path: Str) -> Bool {

@@ -1,7 +1,8 @@
 // What's at a path, and where an old path leads.
 import error
+import ./paths { Place }
 import ./refusals
-import ./state { Item, Kind, Place, State }
+import ./state { Item, Kind, State }
 
 // A tree's root is either there or has moved. One that has moved is back once its old path leads
 // nowhere, though it has no row until something is put in it. So ask this whether a folder exists,

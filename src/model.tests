@@ -1,8 +1,9 @@
 // A slow, plain model of the trees and their merges, written from SPEC.md, NOTES.md and README.md.
 // It calls none of the real code, and takes no answer from it.
 import ./choices { Choice }
+import ./paths { Place }
 import ./planning { Outcome }
-import ./state { Kind, Place }
+import ./state { Kind }
 
 pub data Model {
   items: Map<Place, Text?> = Map(),  // A file's contents, or none for a folder.

@@ -1,6 +1,9 @@
 // Paths inside a tree, such as "docs/plan.txt". The root's path is "". Names are compared byte by
 // byte, and never reach the server's own file system.
 
+// A tree's name, and a path inside it.
+pub type Place = (Text, Text)
+
 pub const max_bytes = 1_024
 pub const max_depth = 64
 

@@ -1,6 +1,6 @@
 // Puts items in and takes them out, for a write or a merge that has already been judged.
-import ./paths
-import ./state { Item, Place, State }
+import ./paths { Place }
+import ./state { Item, State }
 
 pub spec fn only_adds_folders(before: State, after: State, tree: Str) -> Bool {
   every place: Place { is_same_or_new_folder(before, after, tree, place) }

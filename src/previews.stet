@@ -1,11 +1,12 @@
 // A preview is a plan that's been saved, along with the versions of what it was made from.
 import error
 import ./finding
+import ./listings { Listing }
 import ./merges
-import ./paths
-import ./planning { Collision, Listing, Plan, Undecided }
+import ./paths { Place }
+import ./planning { Collision, Plan, Undecided }
 import ./refusals
-import ./state { Basis, Kind, max_items_per_tree, Merge, Place, Preview, State }
+import ./state { Basis, Kind, max_items_per_tree, Merge, Preview, State }
 
 pub data Draft { basis: Basis, plan: Plan }
 

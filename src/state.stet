@@ -9,7 +9,7 @@ import server/store
 import ./auditing
 import ./choices { Choice }
 import ./clashes { Content }
-import ./paths
+import ./paths { Place }
 import ./planning { Step, Tally }
 
 pub const manager_role = 1
@@ -23,9 +23,6 @@ pub type TreeName = Text
 // `version` goes up whenever anything in the tree changes. `id` tells it from the other trees that
 // have had its name. It's that of its first root, or 0 if an earlier release added it.
 pub data Tree { version: Int = 0, id: Int = 0 }
-
-// A tree's name, and a path inside it.
-pub type Place = (Text, Text)
 
 pub data Upload { file: attachments.File, uploaded_at: Moment }
 

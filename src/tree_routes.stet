@@ -9,9 +9,9 @@ import ./file_views { FileView, file_view }
 import ./finding
 import ./paging { Paging }
 import ./pausing
-import ./paths
+import ./paths { Place }
 import ./request_paths { path_in }
-import ./state { database, Item, Kind, Place, State, TreeName, Upload }
+import ./state { database, Item, Kind, State, TreeName, Upload }
 import ./trees
 import ./writing { FileWrite }
 

@@ -1,8 +1,9 @@
 // Adding and deleting trees, and their versions.
 import error
+import ./paths { Place }
 import ./placing
 import ./refusals
-import ./state { Place, State, Tree }
+import ./state { State, Tree }
 
 fn no_such_tree() -> error.Error { error.not_found("There is no such tree.") }
 

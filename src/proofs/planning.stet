@@ -71,22 +71,6 @@ spec fn is_named_by(
   }
 }
 
-// ## Paths
-
-proof fn folders_reach_up(listing: Listing, branch: Str, path: Str) {
-  require every item, _ in listing.items {
-    listing.items.get(paths.parent(item) else "") == :folder
-  }
-
-  require listing.items.has(path), covers(branch, path), branch != path
-  decreases path.size
-  claim listing.items.get(branch) == :folder
-
-  if paths.parent(path) is some(parent) and parent != branch {
-    folders_reach_up(listing, branch, parent)
-  }
-}
-
 // ## One step, and two
 
 spec fn is_sound_step(

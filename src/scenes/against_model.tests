@@ -9,8 +9,8 @@ import ../client {
 }
 import ../main { with_server }
 import ../model { closest, Forecast, is_at_or_below, Model, Wishes }
+import ../paths { Place }
 import ../planning { Outcome }
-import ../state { Place }
 
 with scenarios
 
