@@ -113,7 +113,17 @@ pub fn plan(source: Listing, target: Listing, chosen: Choices) -> Plan {
     }
   }
 
-  // Nothing of the target's is disturbed unless the manager has preferred the source somewhere.
+  // What's in the way of a moved item is set aside with all that's in it, and nothing else is.
+  claim if succeeds and target.is_tree() {
+    every theirs: Text {
+      result.set_aside.has(theirs)
+        == (target.items.has(theirs)
+          and any at: Text { covers(at, theirs) and is_beaten(target, result.steps, at) })
+    }
+  }
+
+  // The next two follow from that for a tree, but hold of any target. Nothing of its own is
+  // disturbed unless the manager has preferred the source somewhere.
   claim if succeeds and not result.set_aside.is_empty() {
     any _, choice in chosen { choice == :prefer_source }
   }
@@ -126,16 +136,6 @@ pub fn plan(source: Listing, target: Listing, chosen: Choices) -> Plan {
           and target.items.has(source.landing(path)) {
         result.set_aside.has(source.landing(path))
       }
-    }
-  }
-
-  // Nor does a folder land on a file, or anything below one. What's in the way is set aside with
-  // all that's in it, and nothing else is.
-  claim if succeeds and target.is_tree() {
-    every theirs: Text {
-      result.set_aside.has(theirs)
-        == (target.items.has(theirs)
-          and any at: Text { covers(at, theirs) and is_beaten(target, result.steps, at) })
     }
   }
 
@@ -235,11 +235,6 @@ pub fn plan(source: Listing, target: Listing, chosen: Choices) -> Plan {
 
 // A folder that gives way takes all that's in it along.
 fn set_aside(target: Listing, overruled: Set<Text>, folder: Str) -> Map<Text, Text> {
-  claim every path, _ in target.items {
-    if overruled.has(path) { result.has(path) }
-  }
-
-  claim if overruled.is_empty() { result.is_empty() }
   claim every path, to in result { to == "{folder}/{path}" }
   claim every path: Text {
     result.has(path) == (target.items.has(path) and any at in overruled { covers(at, path) })
@@ -254,7 +249,6 @@ fn set_aside(target: Listing, overruled: Set<Text>, folder: Str) -> Map<Text, Te
 }
 
 fn is_within_any(path: Str, branches: Set<Text>) -> Bool {
-  claim if branches.has(path) { result }
   claim result == any branch in branches { covers(branch, path) }
 
   var branch = path
