@@ -7,7 +7,8 @@ import hashlib, http.client, json, os, subprocess, tempfile, threading, time
 from concurrent.futures import ThreadPoolExecutor
 
 MAX_ITEMS = 100_000
-MAX_DESTINATIONS = 10_000  # There's no limit, but this many have to work.
+MANY_DESTINATIONS = 10_000  # For whole branches. send_and_choose_everything gives one to every item.
+MAX_FREEING_SECONDS = 300  # Past this, the server is taken to be stuck.
 MAX_FILE_BYTES = 4 << 30
 USUAL_FOLDER = "projects/2026/quarterly-reports"
 LONGEST_FOLDER = "/".join(["d" * 15] * 61)
@@ -48,11 +49,42 @@ def fill(tree, paths, contents=None):
     local.__dict__.clear()
 
 
-def write_until_done(applying):
+def was_still_freeing(response):
+    """Every 503 has the same body, so only the server's log says why this one was sent."""
+    request = f"(request {response.getheader('x-request-id')})"
+    for _ in range(50):
+        with open(freeing_log.name) as lines:
+            if request in lines.read():
+                return True
+        time.sleep(0.1)
+    return False
+
+
+def upload_diary(may_wait):
+    """After a merge of identical files, their uploader gets 503 until the source's copies are freed."""
+    deadline = time.time() + MAX_FREEING_SECONDS
+    while True:
+        response = send("PUT", "/trees/bystander/files/diary", "today")
+        body = response.read()
+        if response.status == 201:
+            return
+        assert may_wait and response.status == 503 and was_still_freeing(response), (response.status, body)
+        assert time.time() < deadline, "the source's copies still haven't been freed"
+        print("  an upload got 503 while the source's copies were freed", flush=True)
+        local.__dict__.clear()
+
+
+def wait_until_freed():
+    local.__dict__.clear()
+    upload_diary(may_wait=True)
+    call(204, "DELETE", "/trees/bystander/files/diary")
+
+
+def write_until_done(applying, frees_files):
     """The store drops a change that keeps another writer waiting for 10 s."""
     while not applying.done():
         call(201, "PUT", "/trees/bystander/folders/new")
-        call(201, "PUT", "/trees/bystander/files/diary", "today")
+        upload_diary(may_wait=frees_files)
         call(204, "DELETE", "/trees/bystander/folders/new")
         call(204, "DELETE", "/trees/bystander/files/diary")
         time.sleep(0.05)
@@ -77,9 +109,10 @@ def merge(source, target, choice, address=None):
     timed("preview", 201, "POST", f"{address}/previews")
     preview = timed("preview again", 201, "POST", f"{address}/previews")["preview"]
     timed("search the preview", 200, "GET", f"{address}/previews/{preview['id']}/items?outcome=skipped")
+    frees_files = preview["source_files"]["identical"] > 0
     with ThreadPoolExecutor(2) as pool:
         applying = pool.submit(timed, "apply", 200, "POST", f"{address}/previews/{preview['id']}/apply")
-        writing = pool.submit(write_until_done, applying)
+        writing = pool.submit(write_until_done, applying, frees_files)
         slowest = 0
         while not applying.done():
             local.__dict__.clear()  # A new connection may be given to any core.
@@ -87,8 +120,12 @@ def merge(source, target, choice, address=None):
             call(200, "GET", "/trees")
             slowest = max(slowest, time.time() - began)
             time.sleep(0.05)
+        applied_at = time.time()
         applying.result(), writing.result()
     print(f"  slowest read meanwhile: {slowest:.2f} s", flush=True)
+    if frees_files:
+        wait_until_freed()
+        print(f"  wait to upload again: {time.time() - applied_at:.2f} s", flush=True)
     return preview["source_files"]
 
 
@@ -154,15 +191,15 @@ def count_entries(address, key):
 def send_every_branch():
     """Each of the source's folders has another name in the target, and every file is different."""
     print("full trees of the longest paths, with 10,000 destinations:", flush=True)
-    destinations = {f"{LONGEST_FOLDER}/ours-{i}": f"{LONGEST_FOLDER}/theirs-{i}" for i in range(MAX_DESTINATIONS)}
-    count = MAX_ITEMS - MAX_DESTINATIONS - 70
+    destinations = {f"{LONGEST_FOLDER}/ours-{i}": f"{LONGEST_FOLDER}/theirs-{i}" for i in range(MANY_DESTINATIONS)}
+    count = MAX_ITEMS - MANY_DESTINATIONS - 70
     for tree, folders in [("sent-a", list(destinations)), ("sent-b", list(destinations.values()))]:
-        paths = [f"{folders[i % MAX_DESTINATIONS]}/{i}.txt" for i in range(count)]
+        paths = [f"{folders[i % MANY_DESTINATIONS]}/{i}.txt" for i in range(count)]
         fill(tree, paths, os.path.basename)
     address = propose("sent-a", "sent-b")
     assert count_entries(address, "copies") == count
     send_branches(address, destinations)
-    assert count_entries(address, "destinations") == MAX_DESTINATIONS
+    assert count_entries(address, "destinations") == MANY_DESTINATIONS
     assert timed("search all copies", 200, "GET", f"{address}/copies") == {"copies": []}
     assert merge("sent-a", "sent-b", "keep_both", address)["identical"] == count
 
@@ -177,7 +214,7 @@ def send_to_new_folders():
     assert merge("deep-a", "deep-b", "keep_both", address)["moved"] == len(destinations)
 
     print("10,000 such destinations, which don't fit unless they're skipped:", flush=True)
-    destinations = {f"{i}": f"{i}/{LONGEST_FOLDER}/file" for i in range(MAX_DESTINATIONS)}
+    destinations = {f"{i}": f"{i}/{LONGEST_FOLDER}/file" for i in range(MANY_DESTINATIONS)}
     fill("deep-c", destinations), fill("deep-d", [])
     address = propose("deep-c", "deep-d")
     send_branches(address, destinations)
@@ -246,11 +283,15 @@ def send_largest_file():
     timed("delete", 204, "DELETE", address, None, {"if-match": f'"{digest}"'})
 
 
-with tempfile.TemporaryDirectory() as data:
+with tempfile.TemporaryDirectory() as data, tempfile.NamedTemporaryFile() as freeing_log:
     settings = {"PORT": str(PORT), "DATA": data}
     settings |= {"MANAGER_NAME": MANAGER["name"], "MANAGER_PASSWORD": MANAGER["password"]}
     server = subprocess.Popen(
-        os.environ["PROGRAM"], env=os.environ | settings, stdout=subprocess.PIPE, stderr=subprocess.DEVNULL
+        os.environ["PROGRAM"], env=os.environ | settings, stdout=subprocess.PIPE, stderr=subprocess.PIPE
+    )
+    # The whole log would have millions of lines. This ends when the server does.
+    log_filter = subprocess.Popen(
+        ["grep", "--text", "--line-buffered", "old files are still being freed"], stdin=server.stderr, stdout=freeing_log
     )
     try:
         server.stdout.readline()
@@ -270,3 +311,4 @@ with tempfile.TemporaryDirectory() as data:
     finally:
         server.terminate()
         server.wait()
+        log_filter.wait()
