@@ -1,70 +1,121 @@
 # Merging two folder trees
 
-An HTTP file store in which members upload and browse files, and a manager pours one tree into
-another. The manager sends branches to where they belong, sees where the trees clash, makes choices for
-whole branches or single items, previews the result and applies it. No file is lost, and old paths
-redirect to the new locations.
+This is a file server for two departments that are combining their shared drives. Each drive is a *tree*
+of folders and files, which is read and written over HTTP. Managers add the trees and the members, and
+every member can upload, download and delete files in every tree.
 
-## Running it
+A manager can merge one tree, the *source*, into another, the *target*. The server shows where the two
+clash, and the manager chooses what happens there, for whole branches or for single items. The manager
+previews the result before applying it. No file is lost, and a link to a file's old path still works.
 
-    stet build
-    MANAGER_NAME=meg MANAGER_PASSWORD='a long password' tmp/main
+## Starting the server
 
-It listens on `HOST` and `PORT` (127.0.0.1:8080), and keeps its data in the folder `DATA` (data/).
-Set `HOSTS` to any names that it's called by. Then, in another shell:
+Build it, and start it with a name and a password for the first manager.
+
+```sh
+stet build
+MANAGER_NAME=meg MANAGER_PASSWORD='a long password' tmp/main
+```
+
+It listens on 127.0.0.1:8080 and keeps its data in the folder data/, unless you set `HOST`, `PORT` or
+`DATA`. If clients call it by a name, such as files.example.com, list that name in `HOSTS`.
+
+## Running a merge
+
+Run these in a second shell, against a server that has no trees yet. They need Python 3, and curl 7.82 or
+later. The first lines log in, and give the trees sales and ops a different file at the same path.
 
 ```sh
 url=http://127.0.0.1:8080
 field() { python3 -c "import json, sys; print(json.load(sys.stdin)$1)"; }
 token=$(curl -s $url/login --json '{"name":"meg","password":"a long password"}' | field '["token"]')
-api() { path=$1; shift; curl -sL -w '\n' -H "Authorization: Bearer $token" "$url$path" "$@"; }
+api() { route=$1; shift; curl -sL -w '\n' -H "Authorization: Bearer $token" "$url$route" "$@"; }
 
 for tree in sales ops; do
   api /trees --json "{\"name\":\"$tree\"}"
   api /trees/$tree/files/docs/plan.txt -X PUT --data-binary "the $tree plan"
 done
+```
 
+Propose the merge, and list its clashes. There's one, which says that `docs/plan.txt` is `differing`.
+
+```sh
 merge=$(api /merges --json '{"source":"sales","target":"ops"}' | field '["id"]')
 api /merges/$merge/clashes
+```
+
+Choose to keep both sides of any conflict in `docs`, and make a preview. It shows that the source's file
+will be renamed to `docs/plan (from sales).txt`. Nothing has moved yet.
+
+```sh
 api /merges/$merge/choices/docs -X PUT --json '{"choice":"keep_both"}'
 preview=$(api /merges/$merge/previews -X POST | field '["preview"]["id"]')
 api /merges/$merge/previews/$preview/items
-api /merges/$merge/previews/$preview/apply -X POST
-
-api /trees/sales/files/docs/plan.txt  # "the sales plan", from ops's "docs/plan (from sales).txt"
 ```
 
-### Finding a branch, and sending it
+Apply the preview. That would be refused if a tree, a choice or a destination had changed since it was
+made. The file's old path is then redirected to its new one, so the last line prints `the sales plan`.
 
-Here hr's `Finance` is ops's `Accounts`. Nothing clashes, so a merge would leave second copies. The
-list of copies shows where the branch belongs, and shrinks once it's been sent there.
+```sh
+api /merges/$merge/previews/$preview/apply -X POST
+api /trees/sales/files/docs/plan.txt
+```
+
+A merge is always of two whole trees. To merge just one branch, choose `skip` for the root, and make
+another choice for that branch.
+
+### Sending a branch to another place
+
+Suppose that the folder which hr calls `Finance` is the one that ops calls `Accounts`. Nothing clashes, so
+a merge would leave two copies of each file. The list of copies shows where the branch belongs, which is
+that `Finance/1.pdf` has a copy at `Accounts/1.pdf`.
 
 ```sh
 api /trees --json '{"name":"hr"}'
 api /trees/hr/files/Finance/1.pdf -X PUT --data-binary one
 api /trees/ops/files/Accounts/1.pdf -X PUT --data-binary one
-
 merge=$(api /merges --json '{"source":"hr","target":"ops"}' | field '["id"]')
-api /merges/$merge/copies   # {"copies":[{"path":"Finance/1.pdf","copy_at":"Accounts/1.pdf"}]}
-api /merges/$merge/destinations/Finance -X PUT --json '{"to":"Accounts"}'
-api /merges/$merge/copies   # {"copies":[]}
-api /merges/$merge/clashes  # Finance/1.pdf is identical, and lands at Accounts/1.pdf
+api /merges/$merge/copies
 ```
 
-### Replacing a manager
+Give the branch a *destination*. The list of copies is then empty, and the file is listed as `identical`
+to the one where it lands.
 
-Managers come only from `MANAGER_NAME` and `MANAGER_PASSWORD`, and starting with a new name adds another.
-**`MANAGER_PASSWORD` counts only when a name is first used.** Starting with that name again doesn't change
-its password, or bring back a manager who's been removed.
+```sh
+api /merges/$merge/destinations/Finance -X PUT --json '{"to":"Accounts"}'
+api /merges/$merge/copies
+api /merges/$merge/clashes
+```
 
-A manager can remove any manager who was added earlier, and gets 403 `outranked` for a later one or for
-themselves. So if one has left, or their password is lost or has leaked:
+## What a merge does with a source file
 
-1. Restart with a `MANAGER_NAME` that no manager has had and no member has, and a `MANAGER_PASSWORD`.
-2. Log in as the new manager, and find the old one's `id` in `GET /members`.
-3. `DELETE /members/ID`. That ends their access, as for any member. Their files and merges stay.
+An item's *landing path* is the `to` of the closest destination at or above it, followed by the rest of
+its own path. With no destination, it's the item's own path. Either path of a destination may be the
+root's, and `to` needn't exist. Choices are made on the source's paths, and an item follows its closest
+choice and its closest destination independently.
 
-A manager chooses each member's first password, so also remove any member whose password they may know.
+| Closest choice | Its landing path is free | The target has the same file | It conflicts |
+|-|-|-|-|
+| none | moved | identical | no preview is made |
+| `keep_both` | moved | identical | renamed, as in `plan (from sales).txt` |
+| `prefer_source` | moved | identical | moved, and the target's item goes to `Displaced/TARGET/PATH` |
+| `prefer_target` | moved | identical | displaced, to `Displaced/SOURCE/PATH` in the target |
+| `skip` | skipped | skipped | skipped |
+
+Skipped files stay in the source, whether or not they clash, and can be merged later. All the others leave
+it. A moved or identical file ends at its landing path, and a renamed one's name is made from that. A file
+that loses a conflict is never deleted, but goes to the folder `Displaced` in the target. Its PATH there is
+the one that it had in its own tree. Missing folders are made, and folders that land at one path combine.
+
+Leaving skipped items aside, it's a `collision` if a file would land at the root, or at or above another
+item's landing path, or if an item's closest destination is below one of the target's files. Change the
+destination, or `skip` an item that's involved. No other choice settles it.
+
+A source file also conflicts if the target has no item at its landing path, but that's an old path which
+still leads to another file, whatever the two hold. The clash is an `old_link`, and its `leads_to` has
+the `tree` and `path` where the link leads now. With `prefer_source`, the file takes the link over and
+nothing is set aside. Any other choice leaves the link as it was. Folders still combine, so a folder
+that lands at a folder's old path, or is made there to hold a landing path, takes it with no choice.
 
 ## Routes
 
@@ -95,86 +146,93 @@ A manager chooses each member's first password, so also remove any member whose 
 | `GET /merges/ID/previews/ID/set-aside` | member | Lists the target's items that give way |
 | `POST /merges/ID/previews/ID/apply` | manager | Applies it, or fails with 409 `stale_preview` |
 
-A `GET` of an old path gets a 307 to the item's present location, and a write gets 409 `moved`.
-A listing's redirect keeps its `limit` and `from`, so a folder can be paged through by its old path.
-If a listing was under way when a merge was applied, begin it again: its `from` may repeat or miss
-items. Once a root's old path leads nowhere, it's an empty root again, as in a new tree.
+## Old paths
+
+Once a merge has moved an item, a `GET` of its old path gets a 307 redirect to wherever the item is now.
+A write to that path gets 409 `moved`. Once a root's old path leads nowhere, it's an empty root again, as
+in a new tree.
+
+A listing's redirect keeps its `limit` and `from`, so a folder can be paged through by its old path. If a
+listing was under way when a merge was applied, begin it again, since its `from` may repeat or miss items.
+
+A folder that's given a new path also *stays behind* if something in it is skipped, and is still an ordinary
+folder. Once it's deleted, its path and the old paths that led to it lead to the folder that the latest
+such merge showed, wherever that is now. If that one has been deleted, or merged back into this one, they
+get 404 and are free. This doesn't go for a root, or for a merge that an earlier release applied.
+
+## Saving without overwriting someone else's work
 
 Uploading and deleting a file honor `If-Match` and `If-None-Match`, so a save needn't overwrite someone
 else's. A condition is judged as the change is saved, and gets 412 `bad_condition` if it fails. The
-other refusals come first, such as 409 `moved`. Folders ignore those headers.
+other refusals come first, such as 409 `moved`. Folders and trees ignore those headers.
+
+A file's tag is its SHA-256 in quotes, so take it from a listing or an upload's reply, or hash what you
+downloaded. **A download's `ETag` isn't that tag, and gets 412 in `If-Match`.** The server's library
+chooses it, and it only works for downloading again.
 
 If a merge puts a file at an upload's path while the upload is under way, or is waiting for a large
 merge, the upload gets 409 `just_merged` and changes nothing. Look at that file, and send the upload again
 if it should still replace it. The other refusals come first, 412 included. Where the target's own file
 stays, as with an identical one, the upload goes ahead. Deleting a file follows the same rule.
 
-A file's tag is its SHA-256 in quotes, so take it from a listing or an upload's reply, or hash what you
-downloaded. **A download's `ETag` isn't that tag, and gets 412 in `If-Match`.** The server's library
-chooses it, and it only works for downloading again.
+## Deleting a tree
 
-A tree is `not_empty` if it has any file or folder but its root. It's `in_use` if a merge that hasn't been
-applied has it as its source or target, so withdraw that first. **It's also `in_use` while one of its old
-paths leads to another tree,** as after it has been merged away, and the error then has that `path`.
+A manager can delete a tree that's empty, if nothing needs it. The deletion gets 409 `not_empty` if the
+tree has any file or folder but its root. Otherwise it gets 409 `in_use` if a merge that hasn't been applied
+has the tree as its source or target, so withdraw that first. **A tree is also `in_use` while one of its
+old paths leads to another tree,** as after it has been merged away, and the error then has that `path`.
+
 A deleted tree answers as one that never existed, and its name is free. An upload to it that was under
 way gets 404, even if a new tree has the name by then.
 
-## What a merge does with a source file
+## Replacing a manager
 
-An item's *landing path* is the `to` of the closest destination at or above it, followed by the rest of
-its own path. With no destination, it's the item's own path. Either path of a destination may be the
-root's, and `to` needn't exist. Choices are made on the source's paths, and an item follows its closest
-choice and its closest destination independently.
+Managers come only from `MANAGER_NAME` and `MANAGER_PASSWORD`, and starting with a new name adds another.
+**`MANAGER_PASSWORD` counts only when a name is first used.** Starting with that name again doesn't change
+its password, or bring back a manager who's been removed.
 
-| Closest choice | Its landing path is free | The target has the same file | It conflicts |
-|-|-|-|-|
-| none | moved | identical | no preview is made |
-| `keep_both` | moved | identical | renamed, as in `plan (from sales).txt` |
-| `prefer_source` | moved | identical | moved, and the target's item goes to `Displaced/TARGET/PATH` |
-| `prefer_target` | moved | identical | displaced, to `Displaced/SOURCE/PATH` in the target |
-| `skip` | skipped | skipped | skipped |
+A manager can remove any manager who was added earlier, and gets 403 `outranked` for a later one or for
+themselves. So if one has left, or their password is lost or has leaked:
 
-Skipped files stay in the source, and can be merged later. All the others leave it. A moved or
-identical file ends at its landing path, and a renamed one's name is made from that. A displaced one's
-PATH is its own in the source. Missing folders are made, and folders that land at one path combine.
+1. Restart with a `MANAGER_NAME` that no manager has had and no member has, and a `MANAGER_PASSWORD`.
+2. Log in as the new manager, and find the old one's `id` in `GET /members`.
+3. Send `DELETE /members/ID`. As for any member, that ends their access, and their files and merges stay.
 
-A folder that's given a new path stays behind too if something in it is skipped, and is still an ordinary
-folder. Once it's deleted, its path and the old paths that led to it lead to the folder that the latest
-such merge showed, wherever that is now. If that one has been deleted, or merged back into this one, they
-get 404 and are free. This doesn't go for a root, or for a merge that an earlier release applied.
-
-Leaving skipped items aside, it's a `collision` if a file would land at the root, or at or above another
-item's landing path, or if an item's closest destination is below one of the target's files. Change the
-destination, or `skip` an item that's involved. No other choice settles it.
-
-A source file also conflicts if the target has no item at its landing path, but that's an old path which
-still leads to another file, whatever the two hold. The clash is an `old_link`, and its `leads_to` has
-the `tree` and `path` where the link leads now. With `prefer_source`, the file takes the link over and
-nothing is set aside. Any other choice leaves the link as it was. Folders still combine, so a folder
-that lands at a folder's old path, or is made there to hold a landing path, takes it with no choice.
+A manager chooses each member's first password, so also remove any member whose password they may know.
 
 ## Limits
 
-A file may have 4 GiB, a path 1,024 bytes and 64 names, and a tree 100,000 files and folders. One
-member's uploads may come to 1 TiB and a million files. Applying a merge of a full tree took 8 to
-9 s, or 21 to 28 s with the longest paths. Other writes and logins wait for it, and reads don't. The store
-drops a change that keeps another waiting for 10 s, so a large merge holds new writes back until it's
-done. If one slips past, the merge may get 503 and change nothing, and can be applied again.
+- A file may have 4 GiB, a path 1,024 bytes and 64 names, and a tree 100,000 files and folders. One
+  member's uploads may come to 1 TiB and a million files.
+- Applying a merge of a full tree took 8 to 9 s, or 21 to 28 s with the longest paths. Other writes and
+  logins wait for it, and reads don't. The store drops a change that keeps another waiting for 10 s, so a
+  large merge holds new writes back until it's done. If one slips past, the merge may get 503 and change
+  nothing, and can be applied again.
+- There's no limit on destinations. With one, and a choice, on every item of a full tree of the longest
+  paths, a page of clashes or copies took up to 1 s, a preview 7 to 10 s, and applying it 28 s.
+- An applied merge's record is never freed. It lists the whole source, even what was skipped, and takes
+  about 9 MB of memory for a source of 99,000 files. So merging a large tree a branch at a time adds up.
+- After a merge of that many identical files, whoever uploaded the source's copies may wait or get 503 on
+  uploads for a while, until those copies are gone from the disk. Waits of 7 to 24 s have been seen. Other
+  members aren't held up.
+- A request with `Range` gets the whole file unless `If-Range` comes with it, so `curl -C -` can't resume
+  a download.
 
-There's no limit on destinations. With one, and a choice, on every item of a full tree of the longest
-paths, a page of clashes or copies took up to 1 s, a preview 7 to 10 s, and applying it 28 s.
+## What's proved
 
-## What's proved, and what's tested
+These statements are proved for every input. The proofs are about calls that don't panic, and take the
+server's and the store's libraries on trust. The statements about every route, and the one on versions, are
+proved of the routes themselves. The others are proved of the functions that the routes call.
 
-The proofs are about calls that don't panic, and take the server's and the store's libraries on trust.
+### Plans
+
 A *plan* is what a preview shows: each source item's outcome and new path, and what's set aside.
 
-**Proved of a plan:**
 - Each source item has exactly one outcome: the one in the table above, for its closest choice. Each of
   the five counts is the number of files with that outcome.
 - A moved or identical item is given its landing path.
 - A plan is refused for a collision just if there is one, and the refusal names an item that's involved.
-  With no destinations, there's none. That skipped items never collide is only tested.
+  With no destinations, there's none.
 - Otherwise it's refused just if a conflict has no choice, which is just when a clash is undecided.
 - A source file takes over a link to another file only if `prefer_source` governs it.
 - A target's item is set aside just if it, or a folder above it, is in the way of something that's moved.
@@ -191,47 +249,43 @@ Some of those take it that the source and the target are two different trees wit
 names, that every item but the root is in a folder, and that no path begins with a slash. The server
 checks those things as it runs.
 
-**Proved of previewing and applying:**
+### Previewing and applying
+
 - A preview is planned from just the stored items, links, choices and destinations. Saving it stores the
   whole plan, with nothing left of the one before.
 - Applying goes ahead just if the preview that's named is the merge's latest, isn't stale, and hasn't
   been applied.
 - Any change to a tree, or to a merge's choices or destinations, raises its version, and no version falls
   while its tree or merge exists. No route can mark a merge as applied unless the versions of its source,
-  its target and its choices are still the preview's. Nor can one give it another source or target.
+  its target and its choices and destinations are still the preview's. Nor can one give it another source
+  or target.
 - Applying takes every file that isn't skipped out of the source, and puts each moved, renamed,
   displaced or set-aside file where the preview showed. What the preview doesn't move stays as it is.
-  The rest is checked on every change, as below: where folders and identical files end up, that old
-  paths are recorded, and that nothing else is added.
 
-**Proved of deleting and uploading:**
+### Uploading and deleting
+
 - A tree's deletion goes ahead just if the tree exists, has nothing but its root, is in no open merge,
-  and has no old path that leads to another tree. It removes no file, leaves other trees' items and
-  versions as they were, and changes nothing if it's refused. That an upload which overlaps it then
-  fails is only tested.
-- A file is uploaded or deleted only if its conditions hold at that moment, and a refusal changes nothing.
-  That `If-Match` and `If-None-Match` are judged as HTTP says is only tested. Folders and trees ignore them.
-- Nor is a file uploaded or deleted if a merge that the request hadn't seen has noted a file at its path.
-  Those notes are checked on every change. That a request looks before it waits is only tested.
+  and has no old path that leads to another tree. It removes no file, and leaves other trees' items and
+  versions as they were.
+- A file is uploaded or deleted only if its conditions are judged to hold at that moment, and no merge that
+  the request hadn't seen has noted a file at its path.
+- An upload that's refused changes nothing, and nor does a refused deletion of a file, a folder or a tree.
 
-**Proved of every route:**
-- All but `POST /login` and `GET /healthz` need a signed-in caller, and those under `/members` need a
-  manager. Signing in is only tested.
+### Every route
+
+- All routes but `POST /login` and `GET /healthz` need a signed-in caller, and those under `/members` need a
+  manager.
 - A manager removes another only if they outrank them. A higher rank does that, nobody outranks themselves,
-  and no two outrank each other. That each new manager is given a rank, the order of those whom an earlier
-  release added, and that removal ends their access, are only tested.
+  and no two outrank each other.
 - Only a manager can delete a tree, or change a merge, its choices, its destinations or its preview.
   Nobody can change a merge once it's applied.
-- Each one that writes first waits for its turn, or pauses the others to apply a large merge. That the wait
-  lasts as long as the merge is only tested. An upload waits only before its body is read, so one that's
-  already under way isn't held back.
+- Each route that writes first waits for its turn, or pauses the others to apply a large merge. An upload
+  waits only before its body is read, so one that's already under way isn't held back.
 
-**Where the proofs stop.** Only that last group, and the rule on versions, are proved of the routes. The
-others are proved of the functions that the routes call. So it's only tested that a route passes on the
-right request, gives the right error for a refusal, and saves what goes ahead. Finding where an old path
-leads is only tested too, though the rules on links and on deleting a tree depend on it.
+## What's checked on every change
 
-**Checked on every change,** which is refused if it fails:
+These aren't proved. The server checks them as it runs, and refuses a change that would break one.
+
 - Applying a merge puts every file and folder where its preview showed, with the same contents, and
   records its old path, or for a folder that stays behind, what it's to join. It touches nothing else,
   and adds only the folders that hold what it moved. It puts no file over another, and notes each path
@@ -241,20 +295,35 @@ leads is only tested too, though the rules on links and on deleting a tree depen
 - A preview can be replaced by one with a new id, but never edited.
 - The record of an old path can't be changed or dropped until a later item has had that path. Apart
   from that deletion, only a merge can give an item's present or old path to another of its kind, and
-  only at or above a landing path. A file's old path goes to another file only if `prefer_source` governs that one.
+  only at or above a landing path. A file's old path goes to another file only if `prefer_source` governs
+  that one.
 - Every item but the root is in a folder, no tree is too large, and only a manager adds one.
 - The rank that a manager is given is the highest, and never changes.
 - A tree that's deleted was empty, and leaves no item, open merge or working old path under its name.
 
-**Only tested:** what the replies show, the refusals of uploads, new folders and deletions of items, the
-limits on a preview, the lists of clashes and copies, how new names are spelled, redirects, paging, and
-that a file's SHA-256 is what stands for its contents.
+## What's only tested
 
-Random writes, deletions of items and of trees, and merges, with destinations and without, are compared
-with a plain model, which works out each refusal, name and old path for itself. So are the server's
-lists of clashes and copies, and its previews. Folders are paged through by old and present paths.
-Each kind of rival change is tried at every stage of a merge, and during a guarded upload.
-Slow uploads are raced with random merges, and their answers compared with the model's.
-The whole server is run through a sample of races, crashes and disk faults, with downloads and guarded
-saves among the racers. slow/largest.py tries the limits and a destination on every item, and applies
-the largest merges while a member writes.
+The proofs depend on these jobs, or stop short of them.
+
+- **Routes.** It's only tested that a route passes on the right request, gives the right error for a refusal,
+  saves what goes ahead, and shows the right things in its reply.
+- **Old paths.** Finding where an old path leads is only tested, though the proofs about links and about
+  deleting a tree depend on it. So are redirects and paging.
+- **Merges.** The lists of clashes and copies, the limits on a preview and the spelling of new names are only
+  tested. So is it that skipped items never collide, that a file's SHA-256 is what stands for its contents,
+  and that other writes wait for as long as a large merge lasts.
+- **Writes.** It's only tested that `If-Match` and `If-None-Match` are judged as HTTP says, that a request
+  notes which merges it has seen before it waits, and that an upload fails if its tree is deleted meanwhile.
+  So are the other refusals of uploads, new folders and deletions of items.
+- **Members.** Signing in and out is only tested. So is it that each new manager is given a rank, that those
+  whom an earlier release added rank in their order, and that removing someone ends their access.
+
+The tests compare random writes, deletions and merges with a plain model, which works out each refusal,
+name and old path for itself. They do the same for the server's lists of clashes and copies, for its
+previews, and for slow uploads that race with random merges. They page through folders by old and present
+paths, and try each kind of rival change at every stage of a merge and during a guarded upload. They also run
+the whole server through a sample of races, crashes and disk faults.
+
+`stet prove --thorough` checks the proofs, and `stet test --thorough --scripts` runs the tests. The script
+slow/largest.py is run by hand. It tries the limits and a destination on every item, and applies the largest
+merges while a member writes.
