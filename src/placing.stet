@@ -65,7 +65,7 @@ pub fn replace_with_link(edit state: State, tree: Str, path: Str, item: Item) {
   state.old_paths.put((tree, path, item.kind().name), item.id)
 }
 
-// Removes any item at `path`, which then leads nowhere.
+// Removes any item at `path`, which then leads nowhere. A root may have no row to remove.
 pub fn remove_without_link(edit state: State, tree: Str, path: Str) {
   kind = state.items.get((tree, path))?.kind() else return
   state.items.remove((tree, path))
